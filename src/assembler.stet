@@ -1,0 +1,184 @@
+// Turns a parser's source into a Program. README.md describes the language.
+import ./program {
+  Branch, Comparison, Instruction, Operand, Operation, Program, Register, SourceLine,
+}
+import ./tokens { SourceError, Tokens }
+
+const default_max_steps = 100_000
+
+// Where one symbol begins with another, the longer comes first.
+const comparisons: List<(Text, Comparison)> = [
+  ("==", 0b010),
+  ("!=", 0b101),
+  ("<=", 0b011),
+  (">=", 0b110),
+  ("<", 0b001),
+  (">", 0b100),
+]
+
+const operators: List<(Text, Operation)> = [
+  ("+", :add),
+  ("-", :subtract),
+  ("*", :multiply),
+  ("/", :divide),
+  ("%", :remainder),
+  ("&", :bit_and),
+  ("|", :bit_or),
+  ("^", :bit_xor),
+  ("<<", :shift_left),
+  (">>", :shift_right),
+]
+
+data Label { instruction: Size, line: Int }
+
+type Assembler {
+  code: List<Instruction> = [],
+  source: List<SourceLine> = [],
+  branches: List<Branch> = [],
+  max_steps: u32? = none,
+  constants: Map<Text, u32> = Map(),
+  labels: Map<Text, Label> = Map(),
+  label_uses: List<(Size, Text)> = [],  // The instructions whose targets aren't filled in yet.
+}
+
+pub fn assemble(source: Str) -> Program {
+  var assembler = Assembler {}
+  for index, text in source.lines() { assembler.add_line(index + 1, text) }
+  assembler.finish()
+}
+
+fn Assembler.add_line(edit self, line: Int, text: Str) {
+  var tokens = Tokens(line, text)
+  if tokens.peek() is none { return }
+
+  word = tokens.name("an instruction, a label or a declaration")
+  if tokens.eat_symbol(":") {
+    if @labels.has(word) { fail tokens.error("there's already a label {word}") }
+    @labels[word] = Label { instruction: @code.size, line }
+  } else if word == "const" {
+    name = @new_name(edit tokens)
+    @constants[name] = @constant(edit tokens)
+  } else if word == "steps" {
+    if @max_steps is not none { fail tokens.error("the steps are already limited") }
+    @max_steps = @constant(edit tokens)
+  } else {
+    instruction = @instruction(word, edit tokens)
+    @code.push(instruction)
+    @source.push(SourceLine { number: line, text: text.trim() })
+  }
+
+  tokens.expect_end()
+}
+
+fn Assembler.instruction(edit self, word: Str, edit tokens: Tokens) -> Instruction {
+  if register_named(word) is some(result) { return @assignment(result, edit tokens) }
+  match word {
+    "if" => {
+      instruction = @condition(:branch, [:falls_through, :jumps], edit tokens)
+      if not tokens.eat_keyword("goto") { fail tokens.error("expected goto") }
+      @with_target(instruction, edit tokens)
+    }
+    "check" => @condition(:check, [:passes], edit tokens)
+    "goto" => @with_target(Instruction { operation: :jump }, edit tokens)
+    "call" => @with_target(Instruction { operation: :call }, edit tokens)
+    "return" => Instruction { operation: :return_to_caller }
+    "accept" => Instruction { operation: :accept }
+    "reject" => Instruction { operation: :reject }
+    else => fail tokens.error("{word} isn't an instruction or a register")
+  }
+}
+
+fn Assembler.assignment(self, result: Register, edit tokens: Tokens) -> Instruction {
+  tokens.expect_symbol("=")
+  left = @operand(edit tokens)
+  for (symbol, operation) in operators {
+    if tokens.eat_symbol(symbol) {
+      return Instruction { operation, result, left, right: @operand(edit tokens) }
+    }
+  }
+
+  Instruction { operation: :set, result, left }
+}
+
+fn Assembler.condition(
+  edit self,
+  operation: Operation,
+  ways: [program.Way],
+  edit tokens: Tokens,
+) -> Instruction {
+  branch = u32(@branches.size)
+  for way in ways { @branches.push(Branch { line: tokens.line, way }) }
+
+  left = @operand(edit tokens)
+  for (symbol, comparison) in comparisons {
+    if tokens.eat_symbol(symbol) {
+      return Instruction { operation, comparison, left, right: @operand(edit tokens), branch }
+    }
+  }
+
+  fail tokens.error("expected one of == != < <= > >=")
+}
+
+// The label may come later in the source, so `finish` fills in the target.
+fn Assembler.with_target(edit self, instruction: Instruction, edit tokens: Tokens) -> Instruction {
+  @label_uses.push((@code.size, tokens.name("a label")))
+  instruction
+}
+
+fn Assembler.operand(self, edit tokens: Tokens) -> Operand {
+  if tokens.number() is some(constant) { return Operand { constant } }
+  name = tokens.name("a register or a constant")
+  if register_named(name) is some(register) { return Operand { register } }
+  Operand { constant: @constants.get(name) else fail tokens.error("{name} isn't declared above") }
+}
+
+fn Assembler.constant(self, edit tokens: Tokens) -> u32 {
+  operand = @operand(edit tokens)
+  if operand.register != program.zero_register { fail tokens.error("expected a constant") }
+  operand.constant
+}
+
+fn Assembler.new_name(self, edit tokens: Tokens) -> Text {
+  name = tokens.name("a name")
+  if @constants.has(name) or register_named(name) is not none {
+    fail tokens.error("the name {name} is taken")
+  }
+
+  name
+}
+
+fn register_named(name: Str) -> Register? {
+  number = try (try name.strip_prefix("r")).parse_digits(10)
+  if number < program.register_count { u8(number) } else { none }
+}
+
+// The checks here are why the machine can never run past the end of the code.
+fn Assembler.finish(take self) -> Program {
+  last = @code.last() else fail SourceError { line: 1, message: "there are no instructions" }
+  if last.operation is not :jump | :return_to_caller | :accept | :reject {
+    fail SourceError {
+      line: @source[@code.size - 1].number,
+      message: "the last instruction has to be accept, reject, return or goto",
+    }
+  }
+
+  for name, label in @labels {
+    if label.instruction == @code.size {
+      fail SourceError { line: label.line, message: "no instruction follows the label {name}" }
+    }
+  }
+
+  for (at, name) in @label_uses {
+    label = @labels.get(name)
+      else fail SourceError { line: @source[at].number, message: "there's no label {name}" }
+    @code[at].target = u32(label.instruction)
+  }
+
+  Program {
+    code: @code,
+    source: @source,
+    branches: @branches,
+    image: Frozen.of(List<u8>()),
+    max_steps: @max_steps else default_max_steps,
+  }
+}

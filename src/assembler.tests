@@ -1,0 +1,52 @@
+fn refusal(source: Str) -> Text {
+  _ = assemble(source) catch error { return "{error.line}: {error.message}" }
+  "accepted"
+}
+
+const countdown = """
+  const start 3
+  steps 50
+
+  r1 = start  # Count down.
+  again:
+    r1 = r1 - 1
+    if r1 > 0 goto again
+    check r1 == 0
+    accept
+  """
+
+test "constants and labels are filled in" {
+  parser = assemble(countdown)
+  expect parser.code.map(each => each.operation) == [:set, :subtract, :branch, :check, :accept]
+  expect parser.code[0].left == Operand { constant: 3 }
+  expect parser.code[2].target == 1
+  expect parser.source[0] == SourceLine { number: 4, text: "r1 = start  # Count down." }
+  expect parser.max_steps == 50 and assemble("accept").max_steps == 100_000
+}
+
+test "each branch has a number of its own" {
+  parser = assemble(countdown)
+  expect parser.code[2].branch == 0 and parser.code[3].branch == 2
+  expect parser.branches.map(each => (each.line, each.way))
+    == [(7, :falls_through), (7, :jumps), (8, :passes)]
+}
+
+test refusal {
+  "# nothing"            => "1: there are no instructions"
+  "\n5 = r1"             => "2: expected an instruction, a label or a declaration"
+  "r16 = 1"              => "1: r16 isn't an instruction or a register"
+  "r1 1"                 => "1: expected ="
+  "r1 = r2 +"            => "1: expected a register or a constant"
+  "r1 = 1 + 2 + 3"       => "1: expected the end of the line"
+  "r1 = n\nconst n 1"    => "1: n isn't declared above"
+  "const n r1"           => "1: expected a constant"
+  "const n 1\nconst n 2" => "2: the name n is taken"
+  "const r3 1"           => "1: the name r3 is taken"
+  "steps 1\nsteps 2"     => "2: the steps are already limited"
+  "check r1"             => "1: expected one of == != < <= > >="
+  "if r1 < 2 done"       => "1: expected goto"
+  "accept\ngoto done"    => "2: there's no label done"
+  "a:\na:\naccept"       => "2: there's already a label a"
+  "goto done\ndone:"     => "2: no instruction follows the label done"
+  "again:\ncall again"   => "2: the last instruction has to be accept, reject, return or goto"
+}

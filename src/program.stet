@@ -1,0 +1,71 @@
+// A parser, in the form that the machine runs.
+
+pub const register_count = 16
+
+// The source can't name this register, so it's always 0.
+pub const zero_register = register_count
+
+// Nothing is mapped below the memory, so a load through a null pointer fails.
+pub const memory_start = 0x1000
+pub const max_memory_size = 1 << 24
+
+pub type Register = u8 where it <= zero_register
+
+// Its value is the register's plus the constant, so the machine never has to ask which it was
+// given.
+pub data Operand { register: Register = zero_register, constant: u32 = 0 }
+
+pub type Operation =
+  | set
+  | add
+  | subtract
+  | multiply
+  | divide
+  | remainder
+  | bit_and
+  | bit_or
+  | bit_xor
+  | shift_left
+  | shift_right
+  | load8
+  | load16
+  | load32
+  | store8
+  | store16
+  | store32
+  | branch
+  | check
+  | jump
+  | call
+  | return_to_caller
+  | accept
+  | reject
+
+// A comparison is the set of orders in which it holds. Bit 0 is for a left side that's less than
+// the right, bit 1 for one that's equal, and bit 2 for one that's greater.
+pub type Comparison = u8
+
+pub data Instruction {
+  operation: Operation,
+  result: Register = 0,
+  index: Register = zero_register,  // A load's or a store's address is `left` plus this.
+  comparison: Comparison = 0,
+  left: Operand = Operand {},
+  right: Operand = Operand {},
+  target: u32 = 0,  // The instruction to go to.
+  branch: u32 = 0,  // The first of its branches in `Program.branches`.
+}
+
+// An `if` has two branches, in this order, and a `check` has one.
+pub type Way = falls_through | jumps | passes
+pub data Branch { line: Int, way: Way }
+
+pub data SourceLine { number: Int, text: Text }
+
+pub data Program {
+  code: List<Instruction>,
+  source: List<SourceLine>,  // It has an item for each instruction.
+  branches: List<Branch>,
+  image: Frozen<List<u8>>,  // What the memory holds at the start of a run.
+  max_steps: Size,
+}
