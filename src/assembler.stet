@@ -29,12 +29,20 @@ const operators: List<(Text, Operation)> = [
   (">>", :shift_right),
 ]
 
+table Access | load: Operation | store: Operation {
+  u8         | :load8          | :store8
+  u16        | :load16         | :store16
+  u32        | :load32         | :store32
+}
+
+data Address { base: Operand, index: Register }
 data Label { instruction: Size, line: Int }
 
 type Assembler {
   code: List<Instruction> = [],
   source: List<SourceLine> = [],
   branches: List<Branch> = [],
+  image: List<u8> = [],
   max_steps: u32? = none,
   constants: Map<Text, u32> = Map(),
   labels: Map<Text, Label> = Map(),
@@ -58,6 +66,10 @@ fn Assembler.add_line(edit self, line: Int, text: Str) {
   } else if word == "const" {
     name = @new_name(edit tokens)
     @constants[name] = @constant(edit tokens)
+  } else if word == "data" or word == "buffer" {
+    name = @new_name(edit tokens)
+    @constants[name] = u32(program.memory_start + @image.size)
+    if word == "data" { @add_data(edit tokens) } else { @add_buffer(edit tokens) }
   } else if word == "steps" {
     if @max_steps is not none { fail tokens.error("the steps are already limited") }
     @max_steps = @constant(edit tokens)
@@ -70,8 +82,42 @@ fn Assembler.add_line(edit self, line: Int, text: Str) {
   tokens.expect_end()
 }
 
+fn Assembler.add_data(edit self, edit tokens: Tokens) {
+  loop {
+    if tokens.string() is some(bytes) {
+      @image.extend(bytes)
+    } else {
+      @image.push(u8.of(@constant(edit tokens)) else fail tokens.error("a byte is at most 255"))
+    }
+
+    if not tokens.eat_symbol(",") { break }
+  }
+
+  check_memory_size(@image.size, tokens)
+}
+
+fn Assembler.add_buffer(edit self, edit tokens: Tokens) {
+  size = Int(@constant(edit tokens))
+  check_memory_size(@image.size + size, tokens)
+  @image.grow_by(size, 0)
+}
+
+fn check_memory_size(size: Int, tokens: Tokens) {
+  if size > program.max_memory_size {
+    fail tokens.error(
+      "the machine has only {program.max_memory_size.with_commas()} bytes of memory"
+    )
+  }
+}
+
 fn Assembler.instruction(edit self, word: Str, edit tokens: Tokens) -> Instruction {
   if register_named(word) is some(result) { return @assignment(result, edit tokens) }
+  if Access.from_name(word) is some(access) {
+    Address { base, index } = @address(edit tokens)
+    tokens.expect_symbol("=")
+    return Instruction { operation: access.store, index, left: base, right: @operand(edit tokens) }
+  }
+
   match word {
     "if" => {
       instruction = @condition(:branch, [:falls_through, :jumps], edit tokens)
@@ -90,6 +136,13 @@ fn Assembler.instruction(edit self, word: Str, edit tokens: Tokens) -> Instructi
 
 fn Assembler.assignment(self, result: Register, edit tokens: Tokens) -> Instruction {
   tokens.expect_symbol("=")
+  for access in Access.all {
+    if tokens.eat_keyword(access.name) {
+      Address { base, index } = @address(edit tokens)
+      return Instruction { operation: access.load, result, index, left: base }
+    }
+  }
+
   left = @operand(edit tokens)
   for (symbol, operation) in operators {
     if tokens.eat_symbol(symbol) {
@@ -125,6 +178,24 @@ fn Assembler.with_target(edit self, instruction: Instruction, edit tokens: Token
   instruction
 }
 
+// Reads a sum in brackets, which has up to two registers.
+fn Assembler.address(self, edit tokens: Tokens) -> Address {
+  tokens.expect_symbol("[")
+  var registers = List<Register>(), offset: u32 = 0
+  loop {
+    term = @operand(edit tokens)
+    if term.register != program.zero_register { registers.push(term.register) }
+    offset = offset +% term.constant
+    while tokens.eat_symbol("-") { offset = offset -% @constant(edit tokens) }
+    if not tokens.eat_symbol("+") { break }
+  }
+
+  tokens.expect_symbol("]")
+  if registers.size > 2 { fail tokens.error("an address has at most two registers") }
+  registers.grow_to(2, program.zero_register)
+  Address { base: Operand { register: registers[0], constant: offset }, index: registers[1] }
+}
+
 fn Assembler.operand(self, edit tokens: Tokens) -> Operand {
   if tokens.number() is some(constant) { return Operand { constant } }
   name = tokens.name("a register or a constant")
@@ -140,7 +211,9 @@ fn Assembler.constant(self, edit tokens: Tokens) -> u32 {
 
 fn Assembler.new_name(self, edit tokens: Tokens) -> Text {
   name = tokens.name("a name")
-  if @constants.has(name) or register_named(name) is not none {
+  if @constants.has(name)
+      or register_named(name) is not none
+      or Access.from_name(name) is not none {
     fail tokens.error("the name {name} is taken")
   }
 
@@ -178,7 +251,7 @@ fn Assembler.finish(take self) -> Program {
     code: @code,
     source: @source,
     branches: @branches,
-    image: Frozen.of(List<u8>()),
+    image: Frozen.of(@image),
     max_steps: @max_steps else default_max_steps,
   }
 }
