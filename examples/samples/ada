@@ -1,0 +1,1 @@
+PC01NAMEAdaSTMPa

@@ -1,0 +1,1 @@
+PC01NOTEWish you were here
