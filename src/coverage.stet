@@ -1,0 +1,89 @@
+// What a run reached. Each branch has a byte of its own, so two are never mistaken for each other.
+// The maps are padded to whole words, and scanned eight branches at a time.
+
+const ones: u64 = 0x0101_0101_0101_0101
+const high_bits: u64 = 0x8080_8080_8080_8080
+
+// How often one run took each branch. A count stops at 255, since wrapping would make it look like
+// a branch that was never taken.
+pub type Hits { pub readonly counts: List<u8> } where counts.size % 8 == 0
+
+// The ranges of hit counts that some runs have reached. A branch's byte has a bit for each range.
+pub type Coverage { pub readonly ranges: List<u8> } where ranges.size % 8 == 0
+
+pub fn Hits.new(branch_count: Size) -> Hits { Hits { counts: blank_map(branch_count) } }
+
+pub inline fn Hits.record(edit self, branch: Int) {
+  @counts[branch] = @counts[branch].saturating_add(1)
+}
+
+pub fn Hits.clear(edit self) { @counts.fill(0) }
+
+pub fn Hits.coverage(self) -> Coverage {
+  var ranges = List<u8>()
+  for word in 0..@counts.size / 8 { ranges.put_le64(ranges_of(@counts.load_le64(8 * word))) }
+  Coverage { ranges }
+}
+
+pub fn Coverage.new(branch_count: Size) -> Coverage { Coverage { ranges: blank_map(branch_count) } }
+
+// Returns whether the run reached a new branch or a new range of hit counts. It's called after
+// every run, and nearly always says no.
+pub fn Coverage.is_extended_by(self, hits: Hits) -> Bool {
+  require hits.counts.size == @ranges.size
+
+  for word in 0..@ranges.size / 8 {
+    counts = hits.counts.load_le64(8 * word)
+    if counts != 0 and ranges_of(counts) & ~@ranges.load_le64(8 * word) != 0 { return true }
+  }
+
+  false
+}
+
+pub fn Coverage.add(edit self, other: Coverage) {
+  require other.ranges.size == @ranges.size
+
+  for branch, ranges in other.ranges { @ranges[branch] |= ranges }
+}
+
+pub fn Coverage.has_branch(self, branch: Int) -> Bool { @ranges[branch] != 0 }
+
+fn blank_map(branch_count: Size) -> List<u8> { List.filled(branch_count.round_up(8), 0) }
+
+// Turns each of eight counts into the bit for its range.
+inline fn ranges_of(counts: u64) -> u64 {
+  claim every k in 0..8 { byte_of(result, k) == range_bit(byte_of(counts, k)) } by bits
+
+  // Each byte gets the bit of every range that starts at or below its count, and keeps the highest.
+  passed = (at_least(counts, 1) >> 7)
+    | (at_least(counts, 2) >> 6)
+    | (at_least(counts, 3) >> 5)
+    | (at_least(counts, 4) >> 4)
+    | (at_least(counts, 8) >> 3)
+    | (at_least(counts, 16) >> 2)
+    | (at_least(counts, 32) >> 1)
+    | at_least(counts, 128)
+  passed ^ ((passed >> 1) & ~high_bits)
+}
+
+// Returns the high bit of each byte that's at least `low`. No sum carries into the next byte.
+inline fn at_least(counts: u64, low: u64) -> u64 {
+  require 1 <= low <= 128
+
+  (((counts & ~high_bits) + (128 - low) * ones) | counts) & high_bits
+}
+
+// The ranges, a count at a time. The claim above says that the word tricks agree with it.
+spec fn range_bit(count: u8) -> u8 {
+  match count {
+    0 => 0
+    1 => 1
+    2 => 2
+    3 => 4
+    4..=7 => 8
+    8..=15 => 16
+    16..=31 => 32
+    32..=127 => 64
+    else => 128
+  }
+}

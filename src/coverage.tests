@@ -1,0 +1,51 @@
+const branch_count = 19  // This makes three words, and the last is partly padding.
+
+type BranchNumber = Int where 0 <= it < branch_count
+type Count = Int where 0 <= it <= 600
+
+fn hits_of(run: [(BranchNumber, Count)]) -> Hits {
+  var hits = Hits(branch_count)
+  for (branch, count) in run {
+    for _ in 0..count { hits.record(branch) }
+  }
+
+  hits
+}
+
+fn plain_range(count: Int) -> Int { [1, 2, 3, 4, 8, 16, 32, 128].count(start => count >= start) }
+
+test "a count is new only where a range starts" {
+  var seen = Coverage(branch_count), hits = Hits(branch_count), new_counts = List<Int>()
+  branch = each(0, 7, 8, 18)
+  for count in 1..=600 {
+    hits.record(branch)
+    if seen.is_extended_by(hits) { new_counts.push(count) }
+    seen.add(hits.coverage())
+  }
+
+  expect new_counts == [1, 2, 3, 4, 8, 16, 32, 128]
+  for other in 0..branch_count { expect seen.has_branch(other) == (other == branch) }
+}
+
+test "fewer hits are new too, but none aren't" {
+  seen = hits_of([(3, 300)]).coverage()
+  var hits = hits_of([(3, 1)])
+  expect seen.is_extended_by(hits)
+  hits.clear()
+  expect not seen.is_extended_by(hits)
+}
+
+test "it agrees with a set of branches and ranges" (runs: List<List<(BranchNumber, Count)>>) {
+  var seen = Coverage(branch_count), model = Set<(Int, Int)>()
+  for run in runs {
+    size_before = model.size
+    for branch in 0..branch_count {
+      count = run.sum(((taken, times)) => if taken == branch { times } else { 0 })
+      if count > 0 { model.add((branch, plain_range(count))) }
+    }
+
+    hits = hits_of(run)
+    expect seen.is_extended_by(hits) == (model.size > size_before)
+    seen.add(hits.coverage())
+  }
+}
