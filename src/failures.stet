@@ -1,0 +1,37 @@
+// The inputs that make the parser fail, with one for each bug.
+import ./machine { Failure }
+import ./program { Program }
+
+// Only `confirm` makes one, so every failing case has failed on a fresh machine.
+pub type FailingCase { pub readonly input: List<u8>, pub readonly failure: Failure }
+
+pub type Failures { pub readonly cases: List<FailingCase> }
+
+pub fn Failures.new() -> Failures { Failures { cases: [] } }
+
+// Returns whether an input of this size would show a new bug, or a known one in fewer bytes.
+pub fn Failures.wants(self, failure: Failure, size: Size) -> Bool {
+  not @cases.any(known => is_same_bug(known.failure, failure) and known.input.size <= size)
+}
+
+pub fn Failures.offer(edit self, parser: Frozen<Program>, input: [u8], failure: Failure) {
+  if not @wants(failure, input.size) { return }
+  case = confirm(parser, input, failure)
+  match @cases.find_where(known => is_same_bug(known.failure, failure)) {
+    some(at) => @cases[at] = case
+    none => @cases.push(case)
+  }
+}
+
+// Where the steps run out is a matter of chance, so all such failures count as one bug.
+pub fn is_same_bug(a: Failure, b: Failure) -> Bool {
+  a == b or (a.fault == :out_of_steps and b.fault == :out_of_steps)
+}
+
+fn confirm(parser: Frozen<Program>, input: [u8], failure: Failure) -> FailingCase {
+  if machine.run_fresh(parser, input) != :failed(failure) {
+    panic("a failure didn't happen again on a fresh machine, so a reset has left something behind")
+  }
+
+  FailingCase { input, failure }
+}

@@ -1,0 +1,15 @@
+// A machine that's used again and again, with the hit counts of its latest run.
+import ./coverage { Hits }
+import ./machine { Machine, Outcome }
+import ./program { Program }
+
+pub type Runner { machine: Machine, pub readonly hits: Hits }
+
+pub fn Runner.new(parser: Frozen<Program>) -> Runner {
+  Runner { machine: Machine(parser), hits: Hits(parser.branches.size) }
+}
+
+pub fn Runner.run(edit self, input: [u8]) -> Outcome {
+  @hits.clear()
+  @machine.run(input, (branch, _, _) => @hits.record(branch))
+}
