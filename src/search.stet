@@ -1,0 +1,82 @@
+// The search, which goes in rounds. In each, the scouts try inputs on all cores, and then their
+// proposals are considered in order. A scout's random numbers depend only on the seed, the round
+// and its place in the list, so neither the number of cores nor their timing can change the result.
+import random
+import ./collection { Collection }
+import ./failures { Failures }
+import ./program { Program }
+import ./runner { Runner }
+import ./scout { Knowledge, Scout }
+
+// Changing either of these changes what each seed gives.
+const scout_count = 16
+const runs_per_scout = 256
+
+pub type Search {
+  parser: Frozen<Program>,
+  seed: u64,
+  pub readonly known: Knowledge,
+  pub readonly runs: Size,  // How many mutated inputs have been tried.
+  rounds: Size,
+  runner: Runner,
+  scouts: List<Scout>,
+}
+
+// Starts from the samples, whose order doesn't matter, or from an empty input if there are none.
+pub fn Search.new(
+  parser: Frozen<Program>,
+  take samples: List<List<u8>>,
+  seed: u64,
+  max_size: Size,
+) -> Search uses nothing {
+  if samples.is_empty() { samples.push([]) }
+  samples.sort_by(sample => (sample.size, sample[..]))
+  samples.dedup()
+
+  var search = Search {
+    parser,
+    seed,
+    known: Knowledge {
+      samples,
+      collection: Collection(parser.branches.size),
+      failures: Failures(),
+      max_size,
+    },
+    runs: 0,
+    rounds: 0,
+    runner: Runner(parser),
+    scouts: List.filled_by(scout_count, _ => Scout(parser)),
+  }
+
+  for sample in samples {
+    consider(edit search.known, edit search.runner, parser, sample)
+  }
+
+  search
+}
+
+// Runs one round, or less if that would take it past `max_runs` in all.
+pub fn Search.advance(edit self, max_runs: Size) uses nothing {
+  require @runs < max_runs
+
+  runs = min(scout_count * runs_per_scout, max_runs - @runs)
+  @scouts.parallel_each((place, edit scout) => {
+    var rng = random.stream(@seed, @rounds * scout_count + place)
+    scout.explore(@known, (runs - place * runs_per_scout).clamp(0, runs_per_scout), edit rng)
+  })
+
+  for scout in @scouts {
+    for input in scout.proposals { consider(edit @known, edit @runner, @parser, input) }
+  }
+
+  @runs += runs
+  @rounds += 1
+}
+
+// A run that fails doesn't count as coverage, so that every test in the collection passes.
+fn consider(edit known: Knowledge, edit runner: Runner, parser: Frozen<Program>, input: [u8]) {
+  match runner.run(input) {
+    :failed(failure) => known.failures.offer(parser, input, failure)
+    :accepted | :rejected => known.collection.offer(input, runner.hits)
+  }
+}

@@ -1,0 +1,61 @@
+import ./assembler
+
+fn searched(source: Str, samples: [Text], runs: Size, seed: u64 = 1) -> Search {
+  parser = Frozen.of(assembler.assemble(source))
+  var search = Search(parser, samples.map(sample => copy sample.bytes), seed, 32)
+  while search.runs < runs { search.advance(runs) }
+  search
+}
+
+fn Search.inputs(self) -> List<List<u8>> { @known.collection.cases.map(case => case.input) }
+
+fn Search.failing_inputs(self) -> List<List<u8>> { @known.failures.cases.map(case => case.input) }
+
+// It fails if four bytes each have one value in sixteen, which is one blind guess in 65,536.
+const staircase = """
+    if r1 < 4 goto bad
+    r2 = u32[r0]
+    r3 = r2 & 0xf0
+    if r3 != 0x10 goto bad
+    r3 = r2 & 0xf000
+    if r3 != 0x2000 goto bad
+    r3 = r2 & 0xf00000
+    if r3 != 0x300000 goto bad
+    r3 = r2 & 0xf0000000
+    check r3 != 0x40000000
+    accept
+  bad:
+    reject
+  """
+
+test "it climbs to a failure a branch at a time, with no samples" {
+  search = searched(staircase, [], 40_000)
+  expect search.failing_inputs().map(input => input.load_le32(0) & 0xf0f0_f0f0) == [0x4030_2010]
+  expect search.inputs().size == 5
+}
+
+test "it makes exactly as many runs as it's asked to" {
+  runs = each(0, 1, 257, 4097)
+  expect searched("accept", [], runs).runs == runs
+}
+
+test "the same seed gives the same finds, in whatever order the samples come" (seed: u64) {
+  first = searched(staircase, ["abcd", "xy", "wxyz"], 600, seed)
+  second = searched(staircase, ["wxyz", "abcd", "xy", "abcd"], 600, seed)
+  expect first.inputs() == second.inputs() and first.failing_inputs() == second.failing_inputs()
+}
+
+test "another seed gives other inputs" {
+  expect searched(staircase, ["abcd"], 2000, 1).inputs()
+    != searched(staircase, ["abcd"], 2000, 2).inputs()
+}
+
+test "a sample that fails is saved, and still leads to tests" {
+  search = searched("r2 = u8[r0]\ncheck r2 != '!'\naccept", ["!"], 500)
+  expect search.failing_inputs() == [['!'], []]
+  expect search.inputs().size == 1
+}
+
+test "a parser with no branches has no tests" {
+  expect searched("accept", ["a"], 500).inputs().is_empty()
+}
