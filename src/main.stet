@@ -1,5 +1,6 @@
 // The command line and the files. The other modules only compute.
 import cli
+import file_trees { TreeWriter }
 import io
 import printf
 import system
@@ -7,17 +8,29 @@ import ./assembler
 import ./machine
 import ./program { Program }
 import ./report
+import ./search { Results, Search }
 
 const exit_parser_failed: u8 = 1
 const exit_trouble: u8 = 2
 
 // Finds test inputs for a parser, by running it on a simulated machine.
 type Command =
+  | find(parser: cli.File, samples: List<cli.File>, FindOptions)  // search for tests and failures
   | run(parser: cli.File, inputs: Inputs)  // run each input on a fresh machine
 
 type Inputs = List<cli.File> where it.size > 0
 
+type InputSize = Int where 0 <= it <= machine.max_input_size
+
+data FindOptions {
+  out: cli.File,               // a new folder for the results
+  seed: u64 = 1,               // the same seed gives the same results
+  runs: Size = 10_000_000,     // how many mutated inputs to try
+  max_size: InputSize = 1024,  // don't grow an input beyond N bytes
+}
+
 Command is cli.Cli
+FindOptions is cli.Cli { out as "-o --out FOLDER" }
 
 // Something that stops the command, as opposed to a failure of the parser.
 data Trouble { message: Text }
@@ -25,9 +38,9 @@ data Trouble { message: Text }
 data InputFile { name: Text, bytes: List<u8> }
 
 fn main() -> u8 {
-  command = cli.read<Command>("burrow") catch error { return cli.report(error) }
-  has_failures = perform(command) catch error {
-    message = match error {
+  command = cli.read<Command>("burrow") catch problem { return cli.report(problem) }
+  has_failures = perform(command) catch problem {
+    message = match problem {
       Trouble(trouble) => trouble.message
       io.Error(file_error) => file_error.unquoted()
     }
@@ -41,8 +54,55 @@ fn main() -> u8 {
 // Returns whether any input made the parser fail.
 fn perform(command: Command) -> Bool {
   match command {
+    :find(parser, samples, options) => find(read_parser(parser), read_inputs(samples), options)
     :run(parser, inputs) => replay(read_parser(parser), read_inputs(inputs))
   }
+}
+
+// The folder appears whole or not at all, and never replaces one that has anything in it.
+fn find(parser: Frozen<Program>, samples: [InputFile], options: FindOptions) -> Bool {
+  tree_options = system.TreeOptions {
+    max_total_bytes: Size.largest(),
+    max_entries: Size.largest(),
+    mode: 0o666,
+    allow_empty_target: true,
+  }
+
+  var summary = "", has_failures = false
+
+  // The search is inside the save, so that a folder that can't be made is refused before it starts.
+  file_trees.save_tree_with(options.out.path(), tree_options, (edit tree) => {
+    results = explore(parser, samples, options)
+    summary = report.summary(parser.value, results)
+    has_failures = not results.failures.is_empty()
+    save(edit tree, parser.value, results, summary)
+  }) catch problem {
+    fail Trouble { message: "can't make {options.out.text()}: {problem}" }
+  }
+
+  for line in summary.lines() { print(line) }
+  has_failures
+}
+
+fn explore(parser: Frozen<Program>, samples: [InputFile], options: FindOptions) -> Results {
+  var search = Search(parser, samples.map(sample => sample.bytes), options.seed, options.max_size)
+  while search.runs < options.runs { search.advance(options.runs) }
+  search.results()
+}
+
+fn save(edit tree: TreeWriter, parser: Program, results: Results, summary: Str) {
+  tests = results.collection.cases[..]
+  tree.add_folder("tests")
+  for index, case in tests {
+    tree.add_file(report.test_name(index, tests.size), add => add(case.input))
+  }
+
+  tree.add_folder("failures")
+  for case in results.failures {
+    tree.add_file(report.failure_name(parser, case.failure), add => add(case.input))
+  }
+
+  tree.add_file("report.txt", add => add(summary))
 }
 
 fn replay(parser: Frozen<Program>, inputs: [InputFile]) -> Bool {
@@ -50,9 +110,7 @@ fn replay(parser: Frozen<Program>, inputs: [InputFile]) -> Bool {
   for input in inputs {
     outcome = machine.run_fresh(parser, input.bytes)
     if outcome is :failed(_) { has_failures = true }
-    Console.print(
-      printf.replace_control_chars("{input.name}: {report.describe(parser.value, outcome)}")
-    )
+    print("{input.name}: {report.describe(parser.value, outcome)}")
   }
 
   has_failures
@@ -60,8 +118,8 @@ fn replay(parser: Frozen<Program>, inputs: [InputFile]) -> Bool {
 
 fn read_parser(file: cli.File) -> Frozen<Program> {
   source = io.read_text(file.path())
-  parser = assembler.assemble(source) catch error {
-    fail Trouble { message: "{file.text()}:{error.line}: {error.message}" }
+  parser = assembler.assemble(source) catch mistake {
+    fail Trouble { message: "{file.text()}:{mistake.line}: {mistake.message}" }
   }
 
   Frozen.of(parser)
@@ -91,3 +149,6 @@ fn read_inputs(files: [cli.File]) -> List<InputFile> {
 }
 
 fn is_folder(path: Path) -> Bool { io.stat(path)?.kind == :folder }
+
+// A line may hold a file's name or some of the parser's source.
+fn print(line: Str) { Console.print(printf.replace_control_chars(line)) }

@@ -1,5 +1,5 @@
 // These tests run the real main on a simulated machine.
-import server/scenarios { CommandResult, run_command }
+import server/scenarios { CommandResult, read_file, run_command }
 
 const parser = """
   if r1 == 0 goto bad
@@ -44,4 +44,53 @@ test "a missing file or a mistake in the source stops the command" with scenario
     expect run_command("run wrong.asm bang") == trouble("wrong.asm:2: there's no label nowhere")
     expect run_command("run p.asm").exit_code == 2
   })
+}
+
+const summary = """
+  seed: 7
+  runs: 0
+  tests: 1, with 1 byte in all
+  branches: 2 of 3
+    line 1 jumps in no test
+  failures: 1
+    failures/line-3-failed-check: a check failed at line 3: check r2 != '!'
+
+  """
+
+test "find saves the tests, the failures and a report" with scenarios {
+  with_files(() => {
+    expect run_command("find p.asm in/a bang --out found --seed 7 --runs 0")
+      == CommandResult { exit_code: 1, stdout: summary }
+    expect read_file("found/report.txt") == summary
+    expect read_file("found/tests/0001") == "a"
+    expect read_file("found/failures/line-3-failed-check") == "!"
+  })
+}
+
+test "find exits with 0 if nothing fails" with scenarios {
+  with_files(() => {
+    expect run_command("find p.asm --out found --runs 500 --max-size 0").exit_code == 0
+  })
+}
+
+test "find never writes over samples or earlier results" with scenarios {
+  with_files(() => {
+    // With this many runs, the test would never end if the search came before the refusal.
+    command = "find p.asm in --runs 1000000000000 --out"
+    expect run_command("{command} in") == trouble("can't make in: it already exists")
+    expect run_command("{command} bang") == trouble("can't make bang: it already exists")
+    expect run_command("{command} x/y") == trouble("can't make x/y: no such file or folder")
+    expect read_file("in/a") == "a" and read_file("bang") == "!"
+  })
+}
+
+test "whatever fails, the results are saved whole or not at all" with scenarios {
+  scenarios.run(
+    main,
+    autostart: false,
+    files: [("p.asm", parser), ("a", "a"), ("empty", "")],
+    () => {
+      scenarios.check_all_or_nothing("find p.asm a empty --out found --runs 0")
+    },
+  )
 }

@@ -1,6 +1,7 @@
-// Puts results into words.
+// Puts results into words, and names their files.
 import ./machine { Failure, Outcome }
-import ./program { Program }
+import ./program { Program, Way }
+import ./search { Results }
 
 pub fn describe(parser: Program, outcome: Outcome) -> Text {
   match outcome {
@@ -8,6 +9,48 @@ pub fn describe(parser: Program, outcome: Outcome) -> Text {
     :rejected => "rejected"
     :failed(failure) => describe_failure(parser, failure)
   }
+}
+
+// The names sort in the order of the collection.
+pub fn test_name(index: Size, count: Size) -> Text {
+  "tests/{(index + 1).zero_pad(max(4, "{count}".size))}"
+}
+
+// A line has one instruction, so different bugs get different names.
+pub fn failure_name(parser: Program, failure: Failure) -> Text {
+  "failures/line-{parser.source[failure.instruction].number}-{failure.fault.name.replace("_", "-")}"
+}
+
+pub fn summary(parser: Program, results: Results) -> Text {
+  var missed = List<Text>()
+  for number, branch in parser.branches {
+    if not results.collection.seen.has_branch(number) {
+      missed.push("  line {branch.line} {missing(branch.way)}")
+    }
+  }
+
+  tests = results.collection.cases[..]
+  bytes = tests.sum(case => case.input.size)
+  reached = parser.branches.size - missed.size
+  var lines: List<Text> = [
+    "seed: {results.seed}",
+    "runs: {results.runs}",
+    "tests: {tests.size}, with {bytes.with_noun("byte", "bytes")} in all",
+    "branches: {reached} of {parser.branches.size}",
+  ]
+  lines.append(missed)
+  lines.push("failures: {results.failures.size}")
+  for case in results.failures {
+    lines.push("  {failure_name(parser, case.failure)}: {describe_failure(parser, case.failure)}")
+  }
+
+  lines.join("\n") + "\n"
+}
+
+table missing(way: Way) -> Str {
+  :falls_through => "falls through in no test"
+  :jumps         => "jumps in no test"
+  :passes        => "is checked in no test"
 }
 
 fn describe_failure(parser: Program, failure: Failure) -> Text {

@@ -3,7 +3,7 @@
 // and its place in the list, so neither the number of cores nor their timing can change the result.
 import random
 import ./collection { Collection }
-import ./failures { Failures }
+import ./failures { FailingCase, Failures }
 import ./program { Program }
 import ./runner { Runner }
 import ./scout { Knowledge, Scout }
@@ -11,6 +11,8 @@ import ./scout { Knowledge, Scout }
 // Changing either of these changes what each seed gives.
 const scout_count = 16
 const runs_per_scout = 256
+
+pub data Results { seed: u64, runs: Size, collection: Collection, failures: List<FailingCase> }
 
 pub type Search {
   parser: Frozen<Program>,
@@ -71,6 +73,15 @@ pub fn Search.advance(edit self, max_runs: Size) uses nothing {
 
   @runs += runs
   @rounds += 1
+}
+
+pub fn Search.results(self) -> Results uses nothing {
+  Results {
+    seed: @seed,
+    runs: @runs,
+    collection: @known.collection,
+    failures: @known.failures.cases.sorted_by(case => case.failure.instruction),
+  }
 }
 
 // A run that fails doesn't count as coverage, so that every test in the collection passes.
