@@ -43,6 +43,7 @@ type Assembler {
   source: List<SourceLine> = [],
   branches: List<Branch> = [],
   image: List<u8> = [],
+  strings: List<List<u8>> = [],
   max_steps: u32? = none,
   constants: Map<Text, u32> = Map(),
   labels: Map<Text, Label> = Map(),
@@ -86,6 +87,7 @@ fn Assembler.add_data(edit self, edit tokens: Tokens) {
   loop {
     if tokens.string() is some(bytes) {
       @image.extend(bytes)
+      @strings.push(bytes)
     } else {
       @image.push(u8.of(@constant(edit tokens)) else fail tokens.error("a byte is at most 255"))
     }
@@ -252,6 +254,7 @@ fn Assembler.finish(take self) -> Program {
     source: @source,
     branches: @branches,
     image: Frozen.of(@image),
+    strings: @strings,
     max_steps: @max_steps else default_max_steps,
   }
 }

@@ -35,6 +35,7 @@ test "data and buffers are laid out in order" {
   parser = assemble("data magic \"hi\", 7, 'x'\nbuffer name 2\ndata last 9\nr1 = last\naccept")
   expect parser.image.value == ['h', 'i', 7, 'x', 0, 0, 9]
   expect parser.code[0].left.constant == 0x1006
+  expect parser.strings == [['h', 'i']]
 }
 
 test "an address is a sum of registers and constants" {

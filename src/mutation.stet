@@ -1,5 +1,6 @@
 // Makes new inputs from old ones. Every choice comes from the generator that's passed in.
 import random { Rng }
+import ./comparisons { Comparisons, Pair }
 
 // Values that parsers tend to mishandle.
 const boundaries: [u32] = [
@@ -12,8 +13,10 @@ const max_nudge = 16
 // What a new input is made from.
 pub data Material {
   parent: [u8],
-  donor: [u8],     // Another input, to splice pieces from.
-  max_size: Size,  // Nothing is inserted beyond this, but a larger parent isn't cut.
+  donor: [u8],                 // Another input, to splice pieces from.
+  compared: read Comparisons,  // What the parent's run compared.
+  strings: [List<u8>],         // The parser's own strings.
+  max_size: Size,              // Nothing is inserted beyond this, but a larger parent isn't cut.
 }
 
 type Mutation =
@@ -26,6 +29,11 @@ type Mutation =
   | repeat
   | splice
   | swap_tail
+  | borrow_number
+  | borrow_string
+
+// Borrowing a number has a great many choices, of which few help, so it gets more turns.
+const deck: List<Mutation> = Mutation.all + [:borrow_number, :borrow_number, :borrow_number]
 
 // Replaces `child` with the parent, changed by one, two or four mutations. The child is passed in
 // so that its memory can be reused.
@@ -33,7 +41,7 @@ pub fn mutate(edit child: List<u8>, material: Material, edit rng: Rng) {
   child.clear()
   child.extend(material.parent)
   for _ in 0..1 << rng.below(3) {
-    apply(Mutation.all[rng.below(Mutation.all.size)], edit child, material, edit rng)
+    apply(deck[rng.below(deck.size)], edit child, material, edit rng)
   }
 }
 
@@ -65,6 +73,41 @@ fn apply(mutation: Mutation, edit input: List<u8>, material: Material, edit rng:
       tail = material.donor[rng.below(material.donor.size + 1)..]
       insert(edit input, input.size, tail, max_size)
     }
+    :borrow_number => if material.compared.choose(edit rng) is some(pair) {
+      borrow_number(edit input, pair, max_size, edit rng)
+    }
+    :borrow_string => if not material.strings.is_empty() {
+      place(edit input, material.strings[rng.below(material.strings.size)], max_size, edit rng)
+    }
+  }
+}
+
+// One side of a comparison has often come straight from the input. This looks for it there, and
+// puts the other side in its place, which gets past a magic number or a checksum in one step.
+fn borrow_number(edit input: List<u8>, pair: Pair, max_size: Size, edit rng: Rng) {
+  (found, other) = if rng.below(2) == 0 { (pair.left, pair.right) } else { (pair.right, pair.left) }
+
+  // To change the answer of a < or a >, it may have to be one off.
+  wanted = match rng.below(4) {
+    0 => other +% 1
+    1 => other -% 1
+    else => other
+  }
+
+  encoding = Encoding.choose(max(found, wanted), edit rng)
+  width = encoding.width
+  match find_from(input, rng.below(input.size + 1), encoding.bytes(found)[..width]) {
+    some(at) => input[at..at + width].copy_from(encoding.bytes(wanted)[..width])
+    none => place_number(edit input, wanted, max_size, edit rng)
+  }
+}
+
+// Looks from `start` on, and then from the beginning.
+fn find_from(input: [u8], start: Size, piece: [u8]) -> Size? {
+  if input[start..].find_bytes(piece) is some(offset) {
+    start + offset
+  } else {
+    input.find_bytes(piece)
   }
 }
 

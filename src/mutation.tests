@@ -1,5 +1,20 @@
+const words: List<List<u8>> = [['i', 'f'], []]
+
+fn comparisons_of(pair: Pair?) -> Comparisons {
+  var compared = Comparisons(1)
+  if pair is some(values) { compared.record(0, values) }
+  compared
+}
+
 // Returns everything that many tries of one mutation make.
-fn results(mutation: Mutation, material: Material) -> Set<List<u8>> {
+fn results(
+  mutation: Mutation,
+  parent: [u8],
+  donor: [u8] = [],
+  pair: Pair? = none,
+) -> Set<List<u8>> {
+  compared = comparisons_of(pair)
+  material = Material { parent, donor, compared, strings: words, max_size: 16 }
   var rng = random.new(1), made = Set<List<u8>>()
   for _ in 0..2000 {
     var input = copy material.parent
@@ -11,13 +26,11 @@ fn results(mutation: Mutation, material: Material) -> Set<List<u8>> {
 }
 
 fn texts(mutation: Mutation, parent: Str, donor: Str = "") -> List<Text> {
-  results(mutation, Material { parent, donor, max_size: 16 })
-    .map(bytes => bytes.utf8_lossy())
-    .sorted()
+  results(mutation, parent, donor).map(bytes => bytes.utf8_lossy()).sorted()
 }
 
 test "a flip changes one bit, and can reach them all" {
-  flipped = results(:flip_bit, Material { parent: [0, 0], donor: [], max_size: 16 })
+  flipped = results(:flip_bit, [0, 0])
   expect flipped.size == 16 and flipped.all(bytes => bytes.load_le16(0).count_ones() == 1)
 }
 
@@ -29,20 +42,36 @@ test "pieces are deleted, repeated and spliced at every place" {
 }
 
 test "a boundary is written in each width and byte order" {
-  made = results(:boundary, Material { parent: [], donor: [], max_size: 16 })
+  made = results(:boundary, [])
   expect made.has([0x80]) and made.has([0x80, 0]) and made.has([0, 0x80])
   expect made.has([0x7f, 0xff, 0xff, 0xff]) and made.has([0xff, 0xff, 0xff, 0x7f])
+}
+
+test "a compared number takes the place of the other side, in the same byte order" {
+  made = results(:borrow_number, "ab-ba", pair: Pair { left: 0x6162, right: 0x5859 })
+  expect ["XY-ba", "ab-YX", "XZ-ba", "XX-ba"].all(text => made.has(text.bytes))
+}
+
+test "a compared number is put anywhere if the other side isn't in the input" {
+  made = results(:borrow_number, "-", pair: Pair { left: 'a', right: 'X' })
+  expect ["X", "X-", "-X", "-a"].all(text => made.has(text.bytes))
+}
+
+test "the parser's strings are borrowed whole" {
+  expect texts(:borrow_string, "-") == ["-", "-if", "if-"]
 }
 
 test "an input never grows beyond the limit" (
   parent: List<u8>,
   donor: List<u8>,
+  pair: Pair?,
   max_size: u8,
   seed: u64,
 ) {
   var rng = random.new(seed), child = List<u8>()
+  compared = comparisons_of(pair)
   for _ in 0..50 {
-    mutate(edit child, Material { parent, donor, max_size }, edit rng)
+    mutate(edit child, Material { parent, donor, compared, strings: words, max_size }, edit rng)
     expect child.size <= max(Int(max_size), parent.size)
   }
 }

@@ -67,5 +67,6 @@ pub data Program {
   source: List<SourceLine>,  // It has an item for each instruction.
   branches: List<Branch>,
   image: Frozen<List<u8>>,  // What the memory holds at the start of a run.
+  strings: List<List<u8>>,  // The strings in its data, which it may compare a byte at a time.
   max_steps: Size,
 }

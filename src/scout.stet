@@ -2,6 +2,7 @@
 // decides what's kept, so scouts can work side by side and share nothing that changes.
 import random { Rng }
 import ./collection { Collection }
+import ./comparisons { Comparisons }
 import ./failures { Failures }
 import ./machine { Failure }
 import ./mutation { Material }
@@ -18,10 +19,20 @@ pub data Knowledge {
   max_size: Size,
 } where samples.size > 0
 
-pub type Scout { runner: Runner, pub readonly proposals: List<List<u8>> }
+pub type Scout {
+  parser: Frozen<Program>,
+  runner: Runner,
+  compared: Comparisons,
+  pub readonly proposals: List<List<u8>>,
+}
 
 pub fn Scout.new(parser: Frozen<Program>) -> Scout {
-  Scout { runner: Runner(parser), proposals: [] }
+  Scout {
+    parser,
+    runner: Runner(parser),
+    compared: Comparisons(parser.branches.size),
+    proposals: [],
+  }
 }
 
 // Makes this many runs, and replaces the proposals with the inputs that showed something new.
@@ -34,8 +45,16 @@ pub fn Scout.explore(edit self, known: Knowledge, runs: Size, edit rng: Rng) {
   var child = List<u8>()
   for done in 0..runs by runs_per_parent {
     parent = known.choose_parent(edit rng)
+    @runner.record_comparisons(parent, edit @compared)
     for _ in 0..min(runs_per_parent, runs - done) {
-      material = Material { parent, donor: known.choose_donor(edit rng), max_size: known.max_size }
+      material = Material {
+        parent,
+        donor: known.choose_donor(edit rng),
+        compared: @compared,
+        strings: @parser.strings,
+        max_size: known.max_size,
+      }
+
       mutation.mutate(edit child, material, edit rng)
       if @runner.run(child) is :failed(failure) {
         if not known.failures.wants(failure, child.size) { continue }

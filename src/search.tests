@@ -34,6 +34,21 @@ test "it climbs to a failure a branch at a time, with no samples" {
   expect search.inputs().size == 5
 }
 
+test "it gets past a magic number and a checksum by borrowing" {
+  source = """
+      if r1 < 8 goto bad
+      r2 = u32[r0]
+      if r2 != 0xfeedc0de goto bad
+      r2 = r2 * r1
+      r3 = u32[r0 + 4]
+      check r2 != r3
+    bad:
+      reject
+    """
+  search = searched(source, ["0123456789"], 10_000)
+  expect search.failing_inputs().map(input => input.load_le32(0)) == [0xfeed_c0de]
+}
+
 test "it makes exactly as many runs as it's asked to" {
   runs = each(0, 1, 257, 4097)
   expect searched("accept", [], runs).runs == runs

@@ -1,0 +1,21 @@
+fn chosen_lefts(compared: Comparisons) -> List<u32> {
+  var rng = random.new(1), lefts = Set<u32>()
+  for _ in 0..500 {
+    if compared.choose(edit rng) is some(pair) { lefts.add(pair.left) }
+  }
+
+  lefts.keys().sorted()
+}
+
+test "each branch keeps its latest pairs, until they're cleared" {
+  var compared = Comparisons(3)
+  compared.record(0, Pair { left: 500, right: 0 })
+  for n in 1..=20 { compared.record(2, Pair { left: u32(n), right: 0 }) }
+  expect chosen_lefts(compared) == [13, 14, 15, 16, 17, 18, 19, 20, 500]
+
+  compared.clear()
+  expect chosen_lefts(compared).is_empty()
+
+  compared.record(2, Pair { left: 7, right: 0 })
+  expect chosen_lefts(compared) == [7]
+}
