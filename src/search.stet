@@ -4,9 +4,11 @@
 import random
 import ./collection { Collection }
 import ./failures { FailingCase, Failures }
+import ./machine { Failure, Outcome }
 import ./program { Program }
 import ./runner { Runner }
 import ./scout { Knowledge, Scout }
+import ./shrink
 
 // Changing either of these changes what each seed gives.
 const scout_count = 16
@@ -86,8 +88,25 @@ pub fn Search.results(self) -> Results uses nothing {
 
 // A run that fails doesn't count as coverage, so that every test in the collection passes.
 fn consider(edit known: Knowledge, edit runner: Runner, parser: Frozen<Program>, input: [u8]) {
-  match runner.run(input) {
-    :failed(failure) => known.failures.offer(parser, input, failure)
-    :accepted | :rejected => known.collection.offer(input, runner.hits)
+  outcome = runner.run(input)
+  if outcome is :failed(failure) {
+    if not known.failures.wants(failure, input.size) { return }
+    least = shrink.minimize(input, shorter => shows_bug(runner.run(shorter), failure))
+
+    // If it runs out of steps, the shorter input may do so at another line.
+    :failed(own_failure) = runner.run(least) else panic("an input failed once, and then didn't")
+    known.failures.offer(parser, least, own_failure)
+  } else if known.collection.seen.is_extended_by(runner.hits) {
+    reached = runner.hits.coverage()
+    trimmed = shrink.trim(
+      input,
+      shorter => runner.run(shorter) == outcome and runner.hits.coverage() == reached,
+    )
+    if runner.run(trimmed) != outcome { panic("an input passed once, and then didn't") }
+    known.collection.offer(trimmed, runner.hits)
   }
+}
+
+fn shows_bug(outcome: Outcome, bug: Failure) -> Bool {
+  outcome is :failed(failure) and failures.is_same_bug(failure, bug)
 }

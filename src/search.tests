@@ -71,6 +71,12 @@ test "a sample that fails is saved, and still leads to tests" {
   expect search.inputs().size == 1
 }
 
+test "tests and failures lose the bytes that don't matter" {
+  search = searched(staircase, ["\u{10} 0@ and more", "\u{10} and more"], 0)
+  expect search.failing_inputs() == [[0x10, 0x20, 0x30, 0x40]]
+  expect search.inputs().map(input => input.size) == [4]
+}
+
 test "a parser with no branches has no tests" {
   expect searched("accept", ["a"], 500).inputs().is_empty()
 }

@@ -1,0 +1,44 @@
+// Cuts the bytes that don't matter out of an input. The caller says what has to stay the same.
+
+// A long input is tried at only about this many places for each size of cut.
+const max_places = 256
+
+const longest_short_cut = 16
+
+// Tries cuts of half the input, then a quarter, and so on. It's quick enough to use on every find.
+pub fn trim(input: [u8], is_same: fn([u8]) -> Bool) -> List<u8> {
+  var best = copy input, size = input.size
+  while size >= max(1, best.size / max_places) {
+    cut_where_possible(edit best, size, size, is_same)
+    size /= 2
+  }
+
+  best
+}
+
+// Also tries short cuts of every size, and so can remove a whole field or record wherever it lies.
+pub fn minimize(input: [u8], is_same: fn([u8]) -> Bool) -> List<u8> {
+  var best = copy input
+  loop {
+    size_before = best.size
+    best = trim(best, is_same)
+    for size in reverse 1..=longest_short_cut {
+      cut_where_possible(edit best, size, max(1, best.size / max_places), is_same)
+    }
+
+    // On a long input, a pass that gains little isn't worth repeating.
+    if size_before - best.size <= size_before / max_places { return best }
+  }
+}
+
+fn cut_where_possible(edit best: List<u8>, size: Size, stride: Size, is_same: fn([u8]) -> Bool) {
+  require size >= 1, stride >= 1
+
+  var candidate = List<u8>(), at = 0
+  while at < best.size {
+    candidate.clear()
+    candidate.extend(best[..at])
+    candidate.extend(best[min(at + size, best.size)..])
+    if is_same(candidate) { swap(edit best, edit candidate) } else { at += stride }
+  }
+}
