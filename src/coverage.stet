@@ -40,6 +40,16 @@ pub fn Coverage.is_extended_by(self, hits: Hits) -> Bool {
   false
 }
 
+pub fn Coverage.covers(self, other: Coverage) -> Bool {
+  require other.ranges.size == @ranges.size
+
+  for branch, ranges in other.ranges {
+    if ranges & ~@ranges[branch] != 0 { return false }
+  }
+
+  true
+}
+
 pub fn Coverage.add(edit self, other: Coverage) {
   require other.ranges.size == @ranges.size
 
@@ -47,6 +57,20 @@ pub fn Coverage.add(edit self, other: Coverage) {
 }
 
 pub fn Coverage.has_branch(self, branch: Int) -> Bool { @ranges[branch] != 0 }
+
+// Lists the ranges that were reached, each as 8 times its branch plus its place among the ranges.
+pub fn Coverage.goals(self) -> List<Size> {
+  var goals = List<Size>()
+  for branch, ranges in @ranges {
+    var left = ranges
+    while left != 0 {
+      goals.push(8 * branch + left.trailing_zeros())
+      left &= left - 1
+    }
+  }
+
+  goals
+}
 
 fn blank_map(branch_count: Size) -> List<u8> { List.filled(branch_count.round_up(8), 0) }
 

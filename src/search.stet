@@ -2,7 +2,7 @@
 // proposals are considered in order. A scout's random numbers depend only on the seed, the round
 // and its place in the list, so neither the number of cores nor their timing can change the result.
 import random
-import ./collection { Collection }
+import ./collection { Case, Collection }
 import ./failures { FailingCase, Failures }
 import ./machine { Failure, Outcome }
 import ./program { Program }
@@ -81,7 +81,7 @@ pub fn Search.results(self) -> Results uses nothing {
   Results {
     seed: @seed,
     runs: @runs,
-    collection: @known.collection,
+    collection: @known.collection.compacted(),
     failures: @known.failures.cases.sorted_by(case => case.failure.instruction),
   }
 }
@@ -102,8 +102,7 @@ fn consider(edit known: Knowledge, edit runner: Runner, parser: Frozen<Program>,
       input,
       shorter => runner.run(shorter) == outcome and runner.hits.coverage() == reached,
     )
-    if runner.run(trimmed) != outcome { panic("an input passed once, and then didn't") }
-    known.collection.offer(trimmed, runner.hits)
+    known.collection.offer(Case { input: trimmed, coverage: reached })
   }
 }
 
