@@ -3,6 +3,7 @@ import cli
 import file_trees { TreeWriter }
 import io
 import printf
+import sockets { SignalQueue }
 import system
 import ./assembler
 import ./machine
@@ -12,6 +13,7 @@ import ./search { Results, Search }
 
 const exit_parser_failed: u8 = 1
 const exit_trouble: u8 = 2
+const progress_interval = 5s
 
 // Finds test inputs for a parser, by running it on a simulated machine.
 type Command =
@@ -54,13 +56,21 @@ fn main() -> u8 {
 // Returns whether any input made the parser fail.
 fn perform(command: Command) -> Bool {
   match command {
-    :find(parser, samples, options) => find(read_parser(parser), read_inputs(samples), options)
+    :find(parser_file, sample_files, options) => {
+      (parser, samples) = (read_parser(parser_file), read_inputs(sample_files))
+      sockets.receive_signals([:int, :term], signals => find(parser, samples, options, signals))
+    }
     :run(parser, inputs) => replay(read_parser(parser), read_inputs(inputs))
   }
 }
 
 // The folder appears whole or not at all, and never replaces one that has anything in it.
-fn find(parser: Frozen<Program>, samples: [InputFile], options: FindOptions) -> Bool {
+fn find(
+  parser: Frozen<Program>,
+  samples: [InputFile],
+  options: FindOptions,
+  signals: SignalQueue,
+) -> Bool {
   tree_options = system.TreeOptions {
     max_total_bytes: Size.largest(),
     max_entries: Size.largest(),
@@ -72,7 +82,7 @@ fn find(parser: Frozen<Program>, samples: [InputFile], options: FindOptions) -> 
 
   // The search is inside the save, so that a folder that can't be made is refused before it starts.
   file_trees.save_tree_with(options.out.path(), tree_options, (edit tree) => {
-    results = explore(parser, samples, options)
+    results = explore(parser, samples, options, signals)
     summary = report.summary(parser.value, results)
     has_failures = not results.failures.is_empty()
     save(edit tree, parser.value, results, summary)
@@ -84,9 +94,23 @@ fn find(parser: Frozen<Program>, samples: [InputFile], options: FindOptions) -> 
   has_failures
 }
 
-fn explore(parser: Frozen<Program>, samples: [InputFile], options: FindOptions) -> Results {
+// A signal stops it between rounds, so the results are those of a search with fewer runs.
+fn explore(
+  parser: Frozen<Program>,
+  samples: [InputFile],
+  options: FindOptions,
+  signals: SignalQueue,
+) -> Results {
   var search = Search(parser, samples.map(sample => sample.bytes), options.seed, options.max_size)
-  while search.runs < options.runs { search.advance(options.runs) }
+  var last_progress = Clock.monotonic()
+  while search.runs < options.runs and signals.next(wait: 0s) is none {
+    search.advance(options.runs)
+    if Clock.monotonic() - last_progress >= progress_interval {
+      io.print_error(report.progress(search))
+      last_progress = Clock.monotonic()
+    }
+  }
+
   search.results()
 }
 

@@ -1,7 +1,7 @@
 // Puts results into words, and names their files.
 import ./machine { Failure, Outcome }
 import ./program { Program, Way }
-import ./search { Results }
+import ./search { Results, Search }
 
 pub fn describe(parser: Program, outcome: Outcome) -> Text {
   match outcome {
@@ -19,6 +19,12 @@ pub fn test_name(index: Size, count: Size) -> Text {
 // A line has one instruction, so different bugs get different names.
 pub fn failure_name(parser: Program, failure: Failure) -> Text {
   "failures/line-{parser.source[failure.instruction].number}-{failure.fault.name.replace("_", "-")}"
+}
+
+pub fn progress(search: Search) -> Text {
+  kept = search.known.collection.cases.size.with_noun("input", "inputs")
+  failures = search.known.failures.cases.size.with_noun("failure", "failures")
+  "{search.runs.with_commas()} runs, {kept} kept, {failures}"
 }
 
 pub fn summary(parser: Program, results: Results) -> Text {
