@@ -40,6 +40,19 @@ pub fn Coverage.is_extended_by(self, hits: Hits) -> Bool {
   false
 }
 
+// Returns whether this is just what the run reached, without building the run's coverage.
+pub fn Coverage.matches(self, hits: Hits) -> Bool {
+  require hits.counts.size == @ranges.size
+
+  for word in 0..@ranges.size / 8 {
+    counts = hits.counts.load_le64(8 * word)
+    ranges = @ranges.load_le64(8 * word)
+    if counts | ranges != 0 and ranges_of(counts) != ranges { return false }
+  }
+
+  true
+}
+
 pub fn Coverage.covers(self, other: Coverage) -> Bool {
   require other.ranges.size == @ranges.size
 

@@ -46,6 +46,7 @@ test "it agrees with a set of branches and ranges" (runs: List<List<(BranchNumbe
 
     hits = hits_of(run)
     expect seen.is_extended_by(hits) == (model.size > size_before)
+    expect hits.coverage().matches(hits) and seen.matches(hits) == (seen == hits.coverage())
     expect seen.covers(hits.coverage()) == (model.size == size_before)
     seen.add(hits.coverage())
     expect seen.goals() == model.map(((branch, range)) => 8 * branch + range - 1).sorted()

@@ -50,8 +50,8 @@ pub inline fn Machine.run(edit self, input: [u8], on_branch: fn(Int, u32, u32)) 
   var next: Size = 0
   for _ in 0..@program.max_steps {
     at = next
-    next += 1
     instruction = code[at]
+    next = at + 1
     left = registers[instruction.left.register] +% instruction.left.constant
     right = registers[instruction.right.register] +% instruction.right.constant
     address = left +% registers[instruction.index]

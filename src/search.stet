@@ -98,10 +98,8 @@ fn consider(edit known: Knowledge, edit runner: Runner, parser: Frozen<Program>,
     known.failures.offer(parser, least, own_failure)
   } else if known.collection.seen.is_extended_by(runner.hits) {
     reached = runner.hits.coverage()
-    trimmed = shrink.trim(
-      input,
-      shorter => runner.run(shorter) == outcome and runner.hits.coverage() == reached,
-    )
+    trimmed =
+      shrink.trim(input, shorter => runner.run(shorter) == outcome and reached.matches(runner.hits))
     known.collection.offer(Case { input: trimmed, coverage: reached })
   }
 }
