@@ -12,8 +12,15 @@ pub type Memory {
   is_dirty: List<Bool>,  // It has an item for each page.
   dirty_pages: List<Size>,
 }
+  claim @bytes.size == @image.value.size and @is_dirty.size == @bytes.size.ceil_div(page_size)
+
+  // No write goes unrecorded.
+  claim every at in 0..@bytes.size { @is_dirty[at / page_size] or @bytes[at] == @image.value[at] }
+  claim every page in 0..@is_dirty.size { if @is_dirty[page] { @dirty_pages.has(page) } }
 
 pub fn Memory.new(image: Frozen<List<u8>>) -> Memory {
+  claim result.bytes == image.value and result.image == image
+
   Memory {
     image,
     bytes: image.value,
@@ -39,6 +46,9 @@ pub inline fn Memory.store(edit self, at: Int, width: Width, value: u32) -> Bool
 }
 
 pub fn Memory.reset(edit self) {
+  // Whatever was stored, the memory is then as it was when it was new.
+  claim @bytes == @image.value and @image == old @image
+
   for page in @dirty_pages {
     start = page * page_size
     end = min(start + page_size, @bytes.size)
