@@ -20,6 +20,9 @@ pub inline fn Hits.record(edit self, branch: Int) {
 pub fn Hits.clear(edit self) { @counts.fill(0) }
 
 pub fn Hits.coverage(self) -> Coverage {
+  claim result.ranges.size == @counts.size
+  claim every branch, count in @counts { result.ranges[branch] == range_bit(count) }
+
   var ranges = List<u8>()
   for word in 0..@counts.size / 8 { ranges.put_le64(ranges_of(@counts.load_le64(8 * word))) }
   Coverage { ranges }
@@ -31,10 +34,14 @@ pub fn Coverage.new(branch_count: Size) -> Coverage { Coverage { ranges: blank_m
 // every run, and nearly always says no.
 pub fn Coverage.is_extended_by(self, hits: Hits) -> Bool {
   require hits.counts.size == @ranges.size
+  claim result == any branch, count in hits.counts { range_bit(count) & ~@ranges[branch] != 0 }
 
   for word in 0..@ranges.size / 8 {
-    counts = hits.counts.load_le64(8 * word)
-    if counts != 0 and ranges_of(counts) & ~@ranges.load_le64(8 * word) != 0 { return true }
+    invariant every branch in 0..8 * word { range_bit(hits.counts[branch]) & ~@ranges[branch] == 0 }
+
+    proof loaded_word_has_bytes(hits.counts, 8 * word)
+    proof loaded_word_has_bytes(@ranges, 8 * word)
+    if has_new_range(hits.counts.load_le64(8 * word), @ranges.load_le64(8 * word)) { return true }
   }
 
   false
@@ -43,11 +50,18 @@ pub fn Coverage.is_extended_by(self, hits: Hits) -> Bool {
 // Returns whether this is just what the run reached, without building the run's coverage.
 pub fn Coverage.matches(self, hits: Hits) -> Bool {
   require hits.counts.size == @ranges.size
+  claim if result {
+    every branch, count in hits.counts { @ranges[branch] == range_bit(count) }
+  }
 
   for word in 0..@ranges.size / 8 {
-    counts = hits.counts.load_le64(8 * word)
-    ranges = @ranges.load_le64(8 * word)
-    if counts | ranges != 0 and ranges_of(counts) != ranges { return false }
+    invariant every branch in 0..8 * word { @ranges[branch] == range_bit(hits.counts[branch]) }
+
+    proof loaded_word_has_bytes(hits.counts, 8 * word)
+    proof loaded_word_has_bytes(@ranges, 8 * word)
+    if not has_same_ranges(hits.counts.load_le64(8 * word), @ranges.load_le64(8 * word)) {
+      return false
+    }
   }
 
   true
@@ -87,6 +101,19 @@ pub fn Coverage.goals(self) -> List<Size> {
 
 fn blank_map(branch_count: Size) -> List<u8> { List.filled(branch_count.round_up(8), 0) }
 
+// Most words are all zeros, so this and the next function test for that first.
+inline fn has_new_range(counts: u64, seen: u64) -> Bool {
+  claim result == any k in 0..8 { range_bit(byte_of(counts, k)) & ~byte_of(seen, k) != 0 } by bits
+
+  counts != 0 and ranges_of(counts) & ~seen != 0
+}
+
+inline fn has_same_ranges(counts: u64, ranges: u64) -> Bool {
+  claim result == every k in 0..8 { byte_of(ranges, k) == range_bit(byte_of(counts, k)) } by bits
+
+  counts | ranges == 0 or ranges_of(counts) == ranges
+}
+
 // Turns each of eight counts into the bit for its range.
 inline fn ranges_of(counts: u64) -> u64 {
   claim every k in 0..8 { byte_of(result, k) == range_bit(byte_of(counts, k)) } by bits
@@ -110,7 +137,7 @@ inline fn at_least(counts: u64, low: u64) -> u64 {
   (((counts & ~high_bits) + (128 - low) * ones) | counts) & high_bits
 }
 
-// The ranges, a count at a time. The claim above says that the word tricks agree with it.
+// The ranges, a count at a time. The claims above say that the word tricks agree with it.
 spec fn range_bit(count: u8) -> u8 {
   match count {
     0 => 0

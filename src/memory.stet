@@ -16,7 +16,9 @@ pub type Memory {
 
   // No write goes unrecorded.
   claim every at in 0..@bytes.size { @is_dirty[at / page_size] or @bytes[at] == @image.value[at] }
-  claim every page in 0..@is_dirty.size { if @is_dirty[page] { @dirty_pages.has(page) } }
+  claim every page in 0..@is_dirty.size {
+    if @is_dirty[page] { @dirty_pages.has(page) }
+  }
 
 pub fn Memory.new(image: Frozen<List<u8>>) -> Memory {
   claim result.bytes == image.value and result.image == image
