@@ -29,6 +29,8 @@ pub fn is_same_bug(a: Failure, b: Failure) -> Bool {
 }
 
 fn confirm(parser: Frozen<Program>, input: [u8], failure: Failure) -> FailingCase {
+  claim machine.run_fresh(parser, result.input) == :failed(result.failure)
+
   if machine.run_fresh(parser, input) != :failed(failure) {
     panic("a failure didn't happen again on a fresh machine, so a reset has left something behind")
   }

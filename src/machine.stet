@@ -31,6 +31,8 @@ pub fn Machine.new(parser: Frozen<Program>) -> Machine {
 
 // Runs the input on a machine that has never run anything.
 pub fn run_fresh(parser: Frozen<Program>, input: [u8]) -> Outcome {
+  claim terminates
+
   var machine = Machine(parser)
   machine.run(input, (_, _, _) => {})
 }

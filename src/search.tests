@@ -1,4 +1,6 @@
 import ./assembler
+import ./machine { Machine }
+import ./random_parsers
 
 fn searched(source: Str, samples: [Text], runs: Size, seed: u64 = 1) -> Search {
   parser = Frozen.of(assembler.assemble(source))
@@ -79,4 +81,33 @@ test "tests and failures lose the bytes that don't matter" {
 
 test "a parser with no branches has no tests" {
   expect searched("accept", ["a"], 500).inputs().is_empty()
+}
+
+// The branches and ranges that an input reaches on a fresh machine, by plain counting.
+fn plain_goals(parser: Frozen<Program>, input: [u8]) -> Set<(Int, Int)> {
+  var fresh = Machine(parser), counts = Map<Int, Int>()
+  outcome = fresh.run(input, (branch, _, _) => { counts.increment(branch) })
+  expect outcome is :accepted | :rejected
+  Set.of(
+    counts.map(
+      (branch, count) => (branch, [1, 2, 3, 4, 8, 16, 32, 128].count(start => count >= start))
+    )
+  )
+}
+
+test "the rules hold for any parser" (seed: u64) {
+  search = searched(random_parsers.source(seed), ["sample", "another sample"], 500, seed)
+  results = search.results()
+
+  var reached = Set<(Int, Int)>()
+  for case in results.collection.cases {
+    goals = plain_goals(search.parser, case.input)
+    expect not reached.has_all(goals)
+    reached.add_all(goals)
+  }
+
+  for input in search.inputs() { expect reached.has_all(plain_goals(search.parser, input)) }
+  for case in results.failures {
+    expect machine.run_fresh(search.parser, case.input) == :failed(case.failure)
+  }
 }
