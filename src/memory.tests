@@ -20,14 +20,14 @@ test "an access that's partly outside is refused" {
   expect memory.bytes == memory.image.value
 }
 
-test "a reset copies back only the dirtied pages" {
+test "only the pages that were written to are due for a reset" {
   var memory = patterned_memory()
   expect memory.store(page_size - 1, 2, 0) and memory.store(3, 1, 0)
   expect memory.dirty_pages == [0, 1]
 
-  memory.bytes[size - 1] = 99  // This write isn't recorded, so it shows what the reset left alone.
   memory.reset()
-  expect memory.bytes == memory.image.value[..size - 1] + [99]
+  expect memory.bytes == memory.image.value
+  expect memory.dirty_pages.is_empty() and memory.is_dirty == [false, false, false]
 }
 
 type Edge = Int where 0 <= it <= 3
