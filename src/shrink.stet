@@ -34,11 +34,20 @@ pub fn minimize(input: [u8], is_same: fn([u8]) -> Bool) -> List<u8> {
 fn cut_where_possible(edit best: List<u8>, size: Size, stride: Size, is_same: fn([u8]) -> Bool) {
   require size >= 1, stride >= 1
 
-  var candidate = List<u8>(), at = 0
+  var candidate = List<u8>(), at = 0, cut = size
   while at < best.size {
     candidate.clear()
     candidate.extend(best[..at])
-    candidate.extend(best[min(at + size, best.size)..])
-    if is_same(candidate) { swap(edit best, edit candidate) } else { at += stride }
+    candidate.extend(best[min(at + cut, best.size)..])
+    if is_same(candidate) {
+      swap(edit best, edit candidate)
+
+      // Without this, a long run of records would take a try for each one.
+      cut *= 2
+    } else if cut > size {
+      cut = size
+    } else {
+      at += stride
+    }
   }
 }

@@ -31,3 +31,13 @@ test "a long input takes a limited number of tries" {
 
   expect kept.size == 100_000 and tries < 4 * max_places
 }
+
+test "a long run of records doesn't take a try for each" {
+  var input = copy "{"<aaaa".repeat(3000)}<xxxx".bytes, tries = 0
+  cut_where_possible(edit input, 5, 1, bytes => {
+    tries += 1
+    bytes.ends_with("<xxxx")
+  })
+
+  expect input == "<xxxx".bytes and tries < 100
+}
