@@ -39,6 +39,19 @@ data Trouble { message: Text }
 
 data InputFile { name: Text, bytes: List<u8> }
 
+// It writes only its new folder, and that never takes the place of one with files in it.
+claim never uses files except [
+  io.read,
+  io.read_text,
+  io.stat,
+  io.list_names,
+  file_trees.save_tree_with,
+  TreeWriter.add_folder,
+  TreeWriter.add_file,
+]
+
+claim before file_trees.save_tree_with(_, options, _) { not options.replace_target }
+
 fn main() -> u8 {
   command = cli.read<Command>("burrow") catch problem { return cli.report(problem) }
   has_failures = perform(command) catch problem {

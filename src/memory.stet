@@ -13,6 +13,7 @@ pub type Memory {
   dirty_pages: List<Size>,
 }
   claim @bytes.size == @image.value.size and @is_dirty.size == @bytes.size.ceil_div(page_size)
+  claim every page in @dirty_pages { page < @is_dirty.size }
 
   // No write goes unrecorded.
   claim every at in 0..@bytes.size { @is_dirty[at / page_size] or @bytes[at] == @image.value[at] }
@@ -50,6 +51,7 @@ pub inline fn Memory.store(edit self, at: Int, width: Width, value: u32) -> Bool
 pub fn Memory.reset(edit self) {
   // Whatever was stored, the memory is then as it was when it was new.
   claim @bytes == @image.value and @image == old @image
+  claim never panics
 
   for page in @dirty_pages {
     start = page * page_size
