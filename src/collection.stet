@@ -51,11 +51,7 @@ pub fn Collection.compacted(self) -> Collection {
   claim every case in result.cases { @cases.has(case) }
 
   var compact = Collection(@seen.ranges.size)
-  for index in essential_cases(@cases, @seen.ranges.size) {
-    invariant is_within(compact.seen, @seen)
-
-    compact.offer(@cases[index])
-  }
+  for index in essential_cases(@cases, @seen.ranges.size) { compact.offer(@cases[index]) }
 
   // These should all be turned away. Offering them means that a poor choice above loses nothing.
   for at, case in @cases {

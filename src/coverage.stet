@@ -39,8 +39,8 @@ pub fn Coverage.is_extended_by(self, hits: Hits) -> Bool {
   for word in 0..@ranges.size / 8 {
     invariant every branch in 0..8 * word { range_bit(hits.counts[branch]) & ~@ranges[branch] == 0 }
 
-    proof loaded_word_has_bytes(hits.counts, 8 * word)
-    proof loaded_word_has_bytes(@ranges, 8 * word)
+    proof loaded_word_has_bytes(hits.counts, 8 * word)  // A word is eight branches' counts,
+    proof loaded_word_has_bytes(@ranges, 8 * word)      // or the same eight branches' ranges.
     if has_new_range(hits.counts.load_le64(8 * word), @ranges.load_le64(8 * word)) { return true }
   }
 
@@ -57,8 +57,8 @@ pub fn Coverage.matches(self, hits: Hits) -> Bool {
   for word in 0..@ranges.size / 8 {
     invariant every branch in 0..8 * word { @ranges[branch] == range_bit(hits.counts[branch]) }
 
-    proof loaded_word_has_bytes(hits.counts, 8 * word)
-    proof loaded_word_has_bytes(@ranges, 8 * word)
+    proof loaded_word_has_bytes(hits.counts, 8 * word)  // A word is eight branches' counts,
+    proof loaded_word_has_bytes(@ranges, 8 * word)      // or the same eight branches' ranges.
     if not has_same_ranges(hits.counts.load_le64(8 * word), @ranges.load_le64(8 * word)) {
       return false
     }
