@@ -14,3 +14,18 @@
 5. Making the collection compact loses nothing that the search reached.
 6. Whatever my parser does, the command survives it and tells me.
 7. My samples and my earlier results are never overwritten, and I never get half a collection.
+
+## Other rules
+- A run that fails isn't coverage, so every test passes. A branch that only failing inputs take is
+  reported as missed.
+- Failures of the same kind at the same line are one bug, and the shortest input found is saved.
+  Running out of steps is one bug wherever it happens.
+- Tests and failures are shrunk, so a sample may be saved with fewer bytes, or not at all.
+- Tests are numbered from the shortest up.
+- The samples' names and order don't affect the results.
+- In a folder of inputs, subfolders are skipped.
+- An input may have up to 1 GiB. A sample that's larger than `--max-size` is still run whole.
+- `--out` has to be a new or an empty folder, in one that exists. That's checked before the search.
+- Ctrl-C and SIGTERM take effect between rounds of 4,096 runs. The report says how many runs were
+  made, and that number as `--runs` gives the same results.
+- A long search prints its progress on standard error every five seconds.
