@@ -50,9 +50,7 @@ pub fn Coverage.is_extended_by(self, hits: Hits) -> Bool {
 // Returns whether this is just what the run reached, without building the run's coverage.
 pub fn Coverage.matches(self, hits: Hits) -> Bool {
   require hits.counts.size == @ranges.size
-  claim if result {
-    every branch, count in hits.counts { @ranges[branch] == range_bit(count) }
-  }
+  claim result == every branch, count in hits.counts { @ranges[branch] == range_bit(count) }
 
   for word in 0..@ranges.size / 8 {
     invariant every branch in 0..8 * word { @ranges[branch] == range_bit(hits.counts[branch]) }
