@@ -19,7 +19,7 @@ fn kept(inputs: [Text]) -> List<Text> {
   var runner = Runner(parser), collection = Collection(parser.branches.size)
   for input in inputs {
     expect runner.run(input) == :accepted
-    collection.offer(Case { input: input.bytes, coverage: runner.hits.coverage() })
+    collection.offer(Case { input: input.bytes, goals: runner.hits.coverage().goals() })
   }
 
   collection.cases.map(case => case.input.utf8_lossy())
@@ -39,7 +39,7 @@ fn collection_of(runs: [List<BranchNumber>]) -> Collection {
   for run in runs {
     var hits = Hits(10)
     for branch in run { hits.record(branch) }
-    collection.offer(Case { input: run.map(branch => u8(branch)), coverage: hits.coverage() })
+    collection.offer(Case { input: run.map(branch => u8(branch)), goals: hits.coverage().goals() })
   }
 
   collection
@@ -55,7 +55,7 @@ test "compacting drops what other cases cover, and puts the shortest first" {
   expect compact_inputs([]).is_empty()
 }
 
-fn goals_of(cases: [Case]) -> Set<Size> { Set.of(cases.flat_map(case => case.coverage.goals())) }
+fn goals_of(cases: [Case]) -> Set<Goal> { Set.of(cases.flat_map(case => case.goals)) }
 
 test "a compact collection loses nothing, and needs every case" (runs: List<List<BranchNumber>>) {
   full = collection_of(runs)

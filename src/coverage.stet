@@ -11,6 +11,10 @@ pub type Hits { pub readonly counts: List<u8> } where counts.size % 8 == 0
 // The ranges of hit counts that some runs have reached. A branch's byte has a bit for each range.
 pub type Coverage { pub readonly ranges: List<u8> } where ranges.size % 8 == 0
 
+// A branch, and the bits for some of its ranges. A list of these is a coverage without its zeros,
+// which is much smaller where a run reaches only a little of a large parser.
+pub data Goal { branch: u32, ranges: u8 }
+
 pub fn Hits.new(branch_count: Size) -> Hits { Hits { counts: blank_map(branch_count) } }
 
 pub inline fn Hits.record(edit self, branch: Int) {
@@ -65,33 +69,20 @@ pub fn Coverage.matches(self, hits: Hits) -> Bool {
   true
 }
 
-pub fn Coverage.covers(self, other: Coverage) -> Bool {
-  require other.ranges.size == @ranges.size
-
-  for branch, ranges in other.ranges {
-    if ranges & ~@ranges[branch] != 0 { return false }
-  }
-
-  true
+pub fn Coverage.covers(self, goals: [Goal]) -> Bool {
+  goals.all(goal => goal.ranges & ~@ranges[goal.branch] == 0)
 }
 
-pub fn Coverage.add(edit self, other: Coverage) {
-  require other.ranges.size == @ranges.size
-
-  for branch, ranges in other.ranges { @ranges[branch] |= ranges }
+pub fn Coverage.add(edit self, goals: [Goal]) {
+  for goal in goals { @ranges[goal.branch] |= goal.ranges }
 }
 
 pub fn Coverage.has_branch(self, branch: Int) -> Bool { @ranges[branch] != 0 }
 
-// Lists the ranges that were reached, each as 8 times its branch plus its place among the ranges.
-pub fn Coverage.goals(self) -> List<Size> {
-  var goals = List<Size>()
+pub fn Coverage.goals(self) -> List<Goal> {
+  var goals = List<Goal>()
   for branch, ranges in @ranges {
-    var left = ranges
-    while left != 0 {
-      goals.push(8 * branch + left.trailing_zeros())
-      left &= left - 1
-    }
+    if ranges != 0 { goals.push(Goal { branch: u32(branch), ranges }) }
   }
 
   goals

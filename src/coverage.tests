@@ -20,7 +20,7 @@ test "a count is new only where a range starts" {
   for count in 1..=600 {
     hits.record(branch)
     if seen.is_extended_by(hits) { new_counts.push(count) }
-    seen.add(hits.coverage())
+    seen.add(hits.coverage().goals())
   }
 
   expect new_counts == [1, 2, 3, 4, 8, 16, 32, 128]
@@ -47,8 +47,12 @@ test "it agrees with a set of branches and ranges" (runs: List<List<(BranchNumbe
     hits = hits_of(run)
     expect seen.is_extended_by(hits) == (model.size > size_before)
     expect hits.coverage().matches(hits) and seen.matches(hits) == (seen == hits.coverage())
-    expect seen.covers(hits.coverage()) == (model.size == size_before)
-    seen.add(hits.coverage())
-    expect seen.goals() == model.map(((branch, range)) => 8 * branch + range - 1).sorted()
+    expect seen.covers(hits.coverage().goals()) == (model.size == size_before)
+    seen.add(hits.coverage().goals())
+    for branch in 0..branch_count {
+      for range in 1..=8 {
+        expect model.has((branch, range)) == ((seen.ranges[branch] >> (range - 1)) & 1 == 1)
+      }
+    }
   }
 }

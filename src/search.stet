@@ -100,7 +100,7 @@ fn consider(edit known: Knowledge, edit runner: Runner, parser: Frozen<Program>,
     reached = runner.hits.coverage()
     trimmed =
       shrink.trim(input, shorter => runner.run(shorter) == outcome and reached.matches(runner.hits))
-    known.collection.offer(Case { input: trimmed, coverage: reached })
+    known.collection.offer(Case { input: trimmed, goals: reached.goals() })
   }
 }
 
