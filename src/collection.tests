@@ -19,7 +19,7 @@ fn kept(inputs: [Text]) -> List<Text> {
   var runner = Runner(parser), collection = Collection(parser.branches.size)
   for input in inputs {
     expect runner.run(input) == :accepted
-    collection.offer(Case { input: input.bytes, goals: runner.hits.coverage().goals() })
+    collection.offer(Case { input: input.bytes, goals: runner.hits.goals() })
   }
 
   collection.cases.map(case => case.input.utf8_lossy())
@@ -39,7 +39,7 @@ fn collection_of(runs: [List<BranchNumber>]) -> Collection {
   for run in runs {
     var hits = Hits(10)
     for branch in run { hits.record(branch) }
-    collection.offer(Case { input: run.map(branch => u8(branch)), goals: hits.coverage().goals() })
+    collection.offer(Case { input: run.map(branch => u8(branch)), goals: hits.goals() })
   }
 
   collection

@@ -1,4 +1,4 @@
-const branch_count = 19  // This makes three words, and the last is partly padding.
+const branch_count = 259  // This makes three regions, and the last is mostly padding.
 
 type BranchNumber = Int where 0 <= it < branch_count
 type Count = Int where 0 <= it <= 600
@@ -16,11 +16,11 @@ fn plain_range(count: Int) -> Int { [1, 2, 3, 4, 8, 16, 32, 128].count(start => 
 
 test "a count is new only where a range starts" {
   var seen = Coverage(branch_count), hits = Hits(branch_count), new_counts = List<Int>()
-  branch = each(0, 7, 8, 18)
+  branch = each(0, 7, 8, 18, 31, 32, 127, 128, 258)
   for count in 1..=600 {
     hits.record(branch)
     if seen.is_extended_by(hits) { new_counts.push(count) }
-    seen.add(hits.coverage().goals())
+    seen.add(hits.goals())
   }
 
   expect new_counts == [1, 2, 3, 4, 8, 16, 32, 128]
@@ -35,6 +35,16 @@ test "fewer hits are new too, but none aren't" {
   expect not seen.is_extended_by(hits)
 }
 
+test "a large map's regions have several blocks, and all are scanned and cleared" {
+  var hits = Hits(20_000)
+  branch = each(0, 128, 511, 512, 19_999)
+  hits.record(branch)
+  expect Coverage(20_000).is_extended_by(hits)
+  expect hits.goals() == [Goal { branch: u32(branch), ranges: 1 }]
+  hits.clear()
+  expect hits.counts.all(count => count == 0)
+}
+
 test "it agrees with a set of branches and ranges" (runs: List<List<(BranchNumber, Count)>>) {
   var seen = Coverage(branch_count), model = Set<(Int, Int)>()
   for run in runs {
@@ -47,8 +57,8 @@ test "it agrees with a set of branches and ranges" (runs: List<List<(BranchNumbe
     hits = hits_of(run)
     expect seen.is_extended_by(hits) == (model.size > size_before)
     expect hits.coverage().matches(hits) and seen.matches(hits) == (seen == hits.coverage())
-    expect seen.covers(hits.coverage().goals()) == (model.size == size_before)
-    seen.add(hits.coverage().goals())
+    expect seen.covers(hits.goals()) == (model.size == size_before)
+    seen.add(hits.goals())
     for branch in 0..branch_count {
       for range in 1..=8 {
         expect model.has((branch, range)) == ((seen.ranges[branch] >> (range - 1)) & 1 == 1)

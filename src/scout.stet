@@ -62,7 +62,7 @@ pub fn Scout.explore(edit self, known: Knowledge, runs: Size, edit rng: Rng) {
         proposed_failures.push(failure)
       } else {
         if not seen.is_extended_by(@runner.hits) { continue }
-        seen.add(@runner.hits.coverage().goals())
+        seen.add(@runner.hits.goals())
       }
 
       @proposals.push(child)

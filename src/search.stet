@@ -97,10 +97,10 @@ fn consider(edit known: Knowledge, edit runner: Runner, parser: Frozen<Program>,
     :failed(own_failure) = runner.run(least) else panic("an input failed once, and then didn't")
     known.failures.offer(parser, least, own_failure)
   } else if known.collection.seen.is_extended_by(runner.hits) {
-    reached = runner.hits.coverage()
+    (reached, goals) = (runner.hits.coverage(), runner.hits.goals())
     trimmed =
       shrink.trim(input, shorter => runner.run(shorter) == outcome and reached.matches(runner.hits))
-    known.collection.offer(Case { input: trimmed, goals: reached.goals() })
+    known.collection.offer(Case { input: trimmed, goals })
   }
 }
 
