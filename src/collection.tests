@@ -1,5 +1,5 @@
 import ./assembler
-import ./coverage { Hits }
+import ./coverage { Fork, Hits }
 import ./runner { Runner }
 
 // It has a branch for an a, and one for any other byte.
@@ -38,7 +38,7 @@ fn collection_of(runs: [List<BranchNumber>]) -> Collection {
   var collection = Collection(10)
   for run in runs {
     var hits = Hits(10)
-    for branch in run { hits.record(branch) }
+    for branch in run { hits.record(Fork(u32(branch)), false) }
     collection.offer(Case { input: run.map(branch => u8(branch)), goals: hits.goals() })
   }
 

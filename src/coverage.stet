@@ -5,7 +5,8 @@
 import masks
 
 const word_size = 32
-const block_size = 4 * word_size  // A region is a whole number of these.
+const block_size = 4 * word_size
+const region_count = 64
 
 // The bit for a count's range is the larger of what its two hex digits give.
 const low_digit_ranges: [u8; 16] = [0, 1, 2, 4, 8, 8, 8, 8, 16, 16, 16, 16, 16, 16, 16, 16]
@@ -14,50 +15,48 @@ const high_digit_ranges: [u8; 16] = [
   0, 32, 64, 64, 64, 64, 64, 64, 128, 128, 128, 128, 128, 128, 128, 128,
 ]
 
-// A set of a map's regions, with a bit for each.
+// A set of a map's regions, with a bit for each. The map's blocks are dealt to the regions in turn.
 pub type Regions = u64
-
-// A region has 2 to this power of branches.
-type RegionShift = Int where 7 <= it <= 50
 
 // How often one run took each branch. A count stops at 255, since wrapping would make it look like
 // a branch that was never taken.
-pub type Hits { pub readonly counts: List<u8>, shift: RegionShift, touched: Regions }
-  tested claim @counts.size % (1 << @shift) == 0 and @counts.size >> @shift <= 64
-  tested claim every region in 0..64 {
-    if has_region(@touched, region) { region < @counts.size >> @shift }
-  }
+pub type Hits { pub readonly counts: List<u8>, touched: Regions }
+  where counts.size % block_size == 0
+  tested claim every branch, count in @counts { count == 0 or @touched & region_of(branch) != 0 }
 
-  tested claim every branch, count in @counts {
-    count == 0 or has_region(@touched, branch >> @shift)
-  }
+// Two branches in a row, such as those of an `if`, with their regions worked out in advance.
+pub type Fork { first: u32, regions: Regions }
+  tested claim @regions == region_of(@first) | region_of(Int(@first) + 1)
 
 // The ranges of hit counts that some runs have reached. A branch's byte has a bit for each range.
-pub type Coverage { pub readonly ranges: List<u8> }
-  tested claim @ranges.size % (1 << region_shift(@ranges.size)) == 0
+pub type Coverage { pub readonly ranges: List<u8> } where ranges.size % block_size == 0
 
 // A branch, and the bits for some of its ranges. A list of these is a coverage without its zeros,
 // which is much smaller where a run reaches only a little of a large parser.
 pub data Goal { branch: u32, ranges: u8 }
 
-pub fn Hits.new(branch_count: Size) -> Hits {
-  Hits { counts: blank_map(branch_count), shift: region_shift(branch_count), touched: 0 }
+pub fn Fork.new(first: u32) -> Fork {
+  Fork { first, regions: region_of(first) | region_of(Int(first) + 1) }
 }
 
-pub inline fn Hits.record(edit self, branch: Size) {
-  @counts[branch] = @counts[branch].saturating_add(1)
-  @touched |= u64(1) << (branch >> @shift)
+pub fn Hits.new(branch_count: Size) -> Hits { Hits { counts: blank_map(branch_count), touched: 0 } }
+
+pub inline fn Hits.record(edit self, fork: Fork, is_second: Bool) {
+  branch = Int(fork.first) + Int(is_second)
+  count = @counts[branch]
+  @touched |= fork.regions
+  if count < 255 { @counts[branch] = count + 1 }
 }
 
 pub fn Hits.clear(edit self) {
-  each_block(@touched, @shift, (_, start) => @counts[start..start + block_size].fill(0))
+  each_block(@touched, @counts.size, (_, start) => @counts[start..start + block_size].fill(0))
   @touched = 0
 }
 
-// Lists the branches that were taken, in order, each with the range that its count is in.
+// Lists the branches that were taken, each with the range that its count is in.
 pub fn Hits.goals(self) -> List<Goal> {
   var goals = List<Goal>()
-  each_block(@touched, @shift, (_, start) => {
+  each_block(@touched, @counts.size, (_, start) => {
     for offset, count in @counts[start..start + block_size] {
       if count != 0 {
         goals.push(Goal { branch: u32(start + offset), ranges: range_of(count) })
@@ -86,7 +85,7 @@ pub simd fn Coverage.is_extended_by(self, hits: Hits) -> Bool {
     == any branch, count in hits.counts { range_bit(count) & ~@ranges[branch] != 0 }
 
   var is_new = false
-  each_block(hits.touched, hits.shift, (_, start) => {
+  each_block(hits.touched, @ranges.size, (_, start) => {
     is_new |= any_in_block(hits.counts, @ranges, start, (reached, seen) => reached & ~seen)
   })
 
@@ -115,22 +114,19 @@ pub fn Coverage.add(edit self, goals: [Goal]) {
 
 pub fn Coverage.has_branch(self, branch: Int) -> Bool { @ranges[branch] != 0 }
 
-// The regions are as small as they can be with no more than 64 of them.
-fn region_shift(branch_count: Size) -> RegionShift {
-  max(7, u64(max(branch_count - 1, 0)).bit_width() - 6)
-}
+inline fn region_of(branch: Size) -> Regions { u64(1) << (branch / block_size % region_count) }
 
-fn blank_map(branch_count: Size) -> List<u8> {
-  List.filled(branch_count.round_up(1 << region_shift(branch_count)), 0)
-}
+fn blank_map(branch_count: Size) -> List<u8> { List.filled(branch_count.round_up(block_size), 0) }
 
 // Calls `visit` with the region and the first branch of each block in these regions.
-inline fn each_block(regions: Regions, shift: RegionShift, visit: fn(Regions, Size)) {
+inline fn each_block(regions: Regions, map_size: Size, visit: fn(Regions, Size)) {
   var left = regions
   while left != 0 {
     number = masks.first_set_bit(left)
-    first = number << shift
-    for start in first..first + (1 << shift) by block_size { visit(u64(1) << number, start) }
+    for start in number * block_size..map_size by region_count * block_size {
+      visit(u64(1) << number, start)
+    }
+
     left = masks.clear_first_set_bit(left)
   }
 }
@@ -170,5 +166,3 @@ spec fn range_bit(count: u8) -> u8 {
     else => 128
   }
 }
-
-spec fn has_region(regions: Regions, region: Int) -> Bool { (regions >> region) & 1 == 1 }

@@ -3,10 +3,14 @@ const branch_count = 259  // This makes three regions, and the last is mostly pa
 type BranchNumber = Int where 0 <= it < branch_count
 type Count = Int where 0 <= it <= 600
 
+fn Hits.add(edit self, branch: Size) {
+  if branch == 0 { @record(Fork(0), false) } else { @record(Fork(u32(branch - 1)), true) }
+}
+
 fn hits_of(run: [(BranchNumber, Count)]) -> Hits {
   var hits = Hits(branch_count)
   for (branch, count) in run {
-    for _ in 0..count { hits.record(branch) }
+    for _ in 0..count { hits.add(branch) }
   }
 
   hits
@@ -18,7 +22,7 @@ test "a count is new only where a range starts" {
   var seen = Coverage(branch_count), hits = Hits(branch_count), new_counts = List<Int>()
   branch = each(0, 7, 8, 18, 31, 32, 127, 128, 258)
   for count in 1..=600 {
-    hits.record(branch)
+    hits.add(branch)
     if seen.is_extended_by(hits) { new_counts.push(count) }
     seen.add(hits.goals())
   }
@@ -37,8 +41,8 @@ test "fewer hits are new too, but none aren't" {
 
 test "a large map's regions have several blocks, and all are scanned and cleared" {
   var hits = Hits(20_000)
-  branch = each(0, 128, 511, 512, 19_999)
-  hits.record(branch)
+  branch = each(0, 128, 511, 512, 8191, 8192, 19_999)
+  hits.add(branch)
   expect Coverage(20_000).is_extended_by(hits)
   expect hits.goals() == [Goal { branch: u32(branch), ranges: 1 }]
   hits.clear()

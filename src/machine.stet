@@ -6,7 +6,7 @@ import ./program { Comparison, Program }
 
 pub const input_start = 0x8000_0000
 pub const max_input_size = 1 << 30
-const max_call_depth = 256
+pub const max_call_depth = 256
 
 pub table Fault    | description: Str {
   failed_check     | "a check failed"

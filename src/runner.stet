@@ -1,18 +1,27 @@
 // A machine that's used again and again, with the hit counts of its latest run.
 import ./comparisons { Comparisons, Pair }
 import ./coverage { Hits }
+import ./engine
 import ./machine { Machine, Outcome }
+import ./memory { Memory }
+import ./ops { Code }
 import ./program { Program }
 
-pub type Runner { machine: Machine, pub readonly hits: Hits }
+pub type Runner { machine: Machine, code: Code, memory: Memory, pub readonly hits: Hits }
 
 pub fn Runner.new(parser: Frozen<Program>) -> Runner {
-  Runner { machine: Machine(parser), hits: Hits(parser.branches.size) }
+  Runner {
+    machine: Machine(parser),
+    code: ops.translate(parser.value),
+    memory: Memory(parser.image),
+    hits: Hits(ops.map_size(parser.value)),
+  }
 }
 
 pub fn Runner.run(edit self, input: [u8]) -> Outcome {
   @hits.clear()
-  @machine.run(input, (branch, _, _) => @hits.record(branch))
+  @memory.reset()
+  engine.run(@code, input, edit @memory, edit @hits)
 }
 
 // Runs the input to see what it's compared with. That's slower, so ordinary runs don't do it.

@@ -5,6 +5,7 @@ import random
 import ./collection { Case, Collection }
 import ./failures { FailingCase, Failures }
 import ./machine { Failure, Outcome }
+import ./ops
 import ./program { Program }
 import ./runner { Runner }
 import ./scout { Knowledge, Scout }
@@ -42,7 +43,7 @@ pub fn Search.new(
     seed,
     known: Knowledge {
       samples,
-      collection: Collection(parser.branches.size),
+      collection: Collection(ops.map_size(parser.value)),
       failures: Failures(),
       max_size,
     },
@@ -94,7 +95,8 @@ fn consider(edit known: Knowledge, edit runner: Runner, parser: Frozen<Program>,
     least = shrink.minimize(input, shorter => shows_bug(runner.run(shorter), failure))
 
     // If it runs out of steps, the shorter input may do so at another line.
-    :failed(own_failure) = runner.run(least) else panic("an input failed once, and then didn't")
+    :failed(own_failure) =
+      machine.run_fresh(parser, least) else panic("an input failed once, and then didn't")
     known.failures.offer(parser, least, own_failure)
   } else if known.collection.seen.is_extended_by(runner.hits) {
     (reached, goals) = (runner.hits.coverage(), runner.hits.goals())

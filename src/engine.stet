@@ -1,0 +1,165 @@
+// Runs a parser's ops, and counts the branches that they take. It's the search's quick way to learn
+// what the machine would do, and the tests compare the two.
+import ./coverage { Hits }
+import ./machine { Failure, Fault, Outcome, max_call_depth }
+import ./memory { Memory, Width }
+import ./ops { Code, Op }
+import ./program
+
+pub type Registers = [u32; program.register_count + 1]
+
+// It notices late that the steps have run out, so it can't say where they did.
+pub const out_of_steps: Outcome = :failed(Failure { fault: :out_of_steps, instruction: 0 })
+
+// What the ops change, apart from the registers, the memory and the counts.
+data Progress {
+  at: Size,
+  fuel: Int,  // The steps that are left, plus the position of the op at `at`.
+}
+
+pub fn run(code: Code, input: [u8], edit ram: Memory, edit hits: Hits) -> Outcome {
+  require input.size <= machine.max_input_size
+
+  // The hits are moved here so that their fields can stay in the processor's registers.
+  var progress = Progress { at: 0, fuel: code.max_steps }, own_hits = replace(edit hits, Hits(0))
+  ending = run_ops(code, input, edit progress, edit ram, edit own_hits)
+  hits = own_hits
+  outcome_of(code, progress, ending)
+}
+
+type Ending = accepted | rejected | fault(Fault)
+
+fn outcome_of(code: Code, progress: Progress, ending: Ending) -> Outcome {
+  origin = code.origins[progress.at]
+  if progress.fuel <= origin.position { return out_of_steps }
+  match ending {
+    :accepted => :accepted
+    :rejected => :rejected
+    :fault(fault) => :failed(Failure { fault, instruction: origin.instruction })
+  }
+}
+
+inline fn run_ops(
+  code: Code,
+  input: [u8],
+  edit now: Progress,
+  edit ram: Memory,
+  edit hits: Hits,
+) -> Ending {
+  var registers = [u32(0); program.register_count + 1], returns = [u32(0); max_call_depth]
+  registers[0] = machine.input_start
+  registers[1] = u32(input.size)
+
+  var depth: Size = 0
+  all_ops = code.ops[..]
+  loop {
+    op = all_ops[now.at]
+    match op.kind {
+      :add_number => registers[op.c] = left(op, registers)
+      :add => registers[op.c] = registers[op.a] +% registers[op.b]
+      :subtract => registers[op.c] = left(op, registers) -% right(op, registers)
+      :multiply => registers[op.c] = left(op, registers) *% right(op, registers)
+      :divide => {
+        if right(op, registers) == 0 { return :fault(:division_by_zero) }
+        registers[op.c] = left(op, registers) / right(op, registers)
+      }
+      :remainder => {
+        if right(op, registers) == 0 { return :fault(:division_by_zero) }
+        registers[op.c] = left(op, registers) % right(op, registers)
+      }
+      :bit_and => registers[op.c] = left(op, registers) & right(op, registers)
+      :bit_or => registers[op.c] = left(op, registers) | right(op, registers)
+      :bit_xor => registers[op.c] = left(op, registers) ^ right(op, registers)
+      :shift_left => {
+        distance = right(op, registers)
+        registers[op.c] = if distance < 32 { left(op, registers) <<% distance } else { 0 }
+      }
+      :shift_right => {
+        distance = right(op, registers)
+        registers[op.c] = if distance < 32 { left(op, registers) >> distance } else { 0 }
+      }
+      :load8 => if not load(op, edit registers, ram, input, 1) { return :fault(:bad_load) }
+      :load16 => if not load(op, edit registers, ram, input, 2) { return :fault(:bad_load) }
+      :load32 => if not load(op, edit registers, ram, input, 4) { return :fault(:bad_load) }
+      :store8 => if not store(op, registers, edit ram, 1) { return :fault(:bad_store) }
+      :store16 => if not store(op, registers, edit ram, 2) { return :fault(:bad_store) }
+      :store32 => if not store(op, registers, edit ram, 4) { return :fault(:bad_store) }
+      :if_within => if counted(op, registers[op.a] -% op.x <= op.y, edit hits) {
+        if now.jump(op) { continue } else { break }
+      }
+      :if_less => if counted(op, registers[op.a] < registers[op.b], edit hits) {
+        if now.jump(op) { continue } else { break }
+      }
+      :if_at_least => if counted(op, registers[op.a] >= registers[op.b], edit hits) {
+        if now.jump(op) { continue } else { break }
+      }
+      :if_equal => if counted(op, registers[op.a] == registers[op.b], edit hits) {
+        if now.jump(op) { continue } else { break }
+      }
+      :if_unequal => if counted(op, registers[op.a] != registers[op.b], edit hits) {
+        if now.jump(op) { continue } else { break }
+      }
+      :jump => if now.jump(op) { continue } else { break }
+      :call => {
+        if depth == max_call_depth { return :fault(:calls_too_deep) }
+        returns[depth] = u32(now.at + 1)
+        depth += 1
+        if now.jump(op) { continue } else { break }
+      }
+      :return_to_caller => {
+        if depth == 0 { return :fault(:bad_return) }
+        depth -= 1
+        now.at = returns[depth]
+        now.fuel += Int(code.origins[now.at].position) - op.cost
+        continue
+      }
+      :accept => return :accepted
+      :reject => return :rejected
+      :fail_check => return :fault(:failed_check)
+    }
+
+    now.at += 1
+  }
+
+  :fault(:out_of_steps)
+}
+
+inline fn left(op: Op, registers: Registers) -> u32 { registers[op.a] +% op.x }
+
+inline fn right(op: Op, registers: Registers) -> u32 { registers[op.b] +% op.y }
+
+inline fn address(op: Op, registers: Registers) -> u32 { left(op, registers) +% registers[op.b] }
+
+// Counts the way that the op goes, and returns `is_taken`.
+inline fn counted(op: Op, is_taken: Bool, edit hits: Hits) -> Bool {
+  if is_taken {
+    hits.record(op.fork, true)
+    return true
+  }
+
+  hits.record(op.fork, false)
+  false
+}
+
+// Returns false if the steps have run out.
+inline fn Progress.jump(edit self, op: Op) -> Bool {
+  @at = op.target
+  @fuel -= op.cost
+  @fuel >= 0
+}
+
+inline fn load(op: Op, edit registers: Registers, ram: Memory, input: [u8], width: Width) -> Bool {
+  offset = address(op, registers)
+  if memory.load(input, offset, width) is some(value) {
+    registers[op.c] = value
+    return true
+  }
+
+  in_memory = offset +% (machine.input_start - program.memory_start)
+  registers[op.c] = memory.load(ram.bytes, in_memory, width) else return false
+  true
+}
+
+inline fn store(op: Op, registers: Registers, edit ram: Memory, width: Width) -> Bool {
+  ram.store(address(op, registers), width, registers[op.c] +% op.y)
+}

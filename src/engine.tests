@@ -1,0 +1,84 @@
+import ./assembler
+import ./coverage { Goal }
+import ./machine { Machine }
+import ./random_parsers
+
+// Expects the engine to end as the machine does, and to reach the same if the run doesn't fail.
+fn expect_agreement(source: Str, input: [u8]) {
+  parser = Frozen.of(assembler.assemble(source))
+  var ram = Memory(parser.image), hits = Hits(ops.map_size(parser.value))
+  outcome = run(ops.translate(parser.value), input, edit ram, edit hits)
+
+  var plain = Machine(parser), counts = List.filled(hits.counts.size, u8(0))
+  match plain.run(input, (branch, _, _) => counts[branch] = counts[branch].saturating_add(1)) {
+    :failed(Failure { fault: :out_of_steps, .. }) => expect outcome == out_of_steps
+    :failed(failure) => expect outcome == :failed(failure)
+    other => expect outcome == other and hits.counts == counts
+  }
+}
+
+test "it agrees with the machine on any parser" (seed: u64, input: List<u8>) {
+  expect_agreement(random_parsers.source(seed), input)
+}
+
+const edges: List<u32> = [0, 1, 31, 32, 0xffff_ffff]
+
+test "it agrees on every comparison, of registers and of numbers" {
+  symbol = each("==", "!=", "<", "<=", ">", ">=")
+  for a in edges {
+    for b in edges {
+      for (x, y) in [("r2", "r3"), ("r2", "{b}"), ("{a}", "r3"), ("{a}", "{b}")] {
+        start = "r2 = {a}\nr3 = {b}"
+        expect_agreement("{start}\nif {x} {symbol} {y} goto yes\nreject\nyes:\naccept", [])
+        expect_agreement("{start}\ncheck {x} {symbol} {y}\naccept", [])
+      }
+    }
+  }
+}
+
+test "it agrees on all arithmetic, of registers and of numbers" {
+  symbol = each("+", "-", "*", "/", "%", "&", "|", "^", "<<", ">>")
+  for a in edges {
+    for b in edges {
+      for (x, y) in [("r2", "r3"), ("r2", "{b}"), ("{a}", "r3"), ("{a}", "{b}")] {
+        expect_agreement("r2 = {a}\nr3 = {b}\nr4 = {x} {symbol} {y}\n{count_bits}", [])
+      }
+    }
+  }
+}
+
+// It turns r4 into hit counts.
+const count_bits = """
+  again:
+    r5 = r4 & 1
+    r4 = r4 >> 1
+    if r5 == 1 goto again
+    if r4 != 0 goto again
+    accept
+  """
+
+test "the last step is allowed, and no more" {
+  last = each("accept", "reject", "return", "check r1 == 1", "r2 = u8[0]", "r2 = 1 / r1")
+  for steps in 0..16 {
+    expect_agreement(
+      """
+        steps {steps}
+          goto start
+        add:
+          r2 = r2 + 1
+          return
+        start:
+          call add
+          if r2 < 2 goto start
+          {last}
+          accept
+        """,
+      [],
+    )
+  }
+}
+
+test "calls nest as deep as on the machine" {
+  source = "f:\nif r1 == 0 goto done\nr1 = r1 - 1\ncall f\ndone:\naccept"
+  expect_agreement(source, "x".repeat(each(255, 256, 257)))
+}
