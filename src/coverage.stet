@@ -20,9 +20,22 @@ pub type Regions = u64
 
 // How often one run took each branch. A count stops at 255, since wrapping would make it look like
 // a branch that was never taken.
-pub type Hits { pub readonly counts: List<u8>, touched: Regions }
-  where counts.size % block_size == 0
-  tested claim every branch, count in @counts { count == 0 or @touched & region_of(branch) != 0 }
+//
+// Runs that begin alike share the counts of that beginning, and are rewound to those.
+pub type Hits {
+  pub readonly counts: List<u8>,
+  shared: List<u8>,
+  shared_regions: Regions,        // The shared counts are 0 outside these.
+  pub readonly touched: Regions,  // The counts are the shared ones outside these.
+} where counts.size % block_size == 0, shared.size == counts.size
+  tested claim every branch, count in @shared {
+    count == 0 or @shared_regions & region_of(branch) != 0
+  }
+  tested claim every branch, count in @counts {
+    count == @shared[branch] or @touched & region_of(branch) != 0
+  }
+
+pub data Count { branch: u32, hits: u8 }
 
 // Two branches in a row, such as those of an `if`, with their regions worked out in advance.
 pub type Fork { first: u32, regions: Regions }
@@ -39,7 +52,14 @@ pub fn Fork.new(first: u32) -> Fork {
   Fork { first, regions: region_of(first) | region_of(Int(first) + 1) }
 }
 
-pub fn Hits.new(branch_count: Size) -> Hits { Hits { counts: blank_map(branch_count), touched: 0 } }
+pub inline fn Hits.new(branch_count: Size) -> Hits {
+  Hits {
+    counts: blank_map(branch_count),
+    shared: blank_map(branch_count),
+    shared_regions: 0,
+    touched: 0,
+  }
+}
 
 pub inline fn Hits.record(edit self, fork: Fork, is_second: Bool) {
   branch = Int(fork.first) + Int(is_second)
@@ -48,15 +68,43 @@ pub inline fn Hits.record(edit self, fork: Fork, is_second: Bool) {
   if count < 255 { @counts[branch] = count + 1 }
 }
 
-pub fn Hits.clear(edit self) {
-  each_block(@touched, @counts.size, (_, start) => @counts[start..start + block_size].fill(0))
+// Sets these counts, both now and after each rewind. Returns the regions that they're in.
+pub inline fn Hits.share(edit self, changes: [Count]) -> Regions {
+  var regions: Regions = 0
+  for change in changes {
+    @counts[change.branch] = change.hits
+    @shared[change.branch] = change.hits
+    regions |= region_of(change.branch)
+  }
+
+  @shared_regions |= regions
+  regions
+}
+
+pub simd fn Hits.rewind(edit self) {
+  each_block(@touched, @counts.size, (_, start) => {
+    @counts[start..][..block_size].copy_from(@shared[start..][..block_size])
+  })
+
   @touched = 0
 }
+
+pub simd fn Hits.clear(edit self) {
+  each_block(@regions(), @counts.size, (_, start) => {
+    @counts[start..][..block_size].fill(0)
+    @shared[start..][..block_size].fill(0)
+  })
+
+  (@shared_regions, @touched) = (0, 0)
+}
+
+// The counts are 0 outside these regions.
+fn Hits.regions(self) -> Regions { @shared_regions | @touched }
 
 // Lists the branches that were taken, each with the range that its count is in.
 pub fn Hits.goals(self) -> List<Goal> {
   var goals = List<Goal>()
-  each_block(@touched, @counts.size, (_, start) => {
+  each_block(@regions(), @counts.size, (_, start) => {
     for offset, count in @counts[start..start + block_size] {
       if count != 0 {
         goals.push(Goal { branch: u32(start + offset), ranges: range_of(count) })
@@ -77,19 +125,28 @@ pub fn Hits.coverage(self) -> Coverage {
 
 pub fn Coverage.new(branch_count: Size) -> Coverage { Coverage { ranges: blank_map(branch_count) } }
 
-// Returns whether the run reached a new branch or a new range of hit counts. It's called after
-// every run, and nearly always says no.
-pub simd fn Coverage.is_extended_by(self, hits: Hits) -> Bool {
+// Returns whether the run reached a new branch or a new range of hit counts.
+pub fn Coverage.is_extended_by(self, hits: Hits) -> Bool {
   require hits.counts.size == @ranges.size
   tested claim result
     == any branch, count in hits.counts { range_bit(count) & ~@ranges[branch] != 0 }
 
-  var is_new = false
-  each_block(hits.touched, @ranges.size, (_, start) => {
-    is_new |= any_in_block(hits.counts, @ranges, start, (reached, seen) => reached & ~seen)
+  @extended_regions(hits, hits.regions()) != 0
+}
+
+// Returns those of the regions in which the run reached something new. It's called after every run,
+// and there are nearly always none.
+pub simd fn Coverage.extended_regions(self, hits: Hits, among: Regions) -> Regions {
+  require hits.counts.size == @ranges.size
+
+  var extended: Regions = 0
+  each_block(among, @ranges.size, (region, start) => {
+    if any_in_block(hits.counts, @ranges, start, (reached, seen) => reached & ~seen) {
+      extended |= region
+    }
   })
 
-  is_new
+  extended
 }
 
 // Returns whether this is just what the run reached, without building the run's coverage.

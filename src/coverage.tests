@@ -1,13 +1,13 @@
 const branch_count = 259  // This makes three regions, and the last is mostly padding.
 
 type BranchNumber = Int where 0 <= it < branch_count
-type Count = Int where 0 <= it <= 600
+type Times = Int where 0 <= it <= 600
 
 fn Hits.add(edit self, branch: Size) {
   if branch == 0 { @record(Fork(0), false) } else { @record(Fork(u32(branch - 1)), true) }
 }
 
-fn hits_of(run: [(BranchNumber, Count)]) -> Hits {
+fn hits_of(run: [(BranchNumber, Times)]) -> Hits {
   var hits = Hits(branch_count)
   for (branch, count) in run {
     for _ in 0..count { hits.add(branch) }
@@ -49,7 +49,7 @@ test "a large map's regions have several blocks, and all are scanned and cleared
   expect hits.counts.all(count => count == 0)
 }
 
-test "it agrees with a set of branches and ranges" (runs: List<List<(BranchNumber, Count)>>) {
+test "it agrees with a set of branches and ranges" (runs: List<List<(BranchNumber, Times)>>) {
   var seen = Coverage(branch_count), model = Set<(Int, Int)>()
   for run in runs {
     size_before = model.size
@@ -69,4 +69,21 @@ test "it agrees with a set of branches and ranges" (runs: List<List<(BranchNumbe
       }
     }
   }
+}
+
+test "rewinding leaves the shared counts, and clearing leaves none" (
+  shared: List<(BranchNumber, u8)>,
+  run: List<(BranchNumber, Times)>,
+) {
+  var hits = hits_of(run), expected = List.filled(hits.counts.size, u8(0))
+  _ = hits.share(shared.map(((branch, count)) => Count { branch: u32(branch), hits: count }))
+  for (branch, count) in shared { expected[branch] = count }
+  for (branch, _) in run { hits.add(branch) }
+
+  hits.rewind()
+  expect hits.counts == expected
+  expect Coverage(branch_count).is_extended_by(hits) == expected.any(count => count != 0)
+  hits.clear()
+  hits.rewind()
+  expect hits.counts.all(count => count == 0)
 }

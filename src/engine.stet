@@ -161,5 +161,5 @@ inline fn load(op: Op, edit registers: Registers, ram: Memory, input: [u8], widt
 }
 
 inline fn store(op: Op, registers: Registers, edit ram: Memory, width: Width) -> Bool {
-  ram.store(address(op, registers), width, registers[op.c] +% op.y)
+  ram.store_tentatively(address(op, registers), width, registers[op.c] +% op.y)
 }
