@@ -6,34 +6,65 @@ const kept_per_branch = 8
 
 pub data Pair { left: u32, right: u32 }
 
+// It takes down a run's comparisons as they happen.
+pub type Recorder {
+  // For each branch, 0 if it hasn't been reached, or 1 more than its ring's index.
+  places: List<u32>,
+  rings: List<Ring>,  // They're in the order that their branches were first reached.
+}
+
+data Ring { branch: u32, count: u32, latest: [Pair; kept_per_branch] }
+
 pub type Comparisons {
-  latest: List<Pair>,   // It has a ring of `kept_per_branch` items for each branch.
-  counts: List<Size>,   // How often each branch was reached.
-  reached: List<Size>,  // The branches whose count isn't 0.
+  pairs: List<Pair>,
+  starts: List<u32>,  // Where each branch's pairs start, and then where the last one's end.
 }
 
-pub fn Comparisons.new(branch_count: Size) -> Comparisons {
-  Comparisons {
-    latest: List.filled(branch_count * kept_per_branch, Pair { left: 0, right: 0 }),
-    counts: List.filled(branch_count, 0),
-    reached: [],
+pub fn Recorder.new(branch_count: Size) -> Recorder {
+  Recorder { places: List.filled(branch_count, 0), rings: [] }
+}
+
+pub inline fn Recorder.record(edit self, branch: Size, pair: Pair) {
+  if @places[branch] == 0 {
+    @rings.push(Ring { branch: u32(branch), count: 0, latest: [pair; kept_per_branch] })
+    @places[branch] = u32(@rings.size)
   }
+
+  edit ring = @rings[Int(@places[branch]) - 1]
+  ring.latest[ring.count % kept_per_branch] = pair
+  ring.count += 1
 }
 
-pub inline fn Comparisons.record(edit self, branch: Size, pair: Pair) {
-  count = @counts[branch]
-  if count == 0 { @reached.push(branch) }
-  @latest[branch * kept_per_branch + count % kept_per_branch] = pair
-  @counts[branch] = count + 1
+// Returns how often the branch has been reached.
+pub inline fn Recorder.count(self, branch: Size) -> u32 {
+  place = Int(@places[branch])
+  if place == 0 { 0 } else { @rings[place - 1].count }
 }
 
-pub fn Comparisons.clear(edit self) {
-  for branch in @reached { @counts[branch] = 0 }
-  @reached.clear()
+// Returns what has been recorded, and starts again.
+pub fn Recorder.finish(edit self) -> Comparisons {
+  var compared = Comparisons { pairs: [], starts: [] }
+  compared.pairs.reserve_exact(@rings.sum(ring => ring.kept().size))
+  compared.starts.reserve_exact(@rings.size + 1)
+  compared.starts.push(0)
+  for ring in @rings {
+    compared.pairs.extend(ring.kept())
+    compared.starts.push(u32(compared.pairs.size))
+    @places[ring.branch] = 0
+  }
+
+  @rings.clear()
+  compared
 }
+
+fn Ring.kept(self) -> [Pair] { @latest.first_items(@count) }
 
 // Each branch is equally likely, however often it was reached.
-pub fn Comparisons.choose(self, edit rng: Rng) -> Pair? {
-  branch = try rng.choice(@reached)
-  @latest[branch * kept_per_branch + rng.below(min(@counts[branch], kept_per_branch))]
+pub inline fn Comparisons.choose(self, edit rng: Rng) -> Pair? {
+  if @starts.size <= 1 { return none }
+  branch = rng.below(@starts.size - 1)
+  start = Int(@starts[branch])
+  @pairs[start + rng.below(@starts[branch + 1] - start)]
 }
+
+pub fn Comparisons.byte_size(self) -> Size { 8 * @pairs.size + 4 * @starts.size }

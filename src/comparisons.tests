@@ -7,15 +7,14 @@ fn chosen_lefts(compared: Comparisons) -> List<u32> {
   lefts.keys().sorted()
 }
 
-test "each branch keeps its latest pairs, until they're cleared" {
-  var compared = Comparisons(3)
-  compared.record(0, Pair { left: 500, right: 0 })
-  for n in 1..=20 { compared.record(2, Pair { left: u32(n), right: 0 }) }
-  expect chosen_lefts(compared) == [13, 14, 15, 16, 17, 18, 19, 20, 500]
+test "each branch keeps its latest pairs, until the run is finished" {
+  var recorder = Recorder(3)
+  recorder.record(0, Pair { left: 500, right: 0 })
+  for n in 1..=20 { recorder.record(2, Pair { left: u32(n), right: 0 }) }
+  expect [0, 1, 2].map(branch => recorder.count(branch)) == [1, 0, 20]
+  expect chosen_lefts(recorder.finish()) == [13, 14, 15, 16, 17, 18, 19, 20, 500]
+  expect chosen_lefts(recorder.finish()).is_empty()
 
-  compared.clear()
-  expect chosen_lefts(compared).is_empty()
-
-  compared.record(2, Pair { left: 7, right: 0 })
-  expect chosen_lefts(compared) == [7]
+  recorder.record(2, Pair { left: 7, right: 0 })
+  expect chosen_lefts(recorder.finish()) == [7]
 }

@@ -1,9 +1,11 @@
+import ./comparisons { Recorder }
+
 const words: List<List<u8>> = [['i', 'f'], []]
 
 fn comparisons_of(pair: Pair?) -> Comparisons {
-  var compared = Comparisons(1)
-  if pair is some(values) { compared.record(0, values) }
-  compared
+  var recorder = Recorder(1)
+  if pair is some(values) { recorder.record(0, values) }
+  recorder.finish()
 }
 
 // Returns everything that many tries of one mutation make.

@@ -1,5 +1,5 @@
 // A machine that's used again and again, with the hit counts of its latest run.
-import ./comparisons { Comparisons, Pair }
+import ./comparisons { Comparisons, Pair, Recorder }
 import ./coverage { Hits }
 import ./engine
 import ./machine { Machine, Outcome }
@@ -7,11 +7,18 @@ import ./memory { Memory }
 import ./ops { Code }
 import ./program { Program }
 
-pub type Runner { machine: Machine, code: Code, memory: Memory, pub readonly hits: Hits }
+pub type Runner {
+  machine: Machine,
+  recorder: Recorder,
+  code: Code,
+  memory: Memory,
+  pub readonly hits: Hits,
+}
 
 pub fn Runner.new(parser: Frozen<Program>) -> Runner {
   Runner {
     machine: Machine(parser),
+    recorder: Recorder(parser.branches.size),
     code: ops.translate(parser.value),
     memory: Memory(parser.image),
     hits: Hits(ops.map_size(parser.value)),
@@ -25,7 +32,7 @@ pub fn Runner.run(edit self, input: [u8]) -> Outcome {
 }
 
 // Runs the input to see what it's compared with. That's slower, so ordinary runs don't do it.
-pub fn Runner.record_comparisons(edit self, input: [u8], edit compared: Comparisons) {
-  compared.clear()
-  _ = @machine.run(input, (branch, left, right) => compared.record(branch, Pair { left, right }))
+pub fn Runner.comparisons(edit self, input: [u8]) -> Comparisons {
+  _ = @machine.run(input, (branch, left, right) => @recorder.record(branch, Pair { left, right }))
+  @recorder.finish()
 }

@@ -2,7 +2,6 @@
 // decides what's kept, so scouts can work side by side and share nothing that changes.
 import random { Rng }
 import ./collection { Collection }
-import ./comparisons { Comparisons }
 import ./failures { Failures }
 import ./machine { Failure }
 import ./mutation { Material }
@@ -19,20 +18,10 @@ pub data Knowledge {
   max_size: Size,
 } where samples.size > 0
 
-pub type Scout {
-  parser: Frozen<Program>,
-  runner: Runner,
-  compared: Comparisons,
-  pub readonly proposals: List<List<u8>>,
-}
+pub type Scout { parser: Frozen<Program>, runner: Runner, pub readonly proposals: List<List<u8>> }
 
 pub fn Scout.new(parser: Frozen<Program>) -> Scout {
-  Scout {
-    parser,
-    runner: Runner(parser),
-    compared: Comparisons(parser.branches.size),
-    proposals: [],
-  }
+  Scout { parser, runner: Runner(parser), proposals: [] }
 }
 
 // Makes this many runs, and replaces the proposals with the inputs that showed something new.
@@ -45,12 +34,12 @@ pub fn Scout.explore(edit self, known: Knowledge, runs: Size, edit rng: Rng) {
   var child = List<u8>()
   for done in 0..runs by runs_per_parent {
     parent = known.choose_parent(edit rng)
-    @runner.record_comparisons(parent, edit @compared)
+    compared = @runner.comparisons(parent)
     for _ in 0..min(runs_per_parent, runs - done) {
       material = Material {
         parent,
         donor: known.choose_donor(edit rng),
-        compared: @compared,
+        compared,
         strings: @parser.strings,
         max_size: known.max_size,
       }
