@@ -1,5 +1,6 @@
 import ./assembler
 import ./coverage { Fork, Hits }
+import ./ops
 import ./runner { Runner }
 
 // It has a branch for an a, and one for any other byte.
@@ -16,7 +17,8 @@ const counter = """
 
 fn kept(inputs: [Text]) -> List<Text> {
   parser = Frozen.of(assembler.assemble(counter))
-  var runner = Runner(parser), collection = Collection(parser.branches.size)
+  code = Frozen.of(ops.translate(parser.value))
+  var runner = Runner(parser, code), collection = Collection(parser.branches.size)
   for input in inputs {
     expect runner.run(input) == :accepted
     collection.offer(Case { input: input.bytes, goals: runner.hits.goals() })

@@ -1,12 +1,57 @@
 // Runs a parser's ops, and counts the branches that they take. It's the search's quick way to learn
 // what the machine would do, and the tests compare the two.
 import ./coverage { Hits }
-import ./machine { Failure, Fault, Outcome, max_call_depth }
+import ./dependence { Slopes }
+import ./machine { Failure, Fault, Outcome, Registers, max_call_depth }
 import ./memory { Memory, Width }
 import ./ops { Code, Op }
-import ./program
+import ./program { register_count }
 
-pub type Registers = [u32; program.register_count + 1]
+// The ops to return to.
+pub type Stack = [u32; max_call_depth]
+type Depth = u16 where it <= max_call_depth
+
+// Where a run begins. It can suit inputs of many sizes, so each register gets its slope times the
+// size added to it.
+pub data Start {
+  registers: [u32; register_count],
+  slopes: [i8; register_count],
+  op: u32,
+  steps: u32,
+  depth: Depth,
+}
+
+pub fn Start.first() -> Start {
+  var start = Start {
+    registers: [0; register_count],
+    slopes: [0; register_count],
+    op: 0,
+    steps: 0,
+    depth: 0,
+  }
+
+  start.registers[0] = machine.input_start
+  start.slopes[1] = 1
+  start
+}
+
+// Takes up the machine's run of an input of this size, just after a jump.
+pub inline fn Start.of(code: Code, state: machine.State, slopes: Slopes, size: u32) -> Start {
+  depth = state.returns.size
+  var start = Start {
+    ..Start.first(),
+    op: code.entry(state.next, depth),
+    steps: u32(state.steps),
+    depth: u16(depth),
+  }
+
+  for k in 0..register_count {
+    start.slopes[k] = slopes[k]
+    start.registers[k] = state.registers[k] -% u32.wrap(slopes[k]) *% size
+  }
+
+  start
+}
 
 // It notices late that the steps have run out, so it can't say where they did.
 pub const out_of_steps: Outcome = :failed(Failure { fault: :out_of_steps, instruction: 0 })
@@ -17,12 +62,25 @@ data Progress {
   fuel: Int,  // The steps that are left, plus the position of the op at `at`.
 }
 
-pub fn run(code: Code, input: [u8], edit ram: Memory, edit hits: Hits) -> Outcome {
+// The stack, the memory and the hits have to be as they were at `start`. Its stores are tentative.
+pub simd fn run(
+  code: Code,
+  start: Start,
+  input: [u8],
+  edit stack: Stack,
+  edit ram: Memory,
+  edit hits: Hits,
+) -> Outcome {
   require input.size <= machine.max_input_size
 
+  var progress = Progress {
+    at: start.op,
+    fuel: code.max_steps - start.steps + code.origins[start.op].position,
+  }
+
   // The hits are moved here so that their fields can stay in the processor's registers.
-  var progress = Progress { at: 0, fuel: code.max_steps }, own_hits = replace(edit hits, Hits(0))
-  ending = run_ops(code, input, edit progress, edit ram, edit own_hits)
+  var own_hits = replace(edit hits, Hits(0))
+  ending = run_ops(code, start, input, edit progress, edit stack, edit ram, edit own_hits)
   hits = own_hits
   outcome_of(code, progress, ending)
 }
@@ -41,16 +99,18 @@ fn outcome_of(code: Code, progress: Progress, ending: Ending) -> Outcome {
 
 inline fn run_ops(
   code: Code,
+  start: Start,
   input: [u8],
   edit now: Progress,
+  edit stack: Stack,
   edit ram: Memory,
   edit hits: Hits,
 ) -> Ending {
-  var registers = [u32(0); program.register_count + 1], returns = [u32(0); max_call_depth]
-  registers[0] = machine.input_start
-  registers[1] = u32(input.size)
+  var registers = [u32(0); register_count + 1], depth: Size = start.depth
+  for k in 0..register_count {
+    registers[k] = start.registers[k] +% u32.wrap(start.slopes[k]) *% u32(input.size)
+  }
 
-  var depth: Size = 0
   all_ops = code.ops[..]
   loop {
     op = all_ops[now.at]
@@ -102,14 +162,14 @@ inline fn run_ops(
       :jump => if now.jump(op) { continue } else { break }
       :call => {
         if depth == max_call_depth { return :fault(:calls_too_deep) }
-        returns[depth] = u32(now.at + 1)
+        stack[depth] = u32(now.at + 1)
         depth += 1
         if now.jump(op) { continue } else { break }
       }
       :return_to_caller => {
         if depth == 0 { return :fault(:bad_return) }
         depth -= 1
-        now.at = returns[depth]
+        now.at = stack[depth]
         now.fuel += Int(code.origins[now.at].position) - op.cost
         continue
       }

@@ -1,16 +1,20 @@
 import ./assembler
 import ./coverage { Goal }
-import ./machine { Machine }
+import ./machine { Machine, Path }
 import ./random_parsers
 
 // Expects the engine to end as the machine does, and to reach the same if the run doesn't fail.
 fn expect_agreement(source: Str, input: [u8]) {
   parser = Frozen.of(assembler.assemble(source))
   var ram = Memory(parser.image), hits = Hits(ops.map_size(parser.value))
-  outcome = run(ops.translate(parser.value), input, edit ram, edit hits)
+  var stack: Stack = [0; max_call_depth]
+  outcome = run(ops.translate(parser.value), Start.first(), input, edit stack, edit ram, edit hits)
 
-  var plain = Machine(parser), counts = List.filled(hits.counts.size, u8(0))
-  match plain.run(input, (branch, _, _) => counts[branch] = counts[branch].saturating_add(1)) {
+  var plain = Machine(parser), path = Path { branches: [] }
+  expected = plain.run(input, edit path)
+  var counts = List.filled(hits.counts.size, u8(0))
+  for (branch, _, _) in path.branches else [] { counts[branch] = counts[branch].saturating_add(1) }
+  match expected {
     :failed(Failure { fault: :out_of_steps, .. }) => expect outcome == out_of_steps
     :failed(failure) => expect outcome == :failed(failure)
     other => expect outcome == other and hits.counts == counts

@@ -2,7 +2,7 @@
 // a stack of return addresses that the parser can't reach. The input is mapped read-only, with
 // nothing after its last byte, so a parser that reads past the end fails at once.
 import ./memory { Memory, Width }
-import ./program { Comparison, Program }
+import ./program { Comparison, Instruction, Operation, Program }
 
 pub const input_start = 0x8000_0000
 pub const max_input_size = 1 << 30
@@ -23,6 +23,46 @@ pub data Failure { fault: Fault, instruction: Size }
 // Rejecting an input is the parser doing its job, so it isn't a failure.
 pub type Outcome = accepted | rejected | failed(Failure)
 
+pub type Registers = [u32; program.register_count + 1]
+
+// The machine, between two steps.
+pub data State {
+  next: Size,
+  steps: Size,
+  registers: read Registers,
+  returns: [Size],
+  memory: read Memory,
+}
+
+// Watches a run. Each of these is called after an instruction of its kind, unless that fails.
+pub trait Observer {
+  on_compute(edit self, instruction: Instruction)
+
+  // `input_end` is where the loaded bytes end in the input, or 0 if they're in the memory.
+  on_load(edit self, instruction: Instruction, input_end: u32)
+  on_store(edit self, instruction: Instruction, at: Size, width: Width)
+
+  // It's given the branch that an `if` or a `check` took, and the two values that were compared.
+  on_branch(edit self, instruction: Instruction, branch: Size, left: u32, right: u32)
+
+  // It's for a `goto`, a call, a return and an `if` that jumps.
+  on_jump(edit self, state: State)
+}
+
+// It keeps the branches that a run takes, or if they aren't wanted, does nothing.
+pub data Path { branches: List<(Size, u32, u32)>? }
+
+pub Path is Observer {
+  fn on_compute(edit self, _instruction: Instruction) {}
+  fn on_load(edit self, _instruction: Instruction, _input_end: u32) {}
+  fn on_store(edit self, _instruction: Instruction, _at: Size, _width: Width) {}
+  fn on_jump(edit self, _state: State) {}
+
+  fn on_branch(edit self, _instruction: Instruction, branch: Size, left: u32, right: u32) {
+    if edit @branches is some(taken) { taken.push((branch, left, right)) }
+  }
+}
+
 pub type Machine { pub readonly program: Frozen<Program>, memory: Memory, returns: List<Size> }
 
 pub fn Machine.new(parser: Frozen<Program>) -> Machine {
@@ -33,13 +73,12 @@ pub fn Machine.new(parser: Frozen<Program>) -> Machine {
 pub fn run_fresh(parser: Frozen<Program>, input: [u8]) -> Outcome {
   claim terminates
 
-  var machine = Machine(parser)
-  machine.run(input, (_, _, _) => {})
+  var machine = Machine(parser), unwatched = Path { branches: none }
+  machine.run(input, edit unwatched)
 }
 
-// Runs the parser from its start. At each branch that it reaches, this calls `on_branch` with the
-// branch's number and the two values that were compared.
-pub inline fn Machine.run(edit self, input: [u8], on_branch: fn(Int, u32, u32)) -> Outcome {
+// Runs the parser from its start.
+pub fn Machine.run(edit self, input: [u8], edit observer: any Observer) -> Outcome {
   require input.size <= max_input_size
 
   @memory.reset()
@@ -50,42 +89,39 @@ pub inline fn Machine.run(edit self, input: [u8], on_branch: fn(Int, u32, u32)) 
 
   code = @program.code[..]
   var next: Size = 0
-  for _ in 0..@program.max_steps {
+  for step in 0..@program.max_steps {
     at = next
     instruction = code[at]
     next = at + 1
     left = registers[instruction.left.register] +% instruction.left.constant
     right = registers[instruction.right.register] +% instruction.right.constant
-    address = left +% registers[instruction.index]
-    to = instruction.result
-    match instruction.operation {
-      :set => registers[to] = left
-      :add => registers[to] = left +% right
-      :subtract => registers[to] = left -% right
-      :multiply => registers[to] = left *% right
-      :divide | :remainder if right == 0 => return failed(:division_by_zero, at)
-      :divide => registers[to] = left / right
-      :remainder => registers[to] = left % right
-      :bit_and => registers[to] = left & right
-      :bit_or => registers[to] = left | right
-      :bit_xor => registers[to] = left ^ right
-      :shift_left => registers[to] = if right < 32 { left <<% right } else { 0 }
-      :shift_right => registers[to] = if right < 32 { left >> right } else { 0 }
-      :load8 => registers[to] = load(@memory, input, address, 1) else return failed(:bad_load, at)
-      :load16 => registers[to] = load(@memory, input, address, 2) else return failed(:bad_load, at)
-      :load32 => registers[to] = load(@memory, input, address, 4) else return failed(:bad_load, at)
-      :store8 => if not store(edit @memory, address, 1, right) { return failed(:bad_store, at) }
-      :store16 => if not store(edit @memory, address, 2, right) { return failed(:bad_store, at) }
-      :store32 => if not store(edit @memory, address, 4, right) { return failed(:bad_store, at) }
-      :branch => if holds(instruction.comparison, left, right) {
-        on_branch(Int(instruction.branch) + 1, left, right)
-        next = instruction.target
-      } else {
-        on_branch(instruction.branch, left, right)
+    operation = instruction.operation
+    match operation {
+      :load8 | :load16 | :load32 => {
+        address = left +% registers[instruction.index]
+        width = width_of(operation)
+        registers[instruction.result] =
+          load(@memory, input, address, width) else return failed(:bad_load, at)
+        observer.on_load(
+          instruction,
+          u32(if address >= input_start { address - input_start + width } else { 0 }),
+        )
+        continue
       }
-      :check => {
-        if not holds(instruction.comparison, left, right) { return failed(:failed_check, at) }
-        on_branch(instruction.branch, left, right)
+      :store8 | :store16 | :store32 => {
+        offset = Int(left +% registers[instruction.index]) - program.memory_start
+        width = width_of(operation)
+        if not @memory.store(offset, width, right) { return failed(:bad_store, at) }
+        observer.on_store(instruction, offset, width)
+        continue
+      }
+      :branch | :check => {
+        is_true = holds(instruction.comparison, left, right)
+        if operation == :check and not is_true { return failed(:failed_check, at) }
+        jumps = operation == :branch and is_true
+        observer.on_branch(instruction, Int(instruction.branch) + Int(jumps), left, right)
+        if not jumps { continue }
+        next = instruction.target
       }
       :jump => next = instruction.target
       :call => {
@@ -96,13 +132,45 @@ pub inline fn Machine.run(edit self, input: [u8], on_branch: fn(Int, u32, u32)) 
       :return_to_caller => next = @returns.pop() else return failed(:bad_return, at)
       :accept => return :accepted
       :reject => return :rejected
+      else => {
+        registers[instruction.result] =
+          compute(operation, left, right) else return failed(:division_by_zero, at)
+        observer.on_compute(instruction)
+        continue
+      }
     }
+
+    observer.on_jump(State { next, steps: step + 1, registers, returns: @returns, memory: @memory })
   }
 
   failed(:out_of_steps, next)
 }
 
 fn failed(fault: Fault, instruction: Size) -> Outcome { :failed(Failure { fault, instruction }) }
+
+// Returns none for a division by zero.
+inline fn compute(operation: Operation, left: u32, right: u32) -> u32? {
+  match operation {
+    :add => left +% right
+    :subtract => left -% right
+    :multiply => left *% right
+    :divide | :remainder if right == 0 => none
+    :divide => left / right
+    :remainder => left % right
+    :bit_and => left & right
+    :bit_or => left | right
+    :bit_xor => left ^ right
+    :shift_left => if right < 32 { left <<% right } else { 0 }
+    :shift_right => if right < 32 { left >> right } else { 0 }
+    else => left
+  }
+}
+
+table width_of(operation: Operation) -> Width {
+  :load8 or :store8   => 1
+  :load16 or :store16 => 2
+  else                => 4
+}
 
 inline fn holds(comparison: Comparison, left: u32, right: u32) -> Bool {
   order = Int(left >= right) + Int(left > right)
@@ -115,8 +183,4 @@ inline fn load(ram: Memory, input: [u8], address: u32, width: Width) -> u32? {
   } else {
     memory.load(ram.bytes, Int(address) - program.memory_start, width)
   }
-}
-
-inline fn store(edit ram: Memory, address: u32, width: Width, value: u32) -> Bool {
-  ram.store(Int(address) - program.memory_start, width, value)
 }

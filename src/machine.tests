@@ -86,9 +86,9 @@ test "each branch is reported with what was compared" {
   var machine = Machine(
     Frozen.of(assembler.assemble("again:\nr1 = r1 - 1\nif r1 > 0 goto again\ncheck r1 < 9\naccept"))
   )
-  var reported = List<(Int, u32, u32)>()
-  _ = machine.run("ab", (branch, left, right) => reported.push((branch, left, right)))
-  expect reported == [(1, 1, 0), (0, 0, 0), (2, 0, 9)]
+  var path = Path { branches: [] }
+  _ = machine.run("ab", edit path)
+  expect path.branches == [(1, 1, 0), (0, 0, 0), (2, 0, 9)]
 }
 
 // It checks that the machine is as it should be at the start, and then makes a mess of its memory,
@@ -120,8 +120,8 @@ const untidy = """
 
 test "a used machine does what a fresh one does" (inputs: List<List<u8>>) {
   parser = Frozen.of(assembler.assemble(untidy))
-  var machine = Machine(parser)
+  var machine = Machine(parser), unwatched = Path { branches: none }
   for input in inputs + inputs {
-    expect machine.run(input, (_, _, _) => {}) == run_fresh(parser, input)
+    expect machine.run(input, edit unwatched) == run_fresh(parser, input)
   }
 }

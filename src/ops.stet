@@ -63,6 +63,10 @@ pub data Code {
   max_steps: Size,
 }
 
+// Returns the op at which to take up a run that has jumped to this instruction, this many calls
+// deep.
+pub fn Code.entry(self, instruction: Size, _depth: Size) -> u32 { u32(instruction) }
+
 // A check that fails counts the branch after its own, like any op that jumps, so the map has a
 // spare one at its end. Nobody reads the counts of a run that failed.
 pub fn map_size(parser: Program) -> Size { parser.branches.size + 1 }

@@ -24,6 +24,53 @@ pub fn source(seed: u64) -> Text {
   lines.join("\n")
 }
 
+// These read the input from its start, find its end in one of three ways, call small subroutines,
+// and seldom fail, so their runs are long.
+pub fn forward_source(seed: u64) -> Text {
+  var rng = random.new(seed)
+  var lines: List<Text> = [
+    "steps {pick(["300", "3000"], edit rng)}",
+    "data text \"key\"",
+    "buffer scratch 1000",
+    "r6 = r0 + r1",
+    "r7 = r1",
+    "next:",
+    "call take",
+  ]
+  for number in 0..line_count {
+    lines.push("line{number}:")
+    lines.push(forward_instruction(number, edit rng))
+  }
+
+  at_end: List<Text> = [
+    "if r5 >= r1 goto done",
+    "r8 = r0 + r5\nif r8 == r6 goto done",
+    "if r7 < 1 goto done",
+  ]
+  lines.extend(["line{line_count}:", "goto next", "take:", pick(at_end, edit rng)])
+  lines.extend(["r2 = u8[r0 + r5]", "r5 = r5 + 1", "r7 = r7 - 1", "return"])
+  lines.extend(["note:", "u16[scratch + r2] = r5", "if r2 < 200 goto noted", "call take"])
+  lines.extend(["noted:", "return", "done:", "accept"])
+  lines.join("\n")
+}
+
+fn forward_instruction(number: Int, edit rng: Rng) -> Text {
+  register = "r{rng.between(2, 4)}"
+  value = pick(["r2", "r3", "r4", "r5", "r7", "3", "'a'", "200"], edit rng)
+  condition = "{register} {pick(["==", "!=", "<", "<=", ">", ">="], edit rng)} {value}"
+  place =
+    "{pick(["u8", "u16", "u32"], edit rng)}[scratch + {pick(["r2", "r5 + 240", "7"], edit rng)}]"
+  match rng.below(16) {
+    0..=1 => "r{rng.between(3, 4)} = {register} {pick(["+", "-"], edit rng)} {value}"
+    2..=3 => "r{rng.between(3, 4)} = {place}"
+    4..=5 => "{place} = {pick(["r2", "r5", "1"], edit rng)}"
+    6..=10 => "if {condition} goto line{rng.between(number + 1, line_count)}"
+    11 => "goto line{rng.between(number + 1, line_count)}"
+    12..=14 => "call {pick(["take", "note"], edit rng)}"
+    else => instruction(edit rng)
+  }
+}
+
 fn instruction(edit rng: Rng) -> Text {
   register = "r{rng.between(2, 4)}"
   value = pick(["r1", "r2", "r3", "r4", "0", "3", "'a'", "255"], edit rng)

@@ -1,38 +1,78 @@
 // A machine that's used again and again, with the hit counts of its latest run.
-import ./comparisons { Comparisons, Pair, Recorder }
-import ./coverage { Hits }
-import ./engine
+import ./coverage { Coverage, Hits, Regions }
+import ./engine { Stack, Start }
 import ./machine { Machine, Outcome }
 import ./memory { Memory }
 import ./ops { Code }
 import ./program { Program }
+import ./trace { Trace, Tracer }
 
 pub type Runner {
+  code: Frozen<Code>,
   machine: Machine,
-  recorder: Recorder,
-  code: Code,
+  tracer: Tracer,
   memory: Memory,
+  stack: Stack = [0; machine.max_call_depth],
   pub readonly hits: Hits,
+
+  // How many of a trace's counts and patches the hits and the memory have been given.
+  counts_end: Size = 0,
+  patches_end: Size = 0,
+
+  // The regions in which those counts might be new.
+  suspects: Regions = 0,
 }
 
-pub fn Runner.new(parser: Frozen<Program>) -> Runner {
+pub fn Runner.new(parser: Frozen<Program>, code: Frozen<Code>) -> Runner {
   Runner {
+    code,
     machine: Machine(parser),
-    recorder: Recorder(parser.branches.size),
-    code: ops.translate(parser.value),
+    tracer: Tracer(parser.value, code),
     memory: Memory(parser.image),
     hits: Hits(ops.map_size(parser.value)),
   }
 }
 
-pub fn Runner.run(edit self, input: [u8]) -> Outcome {
-  @hits.clear()
-  @memory.reset()
-  engine.run(@code, input, edit @memory, edit @hits)
+pub fn Runner.trace(edit self, input: [u8]) -> Trace {
+  @restart()
+  @tracer.trace(edit @machine, input)
 }
 
-// Runs the input to see what it's compared with. That's slower, so ordinary runs don't do it.
-pub fn Runner.comparisons(edit self, input: [u8]) -> Comparisons {
-  _ = @machine.run(input, (branch, left, right) => @recorder.record(branch, Pair { left, right }))
-  @recorder.finish()
+// Runs the input from the start.
+pub fn Runner.run(edit self, input: [u8]) -> Outcome {
+  @restart()
+  engine.run(@code.value, Start.first(), input, edit @stack, edit @memory, edit @hits)
+}
+
+// Forgets the trace that it has been resuming, so that it can take up another.
+pub fn Runner.restart(edit self) {
+  @memory.reset()
+  @hits.clear()
+  (@counts_end, @patches_end, @suspects) = (0, 0, 0)
+}
+
+// Gives the same outcome and hits as `run`, by starting from a checkpoint that suits the input.
+// Between restarts, the trace has to be the same. It's quickest if the checkpoints come in order.
+pub inline fn Runner.resume(edit self, traced: Trace, number: Size, input: [u8]) -> Outcome {
+  checkpoint = traced.checkpoints[number]
+  if checkpoint.counts_end < @counts_end or checkpoint.patches_end < @patches_end { @restart() }
+
+  @hits.rewind()
+  @memory.rewind()
+  @suspects |= @hits.share(traced.counts[@counts_end..checkpoint.counts_end])
+  for patch in traced.patches[@patches_end..checkpoint.patches_end] { @memory.apply(patch) }
+  (@counts_end, @patches_end) = (checkpoint.counts_end, checkpoint.patches_end)
+
+  depth = checkpoint.start.depth
+  @stack[..depth].copy_from(traced.returns[checkpoint.returns_at..][..depth])
+  engine.run(@code.value, checkpoint.start, input, edit @stack, edit @memory, edit @hits)
+}
+
+// Returns whether the latest run reached something that `seen` doesn't have. It looks only where
+// the counts have changed since it last found nothing, so between restarts, `seen` mustn't shrink.
+pub inline fn Runner.extends(edit self, seen: Coverage) -> Bool {
+  touched = @hits.touched
+  extended = seen.extended_regions(@hits, @suspects | touched)
+  @suspects &= extended | touched
+  extended != 0
 }

@@ -5,6 +5,7 @@ import ./collection { Collection }
 import ./failures { Failures }
 import ./machine { Failure }
 import ./mutation { Material }
+import ./ops { Code }
 import ./program { Program }
 import ./runner { Runner }
 
@@ -20,8 +21,8 @@ pub data Knowledge {
 
 pub type Scout { parser: Frozen<Program>, runner: Runner, pub readonly proposals: List<List<u8>> }
 
-pub fn Scout.new(parser: Frozen<Program>) -> Scout {
-  Scout { parser, runner: Runner(parser), proposals: [] }
+pub fn Scout.new(parser: Frozen<Program>, code: Frozen<Code>) -> Scout {
+  Scout { parser, runner: Runner(parser, code), proposals: [] }
 }
 
 // Makes this many runs, and replaces the proposals with the inputs that showed something new.
@@ -34,12 +35,12 @@ pub fn Scout.explore(edit self, known: Knowledge, runs: Size, edit rng: Rng) {
   var child = List<u8>()
   for done in 0..runs by runs_per_parent {
     parent = known.choose_parent(edit rng)
-    compared = @runner.comparisons(parent)
+    traced = @runner.trace(parent)
     for _ in 0..min(runs_per_parent, runs - done) {
       material = Material {
         parent,
         donor: known.choose_donor(edit rng),
-        compared,
+        compared: traced.compared,
         strings: @parser.strings,
         max_size: known.max_size,
       }

@@ -38,6 +38,7 @@ pub fn Search.new(
   samples.sort_by(sample => (sample.size, sample[..]))
   samples.dedup()
 
+  code = Frozen.of(ops.translate(parser.value))
   var search = Search {
     parser,
     seed,
@@ -49,8 +50,8 @@ pub fn Search.new(
     },
     runs: 0,
     rounds: 0,
-    runner: Runner(parser),
-    scouts: List.filled_by(scout_count, _ => Scout(parser)),
+    runner: Runner(parser, code),
+    scouts: List.filled_by(scout_count, _ => Scout(parser, code)),
   }
 
   for sample in samples {

@@ -1,5 +1,5 @@
 import ./assembler
-import ./machine { Machine }
+import ./machine { Machine, Path }
 import ./random_parsers
 
 fn searched(source: Str, samples: [Text], runs: Size, seed: u64 = 1) -> Search {
@@ -85,9 +85,9 @@ test "a parser with no branches has no tests" {
 
 // The branches and ranges that an input reaches on a fresh machine, by plain counting.
 fn plain_goals(parser: Frozen<Program>, input: [u8]) -> Set<(Int, Int)> {
-  var fresh = Machine(parser), counts = Map<Int, Int>()
-  outcome = fresh.run(input, (branch, _, _) => { counts.increment(branch) })
-  expect outcome is :accepted | :rejected
+  var fresh = Machine(parser), path = Path { branches: [] }, counts = Map<Int, Int>()
+  expect fresh.run(input, edit path) is :accepted | :rejected
+  for (branch, _, _) in path.branches else [] { counts.increment(branch) }
   Set.of(
     counts.map(
       (branch, count) => (branch, [1, 2, 3, 4, 8, 16, 32, 128].count(start => count >= start))

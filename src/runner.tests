@@ -1,0 +1,77 @@
+import random
+import ./assembler
+import ./random_parsers
+
+fn runner_for(source: Str) -> Runner {
+  parser = Frozen.of(assembler.assemble(source))
+  Runner(parser, Frozen.of(ops.translate(parser.value)))
+}
+
+// Expects each child to do the same from its parent's checkpoint as it does from the start. Returns
+// how many steps were skipped for each.
+fn skipped_steps(source: Str, parent: [u8], children: [List<u8>]) -> List<Int> {
+  var runner = runner_for(source), whole = runner_for(source)
+  var seen = Coverage(runner.hits.counts.size)
+  traced = runner.trace(parent)
+  children.map(child => {
+    number = traced.checkpoint_for(child.common_prefix(parent).size, child.size)
+    outcome = runner.resume(traced, number, child)
+    expect outcome == whole.run(child)
+    if outcome is not :failed(_) {
+      expect runner.hits.counts == whole.hits.counts
+      expect runner.extends(seen) == seen.is_extended_by(whole.hits)
+      if child.size % 2 == 0 { seen.add(whole.hits.goals()) }
+    }
+
+    Int(traced.checkpoints[number].start.steps)
+  })
+}
+
+data Edit { kept: u8, inserted: List<u8>, deleted: u8 }
+
+test "resuming gives what a whole run gives, for any parser" (seed: u64, edits: List<Edit>) {
+  var rng = random.new(seed)
+  parent = rng.bytes(40)
+  children = edits.map(edit_made => {
+    kept = edit_made.kept % 41
+    concat([
+      parent[..kept],
+      edit_made.inserted.first_items(3),
+      parent.last_items(40 - kept - edit_made.deleted % (41 - kept)),
+    ])
+  })
+
+  _ = skipped_steps(random_parsers.forward_source(seed), parent, children)
+  _ = skipped_steps(random_parsers.source(seed), parent, children)
+}
+
+const json = embed "../examples/json.asm"
+const document = `{"a": [1, -2.5e3, true, null], "b\u00e9": {"c": [[], {}, "text\n"]}, "d": false}`
+
+test "resuming gives what a whole run gives, after each small change to a document" {
+  source = json.utf8_lossy()
+  change = each("", "1", " ", "\"", "]", "[[")
+  children = List.filled_by(document.size, at => concat([
+    document.bytes[..at],
+    change,
+    document.bytes[at + 1..],
+  ]))
+
+  // The parser takes more than eight steps for each byte.
+  for at, steps in skipped_steps(source, document, children) { expect steps >= 8 * (at - 4) }
+}
+
+test "a run isn't resumed past a use of the size that it can't follow" {
+  source = """
+      r3 = r1 & 1
+    next:
+      r2 = r2 + 1
+      if r2 < 100 goto next
+      if r3 == 0 goto next_even
+      reject
+    next_even:
+      accept
+    """
+  skipped = skipped_steps(source, "ab", [copy "a".bytes, copy "xy".bytes])
+  expect skipped[0] == 0 and skipped[1] > 150
+}
