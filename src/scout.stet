@@ -1,13 +1,17 @@
 // Tries mutated inputs on a machine of its own. A scout only proposes inputs, and the search
 // decides what's kept, so scouts can work side by side and share nothing that changes.
+import masks
 import random { Rng }
+import ./brood { Brood }
 import ./collection { Collection }
+import ./coverage { Goal }
 import ./failures { Failures }
 import ./machine { Failure }
 import ./mutation { Material }
 import ./ops { Code }
 import ./program { Program }
 import ./runner { Runner }
+import ./trace { Trace }
 
 const runs_per_parent = 64
 
@@ -19,20 +23,24 @@ pub data Knowledge {
   max_size: Size,
 } where samples.size > 0
 
-pub type Scout { parser: Frozen<Program>, runner: Runner, pub readonly proposals: List<List<u8>> }
+pub type Scout {
+  parser: Frozen<Program>,
+  runner: Runner,
+  brood: Brood,
+  pub readonly proposals: List<List<u8>>,
+}
 
 pub fn Scout.new(parser: Frozen<Program>, code: Frozen<Code>) -> Scout {
-  Scout { parser, runner: Runner(parser, code), proposals: [] }
+  Scout { parser, runner: Runner(parser, code), brood: Brood(), proposals: [] }
 }
+
+// These stop a scout from proposing the same find again and again.
+data Proposed { goals: Set<Goal> = Set(), failures: List<Failure> = [] }
 
 // Makes this many runs, and replaces the proposals with the inputs that showed something new.
 pub fn Scout.explore(edit self, known: Knowledge, runs: Size, edit rng: Rng) {
   @proposals.clear()
-
-  // These stop it from proposing the same find again and again.
-  var seen = known.collection.seen, proposed_failures = List<Failure>()
-
-  var child = List<u8>()
+  var proposed = Proposed {}
   for done in 0..runs by runs_per_parent {
     parent = known.choose_parent(edit rng)
     traced = @runner.trace(parent)
@@ -45,19 +53,48 @@ pub fn Scout.explore(edit self, known: Knowledge, runs: Size, edit rng: Rng) {
         max_size: known.max_size,
       }
 
-      mutation.mutate(edit child, material, edit rng)
-      if @runner.run(child) is :failed(failure) {
-        if not known.failures.wants(failure, child.size) { continue }
-        if proposed_failures.any(other => failures.is_same_bug(other, failure)) { continue }
-        proposed_failures.push(failure)
-      } else {
-        if not seen.is_extended_by(@runner.hits) { continue }
-        seen.add(@runner.hits.goals())
+      @brood.add(traced, (edit child) => {
+        mutation.mutate(edit child, material, edit rng)
+        child.common_prefix(parent).size
+      })
+
+      if @brood.is_full() { @try_brood(known, traced, edit proposed) }
+    }
+
+    if @brood.size > 0 { @try_brood(known, traced, edit proposed) }
+  }
+}
+
+// The few children that show something new are run again, in the order in which they were made.
+fn Scout.try_brood(edit self, known: Knowledge, traced: Trace, edit proposed: Proposed) {
+  @runner.restart()
+  var left = @brood.screen(edit @runner, traced, (edit runner, outcome, child) => {
+    if outcome is :failed(failure) {
+      known.failures.wants(failure, child.size)
+    } else {
+      runner.extends(known.collection.seen)
+    }
+  })
+
+  while left != 0 {
+    child = @brood.child(masks.first_set_bit(left))
+    left = masks.clear_first_set_bit(left)
+    if @runner.run(child) is :failed(failure) {
+      if proposed.failures.any(other => failures.is_same_bug(other, failure)) { continue }
+      proposed.failures.push(failure)
+    } else {
+      size_before = proposed.goals.size
+      for goal in @runner.hits.goals() {
+        if not known.collection.seen.covers([goal]) { proposed.goals.add(goal) }
       }
 
-      @proposals.push(child)
+      if proposed.goals.size == size_before { continue }
     }
+
+    @proposals.push(child)
   }
+
+  @brood.clear()
 }
 
 // A sample that wasn't kept, such as one that fails, may still be a step away from something new.
