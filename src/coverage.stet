@@ -154,8 +154,15 @@ pub simd fn Coverage.matches(self, hits: Hits) -> Bool {
   require hits.counts.size == @ranges.size
   tested claim result == every branch, count in hits.counts { @ranges[branch] == range_bit(count) }
 
-  for start in 0..@ranges.size by block_size {
-    if any_in_block(hits.counts, @ranges, start, (reached, own) => reached ^ own) { return false }
+  // A difference is likeliest where the run has just been.
+  var differs = false
+  for regions in [hits.touched, ~hits.touched] {
+    each_block(regions, @ranges.size, (_, start) => {
+      differs =
+        differs or any_in_block(hits.counts, @ranges, start, (reached, own) => reached ^ own)
+    })
+
+    if differs { return false }
   }
 
   true

@@ -63,6 +63,7 @@ data Progress {
 }
 
 // The stack, the memory and the hits have to be as they were at `start`. Its stores are tentative.
+// Returns the outcome, and about how many steps it took from there.
 pub simd fn run(
   code: Code,
   start: Start,
@@ -70,30 +71,31 @@ pub simd fn run(
   edit stack: Stack,
   edit ram: Memory,
   edit hits: Hits,
-) -> Outcome {
+) -> (Outcome, Int) {
   require input.size <= machine.max_input_size
 
-  var progress = Progress {
-    at: start.op,
-    fuel: code.max_steps - start.steps + code.origins[start.op].position,
-  }
+  allowed = code.max_steps - start.steps
+  var progress = Progress { at: start.op, fuel: allowed + code.origins[start.op].position }
 
   // The hits are moved here so that their fields can stay in the processor's registers.
   var own_hits = replace(edit hits, Hits(0))
   ending = run_ops(code, start, input, edit progress, edit stack, edit ram, edit own_hits)
   hits = own_hits
-  outcome_of(code, progress, ending)
+  origin = code.origins[progress.at]
+  steps_left = progress.fuel - origin.position
+  (
+    if steps_left > 0 { ending.outcome(origin.instruction) } else { out_of_steps },
+    allowed - steps_left,
+  )
 }
 
 type Ending = accepted | rejected | fault(Fault)
 
-fn outcome_of(code: Code, progress: Progress, ending: Ending) -> Outcome {
-  origin = code.origins[progress.at]
-  if progress.fuel <= origin.position { return out_of_steps }
-  match ending {
+inline fn Ending.outcome(self, instruction: Size) -> Outcome {
+  match self {
     :accepted => :accepted
     :rejected => :rejected
-    :fault(fault) => :failed(Failure { fault, instruction: origin.instruction })
+    :fault(fault) => :failed(Failure { fault, instruction })
   }
 }
 

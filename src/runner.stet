@@ -14,6 +14,7 @@ pub type Runner {
   memory: Memory,
   stack: Stack = [0; machine.max_call_depth],
   pub readonly hits: Hits,
+  pub readonly steps: Int = 0,  // How many it has taken in all its runs.
 
   // How many of a trace's counts and patches the hits and the memory have been given.
   counts_end: Size = 0,
@@ -41,7 +42,7 @@ pub fn Runner.trace(edit self, input: [u8]) -> Trace {
 // Runs the input from the start.
 pub fn Runner.run(edit self, input: [u8]) -> Outcome {
   @restart()
-  engine.run(@code.value, Start.first(), input, edit @stack, edit @memory, edit @hits)
+  @run_from(Start.first(), input)
 }
 
 // Forgets the trace that it has been resuming, so that it can take up another.
@@ -65,7 +66,13 @@ pub inline fn Runner.resume(edit self, traced: Trace, number: Size, input: [u8])
 
   depth = checkpoint.start.depth
   @stack[..depth].copy_from(traced.returns[checkpoint.returns_at..][..depth])
-  engine.run(@code.value, checkpoint.start, input, edit @stack, edit @memory, edit @hits)
+  @run_from(checkpoint.start, input)
+}
+
+inline fn Runner.run_from(edit self, start: Start, input: [u8]) -> Outcome {
+  (outcome, steps) = engine.run(@code.value, start, input, edit @stack, edit @memory, edit @hits)
+  @steps += steps
+  outcome
 }
 
 // Returns whether the latest run reached something that `seen` doesn't have. It looks only where

@@ -2,7 +2,7 @@
 // proposals are considered in order. A scout's random numbers depend only on the seed, the round
 // and its place in the list, so neither the number of cores nor their timing can change the result.
 import random
-import ./collection { Case, Collection }
+import ./collection { Collection }
 import ./failures { FailingCase, Failures }
 import ./machine { Failure, Outcome }
 import ./ops
@@ -10,6 +10,7 @@ import ./program { Program }
 import ./runner { Runner }
 import ./scout { Knowledge, Scout }
 import ./shrink
+import ./trimming
 
 // Changing either of these changes what each seed gives.
 const scout_count = 16
@@ -93,17 +94,14 @@ fn consider(edit known: Knowledge, edit runner: Runner, parser: Frozen<Program>,
   outcome = runner.run(input)
   if outcome is :failed(failure) {
     if not known.failures.wants(failure, input.size) { return }
-    least = shrink.minimize(input, shorter => shows_bug(runner.run(shorter), failure))
+    least = shrink.minimize(input, cut => shows_bug(runner.run(cut.after), failure))
 
     // If it runs out of steps, the shorter input may do so at another line.
     :failed(own_failure) =
       machine.run_fresh(parser, least) else panic("an input failed once, and then didn't")
     known.failures.offer(parser, least, own_failure)
   } else if known.collection.seen.is_extended_by(runner.hits) {
-    (reached, goals) = (runner.hits.coverage(), runner.hits.goals())
-    trimmed =
-      shrink.trim(input, shorter => runner.run(shorter) == outcome and reached.matches(runner.hits))
-    known.collection.offer(Case { input: trimmed, goals })
+    known.collection.offer(trimming.trimmed_case(edit runner, input, outcome))
   }
 }
 

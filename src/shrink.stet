@@ -5,8 +5,11 @@ const max_places = 256
 
 const longest_short_cut = 16
 
+// An input before and after some bytes were cut out of it, from `at` on.
+pub data Cut { before: [u8], after: [u8], at: Size }
+
 // Tries cuts of half the input, then a quarter, and so on. It's quick enough to use on every find.
-pub fn trim(input: [u8], is_same: fn([u8]) -> Bool) -> List<u8> {
+pub fn trim(input: [u8], is_same: fn(Cut) -> Bool) -> List<u8> {
   var best = copy input, size = input.size
   while size >= max(1, best.size / max_places) {
     cut_where_possible(edit best, size, size, is_same)
@@ -17,7 +20,7 @@ pub fn trim(input: [u8], is_same: fn([u8]) -> Bool) -> List<u8> {
 }
 
 // Also tries short cuts of every size, and so can remove a whole field or record wherever it lies.
-pub fn minimize(input: [u8], is_same: fn([u8]) -> Bool) -> List<u8> {
+pub fn minimize(input: [u8], is_same: fn(Cut) -> Bool) -> List<u8> {
   var best = copy input
   loop {
     size_before = best.size
@@ -31,7 +34,7 @@ pub fn minimize(input: [u8], is_same: fn([u8]) -> Bool) -> List<u8> {
   }
 }
 
-fn cut_where_possible(edit best: List<u8>, size: Size, stride: Size, is_same: fn([u8]) -> Bool) {
+fn cut_where_possible(edit best: List<u8>, size: Size, stride: Size, is_same: fn(Cut) -> Bool) {
   require size >= 1, stride >= 1
 
   var candidate = List<u8>(), at = 0, cut = size
@@ -39,7 +42,7 @@ fn cut_where_possible(edit best: List<u8>, size: Size, stride: Size, is_same: fn
     candidate.clear()
     candidate.extend(best[..at])
     candidate.extend(best[min(at + cut, best.size)..])
-    if is_same(candidate) {
+    if is_same(Cut { before: best, after: candidate, at }) {
       swap(edit best, edit candidate)
 
       // Without this, a long run of records would take a try for each one.

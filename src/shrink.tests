@@ -1,5 +1,5 @@
 test "trimming leaves only the bytes that matter" {
-  expect trim("..a.....b...", bytes => bytes.has('a') and bytes.has('b')) == "ab".bytes
+  expect trim("..a.....b...", cut => cut.after.has('a') and cut.after.has('b')) == "ab".bytes
   expect trim("anything", _ => true).is_empty()
   expect trim("", _ => true).is_empty()
 }
@@ -12,12 +12,12 @@ fn has_record_x(bytes: [u8]) -> Bool {
 }
 
 test "minimizing removes whole records" {
-  expect minimize("#<aaaa<bbbb<xxxx<cccc<dddd", has_record_x) == "#<xxxx".bytes
+  expect minimize("#<aaaa<bbbb<xxxx<cccc<dddd", cut => has_record_x(cut.after)) == "#<xxxx".bytes
 }
 
 test "what's left is still the same, and no byte of it can go" (input: List<u8>) {
   remainder = input.sum(byte => Int(byte)) % 7
-  least = minimize(input, bytes => bytes.sum(byte => Int(byte)) % 7 == remainder)
+  least = minimize(input, cut => cut.after.sum(byte => Int(byte)) % 7 == remainder)
   expect least.sum(byte => Int(byte)) % 7 == remainder and least.size <= input.size
   if least.size < max_places { expect least.all(byte => byte % 7 != 0) }
 }
@@ -34,9 +34,9 @@ test "a long input takes a limited number of tries" {
 
 test "a long run of records doesn't take a try for each" {
   var input = copy "{"<aaaa".repeat(3000)}<xxxx".bytes, tries = 0
-  cut_where_possible(edit input, 5, 1, bytes => {
+  cut_where_possible(edit input, 5, 1, cut => {
     tries += 1
-    bytes.ends_with("<xxxx")
+    cut.after.ends_with("<xxxx")
   })
 
   expect input == "<xxxx".bytes and tries < 100

@@ -43,6 +43,9 @@ pub inline fn Trace.checkpoint_for(self, shared: Size, size: Size) -> Size {
   first
 }
 
+// Returns how many steps the run had taken at its last checkpoint.
+pub fn Trace.steps(self) -> Size { @checkpoints[@checkpoints.size - 1].start.steps }
+
 pub fn Trace.byte_size(self) -> Size {
   @compared.byte_size() + path_bytes(@checkpoints.size, @counts.size, @patches.size, @returns.size)
 }

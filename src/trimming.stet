@@ -1,0 +1,35 @@
+// Trims an input that's to be kept as a test. What comes before a cut is unchanged, so each try
+// starts from a checkpoint in the run of the uncut input.
+import ./collection { Case }
+import ./machine { Outcome }
+import ./runner { Runner }
+import ./shrink
+
+// Tracing takes about this many times as long as running.
+const trace_cost = 4
+
+// The runner has to have just run the input, with this outcome.
+pub fn trimmed_case(edit runner: Runner, input: [u8], outcome: Outcome) -> Case {
+  (reached, goals) = (runner.hits.coverage(), runner.hits.goals())
+  var traced = runner.trace(input)
+
+  // After a cut that works, the trace is good only up to that place. It's made again once the tries
+  // that it couldn't shorten have cost as much as a new one.
+  var good_bytes = input.size, wasted_steps = 0
+  trimmed = shrink.trim(input, cut => {
+    if wasted_steps > trace_cost * traced.steps() {
+      traced = runner.trace(cut.before)
+      (good_bytes, wasted_steps) = (cut.before.size, 0)
+    }
+
+    steps_before = runner.steps
+    checkpoint = traced.checkpoint_for(min(cut.at, good_bytes), cut.after.size)
+    is_same =
+      runner.resume(traced, checkpoint, cut.after) == outcome and reached.matches(runner.hits)
+    if cut.at > good_bytes { wasted_steps += runner.steps - steps_before }
+    if is_same { good_bytes = min(good_bytes, cut.at) }
+    is_same
+  })
+
+  Case { input: trimmed, goals }
+}

@@ -1,0 +1,26 @@
+import ./assembler
+import ./ops
+import ./random_parsers
+
+fn expect_plain_answer(source: Str, input: [u8]) {
+  parser = Frozen.of(assembler.assemble(source))
+  var runner = Runner(parser, Frozen.of(ops.translate(parser.value)))
+  outcome = runner.run(input)
+  if outcome is :failed(_) { return }
+  reached = runner.hits.coverage()
+  case = trimmed_case(edit runner, input, outcome)
+  expect case.input == shrink.trim(
+    input,
+    cut => runner.run(cut.after) == outcome and runner.hits.coverage() == reached,
+  )
+}
+
+test "it trims as it would if each try ran from the start" (seed: u64, input: List<u8>) {
+  expect_plain_answer(random_parsers.forward_source(seed), input.first_items(40))
+}
+
+const json = embed "../examples/json.asm"
+
+test "it does so where many cuts work" {
+  expect_plain_answer(json.utf8_lossy(), `["a text that is longer than it need be",       1234567]`)
+}
