@@ -1,5 +1,6 @@
 // The command line and the files. The other modules only compute.
 import cli
+import cores
 import file_trees { TreeWriter }
 import io
 import printf
@@ -114,7 +115,13 @@ fn explore(
   options: FindOptions,
   signals: SignalQueue,
 ) -> Results {
-  var search = Search(parser, samples.map(sample => sample.bytes), options.seed, options.max_size)
+  var search = Search(
+    parser,
+    samples.map(sample => sample.bytes),
+    options.seed,
+    options.max_size,
+    cores.count(),
+  )
   var last_progress = Clock.monotonic()
   while search.runs < options.runs and signals.next(wait: 0s) is none {
     search.advance(options.runs)

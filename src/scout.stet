@@ -3,7 +3,7 @@
 import masks
 import random { Rng }
 import ./brood { Brood }
-import ./collection { Collection }
+import ./collection { Case, Collection }
 import ./coverage { Goal }
 import ./failures { Failures }
 import ./machine { Failure }
@@ -12,6 +12,7 @@ import ./ops { Code }
 import ./program { Program }
 import ./runner { Runner }
 import ./trace { Trace }
+import ./trimming
 
 const runs_per_parent = 64
 
@@ -23,23 +24,20 @@ pub data Knowledge {
   max_size: Size,
 } where samples.size > 0
 
-pub type Scout {
-  parser: Frozen<Program>,
-  runner: Runner,
-  brood: Brood,
-  pub readonly proposals: List<List<u8>>,
-}
+// A run that fails doesn't count as coverage, so that every test in the collection passes.
+pub type Proposal = passing(Case) | failing(List<u8>, Failure)
+
+pub type Scout { parser: Frozen<Program>, pub runner: Runner, brood: Brood }
 
 pub fn Scout.new(parser: Frozen<Program>, code: Frozen<Code>) -> Scout {
-  Scout { parser, runner: Runner(parser, code), brood: Brood(), proposals: [] }
+  Scout { parser, runner: Runner(parser, code), brood: Brood() }
 }
 
-// These stop a scout from proposing the same find again and again.
-data Proposed { goals: Set<Goal> = Set(), failures: List<Failure> = [] }
+// The goals and failures stop a scout from proposing the same find again and again.
+data Proposed { all: List<Proposal> = [], goals: Set<Goal> = Set(), failures: List<Failure> = [] }
 
-// Makes this many runs, and replaces the proposals with the inputs that showed something new.
-pub fn Scout.explore(edit self, known: Knowledge, runs: Size, edit rng: Rng) {
-  @proposals.clear()
+// Makes this many runs, and returns the inputs that showed something new.
+pub fn Scout.explore(edit self, known: Knowledge, runs: Size, edit rng: Rng) -> List<Proposal> {
   var proposed = Proposed {}
   for done in 0..runs by runs_per_parent {
     parent = known.choose_parent(edit rng)
@@ -63,6 +61,8 @@ pub fn Scout.explore(edit self, known: Knowledge, runs: Size, edit rng: Rng) {
 
     if @brood.size > 0 { @try_brood(known, traced, edit proposed) }
   }
+
+  proposed.all
 }
 
 // The few children that show something new are run again, in the order in which they were made.
@@ -79,9 +79,11 @@ fn Scout.try_brood(edit self, known: Knowledge, traced: Trace, edit proposed: Pr
   while left != 0 {
     child = @brood.child(masks.first_set_bit(left))
     left = masks.clear_first_set_bit(left)
-    if @runner.run(child) is :failed(failure) {
+    outcome = @runner.run(child)
+    if outcome is :failed(failure) {
       if proposed.failures.any(other => failures.is_same_bug(other, failure)) { continue }
       proposed.failures.push(failure)
+      proposed.all.push(:failing(child, failure))
     } else {
       size_before = proposed.goals.size
       for goal in @runner.hits.goals() {
@@ -89,9 +91,8 @@ fn Scout.try_brood(edit self, known: Knowledge, traced: Trace, edit proposed: Pr
       }
 
       if proposed.goals.size == size_before { continue }
+      proposed.all.push(:passing(trimming.trimmed_case(edit @runner, child, outcome)))
     }
-
-    @proposals.push(child)
   }
 
   @brood.clear()

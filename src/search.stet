@@ -1,6 +1,8 @@
-// The search, which goes in rounds. In each, the scouts try inputs on all cores, and then their
-// proposals are considered in order. A scout's random numbers depend only on the seed, the round
-// and its place in the list, so neither the number of cores nor their timing can change the result.
+// The search, which goes in rounds. In each, the scouts take turns at trying inputs on all cores,
+// and then their proposals are considered in order. A turn's random numbers depend only on the
+// seed, the round and its place in it, so neither the number of cores nor their timing can change
+// the result.
+import parallel
 import random
 import ./collection { Collection }
 import ./failures { FailingCase, Failures }
@@ -8,13 +10,13 @@ import ./machine { Failure, Outcome }
 import ./ops
 import ./program { Program }
 import ./runner { Runner }
+import ./schedule { Schedule, Turn, turns_per_round }
 import ./scout { Knowledge, Scout }
 import ./shrink
 import ./trimming
 
-// Changing either of these changes what each seed gives.
-const scout_count = 16
-const runs_per_scout = 256
+// Changing this changes what each seed gives.
+const runs_per_turn = 256
 
 pub data Results { seed: u64, runs: Size, collection: Collection, failures: List<FailingCase> }
 
@@ -24,7 +26,6 @@ pub type Search {
   pub readonly known: Knowledge,
   pub readonly runs: Size,  // How many mutated inputs have been tried.
   rounds: Size,
-  runner: Runner,
   scouts: List<Scout>,
 }
 
@@ -34,7 +35,10 @@ pub fn Search.new(
   take samples: List<List<u8>>,
   seed: u64,
   max_size: Size,
+  scout_count: Size,
 ) -> Search uses nothing {
+  require scout_count >= 1
+
   if samples.is_empty() { samples.push([]) }
   samples.sort_by(sample => (sample.size, sample[..]))
   samples.dedup()
@@ -51,33 +55,59 @@ pub fn Search.new(
     },
     runs: 0,
     rounds: 0,
-    runner: Runner(parser, code),
-    scouts: List.filled_by(scout_count, _ => Scout(parser, code)),
+    scouts: List.filled_by(min(scout_count, turns_per_round), _ => Scout(parser, code)),
   }
 
+  edit runner = search.scouts[0].runner
   for sample in samples {
-    consider(edit search.known, edit search.runner, parser, sample)
+    outcome = runner.run(sample)
+    if outcome is :failed(failure) {
+      consider_failure(edit search.known.failures, edit runner, parser, sample, failure)
+    } else if search.known.collection.seen.is_extended_by(runner.hits) {
+      search.known.collection.offer(trimming.trimmed_case(edit runner, sample, outcome))
+    }
   }
 
   search
 }
 
-// Runs one round, or less if that would take it past `max_runs` in all.
-pub fn Search.advance(edit self, max_runs: Size) uses nothing {
+// Runs rounds until one finds something or a moment has passed, or until there have been
+// `max_runs` in all.
+pub fn Search.advance(edit self, max_runs: Size) uses parallel.AgendaSlots {
   require @runs < max_runs
 
-  runs = min(scout_count * runs_per_scout, max_runs - @runs)
-  @scouts.parallel_each((place, edit scout) => {
-    var rng = random.stream(@seed, @rounds * scout_count + place)
-    scout.explore(@known, (runs - place * runs_per_scout).clamp(0, runs_per_scout), edit rng)
-  })
+  allowed = max_runs - @runs
+  scout_count = @scouts.size
+  harvest = parallel
+    .work_through(
+      Schedule(@scouts.take(), allowed.ceil_div(runs_per_turn)),
+      at_once: scout_count,
+      next: (edit schedule) => schedule.start_turn(),
+      run: (take turn) => @play(turn, allowed),
+      finish: (edit schedule, take turn) => schedule.finish_turn(turn),
+    )
+    .finish()
 
-  for scout in @scouts {
-    for input in scout.proposals { consider(edit @known, edit @runner, @parser, input) }
+  @scouts = take harvest.scouts
+  for proposal in take harvest.proposals {
+    match take proposal {
+      :passing(case) => @known.collection.offer(case)
+      :failing(input, failure) =>
+        consider_failure(edit @known.failures, edit @scouts[0].runner, @parser, input, failure)
+    }
   }
 
-  @runs += runs
-  @rounds += 1
+  @runs += min(allowed, harvest.turns * runs_per_turn)
+  @rounds += harvest.turns.ceil_div(turns_per_round)
+}
+
+fn Search.play(self, take turn: Turn, allowed: Size) -> Turn {
+  var rng = random.stream(@seed, @rounds * turns_per_round + turn.number)
+  runs = min(runs_per_turn, allowed - turn.number * runs_per_turn)
+  steps_before = turn.scout.runner.steps
+  turn.proposals = turn.scout.explore(@known, runs, edit rng)
+  turn.steps = runs + turn.scout.runner.steps - steps_before
+  turn
 }
 
 pub fn Search.results(self) -> Results uses nothing {
@@ -89,20 +119,20 @@ pub fn Search.results(self) -> Results uses nothing {
   }
 }
 
-// A run that fails doesn't count as coverage, so that every test in the collection passes.
-fn consider(edit known: Knowledge, edit runner: Runner, parser: Frozen<Program>, input: [u8]) {
-  outcome = runner.run(input)
-  if outcome is :failed(failure) {
-    if not known.failures.wants(failure, input.size) { return }
-    least = shrink.minimize(input, cut => shows_bug(runner.run(cut.after), failure))
+fn consider_failure(
+  edit known: Failures,
+  edit runner: Runner,
+  parser: Frozen<Program>,
+  input: [u8],
+  failure: Failure,
+) {
+  if not known.wants(failure, input.size) { return }
+  least = shrink.minimize(input, cut => shows_bug(runner.run(cut.after), failure))
 
-    // If it runs out of steps, the shorter input may do so at another line.
-    :failed(own_failure) =
-      machine.run_fresh(parser, least) else panic("an input failed once, and then didn't")
-    known.failures.offer(parser, least, own_failure)
-  } else if known.collection.seen.is_extended_by(runner.hits) {
-    known.collection.offer(trimming.trimmed_case(edit runner, input, outcome))
-  }
+  // Only the machine knows the line at which an input runs out of steps.
+  :failed(own_failure) =
+    machine.run_fresh(parser, least) else panic("an input failed once, and then didn't")
+  known.offer(parser, least, own_failure)
 }
 
 fn shows_bug(outcome: Outcome, bug: Failure) -> Bool {

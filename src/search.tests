@@ -4,7 +4,7 @@ import ./random_parsers
 
 fn searched(source: Str, samples: [Text], runs: Size, seed: u64 = 1) -> Search {
   parser = Frozen.of(assembler.assemble(source))
-  var search = Search(parser, samples.map(sample => copy sample.bytes), seed, 32)
+  var search = Search(parser, samples.map(sample => copy sample.bytes), seed, 32, 2)
   while search.runs < runs { search.advance(runs) }
   search
 }

@@ -1,0 +1,55 @@
+// Hands out the turns of a search to the scouts. Most rounds find nothing, and then the next one
+// has the same to go on, so a scout that's free starts on it without waiting for the others. If a
+// round does find something, the turns that were taken after it are thrown away.
+import ./scout { Proposal, Scout }
+
+// Changing this changes what each seed gives.
+pub const turns_per_round = 16
+
+// No round is begun once the turns have taken this many steps, so Ctrl-C is soon noticed.
+const max_steps = 20_000_000
+
+pub type Schedule {
+  idle: List<Scout>,
+  next: Size = 0,
+  end: Size,
+  steps: Int = 0,
+  finds: List<(Size, List<Proposal>)> = [],
+}
+
+pub data Turn { number: Size, scout: Scout, proposals: List<Proposal> = [], steps: Int = 0 }
+
+pub fn Schedule.new(take scouts: List<Scout>, turns: Size) -> Schedule {
+  Schedule { idle: scouts, end: turns }
+}
+
+pub fn Schedule.start_turn(edit self) -> Turn? {
+  if @next >= @end { return none }
+  scout = try @idle.pop()
+  @next += 1
+  Turn { number: @next - 1, scout }
+}
+
+pub fn Schedule.finish_turn(edit self, take turn: Turn) {
+  Turn { number, scout, proposals, steps } = take turn
+  @idle.push(scout)
+  @steps += steps
+  if @steps >= max_steps { @end = min(@end, @next.round_up(turns_per_round)) }
+  if not proposals.is_empty() {
+    @end = min(@end, (number + 1).round_up(turns_per_round))
+    @finds.push((number, proposals))
+  }
+}
+
+// `turns` is how many count. The proposals are all from the last round, in the order of its turns.
+pub data Harvest { scouts: List<Scout>, turns: Size, proposals: List<Proposal> }
+
+pub fn Schedule.finish(take self) -> Harvest {
+  Schedule { idle, end, finds, .. } = take self
+  var proposals = List<Proposal>()
+  for (number, found) in take finds.sorted_by(((number, _)) => number) {
+    if number < end { proposals.append(found) }
+  }
+
+  Harvest { scouts: idle, turns: end, proposals }
+}

@@ -1,0 +1,50 @@
+import ./assembler
+import ./collection { Case }
+import ./ops
+
+// Plays 100 turns with three scouts. `delays` picks which of the turns under way finishes next, and
+// each of the `lucky` turns proposes its own number.
+fn harvest_of(lucky: [u8], delays: [u8], steps: Int = 0) -> (Size, List<Int>) {
+  parser = Frozen.of(assembler.assemble("accept"))
+  scouts = List.filled_by(3, _ => Scout(parser, Frozen.of(ops.translate(parser.value))))
+  var schedule = Schedule(scouts, 100), under_way = List<Turn>(), finished = 0
+  loop {
+    while schedule.start_turn() is some(turn) { under_way.push(turn) }
+    if under_way.is_empty() { break }
+    var turn = under_way.remove((delays.get(finished) else 0) % under_way.size)
+    number = u8(turn.number)
+    if lucky.has(number) {
+      turn.proposals.push(:passing(Case { input: [number], goals: [] }))
+    }
+
+    turn.steps = steps
+    schedule.finish_turn(turn)
+    finished += 1
+  }
+
+  harvest = schedule.finish()
+  expect harvest.scouts.size == 3
+  numbers = harvest.proposals.filter_map(found => if found is :passing(case) {
+    Int(case.input[0])
+  } else {
+    none
+  })
+
+  (harvest.turns, numbers)
+}
+
+test "it ends with the first round that finds something, whichever turns finish first" (
+  lucky: List<u8>,
+  delays: List<u8>,
+) {
+  first = Int(lucky.min() else 100)
+  turns = min(100, (first / 16 + 1) * 16)
+  expect harvest_of(lucky, delays)
+    == (turns, List.filled_by(turns, number => number).filter(number => lucky.has(u8(number))))
+}
+
+test "a later round's find is thrown away, even if it comes in first" {
+  expect harvest_of([15, 30], List.filled(15, 0) + List.filled(30, 1)) == (16, [15])
+}
+
+test "slow turns end it with their round" { expect harvest_of([], [], max_steps / 20) == (32, []) }
