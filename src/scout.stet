@@ -1,6 +1,7 @@
 // Tries mutated inputs on a machine of its own. A scout only proposes inputs, and the search
 // decides what's kept, so scouts can work side by side and share nothing that changes.
 import masks
+import parallel
 import random { Rng }
 import ./brood { Brood }
 import ./collection { Case, Collection }
@@ -11,6 +12,7 @@ import ./mutation { Material }
 import ./ops { Code }
 import ./program { Program }
 import ./runner { Runner }
+import ./shelf { Shelf }
 import ./trace { Trace }
 import ./trimming
 
@@ -22,6 +24,8 @@ pub data Knowledge {
   collection: Collection,
   failures: Failures,
   max_size: Size,
+  sample_traces: Shelf,
+  case_traces: Shelf,
 } where samples.size > 0
 
 // A run that fails doesn't count as coverage, so that every test in the collection passes.
@@ -33,6 +37,28 @@ pub fn Scout.new(parser: Frozen<Program>, code: Frozen<Code>) -> Scout {
   Scout { parser, runner: Runner(parser, code), brood: Brood() }
 }
 
+// Does a job for each item, on all of the scouts' runners at once. The results are in order.
+pub fn share_out<T: Any, R: Owned>(
+  edit scouts: [Scout],
+  items: [T],
+  job: pure fn(edit Runner, T) -> R,
+) -> List<R> {
+  count = min(scouts.size, items.size)
+  var shares = List.filled_by(count, _ => List<R>())
+  parallel.each_index(count, place => {
+    for number in place..items.size by count {
+      shares[place].push(job(edit scouts[place].runner, items[number]))
+    }
+
+    shares[place].reverse()
+  })
+
+  List.filled_by(
+    items.size,
+    number => shares[number % count].pop() else panic("each item has a result"),
+  )
+}
+
 // The goals and failures stop a scout from proposing the same find again and again.
 data Proposed { all: List<Proposal> = [], goals: Set<Goal> = Set(), failures: List<Failure> = [] }
 
@@ -40,29 +66,43 @@ data Proposed { all: List<Proposal> = [], goals: Set<Goal> = Set(), failures: Li
 pub fn Scout.explore(edit self, known: Knowledge, runs: Size, edit rng: Rng) -> List<Proposal> {
   var proposed = Proposed {}
   for done in 0..runs by runs_per_parent {
-    parent = known.choose_parent(edit rng)
-    traced = @runner.trace(parent)
-    for _ in 0..min(runs_per_parent, runs - done) {
-      material = Material {
-        parent,
-        donor: known.choose_donor(edit rng),
-        compared: traced.compared,
-        strings: @parser.strings,
-        max_size: known.max_size,
-      }
-
-      @brood.add(traced, (edit child) => {
-        mutation.mutate(edit child, material, edit rng)
-        child.common_prefix(parent).size
-      })
-
-      if @brood.is_full() { @try_brood(known, traced, edit proposed) }
+    (parent, shelved) = known.choose_parent(edit rng)
+    count = min(runs_per_parent, runs - done)
+    if shelved is some(traced) {
+      @try_children(known, parent, traced, count, edit rng, edit proposed)
+    } else {
+      @try_children(known, parent, @runner.trace(parent), count, edit rng, edit proposed)
     }
-
-    if @brood.size > 0 { @try_brood(known, traced, edit proposed) }
   }
 
   proposed.all
+}
+
+fn Scout.try_children(
+  edit self,
+  known: Knowledge,
+  parent: [u8],
+  traced: Trace,
+  count: Size,
+  edit rng: Rng,
+  edit proposed: Proposed,
+) {
+  for made in 1..=count {
+    material = Material {
+      parent,
+      donor: known.choose_donor(edit rng),
+      compared: traced.compared,
+      strings: @parser.strings,
+      max_size: known.max_size,
+    }
+
+    @brood.add(traced, (edit child) => {
+      mutation.mutate(edit child, material, edit rng)
+      child.common_prefix(parent).size
+    })
+
+    if @brood.is_full() or made == count { @try_brood(known, traced, edit proposed) }
+  }
 }
 
 // The few children that show something new are run again, in the order in which they were made.
@@ -79,8 +119,7 @@ fn Scout.try_brood(edit self, known: Knowledge, traced: Trace, edit proposed: Pr
   while left != 0 {
     child = @brood.child(masks.first_set_bit(left))
     left = masks.clear_first_set_bit(left)
-    outcome = @runner.run(child)
-    if outcome is :failed(failure) {
+    if @runner.run(child) is :failed(failure) {
       if proposed.failures.any(other => failures.is_same_bug(other, failure)) { continue }
       proposed.failures.push(failure)
       proposed.all.push(:failing(child, failure))
@@ -91,7 +130,7 @@ fn Scout.try_brood(edit self, known: Knowledge, traced: Trace, edit proposed: Pr
       }
 
       if proposed.goals.size == size_before { continue }
-      proposed.all.push(:passing(trimming.trimmed_case(edit @runner, child, outcome)))
+      proposed.all.push(:passing(trimming.trimmed_case(edit @runner, child)))
     }
   }
 
@@ -99,16 +138,18 @@ fn Scout.try_brood(edit self, known: Knowledge, traced: Trace, edit proposed: Pr
 }
 
 // A sample that wasn't kept, such as one that fails, may still be a step away from something new.
-fn Knowledge.choose_parent(self, edit rng: Rng) -> [u8] {
+fn Knowledge.choose_parent(self, edit rng: Rng) -> ([u8], read Trace?) {
   from self
 
   cases = @collection.cases[..]
   if cases.is_empty() or rng.below(16) == 0 {
-    return @samples[rng.below(@samples.size)].first_items(@max_size)
+    number = rng.below(@samples.size)
+    return (@samples[number].first_items(@max_size), @sample_traces.get(number))
   }
 
   // Later cases have had fewer turns, and tend to reach deeper.
-  cases[max(rng.below(cases.size), rng.below(cases.size))].input
+  number = max(rng.below(cases.size), rng.below(cases.size))
+  (cases[number].input, @case_traces.get(number))
 }
 
 fn Knowledge.choose_donor(self, edit rng: Rng) -> [u8] {

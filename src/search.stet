@@ -12,11 +12,14 @@ import ./program { Program }
 import ./runner { Runner }
 import ./schedule { Schedule, Turn, turns_per_round }
 import ./scout { Knowledge, Scout }
+import ./shelf { Shelf }
 import ./shrink
 import ./trimming
 
 // Changing this changes what each seed gives.
 const runs_per_turn = 256
+
+const max_shelf_bytes = 16 << 20
 
 pub data Results { seed: u64, runs: Size, collection: Collection, failures: List<FailingCase> }
 
@@ -52,23 +55,36 @@ pub fn Search.new(
       collection: Collection(ops.map_size(parser.value)),
       failures: Failures(),
       max_size,
+      sample_traces: Shelf(max_shelf_bytes),
+      case_traces: Shelf(max_shelf_bytes),
     },
     runs: 0,
     rounds: 0,
     scouts: List.filled_by(min(scout_count, turns_per_round), _ => Scout(parser, code)),
   }
 
-  edit runner = search.scouts[0].runner
-  for sample in samples {
-    outcome = runner.run(sample)
-    if outcome is :failed(failure) {
-      consider_failure(edit search.known.failures, edit runner, parser, sample, failure)
-    } else if search.known.collection.seen.is_extended_by(runner.hits) {
-      search.known.collection.offer(trimming.trimmed_case(edit runner, sample, outcome))
+  search.consider_samples()
+  search
+}
+
+// Which samples to keep doesn't depend on how they're trimmed, so that's done last, on all cores.
+fn Search.consider_samples(edit self) {
+  var seen = copy @known.collection.seen, kept = List<Size>()
+  edit runner = @scouts[0].runner
+  for number, sample in @known.samples {
+    if runner.run(sample) is :failed(failure) {
+      consider_failure(edit @known.failures, edit runner, @parser, sample, failure)
+    } else if seen.is_extended_by(runner.hits) {
+      seen.add(runner.hits.goals())
+      kept.push(number)
     }
   }
 
-  search
+  cases = scout.share_out(edit @scouts, kept, (edit own_runner, number) => {
+    trimming.trimmed_case(edit own_runner, @known.samples[number])
+  })
+
+  for case in cases { @known.collection.offer(case) }
 }
 
 // Runs rounds until one finds something or a moment has passed, or until there have been
@@ -76,6 +92,7 @@ pub fn Search.new(
 pub fn Search.advance(edit self, max_runs: Size) uses parallel.AgendaSlots {
   require @runs < max_runs
 
+  @shelve_traces()
   allowed = max_runs - @runs
   scout_count = @scouts.size
   harvest = parallel
@@ -99,6 +116,25 @@ pub fn Search.advance(edit self, max_runs: Size) uses parallel.AgendaSlots {
 
   @runs += min(allowed, harvest.turns * runs_per_turn)
   @rounds += harvest.turns.ceil_div(turns_per_round)
+}
+
+fn Search.shelve_traces(edit self) {
+  @known.sample_traces.fill(@known.samples.size, (first, end) => {
+    scout.share_out(
+      edit @scouts,
+      @known.samples[first..end],
+      (edit runner, sample) => runner.trace(sample.first_items(@known.max_size)),
+    )
+  })
+
+  cases = @known.collection.cases[..]
+  @known.case_traces.fill(cases.size, (first, end) => {
+    scout.share_out(
+      edit @scouts,
+      cases[first..end],
+      (edit runner, case) => runner.trace(case.input),
+    )
+  })
 }
 
 fn Search.play(self, take turn: Turn, allowed: Size) -> Turn {

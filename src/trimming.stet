@@ -1,15 +1,15 @@
 // Trims an input that's to be kept as a test. What comes before a cut is unchanged, so each try
 // starts from a checkpoint in the run of the uncut input.
 import ./collection { Case }
-import ./machine { Outcome }
 import ./runner { Runner }
 import ./shrink
 
 // Tracing takes about this many times as long as running.
 const trace_cost = 4
 
-// The runner has to have just run the input, with this outcome.
-pub fn trimmed_case(edit runner: Runner, input: [u8], outcome: Outcome) -> Case {
+// The input mustn't fail.
+pub fn trimmed_case(edit runner: Runner, input: [u8]) -> Case {
+  outcome = runner.run(input)
   (reached, goals) = (runner.hits.coverage(), runner.hits.goals())
   var traced = runner.trace(input)
 

@@ -8,7 +8,7 @@ fn expect_plain_answer(source: Str, input: [u8]) {
   outcome = runner.run(input)
   if outcome is :failed(_) { return }
   reached = runner.hits.coverage()
-  case = trimmed_case(edit runner, input, outcome)
+  case = trimmed_case(edit runner, input)
   expect case.input == shrink.trim(
     input,
     cut => runner.run(cut.after) == outcome and runner.hits.coverage() == reached,
