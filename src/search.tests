@@ -1,5 +1,6 @@
 import ./assembler
 import ./machine { Machine, Path }
+import ./plain_search
 import ./random_parsers
 
 fn searched(source: Str, samples: [Text], runs: Size, seed: u64 = 1) -> Search {
@@ -110,4 +111,31 @@ test "the rules hold for any parser" (seed: u64) {
   for case in results.failures {
     expect machine.run_fresh(search.parser, case.input) == :failed(case.failure)
   }
+}
+
+// The samples have to be sorted by size and then by their bytes.
+fn expect_plain_finds(source: Str, samples: [Text], runs: Size, seed: u64) {
+  search = searched(source, samples, runs, seed)
+  plain =
+    plain_search.search(search.parser, samples.map(sample => copy sample.bytes), seed, runs, 32)
+  expect search.inputs() == plain.cases
+  expect Set.of(search.known.failures.cases.map(case => (case.input, case.failure)))
+    == Set.of(plain.failing)
+}
+
+test "it finds what the plain search does, for any parser" (seed: u64) {
+  expect_plain_finds(random_parsers.source(seed), ["sample", "another sample"], 100, seed)
+  expect_plain_finds(random_parsers.forward_source(seed), ["sample", "another sample"], 100, seed)
+}
+
+test "it finds what the plain search does, over several rounds" {
+  expect_plain_finds(staircase, ["abcd"], 20_000, 1)
+}
+
+const postcard = embed "../examples/postcard.asm"
+const json = embed "../examples/json.asm"
+
+test "it finds what the plain search does, for the examples" {
+  expect_plain_finds(postcard.utf8_lossy(), ["PC01NAME\u{3}AdaSTMP\u{1}a"], 5000, 1)
+  expect_plain_finds(json.utf8_lossy(), [`[1.5, "text"]`, `{"key": [true, null]}`], 1000, 1)
 }

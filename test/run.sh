@@ -1,6 +1,7 @@
 #!/bin/sh
 # Tries the built program, $PROGRAM, on the example parser. It runs in an empty folder.
 set -eu
+export LC_ALL=C
 examples=$(dirname "$0")/../examples
 
 # Runs a command, saves what it prints in the files out and err, and checks its exit code.
@@ -45,6 +46,9 @@ expect_exit 0 "$PROGRAM" find "$examples/postcard.asm" found/tests --runs 0 --ou
 # The same seed gives the same folder on one core as on all of them.
 options='--seed 5 --runs 300000 --out all-cores'
 expect_exit 1 find_postcards
+
+# It's the folder that the first, untuned version gave.
+[ "$(cd all-cores && cat tests/* failures/* report.txt | cksum)" = '589609775 2884' ]
 if command -v taskset > /dev/null; then
   first_core=$(taskset -cp $$ | sed 's/.*: *\([0-9]*\).*/\1/')
   options='--seed 5 --runs 300000 --out one-core'

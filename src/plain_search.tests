@@ -1,0 +1,123 @@
+// The plain way to search. It runs every input from the start on a fresh machine, one after
+// another. For the same seed, search.stet has to agree with it.
+import random { Rng }
+import ./comparisons { Pair }
+import ./failures
+import ./machine { Failure, Machine, Outcome, Path }
+import ./plain_mutation { Material }
+import ./program { Program }
+import ./shrink
+
+pub data Finds {
+  cases: List<List<u8>> = [],
+  failing: List<(List<u8>, Failure)> = [],
+  seen: Set<(Size, Int)> = Set(),
+}
+
+// `reached` has each branch that was taken with its range, and `compared` its latest pairs.
+data Run { outcome: Outcome, reached: Set<(Size, Int)>, compared: List<List<Pair>> }
+
+// The samples have to be sorted by size and then by their bytes.
+pub fn search(
+  parser: Frozen<Program>,
+  samples: [List<u8>],
+  seed: u64,
+  runs: Size,
+  max_size: Size,
+) -> Finds {
+  var finds = Finds {}, proposals = List<List<u8>>()
+  for sample in samples { finds.consider(parser, sample) }
+  for turn in 0..runs.ceil_div(256) {
+    var rng = random.stream(seed, turn)
+    proposals.append(
+      finds.explore(parser, samples, min(256, runs - 256 * turn), max_size, edit rng)
+    )
+    if turn % 16 == 15 or 256 * (turn + 1) >= runs {
+      for input in take proposals.take() { finds.consider(parser, input) }
+    }
+  }
+
+  finds
+}
+
+fn Finds.explore(
+  self,
+  parser: Frozen<Program>,
+  samples: [List<u8>],
+  runs: Size,
+  max_size: Size,
+  edit rng: Rng,
+) -> List<List<u8>> {
+  var proposals = List<List<u8>>(), bugs = List<Failure>(), child = List<u8>()
+  donors = samples + @cases
+  for done in 0..runs by 64 {
+    parent = if @cases.is_empty() or rng.below(16) == 0 {
+      samples[rng.below(samples.size)].first_items(max_size)
+    } else {
+      @cases[max(rng.below(@cases.size), rng.below(@cases.size))][..]
+    }
+
+    compared = run(parser, parent).compared
+    for _ in 0..min(64, runs - done) {
+      donor = donors[rng.below(donors.size)]
+      material = Material { parent, donor, compared, strings: parser.strings, max_size }
+      plain_mutation.mutate(edit child, material, edit rng)
+      made = run(parser, child)
+      if made.outcome is :failed(failure) {
+        if not @wants(failure, child.size) or bugs.any(bug => failures.is_same_bug(bug, failure)) {
+          continue
+        }
+
+        bugs.push(failure)
+      } else if @seen.has_all(made.reached) {
+        continue
+      }
+
+      proposals.push(child)
+    }
+  }
+
+  proposals
+}
+
+fn Finds.wants(self, failure: Failure, size: Size) -> Bool {
+  not @failing.any(((input, known)) => failures.is_same_bug(known, failure) and input.size <= size)
+}
+
+fn Finds.consider(edit self, parser: Frozen<Program>, input: [u8]) {
+  made = run(parser, input)
+  if made.outcome is :failed(failure) {
+    if not @wants(failure, input.size) { return }
+    least = shrink.minimize(input, cut => {
+      machine.run_fresh(parser, cut.after) is :failed(other)
+        and failures.is_same_bug(other, failure)
+    })
+
+    :failed(own) = machine.run_fresh(parser, least) else panic("it failed before")
+    @failing.retain(((_, known)) => not failures.is_same_bug(known, own))
+    @failing.push((least, own))
+  } else if not @seen.has_all(made.reached) {
+    @seen.add_all(made.reached)
+    @cases.push(shrink.trim(input, cut => {
+      shorter = run(parser, cut.after)
+      shorter.outcome == made.outcome and shorter.reached == made.reached
+    }))
+  }
+}
+
+fn run(parser: Frozen<Program>, input: [u8]) -> Run {
+  var fresh = Machine(parser), path = Path { branches: [] }
+  outcome = fresh.run(input, edit path)
+  var counts = Map<Size, Int>(), rings = Map<Size, List<Pair>>()
+  for (branch, left, right) in path.branches else [] {
+    (count, pair) = (counts.get(branch) else 0, Pair { left, right })
+    edit ring = rings.get_or_insert(branch, [])
+    if count < 8 { ring.push(pair) } else { ring[count % 8] = pair }
+    counts[branch] = count + 1
+  }
+
+  reached = counts.map(
+    (branch, count) => (branch, [1, 2, 3, 4, 8, 16, 32, 128].count(start => count >= start))
+  )
+  Run { outcome, reached: Set.of(reached), compared: rings.values() }
+}
