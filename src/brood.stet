@@ -1,8 +1,9 @@
 // Some inputs that were made from one parent. They're run in the order of the checkpoints that they
 // start from, so the runner passes along the parent's trace only once.
+import ./drafts { Drafts }
+import ./machine { Outcome }
 import ./runner { Runner }
 import ./trace { Trace }
-import ./machine { Outcome }
 
 pub const max_children = 64
 
@@ -10,35 +11,38 @@ pub const max_children = 64
 const max_bytes = 1 << 17
 
 pub type Brood {
-  children: List<List<u8>>,  // Those beyond `size` are kept for their memory.
+  drafts: Drafts = Drafts(),
   pub readonly size: Size = 0,
-  bytes: Size = 0,
+  // Each child ends where the next starts.
+  starts: [Size; max_children + 1] = [0; max_children + 1],
 
   // Each child's key is its checkpoint's number times `max_children`, plus its own number.
   keys: [i32; max_children] = [0; max_children],
 }
 
-pub fn Brood.new() -> Brood { Brood { children: List.filled(max_children, []) } }
+pub fn Brood.new() -> Brood { Brood {} }
 
-pub fn Brood.is_full(self) -> Bool { @size == max_children or @bytes >= max_bytes }
+pub inline fn Brood.is_full(self) -> Bool { @size == max_children or @starts[@size] >= max_bytes }
 
-pub fn Brood.child(self, number: Size) -> [u8] { @children[..@size][number] }
+pub inline fn Brood.child(self, number: Size) -> [u8] {
+  require number < @size
 
-pub fn Brood.clear(edit self) {
-  if @bytes >= max_bytes {
-    for edit child in @children[1..] { child = [] }
-  }
-
-  (@size, @bytes) = (0, 0)
+  @drafts.all()[@starts[number]..@starts[number + 1]]
 }
 
-// `make` writes the child, and returns how many of its first bytes are surely the parent's.
-pub inline fn Brood.add(edit self, traced: Trace, make: fn(edit List<u8>) -> Size) {
-  edit child = @children[@size]
-  shared = make(edit child)
-  @keys[@size] = i32(traced.checkpoint_for(shared, child.size) * max_children + @size)
-  @bytes += child.size
+pub fn Brood.clear(edit self) {
+  @drafts.clear()
+  @size = 0
+}
+
+// `make` adds the child to the drafts. `traced` is the parent's trace.
+pub inline fn Brood.add(edit self, parent: [u8], traced: Trace, make: fn(edit Drafts)) {
+  make(edit @drafts)
+  child = @drafts.last()
+  checkpoint = traced.checkpoint_for(child.common_prefix(parent).size, child.size)
+  @keys[@size] = i32(checkpoint * max_children + @size)
   @size += 1
+  @starts[@size] = @drafts.start + child.size
 }
 
 // Runs every child, and returns a bit for each one that `is_wanted` picks.
@@ -52,7 +56,7 @@ pub inline fn Brood.screen(
   in_order = sorted(@keys, @size)
   for key in in_order[..@size] {
     number = u32(key) % max_children
-    child = @children[number][..]
+    child = @child(number)
     outcome = runner.resume(traced, u32(key) / max_children, child)
     if is_wanted(edit runner, outcome, child) { wanted |= u64(1) << number }
   }

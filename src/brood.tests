@@ -19,10 +19,9 @@ test "each child is judged by its own run, in whatever order they were added" (s
   traced = runner.trace(parent)
   var expected: u64 = 0
   for number, at in spoiled.first_items(max_children) {
-    brood.add(traced, (edit child) => {
-      child = copy parent.bytes
-      if at < child.size { child[at] = '!' }
-      min(Int(at), child.size)
+    brood.add(parent, traced, (edit drafts) => {
+      drafts.begin(parent)
+      if at < parent.size { drafts.last()[at] = '!' }
     })
 
     if at < parent.size { expected |= u64(1) << number }
@@ -37,10 +36,7 @@ test "a brood is full sooner if its children are large" {
   traced = runner.trace([])
   (size, count) = each((10, max_children), (max_bytes / 2, 2))
   while not brood.is_full() {
-    brood.add(traced, (edit child) => {
-      child = List.filled(size, 0)
-      0
-    })
+    brood.add([], traced, (edit drafts) => drafts.begin(List.filled(size, 0)))
   }
 
   expect brood.size == count

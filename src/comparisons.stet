@@ -1,6 +1,6 @@
 // The values that one run compared. Each branch keeps only its latest few, so a long loop can't
 // crowd out the one comparison that turned the input away.
-import random { Rng }
+import ./draws { Draws }
 
 const kept_per_branch = 8
 
@@ -60,11 +60,11 @@ pub fn Recorder.finish(edit self) -> Comparisons {
 fn Ring.kept(self) -> [Pair] { @latest.first_items(@count) }
 
 // Each branch is equally likely, however often it was reached.
-pub inline fn Comparisons.choose(self, edit rng: Rng) -> Pair? {
+pub inline fn Comparisons.choose(self, edit draws: Draws) -> Pair? {
   if @starts.size <= 1 { return none }
-  branch = rng.below(@starts.size - 1)
+  branch = draws.below(@starts.size - 1)
   start = Int(@starts[branch])
-  @pairs[start + rng.below(@starts[branch + 1] - start)]
+  @pairs[start + draws.below(@starts[branch + 1] - start)]
 }
 
 pub fn Comparisons.byte_size(self) -> Size { 8 * @pairs.size + 4 * @starts.size }

@@ -1,7 +1,9 @@
+import random
+
 fn chosen_lefts(compared: Comparisons) -> List<u32> {
-  var rng = random.new(1), lefts = Set<u32>()
+  var draws = Draws(random.new(1)), lefts = Set<u32>()
   for _ in 0..500 {
-    if compared.choose(edit rng) is some(pair) { lefts.add(pair.left) }
+    if compared.choose(edit draws) is some(pair) { lefts.add(pair.left) }
   }
 
   lefts.keys().sorted()

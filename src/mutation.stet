@@ -1,6 +1,9 @@
-// Makes new inputs from old ones. Every choice comes from the generator that's passed in.
-import random { Rng }
+// Makes new inputs from old ones. Every choice comes from the draws that are passed in. A branch on
+// one can't be predicted, so where it can, this code chooses by arithmetic. plain_mutation.tests
+// does the same in the obvious way.
 import ./comparisons { Comparisons, Pair }
+import ./drafts { Drafts }
+import ./draws { Draws }
 
 // Values that parsers tend to mishandle.
 const boundaries: [u32] = [
@@ -9,6 +12,7 @@ const boundaries: [u32] = [
 ]
 
 const max_nudge = 16
+const max_fill = 64
 
 // What a new input is made from.
 pub data Material {
@@ -35,140 +39,149 @@ type Mutation =
 // Borrowing a number has a great many choices, of which few help, so it gets more turns.
 const deck: List<Mutation> = Mutation.all + [:borrow_number, :borrow_number, :borrow_number]
 
-// Replaces `child` with the parent, changed by one, two or four mutations. The child is passed in
-// so that its memory can be reused.
-pub fn mutate(edit child: List<u8>, material: Material, edit rng: Rng) {
-  child.clear()
-  child.extend(material.parent)
-  for _ in 0..1 << rng.below(3) {
-    apply(deck[rng.below(deck.size)], edit child, material, edit rng)
+// Adds a draft that's the parent, changed by one, two or four mutations.
+pub simd fn mutate(edit drafts: Drafts, material: Material, edit draws: Draws) {
+  drafts.begin(material.parent)
+  for _ in 0..1 << draws.below(3) {
+    apply(deck[draws.below(deck.size)], edit drafts, material, edit draws)
   }
 }
 
-fn apply(mutation: Mutation, edit input: List<u8>, material: Material, edit rng: Rng) {
+inline fn apply(mutation: Mutation, edit input: Drafts, material: Material, edit draws: Draws) {
   max_size = material.max_size
   match mutation {
-    :flip_bit | :random_byte | :nudge_byte | :delete if input.is_empty() => {}
-    :flip_bit => input[rng.below(input.size)] ^= u8(1 << rng.below(8))
-    :random_byte => input[rng.below(input.size)] = u8.wrap(rng.next())
-    :nudge_byte => {
-      edit byte = input[rng.below(input.size)]
-      byte = u8.wrap(Int(byte) + rng.between(-max_nudge, max_nudge))
+    :flip_bit => if input.size > 0 {
+      input.last()[draws.below(input.size)] ^= u8(1 << draws.below(8))
+    }
+    :random_byte => if input.size > 0 {
+      input.last()[draws.below(input.size)] = u8.wrap(draws.next())
+    }
+    :nudge_byte => if input.size > 0 {
+      edit byte = input.last()[draws.below(input.size)]
+      byte = u8.wrap(Int(byte) + draws.below(2 * max_nudge + 1) - max_nudge)
     }
     :boundary =>
-      place_number(edit input, boundaries[rng.below(boundaries.size)], max_size, edit rng)
-    :delete => {
-      size = piece_size(input.size, edit rng)
-      at = rng.below(input.size - size + 1)
-      input.remove_range(at, at + size)
+      place_number(edit input, boundaries[draws.below(boundaries.size)], max_size, edit draws)
+    :delete => if input.size > 0 {
+      size = piece_size(input.size, edit draws)
+      input.replace(draws.below(input.size - size + 1), size, 0, (edit _) => {})
     }
     :fill => {
-      run = [u8.wrap(rng.next()); 64]
-      place(edit input, piece_of(run, edit rng), max_size, edit rng)
+      byte = u8.wrap(draws.next())
+      size = piece_of([byte; max_fill], edit draws).size
+      place(edit input, size, max_size, edit draws, (edit room, _) => room[..max_fill].fill(byte))
     }
-    :repeat => place(edit input, piece_of(material.parent, edit rng), max_size, edit rng)
-    :splice => place(edit input, piece_of(material.donor, edit rng), max_size, edit rng)
+    :repeat => place_bytes(edit input, piece_of(material.parent, edit draws), max_size, edit draws)
+    :splice => place_bytes(edit input, piece_of(material.donor, edit draws), max_size, edit draws)
     :swap_tail => {
-      input.truncate(rng.below(input.size + 1))
-      tail = material.donor[rng.below(material.donor.size + 1)..]
-      insert(edit input, input.size, tail, max_size)
+      input.truncate(draws.below(input.size + 1))
+      tail = material.donor[draws.below(material.donor.size + 1)..]
+      size = fitting(tail.size, input.size, max_size)
+      input.replace(input.size, 0, size, (edit room) => room[..size].copy_from(tail[..size]))
     }
-    :borrow_number => if material.compared.choose(edit rng) is some(pair) {
-      borrow_number(edit input, pair, max_size, edit rng)
+    :borrow_number => if material.compared.choose(edit draws) is some(pair) {
+      borrow_number(edit input, pair, max_size, edit draws)
     }
     :borrow_string => if not material.strings.is_empty() {
-      place(edit input, material.strings[rng.below(material.strings.size)], max_size, edit rng)
+      string = material.strings[draws.below(material.strings.size)]
+      place_bytes(edit input, string, max_size, edit draws)
     }
   }
 }
 
 // One side of a comparison has often come straight from the input. This looks for it there, and
 // puts the other side in its place, which gets past a magic number or a checksum in one step.
-fn borrow_number(edit input: List<u8>, pair: Pair, max_size: Size, edit rng: Rng) {
-  (found, other) = if rng.below(2) == 0 { (pair.left, pair.right) } else { (pair.right, pair.left) }
+inline fn borrow_number(edit input: Drafts, pair: Pair, max_size: Size, edit draws: Draws) {
+  (sides, side) = ([pair.left, pair.right], draws.below(2))
+  found = sides[side]
 
   // To change the answer of a < or a >, it may have to be one off.
-  wanted = match rng.below(4) {
-    0 => other +% 1
-    1 => other -% 1
-    else => other
-  }
+  wanted = sides[1 - side] +% offsets[draws.below(4)]
 
-  encoding = Encoding.choose(max(found, wanted), edit rng)
+  encoding = Encoding.choose(max(found, wanted), edit draws)
   width = encoding.width
-  match find_from(input, rng.below(input.size + 1), encoding.bytes(found)[..width]) {
-    some(at) => input[at..at + width].copy_from(encoding.bytes(wanted)[..width])
-    none => place_number(edit input, wanted, max_size, edit rng)
+  match input.find(encoding.encode(found), width, draws.below(input.size + 1)) {
+    some(at) => input.overwrite(at, encoding.encode(wanted), width)
+    none => place_number(edit input, wanted, max_size, edit draws)
   }
 }
 
-// Looks from `start` on, and then from the beginning.
-fn find_from(input: [u8], start: Size, piece: [u8]) -> Size? {
-  if input[start..].find_bytes(piece) is some(offset) {
-    start + offset
-  } else {
-    input.find_bytes(piece)
-  }
-}
+const offsets: [u32; 4] = [1, 0xffff_ffff, 0, 0]
 
 // Writes the number somewhere, in either byte order and in any width that holds it.
-fn place_number(edit input: List<u8>, number: u32, max_size: Size, edit rng: Rng) {
-  encoding = Encoding.choose(number, edit rng)
-  place(edit input, encoding.bytes(number)[..encoding.width], max_size, edit rng)
+inline fn place_number(edit input: Drafts, number: u32, max_size: Size, edit draws: Draws) {
+  encoding = Encoding.choose(number, edit draws)
+  place(
+    edit input,
+    encoding.width,
+    max_size,
+    edit draws,
+    (edit room, _) => room.store_le32(0, encoding.encode(number)),
+  )
 }
 
-// Inserts the piece somewhere, or writes it over what's there. The end is favored, because what's
-// added there leaves the rest of the input valid.
-fn place(edit input: List<u8>, piece: [u8], max_size: Size, edit rng: Rng) {
-  choice = rng.below(8)
-  if choice < 4 and piece.size <= input.size {
-    at = rng.below(input.size - piece.size + 1)
-    input[at..at + piece.size].copy_from(piece)
-  } else {
-    at = if choice == 7 { input.size } else { rng.below(input.size + 1) }
-    insert(edit input, at, piece, max_size)
-  }
+inline fn place_bytes(edit input: Drafts, piece: [u8], max_size: Size, edit draws: Draws) {
+  place(
+    edit input,
+    piece.size,
+    max_size,
+    edit draws,
+    (edit room, size) => room[..size].copy_from(piece[..size]),
+  )
 }
 
-// Inserts as much of the piece as there's room for.
-fn insert(edit input: List<u8>, at: Size, piece: [u8], max_size: Size) {
-  size = min(piece.size, max_size - input.size)
-  if size <= 0 { return }
-  moved = input.size - at
-  input.grow_by(size, 0)
-  input.copy_items(at, at + size, moved)
-  input[at..at + size].copy_from(piece[..size])
+// Inserts a piece somewhere, or writes it over what's there. The end is favored, because what's
+// added there leaves the rest of the input valid. `write` is told how much of the piece fits.
+inline fn place(
+  edit input: Drafts,
+  size: Size,
+  max_size: Size,
+  edit draws: Draws,
+  write: fn(edit [u8], Size),
+) {
+  choice = draws.below(8)
+  removed = size * Int((choice < 4) & (size <= input.size))
+  drawn = draws.below_if(choice != 7, input.size - removed + 1)
+  at = max(drawn, input.size * Int(choice == 7))
+  added = max(removed, fitting(size, input.size, max_size))
+  input.replace(at, removed, added, (edit room) => write(edit room, added))
 }
 
-fn piece_of(source: [u8], edit rng: Rng) -> [u8] {
+// Returns how much of a piece there's room to insert.
+inline fn fitting(piece_size: Size, input_size: Size, max_size: Size) -> Size {
+  max(0, min(piece_size, max_size - input_size))
+}
+
+inline fn piece_of(source: [u8], edit draws: Draws) -> [u8] {
   from source
 
   if source.is_empty() { return source }
-  size = piece_size(source.size, edit rng)
-  at = rng.below(source.size - size + 1)
+  size = piece_size(source.size, edit draws)
+  at = draws.below(source.size - size + 1)
   source[at..at + size]
 }
 
 // Returns a size from 1 to `limit`. Each power of two is an equally likely bound, so most are
 // short.
-fn piece_size(limit: Size, edit rng: Rng) -> Size {
+inline fn piece_size(limit: Size, edit draws: Draws) -> Size {
   require limit >= 1
 
-  1 + rng.below(min(limit, 2 << rng.below(u64(limit).bit_width())))
+  1 + draws.below(min(limit, 2 << draws.below(u64(limit).bit_width())))
 }
 
 // A way that a format may store a number.
 data Encoding { width: Int, is_big_endian: Bool } where 1 <= width <= 4
 
-fn Encoding.choose(largest: u32, edit rng: Rng) -> Encoding {
-  narrowest = if largest <= 0xff { 0 } else if largest <= 0xffff { 1 } else { 2 }
+inline fn Encoding.choose(largest: u32, edit draws: Draws) -> Encoding {
+  narrowest = Int(largest > 0xff) + Int(largest > 0xffff)
 
   // The narrowest width that fits is the likeliest.
-  width = 1 << if rng.below(2) == 0 { narrowest } else { rng.between(narrowest, 2) }
-  Encoding { width, is_big_endian: rng.below(2) == 0 }
+  may_be_wider = draws.below(2) == 1
+  wider_by = draws.below_if(may_be_wider, 3 - narrowest) * Int(may_be_wider)
+  Encoding { width: 1 << (narrowest + wider_by), is_big_endian: draws.below(2) == 0 }
 }
 
-// The number is in the first `width` bytes of the result.
-fn Encoding.bytes(self, number: u32) -> [u8; 4] {
-  if @is_big_endian { (number <<% (32 - 8 * @width)).be_bytes() } else { number.le_bytes() }
+// The bytes are the low `width` of the result, from the lowest up.
+inline fn Encoding.encode(self, number: u32) -> u32 {
+  [number, number.swap_bytes() >> (32 - 8 * @width)][Int(@is_big_endian)]
 }

@@ -1,4 +1,6 @@
+import random
 import ./comparisons { Recorder }
+import ./plain_mutation
 
 const words: List<List<u8>> = [['i', 'f'], []]
 
@@ -17,11 +19,12 @@ fn results(
 ) -> Set<List<u8>> {
   compared = comparisons_of(pair)
   material = Material { parent, donor, compared, strings: words, max_size: 16 }
-  var rng = random.new(1), made = Set<List<u8>>()
+  var draws = Draws(random.new(1)), made = Set<List<u8>>()
   for _ in 0..2000 {
-    var input = copy material.parent
-    apply(mutation, edit input, material, edit rng)
-    made.add(input)
+    var input = Drafts()
+    input.begin(parent)
+    apply(mutation, edit input, material, edit draws)
+    made.add(input.last())
   }
 
   made
@@ -70,10 +73,45 @@ test "an input never grows beyond the limit" (
   max_size: u8,
   seed: u64,
 ) {
-  var rng = random.new(seed), child = List<u8>()
+  var draws = Draws(random.new(seed)), child = Drafts()
   compared = comparisons_of(pair)
   for _ in 0..50 {
-    mutate(edit child, Material { parent, donor, compared, strings: words, max_size }, edit rng)
+    mutate(edit child, Material { parent, donor, compared, strings: words, max_size }, edit draws)
     expect child.size <= max(Int(max_size), parent.size)
+  }
+}
+
+type Stretch = Int where 1 <= it <= 40
+
+test "it makes the same inputs as the plain version" (
+  parent_part: List<u8>,
+  donor_part: List<u8>,
+  stretch: Stretch,
+  pair: Pair?,
+  max_size: u16,
+  seed: u64,
+) {
+  (parent, donor) =
+    (parent_part.first_items(20).repeat(stretch), donor_part.first_items(20).repeat(stretch))
+  near = if parent.size >= 4 {
+    Pair { left: parent.load_le32(parent.size - 4), right: 7 }
+  } else {
+    pair
+  }
+
+  for chosen in [pair, near] {
+    var rng = random.new(seed), draws = Draws(rng), child = List<u8>(), drafts = Drafts()
+    compared = comparisons_of(chosen)
+    pairs: List<List<Pair>> = if chosen is some(values) { [[values]] } else { [] }
+    plain = plain_mutation.Material { parent, donor, compared: pairs, strings: words, max_size }
+    for _ in 0..50 {
+      plain_mutation.mutate(edit child, plain, edit rng)
+      mutate(
+        edit drafts,
+        Material { parent, donor, compared, strings: words, max_size },
+        edit draws,
+      )
+      expect drafts.last() == child
+    }
   }
 }

@@ -2,10 +2,10 @@
 // decides what's kept, so scouts can work side by side and share nothing that changes.
 import masks
 import parallel
-import random { Rng }
 import ./brood { Brood }
 import ./collection { Case, Collection }
 import ./coverage { Goal }
+import ./draws { Draws }
 import ./failures { Failures }
 import ./machine { Failure }
 import ./mutation { Material }
@@ -63,15 +63,15 @@ pub fn share_out<T: Any, R: Owned>(
 data Proposed { all: List<Proposal> = [], goals: Set<Goal> = Set(), failures: List<Failure> = [] }
 
 // Makes this many runs, and returns the inputs that showed something new.
-pub fn Scout.explore(edit self, known: Knowledge, runs: Size, edit rng: Rng) -> List<Proposal> {
+pub fn Scout.explore(edit self, known: Knowledge, runs: Size, edit draws: Draws) -> List<Proposal> {
   var proposed = Proposed {}
   for done in 0..runs by runs_per_parent {
-    (parent, shelved) = known.choose_parent(edit rng)
+    (parent, shelved) = known.choose_parent(edit draws)
     count = min(runs_per_parent, runs - done)
     if shelved is some(traced) {
-      @try_children(known, parent, traced, count, edit rng, edit proposed)
+      @try_children(known, parent, traced, count, edit draws, edit proposed)
     } else {
-      @try_children(known, parent, @runner.trace(parent), count, edit rng, edit proposed)
+      @try_children(known, parent, @runner.trace(parent), count, edit draws, edit proposed)
     }
   }
 
@@ -84,23 +84,19 @@ fn Scout.try_children(
   parent: [u8],
   traced: Trace,
   count: Size,
-  edit rng: Rng,
+  edit draws: Draws,
   edit proposed: Proposed,
 ) {
   for made in 1..=count {
     material = Material {
       parent,
-      donor: known.choose_donor(edit rng),
+      donor: known.choose_donor(edit draws),
       compared: traced.compared,
       strings: @parser.strings,
       max_size: known.max_size,
     }
 
-    @brood.add(traced, (edit child) => {
-      mutation.mutate(edit child, material, edit rng)
-      child.common_prefix(parent).size
-    })
-
+    @brood.add(parent, traced, (edit drafts) => mutation.mutate(edit drafts, material, edit draws))
     if @brood.is_full() or made == count { @try_brood(known, traced, edit proposed) }
   }
 }
@@ -138,24 +134,24 @@ fn Scout.try_brood(edit self, known: Knowledge, traced: Trace, edit proposed: Pr
 }
 
 // A sample that wasn't kept, such as one that fails, may still be a step away from something new.
-fn Knowledge.choose_parent(self, edit rng: Rng) -> ([u8], read Trace?) {
+fn Knowledge.choose_parent(self, edit draws: Draws) -> ([u8], read Trace?) {
   from self
 
   cases = @collection.cases[..]
-  if cases.is_empty() or rng.below(16) == 0 {
-    number = rng.below(@samples.size)
+  if cases.is_empty() or draws.below(16) == 0 {
+    number = draws.below(@samples.size)
     return (@samples[number].first_items(@max_size), @sample_traces.get(number))
   }
 
   // Later cases have had fewer turns, and tend to reach deeper.
-  number = max(rng.below(cases.size), rng.below(cases.size))
+  number = max(draws.below(cases.size), draws.below(cases.size))
   (cases[number].input, @case_traces.get(number))
 }
 
-fn Knowledge.choose_donor(self, edit rng: Rng) -> [u8] {
+fn Knowledge.choose_donor(self, edit draws: Draws) -> [u8] {
   from self
 
-  choice = rng.below(@samples.size + @collection.cases.size)
+  choice = draws.below(@samples.size + @collection.cases.size)
   if choice < @samples.size {
     @samples[choice]
   } else {

@@ -5,6 +5,7 @@
 import parallel
 import random
 import ./collection { Collection }
+import ./draws { Draws }
 import ./failures { FailingCase, Failures }
 import ./machine { Failure, Outcome }
 import ./ops
@@ -138,10 +139,10 @@ fn Search.shelve_traces(edit self) {
 }
 
 fn Search.play(self, take turn: Turn, allowed: Size) -> Turn {
-  var rng = random.stream(@seed, @rounds * turns_per_round + turn.number)
+  var draws = Draws(random.stream(@seed, @rounds * turns_per_round + turn.number))
   runs = min(runs_per_turn, allowed - turn.number * runs_per_turn)
   steps_before = turn.scout.runner.steps
-  turn.proposals = turn.scout.explore(@known, runs, edit rng)
+  turn.proposals = turn.scout.explore(@known, runs, edit draws)
   turn.steps = runs + turn.scout.runner.steps - steps_before
   turn
 }
