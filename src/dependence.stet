@@ -50,6 +50,10 @@ pub inline fn Dependence.store(edit self, instruction: Instruction) {
   if @address_slope(instruction) != 0 or @slopes[instruction.right.register] != 0 { @fix_size() }
 }
 
+pub inline fn Dependence.is_fixed(self, instruction: Instruction) -> Bool {
+  @slopes[instruction.left.register] | @slopes[instruction.right.register] == 0
+}
+
 pub inline fn Dependence.compare(edit self, instruction: Instruction, left: u32, right: u32) {
   left_slope = @slopes[instruction.left.register]
   right_slope = @slopes[instruction.right.register]
@@ -69,7 +73,7 @@ pub inline fn Dependence.compare(edit self, instruction: Instruction, left: u32,
 }
 
 // Returns the run of differences around this one for which the comparison has the same answer.
-inline fn same_answers(comparison: Comparison, difference: Int) -> (Int, Int) {
+pub inline fn same_answers(comparison: Comparison, difference: Int) -> (Int, Int) {
   far = 1 << 32
   changes_below = (comparison ^ (comparison >> 1)) & 0b01 != 0  // Between -1 and 0.
   changes_above = (comparison ^ (comparison >> 1)) & 0b10 != 0  // Between 0 and 1.
