@@ -15,9 +15,6 @@ pub type Brood {
   pub readonly size: Size = 0,
   // Each child ends where the next starts.
   starts: [Size; max_children + 1] = [0; max_children + 1],
-
-  // Each child's key is its checkpoint's number times `max_children`, plus its own number.
-  keys: [i32; max_children] = [0; max_children],
 }
 
 pub fn Brood.new() -> Brood { Brood {} }
@@ -35,17 +32,15 @@ pub fn Brood.clear(edit self) {
   @size = 0
 }
 
-// `make` adds the child to the drafts. `traced` is the parent's trace.
-pub inline fn Brood.add(edit self, parent: [u8], traced: Trace, make: fn(edit Drafts)) {
+// `make` adds the child to the drafts.
+pub inline fn Brood.add(edit self, make: fn(edit Drafts)) {
   make(edit @drafts)
-  child = @drafts.last()
-  checkpoint = traced.checkpoint_for(child.common_prefix(parent).size, child.size)
-  @keys[@size] = i32(checkpoint * max_children + @size)
   @size += 1
-  @starts[@size] = @drafts.start + child.size
+  @starts[@size] = @drafts.start + @drafts.size
 }
 
-// Runs every child, and returns a bit for each one that `is_wanted` picks.
+// Runs every child from its parent's trace. Returns a bit for each one that `is_wanted` picks, and
+// for each that has to be run from the start before anyone can tell.
 pub inline fn Brood.screen(
   self,
   edit runner: Runner,
@@ -53,15 +48,33 @@ pub inline fn Brood.screen(
   is_wanted: fn(edit Runner, Outcome, [u8]) -> Bool,
 ) -> u64 {
   var wanted: u64 = 0
-  in_order = sorted(@keys, @size)
+  in_order = sorted(@keys(traced), @size)
   for key in in_order[..@size] {
     number = u32(key) % max_children
     child = @child(number)
-    outcome = runner.resume(traced, u32(key) / max_children, child)
-    if is_wanted(edit runner, outcome, child) { wanted |= u64(1) << number }
+    run = runner.resume(traced, u32(key) / max_children, child)
+    if run.is_doubtful or is_wanted(edit runner, run.outcome, child) { wanted |= u64(1) << number }
   }
 
   wanted
+}
+
+// Each child's key is its checkpoint's number times `max_children`, plus its own number.
+simd fn Brood.keys(self, traced: Trace) -> [i32; max_children] {
+  var shared = [u32(0); max_children], sizes = [u32(0); max_children]
+  for number in 0..@size {
+    size = @starts[number + 1] - @starts[number]
+    sizes[number] = u32(size)
+    shared[number] = u32(traced.leeway.fitting_bytes(@drafts.all()[@starts[number]..], size))
+  }
+
+  checkpoints = traced.checkpoints_for(shared, sizes)
+  var keys = [i32(0); max_children]
+  for number in 0..max_children {
+    keys[number] = i32(Int(checkpoints[number]) * max_children + number)
+  }
+
+  keys
 }
 
 // Sorts the first `count` keys, which all differ. Counting the smaller ones for each takes no

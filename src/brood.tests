@@ -19,7 +19,7 @@ test "each child is judged by its own run, in whatever order they were added" (s
   traced = runner.trace(parent)
   var expected: u64 = 0
   for number, at in spoiled.first_items(max_children) {
-    brood.add(parent, traced, (edit drafts) => {
+    brood.add((edit drafts) => {
       drafts.begin(parent)
       if at < parent.size { drafts.last()[at] = '!' }
     })
@@ -31,12 +31,10 @@ test "each child is judged by its own run, in whatever order they were added" (s
 }
 
 test "a brood is full sooner if its children are large" {
-  parser = Frozen.of(assembler.assemble("accept"))
-  var runner = Runner(parser, Frozen.of(ops.translate(parser.value))), brood = Brood()
-  traced = runner.trace([])
+  var brood = Brood()
   (size, count) = each((10, max_children), (max_bytes / 2, 2))
   while not brood.is_full() {
-    brood.add([], traced, (edit drafts) => drafts.begin(List.filled(size, 0)))
+    brood.add((edit drafts) => drafts.begin(List.filled(size, 0)))
   }
 
   expect brood.size == count

@@ -2,6 +2,7 @@
 // what the machine would do, and the tests compare the two.
 import ./coverage { Hits }
 import ./dependence { Slopes }
+import ./leeway { Held }
 import ./machine { Failure, Fault, Outcome, Registers, max_call_depth }
 import ./memory { Memory, Width }
 import ./ops { Code, Op }
@@ -16,6 +17,7 @@ type Depth = u16 where it <= max_call_depth
 pub data Start {
   registers: [u32; register_count],
   slopes: [i8; register_count],
+  held: [Held; 2],
   op: u32,
   steps: u32,
   depth: Depth,
@@ -25,6 +27,7 @@ pub fn Start.first() -> Start {
   var start = Start {
     registers: [0; register_count],
     slopes: [0; register_count],
+    held: [Held {}; 2],
     op: 0,
     steps: 0,
     depth: 0,
@@ -36,10 +39,17 @@ pub fn Start.first() -> Start {
 }
 
 // Takes up the machine's run of an input of this size, just after a jump.
-pub inline fn Start.of(code: Code, state: machine.State, slopes: Slopes, size: u32) -> Start {
+pub inline fn Start.of(
+  code: Code,
+  state: machine.State,
+  slopes: Slopes,
+  size: u32,
+  held: [Held; 2],
+) -> Start {
   depth = state.returns.size
   var start = Start {
     ..Start.first(),
+    held,
     op: code.entry(state.next, depth),
     steps: u32(state.steps),
     depth: u16(depth),
@@ -60,10 +70,13 @@ pub const out_of_steps: Outcome = :failed(Failure { fault: :out_of_steps, instru
 data Progress {
   at: Size,
   fuel: Int,  // The steps that are left, plus the position of the op at `at`.
+  is_doubtful: Bool = false,
 }
 
+// If the run has loaded from a stale patch, nothing about it can be trusted.
+pub data Run { outcome: Outcome, steps: Int, is_doubtful: Bool }
+
 // The stack, the memory and the hits have to be as they were at `start`. Its stores are tentative.
-// Returns the outcome, and about how many steps it took from there.
 pub simd fn run(
   code: Code,
   start: Start,
@@ -71,7 +84,7 @@ pub simd fn run(
   edit stack: Stack,
   edit ram: Memory,
   edit hits: Hits,
-) -> (Outcome, Int) {
+) -> Run {
   require input.size <= machine.max_input_size
 
   allowed = code.max_steps - start.steps
@@ -83,10 +96,11 @@ pub simd fn run(
   hits = own_hits
   origin = code.origins[progress.at]
   steps_left = progress.fuel - origin.position
-  (
-    if steps_left > 0 { ending.outcome(origin.instruction) } else { out_of_steps },
-    allowed - steps_left,
-  )
+  Run {
+    outcome: if steps_left > 0 { ending.outcome(origin.instruction) } else { out_of_steps },
+    steps: allowed - steps_left,
+    is_doubtful: progress.is_doubtful,
+  }
 }
 
 type Ending = accepted | rejected | fault(Fault)
@@ -113,6 +127,13 @@ inline fn run_ops(
     registers[k] = start.registers[k] +% u32.wrap(start.slopes[k]) *% u32(input.size)
   }
 
+  for held in start.held {
+    if input.get(held.offset) is some(byte) {
+      registers[held.register] = registers[held.register] +% byte -% held.value
+    }
+  }
+
+  registers[program.zero_register] = 0
   all_ops = code.ops[..]
   loop {
     op = all_ops[now.at]
@@ -140,9 +161,9 @@ inline fn run_ops(
         distance = right(op, registers)
         registers[op.c] = if distance < 32 { left(op, registers) >> distance } else { 0 }
       }
-      :load8 => if not load(op, edit registers, ram, input, 1) { return :fault(:bad_load) }
-      :load16 => if not load(op, edit registers, ram, input, 2) { return :fault(:bad_load) }
-      :load32 => if not load(op, edit registers, ram, input, 4) { return :fault(:bad_load) }
+      :load8 => if not now.load(op, edit registers, ram, input, 1) { return :fault(:bad_load) }
+      :load16 => if not now.load(op, edit registers, ram, input, 2) { return :fault(:bad_load) }
+      :load32 => if not now.load(op, edit registers, ram, input, 4) { return :fault(:bad_load) }
       :store8 => if not store(op, registers, edit ram, 1) { return :fault(:bad_store) }
       :store16 => if not store(op, registers, edit ram, 2) { return :fault(:bad_store) }
       :store32 => if not store(op, registers, edit ram, 4) { return :fault(:bad_store) }
@@ -210,7 +231,14 @@ inline fn Progress.jump(edit self, op: Op) -> Bool {
   @fuel >= 0
 }
 
-inline fn load(op: Op, edit registers: Registers, ram: Memory, input: [u8], width: Width) -> Bool {
+inline fn Progress.load(
+  edit self,
+  op: Op,
+  edit registers: Registers,
+  ram: Memory,
+  input: [u8],
+  width: Width,
+) -> Bool {
   offset = address(op, registers)
   if memory.load(input, offset, width) is some(value) {
     registers[op.c] = value
@@ -219,6 +247,7 @@ inline fn load(op: Op, edit registers: Registers, ram: Memory, input: [u8], widt
 
   in_memory = offset +% (machine.input_start - program.memory_start)
   registers[op.c] = memory.load(ram.bytes, in_memory, width) else return false
+  @is_doubtful |= ram.has_stale(in_memory, width)
   true
 }
 

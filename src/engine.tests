@@ -8,7 +8,7 @@ fn expect_agreement(source: Str, input: [u8]) {
   parser = Frozen.of(assembler.assemble(source))
   var ram = Memory(parser.image), hits = Hits(ops.map_size(parser.value))
   var stack: Stack = [0; max_call_depth]
-  (outcome, _) =
+  Run { outcome, .. } =
     run(ops.translate(parser.value), Start.first(), input, edit stack, edit ram, edit hits)
 
   var plain = Machine(parser), path = Path { branches: [] }

@@ -37,9 +37,7 @@ pub data State {
 // Watches a run. Each of these is called after an instruction of its kind, unless that fails.
 pub trait Observer {
   on_compute(edit self, instruction: Instruction)
-
-  // `input_end` is where the loaded bytes end in the input, or 0 if they're in the memory.
-  on_load(edit self, instruction: Instruction, input_end: u32)
+  on_load(edit self, instruction: Instruction, address: u32, width: Width)
   on_store(edit self, instruction: Instruction, at: Size, width: Width)
 
   // It's given the branch that an `if` or a `check` took, and the two values that were compared.
@@ -54,7 +52,7 @@ pub data Path { branches: List<(Size, u32, u32)>? }
 
 pub Path is Observer {
   fn on_compute(edit self, _instruction: Instruction) {}
-  fn on_load(edit self, _instruction: Instruction, _input_end: u32) {}
+  fn on_load(edit self, _instruction: Instruction, _address: u32, _width: Width) {}
   fn on_store(edit self, _instruction: Instruction, _at: Size, _width: Width) {}
   fn on_jump(edit self, _state: State) {}
 
@@ -102,10 +100,7 @@ pub fn Machine.run(edit self, input: [u8], edit observer: any Observer) -> Outco
         width = width_of(operation)
         registers[instruction.result] =
           load(@memory, input, address, width) else return failed(:bad_load, at)
-        observer.on_load(
-          instruction,
-          u32(if address >= input_start { address - input_start + width } else { 0 }),
-        )
+        observer.on_load(instruction, address, width)
         continue
       }
       :store8 | :store16 | :store32 => {

@@ -12,15 +12,18 @@ pub const page_size = 256
 pub type Width = Int where it == 1 or it == 2 or it == 4
 
 pub const patch_size = 8
+const patches_per_page = page_size / patch_size
 
-// Some of the memory's bytes, from `patch_size` times `number` on.
-pub data Patch { number: u32, bytes: [u8; patch_size] }
+// Some of the memory's bytes, from `patch_size` times `number` on. A patch is stale if the run
+// that's given it might have stored other bytes there than the run that it's from.
+pub data Patch { number: u32, bytes: [u8; patch_size], is_stale: Bool = false }
 
 pub type Memory {
   pub readonly image: Frozen<List<u8>>,  // What the memory holds at the start of a run.
   pub readonly bytes: List<u8>,
   is_dirty: List<Bool>,  // It has an item for each page.
   dirty_pages: List<Size>,
+  is_stale: List<Bool>,     // It has an item for each patch in each page.
   is_saved: List<Bool>,     // It has an item for each page too.
   saved_pages: List<Size>,  // The pages that have had a tentative store.
   saved_bytes: List<u8>,    // What those pages held before it, in the same order.
@@ -38,6 +41,7 @@ pub type Memory {
   }
 
   tested claim @is_saved.size == @is_dirty.size
+    and @is_stale.size == @is_dirty.size * patches_per_page
   tested claim @saved_bytes.size >= page_size * @saved_pages.size
   tested claim every page in @saved_pages { page < @is_dirty.size and @is_dirty[page] }
   tested claim every page in 0..@is_saved.size {
@@ -53,6 +57,7 @@ pub fn Memory.new(image: Frozen<List<u8>>) -> Memory {
     bytes: image.value,
     is_dirty: no_pages,
     dirty_pages: [],
+    is_stale: List.filled(no_pages.size * patches_per_page, false),
     is_saved: no_pages,
     saved_pages: [],
     saved_bytes: [],
@@ -114,6 +119,12 @@ pub inline fn Memory.apply(edit self, patch: Patch) {
   at = Int(patch.number) * patch_size
   @mark_dirty(at / page_size)
   copy_up_to(edit @bytes[at..], patch.bytes, patch_size)
+  @is_stale[patch.number] |= patch.is_stale
+}
+
+// Returns whether any of these bytes has had a stale patch since the last reset.
+pub inline fn Memory.has_stale(self, at: Size, width: Width) -> Bool {
+  @is_stale[at / patch_size] | @is_stale[(at + width - 1) / patch_size]
 }
 
 pub simd fn Memory.reset(edit self) {
@@ -124,6 +135,7 @@ pub simd fn Memory.reset(edit self) {
   @rewind()
   for page in @dirty_pages {
     copy_page(edit @bytes[page * page_size..], @image.value[page * page_size..])
+    @is_stale[page * patches_per_page..][..patches_per_page].fill(false)
     @is_dirty[page] = false
   }
 

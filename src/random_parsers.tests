@@ -31,7 +31,7 @@ pub fn forward_source(seed: u64) -> Text {
   var lines: List<Text> = [
     "steps {pick(["300", "3000"], edit rng)}",
     "data text \"key\"",
-    "buffer scratch 1000",
+    "buffer scratch 2000",
     "r6 = r0 + r1",
     "r7 = r1",
     "next:",
@@ -49,7 +49,7 @@ pub fn forward_source(seed: u64) -> Text {
   ]
   lines.extend(["line{line_count}:", "goto next", "take:", pick(at_end, edit rng)])
   lines.extend(["r2 = u8[r0 + r5]", "r5 = r5 + 1", "r7 = r7 - 1", "return"])
-  lines.extend(["note:", "u16[scratch + r2] = r5", "if r2 < 200 goto noted", "call take"])
+  lines.extend(["note:", "u16[scratch + r5] = r2", "if r2 < 200 goto noted", "call take"])
   lines.extend(["noted:", "return", "done:", "accept"])
   lines.join("\n")
 }
@@ -58,8 +58,7 @@ fn forward_instruction(number: Int, edit rng: Rng) -> Text {
   register = "r{rng.between(2, 4)}"
   value = pick(["r2", "r3", "r4", "r5", "r7", "3", "'a'", "200"], edit rng)
   condition = "{register} {pick(["==", "!=", "<", "<=", ">", ">="], edit rng)} {value}"
-  place =
-    "{pick(["u8", "u16", "u32"], edit rng)}[scratch + {pick(["r2", "r5 + 240", "7"], edit rng)}]"
+  place = "{pick(["u8", "u16", "u32"], edit rng)}[scratch + {pick(["r2", "r5 + 240", "r5 + 500", "7"], edit rng)}]"
   match rng.below(16) {
     0..=1 => "r{rng.between(3, 4)} = {register} {pick(["+", "-"], edit rng)} {value}"
     2..=3 => "r{rng.between(3, 4)} = {place}"

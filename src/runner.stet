@@ -1,6 +1,6 @@
 // A machine that's used again and again, with the hit counts of its latest run.
 import ./coverage { Coverage, Hits, Regions }
-import ./engine { Stack, Start }
+import ./engine { Run, Stack, Start }
 import ./machine { Machine, Outcome }
 import ./memory { Memory }
 import ./ops { Code }
@@ -42,7 +42,7 @@ pub fn Runner.trace(edit self, input: [u8]) -> Trace {
 // Runs the input from the start.
 pub fn Runner.run(edit self, input: [u8]) -> Outcome {
   @restart()
-  @run_from(Start.first(), input)
+  @run_from(Start.first(), input).outcome
 }
 
 // Forgets the trace that it has been resuming, so that it can take up another.
@@ -53,8 +53,9 @@ pub fn Runner.restart(edit self) {
 }
 
 // Gives the same outcome and hits as `run`, by starting from a checkpoint that suits the input.
+// If it suits only by the trace's leeway, that goes for a run that isn't doubtful.
 // Between restarts, the trace has to be the same. It's quickest if the checkpoints come in order.
-pub inline fn Runner.resume(edit self, traced: Trace, number: Size, input: [u8]) -> Outcome {
+pub inline fn Runner.resume(edit self, traced: Trace, number: Size, input: [u8]) -> Run {
   checkpoint = traced.checkpoints[number]
   if checkpoint.counts_end < @counts_end or checkpoint.patches_end < @patches_end { @restart() }
 
@@ -69,10 +70,10 @@ pub inline fn Runner.resume(edit self, traced: Trace, number: Size, input: [u8])
   @run_from(checkpoint.start, input)
 }
 
-inline fn Runner.run_from(edit self, start: Start, input: [u8]) -> Outcome {
-  (outcome, steps) = engine.run(@code.value, start, input, edit @stack, edit @memory, edit @hits)
-  @steps += steps
-  outcome
+inline fn Runner.run_from(edit self, start: Start, input: [u8]) -> Run {
+  made = engine.run(@code.value, start, input, edit @stack, edit @memory, edit @hits)
+  @steps += made.steps
+  made
 }
 
 // Returns whether the latest run reached something that `seen` doesn't have. It looks only where

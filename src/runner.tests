@@ -8,14 +8,17 @@ fn runner_for(source: Str) -> Runner {
 }
 
 // Expects each child to do the same from its parent's checkpoint as it does from the start. Returns
-// how many steps were skipped for each.
+// how many steps were skipped for each, or -1 if the runner had its doubts.
 fn skipped_steps(source: Str, parent: [u8], children: [List<u8>]) -> List<Int> {
   var runner = runner_for(source), whole = runner_for(source)
   var seen = Coverage(runner.hits.counts.size)
   traced = runner.trace(parent)
   children.map(child => {
-    number = traced.checkpoint_for(child.common_prefix(parent).size, child.size)
-    outcome = runner.resume(traced, number, child)
+    shared = traced.leeway.fitting_bytes(child + List.filled(64, u8(0)), child.size)
+    number = traced.checkpoint_for(shared, child.size)
+    Run { outcome, is_doubtful, .. } = runner.resume(traced, number, child)
+    if is_doubtful and shared > child.common_prefix(parent).size { return -1 }
+
     expect outcome == whole.run(child)
     if outcome is not :failed(_) {
       expect runner.hits.counts == whole.hits.counts
@@ -74,4 +77,38 @@ test "a run isn't resumed past a use of the size that it can't follow" {
     """
   skipped = skipped_steps(source, "ab", [copy "a".bytes, copy "xy".bytes])
   expect skipped[0] == 0 and skipped[1] > 150
+}
+
+test "resuming gives what a whole run gives, when bytes are changed in place" (seed: u64) {
+  var rng = random.new(seed)
+  parent = rng.bytes(30)
+  children = List.filled_by(20, _ => {
+    var child = copy parent
+    for _ in 0..3 { child[rng.below(30)] ^= u8(1 << rng.below(8)) }
+    child
+  })
+
+  _ = skipped_steps(random_parsers.forward_source(seed), parent, children)
+}
+
+// It copies its input, and if that ends with a question mark, looks at the copy's first byte.
+const copier = """
+  buffer copied 100
+  next:
+    r3 = u8[r0 + r2]
+    u8[copied + r2] = r3
+    r2 = r2 + 1
+    if r2 < r1 goto next
+    if r3 != '?' goto done
+    r3 = u8[copied]
+    check r3 == 'a'
+  done:
+    accept
+  """
+
+test "a change to a byte that's only copied is skipped, unless the copy is looked at" {
+  middle = "-".repeat(48)
+  children = ["b{middle}.", "b{middle}?"].map(text => copy text.bytes)
+  expect skipped_steps(copier, "a{middle}.", children) == [192, -1]
+  expect skipped_steps(copier, "a{middle}?", children) == [0, 0]
 }

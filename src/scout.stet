@@ -96,12 +96,12 @@ fn Scout.try_children(
       max_size: known.max_size,
     }
 
-    @brood.add(parent, traced, (edit drafts) => mutation.mutate(edit drafts, material, edit draws))
+    @brood.add((edit drafts) => mutation.mutate(edit drafts, material, edit draws))
     if @brood.is_full() or made == count { @try_brood(known, traced, edit proposed) }
   }
 }
 
-// The few children that show something new are run again, in the order in which they were made.
+// The few children that may show something new are run again, in the order in which they were made.
 fn Scout.try_brood(edit self, known: Knowledge, traced: Trace, edit proposed: Proposed) {
   @runner.restart()
   var left = @brood.screen(edit @runner, traced, (edit runner, outcome, child) => {
@@ -116,6 +116,7 @@ fn Scout.try_brood(edit self, known: Knowledge, traced: Trace, edit proposed: Pr
     child = @brood.child(masks.first_set_bit(left))
     left = masks.clear_first_set_bit(left)
     if @runner.run(child) is :failed(failure) {
+      if not known.failures.wants(failure, child.size) { continue }
       if proposed.failures.any(other => failures.is_same_bug(other, failure)) { continue }
       proposed.failures.push(failure)
       proposed.all.push(:failing(child, failure))

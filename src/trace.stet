@@ -5,6 +5,7 @@ import ./comparisons { Comparisons, Pair, Recorder }
 import ./coverage { Count }
 import ./dependence { Dependence, Scope }
 import ./engine { Start }
+import ./leeway { Follower, Leeway, Source }
 import ./machine { Machine, Observer, Registers }
 import ./memory { Memory, Patch, Width, patch_size }
 import ./ops { Code }
@@ -23,6 +24,7 @@ pub data Checkpoint { start: Start, returns_at: u32, counts_end: u32, patches_en
 
 pub data Trace {
   compared: Comparisons,
+  leeway: Leeway,
   scopes: List<Scope>,  // The inputs that suit each checkpoint. Each is within the one before.
   checkpoints: List<Checkpoint>,
   counts: List<Count>,
@@ -30,28 +32,38 @@ pub data Trace {
   returns: List<u32>,  // The checkpoints' stacks.
 }
 
-// Returns the last checkpoint that suits an input of this size, which begins with `shared` of the
-// traced input's bytes. The first one suits every input.
+// Returns the last checkpoint that suits an input of this size, whose first `shared` bytes are the
+// traced input's or within their leeway. The first one suits every input.
 pub inline fn Trace.checkpoint_for(self, shared: Size, size: Size) -> Size {
-  var first: Size = 0, count = @scopes.size
+  @checkpoints_for([u32(shared)], [u32(size)])[0]
+}
+
+// Makes several such searches side by side, so that each doesn't wait for its own loads.
+pub inline fn Trace.checkpoints_for<n>(self, shared: [u32; n], sizes: [u32; n]) -> [u32; n] {
+  var firsts = [u32(0); n], count = @scopes.size
   while count > 1 {
     half = count / 2
-    first += half * Int(@scopes[first + half].has(u32(shared), u32(size)))
+    for k, edit first in firsts {
+      first += u32(half) * u32(Int(@scopes[first + half].has(shared[k], sizes[k])))
+    }
+
     count -= half
   }
 
-  first
+  firsts
 }
 
 // Returns how many steps the run had taken at its last checkpoint.
 pub fn Trace.steps(self) -> Size { @checkpoints[@checkpoints.size - 1].start.steps }
 
 pub fn Trace.byte_size(self) -> Size {
-  @compared.byte_size() + path_bytes(@checkpoints.size, @counts.size, @patches.size, @returns.size)
+  @compared.byte_size()
+    + @leeway.byte_size()
+    + path_bytes(@checkpoints.size, @counts.size, @patches.size, @returns.size)
 }
 
 fn path_bytes(checkpoints: Size, counts: Size, patches: Size, returns: Size) -> Size {
-  112 * checkpoints + 5 * counts + 12 * patches + 4 * returns
+  124 * checkpoints + 5 * counts + 13 * patches + 4 * returns
 }
 
 // It watches a run on the machine. It's used for one run after another, to reuse its lists.
@@ -59,12 +71,16 @@ pub type Tracer {
   code: Frozen<Code>,
   recorder: Recorder,
   dependence: Dependence = Dependence(0),
+  follower: Follower = Follower(),
   size: u32 = 0,
   next_checkpoint: Size = 0,  // The step after which one is due.
 
+  // The patches that have been loaded from, and those that a byte with leeway has been stored in.
+  marked_patches: Marks,
+  copies: List<(u32, Source)> = [],
+
   // What has changed since the last checkpoint.
-  is_hit: List<Bool>,
-  hit_branches: List<u32> = [],
+  hit_branches: Marks,
   stored_patches: List<u32> = [],
 
   scopes: List<Scope> = [],
@@ -76,12 +92,18 @@ pub type Tracer {
 
 pub fn Tracer.new(parser: Program, code: Frozen<Code>) -> Tracer {
   branch_count = parser.branches.size
-  Tracer { code, recorder: Recorder(branch_count), is_hit: List.filled(branch_count, false) }
+  Tracer {
+    code,
+    recorder: Recorder(branch_count),
+    marked_patches: Marks(parser.image.value.size.ceil_div(patch_size)),
+    hit_branches: Marks(branch_count),
+  }
 }
 
 pub fn Tracer.trace(edit self, edit machine: Machine, input: [u8]) -> Trace {
   @size = u32(input.size)
   @dependence = Dependence(@size)
+  @follower.begin(input)
   @next_checkpoint = checkpoint_spacing
   @scopes.push(@dependence.scope)
   @checkpoints.push(Checkpoint {
@@ -93,17 +115,40 @@ pub fn Tracer.trace(edit self, edit machine: Machine, input: [u8]) -> Trace {
 
   _ = machine.run(input, edit self)
 
-  for branch in @hit_branches { @is_hit[branch] = false }
   @hit_branches.clear()
   @stored_patches.clear()
+  @settle_copies()
   Trace {
     compared: @recorder.finish(),
+    leeway: @follower.finish(@scopes[@scopes.size - 1].bytes_read),
     scopes: drain(edit @scopes),
     checkpoints: drain(edit @checkpoints),
     counts: drain(edit @counts),
     patches: drain(edit @patches),
     returns: drain(edit @returns),
   }
+}
+
+// A byte that was copied to the memory loses its leeway if the run loaded from there. If it didn't,
+// the byte keeps it, and the patches with the copy are stale.
+fn Tracer.settle_copies(edit self) {
+  for (patch, source) in @copies {
+    if @marked_patches.has(patch) { @follower.pin(source) }
+  }
+
+  @marked_patches.clear()
+  for (patch, source) in @copies {
+    if @follower.is_loose(source) { @marked_patches.add(patch) }
+  }
+
+  for edit patch in @patches { patch.is_stale = @marked_patches.has(patch.number) }
+  @marked_patches.clear()
+  @copies.clear()
+}
+
+// Returns the patches that the first and the last of these bytes are in.
+inline fn patches_of(at: Size, width: Width) -> (u32, u32) {
+  (u32(at / patch_size), u32((at + width - 1) / patch_size))
 }
 
 // The copy has no spare room, and the list keeps its own for the next run.
@@ -114,27 +159,43 @@ fn drain<T: Copy>(edit items: List<T>) -> List<T> {
 }
 
 Tracer is Observer {
-  inline fn on_compute(edit self, instruction: Instruction) { @dependence.compute(instruction) }
+  inline fn on_compute(edit self, instruction: Instruction) {
+    @follower.compute(instruction)
+    @dependence.compute(instruction)
+  }
 
-  inline fn on_load(edit self, instruction: Instruction, input_end: u32) {
-    @dependence.load(instruction, input_end)
+  inline fn on_load(edit self, instruction: Instruction, address: u32, width: Width) {
+    if address >= machine.input_start {
+      offset = Int(address) - machine.input_start
+      @follower.load(instruction, offset, width)
+      @dependence.load(instruction, u32(offset + width))
+      return
+    }
+
+    @follower.load(instruction, none, width)
+    @dependence.load(instruction, 0)
+    (first, last) = patches_of(Int(address) - program.memory_start, width)
+    @marked_patches.add(first)
+    @marked_patches.add(last)
   }
 
   inline fn on_store(edit self, instruction: Instruction, at: Size, width: Width) {
+    source = @follower.store(instruction)
     @dependence.store(instruction)
     if @is_full() { return }
-    (first, last) = (u32(at / patch_size), u32((at + width - 1) / patch_size))
+    (first, last) = patches_of(at, width)
     if @stored_patches.last() != first { @stored_patches.push(first) }
-    if last != first { @stored_patches.push(last) }
+    if source != 0 { @copies.push((first, source)) }
+    if last == first { return }
+    @stored_patches.push(last)
+    if source != 0 { @copies.push((last, source)) }
   }
 
   inline fn on_branch(edit self, instruction: Instruction, branch: Size, left: u32, right: u32) {
+    @follower.compare(instruction, left, right, @dependence.is_fixed(instruction))
     @dependence.compare(instruction, left, right)
     @recorder.record(branch, Pair { left, right })
-    if not @is_hit[branch] {
-      @is_hit[branch] = true
-      @hit_branches.push(u32(branch))
-    }
+    @hit_branches.add(u32(branch))
   }
 
   inline fn on_jump(edit self, state: machine.State) {
@@ -145,9 +206,8 @@ Tracer is Observer {
 inline fn Tracer.is_full(self) -> Bool { @next_checkpoint == Size.largest() }
 
 fn Tracer.add_checkpoint(edit self, state: machine.State) {
-  for branch in @hit_branches {
+  for branch in @hit_branches.numbers {
     @counts.push(Count { branch, hits: u8(min(@recorder.count(branch), 255)) })
-    @is_hit[branch] = false
   }
 
   for number in @stored_patches {
@@ -170,16 +230,35 @@ fn Tracer.add_checkpoint(edit self, state: machine.State) {
 
   @scopes.push(@dependence.scope)
   @checkpoints.push(Checkpoint {
-    start: Start.of(@code.value, state, @dependence.slopes, @size),
+    start: Start.of(@code.value, state, @dependence.slopes, @size, @follower.held()),
     returns_at: u32(@returns.size - state.returns.size),
     counts_end: u32(@counts.size),
     patches_end: u32(@patches.size),
   })
 
-  bytes = path_bytes(@checkpoints.size, @counts.size, @patches.size, @returns.size)
+  bytes =
+    path_bytes(@checkpoints.size, @counts.size, @patches.size, @returns.size) + 8 * @copies.size
   @next_checkpoint = if bytes < max_trace_bytes {
     state.steps + checkpoint_spacing
   } else {
     Size.largest()
   }
+}
+
+// A set of the numbers below some limit, which is quick to clear.
+type Marks { is_marked: List<Bool>, numbers: List<u32> }
+
+fn Marks.new(limit: Size) -> Marks { Marks { is_marked: List.filled(limit, false), numbers: [] } }
+
+inline fn Marks.has(self, number: u32) -> Bool { @is_marked[number] }
+
+inline fn Marks.add(edit self, number: u32) {
+  if @is_marked[number] { return }
+  @is_marked[number] = true
+  @numbers.push(number)
+}
+
+inline fn Marks.clear(edit self) {
+  for number in @numbers { @is_marked[number] = false }
+  @numbers.clear()
 }
