@@ -1,5 +1,5 @@
 import ./assembler
-import ./ops
+import ./code
 
 const letters = """
   next:
@@ -14,7 +14,7 @@ const letters = """
 
 test "each child is judged by its own run, in whatever order they were added" (spoiled: List<u8>) {
   parser = Frozen.of(assembler.assemble(letters))
-  var runner = Runner(parser, Frozen.of(ops.translate(parser.value))), brood = Brood()
+  var runner = Runner(parser, code.translate(parser.value)), brood = Brood()
   parent = "x".repeat(100)
   traced = runner.trace(parent)
   var expected: u64 = 0

@@ -1,6 +1,6 @@
 import ./assembler
+import ./code
 import ./coverage { Fork, Hits }
-import ./ops
 import ./runner { Runner }
 
 // It has a branch for an a, and one for any other byte.
@@ -17,8 +17,8 @@ const counter = """
 
 fn kept(inputs: [Text]) -> List<Text> {
   parser = Frozen.of(assembler.assemble(counter))
-  code = Frozen.of(ops.translate(parser.value))
-  var runner = Runner(parser, code), collection = Collection(parser.branches.size)
+  var runner = Runner(parser, code.translate(parser.value))
+  var collection = Collection(parser.branches.size)
   for input in inputs {
     expect runner.run(input) == :accepted
     collection.offer(Case { input: input.bytes, goals: runner.hits.goals() })

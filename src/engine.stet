@@ -1,14 +1,15 @@
 // Runs a parser's ops, and counts the branches that they take. It's the search's quick way to learn
 // what the machine would do, and the tests compare the two.
+import ./code { Code, Entry }
 import ./coverage { Hits }
 import ./dependence { Slopes }
 import ./leeway { Held }
 import ./machine { Failure, Fault, Outcome, Registers, max_call_depth }
 import ./memory { Memory, Width }
-import ./ops { Code, Op }
+import ./ops { Op }
 import ./program { register_count }
 
-// The ops to return to.
+// The ops of the calls to return from.
 pub type Stack = [u32; max_call_depth]
 type Depth = u16 where it <= max_call_depth
 
@@ -19,17 +20,18 @@ pub data Start {
   slopes: [i8; register_count],
   held: [Held; 2],
   op: u32,
-  steps: u32,
+  steps: Size,
   depth: Depth,
 }
 
-pub fn Start.first() -> Start {
+pub fn Start.first(code: Code) -> Start {
+  Entry { op, steps } = code.first_entry()
   var start = Start {
     registers: [0; register_count],
     slopes: [0; register_count],
     held: [Held {}; 2],
-    op: 0,
-    steps: 0,
+    op,
+    steps,
     depth: 0,
   }
 
@@ -38,21 +40,24 @@ pub fn Start.first() -> Start {
   start
 }
 
-// Takes up the machine's run of an input of this size, just after a jump.
+// Takes up the machine's run of an input of this size, and adds the calls that it's in to `stack`.
 pub inline fn Start.of(
   code: Code,
   state: machine.State,
   slopes: Slopes,
   size: u32,
   held: [Held; 2],
+  edit stack: List<u32>,
 ) -> Start {
-  depth = state.returns.size
+  stack_start = stack.size
+  entry = code.entry(state.next, state.returns, edit stack)
   var start = Start {
-    ..Start.first(),
+    registers: [0; register_count],
+    slopes: [0; register_count],
     held,
-    op: code.entry(state.next, depth),
-    steps: u32(state.steps),
-    depth: u16(depth),
+    op: entry.op,
+    steps: state.steps + entry.steps,
+    depth: u16(stack.size - stack_start),
   }
 
   for k in 0..register_count {
@@ -73,7 +78,8 @@ data Progress {
   is_doubtful: Bool = false,
 }
 
-// If the run has loaded from a stale patch, nothing about it can be trusted.
+// A run is doubtful if it has loaded from a stale patch, or gone beyond its code's safe depth. Then
+// nothing about it can be trusted.
 pub data Run { outcome: Outcome, steps: Int, is_doubtful: Bool }
 
 // The stack, the memory and the hits have to be as they were at `start`. Its stores are tentative.
@@ -134,6 +140,7 @@ inline fn run_ops(
   }
 
   registers[program.zero_register] = 0
+  safe_depth = code.safe_depth()
   all_ops = code.ops[..]
   loop {
     op = all_ops[now.at]
@@ -184,16 +191,21 @@ inline fn run_ops(
       }
       :jump => if now.jump(op) { continue } else { break }
       :call => {
-        if depth == max_call_depth { return :fault(:calls_too_deep) }
-        stack[depth] = u32(now.at + 1)
+        if depth >= safe_depth {
+          now.is_doubtful |= safe_depth < max_call_depth
+          return :fault(:calls_too_deep)
+        }
+
+        stack[depth] = u32(now.at)
         depth += 1
         if now.jump(op) { continue } else { break }
       }
       :return_to_caller => {
         if depth == 0 { return :fault(:bad_return) }
         depth -= 1
-        now.at = stack[depth]
-        now.fuel += Int(code.origins[now.at].position) - op.cost
+        call = all_ops[stack[depth]]
+        now.at = call.x
+        now.fuel += Int(call.y) - op.cost
         continue
       }
       :accept => return :accepted

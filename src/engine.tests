@@ -1,15 +1,26 @@
 import ./assembler
 import ./coverage { Goal }
 import ./machine { Machine, Path }
+import ./program { Program }
 import ./random_parsers
 
 // Expects the engine to end as the machine does, and to reach the same if the run doesn't fail.
 fn expect_agreement(source: Str, input: [u8]) {
   parser = Frozen.of(assembler.assemble(source))
+  translation = code.translate(parser.value)
+  expect not is_doubtful_or_agrees(parser, translation.exact.value, input)
+  if is_doubtful_or_agrees(parser, translation.quick.value, input) {
+    expect source.contains("call")
+  }
+}
+
+// Returns whether the run was doubtful.
+fn is_doubtful_or_agrees(parser: Frozen<Program>, translated: Code, input: [u8]) -> Bool {
   var ram = Memory(parser.image), hits = Hits(ops.map_size(parser.value))
   var stack: Stack = [0; max_call_depth]
-  Run { outcome, .. } =
-    run(ops.translate(parser.value), Start.first(), input, edit stack, edit ram, edit hits)
+  Run { outcome, is_doubtful, .. } =
+    run(translated, Start.first(translated), input, edit stack, edit ram, edit hits)
+  if is_doubtful { return true }
 
   var plain = Machine(parser), path = Path { branches: [] }
   expected = plain.run(input, edit path)
@@ -20,10 +31,13 @@ fn expect_agreement(source: Str, input: [u8]) {
     :failed(failure) => expect outcome == :failed(failure)
     other => expect outcome == other and hits.counts == counts
   }
+
+  false
 }
 
 test "it agrees with the machine on any parser" (seed: u64, input: List<u8>) {
   expect_agreement(random_parsers.source(seed), input)
+  expect_agreement(random_parsers.forward_source(seed), input)
 }
 
 const edges: List<u32> = [0, 1, 31, 32, 0xffff_ffff]
@@ -86,4 +100,10 @@ test "the last step is allowed, and no more" {
 test "calls nest as deep as on the machine" {
   source = "f:\nif r1 == 0 goto done\nr1 = r1 - 1\ncall f\ndone:\naccept"
   expect_agreement(source, "x".repeat(each(255, 256, 257)))
+}
+
+test "a call that has been replaced by a copy can still be one too many" {
+  source =
+    "f:\ncall small\nif r1 == 0 goto done\ncall f\ndone:\naccept\nsmall:\nr1 = r1 - 1\nreturn"
+  expect_agreement(source, "x".repeat(each(250..260)))
 }

@@ -7,7 +7,7 @@ pub const max_nesting = 3
 const max_copy_size = 40
 
 // A jump that leads through this many more, as in an empty loop, stays a node of its own.
-const max_hops = 8
+pub const max_hops = 8
 
 // `next` and `target` are nodes. The first nodes are the instructions themselves, in order.
 pub data Node { instruction: u32, operation: Operation, next: u32, target: u32 }

@@ -49,47 +49,17 @@ pub data Op {
   x: u32 = 0,
   y: u32 = 0,
   target: u32 = 0,
-  cost: i32 = 0,         // The position after it, less its target's.
+  cost: i32 = 0,         // What a jump takes from the engine's fuel.
   fork: Fork = Fork(0),  // It counts the first branch if it falls through, or else the second.
 }
-
-// The engine counts steps only when it jumps. An op's `position` is the number of steps that it
-// would take to reach it from the first op without a jump.
-pub data Origin { instruction: u32, position: u32 }
-
-pub data Code {
-  ops: List<Op>,
-  origins: List<Origin>,  // It has an item for each op.
-  max_steps: Size,
-}
-
-// Returns the op at which to take up a run that has jumped to this instruction, this many calls
-// deep.
-pub fn Code.entry(self, instruction: Size, _depth: Size) -> u32 { u32(instruction) }
 
 // A check that fails counts the branch after its own, like any op that jumps, so the map has a
 // spare one at its end. Nobody reads the counts of a run that failed.
 pub fn map_size(parser: Program) -> Size { parser.branches.size + 1 }
 
-pub fn translate(parser: Program) -> Code {
-  var ops = parser.code.map(op_for)
-  var origins = List.filled_by(ops.size, at => Origin { instruction: u32(at), position: u32(at) })
-
-  for at, edit op in ops { op.cost = i32(at + 1 - op.target) }
-
-  // A check that doesn't hold jumps to an op of its own, which is part of the same step.
-  for at, instruction in parser.code {
-    if instruction.operation != :check { continue }
-    ops[at] = Op { ..ops[at], target: u32(ops.size), cost: 0 }
-    ops.push(Op { kind: :fail_check })
-    origins.push(origins[at])
-  }
-
-  Code { ops, origins, max_steps: parser.max_steps }
-}
-
-fn op_for(instruction: Instruction) -> Op {
-  Instruction { left, right, index, result, target, branch, comparison, .. } = instruction
+// Its target and its cost are left for code.stet to fill in.
+pub fn op_for(instruction: Instruction) -> Op {
+  Instruction { left, right, index, result, branch, comparison, .. } = instruction
   arithmetic = Op {
     kind: :add,
     a: left.register,
@@ -120,10 +90,10 @@ fn op_for(instruction: Instruction) -> Op {
     :store8 => Op { ..store, kind: :store8 }
     :store16 => Op { ..store, kind: :store16 }
     :store32 => Op { ..store, kind: :store32 }
-    :branch => Op { ..condition(left, comparison, right), target, fork: Fork(branch) }
+    :branch => Op { ..condition(left, comparison, right), fork: Fork(branch) }
     :check => Op { ..condition(left, comparison ^ 0b111, right), fork: Fork(branch) }
-    :jump => Op { kind: :jump, target }
-    :call => Op { kind: :call, target }
+    :jump => Op { kind: :jump }
+    :call => Op { kind: :call }
     :return_to_caller => Op { kind: :return_to_caller }
     :accept => Op { kind: :accept }
     :reject => Op { kind: :reject }

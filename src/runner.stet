@@ -1,14 +1,15 @@
 // A machine that's used again and again, with the hit counts of its latest run.
+import ./code { Translation }
 import ./coverage { Coverage, Hits, Regions }
 import ./engine { Run, Stack, Start }
 import ./machine { Machine, Outcome }
 import ./memory { Memory }
-import ./ops { Code }
+import ./ops
 import ./program { Program }
 import ./trace { Trace, Tracer }
 
 pub type Runner {
-  code: Frozen<Code>,
+  code: Translation,
   machine: Machine,
   tracer: Tracer,
   memory: Memory,
@@ -24,11 +25,11 @@ pub type Runner {
   suspects: Regions = 0,
 }
 
-pub fn Runner.new(parser: Frozen<Program>, code: Frozen<Code>) -> Runner {
+pub fn Runner.new(parser: Frozen<Program>, code: Translation) -> Runner {
   Runner {
     code,
     machine: Machine(parser),
-    tracer: Tracer(parser.value, code),
+    tracer: Tracer(parser.value, code.quick),
     memory: Memory(parser.image),
     hits: Hits(ops.map_size(parser.value)),
   }
@@ -42,7 +43,10 @@ pub fn Runner.trace(edit self, input: [u8]) -> Trace {
 // Runs the input from the start.
 pub fn Runner.run(edit self, input: [u8]) -> Outcome {
   @restart()
-  @run_from(Start.first(), input).outcome
+  exact = @code.exact.value
+  @counted(
+    engine.run(exact, Start.first(exact), input, edit @stack, edit @memory, edit @hits)
+  ).outcome
 }
 
 // Forgets the trace that it has been resuming, so that it can take up another.
@@ -52,8 +56,7 @@ pub fn Runner.restart(edit self) {
   (@counts_end, @patches_end, @suspects) = (0, 0, 0)
 }
 
-// Gives the same outcome and hits as `run`, by starting from a checkpoint that suits the input.
-// If it suits only by the trace's leeway, that goes for a run that isn't doubtful.
+// Starts from a checkpoint that suits the input. Unless it's doubtful, that gives what `run` does.
 // Between restarts, the trace has to be the same. It's quickest if the checkpoints come in order.
 pub inline fn Runner.resume(edit self, traced: Trace, number: Size, input: [u8]) -> Run {
   checkpoint = traced.checkpoints[number]
@@ -67,11 +70,12 @@ pub inline fn Runner.resume(edit self, traced: Trace, number: Size, input: [u8])
 
   depth = checkpoint.start.depth
   @stack[..depth].copy_from(traced.returns[checkpoint.returns_at..][..depth])
-  @run_from(checkpoint.start, input)
+  @counted(
+    engine.run(@code.quick.value, checkpoint.start, input, edit @stack, edit @memory, edit @hits)
+  )
 }
 
-inline fn Runner.run_from(edit self, start: Start, input: [u8]) -> Run {
-  made = engine.run(@code.value, start, input, edit @stack, edit @memory, edit @hits)
+inline fn Runner.counted(edit self, made: Run) -> Run {
   @steps += made.steps
   made
 }

@@ -4,7 +4,7 @@ import ./random_parsers
 
 fn runner_for(source: Str) -> Runner {
   parser = Frozen.of(assembler.assemble(source))
-  Runner(parser, Frozen.of(ops.translate(parser.value)))
+  Runner(parser, code.translate(parser.value))
 }
 
 // Expects each child to do the same from its parent's checkpoint as it does from the start. Returns
@@ -17,7 +17,7 @@ fn skipped_steps(source: Str, parent: [u8], children: [List<u8>]) -> List<Int> {
     shared = traced.leeway.fitting_bytes(child + List.filled(64, u8(0)), child.size)
     number = traced.checkpoint_for(shared, child.size)
     Run { outcome, is_doubtful, .. } = runner.resume(traced, number, child)
-    if is_doubtful and shared > child.common_prefix(parent).size { return -1 }
+    if is_doubtful { return -1 }
 
     expect outcome == whole.run(child)
     if outcome is not :failed(_) {

@@ -3,13 +3,13 @@
 import masks
 import parallel
 import ./brood { Brood }
+import ./code { Translation }
 import ./collection { Case, Collection }
 import ./coverage { Goal }
 import ./draws { Draws }
 import ./failures { Failures }
 import ./machine { Failure }
 import ./mutation { Material }
-import ./ops { Code }
 import ./program { Program }
 import ./runner { Runner }
 import ./shelf { Shelf }
@@ -33,7 +33,7 @@ pub type Proposal = passing(Case) | failing(List<u8>, Failure)
 
 pub type Scout { parser: Frozen<Program>, pub runner: Runner, brood: Brood }
 
-pub fn Scout.new(parser: Frozen<Program>, code: Frozen<Code>) -> Scout {
+pub fn Scout.new(parser: Frozen<Program>, code: Translation) -> Scout {
   Scout { parser, runner: Runner(parser, code), brood: Brood() }
 }
 

@@ -4,6 +4,7 @@
 // the result.
 import parallel
 import random
+import ./code
 import ./collection { Collection }
 import ./draws { Draws }
 import ./failures { FailingCase, Failures }
@@ -47,7 +48,7 @@ pub fn Search.new(
   samples.sort_by(sample => (sample.size, sample[..]))
   samples.dedup()
 
-  code = Frozen.of(ops.translate(parser.value))
+  translation = code.translate(parser.value)
   var search = Search {
     parser,
     seed,
@@ -61,7 +62,7 @@ pub fn Search.new(
     },
     runs: 0,
     rounds: 0,
-    scouts: List.filled_by(min(scout_count, turns_per_round), _ => Scout(parser, code)),
+    scouts: List.filled_by(min(scout_count, turns_per_round), _ => Scout(parser, translation)),
   }
 
   search.consider_samples()

@@ -1,10 +1,10 @@
 import ./assembler
-import ./ops
+import ./code
 import ./runner { Runner }
 
 test "it keeps each input's trace until it runs out of room" {
   parser = Frozen.of(assembler.assemble("check r1 < 100\naccept"))
-  var runner = Runner(parser, Frozen.of(ops.translate(parser.value)))
+  var runner = Runner(parser, code.translate(parser.value))
   traces = List.filled_by(100, size => runner.trace("x".repeat(size)))
   var shelf = Shelf(20 * traces[0].byte_size())
   for count in [0, 3, 3, 100] {

@@ -1,6 +1,7 @@
 // A record of one input's run, from which the runs of similar inputs can start partway through. A
 // mutated input does just what its parent did until it reads a changed byte, and that's usually
 // nearly all that it does, because most changes get it rejected soon afterward.
+import ./code { Code }
 import ./comparisons { Comparisons, Pair, Recorder }
 import ./coverage { Count }
 import ./dependence { Dependence, Scope }
@@ -8,7 +9,6 @@ import ./engine { Start }
 import ./leeway { Follower, Leeway, Source }
 import ./machine { Machine, Observer, Registers }
 import ./memory { Memory, Patch, Width, patch_size }
-import ./ops { Code }
 import ./program { Instruction, Program }
 
 // A checkpoint is taken at the first jump that's this many steps after the last one.
@@ -63,7 +63,7 @@ pub fn Trace.byte_size(self) -> Size {
 }
 
 fn path_bytes(checkpoints: Size, counts: Size, patches: Size, returns: Size) -> Size {
-  124 * checkpoints + 5 * counts + 13 * patches + 4 * returns
+  128 * checkpoints + 5 * counts + 13 * patches + 4 * returns
 }
 
 // It watches a run on the machine. It's used for one run after another, to reuse its lists.
@@ -107,7 +107,7 @@ pub fn Tracer.trace(edit self, edit machine: Machine, input: [u8]) -> Trace {
   @next_checkpoint = checkpoint_spacing
   @scopes.push(@dependence.scope)
   @checkpoints.push(Checkpoint {
-    start: Start.first(),
+    start: Start.first(@code.value),
     returns_at: 0,
     counts_end: 0,
     patches_end: 0,
@@ -199,7 +199,9 @@ Tracer is Observer {
   }
 
   inline fn on_jump(edit self, state: machine.State) {
-    if state.steps >= @next_checkpoint { @add_checkpoint(state) }
+    if state.steps >= @next_checkpoint and state.returns.size <= @code.safe_depth() {
+      @add_checkpoint(state)
+    }
   }
 }
 
@@ -217,9 +219,10 @@ fn Tracer.add_checkpoint(edit self, state: machine.State) {
   @hit_branches.clear()
   @stored_patches.clear()
 
-  // Most checkpoints have the same stack as the one before.
   stack_start = @returns.size
-  for depth, instruction in state.returns { @returns.push(@code.entry(instruction, depth)) }
+  start = Start.of(@code.value, state, @dependence.slopes, @size, @follower.held(), edit @returns)
+
+  // Most checkpoints have the same stack as the one before.
   if @returns[..stack_start].ends_with(@returns[stack_start..]) { @returns.truncate(stack_start) }
 
   // If the last checkpoint suits just the same inputs, none of them would start there.
@@ -230,8 +233,8 @@ fn Tracer.add_checkpoint(edit self, state: machine.State) {
 
   @scopes.push(@dependence.scope)
   @checkpoints.push(Checkpoint {
-    start: Start.of(@code.value, state, @dependence.slopes, @size, @follower.held()),
-    returns_at: u32(@returns.size - state.returns.size),
+    start,
+    returns_at: u32(@returns.size - start.depth),
     counts_end: u32(@counts.size),
     patches_end: u32(@patches.size),
   })

@@ -24,8 +24,9 @@ pub fn trimmed_case(edit runner: Runner, input: [u8]) -> Case {
 
     steps_before = runner.steps
     checkpoint = traced.checkpoint_for(min(cut.at, good_bytes), cut.after.size)
-    is_same = runner.resume(traced, checkpoint, cut.after).outcome == outcome
-      and reached.matches(runner.hits)
+    run = runner.resume(traced, checkpoint, cut.after)
+    own_outcome = if run.is_doubtful { runner.run(cut.after) } else { run.outcome }
+    is_same = own_outcome == outcome and reached.matches(runner.hits)
     if cut.at > good_bytes { wasted_steps += runner.steps - steps_before }
     if is_same { good_bytes = min(good_bytes, cut.at) }
     is_same

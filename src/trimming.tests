@@ -1,10 +1,10 @@
 import ./assembler
-import ./ops
+import ./code
 import ./random_parsers
 
 fn expect_plain_answer(source: Str, input: [u8]) {
   parser = Frozen.of(assembler.assemble(source))
-  var runner = Runner(parser, Frozen.of(ops.translate(parser.value)))
+  var runner = Runner(parser, code.translate(parser.value))
   outcome = runner.run(input)
   if outcome is :failed(_) { return }
   reached = runner.hits.coverage()
