@@ -14,7 +14,7 @@ pub data Entry { op: u32, steps: Size }
 
 pub type Code {
   pub readonly ops: List<Op>,
-  pub readonly origins: List<Origin>,  // It has an item for each op.
+  pub readonly origins: List<Origin>,  // It has an item for each op that can be run.
   pub readonly max_steps: Size,
   flow: Flow,
   node_ops: List<u32>,  // The op for each node, or `unplaced` if it's only part of some edges.
@@ -47,6 +47,10 @@ pub fn Code.new(parser: Program, take graph: Flow) -> Code {
   }
 
   for at in 0..code.ops.size { code.finish_op(parser, at) }
+  ops.combine(edit code.ops)
+
+  // The engine takes a fixed number of ops at a time, so there have to be some after the last.
+  code.ops.grow_by(ops.max_parts, Op { kind: :reject })
   code
 }
 

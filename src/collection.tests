@@ -40,7 +40,10 @@ fn collection_of(runs: [List<BranchNumber>]) -> Collection {
   var collection = Collection(10)
   for run in runs {
     var hits = Hits(10)
-    for branch in run { hits.record(Fork(u32(branch)), false) }
+    for branch in run {
+      hits.count((edit tally) => tally.record(Fork(u32(branch)), false))
+    }
+
     collection.offer(Case { input: run.map(branch => u8(branch)), goals: hits.goals() })
   }
 

@@ -27,13 +27,16 @@ pub type Hits {
   shared: List<u8>,
   shared_regions: Regions,        // The shared counts are 0 outside these.
   pub readonly touched: Regions,  // The counts are the shared ones outside these.
-} where counts.size % block_size == 0, shared.size == counts.size
+}
+  tested claim @counts.size % block_size == 0 and @shared.size == @counts.size
   tested claim every branch, count in @shared {
     count == 0 or @shared_regions & region_of(branch) != 0
   }
   tested claim every branch, count in @counts {
     count == @shared[branch] or @touched & region_of(branch) != 0
   }
+
+pub type Tally { counts: List<u8>, touched: Regions }
 
 pub data Count { branch: u32, hits: u8 }
 
@@ -61,7 +64,15 @@ pub inline fn Hits.new(branch_count: Size) -> Hits {
   }
 }
 
-pub inline fn Hits.record(edit self, fork: Fork, is_second: Bool) {
+// Lends the counts to a run. As a local, the tally can stay in the processor's registers.
+pub inline fn Hits.count<R: Plain>(edit self, run: fn(edit Tally) -> R) -> R {
+  var tally = Tally { counts: @counts.take(), touched: @touched }
+  result = run(edit tally)
+  (@counts, @touched) = (take tally.counts, tally.touched)
+  result
+}
+
+pub inline fn Tally.record(edit self, fork: Fork, is_second: Bool) {
   branch = Int(fork.first) + Int(is_second)
   count = @counts[branch]
   @touched |= fork.regions

@@ -4,7 +4,7 @@ type BranchNumber = Int where 0 <= it < branch_count
 type Times = Int where 0 <= it <= 600
 
 fn Hits.add(edit self, branch: Size) {
-  if branch == 0 { @record(Fork(0), false) } else { @record(Fork(u32(branch - 1)), true) }
+  @count((edit tally) => tally.record(Fork(u32(max(branch - 1, 0))), branch > 0))
 }
 
 fn hits_of(run: [(BranchNumber, Times)]) -> Hits {

@@ -1,12 +1,12 @@
 // Runs a parser's ops, and counts the branches that they take. It's the search's quick way to learn
 // what the machine would do, and the tests compare the two.
 import ./code { Code, Entry }
-import ./coverage { Hits }
+import ./coverage { Hits, Tally }
 import ./dependence { Slopes }
 import ./leeway { Held }
 import ./machine { Failure, Fault, Outcome, Registers, max_call_depth }
 import ./memory { Memory, Width }
-import ./ops { Op }
+import ./ops { Kind, Op }
 import ./program { register_count }
 
 // The ops of the calls to return from.
@@ -71,10 +71,12 @@ pub inline fn Start.of(
 // It notices late that the steps have run out, so it can't say where they did.
 pub const out_of_steps: Outcome = :failed(Failure { fault: :out_of_steps, instruction: 0 })
 
+type Fuel = Int where 0 <= it < 1 << 40
+
 // What the ops change, apart from the registers, the memory and the counts.
 data Progress {
   at: Size,
-  fuel: Int,  // The steps that are left, plus the position of the op at `at`.
+  fuel: Fuel,  // The steps that are left, plus the position of the op at `at`.
   is_doubtful: Bool = false,
 }
 
@@ -95,26 +97,26 @@ pub simd fn run(
 
   allowed = code.max_steps - start.steps
   var progress = Progress { at: start.op, fuel: allowed + code.origins[start.op].position }
+  ending = hits.count((edit tally) => {
+    run_ops(code, start, input, edit progress, edit stack, edit ram, edit tally)
+  })
 
-  // The hits are moved here so that their fields can stay in the processor's registers.
-  var own_hits = replace(edit hits, Hits(0))
-  ending = run_ops(code, start, input, edit progress, edit stack, edit ram, edit own_hits)
-  hits = own_hits
   origin = code.origins[progress.at]
   steps_left = progress.fuel - origin.position
   Run {
     outcome: if steps_left > 0 { ending.outcome(origin.instruction) } else { out_of_steps },
-    steps: allowed - steps_left,
+    steps: if ending == :out_of_fuel { max(allowed, 0) } else { allowed - steps_left },
     is_doubtful: progress.is_doubtful,
   }
 }
 
-type Ending = accepted | rejected | fault(Fault)
+type Ending = accepted | rejected | out_of_fuel | fault(Fault)
 
 inline fn Ending.outcome(self, instruction: Size) -> Outcome {
   match self {
     :accepted => :accepted
     :rejected => :rejected
+    :out_of_fuel => out_of_steps
     :fault(fault) => :failed(Failure { fault, instruction })
   }
 }
@@ -126,7 +128,7 @@ inline fn run_ops(
   edit now: Progress,
   edit stack: Stack,
   edit ram: Memory,
-  edit hits: Hits,
+  edit tally: Tally,
 ) -> Ending {
   var registers = [u32(0); register_count + 1], depth: Size = start.depth
   for k in 0..register_count {
@@ -140,107 +142,98 @@ inline fn run_ops(
   }
 
   registers[program.zero_register] = 0
-  safe_depth = code.safe_depth()
-  all_ops = code.ops[..]
+  (all_ops, safe_depth) = (code.ops[..], code.safe_depth())
   loop {
-    op = all_ops[now.at]
-    match op.kind {
-      :add_number => registers[op.c] = left(op, registers)
-      :add => registers[op.c] = registers[op.a] +% registers[op.b]
-      :subtract => registers[op.c] = left(op, registers) -% right(op, registers)
-      :multiply => registers[op.c] = left(op, registers) *% right(op, registers)
-      :divide => {
-        if right(op, registers) == 0 { return :fault(:division_by_zero) }
-        registers[op.c] = left(op, registers) / right(op, registers)
-      }
-      :remainder => {
-        if right(op, registers) == 0 { return :fault(:division_by_zero) }
-        registers[op.c] = left(op, registers) % right(op, registers)
-      }
-      :bit_and => registers[op.c] = left(op, registers) & right(op, registers)
-      :bit_or => registers[op.c] = left(op, registers) | right(op, registers)
-      :bit_xor => registers[op.c] = left(op, registers) ^ right(op, registers)
-      :shift_left => {
-        distance = right(op, registers)
-        registers[op.c] = if distance < 32 { left(op, registers) <<% distance } else { 0 }
-      }
-      :shift_right => {
-        distance = right(op, registers)
-        registers[op.c] = if distance < 32 { left(op, registers) >> distance } else { 0 }
-      }
-      :load8 => if not now.load(op, edit registers, ram, input, 1) { return :fault(:bad_load) }
-      :load16 => if not now.load(op, edit registers, ram, input, 2) { return :fault(:bad_load) }
-      :load32 => if not now.load(op, edit registers, ram, input, 4) { return :fault(:bad_load) }
-      :store8 => if not store(op, registers, edit ram, 1) { return :fault(:bad_store) }
-      :store16 => if not store(op, registers, edit ram, 2) { return :fault(:bad_store) }
-      :store32 => if not store(op, registers, edit ram, 4) { return :fault(:bad_store) }
-      :if_within => if counted(op, registers[op.a] -% op.x <= op.y, edit hits) {
-        if now.jump(op) { continue } else { break }
-      }
-      :if_less => if counted(op, registers[op.a] < registers[op.b], edit hits) {
-        if now.jump(op) { continue } else { break }
-      }
-      :if_at_least => if counted(op, registers[op.a] >= registers[op.b], edit hits) {
-        if now.jump(op) { continue } else { break }
-      }
-      :if_equal => if counted(op, registers[op.a] == registers[op.b], edit hits) {
-        if now.jump(op) { continue } else { break }
-      }
-      :if_unequal => if counted(op, registers[op.a] != registers[op.b], edit hits) {
-        if now.jump(op) { continue } else { break }
-      }
-      :jump => if now.jump(op) { continue } else { break }
-      :call => {
-        if depth >= safe_depth {
-          now.is_doubtful |= safe_depth < max_call_depth
-          return :fault(:calls_too_deep)
+    group = all_ops[now.at..now.at + ops.max_parts]
+    _ = ops.each_part(group[0].kind, (kind, place) => {
+      op = group[place]
+      match kind {
+        :load8 => now.load(op, edit registers, ram, input, 1)
+        :load16 => now.load(op, edit registers, ram, input, 2)
+        :load32 => now.load(op, edit registers, ram, input, 4)
+        :store8 => store(op, registers, edit ram, 1)
+        :store16 => store(op, registers, edit ram, 2)
+        :store32 => store(op, registers, edit ram, 4)
+        :test => return now.branch(op, registers[op.a] -% op.x <= op.y, edit tally)
+        :compare => {
+          difference = u64(registers[op.a]) -% registers[op.b] -% op.c
+          return now.branch(op, difference <= op.limit(), edit tally)
         }
+        :jump => return now.jump(op)
+        :call => {
+          if depth >= safe_depth {
+            now.is_doubtful |= safe_depth < max_call_depth
+            fail Ending.fault(:calls_too_deep)
+          }
 
-        stack[depth] = u32(now.at)
-        depth += 1
-        if now.jump(op) { continue } else { break }
+          stack[depth] = u32(now.at)
+          depth += 1
+          return now.jump(op)
+        }
+        :return_to_caller => {
+          if depth == 0 { fail Ending.fault(:bad_return) }
+          depth -= 1
+          call = all_ops[stack[depth]]
+          now.at = call.x
+          now.spend(Int(op.cost) - call.y)
+          return false
+        }
+        :accept => fail Ending.accepted
+        :reject => fail Ending.rejected
+        :fail_check => fail Ending.fault(:failed_check)
+        else => registers[op.c] = compute(kind, op, registers)
       }
-      :return_to_caller => {
-        if depth == 0 { return :fault(:bad_return) }
-        depth -= 1
-        call = all_ops[stack[depth]]
-        now.at = call.x
-        now.fuel += Int(call.y) - op.cost
-        continue
-      }
-      :accept => return :accepted
-      :reject => return :rejected
-      :fail_check => return :fault(:failed_check)
+
+      now.at += 1
+      true
+    }) catch ending {
+      return ending
     }
-
-    now.at += 1
   }
+}
 
-  :fault(:out_of_steps)
+inline fn compute(kind: Kind, op: Op, registers: Registers) -> u32 {
+  (a, b) = (left(op, registers), registers[op.b] +% op.y)
+  match kind {
+    :subtract => a -% b
+    :multiply => a *% b
+    :divide | :remainder if b == 0 => fail Ending.fault(:division_by_zero)
+    :divide => a / b
+    :remainder => a % b
+    :bit_and => a & b
+    :bit_or => a | b
+    :bit_xor => a ^ b
+    :shift_left => if b < 32 { a <<% b } else { 0 }
+    :shift_right => if b < 32 { a >> b } else { 0 }
+    else => sum(op, registers)
+  }
 }
 
 inline fn left(op: Op, registers: Registers) -> u32 { registers[op.a] +% op.x }
 
-inline fn right(op: Op, registers: Registers) -> u32 { registers[op.b] +% op.y }
+inline fn sum(op: Op, registers: Registers) -> u32 { left(op, registers) +% registers[op.b] }
 
-inline fn address(op: Op, registers: Registers) -> u32 { left(op, registers) +% registers[op.b] }
-
-// Counts the way that the op goes, and returns `is_taken`.
-inline fn counted(op: Op, is_taken: Bool, edit hits: Hits) -> Bool {
+// Counts the way that the op goes, and returns whether it fell through.
+inline fn Progress.branch(edit self, op: Op, is_taken: Bool, edit tally: Tally) -> Bool {
   if is_taken {
-    hits.record(op.fork, true)
-    return true
+    tally.record(op.fork, true)
+    return @jump(op)
   }
 
-  hits.record(op.fork, false)
+  tally.record(op.fork, false)
+  @at += 1
+  true
+}
+
+// Returns false, since it doesn't fall through.
+inline fn Progress.jump(edit self, op: Op) -> Bool {
+  @at = op.target
+  @spend(op.cost)
   false
 }
 
-// Returns false if the steps have run out.
-inline fn Progress.jump(edit self, op: Op) -> Bool {
-  @at = op.target
-  @fuel -= op.cost
-  @fuel >= 0
+inline fn Progress.spend(edit self, cost: Int) {
+  @fuel = Fuel.of(@fuel - cost) else fail Ending.out_of_fuel
 }
 
 inline fn Progress.load(
@@ -250,19 +243,20 @@ inline fn Progress.load(
   ram: Memory,
   input: [u8],
   width: Width,
-) -> Bool {
-  offset = address(op, registers)
+) {
+  offset = sum(op, registers)
   if memory.load(input, offset, width) is some(value) {
     registers[op.c] = value
-    return true
+    return
   }
 
   in_memory = offset +% (machine.input_start - program.memory_start)
-  registers[op.c] = memory.load(ram.bytes, in_memory, width) else return false
+  registers[op.c] = memory.load(ram.bytes, in_memory, width) else fail Ending.fault(:bad_load)
   @is_doubtful |= ram.has_stale(in_memory, width)
-  true
 }
 
-inline fn store(op: Op, registers: Registers, edit ram: Memory, width: Width) -> Bool {
-  ram.store_tentatively(address(op, registers), width, registers[op.c] +% op.y)
+inline fn store(op: Op, registers: Registers, edit ram: Memory, width: Width) {
+  if not ram.store_tentatively(sum(op, registers), width, registers[op.c] +% op.y) {
+    fail Ending.fault(:bad_store)
+  }
 }

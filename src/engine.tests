@@ -107,3 +107,37 @@ test "a call that has been replaced by a copy can still be one too many" {
     "f:\ncall small\nif r1 == 0 goto done\ncall f\ndone:\naccept\nsmall:\nr1 = r1 - 1\nreturn"
   expect_agreement(source, "x".repeat(each(250..260)))
 }
+
+// A line for each kind of op that's combined with others. Whether it jumps or fails depends on the
+// input's size.
+table line_for(part: Str, place: Int) -> Text {
+  "add"     | _ => "r2 = r2 + r1"
+  "load8"   | _ => "r3 = u8[r0 + r2]"
+  "load32"  | _ => "r3 = u32[bytes + r2]"
+  "store8"  | _ => "u8[bytes + r2] = r3"
+  "store32" | _ => "u32[bytes + r2] = r3"
+  "test"    | _ => "if r1 == {place} goto out"
+  "compare" | _ => "if r2 > r1 goto out"
+  else          => "goto top"
+}
+
+test "each combined op does what its parts do" {
+  kind = each(Kind.all.filter(kind => Int(kind) > Int(Kind.fail_check)))
+  lines = kind.name.split('_').list()
+  body = List.filled_by(lines.size, place => line_for(lines[place], place)).join("\n")
+  source = """
+    steps 40
+    buffer bytes 8
+    top:
+    {body}
+    r4 = r4 * 1
+    out:
+    r4 = u32[bytes]
+    r4 = r4 ^ r3
+    r4 = r4 + r2
+    r4 = r4 & 0xf
+    {count_bits}
+    """
+  expect code.translate(assembler.assemble(source)).exact.ops[0].kind == kind
+  for size in 0..10 { expect_agreement(source, "0123456789".first_bytes(size)) }
+}

@@ -12,9 +12,8 @@ const greater: Comparison = 0b100
 // Below, `a`, `b` and `c` stand for the registers that an op names, and `x` and `y` for its
 // numbers.
 pub type Kind =
-  | add_number  // c = a + x
-  | add         // c = a + b
-  | subtract    // c = (a + x) - (b + y), and so on for the rest of the arithmetic
+  | add       // c = a + b + x
+  | subtract  // c = (a + x) - (b + y), and so on for the rest of the arithmetic
   | multiply
   | divide
   | remainder
@@ -29,17 +28,169 @@ pub type Kind =
   | store8  // Puts c + y at a + b + x, counting from the start of the memory.
   | store16
   | store32
-  | if_within  // Jumps if a is from x to x + y, wrapping around.
-  | if_less    // Jumps if a < b, and so on.
-  | if_at_least
-  | if_equal
-  | if_unequal
+  | test     // Jumps if a is from x to x + y, wrapping around.
+  | compare  // Jumps if a - b - c is at most `limit`, wrapping at 64 bits. Here c is just 0 or 1.
   | jump
   | call
   | return_to_caller
   | accept
   | reject
   | fail_check
+
+  // The rest stand for their first part, and also run the ops after it, unless one of them jumps.
+  // Finding the code for an op costs as much as running it, and these are found once for several.
+  | add_add
+  | add_load8
+  | add_store8
+  | add_test
+  | add_compare
+  | add_jump
+  | add_store32
+  | add_add_jump
+  | add_add_compare
+  | add_compare_load8
+  | add_compare_load8_test
+  | load8_add
+  | load8_test
+  | load8_store8
+  | load8_compare
+  | load8_add_test
+  | load8_test_test
+  | load8_store8_add_compare
+  | load8_store8_add_jump
+  | load8_add_add_compare
+  | store8_add
+  | store8_add_jump
+  | store8_add_compare
+  | store8_add_add_jump
+  | store32_add
+  | store32_store32
+  | load32_add_store32
+  | test_test
+  | test_test_test
+  | test_test_test_test
+  | test_add
+  | test_load8
+  | test_load8_test
+  | test_compare
+  | test_jump
+  | test_store8_add_jump
+  | test_test_store8_add
+  | compare_load8
+  | compare_load8_add
+  | compare_load8_test
+  | compare_load8_add_test
+  | compare_load8_test_test
+  | compare_load8_store8_add
+  | compare_add
+  | compare_test
+  | compare_compare
+  | compare_jump
+
+pub const max_parts = 4
+
+// Calls `run` with each of a kind's parts and its place among them, until one returns false.
+pub inline fn each_part<E>(kind: Kind, run: fn(Kind, Size) -> Bool fails E) -> Bool {
+  match kind {
+    :add => run(:add, 0)
+    :subtract => run(:subtract, 0)
+    :multiply => run(:multiply, 0)
+    :divide => run(:divide, 0)
+    :remainder => run(:remainder, 0)
+    :bit_and => run(:bit_and, 0)
+    :bit_or => run(:bit_or, 0)
+    :bit_xor => run(:bit_xor, 0)
+    :shift_left => run(:shift_left, 0)
+    :shift_right => run(:shift_right, 0)
+    :load8 => run(:load8, 0)
+    :load16 => run(:load16, 0)
+    :load32 => run(:load32, 0)
+    :store8 => run(:store8, 0)
+    :store16 => run(:store16, 0)
+    :store32 => run(:store32, 0)
+    :test => run(:test, 0)
+    :compare => run(:compare, 0)
+    :jump => run(:jump, 0)
+    :call => run(:call, 0)
+    :return_to_caller => run(:return_to_caller, 0)
+    :accept => run(:accept, 0)
+    :reject => run(:reject, 0)
+    :fail_check => run(:fail_check, 0)
+    :add_add => run(:add, 0) and run(:add, 1)
+    :add_load8 => run(:add, 0) and run(:load8, 1)
+    :add_store8 => run(:add, 0) and run(:store8, 1)
+    :add_test => run(:add, 0) and run(:test, 1)
+    :add_compare => run(:add, 0) and run(:compare, 1)
+    :add_jump => run(:add, 0) and run(:jump, 1)
+    :add_store32 => run(:add, 0) and run(:store32, 1)
+    :add_add_jump => run(:add, 0) and run(:add, 1) and run(:jump, 2)
+    :add_add_compare => run(:add, 0) and run(:add, 1) and run(:compare, 2)
+    :add_compare_load8 => run(:add, 0) and run(:compare, 1) and run(:load8, 2)
+    :add_compare_load8_test =>
+      run(:add, 0) and run(:compare, 1) and run(:load8, 2) and run(:test, 3)
+    :load8_add => run(:load8, 0) and run(:add, 1)
+    :load8_test => run(:load8, 0) and run(:test, 1)
+    :load8_store8 => run(:load8, 0) and run(:store8, 1)
+    :load8_compare => run(:load8, 0) and run(:compare, 1)
+    :load8_add_test => run(:load8, 0) and run(:add, 1) and run(:test, 2)
+    :load8_test_test => run(:load8, 0) and run(:test, 1) and run(:test, 2)
+    :load8_store8_add_compare =>
+      run(:load8, 0) and run(:store8, 1) and run(:add, 2) and run(:compare, 3)
+    :load8_store8_add_jump => run(:load8, 0) and run(:store8, 1) and run(:add, 2) and run(:jump, 3)
+    :load8_add_add_compare => run(:load8, 0) and run(:add, 1) and run(:add, 2) and run(:compare, 3)
+    :store8_add => run(:store8, 0) and run(:add, 1)
+    :store8_add_jump => run(:store8, 0) and run(:add, 1) and run(:jump, 2)
+    :store8_add_compare => run(:store8, 0) and run(:add, 1) and run(:compare, 2)
+    :store8_add_add_jump => run(:store8, 0) and run(:add, 1) and run(:add, 2) and run(:jump, 3)
+    :store32_add => run(:store32, 0) and run(:add, 1)
+    :store32_store32 => run(:store32, 0) and run(:store32, 1)
+    :load32_add_store32 => run(:load32, 0) and run(:add, 1) and run(:store32, 2)
+    :test_test => run(:test, 0) and run(:test, 1)
+    :test_test_test => run(:test, 0) and run(:test, 1) and run(:test, 2)
+    :test_test_test_test => run(:test, 0) and run(:test, 1) and run(:test, 2) and run(:test, 3)
+    :test_add => run(:test, 0) and run(:add, 1)
+    :test_load8 => run(:test, 0) and run(:load8, 1)
+    :test_load8_test => run(:test, 0) and run(:load8, 1) and run(:test, 2)
+    :test_compare => run(:test, 0) and run(:compare, 1)
+    :test_jump => run(:test, 0) and run(:jump, 1)
+    :test_store8_add_jump => run(:test, 0) and run(:store8, 1) and run(:add, 2) and run(:jump, 3)
+    :test_test_store8_add => run(:test, 0) and run(:test, 1) and run(:store8, 2) and run(:add, 3)
+    :compare_load8 => run(:compare, 0) and run(:load8, 1)
+    :compare_load8_add => run(:compare, 0) and run(:load8, 1) and run(:add, 2)
+    :compare_load8_test => run(:compare, 0) and run(:load8, 1) and run(:test, 2)
+    :compare_load8_add_test =>
+      run(:compare, 0) and run(:load8, 1) and run(:add, 2) and run(:test, 3)
+    :compare_load8_test_test =>
+      run(:compare, 0) and run(:load8, 1) and run(:test, 2) and run(:test, 3)
+    :compare_load8_store8_add =>
+      run(:compare, 0) and run(:load8, 1) and run(:store8, 2) and run(:add, 3)
+    :compare_add => run(:compare, 0) and run(:add, 1)
+    :compare_test => run(:compare, 0) and run(:test, 1)
+    :compare_compare => run(:compare, 0) and run(:compare, 1)
+    :compare_jump => run(:compare, 0) and run(:jump, 1)
+  }
+}
+
+// Gives each op the kind that covers the most ops from it on. A jump to a later one still works.
+pub fn combine(edit all: [Op]) {
+  var kinds = Map<List<Kind>, Kind>()
+  for kind in Kind.all {
+    var parts = List<Kind>()
+    _ = each_part(kind, (part, _) => {
+      parts.push(part)
+      true
+    })
+
+    kinds[parts] = kind
+  }
+
+  single = all.map(op => op.kind)
+  for at, edit op in all {
+    for count in 2..=min(max_parts, single.size - at) {
+      if kinds.get(single[at..at + count]) is some(kind) { op.kind = kind }
+    }
+  }
+}
 
 pub data Op {
   kind: Kind,
@@ -52,6 +203,8 @@ pub data Op {
   cost: i32 = 0,         // What a jump takes from the engine's fuel.
   fork: Fork = Fork(0),  // It counts the first branch if it falls through, or else the second.
 }
+
+pub inline fn Op.limit(self) -> u64 { u64(@x) | (u64(@y) << 32) }
 
 // A check that fails counts the branch after its own, like any op that jumps, so the map has a
 // spare one at its end. Nobody reads the counts of a run that failed.
@@ -104,16 +257,13 @@ pub fn op_for(instruction: Instruction) -> Op {
 fn is_number(operand: Operand) -> Bool { operand.register == zero_register }
 
 fn sum(result: Register, left: Operand, right: Operand) -> Op {
-  x = left.constant +% right.constant
-  if is_number(right) {
-    return Op { kind: :add_number, c: result, a: left.register, x }
+  Op {
+    kind: :add,
+    c: result,
+    a: left.register,
+    b: right.register,
+    x: left.constant +% right.constant,
   }
-
-  if is_number(left) {
-    return Op { kind: :add_number, c: result, a: right.register, x }
-  }
-
-  Op { kind: :add, c: result, a: left.register, b: right.register }
 }
 
 fn condition(left: Operand, comparison: Comparison, right: Operand) -> Op {
@@ -124,13 +274,17 @@ fn condition(left: Operand, comparison: Comparison, right: Operand) -> Op {
 
   (a, b) = (left.register, right.register)
   match comparison {
-    0b001 => Op { kind: :if_less, a, b }
-    0b100 => Op { kind: :if_less, a: b, b: a }
-    0b110 => Op { kind: :if_at_least, a, b }
-    0b011 => Op { kind: :if_at_least, a: b, b: a }
-    0b010 => Op { kind: :if_equal, a, b }
-    else => Op { kind: :if_unequal, a, b }
+    0b001 => difference_test(b, a, 1, u32.max_value())
+    0b100 => difference_test(a, b, 1, u32.max_value())
+    0b110 => difference_test(a, b, 0, u32.max_value())
+    0b011 => difference_test(b, a, 0, u32.max_value())
+    0b010 => difference_test(a, b, 0, 0)
+    else => difference_test(a, b, 1, u64.max_value() - 1)
   }
+}
+
+fn difference_test(a: Register, b: Register, least: Register, limit: u64) -> Op {
+  Op { kind: :compare, a, b, c: least, x: u32.wrap(limit), y: u32(limit >> 32) }
 }
 
 fn mirrored(comparison: Comparison) -> Comparison {
@@ -144,8 +298,8 @@ fn range_test(operand: Operand, comparison: Comparison, number: u32) -> Op {
   if comparison & equal != 0 { count += 1 }
   if comparison & greater != 0 { count += u32.max_value() - number }
 
-  // It never holds, like 0 != 0.
-  if count == 0 { return Op { kind: :if_unequal } }
+  // It never holds, and nor does this test of the register that's always 0.
+  if count == 0 { return Op { kind: :test, x: 1 } }
 
   first = if comparison == less | equal or comparison == less {
     0
@@ -155,5 +309,5 @@ fn range_test(operand: Operand, comparison: Comparison, number: u32) -> Op {
     number +% 1
   }
 
-  Op { kind: :if_within, a: operand.register, x: first -% operand.constant, y: u32(count - 1) }
+  Op { kind: :test, a: operand.register, x: first -% operand.constant, y: u32(count - 1) }
 }
