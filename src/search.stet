@@ -21,7 +21,7 @@ import ./trimming
 // Changing this changes what each seed gives.
 const runs_per_turn = 256
 
-const max_shelf_bytes = 16 << 20
+const max_shelf_bytes = 64 << 20
 
 pub data Results { seed: u64, runs: Size, collection: Collection, failures: List<FailingCase> }
 

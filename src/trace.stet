@@ -12,7 +12,7 @@ import ./memory { Memory, Patch, Width, patch_size }
 import ./program { Instruction, Program }
 
 // A checkpoint is taken at the first jump that's this many steps after the last one.
-const checkpoint_spacing = 24
+const checkpoint_spacing = 40
 
 // A trace gets no more checkpoints once it's this large. Runs can still start from the earlier
 // ones.
