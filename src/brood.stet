@@ -41,7 +41,7 @@ pub inline fn Brood.add(edit self, make: fn(edit Drafts)) {
 
 // Runs every child from its parent's trace. Returns a bit for each one that `is_wanted` picks, and
 // for each that has to be run from the start before anyone can tell.
-pub inline fn Brood.screen(
+pub simd fn Brood.screen(
   self,
   edit runner: Runner,
   traced: Trace,

@@ -5,9 +5,10 @@ import ./coverage { Hits, Tally }
 import ./dependence { Slopes }
 import ./leeway { Held }
 import ./machine { Failure, Fault, Outcome, Registers, max_call_depth }
-import ./memory { Memory, Width }
+import ./memory { Width }
 import ./ops { Kind, Op }
 import ./program { register_count }
+import ./scratch { Scratch }
 
 // The ops of the calls to return from.
 pub type Stack = [u32; max_call_depth]
@@ -80,17 +81,17 @@ data Progress {
   is_doubtful: Bool = false,
 }
 
-// A run is doubtful if it has loaded from a stale patch, or gone beyond its code's safe depth. Then
-// nothing about it can be trusted.
+// A run is doubtful if it has loaded what its memory wasn't sure of, or gone beyond its code's safe
+// depth. Then nothing about it can be trusted.
 pub data Run { outcome: Outcome, steps: Int, is_doubtful: Bool }
 
-// The stack, the memory and the hits have to be as they were at `start`. Its stores are tentative.
+// The stack, the memory and the hits have to be as they were at `start`.
 pub simd fn run(
   code: Code,
   start: Start,
   input: [u8],
   edit stack: Stack,
-  edit ram: Memory,
+  edit ram: Scratch,
   edit hits: Hits,
 ) -> Run {
   require input.size <= machine.max_input_size
@@ -127,7 +128,7 @@ inline fn run_ops(
   input: [u8],
   edit now: Progress,
   edit stack: Stack,
-  edit ram: Memory,
+  edit ram: Scratch,
   edit tally: Tally,
 ) -> Ending {
   var registers = [u32(0); register_count + 1], depth: Size = start.depth
@@ -148,12 +149,8 @@ inline fn run_ops(
     _ = ops.each_part(group[0].kind, (kind, place) => {
       op = group[place]
       match kind {
-        :load8 => now.load(op, edit registers, ram, input, 1)
-        :load16 => now.load(op, edit registers, ram, input, 2)
-        :load32 => now.load(op, edit registers, ram, input, 4)
-        :store8 => store(op, registers, edit ram, 1)
-        :store16 => store(op, registers, edit ram, 2)
-        :store32 => store(op, registers, edit ram, 4)
+        :load8 | :load16 | :load32 => now.load(op, edit registers, edit ram, input, kind.width())
+        :store8 | :store16 | :store32 => store(op, registers, edit ram, kind.width())
         :test => return now.branch(op, registers[op.a] -% op.x <= op.y, edit tally)
         :compare => {
           difference = u64(registers[op.a]) -% registers[op.b] -% op.c
@@ -240,7 +237,7 @@ inline fn Progress.load(
   edit self,
   op: Op,
   edit registers: Registers,
-  ram: Memory,
+  edit ram: Scratch,
   input: [u8],
   width: Width,
 ) {
@@ -251,12 +248,11 @@ inline fn Progress.load(
   }
 
   in_memory = offset +% (machine.input_start - program.memory_start)
-  registers[op.c] = memory.load(ram.bytes, in_memory, width) else fail Ending.fault(:bad_load)
-  @is_doubtful |= ram.has_stale(in_memory, width)
+  registers[op.c] = ram.load(in_memory, width, edit @is_doubtful) else fail Ending.fault(:bad_load)
 }
 
-inline fn store(op: Op, registers: Registers, edit ram: Memory, width: Width) {
-  if not ram.store_tentatively(sum(op, registers), width, registers[op.c] +% op.y) {
+inline fn store(op: Op, registers: Registers, edit ram: Scratch, width: Width) {
+  if not ram.store(sum(op, registers), width, registers[op.c] +% op.y) {
     fail Ending.fault(:bad_store)
   }
 }

@@ -16,7 +16,9 @@ fn expect_agreement(source: Str, input: [u8]) {
 
 // Returns whether the run was doubtful.
 fn is_doubtful_or_agrees(parser: Frozen<Program>, translated: Code, input: [u8]) -> Bool {
-  var ram = Memory(parser.image), hits = Hits(ops.map_size(parser.value))
+  var ram = Scratch(parser.image), hits = Hits(ops.map_size(parser.value))
+  ram.want_all()
+  ram.reset()
   var stack: Stack = [0; max_call_depth]
   Run { outcome, is_doubtful, .. } =
     run(translated, Start.first(translated), input, edit stack, edit ram, edit hits)

@@ -26,13 +26,7 @@ pub type Outcome = accepted | rejected | failed(Failure)
 pub type Registers = [u32; program.register_count + 1]
 
 // The machine, between two steps.
-pub data State {
-  next: Size,
-  steps: Size,
-  registers: read Registers,
-  returns: [Size],
-  memory: read Memory,
-}
+pub data State { next: Size, steps: Size, registers: read Registers, returns: [Size], memory: [u8] }
 
 // Watches a run. Each of these is called after an instruction of its kind, unless that fails.
 pub trait Observer {
@@ -135,7 +129,13 @@ pub fn Machine.run(edit self, input: [u8], edit observer: any Observer) -> Outco
       }
     }
 
-    observer.on_jump(State { next, steps: step + 1, registers, returns: @returns, memory: @memory })
+    observer.on_jump(State {
+      next,
+      steps: step + 1,
+      registers,
+      returns: @returns,
+      memory: @memory.bytes,
+    })
   }
 
   failed(:out_of_steps, next)

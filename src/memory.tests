@@ -53,41 +53,3 @@ test "it agrees with a plain list that's copied whole at each reset" (steps: Lis
     expect memory.bytes == model
   }
 }
-
-test "rewinding undoes the tentative stores, and a reset undoes all" (
-  kept: List<Store>,
-  runs: List<List<Store>>,
-) {
-  var memory = patterned_memory()
-  for store in kept { _ = memory.store(store.at(), store.width, store.value) }
-  before = copy memory.bytes
-  for run in runs {
-    memory.rewind()
-    expect memory.bytes == before
-
-    var plain = copy memory
-    for store in run {
-      expect memory.store_tentatively(store.at(), store.width, store.value)
-        == plain.store(store.at(), store.width, store.value)
-      expect memory.bytes == plain.bytes
-    }
-  }
-
-  memory.reset()
-  memory.rewind()
-  expect memory.bytes == patterned_memory().bytes
-}
-
-data Store { edge: Edge, nudge: Nudge, width: Width, value: u32 }
-
-fn Store.at(self) -> Int { min(@edge * page_size, size) + @nudge }
-
-test "a patch repeats a store in another memory, until that's reset" {
-  var memory = patterned_memory(), other = patterned_memory()
-  at = each(0, 7, 8, page_size, size - 1)
-  expect memory.store(at, 1, 0xff)
-  other.apply(memory.patch_at(at))
-  expect other.bytes == memory.bytes
-  other.reset()
-  expect other.bytes == other.image.value
-}

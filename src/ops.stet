@@ -3,6 +3,7 @@
 // once.
 import ./coverage { Fork }
 import ./machine
+import ./memory { Width }
 import ./program { Comparison, Instruction, Operand, Program, Register, zero_register }
 
 const less: Comparison = 0b001
@@ -86,6 +87,14 @@ pub type Kind =
   | compare_test
   | compare_compare
   | compare_jump
+
+pub inline fn Kind.width(self) -> Width {
+  match self {
+    :load8 | :store8 => 1
+    :load16 | :store16 => 2
+    else => 4
+  }
+}
 
 pub const max_parts = 4
 

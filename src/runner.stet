@@ -3,16 +3,18 @@ import ./code { Translation }
 import ./coverage { Coverage, Hits, Regions }
 import ./engine { Run, Stack, Start }
 import ./machine { Machine, Outcome }
-import ./memory { Memory }
 import ./ops
 import ./program { Program }
+import ./scratch { Scratch }
 import ./trace { Trace, Tracer }
+
+const max_tries = 16
 
 pub type Runner {
   code: Translation,
   machine: Machine,
   tracer: Tracer,
-  memory: Memory,
+  memory: Scratch,
   stack: Stack = [0; machine.max_call_depth],
   pub readonly hits: Hits,
   pub readonly steps: Int = 0,  // How many it has taken in all its runs.
@@ -30,7 +32,7 @@ pub fn Runner.new(parser: Frozen<Program>, code: Translation) -> Runner {
     code,
     machine: Machine(parser),
     tracer: Tracer(parser.value, code.quick),
-    memory: Memory(parser.image),
+    memory: Scratch(parser.image),
     hits: Hits(ops.map_size(parser.value)),
   }
 }
@@ -40,13 +42,17 @@ pub fn Runner.trace(edit self, input: [u8]) -> Trace {
   @tracer.trace(edit @machine, input)
 }
 
-// Runs the input from the start.
+// Runs the input from the start, again and again until the memory has all the pages that it loads.
 pub fn Runner.run(edit self, input: [u8]) -> Outcome {
-  @restart()
-  exact = @code.exact.value
-  @counted(
-    engine.run(exact, Start.first(exact), input, edit @stack, edit @memory, edit @hits)
-  ).outcome
+  for tries in 1..=max_tries {
+    if tries == max_tries { @memory.want_all() }
+    @restart()
+    exact = @code.exact.value
+    made = engine.run(exact, Start.first(exact), input, edit @stack, edit @memory, edit @hits)
+    if not @counted(made).is_doubtful { return made.outcome }
+  }
+
+  panic("a run from the start has no doubts once no page is ignored")
 }
 
 // Forgets the trace that it has been resuming, so that it can take up another.
@@ -63,9 +69,8 @@ pub inline fn Runner.resume(edit self, traced: Trace, number: Size, input: [u8])
   if checkpoint.counts_end < @counts_end or checkpoint.patches_end < @patches_end { @restart() }
 
   @hits.rewind()
-  @memory.rewind()
   @suspects |= @hits.share(traced.counts[@counts_end..checkpoint.counts_end])
-  for patch in traced.patches[@patches_end..checkpoint.patches_end] { @memory.apply(patch) }
+  @memory.rewind(traced.patches[@patches_end..checkpoint.patches_end])
   (@counts_end, @patches_end) = (checkpoint.counts_end, checkpoint.patches_end)
 
   depth = checkpoint.start.depth

@@ -8,8 +8,9 @@ import ./dependence { Dependence, Scope }
 import ./engine { Start }
 import ./leeway { Follower, Leeway, Source }
 import ./machine { Machine, Observer, Registers }
-import ./memory { Memory, Patch, Width, patch_size }
+import ./memory { Width }
 import ./program { Instruction, Program }
+import ./scratch { Patch, patch_size }
 
 // A checkpoint is taken at the first jump that's this many steps after the last one.
 const checkpoint_spacing = 40
@@ -212,9 +213,7 @@ fn Tracer.add_checkpoint(edit self, state: machine.State) {
     @counts.push(Count { branch, hits: u8(min(@recorder.count(branch), 255)) })
   }
 
-  for number in @stored_patches {
-    @patches.push(state.memory.patch_at(Int(number) * patch_size))
-  }
+  for number in @stored_patches { @patches.push(Patch.of(state.memory, number)) }
 
   @hit_branches.clear()
   @stored_patches.clear()
