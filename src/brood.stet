@@ -40,7 +40,8 @@ pub inline fn Brood.add(edit self, make: fn(edit Drafts)) {
 }
 
 // Runs every child from its parent's trace. Returns a bit for each one that `is_wanted` picks, and
-// for each that has to be run from the start before anyone can tell.
+// for each that has to be run from the start before anyone can tell. For a run that doesn't fail,
+// `is_wanted` has to go by the hits and the outcome alone.
 pub simd fn Brood.screen(
   self,
   edit runner: Runner,
@@ -50,10 +51,15 @@ pub simd fn Brood.screen(
   var wanted: u64 = 0
   in_order = sorted(@keys(traced), @size)
   for key in in_order[..@size] {
-    number = u32(key) % max_children
+    (checkpoint, number) = (u32(key) / max_children, u32(key) % max_children)
     child = @child(number)
-    run = runner.resume(traced, u32(key) / max_children, child)
-    if run.is_doubtful or is_wanted(edit runner, run.outcome, child) { wanted |= u64(1) << number }
+    run = runner.resume(traced, checkpoint, child)
+    if run.is_doubtful or is_wanted(edit runner, run.outcome, child) {
+      wanted |= u64(1) << number
+    } else if checkpoint == traced.checkpoints.size {
+      // This child did all that its parent did, and so would the rest.
+      break
+    }
   }
 
   wanted

@@ -1,5 +1,6 @@
 // The values that one run compared. Each branch keeps only its latest few, so a long loop can't
 // crowd out the one comparison that turned the input away.
+import ./caching
 import ./draws { Draws }
 
 const kept_per_branch = 8
@@ -65,6 +66,11 @@ pub inline fn Comparisons.choose(self, edit draws: Draws) -> Pair? {
   branch = draws.below(@starts.size - 1)
   start = Int(@starts[branch])
   @pairs[start + draws.below(@starts[branch + 1] - start)]
+}
+
+pub inline fn Comparisons.prefetch(self) {
+  caching.prefetch(@starts, 4)
+  caching.prefetch(@pairs, 8)
 }
 
 pub fn Comparisons.byte_size(self) -> Size { 8 * @pairs.size + 4 * @starts.size }

@@ -2,6 +2,7 @@
 // difference. Many bytes are never read, or only copied, or only compared with a few numbers.
 import arrays
 import masks
+import ./caching
 import ./dependence
 import ./program { Instruction, Register, register_count, zero_register }
 
@@ -26,6 +27,11 @@ pub inline fn Leeway.fitting_bytes(self, padded: [u8], size: Size) -> Size {
   }
 
   limit
+}
+
+pub inline fn Leeway.prefetch(self) {
+  caching.prefetch(@lows, 1)
+  caching.prefetch(@spans, 1)
 }
 
 pub fn Leeway.byte_size(self) -> Size { 2 * @lows.size }

@@ -17,7 +17,6 @@ const max_fill = 64
 // What a new input is made from.
 pub data Material {
   parent: [u8],
-  donor: [u8],                 // Another input, to splice pieces from.
   compared: read Comparisons,  // What the parent's run compared.
   strings: [List<u8>],         // The parser's own strings.
   max_size: Size,              // Nothing is inserted beyond this, but a larger parent isn't cut.
@@ -39,15 +38,27 @@ type Mutation =
 // Borrowing a number has a great many choices, of which few help, so it gets more turns.
 const deck: List<Mutation> = Mutation.all + [:borrow_number, :borrow_number, :borrow_number]
 
-// Adds a draft that's the parent, changed by one, two or four mutations.
-pub simd fn mutate(edit drafts: Drafts, material: Material, edit draws: Draws) {
+// Adds a draft that's the parent, changed by one, two or four mutations. `donor` gives another
+// input to splice pieces from. It's seldom needed, and is likely not to be in the cache.
+pub inline fn mutate(
+  edit drafts: Drafts,
+  material: Material,
+  donor: fn() -> [u8],
+  edit draws: Draws,
+) {
   drafts.begin(material.parent)
   for _ in 0..1 << draws.below(3) {
-    apply(deck[draws.below(deck.size)], edit drafts, material, edit draws)
+    apply(deck[draws.below(deck.size)], edit drafts, material, donor, edit draws)
   }
 }
 
-inline fn apply(mutation: Mutation, edit input: Drafts, material: Material, edit draws: Draws) {
+inline fn apply(
+  mutation: Mutation,
+  edit input: Drafts,
+  material: Material,
+  donor: fn() -> [u8],
+  edit draws: Draws,
+) {
   max_size = material.max_size
   match mutation {
     :flip_bit => if input.size > 0 {
@@ -72,10 +83,11 @@ inline fn apply(mutation: Mutation, edit input: Drafts, material: Material, edit
       place(edit input, size, max_size, edit draws, (edit room, _) => room[..max_fill].fill(byte))
     }
     :repeat => place_bytes(edit input, piece_of(material.parent, edit draws), max_size, edit draws)
-    :splice => place_bytes(edit input, piece_of(material.donor, edit draws), max_size, edit draws)
+    :splice => place_bytes(edit input, piece_of(donor(), edit draws), max_size, edit draws)
     :swap_tail => {
       input.truncate(draws.below(input.size + 1))
-      tail = material.donor[draws.below(material.donor.size + 1)..]
+      other = donor()
+      tail = other[draws.below(other.size + 1)..]
       size = fitting(tail.size, input.size, max_size)
       input.replace(input.size, 0, size, (edit room) => room[..size].copy_from(tail[..size]))
     }

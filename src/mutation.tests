@@ -18,12 +18,12 @@ fn results(
   pair: Pair? = none,
 ) -> Set<List<u8>> {
   compared = comparisons_of(pair)
-  material = Material { parent, donor, compared, strings: words, max_size: 16 }
+  material = Material { parent, compared, strings: words, max_size: 16 }
   var draws = Draws(random.new(1)), made = Set<List<u8>>()
   for _ in 0..2000 {
     var input = Drafts()
     input.begin(parent)
-    apply(mutation, edit input, material, edit draws)
+    apply(mutation, edit input, material, () => donor, edit draws)
     made.add(input.last())
   }
 
@@ -76,7 +76,12 @@ test "an input never grows beyond the limit" (
   var draws = Draws(random.new(seed)), child = Drafts()
   compared = comparisons_of(pair)
   for _ in 0..50 {
-    mutate(edit child, Material { parent, donor, compared, strings: words, max_size }, edit draws)
+    mutate(
+      edit child,
+      Material { parent, compared, strings: words, max_size },
+      () => donor,
+      edit draws,
+    )
     expect child.size <= max(Int(max_size), parent.size)
   }
 }
@@ -108,7 +113,8 @@ test "it makes the same inputs as the plain version" (
       plain_mutation.mutate(edit child, plain, edit rng)
       mutate(
         edit drafts,
-        Material { parent, donor, compared, strings: words, max_size },
+        Material { parent, compared, strings: words, max_size },
+        () => donor,
         edit draws,
       )
       expect drafts.last() == child

@@ -65,7 +65,7 @@ pub fn Runner.restart(edit self) {
 // Starts from a checkpoint that suits the input. Unless it's doubtful, that gives what `run` does.
 // Between restarts, the trace has to be the same. It's quickest if the checkpoints come in order.
 pub inline fn Runner.resume(edit self, traced: Trace, number: Size, input: [u8]) -> Run {
-  checkpoint = traced.checkpoints[number]
+  checkpoint = traced.checkpoints[min(number, traced.checkpoints.size - 1)]
   if checkpoint.counts_end < @counts_end or checkpoint.patches_end < @patches_end { @restart() }
 
   @hits.rewind()

@@ -17,6 +17,11 @@ fn skipped_steps(source: Str, parent: [u8], children: [List<u8>]) -> List<Int> {
   children.map(child => {
     shared = traced.leeway.fitting_bytes(child + List.filled(64, u8(0)), child.size)
     number = traced.checkpoint_for(shared, child.size)
+    if number == traced.checkpoints.size {
+      (parent_outcome, parent_counts) = (whole.run(parent), copy whole.hits.counts)
+      expect whole.run(child) == parent_outcome and whole.hits.counts == parent_counts
+    }
+
     Run { outcome, is_doubtful, .. } = runner.resume(traced, number, child)
     if is_doubtful { return -1 }
 
@@ -27,7 +32,7 @@ fn skipped_steps(source: Str, parent: [u8], children: [List<u8>]) -> List<Int> {
       if child.size % 2 == 0 { seen.add(whole.hits.goals()) }
     }
 
-    Int(traced.checkpoints[number].start.steps)
+    Int(traced.checkpoints[min(number, traced.checkpoints.size - 1)].start.steps)
   })
 }
 

@@ -20,6 +20,7 @@ const runs_per_parent = 64
 
 // All that the search has to go on.
 pub data Knowledge {
+  parser: Frozen<Program>,
   samples: List<List<u8>>,
   collection: Collection,
   failures: Failures,
@@ -31,10 +32,10 @@ pub data Knowledge {
 // A run that fails doesn't count as coverage, so that every test in the collection passes.
 pub type Proposal = passing(Case) | failing(List<u8>, Failure)
 
-pub type Scout { parser: Frozen<Program>, pub runner: Runner, brood: Brood }
+pub type Scout { pub runner: Runner, brood: Brood }
 
 pub fn Scout.new(parser: Frozen<Program>, code: Translation) -> Scout {
-  Scout { parser, runner: Runner(parser, code), brood: Brood() }
+  Scout { runner: Runner(parser, code), brood: Brood() }
 }
 
 // Does a job for each item, on all of the scouts' runners at once. The results are in order.
@@ -69,6 +70,7 @@ pub fn Scout.explore(edit self, known: Knowledge, runs: Size, edit draws: Draws)
     (parent, shelved) = known.choose_parent(edit draws)
     count = min(runs_per_parent, runs - done)
     if shelved is some(traced) {
+      traced.prefetch()
       @try_children(known, parent, traced, count, edit draws, edit proposed)
     } else {
       @try_children(known, parent, @runner.trace(parent), count, edit draws, edit proposed)
@@ -78,7 +80,7 @@ pub fn Scout.explore(edit self, known: Knowledge, runs: Size, edit draws: Draws)
   proposed.all
 }
 
-fn Scout.try_children(
+simd fn Scout.try_children(
   edit self,
   known: Knowledge,
   parent: [u8],
@@ -87,16 +89,18 @@ fn Scout.try_children(
   edit draws: Draws,
   edit proposed: Proposed,
 ) {
-  for made in 1..=count {
-    material = Material {
-      parent,
-      donor: known.choose_donor(edit draws),
-      compared: traced.compared,
-      strings: @parser.strings,
-      max_size: known.max_size,
-    }
+  material = Material {
+    parent,
+    compared: traced.compared,
+    strings: known.parser.strings,
+    max_size: known.max_size,
+  }
 
-    @brood.add((edit drafts) => mutation.mutate(edit drafts, material, edit draws))
+  for made in 1..=count {
+    donor = draws.below(known.samples.size + known.collection.cases.size)
+    @brood.add(
+      (edit drafts) => mutation.mutate(edit drafts, material, () => known.donor(donor), edit draws)
+    )
     if @brood.is_full() or made == count { @try_brood(known, traced, edit proposed) }
   }
 }
@@ -149,10 +153,9 @@ fn Knowledge.choose_parent(self, edit draws: Draws) -> ([u8], read Trace?) {
   (cases[number].input, @case_traces.get(number))
 }
 
-fn Knowledge.choose_donor(self, edit draws: Draws) -> [u8] {
+inline fn Knowledge.donor(self, choice: Size) -> [u8] {
   from self
 
-  choice = draws.below(@samples.size + @collection.cases.size)
   if choice < @samples.size {
     @samples[choice]
   } else {

@@ -26,7 +26,6 @@ const max_shelf_bytes = 64 << 20
 pub data Results { seed: u64, runs: Size, collection: Collection, failures: List<FailingCase> }
 
 pub type Search {
-  parser: Frozen<Program>,
   seed: u64,
   pub readonly known: Knowledge,
   pub readonly runs: Size,  // How many mutated inputs have been tried.
@@ -50,9 +49,9 @@ pub fn Search.new(
 
   translation = code.translate(parser.value)
   var search = Search {
-    parser,
     seed,
     known: Knowledge {
+      parser,
       samples,
       collection: Collection(ops.map_size(parser.value)),
       failures: Failures(),
@@ -75,7 +74,7 @@ fn Search.consider_samples(edit self) {
   edit runner = @scouts[0].runner
   for number, sample in @known.samples {
     if runner.run(sample) is :failed(failure) {
-      consider_failure(edit @known.failures, edit runner, @parser, sample, failure)
+      consider_failure(edit @known.failures, edit runner, @known.parser, sample, failure)
     } else if seen.is_extended_by(runner.hits) {
       seen.add(runner.hits.goals())
       kept.push(number)
@@ -111,8 +110,13 @@ pub fn Search.advance(edit self, max_runs: Size) uses parallel.AgendaSlots {
   for proposal in take harvest.proposals {
     match take proposal {
       :passing(case) => @known.collection.offer(case)
-      :failing(input, failure) =>
-        consider_failure(edit @known.failures, edit @scouts[0].runner, @parser, input, failure)
+      :failing(input, failure) => consider_failure(
+        edit @known.failures,
+        edit @scouts[0].runner,
+        @known.parser,
+        input,
+        failure,
+      )
     }
   }
 

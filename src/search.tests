@@ -102,22 +102,30 @@ test "the rules hold for any parser" (seed: u64) {
 
   var reached = Set<(Int, Int)>()
   for case in results.collection.cases {
-    goals = plain_goals(search.parser, case.input)
+    goals = plain_goals(search.known.parser, case.input)
     expect not reached.has_all(goals)
     reached.add_all(goals)
   }
 
-  for input in search.inputs() { expect reached.has_all(plain_goals(search.parser, input)) }
+  for input in search.inputs() {
+    expect reached.has_all(plain_goals(search.known.parser, input))
+  }
+
   for case in results.failures {
-    expect machine.run_fresh(search.parser, case.input) == :failed(case.failure)
+    expect machine.run_fresh(search.known.parser, case.input) == :failed(case.failure)
   }
 }
 
 // The samples have to be sorted by size and then by their bytes.
 fn expect_plain_finds(source: Str, samples: [Text], runs: Size, seed: u64) {
   search = searched(source, samples, runs, seed)
-  plain =
-    plain_search.search(search.parser, samples.map(sample => copy sample.bytes), seed, runs, 32)
+  plain = plain_search.search(
+    search.known.parser,
+    samples.map(sample => copy sample.bytes),
+    seed,
+    runs,
+    32,
+  )
   expect search.inputs() == plain.cases
   expect Set.of(search.known.failures.cases.map(case => (case.input, case.failure)))
     == Set.of(plain.failing)

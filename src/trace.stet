@@ -1,6 +1,7 @@
 // A record of one input's run, from which the runs of similar inputs can start partway through. A
 // mutated input does just what its parent did until it reads a changed byte, and that's usually
 // nearly all that it does, because most changes get it rejected soon afterward.
+import ./caching
 import ./code { Code }
 import ./comparisons { Comparisons, Pair, Recorder }
 import ./coverage { Count }
@@ -19,6 +20,12 @@ const checkpoint_spacing = 40
 // ones.
 const max_trace_bytes = 1 << 20
 
+// About how much memory each of these takes.
+const scope_bytes = 12
+const checkpoint_bytes = 120
+const count_bytes = 5
+const patch_bytes = 13
+
 // A place in the run. The hits and the memory there are what the trace's counts and patches make,
 // from the first up to these ends.
 pub data Checkpoint { start: Start, returns_at: u32, counts_end: u32, patches_end: u32 }
@@ -26,7 +33,10 @@ pub data Checkpoint { start: Start, returns_at: u32, counts_end: u32, patches_en
 pub data Trace {
   compared: Comparisons,
   leeway: Leeway,
-  scopes: List<Scope>,  // The inputs that suit each checkpoint. Each is within the one before.
+
+  // The inputs that suit each checkpoint, and then, unless the run failed or was too long, those
+  // that would do all that it did. Each is within the one before.
+  scopes: List<Scope>,
   checkpoints: List<Checkpoint>,
   counts: List<Count>,
   patches: List<Patch>,
@@ -34,7 +44,8 @@ pub data Trace {
 }
 
 // Returns the last checkpoint that suits an input of this size, whose first `shared` bytes are the
-// traced input's or within their leeway. The first one suits every input.
+// traced input's or within their leeway. The first one suits every input. The number after the
+// last one stands for the end of the run.
 pub inline fn Trace.checkpoint_for(self, shared: Size, size: Size) -> Size {
   @checkpoints_for([u32(shared)], [u32(size)])[0]
 }
@@ -54,6 +65,16 @@ pub inline fn Trace.checkpoints_for<n>(self, shared: [u32; n], sizes: [u32; n]) 
   firsts
 }
 
+// Asks for the trace to be brought into the cache, since it's about to be used.
+pub inline fn Trace.prefetch(self) {
+  @compared.prefetch()
+  @leeway.prefetch()
+  caching.prefetch(@scopes, scope_bytes)
+  caching.prefetch(@checkpoints, checkpoint_bytes)
+  caching.prefetch(@counts, count_bytes)
+  caching.prefetch(@patches, patch_bytes)
+}
+
 // Returns how many steps the run had taken at its last checkpoint.
 pub fn Trace.steps(self) -> Size { @checkpoints[@checkpoints.size - 1].start.steps }
 
@@ -64,7 +85,10 @@ pub fn Trace.byte_size(self) -> Size {
 }
 
 fn path_bytes(checkpoints: Size, counts: Size, patches: Size, returns: Size) -> Size {
-  128 * checkpoints + 5 * counts + 13 * patches + 4 * returns
+  (scope_bytes + checkpoint_bytes) * checkpoints
+    + count_bytes * counts
+    + patch_bytes * patches
+    + 4 * returns
 }
 
 // It watches a run on the machine. It's used for one run after another, to reuse its lists.
@@ -114,7 +138,8 @@ pub fn Tracer.trace(edit self, edit machine: Machine, input: [u8]) -> Trace {
     patches_end: 0,
   })
 
-  _ = machine.run(input, edit self)
+  outcome = machine.run(input, edit self)
+  if outcome is not :failed(_) and not @is_full() { @scopes.push(@dependence.scope) }
 
   @hit_branches.clear()
   @stored_patches.clear()
