@@ -3,7 +3,7 @@
 import hint
 import random { Rng }
 
-const batch_size = 64
+const batch_size = 256
 
 pub type Draws { rng: Rng, batch: [u64; batch_size], used: Size } where used <= batch_size
 

@@ -13,8 +13,9 @@ import ./memory { Width }
 import ./program { Instruction, Program }
 import ./scratch { Patch, patch_size }
 
-// A checkpoint is taken at the first jump that's this many steps after the last one.
-const checkpoint_spacing = 40
+// A checkpoint is taken at the first jump that's this many steps after the last one. They thin out
+// along a long run, where more of them would cost memory and gain little.
+fn spacing_after(steps: Size) -> Size { min(24 + steps / 16, 80) }
 
 // A trace gets no more checkpoints once it's this large. Runs can still start from the earlier
 // ones.
@@ -129,7 +130,7 @@ pub fn Tracer.trace(edit self, edit machine: Machine, input: [u8]) -> Trace {
   @size = u32(input.size)
   @dependence = Dependence(@size)
   @follower.begin(input)
-  @next_checkpoint = checkpoint_spacing
+  @next_checkpoint = spacing_after(0)
   @scopes.push(@dependence.scope)
   @checkpoints.push(Checkpoint {
     start: Start.first(@code.value),
@@ -266,7 +267,7 @@ fn Tracer.add_checkpoint(edit self, state: machine.State) {
   bytes =
     path_bytes(@checkpoints.size, @counts.size, @patches.size, @returns.size) + 8 * @copies.size
   @next_checkpoint = if bytes < max_trace_bytes {
-    state.steps + checkpoint_spacing
+    state.steps + spacing_after(state.steps)
   } else {
     Size.largest()
   }

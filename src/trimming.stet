@@ -5,7 +5,7 @@ import ./runner { Runner }
 import ./shrink
 
 // Tracing takes about this many times as long as running.
-const trace_cost = 4
+const trace_cost = 10
 
 // The input mustn't fail.
 pub fn trimmed_case(edit runner: Runner, input: [u8]) -> Case {
