@@ -16,10 +16,14 @@ pub type Recorder {
 
 data Ring { branch: u32, count: u32, latest: [Pair; kept_per_branch] }
 
+// It's kept for every parent, and most of the numbers are small, so they're packed.
 pub type Comparisons {
-  pairs: List<Pair>,
-  starts: List<u32>,  // Where each branch's pairs start, and then where the last one's end.
+  bytes: List<u8>,  // It ends with padding, so that any number in it can be loaded as a u32.
+  groups: List<Group>,
 }
+
+// One branch's pairs. Each number takes `width` bytes, with the lowest first.
+data Group { start: u32, count: u8, width: u8 } where 1 <= count <= kept_per_branch, 1 <= width <= 4
 
 pub fn Recorder.new(branch_count: Size) -> Recorder {
   Recorder { places: List.filled(branch_count, 0), rings: [] }
@@ -44,33 +48,53 @@ pub inline fn Recorder.count(self, branch: Size) -> u32 {
 
 // Returns what has been recorded, and starts again.
 pub fn Recorder.finish(edit self) -> Comparisons {
-  var compared = Comparisons { pairs: [], starts: [] }
-  compared.pairs.reserve_exact(@rings.sum(ring => ring.kept().size))
-  compared.starts.reserve_exact(@rings.size + 1)
-  compared.starts.push(0)
+  var compared = Comparisons { bytes: [], groups: [] }
+  compared.bytes.reserve_exact(@rings.sum(ring => 2 * ring.width() * ring.kept().size) + 4)
+  compared.groups.reserve_exact(@rings.size)
   for ring in @rings {
-    compared.pairs.extend(ring.kept())
-    compared.starts.push(u32(compared.pairs.size))
+    width = ring.width()
+    compared.groups.push(Group {
+      start: u32(compared.bytes.size),
+      count: u8(ring.kept().size),
+      width: u8(width),
+    })
+
+    for pair in ring.kept() {
+      compared.bytes.extend(pair.left.le_bytes()[..width])
+      compared.bytes.extend(pair.right.le_bytes()[..width])
+    }
+
     @places[ring.branch] = 0
   }
 
+  compared.bytes.put_le32(0)
   @rings.clear()
   compared
+}
+
+fn Ring.width(self) -> Int {
+  var bits: u32 = 1
+  for pair in @kept() { bits |= pair.left | pair.right }
+  bits.bit_width().ceil_div(8)
 }
 
 fn Ring.kept(self) -> [Pair] { @latest.first_items(@count) }
 
 // Each branch is equally likely, however often it was reached.
 pub inline fn Comparisons.choose(self, edit draws: Draws) -> Pair? {
-  if @starts.size <= 1 { return none }
-  branch = draws.below(@starts.size - 1)
-  start = Int(@starts[branch])
-  @pairs[start + draws.below(@starts[branch + 1] - start)]
+  if @groups.is_empty() { return none }
+  group = @groups[draws.below(@groups.size)]
+  width = Int(group.width)
+  at = group.start + 2 * width * draws.below(group.count)
+  mask = u32.max_value() >> (32 - 8 * width)
+  Pair { left: @bytes.load_le32(at) & mask, right: @bytes.load_le32(at + width) & mask }
 }
+
+const group_bytes = 6
 
 pub inline fn Comparisons.prefetch(self) {
-  caching.prefetch(@starts, 4)
-  caching.prefetch(@pairs, 8)
+  caching.prefetch(@groups, group_bytes)
+  caching.prefetch(@bytes, 1)
 }
 
-pub fn Comparisons.byte_size(self) -> Size { 8 * @pairs.size + 4 * @starts.size }
+pub fn Comparisons.byte_size(self) -> Size { @bytes.size + group_bytes * @groups.size }

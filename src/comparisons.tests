@@ -20,3 +20,10 @@ test "each branch keeps its latest pairs, until the run is finished" {
   recorder.record(2, Pair { left: 7, right: 0 })
   expect chosen_lefts(recorder.finish()) == [7]
 }
+
+test "numbers of any size come back as they were" (left: u32, right: u32, shift: u8) {
+  var recorder = Recorder(1), draws = Draws(random.new(1))
+  pair = Pair { left: left >> (shift % 32), right: right >> (shift % 32) }
+  recorder.record(0, pair)
+  expect recorder.finish().choose(edit draws) == pair
+}

@@ -21,7 +21,9 @@ import ./trimming
 // Changing this changes what each seed gives.
 const runs_per_turn = 256
 
-const max_shelf_bytes = 64 << 20
+// How much memory the traces may keep. A sample is seldom chosen as a parent, so those get less.
+const case_shelf_bytes = 64 << 20
+const sample_shelf_bytes = 8 << 20
 
 pub data Results { seed: u64, runs: Size, collection: Collection, failures: List<FailingCase> }
 
@@ -56,8 +58,8 @@ pub fn Search.new(
       collection: Collection(ops.map_size(parser.value)),
       failures: Failures(),
       max_size,
-      sample_traces: Shelf(max_shelf_bytes),
-      case_traces: Shelf(max_shelf_bytes),
+      sample_traces: Shelf(sample_shelf_bytes),
+      case_traces: Shelf(case_shelf_bytes),
     },
     runs: 0,
     rounds: 0,
@@ -152,7 +154,10 @@ fn Search.play(self, take turn: Turn, allowed: Size) -> Turn {
   turn
 }
 
-pub fn Search.results(self) -> Results uses nothing {
+// The traces and the scouts are dropped first, to make room for the compact collection.
+pub fn Search.results(take self) -> Results uses nothing {
+  @scouts = []
+  (@known.sample_traces, @known.case_traces) = (Shelf(0), Shelf(0))
   Results {
     seed: @seed,
     runs: @runs,
