@@ -88,7 +88,7 @@ simd fn Brood.keys(self, traced: Trace) -> [i32; max_children] {
 simd fn sorted(keys: [i32; max_children], count: Size) -> [i32; max_children] {
   var ranks = [i32(0); max_children], in_order = keys
   for key in keys[..count] {
-    for k in 0..max_children { ranks[k] = ranks[k] +% i32(Int(key < keys[k])) }
+    for k in 0..max_children { ranks[k] += i32(Int(key < keys[k])) }
   }
 
   for k in 0..count { in_order[ranks[k]] = keys[k] }

@@ -180,23 +180,24 @@ pub inline fn each_part<E>(kind: Kind, run: fn(Kind, Size) -> Bool fails E) -> B
   }
 }
 
+const kinds_by_parts = Map.of(Kind.all, kind => (parts_of(kind), kind))
+
+fn parts_of(kind: Kind) -> List<Kind> {
+  var parts = List<Kind>()
+  _ = each_part(kind, (part, _) => {
+    parts.push(part)
+    true
+  })
+
+  parts
+}
+
 // Gives each op the kind that covers the most ops from it on. A jump to a later one still works.
 pub fn combine(edit all: [Op]) {
-  var kinds = Map<List<Kind>, Kind>()
-  for kind in Kind.all {
-    var parts = List<Kind>()
-    _ = each_part(kind, (part, _) => {
-      parts.push(part)
-      true
-    })
-
-    kinds[parts] = kind
-  }
-
   single = all.map(op => op.kind)
   for at, edit op in all {
     for count in 2..=min(max_parts, single.size - at) {
-      if kinds.get(single[at..at + count]) is some(kind) { op.kind = kind }
+      if kinds_by_parts.get(single[at..at + count]) is some(kind) { op.kind = kind }
     }
   }
 }

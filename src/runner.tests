@@ -139,3 +139,24 @@ test "a run that finds each page by loading from the last one gets them all in t
   var runner = runner_for(source)
   expect runner.run([]) == :accepted
 }
+
+test "resuming gives what a whole run gives, when calls nest nearly as deep as they can" {
+  source = """
+    deeper:
+      call take
+      if r3 != '(' goto back
+      call deeper
+    back:
+      if r2 == r1 goto done
+      return
+    done:
+      accept
+    take:
+      r3 = u8[r0 + r2]
+      r2 = r2 + 1
+      return
+    """
+  parent = "(".repeat(each(252..257)) + ")"
+  children = [parent, "(" + parent, "(" + parent + ")", parent + ")"].map(text => copy text.bytes)
+  _ = skipped_steps(source, parent, children)
+}

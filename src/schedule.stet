@@ -6,7 +6,9 @@ import ./scout { Proposal, Scout }
 // Changing this changes what each seed gives.
 pub const turns_per_round = 16
 
-// No round is begun once the turns have taken this many steps, so Ctrl-C is soon noticed.
+// It ends after this many rounds, or with the round in which the turns have taken this many steps,
+// so that Ctrl-C is soon noticed.
+const max_rounds = 16
 const max_steps = 20_000_000
 
 pub type Schedule {
@@ -20,7 +22,7 @@ pub type Schedule {
 pub data Turn { number: Size, scout: Scout, proposals: List<Proposal> = [], steps: Int = 0 }
 
 pub fn Schedule.new(take scouts: List<Scout>, turns: Size) -> Schedule {
-  Schedule { idle: scouts, end: turns }
+  Schedule { idle: scouts, end: min(turns, max_rounds * turns_per_round) }
 }
 
 pub fn Schedule.start_turn(edit self) -> Turn? {

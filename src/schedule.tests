@@ -48,3 +48,7 @@ test "a later round's find is thrown away, even if it comes in first" {
 }
 
 test "slow turns end it with their round" { expect harvest_of([], [], max_steps / 20) == (32, []) }
+
+test "it ends after a few rounds, even if they're quick and find nothing" {
+  expect Schedule([], 1_000_000).finish().turns == 256
+}

@@ -21,6 +21,8 @@ fn spacing_after(steps: Size) -> Size { min(24 + steps / 16, 80) }
 // ones.
 const max_trace_bytes = 1 << 20
 
+const never_again = Size.largest()
+
 // About how much memory each of these takes.
 const scope_bytes = 12
 const checkpoint_bytes = 120
@@ -226,15 +228,19 @@ Tracer is Observer {
   }
 
   inline fn on_jump(edit self, state: machine.State) {
-    if state.steps >= @next_checkpoint and state.returns.size <= @code.safe_depth() {
-      @add_checkpoint(state)
-    }
+    if state.steps >= @next_checkpoint { @add_checkpoint(state) }
   }
 }
 
-inline fn Tracer.is_full(self) -> Bool { @next_checkpoint == Size.largest() }
+inline fn Tracer.is_full(self) -> Bool { @next_checkpoint == never_again }
 
 fn Tracer.add_checkpoint(edit self, state: machine.State) {
+  // The engine can't take up a run this deep, and what's waiting for a checkpoint mustn't pile up.
+  if state.returns.size > @code.safe_depth() {
+    @next_checkpoint = never_again
+    return
+  }
+
   for branch in @hit_branches.numbers {
     @counts.push(Count { branch, hits: u8(min(@recorder.count(branch), 255)) })
   }
@@ -269,7 +275,7 @@ fn Tracer.add_checkpoint(edit self, state: machine.State) {
   @next_checkpoint = if bytes < max_trace_bytes {
     state.steps + spacing_after(state.steps)
   } else {
-    Size.largest()
+    never_again
   }
 }
 
