@@ -10,7 +10,7 @@ loads=$(dirname "$0")/../tmp/loads
 
 for name in ${@:-postcard json records}; do
   rm -rf "$loads/found"
-  /usr/bin/time -q -o "$loads/cost" -f '%e s, %U s of CPU, %M KB' \
+  env time -q -o "$loads/cost" -f '%e s, %U s of CPU, %M KB' \
     "$program" find "$loads/$name.asm" "$loads/$name" --out "$loads/found" > /dev/null 2>&1 || true
   checksum=$(cd "$loads/found" && grep -ar '' . | LC_ALL=C sort | cksum)
   echo "$name: $(cat "$loads/cost"), $(grep '^tests' "$loads/found/report.txt"), checksum ${checksum% *}"

@@ -1,5 +1,5 @@
 // The inputs that are worth keeping as tests.
-import ./coverage { Coverage, Goal }
+import ./coverage { Coverage, Goal, ranges_at }
 
 pub data Case { input: List<u8>, goals: List<Goal> }
 
@@ -7,23 +7,24 @@ pub type Collection {
   pub readonly cases: List<Case>,
   pub readonly seen: Coverage,  // All that the cases reach between them.
 }
-  tested claim every branch, ranges in @seen.ranges { ranges == reached(@cases, branch) }
-  tested claim every case in @cases { @seen.covers(case.goals) }
+  claim every branch, ranges in @seen.ranges { ranges == reached(@cases, branch) }
+  claim every case in @cases { is_within(case.goals, @seen) }
 
   // Each case reaches a branch or a range of hit counts that no case before it does.
-  tested claim every at, case in @cases {
-    any goal in case.goals { goal.ranges & ~reached(@cases[..at], goal.branch) != 0 }
+  claim every at, case in @cases {
+    any branch in 0..@seen.ranges.size {
+      ranges_at(case.goals, branch) & ~reached(@cases[..at], branch) != 0
+    }
   }
+
+spec fn is_within(goals: [Goal], whole: Coverage) -> Bool {
+  every branch, ranges in whole.ranges { ranges_at(goals, branch) & ~ranges == 0 }
+}
 
 // The ranges that any of the cases reach at one branch.
 spec fn reached(cases: [Case], branch: Int) -> u8 {
   last = cases.last() else return 0
   reached(cases[..cases.size - 1], branch) | ranges_at(last.goals, branch)
-}
-
-spec fn ranges_at(goals: [Goal], branch: Int) -> u8 {
-  last = goals.last() else return 0
-  ranges_at(goals[..goals.size - 1], branch) | if last.branch == branch { last.ranges } else { 0 }
 }
 
 pub fn Collection.new(branch_count: Size) -> Collection {
@@ -33,11 +34,9 @@ pub fn Collection.new(branch_count: Size) -> Collection {
 // Keeps the case if it reaches a new branch or a new range of hit counts. It's the only way into a
 // collection.
 pub fn Collection.offer(edit self, case: Case) {
-  require every goal in case.goals { goal.branch < @seen.ranges.size }
-  tested claim @cases
-    == if (old @seen).covers(case.goals) { old @cases } else { old @cases + [case] }
-  tested claim @seen.ranges.size == old @seen.ranges.size
-  tested claim every branch, ranges in @seen.ranges {
+  claim @cases == if is_within(case.goals, old @seen) { old @cases } else { old @cases + [case] }
+  claim @seen.ranges.size == old @seen.ranges.size
+  claim every branch, ranges in @seen.ranges {
     ranges == (old @seen.ranges)[branch] | ranges_at(case.goals, branch)
   }
 
@@ -48,14 +47,23 @@ pub fn Collection.offer(edit self, case: Case) {
 
 // Returns a collection that reaches the same, and has no case that the others make needless.
 pub fn Collection.compacted(self) -> Collection {
-  tested claim result.seen == @seen
-  tested claim every case in result.cases { @cases.has(case) }
+  claim result.seen == @seen
+  claim every case in result.cases { @cases.has(case) }
 
   var compact = Collection(@seen.ranges.size)
   for index in essential_cases(@cases, @seen.ranges.size) { compact.offer(@cases[index]) }
 
   // These should all be turned away. Offering them means that a poor choice above loses nothing.
-  for case in @cases { compact.offer(case) }
+  for at, case in @cases {
+    invariant compact.seen.ranges.size == @seen.ranges.size
+    invariant every branch, ranges in compact.seen.ranges { ranges & ~@seen.ranges[branch] == 0 }
+    invariant every branch, ranges in compact.seen.ranges {
+      reached(@cases[..at], branch) & ~ranges == 0
+    }
+
+    compact.offer(case)
+  }
+
   compact
 }
 

@@ -28,7 +28,7 @@ pub type Hits {
   shared_regions: Regions,        // The shared counts are 0 outside these.
   pub readonly touched: Regions,  // The counts are the shared ones outside these.
 }
-  tested claim @counts.size % block_size == 0 and @shared.size == @counts.size
+  claim @counts.size % block_size == 0 and @shared.size == @counts.size
   tested claim every branch, count in @shared {
     count == 0 or @shared_regions & region_of(branch) != 0
   }
@@ -42,7 +42,7 @@ pub data Count { branch: u32, hits: u8 }
 
 // Two branches in a row, such as those of an `if`, with their regions worked out in advance.
 pub type Fork { first: u32, regions: Regions }
-  tested claim @regions == region_of(@first) | region_of(Int(@first) + 1)
+  claim @regions == region_of(@first) | region_of(Int(@first) + 1)
 
 // The ranges of hit counts that some runs have reached. A branch's byte has a bit for each range.
 pub type Coverage { pub readonly ranges: List<u8> } where ranges.size % block_size == 0
@@ -128,8 +128,8 @@ pub fn Hits.goals(self) -> List<Goal> {
 }
 
 pub fn Hits.coverage(self) -> Coverage {
-  tested claim result.ranges.size == @counts.size
-  tested claim every branch, count in @counts { result.ranges[branch] == range_bit(count) }
+  claim result.ranges.size == @counts.size
+  claim every branch, count in @counts { result.ranges[branch] == range_bit(count) }
 
   Coverage { ranges: @counts.map(range_of) }
 }
@@ -180,11 +180,38 @@ pub simd fn Coverage.matches(self, hits: Hits) -> Bool {
 }
 
 pub fn Coverage.covers(self, goals: [Goal]) -> Bool {
-  goals.all(goal => goal.ranges & ~@ranges[goal.branch] == 0)
+  claim result == every branch, ranges in @ranges { ranges_at(goals, branch) & ~ranges == 0 }
+
+  var is_covered = true
+  for at, goal in goals {
+    invariant is_covered
+      == every branch, ranges in @ranges { ranges_at(goals[..at], branch) & ~ranges == 0 }
+
+    if goal.ranges & ~@ranges[goal.branch] != 0 { is_covered = false }
+  }
+
+  is_covered
 }
 
 pub fn Coverage.add(edit self, goals: [Goal]) {
-  for goal in goals { @ranges[goal.branch] |= goal.ranges }
+  claim @ranges.size == old @ranges.size
+  claim every branch, ranges in @ranges {
+    ranges == (old @ranges)[branch] | ranges_at(goals, branch)
+  }
+
+  for at, goal in goals {
+    invariant every branch, ranges in @ranges {
+      ranges == (old @ranges)[branch] | ranges_at(goals[..at], branch)
+    }
+
+    @ranges[goal.branch] |= goal.ranges
+  }
+}
+
+// The ranges that the goals have for one branch.
+pub spec fn ranges_at(goals: [Goal], branch: Int) -> u8 {
+  last = goals.last() else return 0
+  ranges_at(goals[..goals.size - 1], branch) | if last.branch == branch { last.ranges } else { 0 }
 }
 
 pub fn Coverage.has_branch(self, branch: Int) -> Bool { @ranges[branch] != 0 }
@@ -222,7 +249,7 @@ inline fn any_in_block(counts: [u8], ranges: [u8], start: Size, compare: fn(u8, 
 }
 
 inline fn range_of(count: u8) -> u8 {
-  tested claim result == range_bit(count)
+  claim result == range_bit(count)
 
   max(low_digit_ranges[count & 15], high_digit_ranges[count >> 4])
 }
