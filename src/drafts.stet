@@ -1,7 +1,6 @@
 // Inputs that lie end to end in one list, of which the last is being edited. The list has room to
 // spare after it, so an edit can move or search a fixed number of bytes, and needn't branch on how
 // many there really are.
-import hint
 import masks
 
 const word_size = 32
@@ -93,8 +92,5 @@ pub inline fn Drafts.find(self, number: u32, width: Int, first: Size) -> Size? {
 
 inline fn Drafts.make_room(edit self, size: Size) {
   needed = @start + size + spare_room
-  if @bytes.size < needed {
-    hint.cold_path()
-    @bytes.grow_to(needed, 0)
-  }
+  if @bytes.size < needed { @bytes.grow_to(needed, 0) }
 }

@@ -1,6 +1,5 @@
 // The numbers that a random.Rng gives, made many at a time. That's quicker, and it lets a number
 // that's only sometimes needed be drawn without a branch that can't be predicted.
-import hint
 import random { Rng }
 
 const batch_size = 256
@@ -19,7 +18,6 @@ pub inline fn Draws.below_if(edit self, is_needed: Bool, limit: Int) -> Int {
 
   var drawn = @next_if(is_needed)
   if drawn *% u64(limit) < u64(limit) {
-    hint.cold_path()
     if is_needed { drawn = @unbiased(drawn, u64(limit)) }
   }
 
@@ -27,10 +25,7 @@ pub inline fn Draws.below_if(edit self, is_needed: Bool, limit: Int) -> Int {
 }
 
 inline fn Draws.next_if(edit self, is_needed: Bool) -> u64 {
-  if @used == batch_size {
-    hint.cold_path()
-    @refill()
-  }
+  if @used == batch_size { @refill() }
 
   drawn = @batch[@used]
   @used += Int(is_needed)
@@ -40,7 +35,6 @@ inline fn Draws.next_if(edit self, is_needed: Bool) -> u64 {
 fn Draws.refill(edit self) {
   claim @used == 0
 
-  hint.no_inline()
   var rng = @rng
   for edit number in @batch { number = rng.next() }
   @rng = rng
@@ -51,7 +45,6 @@ fn Draws.refill(edit self) {
 fn Draws.unbiased(edit self, first: u64, limit: u64) -> u64 {
   require limit >= 1
 
-  hint.no_inline()
   var drawn = first
   for _ in 0..64 {
     if drawn *% limit >= (0 -% limit) % limit { break }

@@ -1,6 +1,5 @@
 // Follows each byte that a run loads from its input, to learn which other values would have made no
 // difference. Many bytes are never read, or only copied, or only compared with a few numbers.
-import arrays
 import masks
 import ./caching
 import ./dependence
@@ -149,14 +148,13 @@ pub fn Follower.held(edit self) -> [Held; 2] {
     @pin(@sources[other])
   }
 
-  arrays.map(latest, register => {
-    offset = Int(@sources[register]) - 1
-    if offset < 0 {
-      Held {}
-    } else {
-      Held { register, offset: u16(offset), value: @slacks[offset].value }
-    }
-  })
+  [@held_in(latest[0]), @held_in(latest[1])]
+}
+
+fn Follower.held_in(self, register: Register) -> Held {
+  offset = Int(@sources[register]) - 1
+  if offset < 0 { return Held {} }
+  Held { register, offset: u16(offset), value: @slacks[offset].value }
 }
 
 // Returns the leeway of the first so many bytes, or of as many as were followed.

@@ -3,7 +3,6 @@
 //
 // A parser never reads most of what it writes. So a page is ignored, and its stores are dropped,
 // until some run loads from it. That run can't be trusted, and has to be made again after a reset.
-import hint
 import ./memory { Width, page_size }
 
 pub const patch_size = 8
@@ -55,7 +54,6 @@ pub inline fn Scratch.load(edit self, at: u32, width: Width, edit is_doubtful: B
   (first, last) = (Int(at), Int(at) + width - 1)
   if last >= @size { return none }
   if not (@is_sure[first / patch_size] & @is_sure[last / patch_size]) {
-    hint.cold_path()
     is_doubtful = true
     @want(first, last)
   }
@@ -70,10 +68,7 @@ pub inline fn Scratch.store(edit self, at: u32, width: Width, value: u32) -> Boo
 
   (state, is_split) = (@states[first / page_size], first / page_size != last / page_size)
   if state == :ignored and not is_split { return true }
-  if state != :saved or is_split {
-    hint.cold_path()
-    @save(first, last)
-  }
+  if state != :saved or is_split { @save(first, last) }
 
   @bytes[first..][..width].copy_from(value.le_bytes()[..width])
   true
@@ -121,14 +116,12 @@ pub fn Scratch.want_all(edit self) {
 
 // A load or a store needn't be aligned, so these two take its first byte and its last.
 fn Scratch.want(edit self, first: Size, last: Size) {
-  hint.no_inline()
   for page in first / page_size..=last / page_size {
     if @states[page] == :ignored { @wanted_pages.add(page) }
   }
 }
 
 simd fn Scratch.save(edit self, first: Size, last: Size) {
-  hint.no_inline()
   for number in first / page_size..=last / page_size {
     state = @states[number]
     if state is :ignored | :saved { continue }

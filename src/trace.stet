@@ -8,7 +8,7 @@ import ./coverage { Count }
 import ./dependence { Dependence, Scope }
 import ./engine { Start }
 import ./leeway { Follower, Leeway, Source }
-import ./machine { Machine, Observer, Registers }
+import ./machine { Machine, Observer }
 import ./memory { Width }
 import ./program { Instruction, Program }
 import ./scratch { Patch, patch_size }
