@@ -26,6 +26,7 @@
 - In a folder of inputs, subfolders are skipped.
 - An input may have up to 1 GiB. A sample that's larger than `--max-size` is still run whole.
 - `--out` has to be a new or an empty folder, in one that exists. That's checked before the search.
-- Ctrl-C and SIGTERM take effect between rounds of 4,096 runs. The report says how many runs were
-  made, and that number as `--runs` gives the same results.
+- Ctrl-C and SIGTERM take effect between rounds of 4,096 runs, within 16 rounds, or fewer if runs
+  take many steps. The report says how many runs were made, and that number as `--runs` gives the
+  same results.
 - A long search prints its progress on standard error every five seconds.

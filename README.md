@@ -8,8 +8,8 @@ of tests, a small input for each way that the parser fails, and a list of the br
     tmp/main find examples/postcard.asm examples/samples --out tmp/found
     tmp/main run examples/postcard.asm tmp/found/failures
 
-The example parser has seven bugs. On four cores, `find` makes its ten million runs in about three
-seconds, and finds them all.
+The example parser has seven bugs. On four cores, `find` makes its ten million runs in about a second
+and a half, and finds them all.
 
 ## Commands
 `find PARSER [SAMPLES...] --out FOLDER` searches. A sample is a file or a folder of files, and there
@@ -57,16 +57,32 @@ what each comparison compared, looks for one side in the input, and writes the o
 gets past magic numbers, and a checksum that's tested last. It's slow to get behind a checksum that
 guards the rest of a parser, so take that test out while you search.
 
-The ranges of hit counts are 1, 2, 3, 4-7, 8-15, 16-31, 32-127, and 128 or more. Between runs, only
-the 256-byte pages that were written to are reset.
+The ranges of hit counts are 1, 2, 3, 4-7, 8-15, 16-31, 32-127, and 128 or more. The map of counts is
+scanned in 32-byte words. Between runs, only the 256-byte pages that were written to are reset.
+
+## Speed
+A mutated input doesn't run from the start. It takes up its parent's run at the last checkpoint
+before anything that would have gone differently. That works best if the parser reads its input from
+the front, and only adds, subtracts and compares its size. The checkpoints take up to about 100 MB.
+
+`bench/time.sh tmp/main` times three searches of ten million runs. On four cores:
+
+| Parser | Time | Memory |
+|-|-|-|
+| examples/postcard.asm | 1.5 s | 4 MB |
+| examples/json.asm, with 200 samples | 4.5 s | 16 MB |
+| 9,500 lines for 500 kinds of record, which ends with 3,580 tests | 3.5 s | 62 MB |
+
+So there are two ways to run a parser. The plain machine, in src/machine.stet, is what `run` uses, and
+it confirms every failure. The search runs its mutated inputs on the engine, in src/engine.stet.
 
 ## How far it's checked
 **Proved**
 - Given each input's hit counts, every test in a collection reaches a branch or a range that no
   earlier one does, and an input that does reach one is never turned away by the collection.
-- Scanning the map a word at a time gives the same answers as going a branch at a time.
+- Each hit count is given the right one of the eight ranges.
 - Making a collection compact loses no branch or range.
-- After any stores, a reset leaves the memory exactly as it was when new.
+- After any stores, a reset leaves the plain machine's memory exactly as it was when new.
 - A run on a fresh machine always ends.
 - The command writes files only by saving one new folder, and never asks to replace a full one.
 
@@ -75,9 +91,14 @@ the 256-byte pages that were written to are reset.
 **Only tested**
 - The assembler, the machine's instructions, the resetting of its registers, and that no parser can
   crash the command.
+- That the engine does what the plain machine does, from the start or from a checkpoint, and that its
+  own memory is put back between runs.
+- That the search finds just what a plain one does, which runs every input on a fresh machine.
 - Counting hits, and that a saved test's bytes give the counts that it was kept for.
+- That scanning the map a word at a time gives the same answers as going a branch at a time, so that
+  an input that reaches something new is offered to the collection.
 - That no test in the compact collection could be dropped.
-- That the same seed gives the same results. The compiler does check that the search can't read a
-  clock, a file or the system's random numbers.
+- That the same seed gives the same results, whichever core finishes first. The compiler does check
+  that the search can't read a clock, a file or the system's random numbers.
 - That the folder appears whole or not at all, even after a kill or a power cut.
 - Mutating, borrowing and shrinking.
