@@ -80,7 +80,7 @@ it confirms every failure. The search runs its mutated inputs on the engine, in 
 **Proved**
 - Given each input's hit counts, every test in a collection reaches a branch or a range that no
   earlier one does, and an input that does reach one is never turned away by the collection.
-- Each hit count is given the right one of the eight ranges.
+- The lookup that turns a hit count into its range is right for every count.
 - Making a collection compact loses no branch or range.
 - After any stores, a reset leaves the plain machine's memory exactly as it was when new.
 - A run on a fresh machine always ends.
