@@ -1,12 +1,9 @@
 // What a run reached. Each branch has a byte of its own, so two are never mistaken for each other.
-// The maps are scanned a word at a time, where a word is as wide as a vector register. A run
-// reaches little of a large parser, so a map is also cut into regions, and only those with hits in
-// them are scanned or cleared.
+// The maps are scanned a word at a time, where a word is as wide as a vector register.
 import masks
+import ./regions { Blocks, Regions, block_size, is_in, region_of }
 
 const word_size = 32
-const block_size = 4 * word_size
-const region_count = 64
 
 // The bit for a count's range is the larger of what its two hex digits give.
 const low_digit_ranges: [u8; 16] = [0, 1, 2, 4, 8, 8, 8, 8, 16, 16, 16, 16, 16, 16, 16, 16]
@@ -14,9 +11,6 @@ const low_digit_ranges: [u8; 16] = [0, 1, 2, 4, 8, 8, 8, 8, 16, 16, 16, 16, 16, 
 const high_digit_ranges: [u8; 16] = [
   0, 32, 64, 64, 64, 64, 64, 64, 128, 128, 128, 128, 128, 128, 128, 128,
 ]
-
-// A set of a map's regions, with a bit for each. The map's blocks are dealt to the regions in turn.
-pub type Regions = u64
 
 // How often one run took each branch. A count stops at 255, since wrapping would make it look like
 // a branch that was never taken.
@@ -29,20 +23,18 @@ pub type Hits {
   pub readonly touched: Regions,  // The counts are the shared ones outside these.
 }
   claim @counts.size % block_size == 0 and @shared.size == @counts.size
-  tested claim every branch, count in @shared {
-    count == 0 or @shared_regions & region_of(branch) != 0
-  }
-  tested claim every branch, count in @counts {
-    count == @shared[branch] or @touched & region_of(branch) != 0
-  }
+  claim every branch, count in @shared { count == 0 or is_in(@shared_regions, branch) }
+  claim every branch, count in @counts { count == @shared[branch] or is_in(@touched, branch) }
 
-pub type Tally { counts: List<u8>, touched: Regions }
+pub type Tally { counts: List<u8>, touched: Regions, pub readonly shared: ProofOnly<List<u8>> }
+  claim @counts.size == @shared.size
+  claim every branch, count in @counts { count == @shared[branch] or is_in(@touched, branch) }
 
 pub data Count { branch: u32, hits: u8 }
 
 // Two branches in a row, such as those of an `if`, with their regions worked out in advance.
 pub type Fork { first: u32, regions: Regions }
-  claim @regions == region_of(@first) | region_of(Int(@first) + 1)
+  claim is_in(@regions, @first) and is_in(@regions, @first + 1)
 
 // The ranges of hit counts that some runs have reached. A branch's byte has a bit for each range.
 pub type Coverage { pub readonly ranges: List<u8> } where ranges.size % block_size == 0
@@ -66,7 +58,7 @@ pub inline fn Hits.new(branch_count: Size) -> Hits {
 
 // Lends the counts to a run. As a local, the tally can stay in the processor's registers.
 pub inline fn Hits.count<R: Plain>(edit self, run: fn(edit Tally) -> R) -> R {
-  var tally = Tally { counts: @counts.take(), touched: @touched }
+  var tally = Tally { counts: @counts.take(), touched: @touched, shared: proof_only(@shared) }
   result = run(edit tally)
   (@counts, @touched) = (take tally.counts, tally.touched)
   result
@@ -81,30 +73,49 @@ pub inline fn Tally.record(edit self, fork: Fork, is_second: Bool) {
 
 // Sets these counts, both now and after each rewind. Returns the regions that they're in.
 pub inline fn Hits.share(edit self, changes: [Count]) -> Regions {
-  var regions: Regions = 0
+  var changed: Regions = 0
   for change in changes {
+    invariant every branch, count in @shared {
+      count == (old @shared)[branch] or is_in(changed, branch)
+    }
+
+    invariant every branch, count in @counts { count == @shared[branch] or is_in(@touched, branch) }
+
     @counts[change.branch] = change.hits
     @shared[change.branch] = change.hits
-    regions |= region_of(change.branch)
+    changed |= region_of(change.branch)
   }
 
-  @shared_regions |= regions
-  regions
+  @shared_regions |= changed
+  changed
 }
 
 pub simd fn Hits.rewind(edit self) {
-  each_block(@touched, @counts.size, (_, start) => {
+  claim @counts == @shared and @shared == old @shared
+
+  var blocks = Blocks(@touched, @counts.size)
+  while blocks.next() is some(start) {
+    invariant every branch, count in @counts { count == @shared[branch] or blocks.has(branch) }
+
     @counts[start..][..block_size].copy_from(@shared[start..][..block_size])
-  })
+  }
 
   @touched = 0
 }
 
 pub simd fn Hits.clear(edit self) {
-  each_block(@regions(), @counts.size, (_, start) => {
+  claim @counts.size == old @counts.size
+  claim every branch, count in @counts { count == 0 and @shared[branch] == 0 }
+
+  var blocks = Blocks(@regions(), @counts.size)
+  while blocks.next() is some(start) {
+    invariant every branch, count in @counts {
+      (count == 0 and @shared[branch] == 0) or blocks.has(branch)
+    }
+
     @counts[start..][..block_size].fill(0)
     @shared[start..][..block_size].fill(0)
-  })
+  }
 
   (@shared_regions, @touched) = (0, 0)
 }
@@ -114,14 +125,29 @@ fn Hits.regions(self) -> Regions { @shared_regions | @touched }
 
 // Lists the branches that were taken, each with the range that its count is in.
 pub fn Hits.goals(self) -> List<Goal> {
-  var goals = List<Goal>()
-  each_block(@regions(), @counts.size, (_, start) => {
-    for offset, count in @counts[start..start + block_size] {
-      if count != 0 {
-        goals.push(Goal { branch: u32(start + offset), ranges: range_of(count) })
+  claim every branch, count in @counts { ranges_at(result, branch) == range_bit(count) }
+
+  var goals = List<Goal>(), blocks = Blocks(@regions(), @counts.size)
+  while blocks.next() is some(start) {
+    invariant every branch, count in @counts {
+      ranges_at(goals, branch) == if blocks.has(branch) { 0 } else { range_bit(count) }
+    }
+
+    for at in start..start + block_size {
+      invariant every branch, count in @counts {
+        ranges_at(goals, branch)
+          == if blocks.has(branch) or at <= branch < start + block_size {
+            0
+          } else {
+            range_bit(count)
+          }
+      }
+
+      if @counts[at] != 0 {
+        goals.push(Goal { branch: u32(at), ranges: range_of(@counts[at]) })
       }
     }
-  })
+  }
 
   goals.shrink_to_fit()
   goals
@@ -136,11 +162,15 @@ pub fn Hits.coverage(self) -> Coverage {
 
 pub fn Coverage.new(branch_count: Size) -> Coverage { Coverage { ranges: blank_map(branch_count) } }
 
+// Whether this many hits of a branch are in a range that it doesn't have.
+pub spec fn Coverage.is_new(self, branch: Int, count: u8) -> Bool {
+  range_bit(count) & ~(@ranges.get(branch) else 0) != 0
+}
+
 // Returns whether the run reached a new branch or a new range of hit counts.
 pub fn Coverage.is_extended_by(self, hits: Hits) -> Bool {
   require hits.counts.size == @ranges.size
-  tested claim result
-    == any branch, count in hits.counts { range_bit(count) & ~@ranges[branch] != 0 }
+  claim result == any branch, count in hits.counts { @is_new(branch, count) }
 
   @extended_regions(hits, hits.regions()) != 0
 }
@@ -149,13 +179,30 @@ pub fn Coverage.is_extended_by(self, hits: Hits) -> Bool {
 // and there are nearly always none.
 pub simd fn Coverage.extended_regions(self, hits: Hits, among: Regions) -> Regions {
   require hits.counts.size == @ranges.size
+  claim every branch, count in hits.counts {
+    if is_in(among, branch) and @is_new(branch, count) { is_in(result, branch) }
+  }
 
-  var extended: Regions = 0
-  each_block(among, @ranges.size, (region, start) => {
-    if any_in_block(hits.counts, @ranges, start, (reached, seen) => reached & ~seen) {
-      extended |= region
+  claim if result != 0 {
+    any branch, count in hits.counts { @is_new(branch, count) }
+  }
+
+  var extended: Regions = 0, blocks = Blocks(among, @ranges.size)
+  while blocks.next() is some(start) {
+    invariant every branch, count in hits.counts {
+      if is_in(among, branch) and @is_new(branch, count) {
+        is_in(extended, branch) or blocks.has(branch)
+      }
     }
-  })
+
+    invariant if extended != 0 {
+      any branch, count in hits.counts { @is_new(branch, count) }
+    }
+
+    if any_in_block(hits.counts, @ranges, start, (reached, seen) => reached & ~seen) {
+      extended |= region_of(start)
+    }
+  }
 
   extended
 }
@@ -163,17 +210,29 @@ pub simd fn Coverage.extended_regions(self, hits: Hits, among: Regions) -> Regio
 // Returns whether this is just what the run reached, without building the run's coverage.
 pub simd fn Coverage.matches(self, hits: Hits) -> Bool {
   require hits.counts.size == @ranges.size
-  tested claim result == every branch, count in hits.counts { @ranges[branch] == range_bit(count) }
+  claim result == every branch, count in hits.counts { @ranges[branch] == range_bit(count) }
 
   // A difference is likeliest where the run has just been.
-  var differs = false
-  for regions in [hits.touched, ~hits.touched] {
-    each_block(regions, @ranges.size, (_, start) => {
-      differs =
-        differs or any_in_block(hits.counts, @ranges, start, (reached, own) => reached ^ own)
-    })
+  @matches_in(hits, hits.touched) and @matches_in(hits, ~hits.touched)
+}
 
-    if differs { return false }
+inline fn Coverage.matches_in(self, hits: Hits, among: Regions) -> Bool {
+  require hits.counts.size == @ranges.size
+  claim result == every branch, count in hits.counts {
+    if is_in(among, branch) { @ranges[branch] == range_bit(count) }
+  }
+
+  var blocks = Blocks(among, @ranges.size)
+  while blocks.next() is some(start) {
+    invariant every branch, count in hits.counts {
+      if is_in(among, branch) {
+        @ranges[branch] == range_bit(count) or blocks.has(branch)
+      } else {
+        not blocks.has(branch)
+      }
+    }
+
+    if any_in_block(hits.counts, @ranges, start, (reached, own) => reached ^ own) { return false }
   }
 
   true
@@ -216,30 +275,29 @@ pub spec fn ranges_at(goals: [Goal], branch: Int) -> u8 {
 
 pub fn Coverage.has_branch(self, branch: Int) -> Bool { @ranges[branch] != 0 }
 
-inline fn region_of(branch: Size) -> Regions { u64(1) << (branch / block_size % region_count) }
-
 fn blank_map(branch_count: Size) -> List<u8> { List.filled(branch_count.round_up(block_size), 0) }
-
-// Calls `visit` with the region and the first branch of each block in these regions.
-inline fn each_block(regions: Regions, map_size: Size, visit: fn(Regions, Size)) {
-  var left = regions
-  while left != 0 {
-    number = masks.first_set_bit(left)
-    for start in number * block_size..map_size by region_count * block_size {
-      visit(u64(1) << number, start)
-    }
-
-    left = masks.clear_first_set_bit(left)
-  }
-}
 
 // Returns whether `compare` leaves a bit set for any branch in a block, given the bit for its
 // count's range and its byte in the coverage.
 inline fn any_in_block(counts: [u8], ranges: [u8], start: Size, compare: fn(u8, u8) -> u8) -> Bool {
+  proved require start + block_size <= counts.size, counts.size == ranges.size
+  claim result == any branch in start..start + block_size {
+    compare(range_bit(counts[branch]), ranges[branch]) != 0
+  }
+
   (block_counts, block_ranges) = (counts[start..][..block_size], ranges[start..][..block_size])
   var found = [u8(0); word_size]
   for word in 0..block_size / word_size {
+    invariant (any lane in found { lane != 0 }) == any branch in start..start + word * word_size {
+      compare(range_bit(counts[branch]), ranges[branch]) != 0
+    }
+
     for k in 0..word_size {
+      invariant (any lane in found { lane != 0 })
+        == any branch in start..start + word * word_size + k {
+          compare(range_bit(counts[branch]), ranges[branch]) != 0
+        }
+
       at = word * word_size + k
       found[k] |= compare(range_of(block_counts[at]), block_ranges[at])
     }

@@ -78,6 +78,7 @@ type Fuel = Int where 0 <= it < 1 << 40
 data Progress {
   at: Size,
   fuel: Fuel,  // The steps that are left, plus the position of the op at `at`.
+  depth: Size,
   is_doubtful: Bool = false,
 }
 
@@ -97,7 +98,12 @@ pub simd fn run(
   require input.size <= machine.max_input_size
 
   allowed = code.max_steps - start.steps
-  var progress = Progress { at: start.op, fuel: allowed + code.origins[start.op].position }
+  var progress = Progress {
+    at: start.op,
+    fuel: allowed + code.origins[start.op].position,
+    depth: start.depth,
+  }
+
   ending = hits.count((edit tally) => {
     run_ops(code, start, input, edit progress, edit stack, edit ram, edit tally)
   })
@@ -131,7 +137,9 @@ inline fn run_ops(
   edit ram: Scratch,
   edit tally: Tally,
 ) -> Ending {
-  var registers = [u32(0); register_count + 1], depth: Size = start.depth
+  claim tally.shared == old tally.shared
+
+  var registers = [u32(0); register_count + 1]
   for k in 0..register_count {
     registers[k] = start.registers[k] +% u32.wrap(start.slopes[k]) *% u32(input.size)
   }
@@ -145,48 +153,77 @@ inline fn run_ops(
   registers[program.zero_register] = 0
   (all_ops, safe_depth) = (code.ops[..], code.safe_depth())
   loop {
+    invariant tally.shared == old tally.shared
+
     group = all_ops[now.at..now.at + ops.max_parts]
     _ = ops.each_part(group[0].kind, (kind, place) => {
-      op = group[place]
-      match kind {
-        :load8 | :load16 | :load32 => now.load(op, edit registers, edit ram, input, kind.width())
-        :store8 | :store16 | :store32 => store(op, registers, edit ram, kind.width())
-        :test => return now.branch(op, registers[op.a] -% op.x <= op.y, edit tally)
-        :compare => {
-          difference = u64(registers[op.a]) -% registers[op.b] -% op.c
-          return now.branch(op, difference <= op.limit(), edit tally)
-        }
-        :jump => return now.jump(op)
-        :call => {
-          if depth >= safe_depth {
-            now.is_doubtful |= safe_depth < max_call_depth
-            fail Ending.fault(:calls_too_deep)
-          }
-
-          stack[depth] = u32(now.at)
-          depth += 1
-          return now.jump(op)
-        }
-        :return_to_caller => {
-          if depth == 0 { fail Ending.fault(:bad_return) }
-          depth -= 1
-          call = all_ops[stack[depth]]
-          now.at = call.x
-          now.spend(Int(op.cost) - call.y)
-          return false
-        }
-        :accept => fail Ending.accepted
-        :reject => fail Ending.rejected
-        :fail_check => fail Ending.fault(:failed_check)
-        else => registers[op.c] = compute(kind, op, registers)
-      }
-
-      now.at += 1
-      true
+      now.perform(
+        kind,
+        group[place],
+        all_ops,
+        safe_depth,
+        input,
+        edit registers,
+        edit stack,
+        edit ram,
+        edit tally,
+      )
     }) catch ending {
       return ending
     }
   }
+}
+
+// Runs one op, and returns whether it fell through to the next.
+inline fn Progress.perform(
+  edit self,
+  kind: Kind,
+  op: Op,
+  all_ops: [Op],
+  safe_depth: Size,
+  input: [u8],
+  edit registers: Registers,
+  edit stack: Stack,
+  edit ram: Scratch,
+  edit tally: Tally,
+) -> Bool {
+  claim tally.shared == old tally.shared
+
+  match kind {
+    :load8 | :load16 | :load32 => @load(op, edit registers, edit ram, input, kind.width())
+    :store8 | :store16 | :store32 => store(op, registers, edit ram, kind.width())
+    :test => return @branch(op, registers[op.a] -% op.x <= op.y, edit tally)
+    :compare => {
+      difference = u64(registers[op.a]) -% registers[op.b] -% op.c
+      return @branch(op, difference <= op.limit(), edit tally)
+    }
+    :jump => return @jump(op)
+    :call => {
+      if @depth >= safe_depth {
+        @is_doubtful |= safe_depth < max_call_depth
+        fail Ending.fault(:calls_too_deep)
+      }
+
+      stack[@depth] = u32(@at)
+      @depth += 1
+      return @jump(op)
+    }
+    :return_to_caller => {
+      if @depth == 0 { fail Ending.fault(:bad_return) }
+      @depth -= 1
+      call = all_ops[stack[@depth]]
+      @at = call.x
+      @spend(Int(op.cost) - call.y)
+      return false
+    }
+    :accept => fail Ending.accepted
+    :reject => fail Ending.rejected
+    :fail_check => fail Ending.fault(:failed_check)
+    else => registers[op.c] = compute(kind, op, registers)
+  }
+
+  @at += 1
+  true
 }
 
 inline fn compute(kind: Kind, op: Op, registers: Registers) -> u32 {

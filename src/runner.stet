@@ -1,10 +1,11 @@
 // A machine that's used again and again, with the hit counts of its latest run.
 import ./code { Translation }
-import ./coverage { Coverage, Hits, Regions }
+import ./coverage { Coverage, Hits }
 import ./engine { Run, Stack, Start }
 import ./machine { Machine, Outcome }
 import ./ops
 import ./program { Program }
+import ./regions { Regions }
 import ./scratch { Scratch }
 import ./trace { Trace, Tracer }
 
