@@ -18,7 +18,7 @@ const high_digit_ranges: [u8; 16] = [
 // Runs that begin alike share the counts of that beginning, and are rewound to those.
 pub type Hits {
   pub readonly counts: List<u8>,
-  shared: List<u8>,
+  pub readonly shared: List<u8>,
   shared_regions: Regions,        // The shared counts are 0 outside these.
   pub readonly touched: Regions,  // The counts are the shared ones outside these.
 }
@@ -73,6 +73,9 @@ pub inline fn Tally.record(edit self, fork: Fork, is_second: Bool) {
 
 // Sets these counts, both now and after each rewind. Returns the regions that they're in.
 pub inline fn Hits.share(edit self, changes: [Count]) -> Regions {
+  claim @shared.size == old @shared.size
+  claim every branch, count in @shared { count == (old @shared)[branch] or is_in(result, branch) }
+
   var changed: Regions = 0
   for change in changes {
     invariant every branch, count in @shared {
@@ -165,6 +168,18 @@ pub fn Coverage.new(branch_count: Size) -> Coverage { Coverage { ranges: blank_m
 // Whether this many hits of a branch are in a range that it doesn't have.
 pub spec fn Coverage.is_new(self, branch: Int, count: u8) -> Bool {
   range_bit(count) & ~(@ranges.get(branch) else 0) != 0
+}
+
+pub spec fn Coverage.is_within(self, whole: Coverage) -> Bool {
+  @ranges.size == whole.ranges.size
+    and every branch, ranges in @ranges { ranges & ~whole.ranges[branch] == 0 }
+}
+
+pub proof fn growing_makes_nothing_new(earlier: Coverage, later: Coverage, branch: Int, count: u8) {
+  require earlier.is_within(later)
+  claim if later.is_new(branch, count) { earlier.is_new(branch, count) }
+
+  if 0 <= branch < earlier.ranges.size { prove earlier.ranges[branch] & ~later.ranges[branch] == 0 }
 }
 
 // Returns whether the run reached a new branch or a new range of hit counts.

@@ -96,6 +96,7 @@ pub simd fn run(
   edit hits: Hits,
 ) -> Run {
   require input.size <= machine.max_input_size
+  claim hits.shared == old hits.shared
 
   allowed = code.max_steps - start.steps
   var progress = Progress {

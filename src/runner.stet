@@ -5,7 +5,7 @@ import ./engine { Run, Stack, Start }
 import ./machine { Machine, Outcome }
 import ./ops
 import ./program { Program }
-import ./regions { Regions }
+import ./regions { Regions, is_in }
 import ./scratch { Scratch }
 import ./trace { Trace, Tracer }
 
@@ -24,9 +24,16 @@ pub type Runner {
   counts_end: Size = 0,
   patches_end: Size = 0,
 
-  // The regions in which those counts might be new.
+  // The regions in which those counts might be new to the coverage that they were last screened
+  // against, if there has been one since the restart.
   suspects: Regions = 0,
+  pub readonly screened: ProofOnly<Coverage?> = proof_only(none),
 }
+  claim every branch, count in @hits.shared {
+    count == 0
+      or is_in(@suspects, branch)
+      or (@screened is some(seen) and not seen.is_new(branch, count))
+  }
 
 pub fn Runner.new(parser: Frozen<Program>, code: Translation) -> Runner {
   Runner {
@@ -61,11 +68,14 @@ pub fn Runner.restart(edit self) {
   @memory.reset()
   @hits.clear()
   (@counts_end, @patches_end, @suspects) = (0, 0, 0)
+  @screened = proof_only(none)
 }
 
 // Starts from a checkpoint that suits the input. Unless it's doubtful, that gives what `run` does.
 // Between restarts, the trace has to be the same. It's quickest if the checkpoints come in order.
 pub inline fn Runner.resume(edit self, traced: Trace, number: Size, input: [u8]) -> Run {
+  claim @screened is none or @screened == old @screened
+
   checkpoint = traced.checkpoints[min(number, traced.checkpoints.size - 1)]
   if checkpoint.counts_end < @counts_end or checkpoint.patches_end < @patches_end { @restart() }
 
@@ -89,8 +99,25 @@ inline fn Runner.counted(edit self, made: Run) -> Run {
 // Returns whether the latest run reached something that `seen` doesn't have. It looks only where
 // the counts have changed since it last found nothing, so between restarts, `seen` mustn't shrink.
 pub inline fn Runner.extends(edit self, seen: Coverage) -> Bool {
+  proved require if @screened is some(earlier) { earlier.is_within(seen) }
+  claim result == any branch, count in @hits.counts { seen.is_new(branch, count) }
+  claim @screened == seen and @hits == old @hits
+
+  prove every branch, count in @hits.shared {
+    if seen.is_new(branch, count) { is_in(@suspects, branch) }
+  } by {
+    if @screened is some(earlier) {
+      coverage.growing_makes_nothing_new(earlier, seen, branch, count)
+    }
+  }
+
+  prove every branch, count in @hits.counts {
+    if seen.is_new(branch, count) { is_in(@suspects | @hits.touched, branch) }
+  }
+
   touched = @hits.touched
   extended = seen.extended_regions(@hits, @suspects | touched)
   @suspects &= extended | touched
+  @screened = proof_only(seen)
   extended != 0
 }
