@@ -48,9 +48,13 @@ pub simd fn Brood.screen(
   traced: Trace,
   is_wanted: fn(edit Runner, Outcome, [u8]) -> Bool,
 ) -> u64 {
+  proved require runner.is_restarted()
+
   var wanted: u64 = 0
   in_order = sorted(@keys(traced), @size)
   for key in in_order[..@size] {
+    invariant runner.is_along(traced)
+
     (checkpoint, number) = (u32(key) / max_children, u32(key) % max_children)
     child = @child(number)
     run = runner.resume(traced, checkpoint, child)

@@ -73,11 +73,19 @@ pub inline fn Tally.record(edit self, fork: Fork, is_second: Bool) {
 
 // Sets these counts, both now and after each rewind. Returns the regions that they're in.
 pub inline fn Hits.share(edit self, changes: [Count]) -> Regions {
-  claim @shared.size == old @shared.size
+  claim @shared.size == old @shared.size and @touched == old @touched
+  claim every branch, count in @shared {
+    count == count_after((old @shared)[branch], changes, branch)
+  }
+
   claim every branch, count in @shared { count == (old @shared)[branch] or is_in(result, branch) }
 
   var changed: Regions = 0
-  for change in changes {
+  for done, change in changes {
+    invariant every branch, count in @shared {
+      count == count_after((old @shared)[branch], changes[..done], branch)
+    }
+
     invariant every branch, count in @shared {
       count == (old @shared)[branch] or is_in(changed, branch)
     }
@@ -93,8 +101,23 @@ pub inline fn Hits.share(edit self, changes: [Count]) -> Regions {
   changed
 }
 
+// The count that the changes leave a branch with, if it had `first` before them.
+pub spec fn count_after(first: u8, changes: [Count], branch: Int) -> u8 {
+  last = changes.last() else return first
+  if last.branch == branch {
+    last.hits
+  } else {
+    count_after(first, changes[..changes.size - 1], branch)
+  }
+}
+
+pub proof fn changes_add_up(earlier: [Count], later: [Count], branch: Int) {
+  claim count_after(0, earlier + later, branch)
+    == count_after(count_after(0, earlier, branch), later, branch)
+}
+
 pub simd fn Hits.rewind(edit self) {
-  claim @counts == @shared and @shared == old @shared
+  claim @counts == @shared and @shared == old @shared and @touched == 0
 
   var blocks = Blocks(@touched, @counts.size)
   while blocks.next() is some(start) {

@@ -25,7 +25,16 @@ pub data Start {
   depth: Depth,
 }
 
+// Whether it has no calls to return from, and holds nothing from a run that went before.
+pub spec fn Start.is_fresh(self) -> Bool {
+  @depth == 0 and @held == [Held {}; 2] and every k in 0..register_count {
+    @registers[k] == (if k == 0 { machine.input_start } else { 0 }) and @slopes[k] == Int(k == 1)
+  }
+}
+
 pub fn Start.first(code: Code) -> Start {
+  claim result.is_fresh()
+
   Entry { op, steps } = code.first_entry()
   var start = Start {
     registers: [0; register_count],
@@ -69,6 +78,25 @@ pub inline fn Start.of(
   start
 }
 
+// A run has registers of its own, so it can't see an earlier run's.
+inline fn Start.registers_for(self, input: [u8]) -> Registers {
+  claim if @is_fresh() { machine.are_fresh(result, input) }
+
+  var registers = [u32(0); register_count + 1]
+  for k in 0..register_count {
+    registers[k] = @registers[k] +% u32.wrap(@slopes[k]) *% u32(input.size)
+  }
+
+  for held in @held {
+    if input.get(held.offset) is some(byte) {
+      registers[held.register] = registers[held.register] +% byte -% held.value
+    }
+  }
+
+  registers[program.zero_register] = 0
+  registers
+}
+
 // It notices late that the steps have run out, so it can't say where they did.
 pub const out_of_steps: Outcome = :failed(Failure { fault: :out_of_steps, instruction: 0 })
 
@@ -96,7 +124,10 @@ pub simd fn run(
   edit hits: Hits,
 ) -> Run {
   require input.size <= machine.max_input_size
+  proved require hits.counts == hits.shared and ram.contents == ram.shared
   claim hits.shared == old hits.shared
+    and ram.shared == old ram.shared
+    and ram.image == old ram.image
 
   allowed = code.max_steps - start.steps
   var progress = Progress {
@@ -139,22 +170,15 @@ inline fn run_ops(
   edit tally: Tally,
 ) -> Ending {
   claim tally.shared == old tally.shared
+    and ram.shared == old ram.shared
+    and ram.image == old ram.image
 
-  var registers = [u32(0); register_count + 1]
-  for k in 0..register_count {
-    registers[k] = start.registers[k] +% u32.wrap(start.slopes[k]) *% u32(input.size)
-  }
-
-  for held in start.held {
-    if input.get(held.offset) is some(byte) {
-      registers[held.register] = registers[held.register] +% byte -% held.value
-    }
-  }
-
-  registers[program.zero_register] = 0
+  var registers = start.registers_for(input)
   (all_ops, safe_depth) = (code.ops[..], code.safe_depth())
   loop {
     invariant tally.shared == old tally.shared
+      and ram.shared == old ram.shared
+      and ram.image == old ram.image
 
     group = all_ops[now.at..now.at + ops.max_parts]
     _ = ops.each_part(group[0].kind, (kind, place) => {
@@ -189,6 +213,8 @@ inline fn Progress.perform(
   edit tally: Tally,
 ) -> Bool {
   claim tally.shared == old tally.shared
+    and ram.shared == old ram.shared
+    and ram.image == old ram.image
 
   match kind {
     :load8 | :load16 | :load32 => @load(op, edit registers, edit ram, input, kind.width())

@@ -25,6 +25,13 @@ pub type Outcome = accepted | rejected | failed(Failure)
 
 pub type Registers = [u32; program.register_count + 1]
 
+// Whether the registers are as README.md says that they are at the start.
+pub spec fn are_fresh(registers: Registers, input: [u8]) -> Bool {
+  every k, value in registers {
+    value == if k == 0 { input_start } else if k == 1 { input.size } else { 0 }
+  }
+}
+
 // The machine, between two steps.
 pub data State { next: Size, steps: Size, registers: read Registers, returns: [Size], memory: [u8] }
 

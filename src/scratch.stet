@@ -88,6 +88,10 @@ pub spec fn patched(bytes: [u8], patches: [Patch]) -> [u8] {
   overwritten(patched(bytes, patches[..patches.size - 1]), last.number * patch_size, last.bytes)
 }
 
+pub proof fn patches_add_up(bytes: [u8], earlier: [Patch], later: [Patch]) {
+  claim patched(bytes, earlier + later) == patched(patched(bytes, earlier), later)
+}
+
 pub fn Scratch.new(image: Frozen<List<u8>>) -> Scratch {
   claim result.image == image and result.shared == image.value and result.contents == image.value
 

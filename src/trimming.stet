@@ -17,6 +17,8 @@ pub fn trimmed_case(edit runner: Runner, input: [u8]) -> Case {
   // that it couldn't shorten have cost as much as a new one.
   var good_bytes = input.size, wasted_steps = 0
   trimmed = shrink.trim(input, cut => {
+    invariant runner.is_along(traced)
+
     if wasted_steps > trace_cost * traced.steps() {
       traced = runner.trace(cut.before)
       (good_bytes, wasted_steps) = (cut.before.size, 0)
