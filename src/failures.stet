@@ -2,8 +2,11 @@
 import ./machine { Failure }
 import ./program { Program }
 
-// Only `confirm` makes one, so every failing case has failed on a fresh machine.
 pub type FailingCase { pub readonly input: List<u8>, pub readonly failure: Failure }
+
+pub spec fn FailingCase.is_genuine(self, parser: Frozen<Program>) -> Bool {
+  fresh_failure(parser, @input) == @failure
+}
 
 pub type Failures { pub readonly cases: List<FailingCase> }
 
@@ -15,6 +18,8 @@ pub fn Failures.wants(self, failure: Failure, size: Size) -> Bool {
 }
 
 pub fn Failures.offer(edit self, parser: Frozen<Program>, input: [u8], failure: Failure) {
+  claim every case in @cases { (old @cases).has(case) or case.is_genuine(parser) }
+
   if not @wants(failure, input.size) { return }
   case = confirm(parser, input, failure)
   match @cases.find_where(known => is_same_bug(known.failure, failure)) {
@@ -29,11 +34,15 @@ pub fn is_same_bug(a: Failure, b: Failure) -> Bool {
 }
 
 fn confirm(parser: Frozen<Program>, input: [u8], failure: Failure) -> FailingCase {
-  claim machine.run_fresh(parser, result.input) == :failed(result.failure)
+  claim result.is_genuine(parser)
 
-  if machine.run_fresh(parser, input) != :failed(failure) {
+  if fresh_failure(parser, input) != failure {
     panic("a failure didn't happen again on a fresh machine, so a reset has left something behind")
   }
 
   FailingCase { input, failure }
+}
+
+fn fresh_failure(parser: Frozen<Program>, input: [u8]) -> Failure? {
+  if machine.run_fresh(parser, input) is :failed(failure) { failure } else { none }
 }

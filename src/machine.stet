@@ -63,6 +63,7 @@ pub Path is Observer {
 }
 
 pub type Machine { pub readonly program: Frozen<Program>, memory: Memory, returns: List<Size> }
+  claim @memory.image == @program.image
 
 pub fn Machine.new(parser: Frozen<Program>) -> Machine {
   Machine { program: parser, memory: Memory(parser.image), returns: [] }
@@ -76,12 +77,20 @@ pub fn run_fresh(parser: Frozen<Program>, input: [u8]) -> Outcome {
   machine.run(input, edit unwatched)
 }
 
-// Runs the parser from its start.
-pub fn Machine.run(edit self, input: [u8], edit observer: any Observer) -> Outcome {
-  require input.size <= max_input_size
+pub fn Machine.reset(edit self) {
+  // Whatever it has run, it's then just like a new one.
+  claim self == Machine(old @program)
 
   @memory.reset()
   @returns.clear()
+}
+
+// Runs the parser from its start.
+pub fn Machine.run(edit self, input: [u8], edit observer: any Observer) -> Outcome {
+  require input.size <= max_input_size
+  claim @program == old @program
+
+  @reset()
   var registers = [u32(0); program.register_count + 1]
   registers[0] = input_start
   registers[1] = u32(input.size)

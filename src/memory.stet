@@ -51,6 +51,7 @@ pub inline fn Memory.store(edit self, at: Int, width: Width, value: u32) -> Bool
 pub fn Memory.reset(edit self) {
   // Whatever was stored, the memory is then as it was when it was new.
   claim @bytes == @image.value and @image == old @image
+  claim @dirty_pages.is_empty() and not @is_dirty.has(true)
   claim never panics
 
   for page in @dirty_pages {

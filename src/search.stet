@@ -5,10 +5,10 @@
 import parallel
 import random
 import ./code
-import ./collection { Collection }
+import ./collection { Case, Collection }
 import ./draws { Draws }
 import ./failures { FailingCase, Failures }
-import ./machine { Failure, Outcome }
+import ./machine { Failure, Machine, Outcome }
 import ./ops
 import ./program { Program }
 import ./runner { Runner }
@@ -17,6 +17,7 @@ import ./scout { Knowledge, Scout }
 import ./shelf { Shelf }
 import ./shrink
 import ./trimming
+import ./witness
 
 // Changing this changes what each seed gives.
 const runs_per_turn = 256
@@ -25,7 +26,17 @@ const runs_per_turn = 256
 const case_shelf_bytes = 64 << 20
 const sample_shelf_bytes = 8 << 20
 
-pub data Results { seed: u64, runs: Size, collection: Collection, failures: List<FailingCase> }
+pub type Results {
+  pub readonly parser: Frozen<Program>,
+  pub readonly seed: u64,
+  pub readonly runs: Size,
+  pub readonly collection: Collection,
+  pub readonly failures: List<FailingCase>,
+}
+  // On a fresh machine, every test passes and reaches what it was kept for, and every failure
+  // happens again. Both hold because each input is run there before it's kept.
+  claim every case in @collection.cases { witness.is_genuine(@parser, case) }
+  claim every case in @failures { case.is_genuine(@parser) }
 
 pub type Search {
   seed: u64,
@@ -33,7 +44,11 @@ pub type Search {
   pub readonly runs: Size,  // How many mutated inputs have been tried.
   rounds: Size,
   scouts: List<Scout>,
+  plain: Machine,  // It confirms the tests.
 }
+  claim @plain.program == @known.parser
+  claim every case in @known.collection.cases { witness.is_genuine(@known.parser, case) }
+  claim every case in @known.failures.cases { case.is_genuine(@known.parser) }
 
 // Starts from the samples, whose order doesn't matter, or from an empty input if there are none.
 pub fn Search.new(
@@ -64,6 +79,7 @@ pub fn Search.new(
     runs: 0,
     rounds: 0,
     scouts: List.filled_by(min(scout_count, turns_per_round), _ => Scout(parser, translation)),
+    plain: Machine(parser),
   }
 
   search.consider_samples()
@@ -87,7 +103,13 @@ fn Search.consider_samples(edit self) {
     trimming.trimmed_case(edit own_runner, @known.samples[number])
   })
 
-  for case in cases { @known.collection.offer(case) }
+  for case in cases { @consider_case(case) }
+}
+
+fn Search.consider_case(edit self, case: Case) {
+  if @known.collection.seen.covers(case.goals) { return }
+  witness.confirm(edit @plain, case)
+  @known.collection.offer(case)
 }
 
 // Runs rounds until one finds something or a moment has passed, or until there have been
@@ -111,7 +133,7 @@ pub fn Search.advance(edit self, max_runs: Size) uses parallel.AgendaSlots {
   @scouts = take harvest.scouts
   for proposal in take harvest.proposals {
     match take proposal {
-      :passing(case) => @known.collection.offer(case)
+      :passing(case) => @consider_case(case)
       :failing(input, failure) => consider_failure(
         edit @known.failures,
         edit @scouts[0].runner,
@@ -159,6 +181,7 @@ pub fn Search.results(take self) -> Results uses nothing {
   @scouts = []
   (@known.sample_traces, @known.case_traces) = (Shelf(0), Shelf(0))
   Results {
+    parser: @known.parser,
     seed: @seed,
     runs: @runs,
     collection: @known.collection.compacted(),
