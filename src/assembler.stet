@@ -49,6 +49,11 @@ type Assembler {
   labels: Map<Text, Label> = Map(),
   label_uses: List<(Size, Text)> = [],  // The instructions whose targets aren't filled in yet.
 }
+  claim @source.size == @code.size
+  claim every _, label in @labels { label.instruction <= @code.size }
+  claim every instruction in @code {
+    instruction.target == 0 and instruction.has_branches_below(@branches.size)
+  }
 
 pub fn assemble(source: Str) -> Program {
   var assembler = Assembler {}
@@ -113,6 +118,10 @@ fn check_memory_size(size: Int, tokens: Tokens) {
 }
 
 fn Assembler.instruction(edit self, word: Str, edit tokens: Tokens) -> Instruction {
+  claim if succeeds {
+    result.target == 0 and result.has_branches_below(@branches.size)
+  }
+
   if register_named(word) is some(result) { return @assignment(result, edit tokens) }
   if Access.from_name(word) is some(access) {
     Address { base, index } = @address(edit tokens)
@@ -243,18 +252,14 @@ fn Assembler.finish(take self) -> Program {
     }
   }
 
+  var code = copy @code
   for (at, name) in @label_uses {
+    invariant program.is_closed(code, @branches.size)
+
     label = @labels.get(name)
       else fail SourceError { line: @source[at].number, message: "there's no label {name}" }
-    @code[at].target = u32(label.instruction)
+    code[at].target = u32(label.instruction)
   }
 
-  Program {
-    code: @code,
-    source: @source,
-    branches: @branches,
-    image: Frozen.of(@image),
-    strings: @strings,
-    max_steps: @max_steps else default_max_steps,
-  }
+  Program(code, @source, @branches, @image, @strings, @max_steps else default_max_steps)
 }

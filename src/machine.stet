@@ -71,7 +71,9 @@ pub fn Machine.new(parser: Frozen<Program>) -> Machine {
 
 // Runs the input on a machine that has never run anything.
 pub fn run_fresh(parser: Frozen<Program>, input: [u8]) -> Outcome {
+  require input.size <= max_input_size
   claim terminates
+  claim never panics
 
   var machine = Machine(parser), unwatched = Path { branches: none }
   machine.run(input, edit unwatched)
@@ -98,6 +100,8 @@ pub fn Machine.run(edit self, input: [u8], edit observer: any Observer) -> Outco
   code = @program.code[..]
   var next: Size = 0
   for step in 0..@program.max_steps {
+    invariant next < code.size and every after_call in @returns { after_call < code.size }
+
     at = next
     instruction = code[at]
     next = at + 1

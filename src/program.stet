@@ -62,11 +62,39 @@ pub data Branch { line: Int, way: Way }
 
 pub data SourceLine { number: Int, text: Text }
 
-pub data Program {
-  code: List<Instruction>,
-  source: List<SourceLine>,  // It has an item for each instruction.
-  branches: List<Branch>,
-  image: Frozen<List<u8>>,  // What the memory holds at the start of a run.
-  strings: List<List<u8>>,  // The strings in its data, which it may compare a byte at a time.
-  max_steps: Size,
+pub type Program {
+  pub readonly code: List<Instruction>,
+  pub readonly source: List<SourceLine>,  // It has an item for each instruction.
+  pub readonly branches: List<Branch>,
+  pub readonly image: Frozen<List<u8>>,  // What the memory holds at the start of a run.
+  // Those in its data, which it may compare a byte at a time.
+  pub readonly strings: List<List<u8>>,
+  pub readonly max_steps: u32,
+}
+  claim is_closed(@code, @branches.size) and @source.size == @code.size
+
+// Whether no run can leave the code, or take a branch that isn't one of the first so many.
+pub spec fn is_closed(code: [Instruction], branch_count: Int) -> Bool {
+  code.last() is some(last)
+    and last.operation is :jump | :return_to_caller | :accept | :reject
+    and every instruction in code {
+      instruction.target < code.size and instruction.has_branches_below(branch_count)
+    }
+}
+
+pub spec fn Instruction.has_branches_below(self, count: Int) -> Bool {
+  (@operation != :branch or @branch + 1 < count) and (@operation != :check or @branch < count)
+}
+
+pub fn Program.new(
+  take code: List<Instruction>,
+  take source: List<SourceLine>,
+  take branches: List<Branch>,
+  take image: List<u8>,
+  take strings: List<List<u8>>,
+  max_steps: u32,
+) -> Program {
+  proved require is_closed(code, branches.size) and source.size == code.size
+
+  Program { code, source, branches, image: Frozen.of(image), strings, max_steps }
 }
