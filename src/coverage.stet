@@ -121,6 +121,7 @@ pub simd fn Hits.rewind(edit self) {
 
   var blocks = Blocks(@touched, @counts.size)
   while blocks.next() is some(start) {
+    decreases blocks.reserve()
     invariant every branch, count in @counts { count == @shared[branch] or blocks.has(branch) }
 
     @counts[start..][..block_size].copy_from(@shared[start..][..block_size])
@@ -135,6 +136,7 @@ pub simd fn Hits.clear(edit self) {
 
   var blocks = Blocks(@regions(), @counts.size)
   while blocks.next() is some(start) {
+    decreases blocks.reserve()
     invariant every branch, count in @counts {
       (count == 0 and @shared[branch] == 0) or blocks.has(branch)
     }
@@ -155,6 +157,7 @@ pub fn Hits.goals(self) -> List<Goal> {
 
   var goals = List<Goal>(), blocks = Blocks(@regions(), @counts.size)
   while blocks.next() is some(start) {
+    decreases blocks.reserve()
     invariant every branch, count in @counts {
       ranges_at(goals, branch) == if blocks.has(branch) { 0 } else { range_bit(count) }
     }
@@ -227,6 +230,7 @@ pub simd fn Coverage.extended_regions(self, hits: Hits, among: Regions) -> Regio
 
   var extended: Regions = 0, blocks = Blocks(among, @ranges.size)
   while blocks.next() is some(start) {
+    decreases blocks.reserve()
     invariant every branch, count in hits.counts {
       if is_in(among, branch) and @is_new(branch, count) {
         is_in(extended, branch) or blocks.has(branch)
@@ -256,21 +260,19 @@ pub simd fn Coverage.matches(self, hits: Hits) -> Bool {
 
 inline fn Coverage.matches_in(self, hits: Hits, among: Regions) -> Bool {
   require hits.counts.size == @ranges.size
-  claim result == every branch, count in hits.counts {
-    if is_in(among, branch) { @ranges[branch] == range_bit(count) }
+  claim result != any branch, count in hits.counts {
+    is_in(among, branch) and @ranges[branch] != range_bit(count)
   }
 
   var blocks = Blocks(among, @ranges.size)
   while blocks.next() is some(start) {
+    decreases blocks.reserve()
+    invariant every branch in 0..@ranges.size { is_in(among, branch) or not blocks.has(branch) }
     invariant every branch, count in hits.counts {
-      if is_in(among, branch) {
-        @ranges[branch] == range_bit(count) or blocks.has(branch)
-      } else {
-        not blocks.has(branch)
-      }
+      if is_in(among, branch) { @ranges[branch] == range_bit(count) or blocks.has(branch) }
     }
 
-    if any_in_block(hits.counts, @ranges, start, (reached, own) => reached ^ own) { return false }
+    if differs_in_block(hits.counts, @ranges, start) { return false }
   }
 
   true
@@ -314,6 +316,14 @@ pub spec fn ranges_at(goals: [Goal], branch: Int) -> u8 {
 pub fn Coverage.has_branch(self, branch: Int) -> Bool { @ranges[branch] != 0 }
 
 fn blank_map(branch_count: Size) -> List<u8> { List.filled(branch_count.round_up(block_size), 0) }
+
+inline fn differs_in_block(counts: [u8], ranges: [u8], start: Size) -> Bool {
+  proved require start + block_size <= counts.size, counts.size == ranges.size
+  claim result
+    == any branch in start..start + block_size { ranges[branch] != range_bit(counts[branch]) }
+
+  any_in_block(counts, ranges, start, (reached, own) => reached ^ own)
+}
 
 // Returns whether `compare` leaves a bit set for any branch in a block, given the bit for its
 // count's range and its byte in the coverage.

@@ -4,6 +4,7 @@ import ./code { Code, Entry }
 import ./coverage { Hits, Tally }
 import ./dependence { Slopes }
 import ./leeway { Held }
+import ./listing { Listing, makes_headway }
 import ./machine { Failure, Fault, Outcome, Registers, max_call_depth }
 import ./memory { Width }
 import ./ops { Kind, Op }
@@ -125,6 +126,7 @@ pub simd fn run(
 ) -> Run {
   require input.size <= machine.max_input_size
   proved require hits.counts == hits.shared and ram.contents == ram.shared
+  claim terminates
   claim hits.shared == old hits.shared
     and ram.shared == old ram.shared
     and ram.image == old ram.image
@@ -174,11 +176,13 @@ inline fn run_ops(
     and ram.image == old ram.image
 
   var registers = start.registers_for(input)
-  (all_ops, safe_depth) = (code.ops[..], code.safe_depth())
+  (all_ops, safe_depth) = (code.listing.ops[..], code.safe_depth())
+  listed: ProofOnly<Listing> = proof_only(code.listing)
   loop {
     invariant tally.shared == old tally.shared
       and ram.shared == old ram.shared
       and ram.image == old ram.image
+    decreases code.listing.reserve(now.at, now.fuel)
 
     group = all_ops[now.at..now.at + ops.max_parts]
     _ = ops.each_part(group[0].kind, (kind, place) => {
@@ -186,6 +190,7 @@ inline fn run_ops(
         kind,
         group[place],
         all_ops,
+        listed,
         safe_depth,
         input,
         edit registers,
@@ -205,6 +210,7 @@ inline fn Progress.perform(
   kind: Kind,
   op: Op,
   all_ops: [Op],
+  listed: ProofOnly<Listing>,
   safe_depth: Size,
   input: [u8],
   edit registers: Registers,
@@ -212,6 +218,13 @@ inline fn Progress.perform(
   edit ram: Scratch,
   edit tally: Tally,
 ) -> Bool {
+  proved require all_ops == listed.ops and all_ops.get(@at) == op
+  proved require makes_headway(listed.ops, listed.marks, @at, kind)
+  claim if succeeds {
+    listed.reserve(@at, @fuel) < listed.reserve(old @at, old @fuel)
+  }
+
+  claim if succeeds and result { @at == old @at + 1 }
   claim tally.shared == old tally.shared
     and ram.shared == old ram.shared
     and ram.image == old ram.image
@@ -239,6 +252,7 @@ inline fn Progress.perform(
       if @depth == 0 { fail Ending.fault(:bad_return) }
       @depth -= 1
       call = all_ops[stack[@depth]]
+      if call.kind != :call { panic("the stack has only calls") }
       @at = call.x
       @spend(Int(op.cost) - call.y)
       return false

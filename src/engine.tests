@@ -140,6 +140,6 @@ test "each combined op does what its parts do" {
     r4 = r4 & 0xf
     {count_bits}
     """
-  expect code.translate(assembler.assemble(source)).exact.ops[0].kind == kind
+  expect code.translate(assembler.assemble(source)).exact.listing.ops[0].kind == kind
   for size in 0..10 { expect_agreement(source, "0123456789".first_bytes(size)) }
 }

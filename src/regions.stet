@@ -33,6 +33,9 @@ pub spec fn Blocks.has(self, branch: Int) -> Bool {
     and (number_of(branch) != masks.first_set_bit(@left) or branch / row_size >= @row)
 }
 
+// This gets smaller with each block that it gives.
+pub spec fn Blocks.reserve(self) -> Int { (Int(@left) << 57) + max(0, @map_size - @row) }
+
 pub inline fn Blocks.new(regions: Regions, map_size: Size) -> Blocks {
   claim result.map_size == map_size
   claim every branch in 0..map_size { result.has(branch) == is_in(regions, branch) }
@@ -43,6 +46,7 @@ pub inline fn Blocks.new(regions: Regions, map_size: Size) -> Blocks {
 // Returns the first branch of the next block.
 pub inline fn Blocks.next(edit self) -> Size? {
   claim @map_size == old @map_size
+  claim result is none or @reserve() < (old self).reserve()
   claim if result is some(start) {
     start % block_size == 0 and (old self).has(start) and every branch in 0..@map_size {
       if start <= branch < start + block_size {
@@ -58,6 +62,7 @@ pub inline fn Blocks.next(edit self) -> Size? {
   }
 
   while @left != 0 {
+    invariant @reserve() <= (old self).reserve()
     invariant every branch in 0..@map_size { @has(branch) == (old self).has(branch) }
 
     start = @row * row_size + masks.first_set_bit(@left) * block_size

@@ -65,6 +65,8 @@ data Proposed { all: List<Proposal> = [], goals: Set<Goal> = Set(), failures: Li
 
 // Makes this many runs, and returns the inputs that showed something new.
 pub fn Scout.explore(edit self, known: Knowledge, runs: Size, edit draws: Draws) -> List<Proposal> {
+  claim terminates
+
   var proposed = Proposed {}
   for done in 0..runs by runs_per_parent {
     (parent, shelved) = known.choose_parent(edit draws)

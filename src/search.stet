@@ -196,6 +196,8 @@ fn consider_failure(
   input: [u8],
   failure: Failure,
 ) {
+  claim terminates
+
   if not known.wants(failure, input.size) { return }
   least = shrink.minimize(input, cut => shows_bug(runner.run(cut.after), failure))
 

@@ -5,6 +5,8 @@ const max_places = 256
 
 const longest_short_cut = 16
 
+type Length = Int where it >= 1
+
 // An input before and after some bytes were cut out of it, from `at` on.
 pub data Cut { before: [u8], after: [u8], at: Size }
 
@@ -37,8 +39,10 @@ pub fn minimize(input: [u8], is_same: fn(Cut) -> Bool) -> List<u8> {
 fn cut_where_possible(edit best: List<u8>, size: Size, stride: Size, is_same: fn(Cut) -> Bool) {
   require size >= 1, stride >= 1
 
-  var candidate = List<u8>(), at = 0, cut = size
+  var candidate = List<u8>(), at = 0, cut: Length = size
   while at < best.size {
+    decreases (max(0, best.size - at), cut)
+
     candidate.clear()
     candidate.extend(best[..at])
     candidate.extend(best[min(at + cut, best.size)..])

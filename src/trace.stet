@@ -129,6 +129,8 @@ pub fn Tracer.new(parser: Program, code: Frozen<Code>) -> Tracer {
 }
 
 pub fn Tracer.trace(edit self, edit machine: Machine, input: [u8]) -> Trace {
+  claim terminates
+
   @size = u32(input.size)
   @dependence = Dependence(@size)
   @follower.begin(input)
