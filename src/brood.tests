@@ -1,5 +1,12 @@
+import random
 import ./assembler
 import ./code
+import ./draws { Draws }
+import ./engine
+import ./machine { Failure, Machine, Path }
+import ./mutation { Material }
+import ./program { Program }
+import ./random_parsers
 
 const letters = """
   next:
@@ -38,4 +45,129 @@ test "a brood is full sooner if its children are large" {
   }
 
   expect brood.size == count
+}
+
+// How a run ended, and its hit counts unless it failed.
+data Seen { outcome: Outcome, counts: List<u8> = [] }
+
+fn seen_when_fresh(parser: Frozen<Program>, input: [u8]) -> Seen {
+  var fresh = Machine(parser), path = Path { branches: [] }
+  outcome = fresh.run(input, edit path)
+  if outcome is :failed(Failure { fault, .. }) {
+    return Seen { outcome: if fault == :out_of_steps { engine.out_of_steps } else { outcome } }
+  }
+
+  var counts = List.filled(parser.branches.size, u8(0))
+  for (branch, _, _) in path.branches else [] { counts[branch] = counts[branch].saturating_add(1) }
+  Seen { outcome, counts }
+}
+
+// A child that's misjudged seldom changes what a search finds, so this looks at every one. Each has
+// to be shown as it runs on a fresh machine, or be left to run again, or be skipped because it does
+// just what the last one that was shown does.
+fn expect_fair_screening(
+  parser: Frozen<Program>,
+  edit runner: Runner,
+  traced: Trace,
+  brood: Brood,
+) {
+  var shown = Map<List<u8>, Seen>(), latest: Seen? = none
+  runner.restart()
+  again = brood.screen(edit runner, traced, (edit used, outcome, child) => {
+    size = if outcome is :failed(_) { 0 } else { parser.branches.size }
+    seen = Seen { outcome, counts: used.hits.counts[..size] }
+    shown[child] = seen
+    latest = seen
+    false
+  })
+
+  for number in 0..brood.size {
+    if (again >> number) & 1 == 1 { continue }
+    child = brood.child(number)
+    expected = seen_when_fresh(parser, child)
+    if shown.get(child) is some(seen) { expect seen == expected } else { expect latest == expected }
+  }
+}
+
+// The parents share a runner, whose memory has stopped ignoring their pages.
+fn screen_mutants(source: Str, parents: [List<u8>], seed: u64) {
+  parser = Frozen.of(assembler.assemble(source))
+  var runner = Runner(parser, code.translate(parser.value)), draws = Draws(random.new(seed))
+  for parent in parents {
+    _ = runner.run(parent)
+    traced = runner.trace(parent)
+    material = Material {
+      parent,
+      compared: traced.compared,
+      strings: parser.strings,
+      max_size: 1024,
+    }
+
+    var brood = Brood()
+    while not brood.is_full() {
+      brood.add(
+        (edit drafts) => mutation.mutate(edit drafts, material, () => parents[0], edit draws)
+      )
+    }
+
+    expect_fair_screening(parser, edit runner, traced, brood)
+  }
+}
+
+fn random_parents(seed: u64) -> List<List<u8>> {
+  var rng = random.new(seed)
+  [rng.bytes(rng.below(100)), rng.bytes(rng.below(20))]
+}
+
+test "every mutant is screened as it would run on a fresh machine, for any parser" (seed: u64) {
+  screen_mutants(random_parsers.tangled_source(seed), random_parents(seed), seed)
+}
+
+test "so is every mutant for a parser with subroutines" (seed: u64) {
+  screen_mutants(random_parsers.forward_source(seed), random_parents(seed), seed)
+}
+
+test "so is every mutant for a parser whose map has many regions" {
+  seed = u64(each(0..12))
+  wide = random_parsers.spread_out(random_parsers.tangled_source(seed), seed)
+  screen_mutants(wide, random_parents(seed), seed)
+}
+
+// It copies letters, and then accepts if the copy's last byte is the same as its first.
+const long_copier = """
+  steps 1000000
+  buffer copied 70000
+  next:
+    r3 = u8[r0 + r2]
+    u8[copied + r2] = r3
+    if r3 < 'a' goto bad
+    r2 = r2 + stride
+    if r2 < r1 goto next
+    r3 = u8[copied + r2 - stride]
+    r4 = u8[copied]
+    if r3 != r4 goto bad
+    accept
+  bad:
+    reject
+  """
+
+test "so are changes beyond the bytes that are followed, and beyond a trace that's full" {
+  (stride, is_trace_full) = each((1, true), (257, false))
+  parser = Frozen.of(assembler.assemble("const stride {stride}\n{long_copier}"))
+  var runner = Runner(parser, code.translate(parser.value))
+  parent = "x".repeat(257 * 260 + 1)
+  _ = runner.run(parent)
+  traced = runner.trace(parent)
+  expect (traced.scopes.size == traced.checkpoints.size) == is_trace_full
+  for at in [0, 257 * 200, 65_535, 65_536, 257 * 256, 257 * 260] {
+    var brood = Brood()
+    for byte in "y!".bytes {
+      brood.add((edit drafts) => {
+        drafts.begin(parent)
+        drafts.last()[at] = byte
+      })
+    }
+
+    expect_fair_screening(parser, edit runner, traced, brood)
+  }
 }

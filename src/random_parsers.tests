@@ -70,6 +70,62 @@ fn forward_instruction(number: Int, edit rng: Rng) -> Text {
   }
 }
 
+// These try to fool a trace. They mix the input's bytes with its size, hold several bytes at once,
+// look ahead and behind, and load what they've stored in another width.
+pub fn tangled_source(seed: u64) -> Text {
+  var rng = random.new(seed)
+  var lines: List<Text> = ["buffer scratch 600", "r5 = 1", "r6 = r1 - 4", "if r1 < 5 goto done"]
+  lines.extend(["next:", pick(["if r5 >= r6 goto done", "if r6 <= r5 goto done"], edit rng)])
+  lines.extend(["r2 = u8[r0 + r5]", "r5 = r5 + 1", "r7 = r6 - r5"])
+  count = rng.between(2, line_count)
+  for number in 0..count {
+    lines.extend(["line{number}:", tangled_instruction(rng.between(number + 1, count), edit rng)])
+  }
+
+  lines.extend(["line{count}:", "goto next", "done:"])
+  for _ in 0..4 { lines.push(tangled_instruction(count + 1, edit rng)) }
+  lines.extend(["reject", "line{count + 1}:", "accept"])
+  lines.join("\n")
+}
+
+fn tangled_instruction(later_line: Int, edit rng: Rng) -> Text {
+  (result, held) = ("r{rng.between(2, 4)}", "r{rng.between(2, 4)}")
+  other =
+    pick(["r2", "r3", "r4", "r5", "r7", "r1", "0", "20", "100", "200", "0xffffff80"], edit rng)
+  (left, right) = if rng.below(2) == 0 { (held, other) } else { (other, held) }
+  width = pick(["u8", "u8", "u16", "u32"], edit rng)
+  place = "{width}[scratch + {pick(["r5", "r5 + 230", "6", "8", "255", "256"], edit rng)}]"
+  match rng.below(16) {
+    0..=2 => "{result} = {left} {pick(["+", "+", "-", "-", "&"], edit rng)} {right}"
+    3 => "{result} = {right}"
+    4..=5 => "{result} = {width}[r0 + {pick(["r5", "r5 - 1", "0"], edit rng)}]"
+    6 => "{result} = {place}"
+    7..=8 => "{place} = {left}"
+    9 => "check {left} != {right}"
+    else =>
+      "if {left} {pick(["==", "!=", "<", "<=", ">", ">="], edit rng)} {right} goto line{later_line}"
+  }
+}
+
+// Puts checks that are never reached before each `if`, so that its branches are in another block of
+// the map, or in two. Some regions then have more than one block.
+pub fn spread_out(narrow: Str, seed: u64) -> Text {
+  var rng = random.new(seed), wide = "", branches = 0
+  for number, line in narrow.lines() {
+    if line.starts_with("check") { branches += 1 }
+    if line.starts_with("if") {
+      blocks = if 0 < branches < 8192 and rng.below(2) == 0 { 64 } else { rng.between(1, 3) }
+      first = branches.round_up(128) + 128 * blocks - rng.below(3)
+      wide.add("goto past{number}\n{"check 0 == 0\n".repeat(first - branches)}past{number}:\n")
+      branches = first + 2
+    }
+
+    wide.add("{line}\n")
+  }
+
+  wide
+}
+
 fn instruction(edit rng: Rng) -> Text {
   register = "r{rng.between(2, 4)}"
   value = pick(["r1", "r2", "r3", "r4", "0", "3", "'a'", "255"], edit rng)
