@@ -12,7 +12,7 @@ import ./machine { Failure, Machine, Outcome }
 import ./ops
 import ./program { Program }
 import ./runner { Runner }
-import ./schedule { Schedule, Turn, turns_per_round }
+import ./schedule { Harvest, Schedule, Turn, turns_per_round }
 import ./scout { Knowledge, Scout }
 import ./shelf { Shelf }
 import ./shrink
@@ -117,19 +117,26 @@ fn Search.consider_case(edit self, case: Case) {
 pub fn Search.advance(edit self, max_runs: Size) uses parallel.AgendaSlots {
   require @runs < max_runs
 
-  @shelve_traces()
-  allowed = max_runs - @runs
-  scout_count = @scouts.size
-  harvest = parallel
-    .work_through(
-      Schedule(@scouts.take(), allowed.ceil_div(runs_per_turn)),
-      at_once: scout_count,
-      next: (edit schedule) => schedule.start_turn(),
-      run: (take turn) => @play(turn, allowed),
-      finish: (edit schedule, take turn) => schedule.finish_turn(turn),
-    )
-    .finish()
+  (allowed, scout_count) = (max_runs - @runs, @scouts.size)
+  planned = @plan(allowed)
+  played = parallel.work_through(
+    planned,
+    at_once: scout_count,
+    next: (edit schedule) => schedule.start_turn(),
+    run: (take turn) => @play(turn, allowed),
+    finish: (edit schedule, take turn) => schedule.finish_turn(turn),
+  )
 
+  @gather(played.finish(), allowed)
+}
+
+// The scouts go with the schedule, and come back with its harvest.
+fn Search.plan(edit self, allowed: Size) -> Schedule {
+  @shelve_traces()
+  Schedule(@scouts.take(), allowed.ceil_div(runs_per_turn))
+}
+
+fn Search.gather(edit self, take harvest: Harvest, allowed: Size) {
   @scouts = take harvest.scouts
   for proposal in take harvest.proposals {
     match take proposal {

@@ -118,14 +118,17 @@ test "the rules hold for any parser" (seed: u64) {
 
 // The samples have to be sorted by size and then by their bytes.
 fn expect_plain_finds(source: Str, samples: [Text], runs: Size, seed: u64) {
-  search = searched(source, samples, runs, seed)
-  plain = plain_search.search(
-    search.known.parser,
+  expect_as_plain(
+    searched(source, samples, runs, seed),
     samples.map(sample => copy sample.bytes),
-    seed,
     runs,
+    seed,
     32,
   )
+}
+
+fn expect_as_plain(search: Search, samples: [List<u8>], runs: Size, seed: u64, max_size: Size) {
+  plain = plain_search.search(search.known.parser, samples, seed, runs, max_size)
   expect search.inputs() == plain.cases
   expect Set.of(search.known.failures.cases.map(case => (case.input, case.failure)))
     == Set.of(plain.failing)
@@ -146,4 +149,71 @@ const json = embed "../examples/json.asm"
 test "it finds what the plain search does, for the examples" {
   expect_plain_finds(postcard.utf8_lossy(), ["PC01NAME\u{3}AdaSTMP\u{1}a"], 5000, 1)
   expect_plain_finds(json.utf8_lossy(), [`[1.5, "text"]`, `{"key": [true, null]}`], 1000, 1)
+}
+
+// In a test, `work_through` finishes each turn before it starts the next, so one scout would play
+// them all. Here all the scouts have a turn under way, and they finish in any order. Some turns
+// seem slow, which ends a schedule early.
+fn Search.advance_in_any_order(edit self, max_runs: Size, edit rng: random.Rng) {
+  allowed = max_runs - @runs
+  var planned = @plan(allowed), under_way = List<Turn>()
+  loop {
+    while planned.start_turn() is some(turn) { under_way.push(@play(turn, allowed)) }
+    if under_way.is_empty() { break }
+
+    // Taking the latest lets it get whole rounds ahead of the others.
+    var turn = under_way.remove(
+      if rng.below(8) == 0 { rng.below(under_way.size) } else { under_way.size - 1 }
+    )
+    if rng.below(50) == 0 { turn.steps = 1_000_000_000 }
+    planned.finish_turn(turn)
+  }
+
+  @gather(planned.finish(), allowed)
+}
+
+data Setup { seed: u64, runs: Size, max_size: Size, scouts: Size, shelf_bytes: Size }
+
+// The samples have to be sorted by size and then by their bytes.
+fn compared_with_plain(source: Str, samples: [List<u8>], setup: Setup) -> Search {
+  Setup { seed, runs, max_size, scouts, shelf_bytes } = setup
+  var search = Search(Frozen.of(assembler.assemble(source)), samples, seed, max_size, scouts)
+  (search.known.sample_traces, search.known.case_traces) = (Shelf(shelf_bytes), Shelf(shelf_bytes))
+  var rng = random.new(seed)
+  while search.runs < runs { search.advance_in_any_order(runs, edit rng) }
+  expect_as_plain(search, samples, runs, seed, max_size)
+  search
+}
+
+test "any number of scouts, finishing in any order, find what the plain search does" {
+  scouts = each(1, 3, 16, 100)
+  setup = Setup { seed: u64(scouts), runs: 60_000, max_size: 8, scouts, shelf_bytes: 1 << 20 }
+  _ = compared_with_plain(staircase, [[]], setup)
+}
+
+test "so they do with long inputs, and with shelves that run out of room" {
+  set_time_limit(120s)
+  shelf_bytes = each(0, 1, 1 << 26)
+  documents = List.filled_by(20, count => "[{`{"key": [1.5, "text", null]}, `.repeat(count)}0]")
+  setup = Setup { seed: 3, runs: 5000, max_size: 1024, scouts: 5, shelf_bytes }
+  search = compared_with_plain(json.utf8_lossy(), documents.map(text => copy text.bytes), setup)
+  for shelf in [search.known.sample_traces, search.known.case_traces] {
+    expect (shelf.get(0) is none) == (shelf_bytes == 0)
+    expect (shelf.get(19) is none) == (shelf_bytes <= 1)
+  }
+}
+
+test "so they do where a parent's children don't fit in one brood" {
+  source = "if r1 < 5000 goto done\nr2 = u16[r0 + 4000]\nif r2 > 0x7000 goto done\ncheck r2 != 0\ndone:\naccept"
+  setup = Setup { seed: 1, runs: 5000, max_size: each(100, 6000), scouts: 3, shelf_bytes: 1 << 20 }
+  _ = compared_with_plain(source, [List.filled(5000, 1)], setup)
+}
+
+test "so they do where the map has many regions" {
+  seed = u64(each(0..6))
+  var rng = random.new(seed)
+  source = random_parsers.spread_out(random_parsers.tangled_source(seed), seed)
+  setup = Setup { seed, runs: 5000, max_size: 100, scouts: 4, shelf_bytes: 1 }
+  search = compared_with_plain(source, [rng.bytes(10), rng.bytes(80)], setup)
+  expect search.known.parser.branches.size > 8192
 }
