@@ -72,8 +72,16 @@ pub inline fn Dependence.compare(edit self, instruction: Instruction, left: u32,
   @keep_within(difference, slope, low, high)
 }
 
+spec fn answer_to(comparison: Comparison, difference: Int) -> Bool {
+  has_bit(comparison, if difference < 0 { 0 } else if difference == 0 { 1 } else { 2 })
+}
+
 // Returns the run of differences around this one for which the comparison has the same answer.
 pub inline fn same_answers(comparison: Comparison, difference: Int) -> (Int, Int) {
+  claim every other in result.0..=result.1 {
+    answer_to(comparison, other) == answer_to(comparison, difference)
+  }
+
   far = 1 << 32
   changes_below = (comparison ^ (comparison >> 1)) & 0b01 != 0  // Between -1 and 0.
   changes_above = (comparison ^ (comparison >> 1)) & 0b10 != 0  // Between 0 and 1.

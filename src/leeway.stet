@@ -14,11 +14,22 @@ const max_bytes = 1 << 16
 // `spans`. Both lists are padded to whole windows.
 pub type Leeway { lows: List<u8>, spans: List<u8>, size: Size }
 
+spec fn Leeway.allows(self, at: Int, input: [u8]) -> Bool {
+  input.get(at) is some(byte)
+    and @lows.get(at) is some(low)
+    and @spans.get(at) is some(span)
+    and byte -% low <= span
+}
+
 // Returns how many of an input's first bytes are within the leeway. `padded` has the input, and
 // then at least a window more.
 pub inline fn Leeway.fitting_bytes(self, padded: [u8], size: Size) -> Size {
+  claim result <= min(size, @size) and every at in 0..result { @allows(at, padded) }
+
   limit = min(size, @size)
   for at in 0..limit by window_size {
+    invariant every earlier in 0..at { @allows(earlier, padded) }
+
     (bytes, lows, spans) =
       (padded[at..][..window_size], @lows[at..][..window_size], @spans[at..][..window_size])
     misfits = masks.bitmask_x64(k => bytes[k] -% lows[k] > spans[k])

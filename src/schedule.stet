@@ -15,14 +15,23 @@ pub type Schedule {
   idle: List<Scout>,
   next: Size = 0,
   end: Size,
+  first_end: ProofOnly<Size>,
   steps: Int = 0,
   finds: List<(Size, List<Proposal>)> = [],
 }
+  // However the turns are timed, no round is cut short, and no turn counts if an earlier round
+  // found something that it should have had to go on.
+  claim @end == @first_end or (@end < @first_end and @end % turns_per_round == 0)
+  claim every (number, _) in @finds { (@end - 1) / turns_per_round <= number / turns_per_round }
 
 pub data Turn { number: Size, scout: Scout, proposals: List<Proposal> = [], steps: Int = 0 }
 
 pub fn Schedule.new(take scouts: List<Scout>, turns: Size) -> Schedule {
-  Schedule { idle: scouts, end: min(turns, max_rounds * turns_per_round) }
+  claim result.first_end == turns
+    or (result.first_end < turns and result.first_end % turns_per_round == 0)
+
+  end = min(turns, max_rounds * turns_per_round)
+  Schedule { idle: scouts, end, first_end: proof_only(end) }
 }
 
 pub fn Schedule.start_turn(edit self) -> Turn? {
@@ -33,6 +42,10 @@ pub fn Schedule.start_turn(edit self) -> Turn? {
 }
 
 pub fn Schedule.finish_turn(edit self, take turn: Turn) {
+  claim @finds
+    == old @finds
+      + if (old turn.proposals).is_empty() { [] } else { [(old turn.number, old turn.proposals)] }
+
   Turn { number, scout, proposals, steps } = take turn
   @idle.push(scout)
   @steps += steps
@@ -47,6 +60,8 @@ pub fn Schedule.finish_turn(edit self, take turn: Turn) {
 pub data Harvest { scouts: List<Scout>, turns: Size, proposals: List<Proposal> }
 
 pub fn Schedule.finish(take self) -> Harvest {
+  claim result.turns == old @end
+
   Schedule { idle, end, finds, .. } = take self
   var proposals = List<Proposal>()
   for (number, found) in take finds.sorted_by(((number, _)) => number) {

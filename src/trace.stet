@@ -53,8 +53,16 @@ pub inline fn Trace.checkpoint_for(self, shared: Size, size: Size) -> Size {
   @checkpoints_for([u32(shared)], [u32(size)])[0]
 }
 
+spec fn Trace.suits(self, number: Int, shared: u32, size: u32) -> Bool {
+  @scopes.get(number) is some(scope)
+    and scope.bytes_read <= shared
+    and scope.smallest <= size <= scope.largest
+}
+
 // Makes several such searches side by side, so that each doesn't wait for its own loads.
 pub inline fn Trace.checkpoints_for<n>(self, shared: [u32; n], sizes: [u32; n]) -> [u32; n] {
+  claim every k, number in result { number == 0 or @suits(number, shared[k], sizes[k]) }
+
   var firsts = [u32(0); n], count = @scopes.size
   while count > 1 {
     half = count / 2
