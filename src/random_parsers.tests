@@ -107,6 +107,42 @@ fn tangled_instruction(later_line: Int, edit rng: Rng) -> Text {
   }
 }
 
+// These have no shape at all. They jump into subroutines and out of them, return without a call, go
+// round empty loops, and may have no memory or no steps.
+pub fn wild_source(seed: u64) -> Text {
+  var rng = random.new(seed)
+  var lines: List<Text> = [
+    "steps {pick(["{rng.below(60)}", "1500"], edit rng)}",
+    "buffer scratch {pick(["0", "3", "257"], edit rng)}",
+  ]
+  count = rng.between(1, 40)
+  for number in 0..count {
+    lines.extend(["line{number}:", wild_instruction(count, edit rng)])
+  }
+
+  lines.push(pick(["accept", "return", "goto line{rng.below(count)}"], edit rng))
+  lines.join("\n")
+}
+
+fn wild_instruction(count: Int, edit rng: Rng) -> Text {
+  values: List<Text> = ["r0", "r1", "r2", "r15", "0", "1", "255", "0x80000000", "0xffffffff"]
+  (left, right) = (pick(values, edit rng), pick(values, edit rng))
+  (result, label) = (pick(values[..4], edit rng), "line{rng.below(count)}")
+  condition = "{left} {pick(["==", "!=", "<", "<=", ">", ">="], edit rng)} {right}"
+  place = "{pick(["u8", "u16", "u32"], edit rng)}[{pick(["r0", "scratch"], edit rng)} + {left}]"
+  match rng.below(20) {
+    0..=2 => "{result} = {left} {pick(["+", "-", "*", "/", "%", "&", "|", "^", "<<", ">>"], edit rng)} {right}"
+    3 => "{result} = {place}"
+    4 => "{place} = {right}"
+    5..=8 => "if {condition} goto {label}"
+    9 => "check {condition}"
+    10..=11 => "goto {label}"
+    12..=15 => "call {label}"
+    16..=18 => "return"
+    else => pick(["accept", "reject"], edit rng)
+  }
+}
+
 // Puts checks that are never reached before each `if`, so that its branches are in another block of
 // the map, or in two. Some regions then have more than one block.
 pub fn spread_out(narrow: Str, seed: u64) -> Text {

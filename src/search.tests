@@ -139,6 +139,10 @@ test "it finds what the plain search does, for any parser" (seed: u64) {
   expect_plain_finds(random_parsers.forward_source(seed), ["sample", "another sample"], 100, seed)
 }
 
+test "it survives a parser of any shape, and finds what the plain search does" (seed: u64) {
+  expect_plain_finds(random_parsers.wild_source(seed), ["", "sample"], 20, seed)
+}
+
 test "it finds what the plain search does, over several rounds" {
   expect_plain_finds(staircase, ["abcd"], 20_000, 1)
 }

@@ -1,0 +1,57 @@
+#!/bin/sh
+# Whatever a parser does, the built program, $PROGRAM, has to survive it and say what happened.
+set -eu
+
+# Searches the parser on standard input. It has to save just this failure, which `run` then repeats.
+expect_failure() {
+  cat > parser.asm
+  rm -rf found
+  code=0
+  "$PROGRAM" find parser.asm --runs 300 --out found > out 2> err || code=$?
+  if [ "$code" != 1 ] || [ "$(ls found/failures)" != "$1" ]; then
+    echo "expected only $1, but got exit code $code: $(cat out err)"
+    exit 1
+  fi
+
+  sed -n 's|^  failures/|found/failures/|p' out > reported
+  "$PROGRAM" run parser.asm found/failures | diff reported -
+}
+
+printf 'steps 0\naccept\n' | expect_failure line-2-out-of-steps
+printf 'a:\ngoto a\n' | expect_failure line-2-out-of-steps
+printf 'a:\ncall a\naccept\n' | expect_failure line-2-calls-too-deep
+printf 'call a\na:\nreturn\n' | expect_failure line-3-bad-return
+printf 'r2 = u32[0xfffffffe]\naccept\n' | expect_failure line-1-bad-load
+printf 'r2 = u32[r0 - 2]\naccept\n' | expect_failure line-1-bad-load
+printf 'buffer b 8\nu32[b - 2] = 1\naccept\n' | expect_failure line-2-bad-store
+
+# It reads and dirties every page of the largest memory, and then steps over its end.
+expect_failure line-5-bad-store << 'END'
+steps 1000000
+buffer all 0x1000000
+next:
+r3 = u8[all + r2]
+u16[all + r2 + 255] = 1
+r2 = r2 + 256
+goto next
+END
+
+# It changes its calls and its memory between any two checkpoints, and never stops.
+expect_failure line-5-out-of-steps << 'END'
+steps 999900
+buffer all 1024
+again:
+down:
+r2 = r2 + 4
+u32[all + r2] = r1
+if r2 == 1000 goto up
+call down
+up:
+r2 = r2 - 4
+if r2 == 0 goto again
+return
+END
+
+# These have 100,000 gotos in a row, and 100,000 subroutines that each call the next.
+seq 100000 | sed 's/.*/goto a&\na&:/; $a return' | expect_failure line-200001-out-of-steps
+seq 100000 | sed 's/.*/call a&\nreturn\na&:/; $a return' | expect_failure line-769-calls-too-deep
