@@ -171,3 +171,62 @@ test "so are changes beyond the bytes that are followed, and beyond a trace that
     expect_fair_screening(parser, edit runner, traced, brood)
   }
 }
+
+// Screens small changes to an input whose first two bytes are loaded into r2 and r3. There's a
+// checkpoint after the `early` lines, and the `late` ones run only if the third byte is a ?.
+fn screen_around_checkpoint(early: Str, late: Str) {
+  source = """
+    buffer cells 16
+      r2 = u8[r0]
+      r3 = u8[r0 + 1]
+      {early}
+    wait:
+      r9 = r9 + 1
+      if r9 < 15 goto wait
+      r9 = u8[r0 + 2]
+      if r9 != '?' goto yes
+      {late}
+      reject
+    yes:
+      accept
+    """
+  parser = Frozen.of(assembler.assemble(source))
+  var runner = Runner(parser, code.translate(parser.value)), brood = Brood()
+  for value in [u8(0), 7, 50, 100, 120, 255] {
+    brood.add((edit drafts) => drafts.begin([value, 50, '?', 0, 0, 0]))
+    brood.add((edit drafts) => drafts.begin([100, value, '?', 0, 0, 0]))
+  }
+
+  for more in [0, 2, 4, 5, 6, 60, 110] {
+    brood.add((edit drafts) => drafts.begin(concat([[100, 50, '?'], "-".repeat(more)])))
+  }
+
+  for third in "?.".bytes {
+    parent: [u8] = [100, 50, third, 0, 0, 0]
+    _ = runner.run(parent)
+    expect_fair_screening(parser, edit runner, runner.trace(parent), brood)
+  }
+}
+
+test "so is each way to mix bytes, the size and a number, and then compare the result" {
+  (operator, symbol) = (each("+", "-", "&"), each("==", "<"))
+  values = ["r1", "r2", "r3", "8"]
+  (left, right, other) = (values[each(0..4)], values[each(0..4)], values[each(0..4)])
+
+  // A checkpoint can hold only two bytes, and pins any others.
+  for dropped in ["", "r2 = 100", "r3 = 100"] {
+    early = "r4 = {left} {operator} {right}\n{dropped}"
+    screen_around_checkpoint(early, "if r4 {symbol} {other} goto yes")
+    screen_around_checkpoint(early, "if {other} {symbol} r4 goto yes")
+  }
+}
+
+// Adding this to a byte can change all four bytes of the sum. A patch ends at the eighth cell.
+test "so is each way for a store and a load to overlap" {
+  (stored, loaded) = (each("u8", "u16", "u32"), each("u8", "u16", "u32"))
+  store = "r2 = r2 + 0xffff90\n{stored}[cells + {each(5..9)}] = r2"
+  load = "r4 = {loaded}[cells + {each(5..10)}]"
+  late = "r4 = r4 % 13\nagain:\nif r4 == 0 goto yes\nr4 = r4 - 1\ngoto again"
+  screen_around_checkpoint(store, "{load}\n{late}")
+  screen_around_checkpoint("{store}\n{load}", late)
+}

@@ -160,3 +160,10 @@ test "resuming gives what a whole run gives, when calls nest nearly as deep as t
   children = [parent, "(" + parent, "(" + parent + ")", parent + ")"].map(text => copy text.bytes)
   _ = skipped_steps(source, parent, children)
 }
+
+test "a trace doesn't depend on what was traced before" (seed: u64, earlier: List<u8>) {
+  source = random_parsers.tangled_source(seed)
+  var used = runner_for(source), unused = runner_for(source)
+  _ = used.trace(earlier)
+  expect used.trace(document) == unused.trace(document)
+}

@@ -195,6 +195,21 @@ test "any number of scouts, finishing in any order, find what the plain search d
   _ = compared_with_plain(staircase, [[]], setup)
 }
 
+test "so they do where the finds are several rounds apart" {
+  // Borrowing doesn't help to guess a hash.
+  guesses = List.filled_by(8, number => "if r2 == {100 + number} goto done").join("\n")
+  source = "r2 = u32[r0]\nr2 = r2 * 0x9e3779b1\nr2 = r2 >> 18\n{guesses}\ndone:\naccept"
+  setup = Setup {
+    seed: u64(each(1..4)),
+    runs: 80_000,
+    max_size: 4,
+    scouts: 3,
+    shelf_bytes: 1 << 20,
+  }
+
+  expect compared_with_plain(source, [[1, 2, 3, 4]], setup).inputs().size > 2
+}
+
 test "so they do with long inputs, and with shelves that run out of room" {
   set_time_limit(120s)
   shelf_bytes = each(0, 1, 1 << 26)

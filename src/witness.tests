@@ -17,7 +17,6 @@ const marker = """
   """
 
 fn is_confirmed(input: Str, goals: [(u32, u8)]) -> Bool {
-  sim.allow_panics(1)
   case = Case {
     input: input.bytes,
     goals: goals.map(((branch, ranges)) => Goal { branch, ranges }),
@@ -35,16 +34,21 @@ fn is_confirmed(input: Str, goals: [(u32, u8)]) -> Bool {
   true
 }
 
+fn expect_refusal(input: Str, goals: [(u32, u8)]) {
+  sim.allow_panics(1)
+  expect not is_confirmed(input, goals)
+}
+
 test "a test is confirmed, in whatever order its goals come" {
   expect is_confirmed("a", [(0, 1)])
   expect is_confirmed("abcde", [(1, 8), (0, 1)])
   expect is_confirmed("x".repeat(1000), [(0, 1), (1, 128)])
 }
 
-test "a test that fails isn't confirmed" { expect not is_confirmed("!", [(0, 1)]) }
+test "a test that fails isn't confirmed" { expect_refusal("!", [(0, 1)]) }
 
 test "nor is one that reaches less than its goals, or another range" {
-  expect not is_confirmed(each("a", "abcd"), [(0, 1), (1, 8)])
+  expect_refusal(each("a", "abcd"), [(0, 1), (1, 8)])
 }
 
-test "nor is one that reaches more" { expect not is_confirmed("ab", [(0, 1)]) }
+test "nor is one that reaches more" { expect_refusal("ab", [(0, 1)]) }
