@@ -53,6 +53,7 @@ pub simd fn Brood.screen(
   var wanted: u64 = 0
   in_order = sorted(@keys(traced), @size)
   for key in in_order[..@size] {
+    // `is_wanted` mustn't put the runner on another trace.
     invariant runner.is_along(traced)
 
     (checkpoint, number) = (u32(key) / max_children, u32(key) % max_children)

@@ -81,17 +81,7 @@ pub inline fn Hits.share(edit self, changes: [Count]) -> Regions {
   claim every branch, count in @shared { count == (old @shared)[branch] or is_in(result, branch) }
 
   var changed: Regions = 0
-  for done, change in changes {
-    invariant every branch, count in @shared {
-      count == count_after((old @shared)[branch], changes[..done], branch)
-    }
-
-    invariant every branch, count in @shared {
-      count == (old @shared)[branch] or is_in(changed, branch)
-    }
-
-    invariant every branch, count in @counts { count == @shared[branch] or is_in(@touched, branch) }
-
+  for change in changes {
     @counts[change.branch] = change.hits
     @shared[change.branch] = change.hits
     changed |= region_of(change.branch)
@@ -109,11 +99,6 @@ pub spec fn count_after(first: u8, changes: [Count], branch: Int) -> u8 {
   } else {
     count_after(first, changes[..changes.size - 1], branch)
   }
-}
-
-pub proof fn changes_add_up(earlier: [Count], later: [Count], branch: Int) {
-  claim count_after(0, earlier + later, branch)
-    == count_after(count_after(0, earlier, branch), later, branch)
 }
 
 pub simd fn Hits.rewind(edit self) {
@@ -204,8 +189,6 @@ pub spec fn Coverage.is_within(self, whole: Coverage) -> Bool {
 pub proof fn growing_makes_nothing_new(earlier: Coverage, later: Coverage, branch: Int, count: u8) {
   require earlier.is_within(later)
   claim if later.is_new(branch, count) { earlier.is_new(branch, count) }
-
-  if 0 <= branch < earlier.ranges.size { prove earlier.ranges[branch] & ~later.ranges[branch] == 0 }
 }
 
 // Returns whether the run reached a new branch or a new range of hit counts.
@@ -235,10 +218,6 @@ pub simd fn Coverage.extended_regions(self, hits: Hits, among: Regions) -> Regio
       if is_in(among, branch) and @is_new(branch, count) {
         is_in(extended, branch) or blocks.has(branch)
       }
-    }
-
-    invariant if extended != 0 {
-      any branch, count in hits.counts { @is_new(branch, count) }
     }
 
     if any_in_block(hits.counts, @ranges, start, (reached, seen) => reached & ~seen) {
@@ -341,11 +320,6 @@ inline fn any_in_block(counts: [u8], ranges: [u8], start: Size, compare: fn(u8, 
     }
 
     for k in 0..word_size {
-      invariant (any lane in found { lane != 0 })
-        == any branch in start..start + word * word_size + k {
-          compare(range_bit(counts[branch]), ranges[branch]) != 0
-        }
-
       at = word * word_size + k
       found[k] |= compare(range_of(block_counts[at]), block_ranges[at])
     }

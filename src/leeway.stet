@@ -28,8 +28,6 @@ pub inline fn Leeway.fitting_bytes(self, padded: [u8], size: Size) -> Size {
 
   limit = min(size, @size)
   for at in 0..limit by window_size {
-    invariant every earlier in 0..at { @allows(earlier, padded) }
-
     (bytes, lows, spans) =
       (padded[at..][..window_size], @lows[at..][..window_size], @spans[at..][..window_size])
     misfits = masks.bitmask_x64(k => bytes[k] -% lows[k] > spans[k])

@@ -62,7 +62,6 @@ pub inline fn Blocks.next(edit self) -> Size? {
   }
 
   while @left != 0 {
-    invariant @reserve() <= (old self).reserve()
     invariant every branch in 0..@map_size { @has(branch) == (old self).has(branch) }
 
     start = @row * row_size + masks.first_set_bit(@left) * block_size

@@ -124,11 +124,6 @@ pub inline fn Runner.resume(edit self, traced: Trace, number: Size, input: [u8])
 
   spec more_counts = traced.counts.first_items(checkpoint.counts_end)[@counts_end..]
   spec more_patches = traced.patches.first_items(checkpoint.patches_end)[@patches_end..]
-  prove every branch, count in @hits.shared {
-    count_after(count, more_counts, branch) == count_after(0, @counts + more_counts, branch)
-  } by {
-    coverage.changes_add_up(@counts, more_counts, branch)
-  }
 
   proof scratch.patches_add_up(@memory.image.value, @patches, more_patches)
 
@@ -166,10 +161,6 @@ pub inline fn Runner.extends(edit self, seen: Coverage) -> Bool {
     if @screened is some(earlier) {
       coverage.growing_makes_nothing_new(earlier, seen, branch, count)
     }
-  }
-
-  prove every branch, count in @hits.counts {
-    if seen.is_new(branch, count) { is_in(@suspects | @hits.touched, branch) }
   }
 
   touched = @hits.touched

@@ -151,12 +151,7 @@ pub inline fn Scratch.rewind(edit self, patches: [Patch]) {
   claim @shared == patched(old @shared, patches) and @contents == @shared and @image == old @image
 
   @undo_stores()
-  for done, patch in patches {
-    invariant @shared == patched(old @shared, patches[..done]) and @contents == @shared
-    invariant @saved_pages.is_empty() and @image == old @image
-
-    @apply(patch)
-  }
+  for patch in patches { @apply(patch) }
 }
 
 inline fn Scratch.undo_stores(edit self) {
@@ -164,19 +159,10 @@ inline fn Scratch.undo_stores(edit self) {
   claim @saved_pages.is_empty()
 
   for done, saved in @saved_pages {
-    invariant every page, state in @states {
-      (state == :ignored) == ((old @states)[page] == :ignored)
-    }
-
     invariant every at, byte in @shared {
       @states[at / page_size] is :ignored | :saved or @bytes[at] == byte
     }
 
-    invariant every at, byte in @shared {
-      @states[at / page_size] != :clean or byte == @image.value[at]
-    }
-
-    invariant every page, state in @states { state != :patched or @patched_pages.has(page) }
     invariant every page, state in @states {
       state != :saved or any later in done..@saved_pages.size { @saved_pages[later].number == page }
     }
@@ -212,18 +198,10 @@ pub simd fn Scratch.reset(edit self) {
   claim @contents == @image.value and @shared == @image.value and @image == old @image
 
   @undo_stores()
-  for page in @wanted_pages {
-    invariant every other, state in @states { state != :patched or @patched_pages.has(other) }
-
-    @patched_pages.push(page)
-  }
+  for page in @wanted_pages { @patched_pages.push(page) }
 
   @wanted_pages.clear()
   for done, page in @patched_pages {
-    invariant every number, is_sure in @is_sure {
-      if is_sure { @states[number / patches_per_page] != :ignored }
-    }
-
     invariant every at, byte in @image.value {
       @states[at / page_size] != :clean or @bytes[at] == byte
     }
