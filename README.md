@@ -74,31 +74,50 @@ the front, and only adds, subtracts and compares its size. The checkpoints take 
 | 9,500 lines for 500 kinds of record, which ends with 3,580 tests | 3.5 s | 62 MB |
 
 So there are two ways to run a parser. The plain machine, in src/machine.stet, is what `run` uses, and
-it confirms every failure. The search runs its mutated inputs on the engine, in src/engine.stet.
+it confirms every test and failure. The search runs its mutated inputs on the engine, in
+src/engine.stet.
 
 ## How far it's checked
 **Proved**
-- Given each input's hit counts, every test in a collection reaches a branch or a range that no
-  earlier one does, and an input that does reach one is never turned away by the collection.
-- The lookup that turns a hit count into its range is right for every count.
+- Every test in a collection is kept for a branch or a range that no earlier one was, and the
+  collection never turns away an input that's offered for a new one.
 - Making a collection compact loses no branch or range.
-- After any stores, a reset leaves the plain machine's memory exactly as it was when new.
-- A run on a fresh machine always ends.
+- Given a run's hit counts, scanning the map a word at a time gives the same answers as going a
+  branch at a time. That covers whether a sample or a mutated input reached something new, which
+  ranges it reached, and whether a trimmed input reached the same. Counting the hits is only tested.
+- After any run, a reset leaves the plain machine just like a new one.
+- No run on the engine sees what an earlier one left behind. A run from the start gets fresh
+  registers, memory and hit counts, and no calls. One from a checkpoint gets just what the checkpoint
+  has. That the checkpoint is right is only tested.
+- A load from the engine's memory gives what a plain memory would, or else marks the run as
+  doubtful. Making such a run again is only tested.
+- No parser that assembles can crash a run on a fresh plain machine, which is what `run` uses.
+- Every run ends, on the plain machine, on the engine and while it's traced. So does each turn of 256
+  runs, with its mutating and trimming, and the shrinking of a failure. Except on a fresh plain
+  machine, that doesn't rule out ending in a crash. Nor does it say how long they take.
+- However the cores are timed, the search never stops partway through a round unless `--runs` does,
+  and if a round finds something, any later rounds that were begun early don't count.
 - The command writes files only by saving one new folder, and never asks to replace a full one.
 
-**Checked on every call:** a failure is saved only after it has happened again on a fresh machine.
+**Checked on every call.** It's proved that these can't be skipped. If one fails, that's a bug in
+burrow, which then stops and saves nothing.
+- A failure is kept only after it has happened again on a fresh machine.
+- A test is kept only after its trimmed bytes have passed on the plain machine, and reached just the
+  branches and ranges that it's kept for. That machine is reused, and is proved to answer as a fresh
+  one would.
+- Every loop in the engine's translation of a parser uses up steps. The proof that its runs end rests
+  on this.
 
 **Only tested**
-- The assembler, the machine's instructions, the resetting of its registers, and that no parser can
-  crash the command.
-- That the engine does what the plain machine does, from the start or from a checkpoint, and that its
-  own memory is put back between runs.
-- That the search finds just what a plain one does, which runs every input on a fresh machine.
-- Counting hits, and that a saved test's bytes give the counts that it was kept for.
-- That scanning the map a word at a time gives the same answers as going a branch at a time, so that
-  an input that reaches something new is offered to the collection.
+- The assembler, the machine's instructions, and that no parser can crash the assembler or `find`.
+- That the engine does what the plain machine does, from the start or from a checkpoint, and that an
+  input that's skipped would have done nothing new. A mistake there could lose a find, but couldn't
+  save a wrong test or failure. The tests compare each mutated input with its run on a fresh machine.
+- That the search finds just what a plain one does, which runs every input on a fresh machine. That's
+  tried with inputs of 5,000 bytes, maps of over 8,192 branches, and no room for checkpoints.
+- That the same seed gives the same results, with up to 16 turns under way that finish in any order.
+  The compiler does check that the search can't read a clock, a file or the system's random numbers.
 - That no test in the compact collection could be dropped.
-- That the same seed gives the same results, whichever core finishes first. The compiler does check
-  that the search can't read a clock, a file or the system's random numbers.
-- That the folder appears whole or not at all, even after a kill or a power cut.
-- Mutating, borrowing and shrinking.
+- That the saved files have the bytes that were checked, and that the folder appears whole or not at
+  all, even after a kill or a power cut.
+- What mutating, borrowing and shrinking make.
