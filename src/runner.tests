@@ -167,3 +167,24 @@ test "a trace doesn't depend on what was traced before" (seed: u64, earlier: Lis
   _ = used.trace(earlier)
   expect used.trace(document) == unused.trace(document)
 }
+
+// It always ends, but it would go round forever if its table were zeros.
+const strider = """
+  steps 1000000
+  data widths 1, 2, 3, 4
+  next:
+    if r2 >= r1 goto done
+    r3 = u8[r0 + r2]
+    r3 = r3 & 3
+    r3 = u8[widths + r3]
+    r2 = r2 + r3
+    goto next
+  done:
+    accept
+  """
+
+test "a short run stays short, however many steps it's allowed" {
+  var runner = runner_for(strider)
+  expect runner.run([0]) == :accepted
+  expect runner.steps < 20
+}
