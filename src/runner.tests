@@ -1,5 +1,8 @@
 import random
 import ./assembler
+import ./machine { Observer }
+import ./memory { Width }
+import ./program { Instruction }
 import ./random_parsers
 
 fn runner_for(source: Str) -> Runner {
@@ -187,4 +190,46 @@ test "a short run stays short, however many steps it's allowed" {
   var runner = runner_for(strider)
   expect runner.run([0]) == :accepted
   expect runner.steps < 20
+}
+
+// Counts the steps that a run on the machine completes.
+type StepCounter { steps: Int = 0 }
+
+StepCounter is Observer {
+  fn on_compute(edit self, _instruction: Instruction) { @steps += 1 }
+  fn on_load(edit self, _instruction: Instruction, _address: u32, _width: Width) { @steps += 1 }
+  fn on_store(edit self, _instruction: Instruction, _at: Size, _width: Width) { @steps += 1 }
+  fn on_jump(edit self, state: machine.State) { @steps = state.steps }
+
+  fn on_branch(edit self, _instruction: Instruction, _branch: Size, _left: u32, _right: u32) {
+    @steps += 1
+  }
+}
+
+// The runner starts out ignoring every page, and later has patches that are stale.
+fn expect_no_extra_steps(source: Str, seed: u64) {
+  var runner = runner_for(source), rng = random.new(seed)
+  parent = rng.bytes(30)
+  traced = runner.trace(parent)
+  for _ in 0..10 {
+    var child = copy parent, counter = StepCounter {}
+    for _ in 0..3 { child[rng.below(30)] ^= u8(1 << rng.below(8)) }
+    if runner.machine.run(child, edit counter) is :failed(failure)
+        and failure.fault == :out_of_steps {
+      continue
+    }
+
+    shared = traced.leeway.fitting_bytes(child + List.filled(64, u8(0)), child.size)
+    number = min(traced.checkpoint_for(shared, child.size), traced.checkpoints.size - 1)
+    steps_before = runner.steps
+    _ = runner.resume(traced, number, child)
+    expect traced.checkpoints[number].start.steps + runner.steps - steps_before <= counter.steps
+    runner.restart()
+  }
+}
+
+test "even a doubtful run goes no further than the machine does, for any parser" (seed: u64) {
+  expect_no_extra_steps(random_parsers.source(seed), seed)
+  expect_no_extra_steps(random_parsers.forward_source(seed), seed)
+  expect_no_extra_steps(random_parsers.tangled_source(seed), seed)
 }
