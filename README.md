@@ -89,8 +89,8 @@ src/engine.stet.
 - No run on the engine sees what an earlier one left behind. A run from the start gets fresh
   registers, memory and hit counts, and no calls. One from a checkpoint gets just what the checkpoint
   has. That the checkpoint is right is only tested.
-- A load from the engine's memory gives what a plain memory would, or else marks the run as
-  doubtful. Making such a run again is only tested.
+- A load from the engine's memory gives what a plain memory would, or else gives no number at
+  all. Stopping such a run, and making it again, is only tested.
 - No parser that assembles can crash a run on a fresh plain machine, which is what `run` uses.
 - Every run ends, on the plain machine, on the engine and while it's traced. So does each turn of 256
   runs, with its mutating and trimming, and the shrinking of a failure. Except on a fresh plain

@@ -58,8 +58,8 @@ pub simd fn Brood.screen(
 
     (checkpoint, number) = (u32(key) / max_children, u32(key) % max_children)
     child = @child(number)
-    run = runner.resume(traced, checkpoint, child)
-    if run.is_doubtful or is_wanted(edit runner, run.outcome, child) {
+    resumed = runner.resume(traced, checkpoint, child)
+    if resumed is not some(outcome) or is_wanted(edit runner, outcome, child) {
       wanted |= u64(1) << number
     } else if checkpoint == traced.checkpoints.size {
       // This child did all that its parent did, and so would the rest.

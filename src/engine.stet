@@ -108,12 +108,11 @@ data Progress {
   at: Size,
   fuel: Fuel,  // The steps that are left, plus the position of the op at `at`.
   depth: Size,
-  is_doubtful: Bool = false,
 }
 
-// A run is doubtful if it has loaded what its memory wasn't sure of, or gone beyond its code's safe
-// depth. Then nothing about it can be trusted.
-pub data Run { outcome: Outcome, steps: Int, is_doubtful: Bool }
+// A run stops in doubt, with no outcome, if it would load what its memory isn't sure of, or go
+// beyond its code's safe depth.
+pub data Run { outcome: Outcome?, steps: Int }
 
 // The stack, the memory and the hits have to be as they were at `start`.
 pub simd fn run(
@@ -147,17 +146,17 @@ pub simd fn run(
   Run {
     outcome: if steps_left > 0 { ending.outcome(origin.instruction) } else { out_of_steps },
     steps: if ending == :out_of_fuel { max(allowed, 0) } else { allowed - steps_left },
-    is_doubtful: progress.is_doubtful,
   }
 }
 
-type Ending = accepted | rejected | out_of_fuel | fault(Fault)
+type Ending = accepted | rejected | out_of_fuel | in_doubt | fault(Fault)
 
-inline fn Ending.outcome(self, instruction: Size) -> Outcome {
+inline fn Ending.outcome(self, instruction: Size) -> Outcome? {
   match self {
     :accepted => :accepted
     :rejected => :rejected
     :out_of_fuel => out_of_steps
+    :in_doubt => none
     :fault(fault) => :failed(Failure { fault, instruction })
   }
 }
@@ -230,7 +229,7 @@ inline fn Progress.perform(
     and ram.image == old ram.image
 
   match kind {
-    :load8 | :load16 | :load32 => @load(op, edit registers, edit ram, input, kind.width())
+    :load8 | :load16 | :load32 => load(op, edit registers, edit ram, input, kind.width())
     :store8 | :store16 | :store32 => store(op, registers, edit ram, kind.width())
     :test => return @branch(op, registers[op.a] -% op.x <= op.y, edit tally)
     :compare => {
@@ -240,7 +239,7 @@ inline fn Progress.perform(
     :jump => return @jump(op)
     :call => {
       if @depth >= safe_depth {
-        @is_doubtful |= safe_depth < max_call_depth
+        if safe_depth < max_call_depth { fail Ending.in_doubt }
         fail Ending.fault(:calls_too_deep)
       }
 
@@ -311,14 +310,7 @@ inline fn Progress.spend(edit self, cost: Int) {
   @fuel = Fuel.of(@fuel - cost) else fail Ending.out_of_fuel
 }
 
-inline fn Progress.load(
-  edit self,
-  op: Op,
-  edit registers: Registers,
-  edit ram: Scratch,
-  input: [u8],
-  width: Width,
-) {
+inline fn load(op: Op, edit registers: Registers, edit ram: Scratch, input: [u8], width: Width) {
   offset = sum(op, registers)
   if memory.load(input, offset, width) is some(value) {
     registers[op.c] = value
@@ -326,7 +318,8 @@ inline fn Progress.load(
   }
 
   in_memory = offset +% (machine.input_start - program.memory_start)
-  registers[op.c] = ram.load(in_memory, width, edit @is_doubtful) else fail Ending.fault(:bad_load)
+  loaded = ram.load(in_memory, width) catch _ { fail Ending.in_doubt }
+  registers[op.c] = loaded else fail Ending.fault(:bad_load)
 }
 
 inline fn store(op: Op, registers: Registers, edit ram: Scratch, width: Width) {

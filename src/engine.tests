@@ -20,9 +20,8 @@ fn is_doubtful_or_agrees(parser: Frozen<Program>, translated: Code, input: [u8])
   ram.want_all()
   ram.reset()
   var stack: Stack = [0; max_call_depth]
-  Run { outcome, is_doubtful, .. } =
-    run(translated, Start.first(translated), input, edit stack, edit ram, edit hits)
-  if is_doubtful { return true }
+  made = run(translated, Start.first(translated), input, edit stack, edit ram, edit hits)
+  outcome = made.outcome else return true
 
   var plain = Machine(parser), path = Path { branches: [] }
   expected = plain.run(input, edit path)

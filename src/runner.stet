@@ -75,7 +75,7 @@ pub fn Runner.run(edit self, input: [u8]) -> Outcome {
     @restart()
     exact = @code.exact.value
     made = engine.run(exact, Start.first(exact), input, edit @stack, edit @memory, edit @hits)
-    if not @counted(made).is_doubtful { return made.outcome }
+    if @counted(made) is some(outcome) { return outcome }
   }
 
   panic("a run from the start has no doubts once no page is ignored")
@@ -100,9 +100,9 @@ pub spec fn Runner.is_along(self, traced: Trace) -> Bool {
   @counts.is_prefix_of(traced.counts) and @patches.is_prefix_of(traced.patches)
 }
 
-// Starts from a checkpoint that suits the input. Unless it's doubtful, that gives what `run` does.
+// Starts from a checkpoint that suits the input, and gives what `run` does, or none if in doubt.
 // Between restarts, the trace has to be the same. It's quickest if the checkpoints come in order.
-pub inline fn Runner.resume(edit self, traced: Trace, number: Size, input: [u8]) -> Run {
+pub inline fn Runner.resume(edit self, traced: Trace, number: Size, input: [u8]) -> Outcome? {
   proved require @is_along(traced)
   claim @is_along(traced)
   claim @screened is none or @screened == old @screened
@@ -140,9 +140,9 @@ pub inline fn Runner.resume(edit self, traced: Trace, number: Size, input: [u8])
   )
 }
 
-inline fn Runner.counted(edit self, made: Run) -> Run {
+inline fn Runner.counted(edit self, made: Run) -> Outcome? {
   @steps += made.steps
-  made
+  made.outcome
 }
 
 // Returns whether the latest run reached something that `seen` doesn't have. It looks only where

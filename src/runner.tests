@@ -25,9 +25,7 @@ fn skipped_steps(source: Str, parent: [u8], children: [List<u8>]) -> List<Int> {
       expect whole.run(child) == parent_outcome and whole.hits.counts == parent_counts
     }
 
-    Run { outcome, is_doubtful, .. } = runner.resume(traced, number, child)
-    if is_doubtful { return -1 }
-
+    outcome = runner.resume(traced, number, child) else return -1
     expect outcome == whole.run(child)
     if outcome is not :failed(_) {
       expect runner.hits.counts == whole.hits.counts

@@ -2,7 +2,7 @@
 // as patches. What each run stores afterward is undone by putting back only the pages it dirtied.
 //
 // A parser never reads most of what it writes. So a page is ignored, and its stores are dropped,
-// until some run loads from it. That run can't be trusted, and has to be made again after a reset.
+// until some run loads from it. That run stops there, and has to be made again after a reset.
 import ./memory { Width, page_size }
 
 pub const patch_size = 8
@@ -25,6 +25,9 @@ type PageState =
   | saved    // The latest run has dirtied it, and it's in `saved_pages`.
 
 data SavedPage { number: Size, state: PageState, bytes: [u8; page_size] }
+
+// A load was from a page that's ignored, or from a stale patch.
+pub data Unsure {}
 
 pub type Scratch {
   pub readonly image: Frozen<List<u8>>,
@@ -107,17 +110,16 @@ pub fn Scratch.new(image: Frozen<List<u8>>) -> Scratch {
   }
 }
 
-// Returns none unless all of the number is inside the memory. Sets `is_doubtful` if the number
-// can't be trusted.
-pub inline fn Scratch.load(edit self, at: u32, width: Width, edit is_doubtful: Bool) -> u32? {
-  claim is_doubtful or (result == memory.load(@contents, at, width) and not old is_doubtful)
+// Returns none unless all of the number is inside the memory. Fails if it isn't sure of the number.
+pub inline fn Scratch.load(edit self, at: u32, width: Width) -> u32? {
+  claim if succeeds { result == memory.load(@contents, at, width) }
   claim @contents == old @contents and @shared == old @shared and @image == old @image
 
   (first, last) = (Int(at), Int(at) + width - 1)
   if last >= @size { return none }
   if not (@is_sure[first / patch_size] & @is_sure[last / patch_size]) {
-    is_doubtful = true
     @want(first, last)
+    fail Unsure {}
   }
 
   memory.load(@bytes, first, width)

@@ -5,9 +5,8 @@ fn pattern() -> List<u8> { List.filled_by(size, i => u8(i % 251)) }
 
 // Returns what a load gives, and whether that's doubtful.
 fn Scratch.peek(edit self, at: Int, width: Width = 1) -> (u32?, Bool) {
-  var is_doubtful = false
-  value = @load(u32.wrap(at), width, edit is_doubtful)
-  (value, is_doubtful)
+  value = @load(u32.wrap(at), width) catch _ { return (none, true) }
+  (value, false)
 }
 
 test "a page is ignored until it's loaded from, and kept after the next reset" {

@@ -26,8 +26,7 @@ pub fn trimmed_case(edit runner: Runner, input: [u8]) -> Case {
 
     steps_before = runner.steps
     checkpoint = traced.checkpoint_for(min(cut.at, good_bytes), cut.after.size)
-    run = runner.resume(traced, checkpoint, cut.after)
-    own_outcome = if run.is_doubtful { runner.run(cut.after) } else { run.outcome }
+    own_outcome = runner.resume(traced, checkpoint, cut.after) else runner.run(cut.after)
     is_same = own_outcome == outcome and reached.matches(runner.hits)
     if cut.at > good_bytes { wasted_steps += runner.steps - steps_before }
     if is_same { good_bytes = min(good_bytes, cut.at) }
