@@ -1,13 +1,28 @@
 #!/bin/sh
-# Has the built program, $PROGRAM, shrink a sample of 100 MB, for a parser that takes only a few
-# steps. That needs a second or two, but would need minutes if each try copied the whole sample.
+# Has the built program, $PROGRAM, shrink a sample of 300 MB, for parsers that take only a few
+# steps. Each needs a second or two, but would need far more if every try copied the whole sample.
 set -eu
+head -c 300000000 /dev/zero > sample
+is_passing=true
 
-# The sample has to have its size, as it would if its header gave that.
-printf 'if r1 != 100000000 goto bad\ncheck r1 == 0\nbad:\nreject\n' > parser.asm
-head -c 100000000 /dev/zero > sample
+# The parser rejects an input if the condition holds. This many bytes have to be left of the sample,
+# both as a test and as a failure.
+expect_shrunk() {
+  for last in 'accept' 'return'; do
+    printf 'if %s goto bad\n%s\nbad:\nreject\n' "$1" "$last" > parser.asm
+    rm -rf found
+    code=0
+    (ulimit -t 15 && exec "$PROGRAM" find parser.asm sample --runs 0 --out found > out) || code=$?
+    case "$last $code" in
+      'accept 0') size=$(wc -c < found/tests/0001) ;;
+      'return 1') size=$(wc -c < found/failures/line-2-bad-return) ;;
+      *) size="exit code $code" ;;
+    esac
 
-code=0
-timeout --signal KILL 30 "$PROGRAM" find parser.asm sample --runs 0 --out found > out || code=$?
-[ "$code" = 1 ] || { echo "expected exit code 1, but got $code"; exit 1; }
-cmp sample found/failures/line-2-failed-check
+    [ "$size" = "$2" ] || { echo "$1, $last: expected $2 bytes, but got $size"; is_passing=false; }
+  done
+}
+
+expect_shrunk 'r1 != 300000000' 300000000
+expect_shrunk 'r1 < 150000000' 150000000
+$is_passing
