@@ -40,21 +40,31 @@ fn cut_where_possible(edit best: List<u8>, size: Size, stride: Size, is_same: fn
   require size >= 1, stride >= 1
 
   var candidate = List<u8>(), at = 0, cut: Length = size
+  make_cut(edit candidate, best, at, cut)
   while at < best.size {
     decreases (max(0, best.size - at), cut)
 
-    candidate.clear()
-    candidate.extend(best[..at])
-    candidate.extend(best[min(at + cut, best.size)..])
     if is_same(Cut { before: best, after: candidate, at }) {
-      swap(edit best, edit candidate)
+      best.remove_range(at, min(at + cut, best.size))
 
       // Without this, a long run of records would take a try for each one.
       cut *= 2
+      make_cut(edit candidate, best, at, cut)
     } else if cut > size {
       cut = size
+      make_cut(edit candidate, best, at, cut)
     } else {
-      at += stride
+      // Moving the cut along changes only the bytes that it passes, so only those are copied.
+      next = min(at + stride, best.size)
+      candidate.grow_to(next, 0)
+      candidate[at..next].copy_from(best[at..next])
+      at = next
     }
   }
+}
+
+fn make_cut(edit candidate: List<u8>, input: [u8], at: Size, size: Size) {
+  candidate.clear()
+  candidate.extend(input[..at])
+  candidate.extend(input[min(at + size, input.size)..])
 }

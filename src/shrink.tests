@@ -1,3 +1,5 @@
+import random
+
 test "trimming leaves only the bytes that matter" {
   expect trim("..a.....b...", cut => cut.after.has('a') and cut.after.has('b')) == "ab".bytes
   expect trim("anything", _ => true).is_empty()
@@ -20,6 +22,16 @@ test "what's left is still the same, and no byte of it can go" (input: List<u8>)
   least = minimize(input, cut => cut.after.sum(byte => Int(byte)) % 7 == remainder)
   expect least.sum(byte => Int(byte)) % 7 == remainder and least.size <= input.size
   if least.size < max_places { expect least.all(byte => byte % 7 != 0) }
+}
+
+test "each try lacks just some bytes from where it says" (seed: u64, size: u16) {
+  var rng = random.new(seed)
+  _ = minimize(rng.bytes(size % 1000), cut => {
+    removed = cut.before.size - cut.after.size
+    expect removed >= 1
+      and cut.after == concat([cut.before[..cut.at], cut.before[cut.at + removed..]])
+    cut.after.size >= 600 and rng.below(50) == 0
+  })
 }
 
 test "a long input takes a limited number of tries" {
