@@ -80,6 +80,22 @@ test "tests and failures lose the bytes that don't matter" {
   expect search.inputs().map(input => input.size) == [4]
 }
 
+// With this seed, the one turn makes an input that's too long, and later one of 30 to 32 bytes.
+test "the shorter of two failing inputs is saved, even if it comes second" {
+  source = """
+      if r1 > 100 goto bad
+      if r1 < 30 goto fine
+      if r1 < 33 goto bad
+    fine:
+      accept
+    bad:
+      return
+    """
+  var search = Search(Frozen.of(assembler.assemble(source)), [List.filled(100, 0)], 3, 1024, 1)
+  search.advance(runs_per_turn)
+  expect search.failing_inputs().map(input => input.size) == [30]
+}
+
 test "a parser with no branches has no tests" {
   expect searched("accept", ["a"], 500).inputs().is_empty()
 }
