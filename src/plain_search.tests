@@ -12,6 +12,7 @@ pub data Finds {
   cases: List<List<u8>> = [],
   failing: List<(List<u8>, Failure)> = [],
   seen: Set<(Size, Int)> = Set(),
+  failed: Set<(Failure, Size)> = Set(),  // Each mutated input's failure and size, kept or not.
 }
 
 // `reached` has each branch that was taken with its range, and `compared` its latest pairs.
@@ -41,7 +42,7 @@ pub fn search(
 }
 
 fn Finds.explore(
-  self,
+  edit self,
   parser: Frozen<Program>,
   samples: [List<u8>],
   runs: Size,
@@ -64,6 +65,7 @@ fn Finds.explore(
       plain_mutation.mutate(edit child, material, edit rng)
       made = run(parser, child)
       if made.outcome is :failed(failure) {
+        @failed.add((failure, child.size))
         if not @wants(failure, child.size) or bugs.any(bug => failures.is_same_bug(bug, failure)) {
           continue
         }

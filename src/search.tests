@@ -148,6 +148,13 @@ fn expect_as_plain(search: Search, samples: [List<u8>], runs: Size, seed: u64, m
   expect search.inputs() == plain.cases
   expect Set.of(search.known.failures.cases.map(case => (case.input, case.failure)))
     == Set.of(plain.failing)
+
+  // This doesn't go by what the plain search chose to keep, in case both choose badly.
+  for (failure, size) in plain.failed {
+    expect search.known.failures.cases.any(
+      case => failures.is_same_bug(case.failure, failure) and case.input.size <= size
+    )
+  }
 }
 
 test "it finds what the plain search does, for any parser" (seed: u64) {
