@@ -49,7 +49,7 @@ fn Finds.explore(
   max_size: Size,
   edit rng: Rng,
 ) -> List<List<u8>> {
-  var proposals = List<List<u8>>(), bugs = List<Failure>(), child = List<u8>()
+  var proposals = List<List<u8>>(), child = List<u8>()
   donors = samples + @cases
   for done in 0..runs by 64 {
     parent = if @cases.is_empty() or rng.below(16) == 0 {
@@ -66,11 +66,7 @@ fn Finds.explore(
       made = run(parser, child)
       if made.outcome is :failed(failure) {
         @failed.add((failure, child.size))
-        if not @wants(failure, child.size) or bugs.any(bug => failures.is_same_bug(bug, failure)) {
-          continue
-        }
-
-        bugs.push(failure)
+        if not @wants(failure, child.size) { continue }
       } else if @seen.has_all(made.reached) {
         continue
       }

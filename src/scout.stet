@@ -60,8 +60,17 @@ pub fn share_out<T: Any, R: Owned>(
   )
 }
 
-// The goals and failures stop a scout from proposing the same find again and again.
-data Proposed { all: List<Proposal> = [], goals: Set<Goal> = Set(), failures: List<Failure> = [] }
+// The goals stop a scout from proposing the same find again and again.
+data Proposed { all: List<Proposal> = [], goals: Set<Goal> = Set() }
+
+// Returns whether it has an input for this bug that's no longer.
+fn Proposed.has_failure(self, failure: Failure, size: Size) -> Bool {
+  @all.any(proposal => {
+    proposal is :failing(input, other)
+      and failures.is_same_bug(other, failure)
+      and input.size <= size
+  })
+}
 
 // Makes this many runs, and returns the inputs that showed something new.
 pub fn Scout.explore(edit self, known: Knowledge, runs: Size, edit draws: Draws) -> List<Proposal> {
@@ -123,8 +132,7 @@ fn Scout.try_brood(edit self, known: Knowledge, traced: Trace, edit proposed: Pr
     left = masks.clear_first_set_bit(left)
     if @runner.run(child) is :failed(failure) {
       if not known.failures.wants(failure, child.size) { continue }
-      if proposed.failures.any(other => failures.is_same_bug(other, failure)) { continue }
-      proposed.failures.push(failure)
+      if proposed.has_failure(failure, child.size) { continue }
       proposed.all.push(:failing(child, failure))
     } else {
       size_before = proposed.goals.size
