@@ -28,6 +28,15 @@ printf 'PC01NAME' > cut-short
 expect_exit 1 "$PROGRAM" run "$examples/postcard.asm" cut-short
 expect_text out 'cut-short: a load was outside the input and the memory at line 26'
 
+# Output that's lost is trouble, whatever the parser did, and a search's folder is still saved.
+if [ -c /dev/full ]; then
+  to_full_disk() { "$PROGRAM" "$@" > /dev/full; }
+  expect_exit 2 to_full_disk run "$examples/postcard.asm" "$examples/samples"
+  expect_exit 2 to_full_disk run "$examples/postcard.asm" cut-short
+  expect_exit 2 to_full_disk find "$examples/postcard.asm" --runs 0 --out unprinted
+  expect_text unprinted/report.txt 'runs: 0'
+fi
+
 # The search finds all seven bugs, every one of them fails again, and every test passes.
 find_postcards() { "$@" "$PROGRAM" find "$examples/postcard.asm" "$examples/samples" $options; }
 options='--out found'
