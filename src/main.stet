@@ -14,6 +14,7 @@ import ./search { Results, Search }
 
 const exit_parser_failed: u8 = 1
 const exit_trouble: u8 = 2
+const exit_pipe_closed: u8 = 141  // As a shell reports SIGPIPE.
 const progress_interval = 5s
 
 // Finds test inputs for a parser, by running it on a simulated machine.
@@ -58,6 +59,7 @@ fn main() -> u8 {
   has_failures = perform(command) catch problem {
     message = match problem {
       Trouble(trouble) => trouble.message
+      io.Error(file_error) if file_error.reason == :closed => return exit_pipe_closed
       io.Error(file_error) => file_error.unquoted()
     }
 
@@ -195,4 +197,4 @@ fn read_inputs(files: [cli.File]) -> List<InputFile> {
 fn is_folder(path: Path) -> Bool { io.stat(path)?.kind == :folder }
 
 // A line may hold a file's name or some of the parser's source.
-fn print(line: Str) { Console.print(printf.replace_control_chars(line)) }
+fn print(line: Str) { io.write_stdout("{printf.replace_control_chars(line)}\n") }
