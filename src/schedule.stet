@@ -61,6 +61,9 @@ pub data Harvest { scouts: List<Scout>, turns: Size, proposals: List<Proposal> }
 
 pub fn Schedule.finish(take self) -> Harvest {
   claim result.turns == old @end
+  claim every proposal in result.proposals {
+    any (number, found) in old @finds { number < result.turns and found.has(proposal) }
+  }
 
   Schedule { idle, end, finds, .. } = take self
   var proposals = List<Proposal>()
