@@ -5,6 +5,16 @@
   small assembly language. Should there also be a compiler from a language that they already use?
 - SPEC.md doesn't say when the search ends. Here it ends after a number of runs, and not after a
   time, since a time would let the same seed give different collections.
+- Should a second Ctrl-C end the command at once, and lose the results? Now only SIGKILL does, and
+  the wait can be long. It's 13 s for a parser that always loops under `steps 20000000`, and grows
+  with the steps. Shrinking a failing JSON sample of 500 KB puts it off for about a minute.
+- Should the results go somewhere else if `--out` gains a file during the search? Now the command
+  exits with 2 at the end, and all that it found is lost.
+- Should links in a folder of inputs be followed out of it? Now one that leads out, even to a
+  folder, stops the command with "access is denied". That keeps a planted link from copying a
+  private file into the tests.
+- Should the search borrow from a `check` that fails? Now it reports `check r2 == 'RIFF'` as a
+  failure, and doesn't get past it unless a sample does. Changing that changes what seeds give.
 
 ## Rules that must always hold
 1. An input is kept only if it reaches a new branch or a new range of hit counts.
@@ -26,7 +36,10 @@
 - In a folder of inputs, subfolders are skipped.
 - An input may have up to 1 GiB. A sample that's larger than `--max-size` is still run whole.
 - `--out` has to be a new or an empty folder, in one that exists. That's checked before the search.
+  It can't be `.` or a link.
 - Ctrl-C and SIGTERM take effect between rounds of 4,096 runs, within 16 rounds, or fewer if runs
   take many steps. The report says how many runs were made, and that number as `--runs` gives the
-  same results.
-- A long search prints its progress on standard error every five seconds.
+  same results. They also wait until the samples have been run and shrunk.
+- A long search prints its progress on standard error every five seconds, between rounds.
+- If the output can't be written, the exit code is 2, though `find` has saved its folder. If the
+  reader closes the pipe, it's 141.

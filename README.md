@@ -14,7 +14,8 @@ and a half, and finds them all.
 ## Commands
 `find PARSER [SAMPLES...] --out FOLDER` searches. A sample is a file or a folder of files, and there
 needn't be any. It makes FOLDER, with `tests/`, `failures/` and `report.txt`. Ctrl-C stops the search
-and saves what it has. To carry on later, pass `tests/` as samples, with another seed.
+and saves what it has, once the round of 4,096 runs is over. That can take a long time if the parser
+loops under a large `steps`. To carry on later, pass `tests/` as samples, with another seed.
 
 | Option | Default | |
 |-|-|-|
@@ -55,7 +56,8 @@ the memory, divides by zero, calls too deep, returns without a call, or runs out
 It flips, deletes, repeats and splices bytes, and inserts the parser's own strings. It also watches
 what each comparison compared, looks for one side in the input, and writes the other side there. That
 gets past magic numbers, and a checksum that's tested last. It's slow to get behind a checksum that
-guards the rest of a parser, so take that test out while you search.
+guards the rest of a parser, so take that test out while you search. It doesn't watch a `check` that
+fails, so test a magic number with `if`.
 
 The ranges of hit counts are 1, 2, 3, 4-7, 8-15, 16-31, 32-127, and 128 or more. The map of counts is
 scanned in 32-byte words. Between runs, only the 256-byte pages that were written to are reset.
@@ -90,7 +92,7 @@ src/engine.stet.
   registers, memory and hit counts, and no calls. One from a checkpoint gets just what the checkpoint
   has. That the checkpoint is right is only tested.
 - A load from the engine's memory gives what a plain memory would, or else gives no number at
-  all. Stopping such a run, and making it again, is only tested.
+  all. Making such a run again is only tested.
 - No parser that assembles can crash a run on a fresh plain machine, which is what `run` uses.
 - Every run ends, on the plain machine, on the engine and while it's traced. So does each turn of 256
   runs, with its mutating and trimming, and the shrinking of a failure. Except on a fresh plain
@@ -113,11 +115,13 @@ burrow, which then stops and saves nothing.
 - That the engine does what the plain machine does, from the start or from a checkpoint, and that an
   input that's skipped would have done nothing new. A mistake there could lose a find, but couldn't
   save a wrong test or failure. The tests compare each mutated input with its run on a fresh machine.
+- That the engine stops a run that it isn't sure of before it goes further than the machine would.
 - That the search finds just what a plain one does, which runs every input on a fresh machine. That's
   tried with inputs of 5,000 bytes, maps of over 8,192 branches, and no room for checkpoints.
 - That the same seed gives the same results, with up to 16 turns under way that finish in any order.
   The compiler does check that the search can't read a clock, a file or the system's random numbers.
-- That no test in the compact collection could be dropped.
+- That no test in the compact collection could be dropped, and that each bug's saved input is no
+  longer than any that was found for it.
 - That the saved files have the bytes that were checked, and that the folder appears whole or not at
   all, even after a kill or a power cut.
 - What mutating, borrowing and shrinking make.
