@@ -5,7 +5,7 @@
   small assembly language. Should there also be a compiler from a language that they already use?
 - SPEC.md doesn't say when the search ends. Here it ends after a number of runs, and not after a
   time, since a time would let the same seed give different collections.
-- Should a second Ctrl-C end the command at once, and lose the results? Now only SIGKILL does, and
+- Should a second Ctrl-C end the command at once, and lose the results? Now it's ignored, and
   the wait can be long. It's 13 s for a parser that always loops under `steps 20000000`, and grows
   with the steps. Shrinking a failing JSON sample of 500 KB puts it off for about a minute.
 - Should the results go somewhere else if `--out` gains a file during the search? Now the command

@@ -14,7 +14,7 @@ and a half, and finds them all.
 ## Commands
 `find PARSER [SAMPLES...] --out FOLDER` searches. A sample is a file or a folder of files, and there
 needn't be any. It makes FOLDER, with `tests/`, `failures/` and `report.txt`. Ctrl-C stops the search
-and saves what it has, once the round of 4,096 runs is over. That can take a long time if the parser
+and saves what it has, between rounds of 4,096 runs. That can take a long time if the parser
 loops under a large `steps`. To carry on later, pass `tests/` as samples, with another seed.
 
 | Option | Default | |
