@@ -1,21 +1,5 @@
 # Notes
 
-## Open questions
-- SPEC.md doesn't say how a parser gets onto the invented machine. Here its author writes it in a
-  small assembly language. Should there also be a compiler from a language that they already use?
-- SPEC.md doesn't say when the search ends. Here it ends after a number of runs, and not after a
-  time, since a time would let the same seed give different collections.
-- Should a second Ctrl-C end the command at once, and lose the results? Now it's ignored, and
-  the wait can be long. It's 13 s for a parser that always loops under `steps 20000000`, and grows
-  with the steps. Shrinking a failing JSON sample of 500 KB puts it off for about a minute.
-- Should the results go somewhere else if `--out` gains a file during the search? Now the command
-  exits with 2 at the end, and all that it found is lost.
-- Should links in a folder of inputs be followed out of it? Now one that leads out, even to a
-  folder, stops the command with "access is denied". That keeps a planted link from copying a
-  private file into the tests.
-- Should the search borrow from a `check` that fails? Now it reports `check r2 == 'RIFF'` as a
-  failure, and doesn't get past it unless a sample does. Changing that changes what seeds give.
-
 ## Rules that must always hold
 1. An input is kept only if it reaches a new branch or a new range of hit counts.
 2. Every saved failure happens again on a fresh machine.

@@ -27,6 +27,15 @@ loops under a large `steps`. To carry on later, pass `tests/` as samples, with a
 
 Both exit with 1 if the parser failed on some input, 0 if it didn't, and 2 if they couldn't do the job.
 
+## Limits
+- Parsers are written in the assembly language below, and there's no compiler from any other.
+- A search ends by its number of runs, and never by a time, so that a seed always gives the same.
+- If FOLDER gains a file during the search, `find` exits with 2 and saves nothing, there or anywhere
+  else.
+- A link that leads out of a folder of inputs isn't followed, and stops the command. That keeps a
+  planted link from copying a private file into the tests. Give its target as an argument instead.
+- The search doesn't borrow from a `check` that fails, so test a magic number with `if`.
+
 ## Writing a parser
 The machine has registers `r0` to `r15`, each an unsigned 32-bit number. At the start, `r0` is the
 address of the input, `r1` is its size, and the rest are 0. A line has one of these, and `#` begins a
@@ -56,8 +65,7 @@ the memory, divides by zero, calls too deep, returns without a call, or runs out
 It flips, deletes, repeats and splices bytes, and inserts the parser's own strings. It also watches
 what each comparison compared, looks for one side in the input, and writes the other side there. That
 gets past magic numbers, and a checksum that's tested last. It's slow to get behind a checksum that
-guards the rest of a parser, so take that test out while you search. It doesn't watch a `check` that
-fails, so test a magic number with `if`.
+guards the rest of a parser, so take that test out while you search.
 
 The ranges of hit counts are 1, 2, 3, 4-7, 8-15, 16-31, 32-127, and 128 or more. The map of counts is
 scanned in 32-byte words. Between runs, only the 256-byte pages that were written to are reset.

@@ -94,3 +94,22 @@ test "whatever fails, the results are saved whole or not at all" with scenarios 
     },
   )
 }
+
+test "the search doesn't borrow from a check that fails" with scenarios {
+  riff = "if r1 < 4 goto no\nr2 = u32[r0]\ncheck r2 == 'RIFF'\naccept\nno:\nreject\n"
+  printed = """
+    seed: 1
+    runs: 5000
+    tests: 1, with 0 bytes in all
+    branches: 1 of 3
+      line 1 falls through in no test
+      line 3 is checked in no test
+    failures: 1
+      failures/line-3-failed-check: a check failed at line 3: check r2 == 'RIFF'
+
+    """
+  scenarios.run(main, autostart: false, files: [("riff.asm", riff)], () => {
+    expect run_command("find riff.asm --runs 5000 --out out")
+      == CommandResult { exit_code: 1, stdout: printed }
+  })
+}
