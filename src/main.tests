@@ -113,3 +113,11 @@ test "the search doesn't borrow from a check that fails" with scenarios {
       == CommandResult { exit_code: 1, stdout: printed }
   })
 }
+
+test "a folder with something in it is refused as not empty" with scenarios {
+  source = "if r1 < 2 goto ok\nreject\nok:\naccept\n"
+  scenarios.run(main, autostart: false, files: [("p.asm", source), ("out/note", "keep me")], () => {
+    expect run_command("find p.asm --out out") == trouble("can't make out: it isn't empty")
+    expect run_command("run p.asm out") == CommandResult { stdout: "out/note: rejected\n" }
+  })
+}
