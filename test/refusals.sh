@@ -1,0 +1,45 @@
+#!/bin/sh
+# When the built program, $PROGRAM, refuses a path, it has to say what's wrong with it.
+set -eu
+echo accept > parser.asm
+is_passing=true
+
+# The command that's named $1 has to have exited with 2, and printed only the message $2.
+expect_refusal() {
+  if [ "$code $(cat printed)" != "2 burrow: $2" ]; then
+    echo "$1: expected '$2', but got exit code $code: $(cat printed)"
+    is_passing=false
+  fi
+}
+
+# Runs the commands $1 to put something at --out, first before a search and then during one. The
+# reason has to be $2, and everything has to be left as they made it.
+expect_out_refused() {
+  rm -rf expected && mkdir expected && (cd expected && eval "$1")
+  for time in before during; do
+    rm -rf place && mkdir place
+    [ "$time" = during ] || (cd place && eval "$1")
+    timeout --foreground --preserve-status --signal KILL 60 \
+      "$PROGRAM" find parser.asm --runs 1000000000000 --out place/out > printed 2>&1 &
+    if [ "$time" = during ]; then
+      while [ -z "$(ls -A place)" ] && kill -0 $!; do sleep 0.05; done
+      (cd place && eval "$1")
+      sleep 1
+      kill $!
+    fi
+
+    code=0
+    wait $! || code=$?
+    expect_refusal "$1, $time the search" "can't make place/out: $2"
+    diff -r --no-dereference expected place || is_passing=false
+  done
+}
+
+expect_out_refused 'mkdir out && echo note > out/note' "it isn't empty"
+expect_out_refused 'mkdir out && touch out/.hidden' "it isn't empty"
+expect_out_refused 'mkdir -p out/inner' "it isn't empty"
+
+# Emptying these wouldn't help.
+expect_out_refused 'echo note > out' 'it already exists'
+expect_out_refused 'mkdir -p full/inner && ln -s full out' 'it already exists'
+$is_passing
