@@ -1,6 +1,8 @@
 // The command line and the files. The other modules only compute.
 import cli
 import cores
+import error
+import file_details
 import file_trees { TreeWriter }
 import io
 import printf
@@ -47,6 +49,7 @@ claim never uses files except [
   io.read_text,
   io.stat,
   io.list_names,
+  file_details.metadata,
   file_trees.save_tree_with,
   TreeWriter.add_folder,
   TreeWriter.add_file,
@@ -103,11 +106,24 @@ fn find(
     has_failures = not results.failures.is_empty()
     save(edit tree, parser.value, results, summary)
   }) catch problem {
-    fail Trouble { message: "can't make {options.out.text()}: {problem}" }
+    fail out_trouble(options.out, problem)
   }
 
   for line in summary.lines() { print(line) }
   has_failures
+}
+
+// The library gives one error for anything that's in the way, though an empty folder isn't.
+fn out_trouble(out: cli.File, problem: error.Error) -> Trouble {
+  is_full = problem.code == "exists" and is_full_folder(out.path())
+  Trouble {
+    message: "can't make {out.text()}: {if is_full { "it isn't empty" } else { "{problem}" }}",
+  }
+}
+
+// It only chooses a message, so a folder that can't be looked into doesn't count.
+fn is_full_folder(path: Path) -> Bool {
+  (own_kind(path) == :folder and not io.list_names(path).is_empty()) catch _ { false }
 }
 
 // A signal stops it between rounds, so the results are those of a search with fewer runs.
@@ -195,6 +211,9 @@ fn read_inputs(files: [cli.File]) -> List<InputFile> {
 }
 
 fn is_folder(path: Path) -> Bool { io.stat(path)?.kind == :folder }
+
+// It doesn't follow a link.
+fn own_kind(path: Path) -> system.FileKind? { file_details.metadata(path, follow: false)?.kind }
 
 // A line may hold a file's name or some of the parser's source.
 fn print(line: Str) { io.write_stdout("{printf.replace_control_chars(line)}\n") }

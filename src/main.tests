@@ -77,7 +77,7 @@ test "find never writes over samples or earlier results" with scenarios {
   with_files(() => {
     // With this many runs, the test would never end if the search came before the refusal.
     command = "find p.asm in --runs 1000000000000 --out"
-    expect run_command("{command} in") == trouble("can't make in: it already exists")
+    expect run_command("{command} in") == trouble("can't make in: it isn't empty")
     expect run_command("{command} bang") == trouble("can't make bang: it already exists")
     expect run_command("{command} x/y") == trouble("can't make x/y: no such file or folder")
     expect read_file("in/a") == "a" and read_file("bang") == "!"
