@@ -42,4 +42,12 @@ expect_out_refused 'mkdir -p out/inner' "it isn't empty"
 # Emptying these wouldn't help.
 expect_out_refused 'echo note > out' 'it already exists'
 expect_out_refused 'mkdir -p full/inner && ln -s full out' 'it already exists'
+
+leads_out="it's a link that leads out of the folder, but you can give its target as an argument"
+mkdir -p inputs
+echo private > outside
+ln -s ../outside inputs/link
+code=0
+"$PROGRAM" run parser.asm inputs > printed 2>&1 || code=$?
+expect_refusal 'run' "inputs/link: $leads_out"
 $is_passing
