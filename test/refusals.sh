@@ -44,10 +44,32 @@ expect_out_refused 'echo note > out' 'it already exists'
 expect_out_refused 'mkdir -p full/inner && ln -s full out' 'it already exists'
 
 leads_out="it's a link that leads out of the folder, but you can give its target as an argument"
-mkdir -p inputs
+mkdir -p inputs/inner elsewhere
 echo private > outside
-ln -s ../outside inputs/link
-code=0
-"$PROGRAM" run parser.asm inputs > printed 2>&1 || code=$?
-expect_refusal 'run' "inputs/link: $leads_out"
+echo sample > inputs/inner/sample
+ln -s ../../outside inputs/inner/onward
+
+# Both commands have to refuse a folder with a link to $1, for the reason $2.
+expect_link_refused() {
+  ln -sfn "$1" inputs/link
+  for command in 'run parser.asm inputs' 'find parser.asm inputs --runs 0 --out found'; do
+    code=0
+    "$PROGRAM" $command > printed 2>&1 || code=$?
+
+    # Stet's runtime prints a note of its own when it denies a link.
+    sed -i '/^A link that points outside its folder was denied/d' printed
+    expect_refusal "$command, with a link to $1" "inputs/link: $2"
+    [ ! -e found ]
+  done
+}
+
+for target in ../outside "$PWD/outside" ../elsewhere .. ../missing inner/onward; do
+  expect_link_refused "$target" "$leads_out"
+done
+expect_link_refused missing 'no such file or folder'
+
+# The advice works, and a link that stays inside is followed.
+ln -sfn inner/sample inputs/link
+printed=$("$PROGRAM" run parser.asm inputs outside)
+[ "$printed" = "$(printf 'inputs/link: accepted\noutside: accepted')" ]
 $is_passing
