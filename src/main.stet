@@ -49,7 +49,10 @@ claim never uses files except [
   io.read_text,
   io.stat,
   io.list_names,
+  io.Folder.open_to_read,
+  io.Folder.stat,
   file_details.metadata,
+  file_details.link_target,
   file_trees.save_tree_with,
   TreeWriter.add_folder,
   TreeWriter.add_file,
@@ -199,15 +202,29 @@ fn read_inputs(files: [cli.File]) -> List<InputFile> {
 
     for name in io.list_names(path) {
       inner: Path = "{path}/{name}"
-      if is_folder(inner) { continue }
-      inputs.push(InputFile {
-        name: "{file.text().trim_suffix("/")}/{name}",
-        bytes: io.read(inner, machine.max_input_size),
-      })
+      shown = "{file.text().trim_suffix("/")}/{name}"
+      is_subfolder = is_folder(inner) catch problem {
+        if problem.reason != :denied or not leads_out(path, name) { fail problem }
+        advice = "you can give its target as an argument"
+        fail Trouble { message: "{shown}: it's a link that leads out of the folder, but {advice}" }
+      }
+
+      if is_subfolder { continue }
+      inputs.push(InputFile { name: shown, bytes: io.read(inner, machine.max_input_size) })
     }
   }
 
   inputs
+}
+
+// Looking at this entry was denied. If it's a link, then it leads out of the folder, or else into a
+// subfolder that the user can't enter.
+fn leads_out(folder: Path, name: Str) -> Bool {
+  entry: Path = "{folder}/{name}"
+  if own_kind(entry) != :link { return false }
+  target = system.decode_file_name(file_details.link_target(entry))
+  _ = io.Folder.open_to_read(folder).stat(target) catch problem { return problem.reason != :denied }
+  true
 }
 
 fn is_folder(path: Path) -> Bool { io.stat(path)?.kind == :folder }

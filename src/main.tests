@@ -1,4 +1,5 @@
 // These tests run the real main on a simulated machine.
+import system { FakeDisk }
 import server/scenarios { CommandResult, read_file, run_command }
 
 const parser = """
@@ -120,4 +121,13 @@ test "a folder with something in it is refused as not empty" with scenarios {
     expect run_command("find p.asm --out out") == trouble("can't make out: it isn't empty")
     expect run_command("run p.asm out") == CommandResult { stdout: "out/note: rejected\n" }
   })
+}
+
+test "a link into a locked subfolder isn't said to lead out"
+    with Fs, Disk, FileInfo, FileControl = FakeDisk.new() {
+  (Fs.files["in/locked/a"], Fs.files["outside"]) = ([], [])
+  file_details.make_symlink("locked/a", "in/inward")
+  file_details.make_symlink("../outside", "in/outward")
+  file_details.chmod("in/locked", 0)
+  expect leads_out("in", "outward") and not leads_out("in", "inward")
 }
