@@ -66,8 +66,53 @@ check r1 < 500000
 accept
 END
 head -c 500000 /dev/urandom > noise
+cat > passing.asm << 'END'
+steps 100000000
+if r1 == 0 goto short
+r2 = u8[r0 + r1 - 1]
+l:
+r2 = r2 + 1
+if r2 < 20000000 goto l
+if r1 < 500000 goto short
+accept
+short:
+reject
+END
+sed 's/^steps.*/steps 0xffffffff/' hang.asm > longest-hang.asm
+mkfifo silent
+
+# Few inputs get to its loop, which goes round $1 times, and then fails if the input is long.
+# With these samples and seed 5, the first is a long one in round 22, and nothing is found before.
+rare_loop() {
+  printf 'steps 0xffffffff\nif r1 < 4 goto done\nif r1 >= 300 goto long\nlong:\nr2 = u32[r0]\n'
+  printf 'r2 = r2 * 0x9e3779b1\nr2 = r2 >> 18\nif r2 != 100 goto done\n'
+  printf 'l:\nr3 = r3 + 1\nif r3 < %s goto l\ncheck r1 < 300\ndone:\naccept\n' "$1"
+}
+rare_loop 0xffffffff > late-hang.asm
+rare_loop 5000000 > late-failure.asm
+mkdir samples
+for size in 0 300; do head -c "$size" /dev/zero > "samples/$size"; done
+printf abcd > samples/4
+
+try_each_stage() {
+  expect_unready silent                      # Reading the parser.
+  expect_unready 'hang.asm silent'           # Reading a sample.
+  expect_unready 'longest-hang.asm samples'  # Running one.
+  expect_unready 'sum.asm noise'             # Shrinking one that fails.
+  expect_unready 'passing.asm noise'         # Shrinking one that passes.
+  expect_saved hang.asm 0                    # The first round.
+
+  # These are in a later round, and shrinking what it found. Every round before has to be kept.
+  expect_saved 'late-hang.asm samples --seed 5' $((21 * 4096))
+  expect_saved 'late-failure.asm samples --seed 5' $((21 * 4096))
+}
 
 signal=INT made_first=place
-expect_saved hang.asm 0
-expect_unready 'sum.asm noise'
+try_each_stage
+
+if command -v taskset > /dev/null; then
+  taskset -cp "$(taskset -cp $$ | sed 's/.*: *\([0-9]*\).*/\1/')" $$ > /dev/null
+fi
+signal=TERM made_first=place/out
+try_each_stage
 $is_passing
