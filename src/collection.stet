@@ -3,8 +3,9 @@ import ./coverage { Coverage, Goal, ranges_at }
 
 pub data Case { input: List<u8>, goals: List<Goal> }
 
+// An input may be large, so collections share their cases.
 pub type Collection {
-  pub readonly cases: List<Case>,
+  pub readonly cases: List<Frozen<Case>>,
   pub readonly seen: Coverage,  // All that the cases reach between them.
 }
   claim every branch, ranges in @seen.ranges { ranges == reached(@cases, branch) }
@@ -22,7 +23,7 @@ spec fn is_within(goals: [Goal], whole: Coverage) -> Bool {
 }
 
 // The ranges that any of the cases reach at one branch.
-spec fn reached(cases: [Case], branch: Int) -> u8 {
+spec fn reached(cases: [Frozen<Case>], branch: Int) -> u8 {
   last = cases.last() else return 0
   reached(cases[..cases.size - 1], branch) | ranges_at(last.goals, branch)
 }
@@ -33,7 +34,7 @@ pub fn Collection.new(branch_count: Size) -> Collection {
 
 // Keeps the case if it reaches a new branch or a new range of hit counts. It's the only way into a
 // collection.
-pub fn Collection.offer(edit self, case: Case) {
+pub fn Collection.offer(edit self, case: Frozen<Case>) {
   claim @cases == if is_within(case.goals, old @seen) { old @cases } else { old @cases + [case] }
   claim @seen.ranges.size == old @seen.ranges.size
   claim every branch, ranges in @seen.ranges {
@@ -69,7 +70,7 @@ pub fn Collection.compacted(self) -> Collection {
 
 // Drops each case, from the longest down, if the others that are left reach all that it does.
 // Returns the indexes of the rest, from the shortest up.
-fn essential_cases(cases: [Case], map_size: Size) -> List<Size> {
+fn essential_cases(cases: [Frozen<Case>], map_size: Size) -> List<Size> {
   var holders = List.filled(8 * map_size, 0)
   for case in cases {
     for goal in case.goals { holders[number_of(goal)] += 1 }

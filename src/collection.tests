@@ -21,7 +21,7 @@ fn kept(inputs: [Text]) -> List<Text> {
   var collection = Collection(parser.branches.size)
   for input in inputs {
     expect runner.run(input) == :accepted
-    collection.offer(Case { input: input.bytes, goals: runner.hits.goals() })
+    collection.offer(Frozen.of(Case { input: input.bytes, goals: runner.hits.goals() }))
   }
 
   collection.cases.map(case => case.input.utf8_lossy())
@@ -44,7 +44,7 @@ fn collection_of(runs: [List<BranchNumber>]) -> Collection {
       hits.count((edit tally) => tally.record(Fork(u32(branch)), false))
     }
 
-    collection.offer(Case { input: run.map(branch => u8(branch)), goals: hits.goals() })
+    collection.offer(Frozen.of(Case { input: run.map(branch => u8(branch)), goals: hits.goals() }))
   }
 
   collection
@@ -60,7 +60,7 @@ test "compacting drops what other cases cover, and puts the shortest first" {
   expect compact_inputs([]).is_empty()
 }
 
-fn goals_of(cases: [Case]) -> Set<Goal> { Set.of(cases.flat_map(case => case.goals)) }
+fn goals_of(cases: [Frozen<Case>]) -> Set<Goal> { Set.of(cases.flat_map(case => case.goals)) }
 
 test "a compact collection loses nothing, and needs every case" (runs: List<List<BranchNumber>>) {
   full = collection_of(runs)

@@ -8,7 +8,8 @@ pub spec fn FailingCase.is_genuine(self, parser: Frozen<Program>) -> Bool {
   fresh_failure(parser, @input) == @failure
 }
 
-pub type Failures { pub readonly cases: List<FailingCase> }
+// An input may be large, so copies of this share their cases.
+pub type Failures { pub readonly cases: List<Frozen<FailingCase>> }
 
 pub fn Failures.new() -> Failures { Failures { cases: [] } }
 
@@ -21,7 +22,7 @@ pub fn Failures.offer(edit self, parser: Frozen<Program>, input: [u8], failure: 
   claim every case in @cases { (old @cases).has(case) or case.is_genuine(parser) }
 
   if not @wants(failure, input.size) { return }
-  case = confirm(parser, input, failure)
+  case = Frozen.of(confirm(parser, input, failure))
   match @cases.find_where(known => is_same_bug(known.failure, failure)) {
     some(at) => @cases[at] = case
     none => @cases.push(case)

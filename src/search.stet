@@ -31,11 +31,11 @@ pub type Results {
   pub readonly seed: u64,
   pub readonly runs: Size,
   pub readonly collection: Collection,
-  pub readonly failures: List<FailingCase>,
+  pub readonly failures: List<Frozen<FailingCase>>,
 }
   // On a fresh machine, every test passes and reaches what it was kept for, and every failure
   // happens again. Both hold because each input is run there before it's kept.
-  claim every case in @collection.cases { witness.is_genuine(@parser, case) }
+  claim every case in @collection.cases { witness.is_genuine(@parser, case.value) }
   claim every case in @failures { case.is_genuine(@parser) }
 
 pub type Search {
@@ -47,7 +47,7 @@ pub type Search {
   plain: Machine,  // It confirms the tests.
 }
   claim @plain.program == @known.parser
-  claim every case in @known.collection.cases { witness.is_genuine(@known.parser, case) }
+  claim every case in @known.collection.cases { witness.is_genuine(@known.parser, case.value) }
   claim every case in @known.failures.cases { case.is_genuine(@known.parser) }
 
 // Starts from the samples, whose order doesn't matter, or from an empty input if there are none.
@@ -103,13 +103,13 @@ fn Search.consider_samples(edit self) {
     trimming.trimmed_case(edit own_runner, @known.samples[number])
   })
 
-  for case in cases { @consider_case(case) }
+  for case in take cases { @consider_case(case) }
 }
 
-fn Search.consider_case(edit self, case: Case) {
+fn Search.consider_case(edit self, take case: Case) {
   if @known.collection.seen.covers(case.goals) { return }
   witness.confirm(edit @plain, case)
-  @known.collection.offer(case)
+  @known.collection.offer(Frozen.of(case))
 }
 
 // Runs rounds until one finds something or a moment has passed, or until there have been
