@@ -152,7 +152,7 @@ fn explore(
     }
   }
 
-  search.results()
+  search.results().compacted()
 }
 
 fn save(edit tree: TreeWriter, parser: Program, results: Results, summary: Str) {

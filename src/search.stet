@@ -26,6 +26,7 @@ const runs_per_turn = 256
 const case_shelf_bytes = 64 << 20
 const sample_shelf_bytes = 8 << 20
 
+// What a search has found after so many runs.
 pub type Results {
   pub readonly parser: Frozen<Program>,
   pub readonly seed: u64,
@@ -183,16 +184,31 @@ fn Search.play(self, take turn: Turn, allowed: Size) -> Turn {
   turn
 }
 
-// The traces and the scouts are dropped first, to make room for the compact collection.
-pub fn Search.results(take self) -> Results uses nothing {
-  @scouts = []
-  (@known.sample_traces, @known.case_traces) = (Shelf(0), Shelf(0))
+pub fn Search.results(self) -> Results uses nothing {
   Results {
     parser: @known.parser,
     seed: @seed,
     runs: @runs,
-    collection: @known.collection.compacted(),
-    failures: @known.failures.cases.sorted_by(case => case.failure.instruction),
+    collection: @known.collection,
+    failures: @known.failures.cases,
+  }
+}
+
+// Makes these, which the search gave earlier, what it would give now. That's done after every find,
+// so it doesn't copy the whole collection.
+pub fn Results.catch_up(edit self, search: Search) uses nothing {
+  require @parser == search.known.parser
+
+  for case in search.known.collection.cases[@collection.cases.size..] { @collection.offer(case) }
+  (@runs, @failures) = (search.runs, search.known.failures.cases)
+}
+
+// Returns them as they're saved.
+pub fn Results.compacted(self) -> Results uses nothing {
+  Results {
+    ..self,
+    collection: @collection.compacted(),
+    failures: @failures.sorted_by(case => case.failure.instruction),
   }
 }
 

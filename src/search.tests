@@ -96,6 +96,16 @@ test "the shorter of two failing inputs is saved, even if it comes second" {
   expect search.failing_inputs().map(input => input.size) == [30]
 }
 
+test "earlier results catch up with the search" (seed: u64) {
+  var search = searched(random_parsers.source(seed), ["sample"], 0, seed)
+  var results = search.results()
+  for runs in [100, 200, 300] {
+    search.advance(runs)
+    results.catch_up(search)
+    expect results == search.results()
+  }
+}
+
 test "a parser with no branches has no tests" {
   expect searched("accept", ["a"], 500).inputs().is_empty()
 }
@@ -114,7 +124,7 @@ fn plain_goals(parser: Frozen<Program>, input: [u8]) -> Set<(Int, Int)> {
 
 test "the rules hold for any parser" (seed: u64) {
   search = searched(random_parsers.source(seed), ["sample", "another sample"], 500, seed)
-  results = search.results()
+  results = search.results().compacted()
 
   var reached = Set<(Int, Int)>()
   for case in results.collection.cases {
