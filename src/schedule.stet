@@ -16,6 +16,7 @@ pub type Schedule {
   next: Size = 0,
   end: Size,
   first_end: ProofOnly<Size>,
+  under_way: List<Size> = [],
   steps: Int = 0,
   finds: List<(Size, List<Proposal>)> = [],
 }
@@ -37,6 +38,7 @@ pub fn Schedule.new(take scouts: List<Scout>, turns: Size) -> Schedule {
 pub fn Schedule.start_turn(edit self) -> Turn? {
   if @next >= @end { return none }
   scout = try @idle.pop()
+  @under_way.push(@next)
   @next += 1
   Turn { number: @next - 1, scout }
 }
@@ -48,12 +50,39 @@ pub fn Schedule.finish_turn(edit self, take turn: Turn) {
 
   Turn { number, scout, proposals, steps } = take turn
   @idle.push(scout)
+  @under_way.retain(other => other != number)
   @steps += steps
   if @steps >= max_steps { @end = min(@end, @next.round_up(turns_per_round)) }
   if not proposals.is_empty() {
     @end = min(@end, (number + 1).round_up(turns_per_round))
     @finds.push((number, proposals))
   }
+}
+
+// Returns how many turns, from the first, are in rounds that have finished and found nothing.
+pub fn Schedule.quiet_turns(self) -> Size {
+  claim result % turns_per_round == 0
+  claim every number in 0..result { @is_quiet(number) }
+  claim any number in result..result + turns_per_round { not @is_quiet(number) }
+
+  var first = @next
+  for number in @under_way {
+    invariant not @is_quiet(first)
+
+    first = min(first, number)
+  }
+
+  for (number, _) in @finds {
+    invariant not @is_quiet(first)
+
+    first = min(first, number)
+  }
+
+  first - first % turns_per_round
+}
+
+spec fn Schedule.is_quiet(self, turn: Int) -> Bool {
+  turn < @next and not @under_way.has(turn) and every (number, _) in @finds { number != turn }
 }
 
 // `turns` is how many count. The proposals are all from the last round, in the order of its turns.

@@ -8,6 +8,7 @@ fn harvest_of(lucky: [u8], delays: [u8], steps: Int = 0) -> (Size, List<Int>) {
   parser = Frozen.of(assembler.assemble("accept"))
   scouts = List.filled_by(3, _ => Scout(parser, code.translate(parser.value)))
   var schedule = Schedule(scouts, 100), under_way = List<Turn>(), finished = 0
+  var unlucky = Set<Int>()
   loop {
     while schedule.start_turn() is some(turn) { under_way.push(turn) }
     if under_way.is_empty() { break }
@@ -15,11 +16,18 @@ fn harvest_of(lucky: [u8], delays: [u8], steps: Int = 0) -> (Size, List<Int>) {
     number = u8(turn.number)
     if lucky.has(number) {
       turn.proposals.push(:passing(Case { input: [number], goals: [] }))
+    } else {
+      unlucky.add(number)
     }
 
     turn.steps = steps
     schedule.finish_turn(turn)
     finished += 1
+
+    // A search that's stopped here keeps these.
+    var quiet = 0
+    while unlucky.has(quiet) { quiet += 1 }
+    expect schedule.quiet_turns() == quiet / 16 * 16
   }
 
   harvest = schedule.finish()
