@@ -20,7 +20,7 @@ import ./trimming
 import ./witness
 
 // Changing this changes what each seed gives.
-const runs_per_turn = 256
+pub const runs_per_turn = 256
 
 // How much memory the traces may keep. A sample is seldom chosen as a parent, so those get less.
 const case_shelf_bytes = 64 << 20
@@ -131,13 +131,15 @@ pub fn Search.advance(edit self, max_runs: Size) uses parallel.AgendaSlots {
   @gather(played.finish(), allowed)
 }
 
+pub fn Search.scout_count(self) -> Size { @scouts.size }
+
 // The scouts go with the schedule, and come back with its harvest.
-fn Search.plan(edit self, allowed: Size) -> Schedule {
+pub fn Search.plan(edit self, allowed: Size) -> Schedule {
   @shelve_traces()
   Schedule(@scouts.take(), allowed.ceil_div(runs_per_turn))
 }
 
-fn Search.gather(edit self, take harvest: Harvest, allowed: Size) {
+pub fn Search.gather(edit self, take harvest: Harvest, allowed: Size) {
   @scouts = take harvest.scouts
   for proposal in take harvest.proposals {
     match take proposal {
@@ -175,7 +177,7 @@ fn Search.shelve_traces(edit self) {
   })
 }
 
-fn Search.play(self, take turn: Turn, allowed: Size) -> Turn {
+pub fn Search.play(self, take turn: Turn, allowed: Size) -> Turn {
   var draws = Draws(random.stream(@seed, @rounds * turns_per_round + turn.number))
   runs = min(runs_per_turn, allowed - turn.number * runs_per_turn)
   steps_before = turn.scout.runner.steps
@@ -201,6 +203,11 @@ pub fn Results.catch_up(edit self, search: Search) uses nothing {
 
   for case in search.known.collection.cases[@collection.cases.size..] { @collection.offer(case) }
   (@runs, @failures) = (search.runs, search.known.failures.cases)
+}
+
+// Returns what these are after some more runs that find nothing.
+pub fn Results.after_quiet_runs(self, runs: Size) -> Results {
+  Results { ..self, runs: @runs + runs }
 }
 
 // Returns them as they're saved.

@@ -1,0 +1,77 @@
+import sim
+import ./assembler
+
+// Its first five rounds find nothing, and the next three find two tests.
+fn guessing_search(scouts: Size) -> Search {
+  guesses = List.filled_by(8, number => "if r2 == {100 + number} goto done").join("\n")
+  source = "r2 = u32[r0]\nr2 = r2 * 0x9e3779b1\nr2 = r2 >> 18\n{guesses}\ndone:\naccept"
+  Search(Frozen.of(assembler.assemble(source)), [[1, 2, 3, 4]], 1, 4, scouts)
+}
+
+// Returns each of the results that the board showed. It's closed once they have `enough` runs.
+fn watched(scouts: Size, max_runs: Size, enough: Size) -> List<Results> {
+  with Threads = cores.Crew<Job>.new(), Board = Notices() {
+    seen = cores.with_threads(
+      Threads,
+      () => {
+        expect Threads.start(:lead)
+        watch(enough)
+      },
+      job => match job {
+        :lead => lead(guessing_search(scouts), max_runs)
+        :help(search, allowed) => help(search, allowed)
+      },
+    )
+
+    // Whatever the threads finished after it was closed doesn't count.
+    expect final_results() == seen.last()
+    seen
+  }
+}
+
+fn watch(enough: Size) -> List<Results> {
+  var seen = List<Results>()
+  loop {
+    is_last = Board.is_closed()
+    if Board.results() is some(results) and seen.last() != results {
+      seen.push(results)
+      if results.runs >= enough { Board.close() }
+    }
+
+    if is_last { return seen }
+    _ = tasks.sleep(0s)
+  }
+}
+
+// It has no threads, and plays one turn at a time.
+fn unstopped(runs: Size) -> Results {
+  var search = guessing_search(1)
+  while search.runs < runs {
+    allowed = runs - search.runs
+    var planned = search.plan(allowed)
+    while planned.start_turn() is some(turn) { planned.finish_turn(search.play(turn, allowed)) }
+    search.gather(planned.finish(), allowed)
+  }
+
+  search.results()
+}
+
+fn expect_whole_rounds(max_runs: Size, enough: Size) {
+  simulate(only: [], () => {
+    seen = watched(3, max_runs, enough)
+    expect seen.last() is some(last) and last.runs >= min(enough, max_runs)
+    for results in seen {
+      expect results.runs % 4096 == 0 or results.runs == max_runs
+      expect results == unstopped(results.runs)
+    }
+  })
+}
+
+test "whenever it's read or closed, the board has what a search with that many runs gives" {
+  expect_whole_rounds(8 * 4096 - 10, enough: each(1, 8 * 4096))
+}
+
+// These are short enough to be tried in many orders.
+test "so it does where there are fewer turns than threads" {
+  expect_whole_rounds(each(0, 1, 257), enough: each(0, 4096))
+}
