@@ -1,0 +1,18 @@
+#!/bin/sh
+# The built program, $PROGRAM, has to print a line every five seconds, whatever it's doing.
+set -eu
+
+# Runs a search with the arguments $2 for 12.5 seconds. It has to print the line $3 twice.
+expect_progress() {
+  timeout --foreground --signal KILL 12.5 nice "$PROGRAM" find $2 --out "$1" 2> "$1.err" || true
+  [ "$(cat "$1.err")" = "$(printf '%s\n' "$3" "$3")" ] \
+    || echo "$1: expected '$3' twice, but got: $(cat "$1.err")" >> mistakes
+}
+
+printf 'steps 100000000\nif r1 < 2 goto ok\nl:\nr2 = r2 + 1\ngoto l\nok:\naccept\n' > hang.asm
+expect_progress searching hang.asm '0 runs, 1 input kept, 0 failures' > printed &
+
+wait
+cat printed >> mistakes
+cat mistakes
+[ ! -s mistakes ]
