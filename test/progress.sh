@@ -10,8 +10,17 @@ expect_progress() {
 }
 
 printf 'steps 100000000\nif r1 < 2 goto ok\nl:\nr2 = r2 + 1\ngoto l\nok:\naccept\n' > hang.asm
-expect_progress searching hang.asm '0 runs, 1 input kept, 0 failures' > printed &
+sed 's/^steps.*/steps 0xffffffff/' hang.asm > longest-hang.asm
+printf 'a long sample' > sample
+mkfifo silent
 
+# Its report, which lists each branch that's missed, is more than a pipe holds.
+seq 40000 | sed 's/.*/if r1 == 0 goto done/; $a done:\naccept' > wide.asm
+
+expect_progress reading 'hang.asm silent' 'working on the samples' >> printed &
+expect_progress shrinking 'longest-hang.asm sample' 'working on the samples' >> printed &
+expect_progress searching hang.asm '0 runs, 1 input kept, 0 failures' >> printed &
+expect_progress printing 'wide.asm --runs 0' '0 runs, 1 input kept, 0 failures' | sleep 14 &
 wait
 cat printed >> mistakes
 cat mistakes
