@@ -8,6 +8,8 @@
 5. Making the collection compact loses nothing that the search reached.
 6. Whatever my parser does, the command survives it and tells me.
 7. My samples and my earlier results are never overwritten, and I never get half a collection.
+8. Whatever my parser does, one Ctrl-C stops the search within seconds, and I get either nothing or
+   just what `--runs` with the reported number gives.
 
 ## Other rules
 - A run that fails isn't coverage, so every test passes. A branch that only failing inputs take is
@@ -21,9 +23,9 @@
 - An input may have up to 1 GiB. A sample that's larger than `--max-size` is still run whole.
 - `--out` has to be a new or an empty folder, in one that exists. That's checked before the search.
   It can't be `.` or a link.
-- Ctrl-C and SIGTERM take effect between rounds of 4,096 runs, within 16 rounds, or fewer if runs
-  take many steps. The report says how many runs were made, and that number as `--runs` gives the
-  same results. They also wait until the samples have been run and shrunk.
+- Ctrl-C and SIGTERM take effect at once, and keep the rounds of 4,096 runs that are finished. A
+  round that finds something is finished once its finds are shrunk and confirmed, which waits for
+  any later runs that were begun early. After the search has ended, a signal does nothing.
 - A long search prints its progress on standard error every five seconds, between rounds.
 - If the output can't be written, the exit code is 2, though `find` has saved its folder. If the
   reader closes the pipe, it's 141.

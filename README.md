@@ -13,9 +13,12 @@ and a half, and finds them all.
 
 ## Commands
 `find PARSER [SAMPLES...] --out FOLDER` searches. A sample is a file or a folder of files, and there
-needn't be any. It makes FOLDER, with `tests/`, `failures/` and `report.txt`. Ctrl-C stops the search
-and saves what it has, between rounds of 4,096 runs. That can take a long time if the parser
-loops under a large `steps`. To carry on later, pass `tests/` as samples, with another seed.
+needn't be any. It makes FOLDER, with `tests/`, `failures/` and `report.txt`.
+
+Ctrl-C or SIGTERM ends it within two seconds, plus the time to write its results. It saves the rounds
+of 4,096 runs that it has finished, and the report's number of runs, as `--runs`, gives the same
+folder. If it hasn't yet run and shrunk all the samples, it saves nothing and exits with 2. To carry
+on later, pass `tests/` as samples, with another seed.
 
 | Option | Default | |
 |-|-|-|

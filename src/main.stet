@@ -1,4 +1,4 @@
-// The command line and the files. The other modules only compute.
+// The command line, the files and the signals.
 import cli
 import cores
 import error
@@ -6,13 +6,15 @@ import file_details
 import file_trees { TreeWriter }
 import io
 import printf
-import sockets { SignalQueue }
+import sockets
 import system
+import tasks
 import ./assembler
 import ./machine
 import ./program { Program }
 import ./report
 import ./search { Results, Search }
+import ./team { Board, Job, Threads }
 
 const exit_parser_failed: u8 = 1
 const exit_trouble: u8 = 2
@@ -62,37 +64,78 @@ claim before file_trees.save_tree_with(_, options, _) { not options.replace_targ
 
 fn main() -> u8 {
   command = cli.read<Command>("burrow") catch problem { return cli.report(problem) }
-  has_failures = perform(command) catch problem {
-    message = match problem {
-      Trouble(trouble) => trouble.message
-      io.Error(file_error) if file_error.reason == :closed => return exit_pipe_closed
-      io.Error(file_error) => file_error.unquoted()
-    }
-
-    return io.report(exit_trouble, "burrow: {system.unquoted_line(message)}")
+  match command {
+    :find(parser, samples, options) => find(parser, samples, options)
+    :run(parser, inputs) => or_quit(() => replay(read_parser(parser), read_inputs(inputs)))
   }
+}
 
+fn exit_code(has_failures: Bool) -> u8 {
   if has_failures { exit_parser_failed } else { 0 }
 }
 
-// Returns whether any input made the parser fail.
-fn perform(command: Command) -> Bool {
-  match command {
-    :find(parser_file, sample_files, options) => {
-      (parser, samples) = (read_parser(parser_file), read_inputs(sample_files))
-      sockets.receive_signals([:int, :term], signals => find(parser, samples, options, signals))
+// Trouble in the work ends the command, whichever thread it's on.
+fn or_quit<T>(work: fn() -> T fails Trouble | io.Error) -> T {
+  work() catch problem {
+    message = match problem {
+      Trouble(trouble) => trouble.message
+      io.Error(file_error) if file_error.reason == :closed => tasks.quit(exit_pipe_closed)
+      io.Error(file_error) => file_error.unquoted()
     }
-    :run(parser, inputs) => replay(read_parser(parser), read_inputs(inputs))
+
+    tasks.quit(io.report(exit_trouble, "burrow: {system.unquoted_line(message)}"))
   }
 }
 
+// All that may be slow is left to other threads, so that this one is free to save at any time. It
+// then quits, since returning would wait for them.
+fn find(parser: cli.File, samples: [cli.File], options: FindOptions) -> never {
+  sockets.receive_signals([:int, :term], signals => {
+    with Threads = cores.Crew<Job>.new(), Board = team.Notices() {
+      cores.with_threads(
+        Threads,
+        () => tasks.quit(or_quit(() => start_and_save(options))),
+        job => match job {
+          :lead => or_quit(() => lead(parser, samples, options))
+          :help(search, allowed) => team.help(search, allowed)
+          :await_signal => if signals.next() is not none { Board.close() }
+          :show_progress => show_progress()
+        },
+      )
+    }
+  })
+
+  panic("it has quit")
+}
+
+fn show_progress() {
+  while tasks.sleep(progress_interval) is :woke {
+    if Board.results() is some(results) { io.print_error(report.progress(results)) }
+  }
+}
+
+fn lead(parser_file: cli.File, sample_files: [cli.File], options: FindOptions) {
+  (parser, samples) = (read_parser(parser_file), read_inputs(sample_files))
+  Board.finish_reading()
+  search = Search(
+    parser,
+    samples.map(sample => sample.bytes),
+    options.seed,
+    options.max_size,
+    cores.count(),
+  )
+  team.lead(search, options.runs)
+}
+
 // The folder appears whole or not at all, and never replaces one that has anything in it.
-fn find(
-  parser: Frozen<Program>,
-  samples: [InputFile],
-  options: FindOptions,
-  signals: SignalQueue,
-) -> Bool {
+fn start_and_save(options: FindOptions) -> u8 {
+  if not (Threads.start(:await_signal) and Threads.start(:show_progress) and Threads.start(:lead)) {
+    fail Trouble { message: "can't start a thread" }
+  }
+
+  too_soon = Trouble { message: "stopped before the samples were ready" }
+  if not team.wait_for_reading() { fail too_soon }
+
   tree_options = system.TreeOptions {
     max_total_bytes: Size.largest(),
     max_entries: Size.largest(),
@@ -102,18 +145,18 @@ fn find(
 
   var summary = "", has_failures = false
 
-  // The search is inside the save, so that a folder that can't be made is refused before it starts.
+  // The wait is inside the save, so that a folder that can't be made is refused at once.
   file_trees.save_tree_with(options.out.path(), tree_options, (edit tree) => {
-    results = explore(parser, samples, options, signals)
-    summary = report.summary(parser.value, results)
+    results = (team.final_results() else fail too_soon).compacted()
+    summary = report.summary(results.parser.value, results)
     has_failures = not results.failures.is_empty()
-    save(edit tree, parser.value, results, summary)
-  }) catch problem {
+    save(edit tree, results.parser.value, results, summary)
+  }) catch error.Error(problem) {
     fail out_trouble(options.out, problem)
   }
 
   for line in summary.lines() { print(line) }
-  has_failures
+  exit_code(has_failures)
 }
 
 // The library gives one error for anything that's in the way, though an empty folder isn't.
@@ -127,32 +170,6 @@ fn out_trouble(out: cli.File, problem: error.Error) -> Trouble {
 // It only chooses a message, so a folder that can't be looked into doesn't count.
 fn is_full_folder(path: Path) -> Bool {
   (own_kind(path) == :folder and not io.list_names(path).is_empty()) catch _ { false }
-}
-
-// A signal stops it between rounds, so the results are those of a search with fewer runs.
-fn explore(
-  parser: Frozen<Program>,
-  samples: [InputFile],
-  options: FindOptions,
-  signals: SignalQueue,
-) -> Results {
-  var search = Search(
-    parser,
-    samples.map(sample => sample.bytes),
-    options.seed,
-    options.max_size,
-    cores.count(),
-  )
-  var last_progress = Clock.monotonic()
-  while search.runs < options.runs and signals.next(wait: 0s) is none {
-    search.advance(options.runs)
-    if Clock.monotonic() - last_progress >= progress_interval {
-      io.print_error(report.progress(search))
-      last_progress = Clock.monotonic()
-    }
-  }
-
-  search.results().compacted()
 }
 
 fn save(edit tree: TreeWriter, parser: Program, results: Results, summary: Str) {
@@ -170,7 +187,7 @@ fn save(edit tree: TreeWriter, parser: Program, results: Results, summary: Str) 
   tree.add_file("report.txt", add => add(summary))
 }
 
-fn replay(parser: Frozen<Program>, inputs: [InputFile]) -> Bool {
+fn replay(parser: Frozen<Program>, inputs: [InputFile]) -> u8 {
   var has_failures = false
   for input in inputs {
     outcome = machine.run_fresh(parser, input.bytes)
@@ -178,7 +195,7 @@ fn replay(parser: Frozen<Program>, inputs: [InputFile]) -> Bool {
     print("{input.name}: {report.describe(parser.value, outcome)}")
   }
 
-  has_failures
+  exit_code(has_failures)
 }
 
 fn read_parser(file: cli.File) -> Frozen<Program> {

@@ -1,7 +1,7 @@
 // Puts results into words, and names their files.
 import ./machine { Failure, Outcome }
 import ./program { Program, Way }
-import ./search { Results, Search }
+import ./search { Results }
 
 pub fn describe(parser: Program, outcome: Outcome) -> Text {
   match outcome {
@@ -21,10 +21,10 @@ pub fn failure_name(parser: Program, failure: Failure) -> Text {
   "failures/line-{parser.source[failure.instruction].number}-{failure.fault.name.replace("_", "-")}"
 }
 
-pub fn progress(search: Search) -> Text {
-  kept = search.known.collection.cases.size.with_noun("input", "inputs")
-  failures = search.known.failures.cases.size.with_noun("failure", "failures")
-  "{search.runs.with_commas()} runs, {kept} kept, {failures}"
+pub fn progress(results: Results) -> Text {
+  kept = results.collection.cases.size.with_noun("input", "inputs")
+  failures = results.failures.size.with_noun("failure", "failures")
+  "{results.runs.with_commas()} runs, {kept} kept, {failures}"
 }
 
 pub fn summary(parser: Program, results: Results) -> Text {

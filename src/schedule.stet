@@ -7,7 +7,7 @@ import ./scout { Proposal, Scout }
 pub const turns_per_round = 16
 
 // It ends after this many rounds, or with the round in which the turns have taken this many steps,
-// so that Ctrl-C is soon noticed.
+// since a round's finds have to wait for any turns that were begun after it.
 const max_rounds = 16
 const max_steps = 20_000_000
 

@@ -2,7 +2,6 @@
 // and then their proposals are considered in order. A turn's random numbers depend only on the
 // seed, the round and its place in it, so neither the number of cores nor their timing can change
 // the result.
-import parallel
 import random
 import ./code
 import ./collection { Case, Collection }
@@ -45,9 +44,10 @@ pub type Search {
   pub readonly runs: Size,  // How many mutated inputs have been tried.
   rounds: Size,
   scouts: List<Scout>,
-  plain: Machine,  // It confirms the tests.
+  plain: Machine,           // It confirms the tests.
+  latest: Frozen<Results>,  // What `results` last returned.
 }
-  claim @plain.program == @known.parser
+  claim @plain.program == @known.parser and @latest.parser == @known.parser
   claim every case in @known.collection.cases { witness.is_genuine(@known.parser, case.value) }
   claim every case in @known.failures.cases { case.is_genuine(@known.parser) }
 
@@ -65,13 +65,13 @@ pub fn Search.new(
   samples.sort_by(sample => (sample.size, sample[..]))
   samples.dedup()
 
-  translation = code.translate(parser.value)
+  (translation, collection) = (code.translate(parser.value), Collection(ops.map_size(parser.value)))
   var search = Search {
     seed,
     known: Knowledge {
       parser,
       samples,
-      collection: Collection(ops.map_size(parser.value)),
+      collection,
       failures: Failures(),
       max_size,
       sample_traces: Shelf(sample_shelf_bytes),
@@ -81,6 +81,7 @@ pub fn Search.new(
     rounds: 0,
     scouts: List.filled_by(min(scout_count, turns_per_round), _ => Scout(parser, translation)),
     plain: Machine(parser),
+    latest: Frozen.of(Results { parser, seed, runs: 0, collection, failures: [] }),
   }
 
   search.consider_samples()
@@ -111,24 +112,6 @@ fn Search.consider_case(edit self, take case: Case) {
   if @known.collection.seen.covers(case.goals) { return }
   witness.confirm(edit @plain, case)
   @known.collection.offer(Frozen.of(case))
-}
-
-// Runs rounds until one finds something or a moment has passed, or until there have been
-// `max_runs` in all.
-pub fn Search.advance(edit self, max_runs: Size) uses parallel.AgendaSlots {
-  require @runs < max_runs
-
-  (allowed, scout_count) = (max_runs - @runs, @scouts.size)
-  planned = @plan(allowed)
-  played = parallel.work_through(
-    planned,
-    at_once: scout_count,
-    next: (edit schedule) => schedule.start_turn(),
-    run: (take turn) => @play(turn, allowed),
-    finish: (edit schedule, take turn) => schedule.finish_turn(turn),
-  )
-
-  @gather(played.finish(), allowed)
 }
 
 pub fn Search.scout_count(self) -> Size { @scouts.size }
@@ -186,23 +169,17 @@ pub fn Search.play(self, take turn: Turn, allowed: Size) -> Turn {
   turn
 }
 
-pub fn Search.results(self) -> Results uses nothing {
-  Results {
-    parser: @known.parser,
-    seed: @seed,
-    runs: @runs,
-    collection: @known.collection,
-    failures: @known.failures.cases,
-  }
-}
+// Returns the results so far. If nothing still has the last ones, it only has to add to those.
+pub fn Search.results(edit self) -> Frozen<Results> uses nothing {
+  @latest.edit_value(latest => {
+    for case in @known.collection.cases[latest.collection.cases.size..] {
+      latest.collection.offer(case)
+    }
 
-// Makes these, which the search gave earlier, what it would give now. That's done after every find,
-// so it doesn't copy the whole collection.
-pub fn Results.catch_up(edit self, search: Search) uses nothing {
-  require @parser == search.known.parser
+    (latest.runs, latest.failures) = (@runs, @known.failures.cases)
+  })
 
-  for case in search.known.collection.cases[@collection.cases.size..] { @collection.offer(case) }
-  (@runs, @failures) = (search.runs, search.known.failures.cases)
+  @latest
 }
 
 // Returns what these are after some more runs that find nothing.

@@ -3,6 +3,14 @@ import ./machine { Machine, Path }
 import ./plain_search
 import ./random_parsers
 
+// It plays one turn at a time.
+fn Search.advance(edit self, max_runs: Size) {
+  allowed = max_runs - @runs
+  var planned = @plan(allowed)
+  while planned.start_turn() is some(turn) { planned.finish_turn(@play(turn, allowed)) }
+  @gather(planned.finish(), allowed)
+}
+
 fn searched(source: Str, samples: [Text], runs: Size, seed: u64 = 1) -> Search {
   parser = Frozen.of(assembler.assemble(source))
   var search = Search(parser, samples.map(sample => copy sample.bytes), seed, 32, 2)
@@ -96,14 +104,18 @@ test "the shorter of two failing inputs is saved, even if it comes second" {
   expect search.failing_inputs().map(input => input.size) == [30]
 }
 
-test "earlier results catch up with the search" (seed: u64) {
+test "the results keep up with the search, and earlier ones stay as they were" (seed: u64) {
   var search = searched(random_parsers.source(seed), ["sample"], 0, seed)
-  var results = search.results()
+  (first, first_count) = (search.results(), search.inputs().size)
   for runs in [100, 200, 300] {
     search.advance(runs)
-    results.catch_up(search)
-    expect results == search.results()
+    results = search.results()
+    expect results.runs == runs
+      and results.collection == search.known.collection
+      and results.failures == search.known.failures.cases
   }
+
+  expect first.runs == 0 and first.collection.cases.size == first_count
 }
 
 test "a parser with no branches has no tests" {
@@ -123,7 +135,7 @@ fn plain_goals(parser: Frozen<Program>, input: [u8]) -> Set<(Int, Int)> {
 }
 
 test "the rules hold for any parser" (seed: u64) {
-  search = searched(random_parsers.source(seed), ["sample", "another sample"], 500, seed)
+  var search = searched(random_parsers.source(seed), ["sample", "another sample"], 500, seed)
   results = search.results().compacted()
 
   var reached = Set<(Int, Int)>()
@@ -188,9 +200,8 @@ test "it finds what the plain search does, for the examples" {
   expect_plain_finds(json.utf8_lossy(), [`[1.5, "text"]`, `{"key": [true, null]}`], 1000, 1)
 }
 
-// In a test, `work_through` finishes each turn before it starts the next, so one scout would play
-// them all. Here all the scouts have a turn under way, and they finish in any order. Some turns
-// seem slow, which ends a schedule early.
+// Here all the scouts have a turn under way, and they finish in any order. Some turns seem slow,
+// which ends a schedule early.
 fn Search.advance_in_any_order(edit self, max_runs: Size, edit rng: random.Rng) {
   allowed = max_runs - @runs
   var planned = @plan(allowed), under_way = List<Turn>()

@@ -7,11 +7,13 @@ import ./schedule { Schedule, Turn }
 import ./search { Results, Search, runs_per_turn }
 
 // What a thread can be started for. The helpers play turns alongside the leader.
-pub type Job = lead | help(Frozen<Search>, allowed: Size)
+pub type Job = lead | help(Frozen<Search>, allowed: Size) | await_signal | show_progress
 
 pub locked port Threads = cores.Crew<Job>
 
 pub locked port Board = Notices {
+  finish_reading,
+  has_read,
   results,
   post,
   close,
@@ -23,12 +25,13 @@ pub locked port Board = Notices {
   end_schedule,
 }
 
-const board_closed = tasks.Notify.new()
+const stage_ended = tasks.Notify.new()
 const helpers_left = tasks.Notify.new()
 
 // No method may take long, since it holds the lock.
 pub type Notices {
-  posted: Results? = none,
+  is_read: Bool = false,  // Whether the parser and the samples are.
+  posted: Frozen<Results>? = none,
   quiet_runs: Size = 0,  // They're in the finished rounds since then, which found nothing.
   closed: Bool = false,
   schedule: Schedule? = none,
@@ -41,7 +44,7 @@ pub fn Notices.new() -> Notices { Notices {} }
 // Searches until there have been `max_runs` or the board is closed, and leaves it closed.
 pub fn lead(take ready: Search, max_runs: Size) {
   var search = Frozen.of(ready)
-  Board.post(search.value)
+  search.edit_value(own => Board.post(edit own))
   while search.runs < max_runs and not Board.is_closed() {
     (allowed, scout_count) = (max_runs - search.runs, search.scout_count())
     Board.begin_schedule(search.edit_value(own => own.plan(allowed)), allowed)
@@ -54,7 +57,7 @@ pub fn lead(take ready: Search, max_runs: Size) {
     :ok(played) = helpers_left.wait_for_item(() => Board.end_schedule()) else break
     harvest = played.finish()
     search.edit_value(own => own.gather(harvest, allowed))
-    Board.post(search.value)
+    search.edit_value(own => Board.post(edit own))
   }
 
   Board.close()
@@ -71,25 +74,40 @@ fn play_turns(take search: Frozen<Search>, allowed: Size) {
   while Board.next_turn(played.take()) is some(turn) { played = search.play(turn, allowed) }
 }
 
+// Waits until the parser and the samples have been read. Returns false if the board is closed
+// first.
+pub fn wait_for_reading() -> Bool {
+  _ = stage_ended.wait_until(forever, () => Board.has_read() or Board.is_closed())
+  Board.has_read()
+}
+
 // Waits until the board is closed. Returns none if that was before the samples were ready.
 pub fn final_results() -> Results? {
-  _ = board_closed.wait_until(forever, () => Board.is_closed())
+  _ = stage_ended.wait_until(forever, () => Board.is_closed())
   Board.results()
 }
+
+fn Notices.finish_reading(edit self) {
+  @is_read = true
+  stage_ended.wake_all()
+}
+
+fn Notices.has_read(self) -> Bool { @is_read }
 
 // They're what a search with that many runs gives.
 fn Notices.results(self) -> Results? { @posted.map(posted => posted.after_quiet_runs(@quiet_runs)) }
 
-fn Notices.post(edit self, search: Search) {
+fn Notices.post(edit self, edit search: Search) {
   if @closed { return }
-  if edit @posted is some(posted) { posted.catch_up(search) } else { @posted = search.results() }
+  @posted = none  // Otherwise the search would have to copy them.
+  @posted = search.results()
   @quiet_runs = 0
 }
 
 // The results don't change after this.
 fn Notices.close(edit self) {
   @closed = true
-  board_closed.wake_all()
+  stage_ended.wake_all()
 }
 
 fn Notices.is_closed(self) -> Bool { @closed }

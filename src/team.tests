@@ -20,6 +20,7 @@ fn watched(scouts: Size, max_runs: Size, enough: Size) -> List<Results> {
       job => match job {
         :lead => lead(guessing_search(scouts), max_runs)
         :help(search, allowed) => help(search, allowed)
+        else => panic("only the command starts that")
       },
     )
 
@@ -53,7 +54,7 @@ fn unstopped(runs: Size) -> Results {
     search.gather(planned.finish(), allowed)
   }
 
-  search.results()
+  search.results().value
 }
 
 fn expect_whole_rounds(max_runs: Size, enough: Size) {

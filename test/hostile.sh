@@ -52,6 +52,26 @@ if r2 == 0 goto again
 return
 END
 
+# A slow sample that isn't stopped is shrunk and saved like any other.
+printf 'steps 100000000\nif r1 < 2 goto ok\nl:\nr2 = r2 + 1\ngoto l\nok:\naccept\n' > hang.asm
+mkdir samples && printf a > samples/a && printf ab > samples/ab
+failure='failures/line-5-out-of-steps: the parser ran out of steps at line 5: goto l'
+{ "$PROGRAM" find hang.asm samples --runs 0 --out slow 2> err || echo "exit code $?"; } > out
+{ "$PROGRAM" run hang.asm slow/tests slow/failures || echo "exit code $?"; } >> out
+diff - out << END
+seed: 1
+runs: 0
+tests: 1, with 0 bytes in all
+branches: 1 of 2
+  line 2 falls through in no test
+failures: 1
+  $failure
+exit code 1
+slow/tests/0001: accepted
+slow/$failure
+exit code 1
+END
+
 # These have 100,000 gotos in a row, and 100,000 subroutines that each call the next.
 seq 100000 | sed 's/.*/goto a&\na&:/; $a return' | expect_failure line-200001-out-of-steps
 seq 100000 | sed 's/.*/call a&\nreturn\na&:/; $a return' | expect_failure line-769-calls-too-deep
