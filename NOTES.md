@@ -26,6 +26,5 @@
 - Ctrl-C and SIGTERM take effect at once, and keep the rounds of 4,096 runs that are finished. A
   round that finds something is finished once its finds are shrunk and confirmed, which waits for
   any later runs that were begun early. After the search has ended, a signal does nothing.
-- A long search prints its progress on standard error every five seconds, between rounds.
 - If the output can't be written, the exit code is 2, though `find` has saved its folder. If the
   reader closes the pipe, it's 141.

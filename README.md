@@ -14,6 +14,8 @@ and a half, and finds them all.
 ## Commands
 `find PARSER [SAMPLES...] --out FOLDER` searches. A sample is a file or a folder of files, and there
 needn't be any. It makes FOLDER, with `tests/`, `failures/` and `report.txt`.
+It prints a line on standard error every five seconds until it ends. That says `working on the
+samples` until they're ready, and then counts the runs, the inputs kept and the failures.
 
 Ctrl-C or SIGTERM ends it within two seconds, plus the time to write its results. It saves the rounds
 of 4,096 runs that it has finished, and the report's number of runs, as `--runs`, gives the same

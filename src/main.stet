@@ -109,9 +109,7 @@ fn find(parser: cli.File, samples: [cli.File], options: FindOptions) -> never {
 }
 
 fn show_progress() {
-  while tasks.sleep(progress_interval) is :woke {
-    if Board.results() is some(results) { io.print_error(report.progress(results)) }
-  }
+  while tasks.sleep(progress_interval) is :woke { io.print_error(report.progress(Board.results())) }
 }
 
 fn lead(parser_file: cli.File, sample_files: [cli.File], options: FindOptions) {

@@ -21,7 +21,9 @@ pub fn failure_name(parser: Program, failure: Failure) -> Text {
   "failures/line-{parser.source[failure.instruction].number}-{failure.fault.name.replace("_", "-")}"
 }
 
-pub fn progress(results: Results) -> Text {
+// There are no results until the samples are ready.
+pub fn progress(so_far: Results?) -> Text {
+  results = so_far else return "working on the samples"
   kept = results.collection.cases.size.with_noun("input", "inputs")
   failures = results.failures.size.with_noun("failure", "failures")
   "{results.runs.with_commas()} runs, {kept} kept, {failures}"
