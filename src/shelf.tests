@@ -13,3 +13,13 @@ test "it keeps each input's trace until it runs out of room" {
     expect shelf.get(min(count, 20 + 16)) is none
   }
 }
+
+test "a long list's latest inputs wait until there are a few, or it stops growing" {
+  parser = Frozen.of(assembler.assemble("accept"))
+  var runner = Runner(parser, code.translate(parser.value)), shelf = Shelf(1 << 20)
+  traced = runner.trace("")
+  for (count, shelved) in [(600, 600), (602, 600), (603, 603), (604, 603), (604, 604)] {
+    shelf.fill(count, (first, end) => List.filled(end - first, traced))
+    expect shelf.traces.size == shelved
+  }
+}
