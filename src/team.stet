@@ -22,8 +22,11 @@ pub locked port Board = Notices {
   next_turn,
   join,
   leave,
+  has_helpers,
   end_schedule,
 }
+
+const max_spin = 1ms
 
 const stage_ended = tasks.Notify.new()
 const helpers_left = tasks.Notify.new()
@@ -54,13 +57,20 @@ pub fn lead(take ready: Search, max_runs: Size) {
     }
 
     play_turns(search, allowed)
-    :ok(played) = helpers_left.wait_for_item(() => Board.end_schedule()) else break
-    harvest = played.finish()
+    wait_for_helpers()
+    harvest = Board.end_schedule().finish()
     search.edit_value(own => own.gather(harvest, allowed))
     search.edit_value(own => Board.post(edit own))
   }
 
   Board.close()
+}
+
+// They usually leave within a turn, and waking from a sleep would add a good part of another.
+fn wait_for_helpers() {
+  start = Clock.monotonic()
+  while Board.has_helpers() and Clock.monotonic() - start < max_spin {}
+  _ = helpers_left.wait_until(forever, () => not Board.has_helpers())
 }
 
 // It lets go of the search before it leaves, or the leader would have to copy that to change it.
@@ -134,6 +144,10 @@ fn Notices.leave(edit self) {
   if @helpers == 0 { helpers_left.wake_all() }
 }
 
-fn Notices.end_schedule(edit self) -> Schedule? {
-  if @helpers == 0 { @schedule.take() } else { none }
+fn Notices.has_helpers(self) -> Bool { @helpers > 0 }
+
+fn Notices.end_schedule(edit self) -> Schedule {
+  require @helpers == 0
+
+  @schedule.take() else panic("the leader began one")
 }
