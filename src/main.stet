@@ -153,7 +153,7 @@ fn start_and_save(options: FindOptions) -> u8 {
     fail out_trouble(options.out, problem)
   }
 
-  for line in summary.lines() { print(line) }
+  print(summary.lines())
   exit_code(has_failures)
 }
 
@@ -190,7 +190,7 @@ fn replay(parser: Frozen<Program>, inputs: [InputFile]) -> u8 {
   for input in inputs {
     outcome = machine.run_fresh(parser, input.bytes)
     if outcome is :failed(_) { has_failures = true }
-    print("{input.name}: {report.describe(parser.value, outcome)}")
+    print(["{input.name}: {report.describe(parser.value, outcome)}"])
   }
 
   exit_code(has_failures)
@@ -248,4 +248,8 @@ fn is_folder(path: Path) -> Bool { io.stat(path)?.kind == :folder }
 fn own_kind(path: Path) -> system.FileKind? { file_details.metadata(path, follow: false)?.kind }
 
 // A line may hold a file's name or some of the parser's source.
-fn print(line: Str) { io.write_stdout("{printf.replace_control_chars(line)}\n") }
+fn print(lines: [Str]) {
+  var text = ""
+  for line in lines { text.add("{printf.replace_control_chars(line)}\n") }
+  io.write_stdout(text)
+}
