@@ -20,6 +20,8 @@
 - Tests are numbered from the shortest up.
 - The samples' names and order don't affect the results.
 - In a folder of inputs, subfolders are skipped.
+- Before the refusal of a link that leads out, Stet's runtime prints a line of its own about
+  package.stet. It doesn't apply to burrow's users, and can't be turned off.
 - An input may have up to 1 GiB. A sample that's larger than `--max-size` is still run whole.
 - `--out` has to be a new or an empty folder, in one that exists. That's checked before the search.
   It can't be `.` or a link.

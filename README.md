@@ -13,9 +13,9 @@ and a half, and finds them all.
 
 ## Commands
 `find PARSER [SAMPLES...] --out FOLDER` searches. A sample is a file or a folder of files, and there
-needn't be any. It makes FOLDER, with `tests/`, `failures/` and `report.txt`.
-It prints a line on standard error every five seconds until it ends. That says `working on the
-samples` until they're ready, and then counts the runs, the inputs kept and the failures.
+needn't be any. It makes FOLDER, with `tests/`, `failures/` and `report.txt`. Until it ends, it
+prints a line on standard error every five seconds. That says `working on the samples` until they're
+ready, and then counts the runs, the inputs kept and the failures.
 
 Ctrl-C or SIGTERM ends it within two seconds, plus the time to write its results. It saves the rounds
 of 4,096 runs that it has finished, and the report's number of runs, as `--runs`, gives the same
@@ -84,9 +84,9 @@ the front, and only adds, subtracts and compares its size. The checkpoints take 
 
 | Parser | Time | Memory |
 |-|-|-|
-| examples/postcard.asm | 1.5 s | 4 MB |
-| examples/json.asm, with 200 samples | 4.5 s | 16 MB |
-| 9,500 lines for 500 kinds of record, which ends with 3,580 tests | 3.5 s | 62 MB |
+| examples/postcard.asm | 1.5 s | 5 MB |
+| examples/json.asm, with 200 samples | 4.5 s | 18 MB |
+| 9,500 lines for 500 kinds of record, which ends with 3,580 tests | 3.5 s | 66 MB |
 
 So there are two ways to run a parser. The plain machine, in src/machine.stet, is what `run` uses, and
 it confirms every test and failure. The search runs its mutated inputs on the engine, in
@@ -133,6 +133,11 @@ burrow, which then stops and saves nothing.
   tried with inputs of 5,000 bytes, maps of over 8,192 branches, and no room for checkpoints.
 - That the same seed gives the same results, with up to 16 turns under way that finish in any order.
   The compiler does check that the search can't read a clock, a file or the system's random numbers.
+- That a signal ends `find` in time at each stage, that it then keeps the finished rounds, and that it
+  saves just what `--runs` would. The tests send real signals, and read the results while simulated
+  threads run in many orders. Only the count of finished rounds that found nothing is proved, given
+  which turns are under way.
+- That progress is printed at each stage, and what a refusal says.
 - That no test in the compact collection could be dropped, and that each bug's saved input is no
   longer than any that was found for it.
 - That the saved files have the bytes that were checked, and that the folder appears whole or not at

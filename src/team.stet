@@ -6,7 +6,8 @@ import tasks
 import ./schedule { Schedule, Turn }
 import ./search { Results, Search, runs_per_turn }
 
-// What a thread can be started for. The helpers play turns alongside the leader.
+// What a thread can be started for. The leader plans the turns and considers what they find, and
+// the helpers play them alongside it. The last two jobs are the command's.
 pub type Job = lead | help(Frozen<Search>, allowed: Size) | await_signal | show_progress
 
 pub locked port Threads = cores.Crew<Job>
@@ -33,7 +34,7 @@ const helpers_left = tasks.Notify.new()
 
 // No method may take long, since it holds the lock.
 pub type Notices {
-  is_read: Bool = false,  // Whether the parser and the samples are.
+  is_read: Bool = false,  // Whether the parser and the samples have been read.
   posted: Frozen<Results>? = none,
   quiet_runs: Size = 0,  // They're in the finished rounds since then, which found nothing.
   closed: Bool = false,
