@@ -66,11 +66,7 @@ pub fn Schedule.quiet_turns(self) -> Size {
   claim any number in result..result + turns_per_round { not @is_quiet(number) }
 
   var first = @next
-  for number in @under_way {
-    invariant not @is_quiet(first)
-
-    first = min(first, number)
-  }
+  for number in @under_way { first = min(first, number) }
 
   for (number, _) in @finds {
     invariant not @is_quiet(first)
