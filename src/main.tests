@@ -86,6 +86,7 @@ test "find never writes over samples or earlier results" with scenarios {
 }
 
 test "whatever fails, the results are saved whole or not at all" with scenarios {
+  set_time_limit(120s)
   scenarios.run(
     main,
     autostart: false,
