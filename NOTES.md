@@ -10,12 +10,22 @@
 7. My samples and my earlier results are never overwritten, and I never get half a collection.
 8. Whatever my parser does, one Ctrl-C stops the search within seconds, and I get either nothing or
    just what `--runs` with the reported number gives.
+9. With `--fence`, every overrun fails at its own instruction, and nothing else is called an overrun.
+10. Every failure that `find --fence` saves happens again under `run --fence`, in the same words, and
+    every test passes there.
+11. Without `--fence`, fences change no result and cost no time. With it, a benchmark takes at most
+    1.5 times as long.
 
 ## Other rules
 - A run that fails isn't coverage, so every test passes. A branch that only failing inputs take is
   reported as missed.
 - Failures of the same kind at the same line are one bug, and the shortest input found is saved.
-  Running out of steps is one bug wherever it happens.
+  Running out of steps is one bug wherever it happens. Overruns are one bug only if they're of the
+  same block too, whatever their offsets, and shrinking never turns one bug into another.
+- The report lists failures by line. At one line, overruns come last, in the order that their blocks
+  were declared.
+- A block's size includes all of its `data +` lines, even for an instruction that's above them.
+- An empty block has gaps around it like any other, and every load or store that names it overruns it.
 - Tests and failures are shrunk, so a sample may be saved with fewer bytes, or not at all.
 - Tests are numbered from the shortest up.
 - The samples' names and order don't affect the results.
