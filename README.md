@@ -59,6 +59,7 @@ comment. A and B are registers or constants.
 | `const limit 16` | Names a constant, for the lines below |
 | `data word "if\n", 0` | Puts strings and bytes in memory, and names their address |
 | `buffer name 16` | The same, with that many zeros. Memory is just what's declared, up to 16 MiB |
+| `data + 1, 2, "abc"` | Puts more on the end of the last `data` or `buffer` above |
 | `steps 5000` | How many instructions a run may take. The default is 100000 |
 
 A constant is a name, `26`, `0x1a`, `'A'`, or up to four bytes as a load would give them, like `'RIFF'`.

@@ -43,6 +43,7 @@ type Assembler {
   source: List<SourceLine> = [],
   branches: List<Branch> = [],
   image: List<u8> = [],
+  has_block: Bool = false,  // Whether there has been a `data` or a `buffer`.
   strings: List<List<u8>> = [],
   max_steps: u32? = none,
   constants: Map<Text, u32> = Map(),
@@ -72,9 +73,16 @@ fn Assembler.add_line(edit self, line: Int, text: Str) {
   } else if word == "const" {
     name = @new_name(edit tokens)
     @constants[name] = @constant(edit tokens)
+  } else if word == "data" and tokens.eat_symbol("+") {
+    if not @has_block {
+      fail tokens.error("there's no data or buffer above to add to")
+    }
+
+    @add_data(edit tokens)
   } else if word == "data" or word == "buffer" {
     name = @new_name(edit tokens)
     @constants[name] = u32(program.memory_start + @image.size)
+    @has_block = true
     if word == "data" { @add_data(edit tokens) } else { @add_buffer(edit tokens) }
   } else if word == "steps" {
     if @max_steps is not none { fail tokens.error("the steps are already limited") }

@@ -38,6 +38,22 @@ test "data and buffers are laid out in order" {
   expect parser.strings == [['h', 'i']]
 }
 
+test "more data goes on the end of the last block, of either kind" {
+  parser = assemble("""
+    data first 1
+    const two 2
+    data + two, "ab"
+    buffer second 1
+    r1 = second
+    data + 3
+    data + "c"
+    accept
+    """)
+  expect parser.image.value == [1, 2, 'a', 'b', 0, 3, 'c']
+  expect parser.code[0].left.constant == 0x1004
+  expect parser.strings == [copy "ab".bytes, copy "c".bytes]
+}
+
 test "an address is a sum of registers and constants" {
   parser = assemble("r3 = u16[r1 + 10 + r2 - 3]\nu32[r4 - 1] = 5\naccept")
   expect parser.code[0] == Instruction {
@@ -55,27 +71,32 @@ test "an address is a sum of registers and constants" {
 }
 
 test refusal {
-  "# nothing"                    => "1: there are no instructions"
-  "\n5 = r1"                     => "2: expected an instruction, a label or a declaration"
-  "r16 = 1"                      => "1: r16 isn't an instruction or a register"
-  "r1 1"                         => "1: expected ="
-  "r1 = r2 +"                    => "1: expected a register or a constant"
-  "r1 = 1 + 2 + 3"               => "1: expected the end of the line"
-  "r1 = n\nconst n 1"            => "1: n isn't declared above"
-  "const n r1"                   => "1: expected a constant"
-  "const n 1\nconst n 2"         => "2: the name n is taken"
-  "const r3 1"                   => "1: the name r3 is taken"
-  "steps 1\nsteps 2"             => "2: the steps are already limited"
-  "check r1"                     => "1: expected one of == != < <= > >="
-  "if r1 < 2 done"               => "1: expected goto"
-  "accept\ngoto done"            => "2: there's no label done"
-  "a:\na:\naccept"               => "2: there's already a label a"
-  "goto done\ndone:"             => "2: no instruction follows the label done"
-  "again:\ncall again"           => "2: the last instruction has to be accept, reject, return or goto"
-  "const u8 1"                   => "1: the name u8 is taken"
-  "data d 256"                   => "1: a byte is at most 255"
-  "data d 1\nbuffer b 0x1000000" => "2: the machine has only 16,777,216 bytes of memory"
-  "r1 = u8[r1 + r2 + r3]"        => "1: an address has at most two registers"
-  "r1 = u8[r1 - r2]"             => "1: expected a constant"
-  "u8[r1 = 0"                    => "1: expected ]"
+  "# nothing"                          => "1: there are no instructions"
+  "\n5 = r1"                           => "2: expected an instruction, a label or a declaration"
+  "r16 = 1"                            => "1: r16 isn't an instruction or a register"
+  "r1 1"                               => "1: expected ="
+  "r1 = r2 +"                          => "1: expected a register or a constant"
+  "r1 = 1 + 2 + 3"                     => "1: expected the end of the line"
+  "r1 = n\nconst n 1"                  => "1: n isn't declared above"
+  "const n r1"                         => "1: expected a constant"
+  "const n 1\nconst n 2"               => "2: the name n is taken"
+  "const r3 1"                         => "1: the name r3 is taken"
+  "steps 1\nsteps 2"                   => "2: the steps are already limited"
+  "check r1"                           => "1: expected one of == != < <= > >="
+  "if r1 < 2 done"                     => "1: expected goto"
+  "accept\ngoto done"                  => "2: there's no label done"
+  "a:\na:\naccept"                     => "2: there's already a label a"
+  "goto done\ndone:"                   => "2: no instruction follows the label done"
+  "again:\ncall again"                 => "2: the last instruction has to be accept, reject, return or goto"
+  "const u8 1"                         => "1: the name u8 is taken"
+  "data d 256"                         => "1: a byte is at most 255"
+  "data d 1\nbuffer b 0x1000000"       => "2: the machine has only 16,777,216 bytes of memory"
+  "buffer b 0x1000000\ndata + 1"       => "2: the machine has only 16,777,216 bytes of memory"
+  "const k 1\ndata + k\nbuffer late 1" => "2: there's no data or buffer above to add to"
+  "buffer b 0\ndata + 1\naccept"       => "accepted"
+  "data d 1\ndata +"                   => "2: expected a register or a constant"
+  "buffer b 1\nbuffer + 1"             => "2: expected a name"
+  "r1 = u8[r1 + r2 + r3]"              => "1: an address has at most two registers"
+  "r1 = u8[r1 - r2]"                   => "1: expected a constant"
+  "u8[r1 = 0"                          => "1: expected ]"
 }

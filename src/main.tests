@@ -132,3 +132,11 @@ test "a link into a locked subfolder isn't said to lead out"
   file_details.chmod("in/locked", 0)
   expect leads_out("in", "outward") and not leads_out("in", "inward")
 }
+
+test "more data needs a block above it" with scenarios {
+  source = "const k 1\ndata + k\nbuffer late 1\naccept\n"
+  scenarios.run(main, autostart: false, files: [("p.asm", source), ("x", "")], () => {
+    expect run_command("run p.asm x")
+      == trouble("p.asm:2: there's no data or buffer above to add to")
+  })
+}
