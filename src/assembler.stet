@@ -1,4 +1,5 @@
 // Turns a parser's source into a Program. README.md describes the language.
+import ./fences { BlockNumber, Fences, max_blocks, max_name_size }
 import ./program {
   Branch, Comparison, Instruction, Operand, Operation, Program, Register, SourceLine,
 }
@@ -35,10 +36,14 @@ table Access | load: Operation | store: Operation {
   u32        | :load32         | :store32
 }
 
-data Address { base: Operand, index: Register }
+data Address { base: Operand, index: Register, block: BlockNumber? }
+
+// An operand, with its block if it's a block's name and there are fences.
+data Term { operand: Operand, block: BlockNumber? = none }
 data Label { instruction: Size, line: Int }
 
 type Assembler {
+  fences: Fences?,
   code: List<Instruction> = [],
   source: List<SourceLine> = [],
   branches: List<Branch> = [],
@@ -56,8 +61,8 @@ type Assembler {
     instruction.target == 0 and instruction.has_branches_below(@branches.size)
   }
 
-pub fn assemble(source: Str) -> Program {
-  var assembler = Assembler {}
+pub fn assemble(source: Str, is_fenced: Bool = false) -> Program {
+  var assembler = Assembler { fences: if is_fenced { Fences() } else { none } }
   for index, text in source.lines() { assembler.add_line(index + 1, text) }
   assembler.finish()
 }
@@ -80,9 +85,7 @@ fn Assembler.add_line(edit self, line: Int, text: Str) {
 
     @add_data(edit tokens)
   } else if word == "data" or word == "buffer" {
-    name = @new_name(edit tokens)
-    @constants[name] = u32(program.memory_start + @image.size)
-    @has_block = true
+    @declare_block(edit tokens)
     if word == "data" { @add_data(edit tokens) } else { @add_buffer(edit tokens) }
   } else if word == "steps" {
     if @max_steps is not none { fail tokens.error("the steps are already limited") }
@@ -94,6 +97,24 @@ fn Assembler.add_line(edit self, line: Int, text: Str) {
   }
 
   tokens.expect_end()
+}
+
+fn Assembler.declare_block(edit self, edit tokens: Tokens) {
+  name = @new_name(edit tokens)
+  @has_block = true
+  if edit @fences is some(fenced) {
+    if fenced.blocks.size == max_blocks {
+      fail tokens.error("with --fence, there can be only {max_blocks.with_commas()} blocks")
+    }
+
+    if name.size > max_name_size {
+      fail tokens.error("with --fence, a block's name has at most {max_name_size} bytes")
+    }
+
+    @constants[name] = fenced.declare(name)
+  } else {
+    @constants[name] = u32(program.memory_start + @image.size)
+  }
 }
 
 fn Assembler.add_data(edit self, edit tokens: Tokens) {
@@ -108,21 +129,24 @@ fn Assembler.add_data(edit self, edit tokens: Tokens) {
     if not tokens.eat_symbol(",") { break }
   }
 
-  check_memory_size(@image.size, tokens)
+  @extend_block_to(@image.size, tokens)
 }
 
 fn Assembler.add_buffer(edit self, edit tokens: Tokens) {
   size = Int(@constant(edit tokens))
-  check_memory_size(@image.size + size, tokens)
+  @extend_block_to(@image.size + size, tokens)
   @image.grow_by(size, 0)
 }
 
-fn check_memory_size(size: Int, tokens: Tokens) {
-  if size > program.max_memory_size {
+// The last block ends where the memory does.
+fn Assembler.extend_block_to(edit self, memory_size: Int, tokens: Tokens) {
+  if memory_size > program.max_memory_size {
     fail tokens.error(
       "the machine has only {program.max_memory_size.with_commas()} bytes of memory"
     )
   }
+
+  if edit @fences is some(fenced) { fenced.grow_to(memory_size) }
 }
 
 fn Assembler.instruction(edit self, word: Str, edit tokens: Tokens) -> Instruction {
@@ -132,9 +156,15 @@ fn Assembler.instruction(edit self, word: Str, edit tokens: Tokens) -> Instructi
 
   if register_named(word) is some(result) { return @assignment(result, edit tokens) }
   if Access.from_name(word) is some(access) {
-    Address { base, index } = @address(edit tokens)
+    Address { base, index, block } = @address(edit tokens)
     tokens.expect_symbol("=")
-    return Instruction { operation: access.store, index, left: base, right: @operand(edit tokens) }
+    return Instruction {
+      operation: access.store,
+      index,
+      block,
+      left: base,
+      right: @operand(edit tokens),
+    }
   }
 
   match word {
@@ -157,8 +187,8 @@ fn Assembler.assignment(self, result: Register, edit tokens: Tokens) -> Instruct
   tokens.expect_symbol("=")
   for access in Access.all {
     if tokens.eat_keyword(access.name) {
-      Address { base, index } = @address(edit tokens)
-      return Instruction { operation: access.load, result, index, left: base }
+      Address { base, index, block } = @address(edit tokens)
+      return Instruction { operation: access.load, result, index, block, left: base }
     }
   }
 
@@ -197,35 +227,54 @@ fn Assembler.with_target(edit self, instruction: Instruction, edit tokens: Token
   instruction
 }
 
-// Reads a sum in brackets, which has up to two registers.
+// Reads a sum in brackets, which has up to two registers. It names a block if just one of its terms
+// is a block's name, and that one is added.
 fn Assembler.address(self, edit tokens: Tokens) -> Address {
   tokens.expect_symbol("[")
   var registers = List<Register>(), offset: u32 = 0
+  var added_block: BlockNumber? = none, block_terms = 0
   loop {
-    term = @operand(edit tokens)
-    if term.register != program.zero_register { registers.push(term.register) }
-    offset = offset +% term.constant
-    while tokens.eat_symbol("-") { offset = offset -% @constant(edit tokens) }
+    Term { operand, block } = @term(edit tokens)
+    if operand.register != program.zero_register { registers.push(operand.register) }
+    offset = offset +% operand.constant
+    if block is not none { (added_block, block_terms) = (block, block_terms + 1) }
+    while tokens.eat_symbol("-") {
+      subtracted = @constant_term(edit tokens)
+      offset = offset -% subtracted.operand.constant
+      if subtracted.block is not none { block_terms += 1 }
+    }
+
     if not tokens.eat_symbol("+") { break }
   }
 
   tokens.expect_symbol("]")
   if registers.size > 2 { fail tokens.error("an address has at most two registers") }
   registers.grow_to(2, program.zero_register)
-  Address { base: Operand { register: registers[0], constant: offset }, index: registers[1] }
+  Address {
+    base: Operand { register: registers[0], constant: offset },
+    index: registers[1],
+    block: if block_terms == 1 { added_block } else { none },
+  }
 }
 
-fn Assembler.operand(self, edit tokens: Tokens) -> Operand {
-  if tokens.number() is some(constant) { return Operand { constant } }
+fn Assembler.term(self, edit tokens: Tokens) -> Term {
+  if tokens.number() is some(constant) { return Term { operand: Operand { constant } } }
   name = tokens.name("a register or a constant")
-  if register_named(name) is some(register) { return Operand { register } }
-  Operand { constant: @constants.get(name) else fail tokens.error("{name} isn't declared above") }
+  if register_named(name) is some(register) { return Term { operand: Operand { register } } }
+  constant = @constants.get(name) else fail tokens.error("{name} isn't declared above")
+  Term { operand: Operand { constant }, block: @fences?.number_of(name) }
 }
+
+fn Assembler.constant_term(self, edit tokens: Tokens) -> Term {
+  term = @term(edit tokens)
+  if term.operand.register != program.zero_register { fail tokens.error("expected a constant") }
+  term
+}
+
+fn Assembler.operand(self, edit tokens: Tokens) -> Operand { @term(edit tokens).operand }
 
 fn Assembler.constant(self, edit tokens: Tokens) -> u32 {
-  operand = @operand(edit tokens)
-  if operand.register != program.zero_register { fail tokens.error("expected a constant") }
-  operand.constant
+  @constant_term(edit tokens).operand.constant
 }
 
 fn Assembler.new_name(self, edit tokens: Tokens) -> Text {
@@ -269,5 +318,5 @@ fn Assembler.finish(take self) -> Program {
     code[at].target = u32(label.instruction)
   }
 
-  Program(code, @source, @branches, @image, @strings, @max_steps else default_max_steps)
+  Program(code, @source, @branches, @image, @strings, @max_steps else default_max_steps, @fences)
 }

@@ -1,5 +1,5 @@
-fn refusal(source: Str) -> Text {
-  _ = assemble(source) catch error { return "{error.line}: {error.message}" }
+fn refusal(source: Str, is_fenced: Bool = false) -> Text {
+  _ = assemble(source, is_fenced) catch error { return "{error.line}: {error.message}" }
   "accepted"
 }
 
@@ -99,4 +99,54 @@ test refusal {
   "r1 = u8[r1 + r2 + r3]"              => "1: an address has at most two registers"
   "r1 = u8[r1 - r2]"                   => "1: expected a constant"
   "u8[r1 = 0"                          => "1: expected ]"
+}
+
+test "with fences, the blocks have gaps between them, and the memory doesn't" {
+  source = "data magic 1, 2\nconst n 1\ndata + \"ab\"\nbuffer name 2\ndata + 3\ndata last 9\nr1 = last\naccept"
+  parser = assemble(source, is_fenced: true)
+  expect parser.fences?.blocks.map(block => (block.name, block.address, block.size))
+    == [("magic", 0x1000, 4), ("name", 0x2004, 3), ("last", 0x3007, 1)]
+  expect parser.code[0].left.constant == 0x3007
+  expect parser.image == assemble(source).image and assemble(source).fences is none
+}
+
+fn named_block(address: Str) -> BlockNumber? {
+  source = "buffer a 4\ndata b 1\nconst alias b\nr2 = u8[{address}]\nu16[{address}] = a\naccept"
+  (fenced, plain) = (assemble(source, is_fenced: true), assemble(source))
+  expect fenced.code[1].block == fenced.code[0].block
+  expect plain.code.all(instruction => instruction.block is none)
+  fenced.code[0].block
+}
+
+test named_block {
+  "a"               => 0
+  "b + r10 - 1"     => 1
+  "r1 - 1 + r2 + b" => 1
+  "a + alias"       => 0
+  "a - alias"       => 0
+  "r1"              => none
+  "0x1000"          => none
+  "alias + r1"      => none
+  "r1 - a"          => none
+  "a + b"           => none
+  "a + a"           => none
+  "b + r1 - a"      => none
+  "r1 - a + b"      => none
+  "a + a - a"       => none
+}
+
+test "only fences limit the number of blocks, and the size of their names" {
+  blocks = List.filled_by(4096, number => "buffer b{number} 4096\n").join("")
+  expect refusal("{blocks}const k 1\naccept", true) == "accepted"
+  expect refusal("{blocks}data + 1", true)
+    == "4097: the machine has only 16,777,216 bytes of memory"
+  expect refusal("{blocks}buffer more 0\naccept", true)
+    == "4097: with --fence, there can be only 4,096 blocks"
+  expect refusal("{blocks}buffer more 0\naccept") == "accepted"
+
+  name = "n".repeat(100)
+  expect refusal("data {name} 1\nconst {name}n 1\naccept", true) == "accepted"
+  expect refusal("accept\ndata {name}n 1", true)
+    == "2: with --fence, a block's name has at most 100 bytes"
+  expect refusal("accept\ndata {name}n 1") == "accepted"
 }

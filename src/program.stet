@@ -1,4 +1,5 @@
 // A parser, in the form that the machine runs.
+import ./fences { BlockNumber, Fences }
 
 pub const register_count = 16
 
@@ -49,6 +50,7 @@ pub data Instruction {
   operation: Operation,
   result: Register = 0,
   index: Register = zero_register,  // A load's or a store's address is `left` plus this.
+  block: BlockNumber? = none,       // The one that the address names, if there are fences.
   comparison: Comparison = 0,
   left: Operand = Operand {},
   right: Operand = Operand {},
@@ -70,8 +72,10 @@ pub type Program {
   // Those in its data, which it may compare a byte at a time.
   pub readonly strings: List<List<u8>>,
   pub readonly max_steps: u32,
+  pub readonly fences: Fences?,
 }
   claim is_closed(@code, @branches.size) and @source.size == @code.size
+  claim every instruction in @code { instruction.names_only_blocks_of(@fences) }
 
 // Whether no run can leave the code, or take a branch that isn't one of the first so many.
 pub spec fn is_closed(code: [Instruction], branch_count: Int) -> Bool {
@@ -86,6 +90,10 @@ pub spec fn Instruction.has_branches_below(self, count: Int) -> Bool {
   (@operation != :branch or @branch + 1 < count) and (@operation != :check or @branch < count)
 }
 
+pub spec fn Instruction.names_only_blocks_of(self, declared: Fences?) -> Bool {
+  if @block is some(number) { declared is some(known) and number < known.blocks.size }
+}
+
 pub fn Program.new(
   take code: List<Instruction>,
   take source: List<SourceLine>,
@@ -93,8 +101,10 @@ pub fn Program.new(
   take image: List<u8>,
   take strings: List<List<u8>>,
   max_steps: u32,
+  take fences: Fences?,
 ) -> Program {
   proved require is_closed(code, branches.size) and source.size == code.size
+  proved require every instruction in code { instruction.names_only_blocks_of(fences) }
 
-  Program { code, source, branches, image: Frozen.of(image), strings, max_steps }
+  Program { code, source, branches, image: Frozen.of(image), strings, max_steps, fences }
 }
