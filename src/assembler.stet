@@ -1,7 +1,7 @@
 // Turns a parser's source into a Program. README.md describes the language.
 import ./fences { BlockNumber, Fences, max_blocks, max_name_size }
 import ./program {
-  Branch, Comparison, Instruction, Operand, Operation, Program, Register, SourceLine,
+  Branch, Comparison, Instruction, Operand, Operation, Program, Register, SourceLine, no_block,
 }
 import ./tokens { SourceError, Tokens }
 
@@ -36,7 +36,7 @@ table Access | load: Operation | store: Operation {
   u32        | :load32         | :store32
 }
 
-data Address { base: Operand, index: Register, block: BlockNumber? }
+data Address { base: Operand, index: Register, block: u16 }
 
 // An operand, with its block if it's a block's name and there are fences.
 data Term { operand: Operand, block: BlockNumber? = none }
@@ -232,12 +232,12 @@ fn Assembler.with_target(edit self, instruction: Instruction, edit tokens: Token
 fn Assembler.address(self, edit tokens: Tokens) -> Address {
   tokens.expect_symbol("[")
   var registers = List<Register>(), offset: u32 = 0
-  var added_block: BlockNumber? = none, block_terms = 0
+  var added_block = no_block, block_terms = 0
   loop {
     Term { operand, block } = @term(edit tokens)
     if operand.register != program.zero_register { registers.push(operand.register) }
     offset = offset +% operand.constant
-    if block is not none { (added_block, block_terms) = (block, block_terms + 1) }
+    if block is some(number) { (added_block, block_terms) = (number, block_terms + 1) }
     while tokens.eat_symbol("-") {
       subtracted = @constant_term(edit tokens)
       offset = offset -% subtracted.operand.constant
@@ -253,7 +253,7 @@ fn Assembler.address(self, edit tokens: Tokens) -> Address {
   Address {
     base: Operand { register: registers[0], constant: offset },
     index: registers[1],
-    block: if block_terms == 1 { added_block } else { none },
+    block: if block_terms == 1 { added_block } else { no_block },
   }
 }
 

@@ -114,8 +114,8 @@ fn named_block(address: Str) -> BlockNumber? {
   source = "buffer a 4\ndata b 1\nconst alias b\nr2 = u8[{address}]\nu16[{address}] = a\naccept"
   (fenced, plain) = (assemble(source, is_fenced: true), assemble(source))
   expect fenced.code[1].block == fenced.code[0].block
-  expect plain.code.all(instruction => instruction.block is none)
-  fenced.code[0].block
+  expect plain.code.all(instruction => instruction.named_block() is none)
+  fenced.code[0].named_block()
 }
 
 test named_block {

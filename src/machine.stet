@@ -1,6 +1,8 @@
 // The invented machine. It has sixteen 32-bit registers, the memory that the parser declares, and
 // a stack of return addresses that the parser can't reach. The input is mapped read-only, with
 // nothing after its last byte, so a parser that reads past the end fails at once.
+import hint
+import ./fences { Overrun }
 import ./memory { Memory, Width }
 import ./program { Comparison, Instruction, Operation, Program }
 
@@ -18,7 +20,8 @@ pub table Fault    | description: Str {
   out_of_steps     | "the parser ran out of steps"
 }
 
-pub data Failure { fault: Fault, instruction: Size }
+// With fences, a bad load or store may be an overrun.
+pub data Failure { fault: Fault, instruction: Size, overrun: Overrun? = none }
 
 // Rejecting an input is the parser doing its job, so it isn't a failure.
 pub type Outcome = accepted | rejected | failed(Failure)
@@ -35,7 +38,8 @@ pub spec fn are_fresh(registers: Registers, input: [u8]) -> Bool {
 // The machine, between two steps.
 pub data State { next: Size, steps: Size, registers: read Registers, returns: [Size], memory: [u8] }
 
-// Watches a run. Each of these is called after an instruction of its kind, unless that fails.
+// Watches a run. Each of these is called after an instruction of its kind, unless that fails. The
+// addresses are those without fences.
 pub trait Observer {
   on_compute(edit self, instruction: Instruction)
   on_load(edit self, instruction: Instruction, address: u32, width: Width)
@@ -88,7 +92,32 @@ pub fn Machine.reset(edit self) {
 }
 
 // Runs the parser from its start.
-pub fn Machine.run(edit self, input: [u8], edit observer: any Observer) -> Outcome {
+pub inline fn Machine.run(edit self, input: [u8], edit observer: any Observer) -> Outcome {
+  require input.size <= max_input_size
+  claim @program == old @program
+
+  if @program.fences is none {
+    @run_steps(input, edit observer, is_fenced: false)
+  } else {
+    @run_fenced(input, edit observer)
+  }
+}
+
+// It has its own copy of the loop, so that a run without fences pays nothing for them.
+fn Machine.run_fenced(edit self, input: [u8], edit observer: any Observer) -> Outcome {
+  require input.size <= max_input_size
+  claim @program == old @program
+
+  hint.no_inline()
+  @run_steps(input, edit observer, is_fenced: true)
+}
+
+inline fn Machine.run_steps(
+  edit self,
+  input: [u8],
+  edit observer: any Observer,
+  is_fenced: Bool,
+) -> Outcome {
   require input.size <= max_input_size
   claim @program == old @program
 
@@ -110,7 +139,13 @@ pub fn Machine.run(edit self, input: [u8], edit observer: any Observer) -> Outco
     operation = instruction.operation
     match operation {
       :load8 | :load16 | :load32 => {
-        address = left +% registers[instruction.index]
+        var address = left +% registers[instruction.index]
+        if is_fenced {
+          address = unfenced(@program.value, instruction, address) catch overrun {
+            return failed(:bad_load, at, overrun)
+          }
+        }
+
         width = width_of(operation)
         registers[instruction.result] =
           load(@memory, input, address, width) else return failed(:bad_load, at)
@@ -118,7 +153,14 @@ pub fn Machine.run(edit self, input: [u8], edit observer: any Observer) -> Outco
         continue
       }
       :store8 | :store16 | :store32 => {
-        offset = Int(left +% registers[instruction.index]) - program.memory_start
+        var address = left +% registers[instruction.index]
+        if is_fenced {
+          address = unfenced(@program.value, instruction, address) catch overrun {
+            return failed(:bad_store, at, overrun)
+          }
+        }
+
+        offset = Int(address) - program.memory_start
         width = width_of(operation)
         if not @memory.store(offset, width, right) { return failed(:bad_store, at) }
         observer.on_store(instruction, offset, width)
@@ -161,7 +203,15 @@ pub fn Machine.run(edit self, input: [u8], edit observer: any Observer) -> Outco
   failed(:out_of_steps, next)
 }
 
-fn failed(fault: Fault, instruction: Size) -> Outcome { :failed(Failure { fault, instruction }) }
+fn failed(fault: Fault, instruction: Size, overrun: Overrun? = none) -> Outcome {
+  :failed(Failure { fault, instruction, overrun })
+}
+
+// Returns the address that a load or a store has without fences, or fails if it's an overrun.
+inline fn unfenced(parser: Program, instruction: Instruction, address: u32) -> u32 {
+  fences = parser.fences else return address
+  fences.unfenced(instruction.named_block(), address, width_of(instruction.operation))
+}
 
 // Returns none for a division by zero.
 inline fn compute(operation: Operation, left: u32, right: u32) -> u32? {
@@ -181,7 +231,7 @@ inline fn compute(operation: Operation, left: u32, right: u32) -> u32? {
   }
 }
 
-table width_of(operation: Operation) -> Width {
+pub table width_of(operation: Operation) -> Width {
   :load8 or :store8   => 1
   :load16 or :store16 => 2
   else                => 4

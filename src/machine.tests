@@ -125,3 +125,23 @@ test "a used machine does what a fresh one does" (inputs: List<List<u8>>) {
     expect machine.run(input, edit unwatched) == run_fresh(parser, input)
   }
 }
+
+fn fenced_outcome(lines: Str) -> Outcome {
+  source = "buffer a 4\ndata b 1, 2\n{lines}\naccept"
+  run_fresh(Frozen.of(assembler.assemble(source, is_fenced: true)), "input")
+}
+
+test fenced_outcome {
+  "u32[a] = 'wxyz'\nr2 = u16[b]\ncheck r2 == 0x201" => :accepted
+  "r3 = b\nu8[r3 + 1] = 7\nr2 = u8[b + 1]\ncheck r2 == 7" => :accepted
+  "r2 = u32[r0 + 1]\ncheck r2 == 'nput'"            => :accepted
+  "r2 = u8[b + 2]\ndata + 3\ncheck r2 == 3"         => :accepted
+  "r2 = 1\nu32[a + r2] = 1"                         => failed(:bad_store, 1, Overrun { block: 0, offset: 1 })
+  "r2 = b\nr2 = u8[r2 - 1]"                         => failed(:bad_load, 1, Overrun { block: 1, offset: -1 })
+  "r2 = b - a\nu8[a + r2] = 1"                      => failed(:bad_store, 1, Overrun { block: 0, offset: 4100 })
+  "r2 = u8[b + r0]"                                 => failed(:bad_load, 0, Overrun { block: 1, offset: -0x8000_0000 })
+  "r2 = a\nu8[r2 + 4100] = 1"                       => :accepted  // It leaps the gap.
+  "r2 = u8[r0 + r1]"                                => failed(:bad_load, 0)
+  "r2 = u8[0]"                                      => failed(:bad_load, 0)
+  "u8[r0] = 1"                                      => failed(:bad_store, 0)
+}

@@ -24,7 +24,7 @@ const progress_interval = 5s
 // Finds test inputs for a parser, by running it on a simulated machine.
 type Command =
   | find(parser: cli.File, samples: List<cli.File>, FindOptions)  // search for tests and failures
-  | run(parser: cli.File, inputs: Inputs)  // run each input on a fresh machine
+  | run(parser: cli.File, inputs: Inputs, RunOptions)  // run each input on a fresh machine
 
 type Inputs = List<cli.File> where it.size > 0
 
@@ -37,7 +37,12 @@ data FindOptions {
   max_size: InputSize = 1024,  // don't grow an input beyond N bytes
 }
 
+data RunOptions {
+  fence: Bool,  // fail a load or a store that runs off its buffer or data
+}
+
 Command is cli.Cli
+RunOptions is cli.Cli
 FindOptions is cli.Cli { out as "-o --out FOLDER" }
 
 // Something that stops the command, as opposed to a failure of the parser.
@@ -66,7 +71,8 @@ fn main() -> u8 {
   command = cli.read<Command>("burrow") catch problem { return cli.report(problem) }
   match command {
     :find(parser, samples, options) => find(parser, samples, options)
-    :run(parser, inputs) => or_quit(() => replay(read_parser(parser), read_inputs(inputs)))
+    :run(parser, inputs, options) =>
+      or_quit(() => replay(read_parser(parser, options.fence), read_inputs(inputs)))
   }
 }
 
@@ -113,7 +119,7 @@ fn show_progress() {
 }
 
 fn lead(parser_file: cli.File, sample_files: [cli.File], options: FindOptions) {
-  (parser, samples) = (read_parser(parser_file), read_inputs(sample_files))
+  (parser, samples) = (read_parser(parser_file, false), read_inputs(sample_files))
   Board.finish_reading()
   search = Search(
     parser,
@@ -196,9 +202,9 @@ fn replay(parser: Frozen<Program>, inputs: [InputFile]) -> u8 {
   exit_code(has_failures)
 }
 
-fn read_parser(file: cli.File) -> Frozen<Program> {
+fn read_parser(file: cli.File, is_fenced: Bool) -> Frozen<Program> {
   source = io.read_text(file.path())
-  parser = assembler.assemble(source) catch mistake {
+  parser = assembler.assemble(source, is_fenced) catch mistake {
     fail Trouble { message: "{file.text()}:{mistake.line}: {mistake.message}" }
   }
 

@@ -140,3 +140,111 @@ test "more data needs a block above it" with scenarios {
       == trouble("p.asm:2: there's no data or buffer above to add to")
   })
 }
+
+test "with fences, an address that names a block has to be inside it" with scenarios {
+  source = """
+    buffer first 4
+    data table 1, 2
+    const alias first
+    data + "ab"
+    r2 = u8[r0]
+    r3 = table - first
+    if r2 == 'a' goto inside
+    if r2 == 'b' goto past
+    if r2 == 'c' goto across
+    if r2 == 'd' goto before
+    if r2 == 'e' goto other
+    if r2 == 'f' goto input
+    r4 = u8[alias + r3]
+    r5 = first
+    r5 = u8[table + r5 - first]
+    check r4 == r5
+    reject
+    inside:
+    u32[first] = 7
+    r4 = u16[table + 2]
+    check r4 == 'ab'
+    accept
+    past:
+    u8[first + 4] = 9
+    accept
+    across:
+    r4 = u16[first + 3]
+    accept
+    before:
+    r4 = u8[table - 1]
+    accept
+    other:
+    r4 = u8[first + r3]
+    accept
+    input:
+    r3 = r0 - first
+    r4 = u8[first + r3]
+    accept
+    """
+  printed = """
+    in/a: accepted
+    in/b: a store was outside first (offset 4, width 1, size 4) at line 24: u8[first + 4] = 9
+    in/c: a load was outside first (offset 3, width 2, size 4) at line 27: r4 = u16[first + 3]
+    in/d: a load was outside table (offset -1, width 1, size 4) at line 30: r4 = u8[table - 1]
+    in/e: a load was outside first (offset 4100, width 1, size 4) at line 33: r4 = u8[first + r3]
+    in/f: a load was outside first (offset 2147479552, width 1, size 4) at line 37: r4 = u8[first + r3]
+    in/g: rejected
+
+    """
+  scenarios.run(main, autostart: false, files: [("p.asm", source), ("in/a", "a")], () => {
+    for letter in "bcdefg".chars { scenarios.write_file("in/{letter}", "{letter}") }
+    expect run_command("run p.asm in --fence") == CommandResult { exit_code: 1, stdout: printed }
+
+    accepted = "abcdef".char_list().map(letter => "in/{letter}: accepted\n").join("")
+    expect run_command("run p.asm in") == CommandResult { stdout: "{accepted}in/g: rejected\n" }
+  })
+}
+
+test "with fences, any other address overruns the block that it's near" with scenarios {
+  source = """
+    # The input is an address, in decimal.
+    buffer low 4
+    buffer none 0
+    data high "abc"
+    digit:
+    r3 = u8[r0 + r2]
+    r3 = r3 - '0'
+    r4 = r4 * 10
+    r4 = r4 + r3
+    r2 = r2 + 1
+    if r2 < r1 goto digit
+    u16[r4] = 1
+    accept
+    """
+  printed = """
+    in/02047: a store was outside the memory at line 12: u16[r4] = 1
+    in/02048: a store was outside low (offset -2048, width 2, size 4) at line 12: u16[r4] = 1
+    in/04095: a store was outside low (offset -1, width 2, size 4) at line 12: u16[r4] = 1
+    in/04098: accepted
+    in/04099: a store was outside low (offset 3, width 2, size 4) at line 12: u16[r4] = 1
+    in/06147: a store was outside low (offset 2051, width 2, size 4) at line 12: u16[r4] = 1
+    in/06148: a store was outside none (offset -2048, width 2, size 0) at line 12: u16[r4] = 1
+    in/08196: a store was outside none (offset 0, width 2, size 0) at line 12: u16[r4] = 1
+    in/12292: accepted
+    in/12294: a store was outside high (offset 2, width 2, size 3) at line 12: u16[r4] = 1
+    in/14342: a store was outside high (offset 2050, width 2, size 3) at line 12: u16[r4] = 1
+    in/14343: a store was outside the memory at line 12: u16[r4] = 1
+    in/input: a store was outside the memory at line 12: u16[r4] = 1
+
+    """
+  scenarios.run(
+    main,
+    autostart: false,
+    files: [("p.asm", source), ("in/input", "2147483648")],
+    () => {
+      for address in [
+        2047, 2048, 4095, 4098, 4099, 6147, 6148, 8196, 12_292, 12_294, 14_342, 14_343,
+      ] {
+        scenarios.write_file("in/{address.zero_pad(5)}", "{address}")
+      }
+
+      expect run_command("run --fence p.asm in") == CommandResult { exit_code: 1, stdout: printed }
+    },
+  )
+}

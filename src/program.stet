@@ -1,5 +1,5 @@
 // A parser, in the form that the machine runs.
-import ./fences { BlockNumber, Fences }
+import ./fences { BlockNumber, Fences, max_blocks }
 
 pub const register_count = 16
 
@@ -46,17 +46,22 @@ pub type Operation =
 // the right, bit 1 for one that's equal, and bit 2 for one that's greater.
 pub type Comparison = u8
 
+// This stands for none, since an optional would make instructions larger, and so runs slower.
+pub const no_block: u16 = max_blocks
+
 pub data Instruction {
   operation: Operation,
   result: Register = 0,
   index: Register = zero_register,  // A load's or a store's address is `left` plus this.
-  block: BlockNumber? = none,       // The one that the address names, if there are fences.
+  block: u16 = no_block,            // The one that the address names, if there are fences.
   comparison: Comparison = 0,
   left: Operand = Operand {},
   right: Operand = Operand {},
   target: u32 = 0,  // The instruction to go to.
   branch: u32 = 0,  // The first of its branches in `Program.branches`.
 }
+
+pub inline fn Instruction.named_block(self) -> BlockNumber? { BlockNumber.of(@block) }
 
 // An `if` has two branches, in this order, and a `check` has one.
 pub type Way = falls_through | jumps | passes
@@ -91,7 +96,7 @@ pub spec fn Instruction.has_branches_below(self, count: Int) -> Bool {
 }
 
 pub spec fn Instruction.names_only_blocks_of(self, declared: Fences?) -> Bool {
-  if @block is some(number) { declared is some(known) and number < known.blocks.size }
+  if @named_block() is some(number) { declared is some(known) and number < known.blocks.size }
 }
 
 pub fn Program.new(

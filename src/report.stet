@@ -1,4 +1,5 @@
 // Puts results into words, and names their files.
+import ./fences { Block, Overrun }
 import ./machine { Failure, Outcome }
 import ./program { Program, Way }
 import ./search { Results }
@@ -63,5 +64,17 @@ table missing(way: Way) -> Str {
 
 fn describe_failure(parser: Program, failure: Failure) -> Text {
   line = parser.source[failure.instruction]
-  "{failure.fault.description} at line {line.number}: {line.text}"
+  "{what_happened(parser, failure)} at line {line.number}: {line.text}"
+}
+
+fn what_happened(parser: Program, failure: Failure) -> Text {
+  overrun = failure.overrun else return failure.fault.description
+  block = block_of(parser, overrun)
+  access = if failure.fault == :bad_load { "a load" } else { "a store" }
+  width = machine.width_of(parser.code[failure.instruction].operation)
+  "{access} was outside {block.name} (offset {overrun.offset}, width {width}, size {block.size})"
+}
+
+fn block_of(parser: Program, overrun: Overrun) -> Block {
+  parser.fences?.blocks[overrun.block] else panic("only a parser with fences has overruns")
 }
