@@ -90,8 +90,8 @@ fn expect_fair_screening(
 }
 
 // The parents share a runner, whose memory has stopped ignoring their pages.
-fn screen_mutants(source: Str, parents: [List<u8>], seed: u64) {
-  parser = Frozen.of(assembler.assemble(source))
+fn screen_mutants(source: Str, parents: [List<u8>], seed: u64, is_fenced: Bool = false) {
+  parser = Frozen.of(assembler.assemble(source, is_fenced))
   var runner = Runner(parser, code.translate(parser.value)), draws = Draws(random.new(seed))
   for parent in parents {
     _ = runner.run(parent)
@@ -125,6 +125,15 @@ test "every mutant is screened as it would run on a fresh machine, for any parse
 
 test "so is every mutant for a parser with subroutines" (seed: u64) {
   screen_mutants(random_parsers.forward_source(seed), random_parents(seed), seed)
+}
+
+test "so is every mutant for a parser with fences" (seed: u64) {
+  screen_mutants(
+    random_parsers.overrunning_source(seed),
+    random_parents(seed),
+    seed,
+    is_fenced: true,
+  )
 }
 
 test "so is every mutant for a parser whose map has many regions" {

@@ -2,6 +2,7 @@
 //
 // The engine counts steps only when it jumps. Each op has a position, which goes up by the steps
 // that it takes to get from one op to the next, and a jump costs the positions that it goes back.
+import ./fences { Fences }
 import ./flow { Edge, Flow, Node }
 import ./listing { Listing, marks_per_step }
 import ./machine { max_call_depth }
@@ -17,6 +18,7 @@ pub type Code {
   pub readonly listing: Listing,
   pub readonly origins: List<Origin>,  // It has an item for each op that can be run.
   pub readonly max_steps: Size,
+  pub readonly fences: Fences?,
   flow: Flow,
   node_ops: List<u32>,  // The op for each node, or `unplaced` if it's only part of some edges.
 }
@@ -28,6 +30,7 @@ pub fn Code.new(parser: Program, take graph: Flow) -> Code {
     listing: Listing.empty(),
     origins: [],
     max_steps: parser.max_steps,
+    fences: parser.fences,
     node_ops: List.filled(graph.nodes.size, unplaced),
     flow: graph,
   }

@@ -3,6 +3,7 @@
 import ./code { Code, Entry }
 import ./coverage { Hits, Tally }
 import ./dependence { Slopes }
+import ./fences { Fences, Overrun }
 import ./leeway { Held }
 import ./listing { Listing, makes_headway }
 import ./machine { Failure, Fault, Outcome, Registers, max_call_depth }
@@ -115,7 +116,7 @@ data Progress {
 pub data Run { outcome: Outcome?, steps: Int }
 
 // The stack, the memory and the hits have to be as they were at `start`.
-pub simd fn run(
+pub inline fn run(
   code: Code,
   start: Start,
   input: [u8],
@@ -130,6 +131,52 @@ pub simd fn run(
     and ram.shared == old ram.shared
     and ram.image == old ram.image
 
+  if code.fences is none {
+    run_unfenced(code, start, input, edit stack, edit ram, edit hits)
+  } else {
+    run_fenced(code, start, input, edit stack, edit ram, edit hits)
+  }
+}
+
+// These have a copy each of the loop, so that a run without fences pays nothing for them.
+simd fn run_unfenced(
+  code: Code,
+  start: Start,
+  input: [u8],
+  edit stack: Stack,
+  edit ram: Scratch,
+  edit hits: Hits,
+) -> Run {
+  require input.size <= machine.max_input_size
+  proved require hits.counts == hits.shared
+
+  run_with(code, start, input, edit stack, edit ram, edit hits, fences: none)
+}
+
+simd fn run_fenced(
+  code: Code,
+  start: Start,
+  input: [u8],
+  edit stack: Stack,
+  edit ram: Scratch,
+  edit hits: Hits,
+) -> Run {
+  require input.size <= machine.max_input_size
+  proved require hits.counts == hits.shared
+
+  fences = code.fences else panic("it has fences")
+  run_with(code, start, input, edit stack, edit ram, edit hits, fences)
+}
+
+inline fn run_with(
+  code: Code,
+  start: Start,
+  input: [u8],
+  edit stack: Stack,
+  edit ram: Scratch,
+  edit hits: Hits,
+  fences: read Fences?,
+) -> Run {
   allowed = code.max_steps - start.steps
   var progress = Progress {
     at: start.op,
@@ -138,7 +185,7 @@ pub simd fn run(
   }
 
   ending = hits.count((edit tally) => {
-    run_ops(code, start, input, edit progress, edit stack, edit ram, edit tally)
+    run_ops(code, fences, start, input, edit progress, edit stack, edit ram, edit tally)
   })
 
   origin = code.origins[progress.at]
@@ -149,7 +196,7 @@ pub simd fn run(
   }
 }
 
-type Ending = accepted | rejected | out_of_fuel | in_doubt | fault(Fault)
+type Ending = accepted | rejected | out_of_fuel | in_doubt | fault(Fault) | overrun(Fault, Overrun)
 
 inline fn Ending.outcome(self, instruction: Size) -> Outcome? {
   match self {
@@ -158,11 +205,13 @@ inline fn Ending.outcome(self, instruction: Size) -> Outcome? {
     :out_of_fuel => out_of_steps
     :in_doubt => none
     :fault(fault) => :failed(Failure { fault, instruction })
+    :overrun(fault, overrun) => :failed(Failure { fault, instruction, overrun })
   }
 }
 
 inline fn run_ops(
   code: Code,
+  fences: read Fences?,
   start: Start,
   input: [u8],
   edit now: Progress,
@@ -191,6 +240,7 @@ inline fn run_ops(
         all_ops,
         listed,
         safe_depth,
+        fences,
         input,
         edit registers,
         edit stack,
@@ -211,6 +261,7 @@ inline fn Progress.perform(
   all_ops: [Op],
   listed: ProofOnly<Listing>,
   safe_depth: Size,
+  fences: read Fences?,
   input: [u8],
   edit registers: Registers,
   edit stack: Stack,
@@ -229,8 +280,8 @@ inline fn Progress.perform(
     and ram.image == old ram.image
 
   match kind {
-    :load8 | :load16 | :load32 => load(op, edit registers, edit ram, input, kind.width())
-    :store8 | :store16 | :store32 => store(op, registers, edit ram, kind.width())
+    :load8 | :load16 | :load32 => load(op, fences, edit registers, edit ram, input, kind.width())
+    :store8 | :store16 | :store32 => store(op, fences, registers, edit ram, kind.width())
     :test => return @branch(op, registers[op.a] -% op.x <= op.y, edit tally)
     :compare => {
       difference = u64(registers[op.a]) -% registers[op.b] -% op.c
@@ -310,20 +361,44 @@ inline fn Progress.spend(edit self, cost: Int) {
   @fuel = Fuel.of(@fuel - cost) else fail Ending.out_of_fuel
 }
 
-inline fn load(op: Op, edit registers: Registers, edit ram: Scratch, input: [u8], width: Width) {
+inline fn load(
+  op: Op,
+  fences: read Fences?,
+  edit registers: Registers,
+  edit ram: Scratch,
+  input: [u8],
+  width: Width,
+) {
   offset = sum(op, registers)
-  if memory.load(input, offset, width) is some(value) {
+  if (fences is none or op.named_block() is none)
+      and memory.load(input, offset, width) is some(value) {
     registers[op.c] = value
     return
   }
 
   in_memory = offset +% (machine.input_start - program.memory_start)
-  loaded = ram.load(in_memory, width) catch _ { fail Ending.in_doubt }
+  at = unfenced(op, fences, in_memory, width, :bad_load)
+  loaded = ram.load(at, width) catch _ { fail Ending.in_doubt }
   registers[op.c] = loaded else fail Ending.fault(:bad_load)
 }
 
-inline fn store(op: Op, registers: Registers, edit ram: Scratch, width: Width) {
-  if not ram.store(sum(op, registers), width, registers[op.c] +% op.y) {
-    fail Ending.fault(:bad_store)
+inline fn store(
+  op: Op,
+  fences: read Fences?,
+  registers: Registers,
+  edit ram: Scratch,
+  width: Width,
+) {
+  at = unfenced(op, fences, sum(op, registers), width, :bad_store)
+  if not ram.store(at, width, registers[op.c] +% op.y) { fail Ending.fault(:bad_store) }
+}
+
+// Both `at` and the result count from the start of the memory.
+inline fn unfenced(op: Op, fences: read Fences?, at: u32, width: Width, fault: Fault) -> u32 {
+  fenced = fences else return at
+  address = fenced.unfenced(op.named_block(), at +% program.memory_start, width) catch overrun {
+    fail Ending.overrun(fault, overrun)
   }
+
+  address -% program.memory_start
 }

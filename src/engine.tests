@@ -5,12 +5,15 @@ import ./program { Program }
 import ./random_parsers
 
 // Expects the engine to end as the machine does, and to reach the same if the run doesn't fail.
+// It tries with fences and without.
 fn expect_agreement(source: Str, input: [u8]) {
-  parser = Frozen.of(assembler.assemble(source))
-  translation = code.translate(parser.value)
-  expect not is_doubtful_or_agrees(parser, translation.exact.value, input)
-  if is_doubtful_or_agrees(parser, translation.quick.value, input) {
-    expect source.contains("call")
+  for is_fenced in [false, true] {
+    parser = Frozen.of(assembler.assemble(source, is_fenced))
+    translation = code.translate(parser.value)
+    expect not is_doubtful_or_agrees(parser, translation.exact.value, input)
+    if is_doubtful_or_agrees(parser, translation.quick.value, input) {
+      expect source.contains("call")
+    }
   }
 }
 
@@ -39,6 +42,21 @@ fn is_doubtful_or_agrees(parser: Frozen<Program>, translated: Code, input: [u8])
 test "it agrees with the machine on any parser" (seed: u64, input: List<u8>) {
   expect_agreement(random_parsers.source(seed), input)
   expect_agreement(random_parsers.forward_source(seed), input)
+  expect_agreement(random_parsers.overrunning_source(seed), input)
+}
+
+test "it agrees on each load and store at the edge of a block, a gap or the input" {
+  (width, name) = (each("u8", "u16", "u32"), each("", "low", "high"))
+  place = if name == "" { "{width}[r2]" } else { "{width}[{name} + r3]" }
+  for edge in [0, 0x800, 0x1000, 0x1005, 0x1805, 0x2005, 0x2009, 0x2809, 0x8000_0000, 0x8000_0005] {
+    for address in edge - 4..=edge {
+      start = "data low 1, 2, 3, 4, 5\ndata high 6, 7, 8, 9\nr2 = {u32.wrap(address)}"
+      offset = if name == "" { "" } else { "r3 = r2 - {name}" }
+      for access in ["r4 = {place}", "{place} = 0xffff\nr4 = u32[high]"] {
+        expect_agreement("{start}\n{offset}\n{access}\n{count_bits}", "input")
+      }
+    }
+  }
 }
 
 const edges: List<u32> = [0, 1, 31, 32, 0xffff_ffff]
@@ -78,11 +96,20 @@ const count_bits = """
   """
 
 test "the last step is allowed, and no more" {
-  last = each("accept", "reject", "return", "check r1 == 1", "r2 = u8[0]", "r2 = 1 / r1")
+  last = each(
+    "accept",
+    "reject",
+    "return",
+    "check r1 == 1",
+    "r2 = u8[0]",
+    "u8[empty] = 1",
+    "r2 = 1 / r1",
+  )
   for steps in 0..16 {
     expect_agreement(
       """
         steps {steps}
+        buffer empty 0
           goto start
         add:
           r2 = r2 + 1

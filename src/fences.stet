@@ -106,7 +106,7 @@ pub spec fn Fences.is_overrun(
 // Returns the address that a load or a store has without fences, or fails if it's an overrun. One
 // that names no block and is near none keeps its address, since it's in the input or nowhere.
 pub inline fn Fences.unfenced(self, named: BlockNumber?, address: u32, width: Width) -> u32 {
-  proved require if named is some(number) { number < @blocks.size }
+  require if named is some(number) { number < @blocks.size }
   claim never panics
   claim fails == any number in 0..@blocks.size { @is_overrun(number, named, address, width) }
   claim if fails Overrun(overrun) {

@@ -2,6 +2,7 @@
 // and the machine has to ask which at every step. An op does one, so those questions are asked
 // once.
 import ./coverage { Fork }
+import ./fences { BlockNumber }
 import ./machine
 import ./memory { Width }
 import ./program { Comparison, Instruction, Operand, Program, Register, zero_register }
@@ -209,20 +210,22 @@ pub data Op {
   c: Register = zero_register,
   x: u32 = 0,
   y: u32 = 0,
-  target: u32 = 0,
+  target: u32 = 0,       // A load or a store has its instruction's `block` here.
   cost: i32 = 0,         // What a jump takes from the engine's fuel.
   fork: Fork = Fork(0),  // It counts the first branch if it falls through, or else the second.
 }
 
 pub inline fn Op.limit(self) -> u64 { u64(@x) | (u64(@y) << 32) }
 
+pub inline fn Op.named_block(self) -> BlockNumber? { BlockNumber.of(@target) }
+
 // A check that fails counts the branch after its own, like any op that jumps, so the map has a
 // spare one at its end. Nobody reads the counts of a run that failed.
 pub fn map_size(parser: Program) -> Size { parser.branches.size + 1 }
 
-// Its target and its cost are left for code.stet to fill in.
+// A jump's target and its cost are left for code.stet to fill in.
 pub fn op_for(instruction: Instruction) -> Op {
-  Instruction { left, right, index, result, branch, comparison, .. } = instruction
+  Instruction { left, right, index, block, result, branch, comparison, .. } = instruction
   arithmetic = Op {
     kind: :add,
     a: left.register,
@@ -232,8 +235,8 @@ pub fn op_for(instruction: Instruction) -> Op {
     y: right.constant,
   }
 
-  load = Op { ..arithmetic, b: index, x: left.constant -% machine.input_start }
-  store = Op { ..arithmetic, b: index, c: right.register, x: left.constant -% program.memory_start }
+  load = Op { ..arithmetic, b: index, x: left.constant -% machine.input_start, target: block }
+  store = Op { ..load, c: right.register, x: left.constant -% program.memory_start }
   match instruction.operation {
     :set => sum(result, left, Operand {})
     :add => sum(result, left, right)

@@ -107,6 +107,34 @@ fn tangled_instruction(later_line: Int, edit rng: Rng) -> Text {
   }
 }
 
+// These fill and read small blocks, by name and through a pointer that moves between them. With
+// fences, most overrun one sooner or later, and often a different one at the same line.
+pub fn overrunning_source(seed: u64) -> Text {
+  var rng = random.new(seed)
+  blocks: List<Text> = ["low", "middle", "high"]
+  var lines =
+    blocks.map(name => "buffer {name} {pick(["0", "9", "20", "40", "259", "259"], edit rng)}")
+  lines.extend(["data + \"key\"", "r8 = high", "next:", "if r5 >= r1 goto done"])
+  lines.extend(["r2 = u8[r0 + r5]", "r5 = r5 + 1"])
+  count = rng.between(2, line_count)
+  for number in 0..count {
+    base = pick(["r8", "r8", pick(blocks, edit rng)], edit rng)
+    index = pick(["r5", "r5", "r5 - 1", "r3", "r1", "r2", "0"], edit rng)
+    place = "{pick(["u8", "u8", "u16", "u32"], edit rng)}[{base} + {index}]"
+    lines.push("line{number}:")
+    lines.push(match rng.below(16) {
+      0..=2 => "r3 = {place}"
+      3..=5 => "{place} = {pick(["r2", "r5", "1"], edit rng)}"
+      6..=8 => "r8 = {pick(blocks, edit rng)}"
+      9 => pick(["r8 = r8 - 1", "r8 = r8 + 2040", "r8 = r0", "r3 = high - low"], edit rng)
+      else => "if {pick(["r2", "r2", "r3"], edit rng)} > {rng.below(200)} goto line{rng.between(number + 1, count)}"
+    })
+  }
+
+  lines.extend(["line{count}:", "goto next", "done:", "accept"])
+  lines.join("\n")
+}
+
 // These have no shape at all. They jump into subroutines and out of them, return without a call, go
 // round empty loops, and may have no memory or no steps.
 pub fn wild_source(seed: u64) -> Text {
