@@ -29,9 +29,12 @@ pub fn Failures.offer(edit self, parser: Frozen<Program>, input: [u8], failure: 
   }
 }
 
-// Where the steps run out is a matter of chance, so all such failures count as one bug.
+// Where the steps run out is a matter of chance, so all such failures count as one bug. So do
+// the overruns of one block at one line, whatever their offsets.
 pub fn is_same_bug(a: Failure, b: Failure) -> Bool {
-  a == b or (a.fault == :out_of_steps and b.fault == :out_of_steps)
+  a.fault == b.fault
+    and (a.fault == :out_of_steps
+      or (a.instruction == b.instruction and a.overrun?.block == b.overrun?.block))
 }
 
 fn confirm(parser: Frozen<Program>, input: [u8], failure: Failure) -> FailingCase {

@@ -35,6 +35,7 @@ data FindOptions {
   seed: u64 = 1,               // the same seed gives the same results
   runs: Size = 10_000_000,     // how many mutated inputs to try
   max_size: InputSize = 1024,  // don't grow an input beyond N bytes
+  fence: Bool,                 // fail a load or a store that runs off its buffer or data
 }
 
 data RunOptions {
@@ -119,7 +120,7 @@ fn show_progress() {
 }
 
 fn lead(parser_file: cli.File, sample_files: [cli.File], options: FindOptions) {
-  (parser, samples) = (read_parser(parser_file, false), read_inputs(sample_files))
+  (parser, samples) = (read_parser(parser_file, options.fence), read_inputs(sample_files))
   Board.finish_reading()
   search = Search(
     parser,

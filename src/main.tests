@@ -248,3 +248,98 @@ test "with fences, any other address overruns the block that it's near" with sce
     },
   )
 }
+
+test "with fences, a copying routine has a bug for each block that it overruns" with scenarios {
+  source = """
+    buffer user_name 3
+    buffer city 1
+    buffer spare 64
+    if r1 == 0 goto empty
+    r2 = u8[r0]
+    r5 = user_name
+    if r2 == 'n' goto copy
+    r5 = city
+    if r2 == 'c' goto copy
+    r5 = 0
+    copy:
+    r4 = u8[r0 + r3]
+    u8[r5 + r3] = r4
+    r3 = r3 + 1
+    if r3 < r1 goto copy
+    accept
+    empty:
+    reject
+    """
+  printed = """
+    seed: 1
+    runs: 0
+    fences: on
+    tests: 1, with 0 bytes in all
+    branches: 1 of 8
+      line 4 falls through in no test
+      line 7 falls through in no test
+      line 7 jumps in no test
+      line 9 falls through in no test
+      line 9 jumps in no test
+      line 15 falls through in no test
+      line 15 jumps in no test
+    failures: 3
+      failures/line-13-bad-store: a store was outside the memory at line 13: u8[r5 + r3] = r4
+      failures/line-13-bad-store-user_name: a store was outside user_name (offset 3, width 1, size 3) at line 13: u8[r5 + r3] = r4
+      failures/line-13-bad-store-city: a store was outside city (offset 1, width 1, size 1) at line 13: u8[r5 + r3] = r4
+
+    """
+  replayed = """
+    out/tests/0001: rejected
+    out/failures/line-13-bad-store: a store was outside the memory at line 13: u8[r5 + r3] = r4
+    out/failures/line-13-bad-store-city: a store was outside city (offset 1, width 1, size 1) at line 13: u8[r5 + r3] = r4
+    out/failures/line-13-bad-store-user_name: a store was outside user_name (offset 3, width 1, size 3) at line 13: u8[r5 + r3] = r4
+
+    """
+  files: [(Str, [u8])] = [
+    ("p.asm", source),
+    ("samples/a", "cxxxxx"),
+    ("samples/b", "nxxxxxxx"),
+    ("samples/c", "nxxxx"),
+    ("samples/d", "z"),
+    ("samples/e", ""),
+  ]
+  scenarios.run(main, autostart: false, files: files, () => {
+    expect run_command("find p.asm samples --fence --runs 0 --out out")
+      == CommandResult { exit_code: 1, stdout: printed }
+    expect read_file("out/tests/0001") == ""
+    expect read_file("out/failures/line-13-bad-store") == "z"
+    expect read_file("out/failures/line-13-bad-store-user_name") == "nxxx"
+    expect read_file("out/failures/line-13-bad-store-city") == "cx"
+    expect run_command("run p.asm out/tests out/failures --fence")
+      == CommandResult { exit_code: 1, stdout: replayed }
+  })
+}
+
+test "with fences, the search finds the one index that's past a table" with scenarios {
+  source = """
+    buffer kinds 255
+    buffer spare 16
+    if r1 == 0 goto empty
+    r2 = u8[r0]
+    r3 = u8[kinds + r2]
+    accept
+    empty:
+    reject
+    """
+  printed = """
+    seed: 1
+    runs: 50000
+    fences: on
+    tests: 2, with 1 byte in all
+    branches: 2 of 2
+    failures: 1
+      failures/line-5-bad-load-kinds: a load was outside kinds (offset 255, width 1, size 255) at line 5: r3 = u8[kinds + r2]
+
+    """
+  scenarios.run(main, autostart: false, files: [("p.asm", source)], () => {
+    expect run_command("find p.asm --fence --runs 50000 --out out")
+      == CommandResult { exit_code: 1, stdout: printed }
+    expect scenarios.read_file_bytes("out/failures/line-5-bad-load-kinds") == [0xff]
+  })
+}

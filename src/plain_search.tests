@@ -2,7 +2,6 @@
 // another. For the same seed, search.stet has to agree with it.
 import random { Rng }
 import ./comparisons { Pair }
-import ./failures
 import ./machine { Failure, Machine, Outcome, Path }
 import ./plain_mutation { Material }
 import ./program { Program }
@@ -78,8 +77,17 @@ fn Finds.explore(
   proposals
 }
 
+// Failures are one bug if they differ only in an overrun's offset, or in where the steps ran out.
+pub fn is_one_bug(a: Failure, b: Failure) -> Bool {
+  if a.overrun is some(first) and b.overrun is some(second) {
+    return a.instruction == b.instruction and first.block == second.block
+  }
+
+  a == b or (a.fault == :out_of_steps and b.fault == :out_of_steps)
+}
+
 fn Finds.wants(self, failure: Failure, size: Size) -> Bool {
-  not @failing.any(((input, known)) => failures.is_same_bug(known, failure) and input.size <= size)
+  not @failing.any(((input, known)) => is_one_bug(known, failure) and input.size <= size)
 }
 
 fn Finds.consider(edit self, parser: Frozen<Program>, input: [u8]) {
@@ -87,12 +95,11 @@ fn Finds.consider(edit self, parser: Frozen<Program>, input: [u8]) {
   if made.outcome is :failed(failure) {
     if not @wants(failure, input.size) { return }
     least = shrink.minimize(input, cut => {
-      machine.run_fresh(parser, cut.after) is :failed(other)
-        and failures.is_same_bug(other, failure)
+      machine.run_fresh(parser, cut.after) is :failed(other) and is_one_bug(other, failure)
     })
 
     :failed(own) = machine.run_fresh(parser, least) else panic("it failed before")
-    @failing.retain(((_, known)) => not failures.is_same_bug(known, own))
+    @failing.retain(((_, known)) => not is_one_bug(known, own))
     @failing.push((least, own))
   } else if not @seen.has_all(made.reached) {
     @seen.add_all(made.reached)

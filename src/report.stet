@@ -17,9 +17,12 @@ pub fn test_name(index: Size, count: Size) -> Text {
   "tests/{(index + 1).zero_pad(max(4, "{count}".size))}"
 }
 
-// A line has one instruction, so different bugs get different names.
+// A line has one instruction, and no two blocks have one name, so different bugs get different
+// names.
 pub fn failure_name(parser: Program, failure: Failure) -> Text {
-  "failures/line-{parser.source[failure.instruction].number}-{failure.fault.name.replace("_", "-")}"
+  line = parser.source[failure.instruction].number
+  name = "failures/line-{line}-{failure.fault.name.replace("_", "-")}"
+  if failure.overrun is some(overrun) { "{name}-{block_of(parser, overrun).name}" } else { name }
 }
 
 // There are no results until the samples are ready.
@@ -41,12 +44,10 @@ pub fn summary(parser: Program, results: Results) -> Text {
   tests = results.collection.cases[..]
   bytes = tests.sum(case => case.input.size)
   reached = parser.branches.size - missed.size
-  var lines: List<Text> = [
-    "seed: {results.seed}",
-    "runs: {results.runs}",
-    "tests: {tests.size}, with {bytes.with_noun("byte", "bytes")} in all",
-    "branches: {reached} of {parser.branches.size}",
-  ]
+  var lines: List<Text> = ["seed: {results.seed}", "runs: {results.runs}"]
+  if parser.fences is not none { lines.push("fences: on") }
+  lines.push("tests: {tests.size}, with {bytes.with_noun("byte", "bytes")} in all")
+  lines.push("branches: {reached} of {parser.branches.size}")
   lines.append(missed)
   lines.push("failures: {results.failures.size}")
   for case in results.failures {

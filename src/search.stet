@@ -192,8 +192,13 @@ pub fn Results.compacted(self) -> Results uses nothing {
   Results {
     ..self,
     collection: @collection.compacted(),
-    failures: @failures.sorted_by(case => case.failure.instruction),
+    failures: @failures.sorted_by(case => report_order(case.failure)),
   }
+}
+
+// At one line, overruns come last, in the order that their blocks were declared.
+fn report_order(failure: Failure) -> (Size, Int) {
+  (failure.instruction, if failure.overrun is some(overrun) { overrun.block } else { -1 })
 }
 
 fn consider_failure(

@@ -1,4 +1,5 @@
 import ./assembler
+import ./fences { Overrun }
 import ./machine { Machine, Path }
 import ./plain_search
 import ./random_parsers
@@ -11,8 +12,14 @@ fn Search.advance(edit self, max_runs: Size) {
   @gather(planned.finish(), allowed)
 }
 
-fn searched(source: Str, samples: [Text], runs: Size, seed: u64 = 1) -> Search {
-  parser = Frozen.of(assembler.assemble(source))
+fn searched(
+  source: Str,
+  samples: [Text],
+  runs: Size,
+  seed: u64 = 1,
+  is_fenced: Bool = false,
+) -> Search {
+  parser = Frozen.of(assembler.assemble(source, is_fenced))
   var search = Search(parser, samples.map(sample => copy sample.bytes), seed, 32, 2)
   while search.runs < runs { search.advance(runs) }
   search
@@ -88,6 +95,39 @@ test "tests and failures lose the bytes that don't matter" {
   expect search.inputs().map(input => input.size) == [4]
 }
 
+// The input's size picks a pointer, which a shorter input takes toward another block or toward
+// null.
+const one_store = """
+  buffer late 0
+  buffer early 0
+    if r1 < 3 goto store
+    r2 = early + r1
+    if r1 < 6 goto store
+    r2 = late + r1
+  store:
+    u8[r2] = 1
+    accept
+  """
+
+fn fenced_bugs(source: Str, samples: [Text]) -> List<(Size, Overrun?)> {
+  var search = searched(source, samples, 0, is_fenced: true)
+  search.results().compacted().failures.map(case => (case.input.size, case.failure.overrun))
+}
+
+test "shrinking keeps an overrun to its block, and reports the offset of what's saved" {
+  expect fenced_bugs(one_store, ["123456789"]) == [(6, Overrun { block: 0, offset: 6 })]
+  expect fenced_bugs(one_store, ["12345"]) == [(3, Overrun { block: 1, offset: 3 })]
+}
+
+test "at one line, overruns come last and in their blocks' order, whichever was found first" {
+  expect fenced_bugs(one_store, ["12", "1234", "12345", "1234567", "123456789"])
+    == [(0, none), (6, Overrun { block: 0, offset: 6 }), (3, Overrun { block: 1, offset: 3 })]
+
+  // An input with a byte runs out of steps at the store.
+  late_timeout = "steps 2\nbuffer b 0\nif r1 == 0 goto store\nr2 = 1\nstore:\nu8[b] = 1\naccept"
+  expect fenced_bugs(late_timeout, ["", "1"]) == [(1, none), (0, Overrun { block: 0, offset: 0 })]
+}
+
 // With this seed, the one turn makes an input that's too long, and later one of 30 to 32 bytes.
 test "the shorter of two failing inputs is saved, even if it comes second" {
   source = """
@@ -155,9 +195,15 @@ test "the rules hold for any parser" (seed: u64) {
 }
 
 // The samples have to be sorted by size and then by their bytes.
-fn expect_plain_finds(source: Str, samples: [Text], runs: Size, seed: u64) {
+fn expect_plain_finds(
+  source: Str,
+  samples: [Text],
+  runs: Size,
+  seed: u64,
+  is_fenced: Bool = false,
+) {
   expect_as_plain(
-    searched(source, samples, runs, seed),
+    searched(source, samples, runs, seed, is_fenced),
     samples.map(sample => copy sample.bytes),
     runs,
     seed,
@@ -174,7 +220,7 @@ fn expect_as_plain(search: Search, samples: [List<u8>], runs: Size, seed: u64, m
   // This doesn't go by what the plain search chose to keep, in case both choose badly.
   for (failure, size) in plain.failed {
     expect search.known.failures.cases.any(
-      case => failures.is_same_bug(case.failure, failure) and case.input.size <= size
+      case => plain_search.is_one_bug(case.failure, failure) and case.input.size <= size
     )
   }
 }
@@ -182,6 +228,11 @@ fn expect_as_plain(search: Search, samples: [List<u8>], runs: Size, seed: u64, m
 test "it finds what the plain search does, for any parser" (seed: u64) {
   expect_plain_finds(random_parsers.source(seed), ["sample", "another sample"], 100, seed)
   expect_plain_finds(random_parsers.forward_source(seed), ["sample", "another sample"], 100, seed)
+}
+
+test "it finds what the plain search does, with fences" (seed: u64) {
+  source = random_parsers.overrunning_source(seed)
+  expect_plain_finds(source, ["sample", "another sample"], 100, seed, is_fenced: true)
 }
 
 test "it survives a parser of any shape, and finds what the plain search does" (seed: u64) {
