@@ -52,6 +52,7 @@ type Assembler {
   strings: List<List<u8>> = [],
   max_steps: u32? = none,
   constants: Map<Text, u32> = Map(),
+  block_numbers: Map<Text, BlockNumber> = Map(),  // It's empty without fences.
   labels: Map<Text, Label> = Map(),
   label_uses: List<(Size, Text)> = [],  // The instructions whose targets aren't filled in yet.
 }
@@ -60,6 +61,8 @@ type Assembler {
   claim every instruction in @code {
     instruction.target == 0 and instruction.has_branches_below(@branches.size)
   }
+  claim every _, number in @block_numbers { number < program.block_count(@fences) }
+  claim every instruction in @code { instruction.names_only_blocks_of(@fences) }
 
 pub fn assemble(source: Str, is_fenced: Bool = false) -> Program {
   var assembler = Assembler { fences: if is_fenced { Fences() } else { none } }
@@ -111,6 +114,7 @@ fn Assembler.declare_block(edit self, edit tokens: Tokens) {
       fail tokens.error("with --fence, a block's name has at most {max_name_size} bytes")
     }
 
+    @block_numbers[name] = u16(fenced.blocks.size)
     @constants[name] = fenced.declare(name)
   } else {
     @constants[name] = u32(program.memory_start + @image.size)
@@ -151,7 +155,9 @@ fn Assembler.extend_block_to(edit self, memory_size: Int, tokens: Tokens) {
 
 fn Assembler.instruction(edit self, word: Str, edit tokens: Tokens) -> Instruction {
   claim if succeeds {
-    result.target == 0 and result.has_branches_below(@branches.size)
+    result.target == 0
+      and result.has_branches_below(@branches.size)
+      and result.names_only_blocks_of(@fences)
   }
 
   if register_named(word) is some(result) { return @assignment(result, edit tokens) }
@@ -183,23 +189,29 @@ fn Assembler.instruction(edit self, word: Str, edit tokens: Tokens) -> Instructi
   }
 }
 
-fn Assembler.assignment(self, result: Register, edit tokens: Tokens) -> Instruction {
+fn Assembler.assignment(self, assigned: Register, edit tokens: Tokens) -> Instruction {
+  claim if succeeds {
+    result.target == 0
+      and result.operation is not :branch | :check
+      and result.names_only_blocks_of(@fences)
+  }
+
   tokens.expect_symbol("=")
   for access in Access.all {
     if tokens.eat_keyword(access.name) {
       Address { base, index, block } = @address(edit tokens)
-      return Instruction { operation: access.load, result, index, block, left: base }
+      return Instruction { operation: access.load, result: assigned, index, block, left: base }
     }
   }
 
   left = @operand(edit tokens)
   for (symbol, operation) in operators {
     if tokens.eat_symbol(symbol) {
-      return Instruction { operation, result, left, right: @operand(edit tokens) }
+      return Instruction { operation, result: assigned, left, right: @operand(edit tokens) }
     }
   }
 
-  Instruction { operation: :set, result, left }
+  Instruction { operation: :set, result: assigned, left }
 }
 
 fn Assembler.condition(
@@ -230,6 +242,10 @@ fn Assembler.with_target(edit self, instruction: Instruction, edit tokens: Token
 // Reads a sum in brackets, which has up to two registers. It names a block if just one of its terms
 // is a block's name, and that one is added.
 fn Assembler.address(self, edit tokens: Tokens) -> Address {
+  claim if succeeds {
+    result.block == no_block or result.block < program.block_count(@fences)
+  }
+
   tokens.expect_symbol("[")
   var registers = List<Register>(), offset: u32 = 0
   var added_block = no_block, block_terms = 0
@@ -262,7 +278,7 @@ fn Assembler.term(self, edit tokens: Tokens) -> Term {
   name = tokens.name("a register or a constant")
   if register_named(name) is some(register) { return Term { operand: Operand { register } } }
   constant = @constants.get(name) else fail tokens.error("{name} isn't declared above")
-  Term { operand: Operand { constant }, block: @fences?.number_of(name) }
+  Term { operand: Operand { constant }, block: @block_numbers.get(name) }
 }
 
 fn Assembler.constant_term(self, edit tokens: Tokens) -> Term {
@@ -312,6 +328,7 @@ fn Assembler.finish(take self) -> Program {
   var code = copy @code
   for (at, name) in @label_uses {
     invariant program.is_closed(code, @branches.size)
+    invariant every instruction in code { instruction.names_only_blocks_of(@fences) }
 
     label = @labels.get(name)
       else fail SourceError { line: @source[at].number, message: "there's no label {name}" }

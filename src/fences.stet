@@ -19,7 +19,6 @@ pub data Overrun { block: BlockNumber, offset: i32 }
 
 pub type Fences {
   pub readonly blocks: List<Block> = [],  // They're in the order that they were declared.
-  numbers: Map<Text, BlockNumber> = Map(),
 
   // The addresses from the first block's margin on are cut into spans of a gap's size, and this has
   // the block that each span's first address is near. The rest are near that block or the next.
@@ -35,7 +34,6 @@ pub type Fences {
     }
   }
   claim @blocks.size <= max_blocks and @memory_size() <= max_memory_size
-  claim every _, number in @numbers { number < @blocks.size }
   claim @spans.size == (@next_address() - memory_start).ceil_div(gap)
   claim every span, number in @spans {
     number < @blocks.size and @blocks[number].is_near(memory_start - margin + span * gap)
@@ -67,7 +65,6 @@ pub fn Fences.declare(edit self, name: Str) -> u32 {
 
   (number, address) = (u16(@blocks.size), u32(@next_address()))
   @blocks.push(Block { name, address, size: 0 })
-  @numbers[name] = number
   @spans.push(number)
   address
 }
@@ -81,8 +78,6 @@ pub fn Fences.grow_to(edit self, memory_size: Size) {
   @blocks[last].size += u32(more)
   @spans.grow_to((@blocks[last].end() + gap - memory_start).ceil_div(gap), u16(last))
 }
-
-pub fn Fences.number_of(self, name: Str) -> BlockNumber? { @numbers.get(name) }
 
 spec fn Fences.has_all(self, address: Int, width: Int) -> Bool {
   any block in @blocks { block.holds(address, width) }

@@ -20,7 +20,6 @@ test "each block begins a gap after the end of the one before" {
   expect fences.blocks.map(block => (block.address, block.size))
     == [(4096, 4), (8196, 0), (12_292, 3)]
   expect fences.memory_size() == 7
-  expect fences.number_of("block2") == 2 and fences.number_of("block3") is none
 }
 
 fn among_three(named: BlockNumber?, address: u32, width: Width) -> Verdict {

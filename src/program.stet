@@ -96,8 +96,10 @@ pub spec fn Instruction.has_branches_below(self, count: Int) -> Bool {
 }
 
 pub spec fn Instruction.names_only_blocks_of(self, declared: Fences?) -> Bool {
-  if @named_block() is some(number) { declared is some(known) and number < known.blocks.size }
+  if @named_block() is some(number) { number < block_count(declared) }
 }
+
+pub spec fn block_count(declared: Fences?) -> Int { declared?.blocks.size else 0 }
 
 pub fn Program.new(
   take code: List<Instruction>,
