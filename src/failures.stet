@@ -21,6 +21,13 @@ pub fn Failures.wants(self, failure: Failure, size: Size) -> Bool {
 pub fn Failures.offer(edit self, parser: Frozen<Program>, input: [u8], failure: Failure) {
   claim every case in @cases { (old @cases).has(case) or case.is_genuine(parser) }
 
+  // An overrun of one block is never given up for a failure of another, or of none.
+  claim every at, earlier in old @cases {
+    @cases.get(at) is some(case)
+      and (earlier.failure.fault == :out_of_steps
+        or case.failure.overrun?.block == earlier.failure.overrun?.block)
+  }
+
   if not @wants(failure, input.size) { return }
   case = Frozen.of(confirm(parser, input, failure))
   match @cases.find_where(known => is_same_bug(known.failure, failure)) {

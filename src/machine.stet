@@ -78,9 +78,26 @@ pub fn run_fresh(parser: Frozen<Program>, input: [u8]) -> Outcome {
   require input.size <= max_input_size
   claim terminates
   claim never panics
+  claim if result is :failed(failure) and failure.overrun is some(overrun) {
+    is_overrun(parser.value, failure, overrun)
+  }
 
   var machine = Machine(parser), unwatched = Path { branches: none }
   machine.run(input, edit unwatched)
+}
+
+// Whether it's at a load or a store, which does overrun that block if it has that offset.
+spec fn is_overrun(parser: Program, failure: Failure, overrun: Overrun) -> Bool {
+  fences = parser.fences else return false
+  instruction = parser.code.get(failure.instruction) else return false
+  block = fences.blocks.get(overrun.block) else return false
+  (address, width) = (u32.wrap(block.address + overrun.offset), width_of(instruction.operation))
+  fences.is_overrun(overrun.block, instruction.named_block(), address, width)
+    and match failure.fault {
+      :bad_load => instruction.operation is :load8 | :load16 | :load32
+      :bad_store => instruction.operation is :store8 | :store16 | :store32
+      else => false
+    }
 }
 
 pub fn Machine.reset(edit self) {
