@@ -4,7 +4,7 @@
 import hint
 import ./fences { Overrun }
 import ./memory { Memory, Width }
-import ./program { Comparison, Instruction, Operation, Program }
+import ./program { Comparison, Instruction, Operand, Operation, Program }
 
 pub const input_start = 0x8000_0000
 pub const max_input_size = 1 << 30
@@ -151,8 +151,7 @@ inline fn Machine.run_steps(
     at = next
     instruction = code[at]
     next = at + 1
-    left = registers[instruction.left.register] +% instruction.left.constant
-    right = registers[instruction.right.register] +% instruction.right.constant
+    left = value_of(instruction.left, registers)
     operation = instruction.operation
     match operation {
       :load8 | :load16 | :load32 => {
@@ -179,11 +178,13 @@ inline fn Machine.run_steps(
 
         offset = Int(address) - program.memory_start
         width = width_of(operation)
+        right = value_of(instruction.right, registers)
         if not @memory.store(offset, width, right) { return failed(:bad_store, at) }
         observer.on_store(instruction, offset, width)
         continue
       }
       :branch | :check => {
+        right = value_of(instruction.right, registers)
         is_true = holds(instruction.comparison, left, right)
         if operation == :check and not is_true { return failed(:failed_check, at) }
         jumps = operation == :branch and is_true
@@ -201,6 +202,7 @@ inline fn Machine.run_steps(
       :accept => return :accepted
       :reject => return :rejected
       else => {
+        right = value_of(instruction.right, registers)
         registers[instruction.result] =
           compute(operation, left, right) else return failed(:division_by_zero, at)
         observer.on_compute(instruction)
@@ -222,6 +224,10 @@ inline fn Machine.run_steps(
 
 fn failed(fault: Fault, instruction: Size, overrun: Overrun? = none) -> Outcome {
   :failed(Failure { fault, instruction, overrun })
+}
+
+inline fn value_of(operand: Operand, registers: Registers) -> u32 {
+  registers[operand.register] +% operand.constant
 }
 
 // Returns the address that a load or a store has without fences, or fails if it's an overrun.
