@@ -1,5 +1,10 @@
 # Notes
 
+## Open question
+- May two blocks' names differ only in case? They may today, and a failure's file has the name as
+  written. So if one line overruns both `Stack` and `stack`, and the disk ignores case, the two files
+  would have one name, and `find` couldn't save its folder.
+
 ## Rules that must always hold
 1. An input is kept only if it reaches a new branch or a new range of hit counts.
 2. Every saved failure happens again on a fresh machine.

@@ -27,8 +27,10 @@ on later, pass `tests/` as samples, with another seed.
 | `--seed N` | 1 | The same seed, parser, samples and options give the same results, on any number of cores |
 | `--runs N` | 10000000 | How many mutated inputs to try. With 0, it only makes the samples compact |
 | `--max-size N` | 1024 | Inputs aren't grown beyond this many bytes |
+| `--fence` | off | Fails a run that goes off the end of a `buffer` or a `data`. See Fences, below |
 
-`run PARSER INPUTS...` runs each input on a fresh machine, and says how it ended.
+`run PARSER INPUTS...` runs each input on a fresh machine, and says how it ended. It takes `--fence`
+too, and needs it to repeat what `find --fence` saved.
 
 Both exit with 1 if the parser failed on some input, 0 if it didn't, and 2 if they couldn't do the job.
 
@@ -40,6 +42,8 @@ Both exit with 1 if the parser failed on some input, 0 if it didn't, and 2 if th
 - A link that leads out of a folder of inputs isn't followed, and stops the command. That keeps a
   planted link from copying a private file into the tests. Give its target as an argument instead.
 - The search doesn't borrow from a `check` that fails, so test a magic number with `if`.
+- `--fence` doesn't catch a pointer that leaps a whole gap and lands inside another block, unless the
+  address names its block.
 
 ## Writing a parser
 The machine has registers `r0` to `r15`, each an unsigned 32-bit number. At the start, `r0` is the
@@ -67,6 +71,28 @@ A constant is a name, `26`, `0x1a`, `'A'`, or up to four bytes as a load would g
 Besides a failed check, a run fails if it loads from outside the input and the memory, stores outside
 the memory, divides by zero, calls too deep, returns without a call, or runs out of steps.
 
+## Fences
+Each `buffer` and each `data` declares a block. Without `--fence` the blocks are side by side, so
+running off one just reaches the next. With it, the first begins at 0x1000, and each later one 4,096
+bytes after the end of the one before. The gaps aren't memory, and don't count toward the 16 MiB.
+There can then be up to 4,096 blocks, with names of up to 100 bytes.
+
+An address names a block if just one of its terms is a block's name, and that term is added, as in
+`u8[stack + r10 - 1]`. A `const` isn't a block's name, whatever its value.
+
+- A load or store that names a block has to lie wholly inside it. Otherwise it overruns that block,
+  even if it lands in another or in the input.
+- Any other has to lie wholly inside one block, or be a load from the input. Otherwise it overruns a
+  block if its first byte is in that block, or in the 2,048 bytes before or after it. Anywhere else,
+  it fails as it does without fences.
+
+An overrun fails the run. Its offset is the address less the block's, as a signed 32-bit number:
+
+    a store was outside stack (offset 32, width 1, size 32) at line 9: u8[stack + r10] = r4
+
+To `find`, the overruns of one block at one line are one bug. It saves this one as
+`failures/line-9-bad-store-stack`, and its report says `fences: on`.
+
 ## How it searches
 It flips, deletes, repeats and splices bytes, and inserts the parser's own strings. It also watches
 what each comparison compared, looks for one side in the input, and writes the other side there. That
@@ -89,6 +115,8 @@ the front, and only adds, subtracts and compares its size. The checkpoints take 
 | examples/json.asm, with 200 samples | 4.5 s | 18 MB |
 | 9,500 lines for 500 kinds of record, which ends with 3,580 tests | 3.5 s | 66 MB |
 
+With `--fence` after the program's name, they take up to about a tenth longer.
+
 So there are two ways to run a parser. The plain machine, in src/machine.stet, is what `run` uses, and
 it confirms every test and failure. The search runs its mutated inputs on the engine, in
 src/engine.stet.
@@ -107,6 +135,11 @@ src/engine.stet.
   has. That the checkpoint is right is only tested.
 - A load from the engine's memory gives what a plain memory would, or else gives no number at
   all. Making such a run again is only tested.
+- Fences leave 4,096 bytes between blocks. Given an address, a width and the block that it names, if
+  any, their test finds an overrun just when the rules above say so, with the right block and offset.
+  What it lets through into a block stays in the memory, and no two addresses share a byte there.
+- An overrun that `run` reports is at a load or a store that overruns that block at that offset. That
+  the offset is the one that the run got to is only tested.
 - No parser that assembles can crash a run on a fresh plain machine, which is what `run` uses.
 - Every run ends, on the plain machine, on the engine and while it's traced. So does each turn of 256
   runs, with its mutating and trimming, and the shrinking of a failure. Except on a fresh plain
@@ -117,7 +150,8 @@ src/engine.stet.
 
 **Checked on every call.** It's proved that these can't be skipped. If one fails, that's a bug in
 burrow, which then stops and saves nothing.
-- A failure is kept only after it has happened again on a fresh machine.
+- A failure is kept only after it has happened again on a fresh machine, and for an overrun, with the
+  same block and offset.
 - A test is kept only after its trimmed bytes have passed on the plain machine, and reached just the
   branches and ranges that it's kept for. That machine is reused, and is proved to answer as a fresh
   one would.
@@ -126,6 +160,9 @@ burrow, which then stops and saves nothing.
 
 **Only tested**
 - The assembler, the machine's instructions, and that no parser can crash the assembler or `find`.
+- Which block an address names, and that with `--fence`, the machine and the engine put every load and
+  store to the fences' test. Also how an overrun is worded, named and ordered in the report, and that
+  shrinking keeps it to its block.
 - That the engine does what the plain machine does, from the start or from a checkpoint, and that an
   input that's skipped would have done nothing new. A mistake there could lose a find, but couldn't
   save a wrong test or failure. The tests compare each mutated input with its run on a fresh machine.
