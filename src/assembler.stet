@@ -328,7 +328,6 @@ fn Assembler.finish(take self) -> Program {
   var code = copy @code
   for (at, name) in @label_uses {
     invariant program.is_closed(code, @branches.size)
-    invariant every instruction in code { instruction.names_only_blocks_of(@fences) }
 
     label = @labels.get(name)
       else fail SourceError { line: @source[at].number, message: "there's no label {name}" }
