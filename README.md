@@ -137,7 +137,7 @@ src/engine.stet.
   all. Making such a run again is only tested.
 - Fences leave 4,096 bytes between blocks. Given an address, a width and the block that it names, if
   any, their test finds an overrun just when the rules above say so, with the right block and offset.
-  What it lets through into a block stays in the memory, and no two addresses share a byte there.
+  No two addresses in the blocks share a byte.
 - An overrun that `run` reports is at a load or a store that overruns that block at that offset. That
   the offset is the one that the run got to is only tested.
 - No parser that assembles can crash a run on a fresh plain machine, which is what `run` uses.
@@ -160,9 +160,9 @@ burrow, which then stops and saves nothing.
 
 **Only tested**
 - The assembler, the machine's instructions, and that no parser can crash the assembler or `find`.
-- Which block an address names, and that with `--fence`, the machine and the engine put every load and
-  store to the fences' test. Also how an overrun is worded, named and ordered in the report, and that
-  shrinking keeps it to its block.
+- Each block's size, which block an address names, and that with `--fence`, the machine and the engine
+  put every load and store to the fences' test. Also how an overrun is worded, named and ordered in
+  the report, and that shrinking keeps it to its block.
 - That the engine does what the plain machine does, from the start or from a checkpoint, and that an
   input that's skipped would have done nothing new. A mistake there could lose a find, but couldn't
   save a wrong test or failure. The tests compare each mutated input with its run on a fresh machine.
