@@ -1,7 +1,6 @@
 // The invented machine. It has sixteen 32-bit registers, the memory that the parser declares, and
 // a stack of return addresses that the parser can't reach. The input is mapped read-only, with
 // nothing after its last byte, so a parser that reads past the end fails at once.
-import hint
 import ./fences { Overrun }
 import ./memory { Memory, Width }
 import ./program { Comparison, Instruction, Operand, Operation, Program }
@@ -125,7 +124,6 @@ fn Machine.run_fenced(edit self, input: [u8], edit observer: any Observer) -> Ou
   require input.size <= max_input_size
   claim @program == old @program
 
-  hint.no_inline()
   @run_steps(input, edit observer, is_fenced: true)
 }
 
