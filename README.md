@@ -115,7 +115,7 @@ the front, and only adds, subtracts and compares its size. The checkpoints take 
 | examples/json.asm, with 200 samples | 4.5 s | 18 MB |
 | 9,500 lines for 500 kinds of record, which ends with 3,580 tests | 3.5 s | 66 MB |
 
-With `--fence` after the program's name, they take up to about a tenth longer.
+With `--fence` after the program's name, they take up to about a fifth longer.
 
 So there are two ways to run a parser. The plain machine, in src/machine.stet, is what `run` uses, and
 it confirms every test and failure. The search runs its mutated inputs on the engine, in
