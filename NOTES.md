@@ -1,9 +1,10 @@
 # Notes
 
 ## Open question
-- May two blocks' names differ only in case? They may today, and a failure's file has the name as
-  written. So if one line overruns both `Stack` and `stack`, and the disk ignores case, the two files
-  would have one name, and `find` couldn't save its folder.
+- Should an input that `--steps` cuts off be saved as a hang, if it would end within the parser's own
+  limit? The ticket says that it has run out of steps, but `run` wouldn't repeat that, which breaks
+  rules 2 and 10. So it isn't saved. Telling it from a hang takes a run with the parser's own limit,
+  so `--steps` saves no time on an input unless a hang that's no longer has been found.
 
 ## Rules that must always hold
 1. An input is kept only if it reaches a new branch or a new range of hit counts.
@@ -20,6 +21,9 @@
     every test passes there.
 11. Without `--fence`, fences change no result and cost no time. With it, a benchmark takes at most
     1.5 times as long.
+12. `--steps N` never cuts off a mutated input that ends within N steps.
+13. With `--steps`, the same seed and options give the same results on any number of cores.
+14. Without `--steps`, the option changes no saved byte and costs no time.
 
 ## Other rules
 - A run that fails isn't coverage, so every test passes. A branch that only failing inputs take is
@@ -27,6 +31,11 @@
 - Failures of the same kind at the same line are one bug, and the shortest input found is saved.
   Running out of steps is one bug wherever it happens. Overruns are one bug only if they're of the
   same block too, whatever their offsets, and shrinking never turns one bug into another.
+- An input that `--steps` cuts off is saved only if it runs out of the parser's own steps too, and it's
+  named for the line where those run out. If it would pass, or fail in another way, it's dropped.
+- Shrinking a sample or a hang goes by the parser's own limit. Shrinking any other find goes by
+  `--steps`, so what's saved of it still ends within N steps.
+- The report gives `--steps` as it was asked for, even if the parser's own limit is lower.
 - The report lists failures by line. At one line, overruns come last, in the order that their blocks
   were declared.
 - A block's size includes all of its `data +` lines, even for an instruction that's above them.
