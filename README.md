@@ -44,6 +44,9 @@ Both exit with 1 if the parser failed on some input, 0 if it didn't, and 2 if th
 - The search doesn't borrow from a `check` that fails, so test a magic number with `if`.
 - `--fence` doesn't catch a pointer that leaps a whole gap and lands inside another block, unless the
   address names its block.
+- Blocks' names may differ only in case, and a failure's file has the name as written. So on a disk
+  that ignores case, if one line overruns both `Stack` and `stack`, the two files would have one name,
+  and `find --fence` couldn't save its folder.
 
 ## Writing a parser
 The machine has registers `r0` to `r15`, each an unsigned 32-bit number. At the start, `r0` is the
