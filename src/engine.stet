@@ -102,6 +102,9 @@ inline fn Start.registers_for(self, input: [u8]) -> Registers {
 // It notices late that the steps have run out, so it can't say where they did.
 pub const out_of_steps: Outcome = :failed(Failure { fault: :out_of_steps, instruction: 0 })
 
+// A run's cutoff lowers the parser's limit on its steps, and never raises it.
+pub const no_cutoff = u32.max_value()
+
 type Fuel = Int where 0 <= it < 1 << 40
 
 // What the ops change, apart from the registers, the memory and the counts.
@@ -123,6 +126,7 @@ pub inline fn run(
   edit stack: Stack,
   edit ram: Scratch,
   edit hits: Hits,
+  cutoff: u32,
 ) -> Run {
   require input.size <= machine.max_input_size
   proved require hits.counts == hits.shared and ram.contents == ram.shared
@@ -132,9 +136,9 @@ pub inline fn run(
     and ram.image == old ram.image
 
   if code.fences is none {
-    run_unfenced(code, start, input, edit stack, edit ram, edit hits)
+    run_unfenced(code, start, input, edit stack, edit ram, edit hits, cutoff)
   } else {
-    run_fenced(code, start, input, edit stack, edit ram, edit hits)
+    run_fenced(code, start, input, edit stack, edit ram, edit hits, cutoff)
   }
 }
 
@@ -146,11 +150,12 @@ simd fn run_unfenced(
   edit stack: Stack,
   edit ram: Scratch,
   edit hits: Hits,
+  cutoff: u32,
 ) -> Run {
   require input.size <= machine.max_input_size
   proved require hits.counts == hits.shared
 
-  run_with(code, start, input, edit stack, edit ram, edit hits, fences: none)
+  run_with(code, start, input, edit stack, edit ram, edit hits, cutoff, fences: none)
 }
 
 simd fn run_fenced(
@@ -160,12 +165,13 @@ simd fn run_fenced(
   edit stack: Stack,
   edit ram: Scratch,
   edit hits: Hits,
+  cutoff: u32,
 ) -> Run {
   require input.size <= machine.max_input_size
   proved require hits.counts == hits.shared
 
   fences = code.fences else panic("it has fences")
-  run_with(code, start, input, edit stack, edit ram, edit hits, fences)
+  run_with(code, start, input, edit stack, edit ram, edit hits, cutoff, fences)
 }
 
 inline fn run_with(
@@ -175,9 +181,14 @@ inline fn run_with(
   edit stack: Stack,
   edit ram: Scratch,
   edit hits: Hits,
+  cutoff: u32,
   fences: read Fences?,
 ) -> Run {
-  allowed = code.max_steps - start.steps
+  allowed = min(code.max_steps, Int(cutoff)) - start.steps
+
+  // A checkpoint may be far beyond the cutoff.
+  if allowed <= 0 { return Run { outcome: out_of_steps, steps: 0 } }
+
   var progress = Progress {
     at: start.op,
     fuel: allowed + code.origins[start.op].position,
@@ -192,7 +203,7 @@ inline fn run_with(
   steps_left = progress.fuel - origin.position
   Run {
     outcome: if steps_left > 0 { ending.outcome(origin.instruction) } else { out_of_steps },
-    steps: if ending == :out_of_fuel { max(allowed, 0) } else { allowed - steps_left },
+    steps: if ending == :out_of_fuel { allowed } else { allowed - steps_left },
   }
 }
 

@@ -23,7 +23,7 @@ fn is_doubtful_or_agrees(parser: Frozen<Program>, translated: Code, input: [u8])
   ram.want_all()
   ram.reset()
   var stack: Stack = [0; max_call_depth]
-  made = run(translated, Start.first(translated), input, edit stack, edit ram, edit hits)
+  made = run(translated, Start.first(translated), input, edit stack, edit ram, edit hits, no_cutoff)
   outcome = made.outcome else return true
 
   var plain = Machine(parser), path = Path { branches: [] }

@@ -1,6 +1,7 @@
 // Writes parsers at random. They loop over the input, depend on what's in memory, and fail in many
 // ways.
 import random { Rng }
+import ./program { Program }
 
 const line_count = 12
 
@@ -188,6 +189,21 @@ pub fn spread_out(narrow: Str, seed: u64) -> Text {
   }
 
   wide
+}
+
+// Returns the parser as it would be if its `steps` line allowed no more than this.
+pub fn with_steps(parser: Frozen<Program>, steps: u32) -> Frozen<Program> {
+  Frozen.of(
+    Program(
+      parser.code,
+      parser.source,
+      parser.branches,
+      parser.image.value,
+      parser.strings,
+      min(steps, parser.max_steps),
+      parser.fences,
+    )
+  )
 }
 
 fn instruction(edit rng: Rng) -> Text {

@@ -1,7 +1,7 @@
 // A machine that's used again and again, with the hit counts of its latest run.
 import ./code { Translation }
 import ./coverage { Count, Coverage, Hits, count_after }
-import ./engine { Run, Stack, Start }
+import ./engine { Run, Stack, Start, no_cutoff }
 import ./machine { Machine, Outcome }
 import ./ops
 import ./program { Program }
@@ -60,9 +60,9 @@ pub fn Runner.trace(edit self, input: [u8]) -> Trace {
 }
 
 // Runs the input from the start, again and again until the memory has all the pages that it loads.
-pub fn Runner.run(edit self, input: [u8]) -> Outcome {
+pub fn Runner.run(edit self, input: [u8], cutoff: u32 = no_cutoff) -> Outcome {
   // The run sees nothing that an earlier one left behind.
-  claim before engine.run(_, start, _, _, ram, hits) {
+  claim before engine.run(_, start, _, _, ram, hits, _) {
     start.is_fresh()
       and ram.contents == ram.image.value
       and every count in hits.counts { count == 0 }
@@ -74,7 +74,8 @@ pub fn Runner.run(edit self, input: [u8]) -> Outcome {
     if tries == max_tries { @memory.want_all() }
     @restart()
     exact = @code.exact.value
-    made = engine.run(exact, Start.first(exact), input, edit @stack, edit @memory, edit @hits)
+    made =
+      engine.run(exact, Start.first(exact), input, edit @stack, edit @memory, edit @hits, cutoff)
     if @counted(made) is some(outcome) { return outcome }
   }
 
@@ -102,14 +103,20 @@ pub spec fn Runner.is_along(self, traced: Trace) -> Bool {
 
 // Starts from a checkpoint that suits the input, and gives what `run` does, or none if in doubt.
 // Between restarts, the trace has to be the same. It's quickest if the checkpoints come in order.
-pub inline fn Runner.resume(edit self, traced: Trace, number: Size, input: [u8]) -> Outcome? {
+pub inline fn Runner.resume(
+  edit self,
+  traced: Trace,
+  number: Size,
+  input: [u8],
+  cutoff: u32 = no_cutoff,
+) -> Outcome? {
   proved require @is_along(traced)
   claim @is_along(traced)
   claim @screened is none or @screened == old @screened
 
   // The run sees just what the checkpoint has, whatever ran before it.
   spec chosen = traced.checkpoints.get(min(number, traced.checkpoints.size - 1))
-  claim before engine.run(_, start, _, stack, ram, hits) {
+  claim before engine.run(_, start, _, stack, ram, hits, _) {
     chosen is some(place)
       and start == place.start
       and stack[..start.depth] == traced.returns[place.returns_at..][..start.depth]
@@ -136,7 +143,15 @@ pub inline fn Runner.resume(edit self, traced: Trace, number: Size, input: [u8])
   depth = checkpoint.start.depth
   @stack[..depth].copy_from(traced.returns[checkpoint.returns_at..][..depth])
   @counted(
-    engine.run(@code.quick.value, checkpoint.start, input, edit @stack, edit @memory, edit @hits)
+    engine.run(
+      @code.quick.value,
+      checkpoint.start,
+      input,
+      edit @stack,
+      edit @memory,
+      edit @hits,
+      cutoff,
+    )
   )
 }
 

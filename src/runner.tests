@@ -231,3 +231,53 @@ test "even a doubtful run goes no further than the machine does, for any parser"
   expect_no_extra_steps(random_parsers.forward_source(seed), seed)
   expect_no_extra_steps(random_parsers.tangled_source(seed), seed)
 }
+
+// Tries the cutoffs around each child's last step and one at random, from the start and from a
+// checkpoint. Each has to do what a `steps` line does on the machine.
+fn expect_exact_cutoffs(source: Str, seed: u64, is_fenced: Bool = false) {
+  parser = Frozen.of(assembler.assemble(source, is_fenced))
+  var runner = Runner(parser, code.translate(parser.value)), rng = random.new(seed)
+  parent = rng.bytes(30)
+  traced = runner.trace(parent)
+  for _ in 0..4 {
+    var child = copy parent, counter = StepCounter {}
+    child[rng.below(30)] ^= u8(1 << rng.below(8))
+    _ = runner.machine.run(child, edit counter)
+    shared = traced.leeway.fitting_bytes(child + List.filled(64, u8(0)), child.size)
+    number = traced.checkpoint_for(shared, child.size)
+    for steps in [
+      counter.steps,
+      counter.steps + 1,
+      counter.steps + 2,
+      rng.below(counter.steps + 1),
+    ] {
+      cutoff = u32(steps)
+      expected = match machine.run_fresh(random_parsers.with_steps(parser, cutoff), child) {
+        :failed(failure) if failure.fault == :out_of_steps => engine.out_of_steps
+        other => other
+      }
+
+      expect runner.run(child, cutoff) == expected
+      if runner.resume(traced, number, child, cutoff) is some(outcome) {
+        expect outcome == expected
+      }
+    }
+  }
+}
+
+test "a cutoff counts steps as a steps line does, for any parser" (seed: u64) {
+  expect_exact_cutoffs(random_parsers.source(seed), seed)
+  expect_exact_cutoffs(random_parsers.forward_source(seed), seed)
+  expect_exact_cutoffs(random_parsers.wild_source(seed), seed)
+  expect_exact_cutoffs(random_parsers.overrunning_source(seed), seed, is_fenced: true)
+}
+
+test "a run that's cut off takes no more steps, and none from a checkpoint beyond the cutoff" {
+  var runner = runner_for(strider)
+  long = List.filled(1000, u8(0))
+  _ = runner.run(long)
+  (traced, steps_before) = (runner.trace(long), runner.steps)
+  expect runner.resume(traced, traced.checkpoints.size, long, cutoff: 100) == engine.out_of_steps
+  expect runner.run(long, cutoff: 100) == engine.out_of_steps
+  expect runner.steps - steps_before == 100
+}

@@ -1,14 +1,15 @@
 // Trims an input that's to be kept as a test. What comes before a cut is unchanged, so each try
 // starts from a checkpoint in the run of the uncut input.
 import ./collection { Case }
+import ./engine { no_cutoff }
 import ./runner { Runner }
 import ./shrink
 
 // Tracing takes about this many times as long as running.
 const trace_cost = 10
 
-// The input mustn't fail.
-pub fn trimmed_case(edit runner: Runner, input: [u8]) -> Case {
+// The input has to pass within the cutoff, and so does what's left of it.
+pub fn trimmed_case(edit runner: Runner, input: [u8], cutoff: u32 = no_cutoff) -> Case {
   outcome = runner.run(input)
   (reached, goals) = (runner.hits.coverage(), runner.hits.goals())
   var traced = runner.trace(input)
@@ -26,7 +27,8 @@ pub fn trimmed_case(edit runner: Runner, input: [u8]) -> Case {
 
     steps_before = runner.steps
     checkpoint = traced.checkpoint_for(min(cut.at, good_bytes), cut.after.size)
-    own_outcome = runner.resume(traced, checkpoint, cut.after) else runner.run(cut.after)
+    own_outcome =
+      runner.resume(traced, checkpoint, cut.after, cutoff) else runner.run(cut.after, cutoff)
     is_same = own_outcome == outcome and reached.matches(runner.hits)
     if cut.at > good_bytes { wasted_steps += runner.steps - steps_before }
     if is_same { good_bytes = min(good_bytes, cut.at) }

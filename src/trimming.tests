@@ -29,3 +29,12 @@ test "it does so where a cut leads to a page that the runner has been ignoring" 
   source = "buffer blank 256\ndata mark 1\nr2 = u8[r0]\nr2 = r2 & 1\nr2 = u8[blank + r2 + 255]\ncheck r2 == 0\naccept"
   expect_plain_answer(source, [0, 1])
 }
+
+test "it makes no cut that takes the input past the cutoff" {
+  // Both sizes go round more than 128 times, but a single byte takes 1,402 steps, and two take 402.
+  source = "r2 = r1 * 500\nagain:\nr2 = r2 + 1\nif r2 < 1200 goto again\naccept"
+  parser = Frozen.of(assembler.assemble(source))
+  var runner = Runner(parser, code.translate(parser.value))
+  (cutoff, size) = each((402, 2), (1401, 2), (1402, 1), (2402, 0))
+  expect trimmed_case(edit runner, "ab", u32(cutoff)).input.size == size
+}
