@@ -46,6 +46,7 @@ pub simd fn Brood.screen(
   self,
   edit runner: Runner,
   traced: Trace,
+  cutoff: u32,
   is_wanted: fn(edit Runner, Outcome, [u8]) -> Bool,
 ) -> u64 {
   proved require runner.is_restarted()
@@ -58,7 +59,7 @@ pub simd fn Brood.screen(
 
     (checkpoint, number) = (u32(key) / max_children, u32(key) % max_children)
     child = @child(number)
-    resumed = runner.resume(traced, checkpoint, child)
+    resumed = runner.resume(traced, checkpoint, child, cutoff)
     if resumed is not some(outcome) or is_wanted(edit runner, outcome, child) {
       wanted |= u64(1) << number
     } else if checkpoint == traced.checkpoints.size {

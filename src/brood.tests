@@ -34,7 +34,12 @@ test "each child is judged by its own run, in whatever order they were added" (s
     if at < parent.size { expected |= u64(1) << number }
   }
 
-  expect brood.screen(edit runner, traced, (edit _, outcome, _) => outcome == :rejected) == expected
+  expect brood.screen(
+    edit runner,
+    traced,
+    engine.no_cutoff,
+    (edit _, outcome, _) => outcome == :rejected,
+  ) == expected
 }
 
 test "a brood is full sooner if its children are large" {
@@ -73,7 +78,7 @@ fn expect_fair_screening(
 ) {
   var shown = Map<List<u8>, Seen>(), latest: Seen? = none
   runner.restart()
-  again = brood.screen(edit runner, traced, (edit used, outcome, child) => {
+  again = brood.screen(edit runner, traced, engine.no_cutoff, (edit used, outcome, child) => {
     size = if outcome is :failed(_) { 0 } else { parser.branches.size }
     seen = Seen { outcome, counts: used.hits.counts[..size] }
     shown[child] = seen

@@ -5,6 +5,7 @@ import ./comparisons { Pair }
 import ./machine { Failure, Machine, Outcome, Path }
 import ./plain_mutation { Material }
 import ./program { Program }
+import ./random_parsers
 import ./shrink
 
 pub data Finds {
@@ -17,23 +18,25 @@ pub data Finds {
 // `reached` has each branch that was taken with its range, and `compared` its latest pairs.
 data Run { outcome: Outcome, reached: Set<(Size, Int)>, compared: List<List<Pair>> }
 
-// The samples have to be sorted by size and then by their bytes.
+// The samples have to be sorted by size and then by their bytes. A mutated input is given `steps`.
 pub fn search(
   parser: Frozen<Program>,
   samples: [List<u8>],
   seed: u64,
   runs: Size,
   max_size: Size,
+  steps: u32,
 ) -> Finds {
+  hurried = random_parsers.with_steps(parser, steps)
   var finds = Finds {}, proposals = List<List<u8>>()
-  for sample in samples { finds.consider(parser, sample) }
+  for sample in samples { finds.consider(parser, parser, sample) }
   for turn in 0..runs.ceil_div(256) {
     var rng = random.stream(seed, turn)
     proposals.append(
-      finds.explore(parser, samples, min(256, runs - 256 * turn), max_size, edit rng)
+      finds.explore(parser, hurried, samples, min(256, runs - 256 * turn), max_size, edit rng)
     )
     if turn % 16 == 15 or 256 * (turn + 1) >= runs {
-      for input in take proposals.take() { finds.consider(parser, input) }
+      for input in take proposals.take() { finds.consider(parser, hurried, input) }
     }
   }
 
@@ -43,6 +46,7 @@ pub fn search(
 fn Finds.explore(
   edit self,
   parser: Frozen<Program>,
+  hurried: Frozen<Program>,
   samples: [List<u8>],
   runs: Size,
   max_size: Size,
@@ -62,8 +66,9 @@ fn Finds.explore(
       donor = donors[rng.below(donors.size)]
       material = Material { parent, donor, compared, strings: parser.strings, max_size }
       plain_mutation.mutate(edit child, material, edit rng)
-      made = run(parser, child)
+      made = run(hurried, child)
       if made.outcome is :failed(failure) {
+        if is_hang(made.outcome) and not is_hang(machine.run_fresh(parser, child)) { continue }
         @failed.add((failure, child.size))
         if not @wants(failure, child.size) { continue }
       } else if @seen.has_all(made.reached) {
@@ -90,12 +95,16 @@ fn Finds.wants(self, failure: Failure, size: Size) -> Bool {
   not @failing.any(((input, known)) => is_one_bug(known, failure) and input.size <= size)
 }
 
-fn Finds.consider(edit self, parser: Frozen<Program>, input: [u8]) {
-  made = run(parser, input)
+fn is_hang(outcome: Outcome) -> Bool { outcome is :failed(Failure { fault: :out_of_steps, .. }) }
+
+// The input was found with `finder`, which is the parser with as many steps or fewer.
+fn Finds.consider(edit self, parser: Frozen<Program>, finder: Frozen<Program>, input: [u8]) {
+  made = run(finder, input)
   if made.outcome is :failed(failure) {
     if not @wants(failure, input.size) { return }
+    judge = if is_hang(made.outcome) { parser } else { finder }
     least = shrink.minimize(input, cut => {
-      machine.run_fresh(parser, cut.after) is :failed(other) and is_one_bug(other, failure)
+      machine.run_fresh(judge, cut.after) is :failed(other) and is_one_bug(other, failure)
     })
 
     :failed(own) = machine.run_fresh(parser, least) else panic("it failed before")
@@ -104,7 +113,7 @@ fn Finds.consider(edit self, parser: Frozen<Program>, input: [u8]) {
   } else if not @seen.has_all(made.reached) {
     @seen.add_all(made.reached)
     @cases.push(shrink.trim(input, cut => {
-      shorter = run(parser, cut.after)
+      shorter = run(finder, cut.after)
       shorter.outcome == made.outcome and shorter.reached == made.reached
     }))
   }

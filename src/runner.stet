@@ -82,6 +82,11 @@ pub fn Runner.run(edit self, input: [u8], cutoff: u32 = no_cutoff) -> Outcome {
   panic("a run from the start has no doubts once no page is ignored")
 }
 
+// Returns whether a run that ended this way might have ended in another without its cutoff.
+pub inline fn Runner.is_cut_off(self, outcome: Outcome, cutoff: u32) -> Bool {
+  outcome == engine.out_of_steps and cutoff < @machine.program.max_steps
+}
+
 // Forgets the trace that it has been resuming, so that it can take up another.
 pub fn Runner.restart(edit self) {
   claim @is_restarted() and @hits.counts == @hits.shared and @memory.contents == @memory.shared

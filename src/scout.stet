@@ -7,6 +7,7 @@ import ./code { Translation }
 import ./collection { Case, Collection }
 import ./coverage { Goal }
 import ./draws { Draws }
+import ./engine
 import ./failures { Failures }
 import ./machine { Failure }
 import ./mutation { Material }
@@ -25,6 +26,7 @@ pub data Knowledge {
   collection: Collection,
   failures: Failures,
   max_size: Size,
+  cutoff: u32,  // For mutated inputs. Samples and traces have the parser's own limit.
   sample_traces: Shelf,
   case_traces: Shelf,
 } where samples.size > 0
@@ -119,7 +121,7 @@ simd fn Scout.try_children(
 // The few children that may show something new are run again, in the order in which they were made.
 fn Scout.try_brood(edit self, known: Knowledge, traced: Trace, edit proposed: Proposed) {
   @runner.restart()
-  var left = @brood.screen(edit @runner, traced, (edit runner, outcome, child) => {
+  var left = @brood.screen(edit @runner, traced, known.cutoff, (edit runner, outcome, child) => {
     if outcome is :failed(failure) {
       known.failures.wants(failure, child.size)
     } else {
@@ -130,9 +132,16 @@ fn Scout.try_brood(edit self, known: Knowledge, traced: Trace, edit proposed: Pr
   while left != 0 {
     child = @brood.child(masks.first_set_bit(left))
     left = masks.clear_first_set_bit(left)
-    if @runner.run(child) is :failed(failure) {
+    outcome = @runner.run(child, known.cutoff)
+    if outcome is :failed(failure) {
       if not known.failures.wants(failure, child.size) { continue }
       if proposed.has_failure(failure, child.size) { continue }
+
+      // One that's only slow wouldn't fail again on a fresh machine.
+      if @runner.is_cut_off(outcome, known.cutoff) and @runner.run(child) != engine.out_of_steps {
+        continue
+      }
+
       proposed.all.push(:failing(child, failure))
     } else {
       size_before = proposed.goals.size
@@ -141,7 +150,7 @@ fn Scout.try_brood(edit self, known: Knowledge, traced: Trace, edit proposed: Pr
       }
 
       if proposed.goals.size == size_before { continue }
-      proposed.all.push(:passing(trimming.trimmed_case(edit @runner, child)))
+      proposed.all.push(:passing(trimming.trimmed_case(edit @runner, child, known.cutoff)))
     }
   }
 

@@ -6,6 +6,7 @@ import random
 import ./code
 import ./collection { Case, Collection }
 import ./draws { Draws }
+import ./engine { no_cutoff }
 import ./failures { FailingCase, Failures }
 import ./machine { Failure, Machine, Outcome }
 import ./ops
@@ -58,6 +59,7 @@ pub fn Search.new(
   seed: u64,
   max_size: Size,
   scout_count: Size,
+  cutoff: u32? = none,
 ) -> Search uses nothing {
   require scout_count >= 1
 
@@ -74,6 +76,7 @@ pub fn Search.new(
       collection,
       failures: Failures(),
       max_size,
+      cutoff: cutoff else no_cutoff,
       sample_traces: Shelf(sample_shelf_bytes),
       case_traces: Shelf(case_shelf_bytes),
     },
@@ -94,7 +97,7 @@ fn Search.consider_samples(edit self) {
   edit runner = @scouts[0].runner
   for number, sample in @known.samples {
     if runner.run(sample) is :failed(failure) {
-      consider_failure(edit @known.failures, edit runner, @known.parser, sample, failure)
+      consider_failure(edit @known.failures, edit runner, @known.parser, sample, failure, no_cutoff)
     } else if seen.is_extended_by(runner.hits) {
       seen.add(runner.hits.goals())
       kept.push(number)
@@ -133,6 +136,8 @@ pub fn Search.gather(edit self, take harvest: Harvest, allowed: Size) {
         @known.parser,
         input,
         failure,
+        // A hang has to stay one as it's shrunk, and not just be slow.
+        if failure.fault == :out_of_steps { no_cutoff } else { @known.cutoff },
       )
     }
   }
@@ -207,11 +212,12 @@ fn consider_failure(
   parser: Frozen<Program>,
   input: [u8],
   failure: Failure,
+  cutoff: u32,
 ) {
   claim terminates
 
   if not known.wants(failure, input.size) { return }
-  least = shrink.minimize(input, cut => shows_bug(runner.run(cut.after), failure))
+  least = shrink.minimize(input, cut => shows_bug(runner.run(cut.after, cutoff), failure))
 
   // Only the machine knows the line at which an input runs out of steps.
   :failed(own_failure) =

@@ -18,9 +18,10 @@ fn searched(
   runs: Size,
   seed: u64 = 1,
   is_fenced: Bool = false,
+  cutoff: u32? = none,
 ) -> Search {
   parser = Frozen.of(assembler.assemble(source, is_fenced))
-  var search = Search(parser, samples.map(sample => copy sample.bytes), seed, 32, 2)
+  var search = Search(parser, samples.map(sample => copy sample.bytes), seed, 32, 2, cutoff)
   while search.runs < runs { search.advance(runs) }
   search
 }
@@ -201,18 +202,28 @@ fn expect_plain_finds(
   runs: Size,
   seed: u64,
   is_fenced: Bool = false,
+  cutoff: u32? = none,
 ) {
   expect_as_plain(
-    searched(source, samples, runs, seed, is_fenced),
+    searched(source, samples, runs, seed, is_fenced, cutoff),
     samples.map(sample => copy sample.bytes),
     runs,
     seed,
     32,
+    cutoff,
   )
 }
 
-fn expect_as_plain(search: Search, samples: [List<u8>], runs: Size, seed: u64, max_size: Size) {
-  plain = plain_search.search(search.known.parser, samples, seed, runs, max_size)
+fn expect_as_plain(
+  search: Search,
+  samples: [List<u8>],
+  runs: Size,
+  seed: u64,
+  max_size: Size,
+  cutoff: u32?,
+) {
+  steps = cutoff else search.known.parser.max_steps
+  plain = plain_search.search(search.known.parser, samples, seed, runs, max_size, steps)
   expect search.inputs() == plain.cases
   expect Set.of(search.known.failures.cases.map(case => (case.input, case.failure)))
     == Set.of(plain.failing)
@@ -271,16 +282,24 @@ fn Search.advance_in_any_order(edit self, max_runs: Size, edit rng: random.Rng) 
   @gather(planned.finish(), allowed)
 }
 
-data Setup { seed: u64, runs: Size, max_size: Size, scouts: Size, shelf_bytes: Size }
+data Setup {
+  seed: u64,
+  runs: Size,
+  max_size: Size,
+  scouts: Size,
+  shelf_bytes: Size,
+  cutoff: u32? = none,
+}
 
 // The samples have to be sorted by size and then by their bytes.
 fn compared_with_plain(source: Str, samples: [List<u8>], setup: Setup) -> Search {
-  Setup { seed, runs, max_size, scouts, shelf_bytes } = setup
-  var search = Search(Frozen.of(assembler.assemble(source)), samples, seed, max_size, scouts)
+  Setup { seed, runs, max_size, scouts, shelf_bytes, cutoff } = setup
+  var search =
+    Search(Frozen.of(assembler.assemble(source)), samples, seed, max_size, scouts, cutoff)
   (search.known.sample_traces, search.known.case_traces) = (Shelf(shelf_bytes), Shelf(shelf_bytes))
   var rng = random.new(seed)
   while search.runs < runs { search.advance_in_any_order(runs, edit rng) }
-  expect_as_plain(search, samples, runs, seed, max_size)
+  expect_as_plain(search, samples, runs, seed, max_size, cutoff)
   search
 }
 
@@ -330,4 +349,75 @@ test "so they do where the map has many regions" {
   setup = Setup { seed, runs: 5000, max_size: 100, scouts: 4, shelf_bytes: 1 }
   search = compared_with_plain(source, [rng.bytes(10), rng.bytes(80)], setup)
   expect search.known.parser.branches.size > 8192
+}
+
+test "it finds what the plain search does, with a cutoff" (seed: u64, cutoff: u8) {
+  samples: List<Text> = ["sample", "another sample"]
+  steps = u32(cutoff) + 1
+  expect_plain_finds(random_parsers.source(seed), samples, 70, seed, cutoff: steps)
+  expect_plain_finds(random_parsers.forward_source(seed), samples, 70, seed, cutoff: steps)
+  expect_plain_finds(random_parsers.overrunning_source(seed), samples, 70, seed, true, steps)
+}
+
+test "with a cutoff, any number of scouts find what the plain search does" {
+  (scouts, shelf_bytes) = each((1, 1 << 20), (3, 0), (16, 1 << 20))
+  source = postcard.utf8_lossy().replace("steps 20000", "steps 1000")
+  setup = Setup { seed: 2, runs: 13_000, max_size: 64, scouts, shelf_bytes, cutoff: 100 }
+  search =
+    compared_with_plain(source, [copy "PC01NAME\u{3}AdaBACK\u{1}\u{12}STMP\u{1}a".bytes], setup)
+  expect search.known.failures.cases.any(case => case.failure.fault == :out_of_steps)
+}
+
+test "a cutoff that's at least the parser's own limit changes nothing" (seed: u64) {
+  source = random_parsers.source(seed)
+  plain = searched(source, ["sample"], 100, seed)
+  for cutoff in [400, 401, no_cutoff] {
+    search = searched(source, ["sample"], 100, seed, cutoff: cutoff)
+    expect search.inputs() == plain.inputs() and search.known.failures == plain.known.failures
+  }
+}
+
+// An empty input passes at once. One of up to three bytes takes 203 steps to get to the `slow`
+// line, and a longer one goes straight to the `long` line.
+fn slow_when_short(slow: Str, long: Str) -> Text {
+  """
+    steps 1000
+      if r1 == 0 goto done
+      if r1 > 3 goto long
+      r2 = 100
+    wait:
+      r2 = r2 - 1
+      if r2 > 0 goto wait
+      {slow}
+    long:
+      {long}
+    done:
+      accept
+    """
+}
+
+test "an input that's cut off, but would pass or fail in the end, isn't saved" {
+  source = slow_when_short(each("accept", "return"), "accept")
+  (cut, whole) = (searched(source, [], 1000, cutoff: 203), searched(source, [], 1000, cutoff: 204))
+  expect cut.inputs().map(input => input.size) == [0, 4] and cut.failing_inputs().is_empty()
+  expect (whole.inputs() + whole.failing_inputs()).any(input => input.size == 1)
+}
+
+test "slow inputs don't hide a longer hang, and it isn't shrunk into one of them" {
+  search = searched(slow_when_short("accept", "goto long"), [], 1000, cutoff: 50)
+  expect search.failing_inputs().map(input => input.size) == [4]
+}
+
+test "a mutated input's failure is shrunk within the cutoff, and a sample's isn't" {
+  source = slow_when_short("r2 = 0", "return")
+  (samples, size) = each((List<Text>(), 4), (["a long sample"], 1))
+  expect searched(source, samples, 1000, cutoff: 50).failing_inputs().map(input => input.size)
+    == [size]
+}
+
+test "a cutoff does nothing to the samples, for any parser" (seed: u64) {
+  source = random_parsers.forward_source(seed)
+  plain = searched(source, ["sample", "another sample"], 0, seed)
+  search = searched(source, ["sample", "another sample"], 0, seed, cutoff: 1)
+  expect search.inputs() == plain.inputs() and search.known.failures == plain.known.failures
 }
