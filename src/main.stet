@@ -29,12 +29,14 @@ type Command =
 type Inputs = List<cli.File> where it.size > 0
 
 type InputSize = Int where 0 <= it <= machine.max_input_size
+type Steps = Int where 1 <= it <= 4_294_967_295
 
 data FindOptions {
   out: cli.File,               // a new folder for the results
   seed: u64 = 1,               // the same seed gives the same results
   runs: Size = 10_000_000,     // how many mutated inputs to try
   max_size: InputSize = 1024,  // don't grow an input beyond N bytes
+  steps: Steps?,               // cut a mutated input off after N steps
   fence: Bool,                 // fail a load or a store that runs off its buffer or data
 }
 
@@ -128,6 +130,7 @@ fn lead(parser_file: cli.File, sample_files: [cli.File], options: FindOptions) {
     options.seed,
     options.max_size,
     cores.count(),
+    options.steps.map(steps => u32(steps)),
   )
   team.lead(search, options.runs)
 }

@@ -343,3 +343,118 @@ test "with fences, the search finds the one index that's past a table" with scen
     expect scenarios.read_file_bytes("out/failures/line-5-bad-load-kinds") == [0xff]
   })
 }
+
+test "a hang that's cut off is saved as it is without --steps, and run repeats it" with scenarios {
+  source = "steps 1000000\nif r1 == 0 goto empty\nspin:\ngoto spin\nempty:\nreject\n"
+  failure = "failures/line-4-out-of-steps: the parser ran out of steps at line 4: goto spin"
+  printed = """
+    seed: 1
+    runs: 20000
+    steps: 100
+    tests: 1, with 0 bytes in all
+    branches: 1 of 2
+      line 2 falls through in no test
+    failures: 1
+      {failure}
+
+    """
+  scenarios.run(main, autostart: false, files: [("p.asm", source)], () => {
+    expect run_command("find p.asm --steps 100 --runs 20000 --out out")
+      == CommandResult { exit_code: 1, stdout: printed }
+    expect scenarios.read_file_bytes("out/failures/line-4-out-of-steps")?.size == 1
+    expect run_command("run p.asm out/tests out/failures")
+      == CommandResult { exit_code: 1, stdout: "out/tests/0001: rejected\nout/{failure}\n" }
+  })
+}
+
+test "a hang is named for the line where the parser's own steps run out" with scenarios {
+  source = "steps 1001\nif r1 == 0 goto empty\nspin:\nr2 = 1\ngoto spin\nempty:\nreject\n"
+  failure = "failures/line-4-out-of-steps: the parser ran out of steps at line 4: r2 = 1\n"
+  scenarios.run(main, autostart: false, files: [("p.asm", source)], () => {
+    found = run_command("find p.asm --steps {each(10, 11)} --runs 100 --out out")
+    expect found.stdout.ends_with("failures: 1\n  {failure}")
+    expect run_command("run p.asm out/failures").stdout == "out/{failure}"
+  })
+}
+
+const byte_counter = "again:\nif r2 == r1 goto done\nr2 = r2 + 1\ngoto again\ndone:\naccept\n"
+
+test "samples keep the parser's own limit" with scenarios {
+  printed = """
+    seed: 1
+    runs: 0
+    steps: 5
+    tests: 1, with 8 bytes in all
+    branches: 2 of 2
+    failures: 0
+
+    """
+  files: [(Str, [u8])] = [("p.asm", byte_counter), ("sample", "abcdefgh")]
+  scenarios.run(main, autostart: false, files: files, () => {
+    expect run_command("find p.asm sample --steps 5 --runs 0 --out out")
+      == CommandResult { stdout: printed }
+    expect read_file("out/tests/0001") == "abcdefgh"
+  })
+}
+
+test "an input may take all of --steps, and no more" with scenarios {
+  source = "if r1 == 0 goto empty\nr2 = u8[r0]\naccept\nempty:\nreject\n"
+  (steps, found) = each(
+    (3, "tests: 2, with 1 byte in all\nbranches: 2 of 2"),
+    (2, "tests: 1, with 0 bytes in all\nbranches: 1 of 2\n  line 1 falls through in no test"),
+  )
+  scenarios.run(main, autostart: false, files: [("p.asm", source)], () => {
+    expect run_command("find p.asm --steps {steps} --runs 20000 --max-size 1 --out out")
+      == CommandResult { stdout: "seed: 1\nruns: 20000\nsteps: {steps}\n{found}\nfailures: 0\n" }
+  })
+}
+
+test "--steps doesn't raise the parser's limit" with scenarios {
+  printed = """
+    seed: 1
+    runs: 20000
+    steps: 4294967295
+    tests: 1, with 1 byte in all
+    branches: 2 of 2
+    failures: 1
+      failures/line-5-out-of-steps: the parser ran out of steps at line 5: goto again
+
+    """
+  scenarios.run(main, autostart: false, files: [("p.asm", "steps 5\n{byte_counter}")], () => {
+    expect run_command("find p.asm --steps 4294967295 --runs 20000 --out out")
+      == CommandResult { exit_code: 1, stdout: printed }
+  })
+}
+
+test "--steps works with fences" with scenarios {
+  source =
+    "buffer seen 1\nbuffer spare 8\nif r1 == 0 goto empty\nu8[seen + 1] = r1\nempty:\nreject\n"
+  printed = """
+    seed: 1
+    runs: 20000
+    fences: on
+    steps: 5000
+    tests: 1, with 0 bytes in all
+    branches: 1 of 2
+      line 3 falls through in no test
+    failures: 1
+      failures/line-4-bad-store-seen: a store was outside seen (offset 1, width 1, size 1) at line 4: u8[seen + 1] = r1
+
+    """
+  scenarios.run(main, autostart: false, files: [("p.asm", source)], () => {
+    expect run_command("find p.asm --steps 5000 --fence --runs 20000 --out out")
+      == CommandResult { exit_code: 1, stdout: printed }
+  })
+}
+
+test "--steps is refused by name, unless it's from 1 to 4294967295 and given to find"
+    with scenarios {
+  with_files(() => {
+    wrong = ["0", "-1", "4294967296", "99999999999999999999", "1.5", "1,000", "ten", ""]
+    for command in wrong.map(n => "find p.asm --out out --steps {n}")
+        + ["run p.asm bang --steps 5"] {
+      refusal = run_command(command)
+      expect refusal.exit_code == 2 and refusal.stdout == "" and refusal.stderr.contains("--steps")
+    }
+  })
+}

@@ -46,6 +46,7 @@ pub fn summary(parser: Program, results: Results) -> Text {
   reached = parser.branches.size - missed.size
   var lines: List<Text> = ["seed: {results.seed}", "runs: {results.runs}"]
   if parser.fences is not none { lines.push("fences: on") }
+  if results.cutoff is some(steps) { lines.push("steps: {steps}") }
   lines.push("tests: {tests.size}, with {bytes.with_noun("byte", "bytes")} in all")
   lines.push("branches: {reached} of {parser.branches.size}")
   lines.append(missed)

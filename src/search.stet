@@ -31,6 +31,7 @@ pub type Results {
   pub readonly parser: Frozen<Program>,
   pub readonly seed: u64,
   pub readonly runs: Size,
+  pub readonly cutoff: u32?,
   pub readonly collection: Collection,
   pub readonly failures: List<Frozen<FailingCase>>,
 }
@@ -84,7 +85,7 @@ pub fn Search.new(
     rounds: 0,
     scouts: List.filled_by(min(scout_count, turns_per_round), _ => Scout(parser, translation)),
     plain: Machine(parser),
-    latest: Frozen.of(Results { parser, seed, runs: 0, collection, failures: [] }),
+    latest: Frozen.of(Results { parser, seed, runs: 0, cutoff, collection, failures: [] }),
   }
 
   search.consider_samples()
