@@ -1,6 +1,7 @@
 // Some inputs that were made from one parent. They're run in the order of the checkpoints that they
 // start from, so the runner passes along the parent's trace only once.
 import ./drafts { Drafts }
+import ./engine
 import ./machine { Outcome }
 import ./runner { Runner }
 import ./trace { Trace }
@@ -41,7 +42,8 @@ pub inline fn Brood.add(edit self, make: fn(edit Drafts)) {
 
 // Runs every child from its parent's trace. Returns a bit for each one that `is_wanted` picks, and
 // for each that has to be run from the start before anyone can tell. For a run that doesn't fail,
-// `is_wanted` has to go by the hits and the outcome alone.
+// `is_wanted` has to go by the hits and the outcome alone. A child that's cut off may get no bit if
+// it's only slow.
 pub simd fn Brood.screen(
   self,
   edit runner: Runner,
@@ -51,7 +53,7 @@ pub simd fn Brood.screen(
 ) -> u64 {
   proved require runner.is_restarted()
 
-  var wanted: u64 = 0
+  var wanted: u64 = 0, has_hung = false
   in_order = sorted(@keys(traced), @size)
   for key in in_order[..@size] {
     // `is_wanted` mustn't put the runner on another trace.
@@ -60,7 +62,17 @@ pub simd fn Brood.screen(
     (checkpoint, number) = (u32(key) / max_children, u32(key) % max_children)
     child = @child(number)
     resumed = runner.resume(traced, checkpoint, child, cutoff)
-    if resumed is not some(outcome) or is_wanted(edit runner, outcome, child) {
+    var is_picked = resumed is not some(outcome) or is_wanted(edit runner, outcome, child)
+
+    // It's much cheaper to rule out a hang from here than from the start. But a real one takes all
+    // of the parser's steps, so any after that are left to the caller, which may not need them.
+    if is_picked and not has_hung and resumed is some(cut) and runner.is_cut_off(cut, cutoff) {
+      whole = runner.resume(traced, checkpoint, child)
+      has_hung = whole == engine.out_of_steps
+      is_picked = has_hung or whole is none
+    }
+
+    if is_picked {
       wanted |= u64(1) << number
     } else if checkpoint == traced.checkpoints.size {
       // This child did all that its parent did, and so would the rest.

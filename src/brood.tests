@@ -42,6 +42,42 @@ test "each child is judged by its own run, in whatever order they were added" (s
   ) == expected
 }
 
+// It takes four steps for each byte, and hangs at a question mark.
+const hanger = """
+  steps 100000
+  next:
+    if r2 == r1 goto done
+    r3 = u8[r0 + r2]
+    r2 = r2 + 1
+    if r3 != '?' goto next
+  spin:
+    goto spin
+  done:
+    accept
+  """
+
+// Each child is a long parent with one of these endings, so it's cut off. Returns the bits for
+// those that are picked, and the steps that it took.
+fn screen_endings(endings: [Text]) -> (u64, Int) {
+  parser = Frozen.of(assembler.assemble(hanger))
+  var runner = Runner(parser, code.translate(parser.value)), brood = Brood()
+  parent = "x".repeat(1000)
+  traced = runner.trace(parent)
+  for ending in endings { brood.add((edit drafts) => drafts.begin(parent + ending)) }
+  picked = brood.screen(edit runner, traced, 100, (edit _, outcome, _) => outcome is :failed(_))
+  (picked, runner.steps)
+}
+
+test "children that are only slow are ruled out from their checkpoints" {
+  (picked, steps) = screen_endings(["a", "bb", "ccc"])
+  expect picked == 0 and steps < 1000
+}
+
+test "every hang is picked, but only one is run to the parser's own limit" {
+  (picked, steps) = screen_endings(["a", "b", "?", "??", "c?"])
+  expect picked == 0b11100 and steps < 100_000
+}
+
 test "a brood is full sooner if its children are large" {
   var brood = Brood()
   (size, count) = each((10, max_children), (max_bytes / 2, 2))

@@ -123,7 +123,7 @@ fn Scout.try_brood(edit self, known: Knowledge, traced: Trace, edit proposed: Pr
   @runner.restart()
   var left = @brood.screen(edit @runner, traced, known.cutoff, (edit runner, outcome, child) => {
     if outcome is :failed(failure) {
-      known.failures.wants(failure, child.size)
+      known.failures.wants(failure, child.size) and not proposed.has_failure(failure, child.size)
     } else {
       runner.extends(known.collection.seen)
     }
