@@ -105,6 +105,9 @@ try_each_stage() {
   # These are in a later round, and shrinking what it found. Every round before has to be kept.
   expect_saved 'late-hang.asm samples --seed 5' $((21 * 4096))
   expect_saved 'late-failure.asm samples --seed 5' $((21 * 4096))
+
+  # This is finding out whether an input that was cut off is a hang.
+  expect_saved 'late-hang.asm samples --seed 5 --steps 100' $((21 * 4096))
 }
 
 signal=INT made_first=place
