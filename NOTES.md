@@ -4,7 +4,7 @@
 - Should an input that `--steps` cuts off be saved as a hang, if it would end within the parser's own
   limit? The ticket says that it has run out of steps, but `run` wouldn't repeat that, which breaks
   rules 2 and 10. So it isn't saved. Telling it from a hang takes a run with the parser's own limit,
-  so `--steps` saves no time on an input unless a hang that's no longer has been found.
+  so `--steps` saves time only on inputs at least as long as a hang that's been found.
 
 ## Rules that must always hold
 1. An input is kept only if it reaches a new branch or a new range of hit counts.
@@ -31,8 +31,6 @@
 - Failures of the same kind at the same line are one bug, and the shortest input found is saved.
   Running out of steps is one bug wherever it happens. Overruns are one bug only if they're of the
   same block too, whatever their offsets, and shrinking never turns one bug into another.
-- An input that `--steps` cuts off is saved only if it runs out of the parser's own steps too, and it's
-  named for the line where those run out. If it would pass, or fail in another way, it's dropped.
 - Shrinking a sample or a hang goes by the parser's own limit. Shrinking any other find goes by
   `--steps`, so what's saved of it still ends within N steps.
 - The report gives `--steps` as it was asked for, even if the parser's own limit is lower.

@@ -27,6 +27,7 @@ on later, pass `tests/` as samples, with another seed.
 | `--seed N` | 1 | The same seed, parser, samples and options give the same results, on any number of cores |
 | `--runs N` | 10000000 | How many mutated inputs to try. With 0, it only makes the samples compact |
 | `--max-size N` | 1024 | Inputs aren't grown beyond this many bytes |
+| `--steps N` | the parser's | Cuts a mutated input off after N steps, from 1 to 4294967295. See Hangs, below |
 | `--fence` | off | Fails a run that goes off the end of a `buffer` or a `data`. See Fences, below |
 
 `run PARSER INPUTS...` runs each input on a fresh machine, and says how it ended. It takes `--fence`
@@ -96,6 +97,20 @@ An overrun fails the run. Its offset is the address less the block's, as a signe
 To `find`, the overruns of one block at one line are one bug. It saves this one as
 `failures/line-9-bad-store-stack`, and its report says `fences: on`.
 
+## Hangs
+Each mutated input that hangs takes all the steps that the parser allows. If your large documents
+need a high `steps` line, `find --steps N` cuts mutated inputs off after N steps, counted in the same
+way. It only lowers the limit, samples keep the parser's own, and the report says `steps: N`. With
+`steps 10000000` in the example, `--steps 20000` finds the same bugs in about a sixth of the time.
+
+What's saved as a hang still runs out of the parser's own steps, at the line that the report gives,
+so `run` repeats it with no option. An input that's cut off, but would have ended, is dropped, along
+with any branch or failure that it would have reached. So choose an N that's enough for inputs of
+`--max-size` bytes.
+
+To tell the two apart, an input that's cut off is run again with the parser's own limit, unless it's
+at least as long as a known hang. So `--steps` saves little or no time if the parser never hangs.
+
 ## How it searches
 It flips, deletes, repeats and splices bytes, and inserts the parser's own strings. It also watches
 what each comparison compared, looks for one side in the input, and writes the other side there. That
@@ -154,7 +169,7 @@ src/engine.stet.
 **Checked on every call.** It's proved that these can't be skipped. If one fails, that's a bug in
 burrow, which then stops and saves nothing.
 - A failure is kept only after it has happened again on a fresh machine, and for an overrun, with the
-  same block and offset.
+  same block and offset. That machine has the parser's own limit on steps, whatever `--steps` is.
 - A test is kept only after its trimmed bytes have passed on the plain machine, and reached just the
   branches and ranges that it's kept for. That machine is reused, and is proved to answer as a fresh
   one would.
@@ -169,6 +184,8 @@ burrow, which then stops and saves nothing.
 - That the engine does what the plain machine does, from the start or from a checkpoint, and that an
   input that's skipped would have done nothing new. A mistake there could lose a find, but couldn't
   save a wrong test or failure. The tests compare each mutated input with its run on a fresh machine.
+- That `--steps` cuts off just the mutated inputs that haven't ended by then, and no sample, and that
+  slow inputs don't hide a hang.
 - That the engine stops a run that it isn't sure of before it goes further than the machine would.
 - That the search finds just what a plain one does, which runs every input on a fresh machine. That's
   tried with inputs of 5,000 bytes, maps of over 8,192 branches, and no room for checkpoints.
