@@ -67,7 +67,7 @@ pub simd fn Brood.screen(
     // It's much cheaper to rule out a hang from here than from the start. But a real one takes all
     // of the parser's steps, so any after that are left to the caller, which may not need them.
     if is_picked and not has_hung and resumed is some(cut) and runner.is_cut_off(cut, cutoff) {
-      whole = runner.resume(traced, checkpoint, child)
+      whole = resume_whole(edit runner, traced, checkpoint, child)
       has_hung = whole == engine.out_of_steps
       is_picked = has_hung or whole is none
     }
@@ -81,6 +81,18 @@ pub simd fn Brood.screen(
   }
 
   wanted
+}
+
+// It's kept out of the loop above, so that a search with no cutoff pays nothing for it.
+simd fn resume_whole(
+  edit runner: Runner,
+  traced: Trace,
+  checkpoint: Size,
+  child: [u8],
+) -> Outcome? {
+  proved require runner.is_along(traced)
+
+  runner.resume(traced, checkpoint, child)
 }
 
 // Each child's key is its checkpoint's number times `max_children`, plus its own number.
