@@ -141,8 +141,8 @@ src/engine.stet.
 
 ## How far it's checked
 **Proved**
-- Every test in a collection is kept for a branch or a range that no earlier one was, and the
-  collection never turns away an input that's offered for a new one.
+- Each test is kept for a branch or a range of hit counts that no earlier test has. The collection
+  takes every such input that the search hands it. That the search hands them all over is only tested.
 - Making a collection compact loses no branch or range.
 - Given a run's hit counts, scanning the map a word at a time gives the same answers as going a
   branch at a time. That covers whether a sample or a mutated input reached something new, which
@@ -151,19 +151,21 @@ src/engine.stet.
 - No run on the engine sees what an earlier one left behind. A run from the start gets fresh
   registers, memory and hit counts, and no calls. One from a checkpoint gets just what the checkpoint
   has. That the checkpoint is right is only tested.
-- A load from the engine's memory gives what a plain memory would, or else gives no number at
-  all. Making such a run again is only tested.
+- A load from the engine's memory gives what a plain memory would, or else says that it isn't sure.
+  That the input is then run again is only tested.
 - Fences leave 4,096 bytes between blocks. Given an address, a width and the block that it names, if
   any, their test finds an overrun just when the rules above say so, with the right block and offset.
   No two addresses in the blocks share a byte.
 - An overrun that `run` reports is at a load or a store that overruns that block at that offset. That
   the offset is the one that the run got to is only tested.
 - No parser that assembles can crash a run on a fresh plain machine, which is what `run` uses.
-- Every run ends, on the plain machine, on the engine and while it's traced. So does each turn of 256
-  runs, with its mutating and trimming, and the shrinking of a failure. Except on a fresh plain
-  machine, that doesn't rule out ending in a crash. Nor does it say how long they take.
-- However the cores are timed, the search never stops partway through a round unless `--runs` does,
-  and if a round finds something, any later rounds that were begun early don't count.
+- Every run ends, on the plain machine, on the engine and while its checkpoints are made. So does each
+  turn, in which one core mutates, runs and trims 256 inputs, and so does the shrinking of a failure.
+  Except on a fresh plain machine, that doesn't rule out ending in a crash. Nor does it say how long
+  they take, and shrinking a failure can take minutes.
+- However the cores are timed, the search counts only whole rounds, unless `--runs` ends partway
+  through one. If a round finds something, any later rounds that were begun early don't count. That
+  all the counted runs were made, and all their finds considered, is only tested.
 - The command writes files only by saving one new folder, and never asks to replace a full one.
 
 **Checked on every call.** It's proved that these can't be skipped. If one fails, that's a bug in
@@ -190,7 +192,8 @@ burrow, which then stops and saves nothing.
 - That the search finds just what a plain one does, which runs every input on a fresh machine. That's
   tried with inputs of 5,000 bytes, maps of over 8,192 branches, and no room for checkpoints.
 - That the same seed gives the same results, with up to 16 turns under way that finish in any order.
-  The compiler does check that the search can't read a clock, a file or the system's random numbers.
+  The compiler checks that no clock, file or system random number is used in preparing the samples
+  or making the collection compact. It doesn't rule out a clock or random numbers in the rounds.
 - That a signal ends `find` in time at each stage, that it then keeps the finished rounds, and that it
   saves just what `--runs` would. The tests send real signals, and read the results while simulated
   threads run in many orders. Only the count of finished rounds that found nothing is proved, given
