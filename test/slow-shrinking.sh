@@ -47,4 +47,43 @@ printf 'na:\nr2 = r2 + 1\ngoto a\nend:\naccept\n' >> parser.asm
 head -c 200 /dev/zero > sample
 expect_saved 'a short hang' sample --runs 0
 
+# Writes a parser that fails for an empty input. For any other, it goes $2 times round the lines $1,
+# and then gets to the line $3 if the input has a thousand ones in a row, or else accepts it.
+slow_parser() {
+  printf 'steps 20000000\n%b\ncheck r1 > 0\n' "${memory:-}"
+  printf 'work:\n%b\nr9 = r9 + 1\nif r9 < %s goto work\n' "$1" "$2"
+  printf 'next:\nif r6 == r1 goto done\nr7 = u8[r0 + r6]\nr6 = r6 + 1\nr8 = r8 + 1\nr8 = r8 * r7\n'
+  printf 'if r8 < 1000 goto next\nlast:\n%s\ndone:\naccept\n' "$3"
+}
+
+# However a run spends its time, and however it ends, shrinking mustn't multiply that by much.
+{ head -c 300 /dev/zero; head -c 1000 /dev/zero | tr '\0' '\1'; head -c 300 /dev/zero; } > sample
+: > empty
+for last in reject return 'goto last'; do
+  # Each begins with the size, so that no try can skip it by starting from a checkpoint.
+  memory=
+  slow_parser 'r2 = r1 * r9\nr2 = r2 / r1' 4000000 "$last" > parser.asm
+  expect_saved "dividing, $last" sample empty --runs 0
+
+  memory='buffer all 0x1000000'
+  slow_parser 'r2 = r1 * r9\nr2 = r2 * 0x9e3779b1\nr2 = r2 >> 8\nr3 = u8[all + r2]\nu8[all + r2] = r9' \
+    500000 "$last" > parser.asm
+  fence=--fence
+  expect_saved "hashing, $last" sample empty --runs 0 --fence
+  fence=
+done
+
+# So it is for what the search finds. The sample is quick, and only inputs with a ! are slow.
+for last in reject return 'goto last'; do
+  {
+    printf 'steps 20000000\nif r1 == 0 goto done\nr2 = u8[r0]\nif r2 != 0x21 goto quick\n'
+    printf 'work:\nr2 = r1 * r9\nr9 = r9 + 1\nif r9 < 6000000 goto work\n'
+    printf 'if r1 < 300 goto done\nlast:\n%s\n' "$last"
+    printf 'quick:\nif r1 < 300 goto short\naccept\nshort:\nreject\ndone:\ncheck r1 > 0\naccept\n'
+  } > parser.asm
+  { printf a; head -c 299 /dev/zero; } > sample
+  expect_saved "a find, $last" sample empty --runs 512 --max-size 300
+  cat found/*/* | grep -q '!' || { echo "a find, $last: it saved no slow input"; is_passing=false; }
+done
+
 $is_passing
