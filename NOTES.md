@@ -24,6 +24,8 @@
 12. `--steps N` never cuts off a mutated input that ends within N steps.
 13. With `--steps`, the same seed and options give the same results on any number of cores.
 14. Without `--steps`, the option changes no saved byte and costs no time.
+15. The same seed and options give the same results, on any number of cores and at any speed.
+16. However little a failure is shrunk, what's saved shows the same bug on a fresh machine.
 
 ## Other rules
 - A run that fails isn't coverage, so every test passes. A branch that only failing inputs take is
@@ -39,6 +41,8 @@
 - A block's size includes all of its `data +` lines, even for an instruction that's above them.
 - An empty block has gaps around it like any other, and every load or store that names it overruns it.
 - Tests and failures are shrunk, so a sample may be saved with fewer bytes, or not at all.
+- Shrinking one input stops once its tries have taken 750 million steps. Copying 16 bytes counts as a
+  step, and a step counts once more for each 4 MiB of the parser's memory.
 - Tests are numbered from the shortest up.
 - The samples' names and order don't affect the results.
 - In a folder of inputs, subfolders are skipped.

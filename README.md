@@ -38,6 +38,8 @@ Both exit with 1 if the parser failed on some input, 0 if it didn't, and 2 if th
 ## Limits
 - Parsers are written in the assembly language below, and there's no compiler from any other.
 - A search ends by its number of runs, and never by a time, so that a seed always gives the same.
+- Shrinking an input stops after a fixed amount of work, which takes about two seconds, or a few runs
+  if one takes that long. So a test or a failure that's slow to run may not be at its smallest.
 - If FOLDER gains a file during the search, `find` exits with 2 and saves nothing, there or anywhere
   else.
 - A link that leads out of a folder of inputs isn't followed, and stops the command. That keeps a
@@ -162,7 +164,7 @@ src/engine.stet.
 - Every run ends, on the plain machine, on the engine and while its checkpoints are made. So does each
   turn, in which one core mutates, runs and trims 256 inputs, and so does the shrinking of a failure.
   Except on a fresh plain machine, that doesn't rule out ending in a crash. Nor does it say how long
-  they take, and shrinking a failure can take minutes.
+  they take.
 - However the cores are timed, the search counts only whole rounds, unless `--runs` ends partway
   through one. If a round finds something, any later rounds that were begun early don't count. That
   all the counted runs were made, and all their finds considered, is only tested.
@@ -203,4 +205,4 @@ burrow, which then stops and saves nothing.
   longer than any that was found for it.
 - That the saved files have the bytes that were checked, and that the folder appears whole or not at
   all, even after a kill or a power cut.
-- What mutating, borrowing and shrinking make.
+- What mutating, borrowing and shrinking make, and that shrinking takes only seconds.

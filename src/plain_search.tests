@@ -6,7 +6,7 @@ import ./machine { Failure, Machine, Outcome, Path }
 import ./plain_mutation { Material }
 import ./program { Program }
 import ./random_parsers
-import ./shrink
+import ./shrink { Verdict }
 
 pub data Finds {
   cases: List<List<u8>> = [],
@@ -97,6 +97,9 @@ fn Finds.wants(self, failure: Failure, size: Size) -> Bool {
 
 fn is_hang(outcome: Outcome) -> Bool { outcome is :failed(Failure { fault: :out_of_steps, .. }) }
 
+// All that's shrunk here is quick, so the search's limit on that work has to make no difference.
+pub fn free(is_same: Bool) -> Verdict { Verdict { is_same, work: 0 } }
+
 // The input was found with `finder`, which is the parser with as many steps or fewer.
 fn Finds.consider(edit self, parser: Frozen<Program>, finder: Frozen<Program>, input: [u8]) {
   made = run(finder, input)
@@ -104,7 +107,7 @@ fn Finds.consider(edit self, parser: Frozen<Program>, finder: Frozen<Program>, i
     if not @wants(failure, input.size) { return }
     judge = if is_hang(made.outcome) { parser } else { finder }
     least = shrink.minimize(input, cut => {
-      machine.run_fresh(judge, cut.after) is :failed(other) and is_one_bug(other, failure)
+      free(machine.run_fresh(judge, cut.after) is :failed(other) and is_one_bug(other, failure))
     })
 
     :failed(own) = machine.run_fresh(parser, least) else panic("it failed before")
@@ -114,7 +117,7 @@ fn Finds.consider(edit self, parser: Frozen<Program>, finder: Frozen<Program>, i
     @seen.add_all(made.reached)
     @cases.push(shrink.trim(input, cut => {
       shorter = run(finder, cut.after)
-      shorter.outcome == made.outcome and shorter.reached == made.reached
+      free(shorter.outcome == made.outcome and shorter.reached == made.reached)
     }))
   }
 }

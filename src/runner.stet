@@ -11,6 +11,9 @@ import ./trace { Trace, Tracer }
 
 const max_tries = 16
 
+// Loads and stores may miss the caches, so a step counts once more for each this much memory.
+const slow_memory_size = 4 << 20
+
 pub type Runner {
   code: Translation,
   machine: Machine,
@@ -19,6 +22,10 @@ pub type Runner {
   stack: Stack = [0; machine.max_call_depth],
   pub readonly hits: Hits,
   pub readonly steps: Int = 0,  // How many it has taken in all its runs.
+
+  // How many steps the latest input takes from the start, not counting one that ends its run. A run
+  // in doubt is repeated, so `steps` depends on which core ran what. This doesn't.
+  pub readonly input_steps: Size = 0,
 
   // How many of a trace's counts and patches the hits and the memory have been given.
   counts_end: Size = 0,
@@ -74,9 +81,9 @@ pub fn Runner.run(edit self, input: [u8], cutoff: u32 = no_cutoff) -> Outcome {
     if tries == max_tries { @memory.want_all() }
     @restart()
     exact = @code.exact.value
-    made =
-      engine.run(exact, Start.first(exact), input, edit @stack, edit @memory, edit @hits, cutoff)
-    if @counted(made) is some(outcome) { return outcome }
+    start = Start.first(exact)
+    made = engine.run(exact, start, input, edit @stack, edit @memory, edit @hits, cutoff)
+    if @counted(made, start.steps, cutoff) is some(outcome) { return outcome }
   }
 
   panic("a run from the start has no doubts once no page is ignored")
@@ -85,6 +92,11 @@ pub fn Runner.run(edit self, input: [u8], cutoff: u32 = no_cutoff) -> Outcome {
 // Returns whether a run that ended this way might have ended in another without its cutoff.
 pub inline fn Runner.is_cut_off(self, outcome: Outcome, cutoff: u32) -> Bool {
   outcome == engine.out_of_steps and cutoff < @machine.program.max_steps
+}
+
+// Returns how much work this many of its steps may be, in steps that stay within the caches.
+pub fn Runner.work_of(self, steps: Size) -> Size {
+  steps * (1 + @machine.program.image.value.size / slow_memory_size)
 }
 
 // Forgets the trace that it has been resuming, so that it can take up another.
@@ -156,12 +168,15 @@ pub inline fn Runner.resume(
       edit @memory,
       edit @hits,
       cutoff,
-    )
+    ),
+    checkpoint.start.steps,
+    cutoff,
   )
 }
 
-inline fn Runner.counted(edit self, made: Run) -> Outcome? {
+inline fn Runner.counted(edit self, made: Run, skipped: Size, cutoff: u32) -> Outcome? {
   @steps += made.steps
+  @input_steps = min(skipped + made.steps, Int(min(cutoff, @machine.program.max_steps)))
   made.outcome
 }
 

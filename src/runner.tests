@@ -26,14 +26,14 @@ fn skipped_steps(source: Str, parent: [u8], children: [List<u8>]) -> List<Int> {
     }
 
     outcome = runner.resume(traced, number, child) else return -1
-    expect outcome == whole.run(child)
+    expect outcome == whole.run(child) and runner.input_steps == whole.input_steps
     if outcome is not :failed(_) {
       expect runner.hits.counts == whole.hits.counts
       expect runner.extends(seen) == seen.is_extended_by(whole.hits)
       if child.size % 2 == 0 { seen.add(whole.hits.goals()) }
     }
 
-    Int(traced.checkpoints[min(number, traced.checkpoints.size - 1)].start.steps)
+    Int(traced.steps_before(number))
   })
 }
 
@@ -257,9 +257,10 @@ fn expect_exact_cutoffs(source: Str, seed: u64, is_fenced: Bool = false) {
         other => other
       }
 
-      expect runner.run(child, cutoff) == expected
+      taken = min(steps, counter.steps)
+      expect runner.run(child, cutoff) == expected and runner.input_steps == taken
       if runner.resume(traced, number, child, cutoff) is some(outcome) {
-        expect outcome == expected
+        expect outcome == expected and runner.input_steps == taken
       }
     }
   }

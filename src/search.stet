@@ -15,7 +15,7 @@ import ./runner { Runner }
 import ./schedule { Harvest, Schedule, Turn, turns_per_round }
 import ./scout { Knowledge, Scout }
 import ./shelf { Shelf }
-import ./shrink
+import ./shrink { Verdict }
 import ./trimming
 import ./witness
 
@@ -218,7 +218,10 @@ fn consider_failure(
   claim terminates
 
   if not known.wants(failure, input.size) { return }
-  least = shrink.minimize(input, cut => shows_bug(runner.run(cut.after, cutoff), failure))
+  least = shrink.minimize(input, cut => {
+    outcome = runner.run(cut.after, cutoff)
+    Verdict { is_same: shows_bug(outcome, failure), work: runner.work_of(runner.input_steps) }
+  })
 
   // Only the machine knows the line at which an input runs out of steps.
   :failed(own_failure) =

@@ -86,8 +86,10 @@ pub inline fn Trace.prefetch(self) {
   caching.prefetch(@patches, patch_bytes)
 }
 
-// Returns how many steps the run had taken at its last checkpoint.
-pub fn Trace.steps(self) -> Size { @checkpoints[@checkpoints.size - 1].start.steps }
+// Returns how many steps a run skips by starting from this checkpoint.
+pub fn Trace.steps_before(self, number: Size) -> Size {
+  @checkpoints[min(number, @checkpoints.size - 1)].start.steps
+}
 
 pub fn Trace.byte_size(self) -> Size {
   @compared.byte_size()

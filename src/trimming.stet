@@ -3,7 +3,7 @@
 import ./collection { Case }
 import ./engine { no_cutoff }
 import ./runner { Runner }
-import ./shrink
+import ./shrink { Verdict }
 
 // Tracing takes about this many times as long as running.
 const trace_cost = 10
@@ -12,7 +12,7 @@ const trace_cost = 10
 pub fn trimmed_case(edit runner: Runner, input: [u8], cutoff: u32 = no_cutoff) -> Case {
   outcome = runner.run(input)
   (reached, goals) = (runner.hits.coverage(), runner.hits.goals())
-  var traced = runner.trace(input)
+  var steps = runner.input_steps, traced = runner.trace(input)
 
   // After a cut that works, the trace is good only up to that place. It's made again once the tries
   // that it couldn't shorten have cost as much as a new one.
@@ -20,19 +20,23 @@ pub fn trimmed_case(edit runner: Runner, input: [u8], cutoff: u32 = no_cutoff) -
   trimmed = shrink.trim(input, cut => {
     invariant runner.is_along(traced)
 
-    if wasted_steps > trace_cost * traced.steps() {
+    var tracing_steps = 0
+    if wasted_steps > trace_cost * steps {
       traced = runner.trace(cut.before)
-      (good_bytes, wasted_steps) = (cut.before.size, 0)
+      (good_bytes, wasted_steps, tracing_steps) = (cut.before.size, 0, trace_cost * steps)
     }
 
-    steps_before = runner.steps
     checkpoint = traced.checkpoint_for(min(cut.at, good_bytes), cut.after.size)
     own_outcome =
       runner.resume(traced, checkpoint, cut.after, cutoff) else runner.run(cut.after, cutoff)
+    own_steps = max(0, runner.input_steps - traced.steps_before(checkpoint))
     is_same = own_outcome == outcome and reached.matches(runner.hits)
-    if cut.at > good_bytes { wasted_steps += runner.steps - steps_before }
-    if is_same { good_bytes = min(good_bytes, cut.at) }
-    is_same
+    if cut.at > good_bytes { wasted_steps += own_steps }
+    if is_same {
+      (good_bytes, steps) = (min(good_bytes, cut.at), runner.input_steps)
+    }
+
+    Verdict { is_same, work: runner.work_of(tracing_steps + own_steps) }
   })
 
   Case { input: trimmed, goals }

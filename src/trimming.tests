@@ -1,5 +1,6 @@
 import ./assembler
 import ./code
+import ./plain_search { free }
 import ./random_parsers
 
 fn expect_plain_answer(source: Str, input: [u8]) {
@@ -11,7 +12,7 @@ fn expect_plain_answer(source: Str, input: [u8]) {
   case = trimmed_case(edit runner, input)
   expect case.input == shrink.trim(
     input,
-    cut => runner.run(cut.after) == outcome and runner.hits.coverage() == reached,
+    cut => free(runner.run(cut.after) == outcome and runner.hits.coverage() == reached),
   )
 }
 

@@ -53,43 +53,26 @@ expect_unready() {
 }
 
 printf 'steps 100000000\nif r1 < 2 goto ok\nl:\nr2 = r2 + 1\ngoto l\nok:\naccept\n' > hang.asm
-cat > sum.asm << 'END'
-steps 10000000
-l:
-if r2 >= r1 goto end
-r3 = u8[r0 + r2]
-r4 = r4 + r3
-r2 = r2 + 1
-goto l
-end:
-check r1 < 500000
-accept
-END
+
+# The noise gets to the line $1 at once, but any part of it takes all the steps that there can be.
+slow_to_shrink() {
+  printf 'steps 0xffffffff\nif r1 == 500000 goto whole\nl:\nr2 = r2 + 1\ngoto l\nwhole:\n%s\n' "$1"
+}
+slow_to_shrink return > failing.asm
+slow_to_shrink accept > passing.asm
 head -c 500000 /dev/urandom > noise
-cat > passing.asm << 'END'
-steps 100000000
-if r1 == 0 goto short
-r2 = u8[r0 + r1 - 1]
-l:
-r2 = r2 + 1
-if r2 < 20000000 goto l
-if r1 < 500000 goto short
-accept
-short:
-reject
-END
 sed 's/^steps.*/steps 0xffffffff/' hang.asm > longest-hang.asm
 mkfifo silent
 
-# Few inputs get to its loop, which goes round $1 times, and then fails if the input is long.
+# Few inputs get to the line $1, and those that pass it hang.
 # With these samples and seed 5, the first is a long one in round 22, and nothing is found before.
 rare_loop() {
   printf 'steps 0xffffffff\nif r1 < 4 goto done\nif r1 >= 300 goto long\nlong:\nr2 = u32[r0]\n'
   printf 'r2 = r2 * 0x9e3779b1\nr2 = r2 >> 18\nif r2 != 100 goto done\n'
-  printf 'l:\nr3 = r3 + 1\nif r3 < %s goto l\ncheck r1 < 300\ndone:\naccept\n' "$1"
+  printf '%s\nl:\nr3 = r3 + 1\ngoto l\ndone:\naccept\n' "$1"
 }
-rare_loop 0xffffffff > late-hang.asm
-rare_loop 5000000 > late-failure.asm
+rare_loop 'r3 = 0' > late-hang.asm
+rare_loop 'check r1 < 300' > late-failure.asm
 mkdir samples
 for size in 0 300; do head -c "$size" /dev/zero > "samples/$size"; done
 printf abcd > samples/4
@@ -98,7 +81,7 @@ try_each_stage() {
   expect_unready silent                      # Reading the parser.
   expect_unready 'hang.asm silent'           # Reading a sample.
   expect_unready 'longest-hang.asm samples'  # Running one.
-  expect_unready 'sum.asm noise'             # Shrinking one that fails.
+  expect_unready 'failing.asm noise'         # Shrinking one that fails.
   expect_unready 'passing.asm noise'         # Shrinking one that passes.
   expect_saved hang.asm 0                    # The first round.
 
