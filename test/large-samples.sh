@@ -39,4 +39,24 @@ expect_line 'one size' 'tests: 3, with 80,000 bytes in all' sample
 printf 'seed: 1\nruns: 10000000\ntests: 3, with 80,000 bytes in all\nbranches: 4 of 4\nfailures: 0\n' \
   | diff - out || is_passing=false
 
+# Each of these reads its header, or else all of its input. Only an input of just the sample's size
+# gets to the last `if`, so all the branches are reached only if the whole sample is mutated too.
+for size in 50000 1000000; do
+  { printf RIFF; head -c $((size - 4)) /dev/zero; } > sample
+  for reads in 4 r1; do
+    {
+      printf 'steps 10000000\nif r1 < 4 goto done\nnext:\nr3 = u8[r0 + r2]\nr4 = r4 + r3\n'
+      printf 'r2 = r2 + 1\nif r2 < %s goto next\nr5 = r1 * 0x9e3779b1\n' "$reads"
+      printf 'if r5 != %s goto done\n' $((size * 0x9e3779b1 & 0xffffffff))
+      printf "r5 = u32[r0]\nif r5 == 'RIFX' goto done\nreject\ndone:\naccept\n"
+    } > parser.asm
+
+    # With the larger limit, the sample is whole as a parent and as a source of pieces too.
+    for max_size in 1024 2000000; do
+      expect_line "$size bytes, reading $reads, up to $max_size" 'branches: 8 of 8' \
+        sample --max-size "$max_size"
+    done
+  done
+done
+
 $is_passing
