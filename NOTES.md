@@ -49,6 +49,9 @@
 - Before the refusal of a link that leads out, Stet's runtime prints a line of its own about
   package.stet. It doesn't apply to burrow's users, and can't be turned off.
 - An input may have up to 1 GiB. A sample that's larger than `--max-size` is still run whole.
+- Tests of more than 4,096 bytes divide 256 steps for each run of the search evenly, where copying 8
+  bytes counts as a step. The runs that one can't afford go to another parent, which is cut to 1,024
+  bytes if it's large too.
 - `--out` has to be a new or an empty folder, in one that exists. That's checked before the search.
   It can't be `.` or a link.
 - Ctrl-C and SIGTERM take effect at once, and keep the rounds of 4,096 runs that are finished. A

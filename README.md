@@ -119,6 +119,9 @@ what each comparison compared, looks for one side in the input, and writes the o
 gets past magic numbers, and a checksum that's tested last. It's slow to get behind a checksum that
 guards the rest of a parser, so take that test out while you search.
 
+An input of more than 4 KiB is mutated less often, the longer it takes to copy and run. Between them,
+such inputs add a few seconds to ten million runs, however large they are.
+
 The ranges of hit counts are 1, 2, 3, 4-7, 8-15, 16-31, 32-127, and 128 or more. The map of counts is
 scanned in 32-byte words. Between runs, only the 256-byte pages that were written to are reset.
 
@@ -205,4 +208,5 @@ burrow, which then stops and saves nothing.
   longer than any that was found for it.
 - That the saved files have the bytes that were checked, and that the folder appears whole or not at
   all, even after a kill or a power cut.
-- What mutating, borrowing and shrinking make, and that shrinking takes only seconds.
+- What mutating, borrowing and shrinking make, that shrinking takes only seconds, and that large
+  inputs don't slow a search.

@@ -1,7 +1,8 @@
 // The inputs that are worth keeping as tests.
 import ./coverage { Coverage, Goal, ranges_at }
 
-pub data Case { input: List<u8>, goals: List<Goal> }
+// `steps` is how many its run takes.
+pub data Case { input: List<u8>, goals: List<Goal>, steps: Size = 0 }
 
 // An input may be large, so collections share their cases.
 pub type Collection {

@@ -7,6 +7,7 @@ import ./plain_mutation { Material }
 import ./program { Program }
 import ./random_parsers
 import ./shrink { Verdict }
+import ./step_counter { StepCounter }
 
 pub data Finds {
   cases: List<List<u8>> = [],
@@ -55,16 +56,22 @@ fn Finds.explore(
   var proposals = List<List<u8>>(), child = List<u8>()
   donors = samples + @cases
   for done in 0..runs by 64 {
-    parent = if @cases.is_empty() or rng.below(16) == 0 {
-      samples[rng.below(samples.size)].first_items(max_size)
-    } else {
-      @cases[max(rng.below(@cases.size), rng.below(@cases.size))][..]
-    }
+    count = min(64, runs - done)
+    (first, steps, allowance) = @choose(parser, samples, max_size, edit rng)
+    cost = steps + first.size / 8
+    share = if first.size > 4096 { (allowance * count + rng.below(cost)) / cost } else { count }
+    var parent = copy first, compared = run(parser, first).compared
+    for number in 0..count {
+      // What a large parent can't afford goes to another, or to the beginning of that.
+      if number == share {
+        parent = @choose(parser, samples, max_size, edit rng).0
+        if parent.size > 4096 { parent.truncate(1024) }
+        compared = run(parser, parent).compared
+      }
 
-    compared = run(parser, parent).compared
-    for _ in 0..min(64, runs - done) {
       donor = donors[rng.below(donors.size)]
-      material = Material { parent, donor, compared, strings: parser.strings, max_size }
+      limit = min(max_size, 1024 + 2 * parent.size)
+      material = Material { parent, donor, compared, strings: parser.strings, max_size: limit }
       plain_mutation.mutate(edit child, material, edit rng)
       made = run(hurried, child)
       if made.outcome is :failed(failure) {
@@ -80,6 +87,33 @@ fn Finds.explore(
   }
 
   proposals
+}
+
+// Returns a parent, the steps that it's taken to need, and those that it gets for each run if it's
+// large.
+fn Finds.choose(
+  self,
+  parser: Frozen<Program>,
+  samples: [List<u8>],
+  max_size: Size,
+  edit rng: Rng,
+) -> (List<u8>, Int, Int) {
+  if @cases.is_empty() or rng.below(16) == 0 {
+    sample = samples[rng.below(samples.size)].first_items(max_size)
+    return (sample, sample.size, 256)
+  }
+
+  number = max(rng.below(@cases.size), rng.below(@cases.size))
+  case = @cases[number]
+  if case.size <= 4096 { return (case, 0, 0) }
+  large = @cases.count(other => other.size > 4096)
+  (case, steps_of(parser, case), 256 * @cases.size.pow(2) / (2 * number + 1) / large)
+}
+
+fn steps_of(parser: Frozen<Program>, input: [u8]) -> Int {
+  var fresh = Machine(parser), counter = StepCounter {}
+  _ = fresh.run(input, edit counter)
+  counter.steps
 }
 
 // Failures are one bug if they differ only in an overrun's offset, or in where the steps ran out.

@@ -1,9 +1,8 @@
 import random
 import ./assembler
-import ./machine { Observer }
-import ./memory { Width }
-import ./program { Instruction }
+import ./machine
 import ./random_parsers
+import ./step_counter { StepCounter }
 
 fn runner_for(source: Str) -> Runner {
   parser = Frozen.of(assembler.assemble(source))
@@ -188,20 +187,6 @@ test "a short run stays short, however many steps it's allowed" {
   var runner = runner_for(strider)
   expect runner.run([0]) == :accepted
   expect runner.steps < 20
-}
-
-// Counts the steps that a run on the machine completes.
-type StepCounter { steps: Int = 0 }
-
-StepCounter is Observer {
-  fn on_compute(edit self, _instruction: Instruction) { @steps += 1 }
-  fn on_load(edit self, _instruction: Instruction, _address: u32, _width: Width) { @steps += 1 }
-  fn on_store(edit self, _instruction: Instruction, _at: Size, _width: Width) { @steps += 1 }
-  fn on_jump(edit self, state: machine.State) { @steps = state.steps }
-
-  fn on_branch(edit self, _instruction: Instruction, _branch: Size, _left: u32, _right: u32) {
-    @steps += 1
-  }
 }
 
 // The runner starts out ignoring every page, and later has patches that are stale.

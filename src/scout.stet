@@ -11,6 +11,7 @@ import ./engine
 import ./failures { Failures }
 import ./machine { Failure }
 import ./mutation { Material }
+import ./parents { Parent }
 import ./program { Program }
 import ./runner { Runner }
 import ./shelf { Shelf }
@@ -24,6 +25,7 @@ pub data Knowledge {
   parser: Frozen<Program>,
   samples: List<List<u8>>,
   collection: Collection,
+  large_cases: Size = 0,  // How many of its cases are large as parents.
   failures: Failures,
   max_size: Size,
   cutoff: u32,  // For mutated inputs. Samples and traces have the parser's own limit.
@@ -80,33 +82,48 @@ pub fn Scout.explore(edit self, known: Knowledge, runs: Size, edit draws: Draws)
 
   var proposed = Proposed {}
   for done in 0..runs by runs_per_parent {
-    (parent, shelved) = known.choose_parent(edit draws)
-    count = min(runs_per_parent, runs - done)
-    if shelved is some(traced) {
-      traced.prefetch()
-      @try_children(known, parent, traced, count, edit draws, edit proposed)
-    } else {
-      @try_children(known, parent, @runner.trace(parent), count, edit draws, edit proposed)
+    (parent, count) = (known.choose_parent(edit draws), min(runs_per_parent, runs - done))
+    share = parent.share(count, edit draws)
+    if share > 0 { @try_parent(known, parent, share, edit draws, edit proposed) }
+    if share < count {
+      other = known.choose_parent(edit draws).made_small()
+      @try_parent(known, other, count - share, edit draws, edit proposed)
     }
   }
 
   proposed.all
 }
 
+fn Scout.try_parent(
+  edit self,
+  known: Knowledge,
+  parent: Parent,
+  count: Size,
+  edit draws: Draws,
+  edit proposed: Proposed,
+) {
+  if parent.shelved is some(traced) {
+    traced.prefetch()
+    @try_children(known, parent, traced, count, edit draws, edit proposed)
+  } else {
+    @try_children(known, parent, @runner.trace(parent.input), count, edit draws, edit proposed)
+  }
+}
+
 simd fn Scout.try_children(
   edit self,
   known: Knowledge,
-  parent: [u8],
+  parent: Parent,
   traced: Trace,
   count: Size,
   edit draws: Draws,
   edit proposed: Proposed,
 ) {
   material = Material {
-    parent,
+    parent: parent.input,
     compared: traced.compared,
     strings: known.parser.strings,
-    max_size: known.max_size,
+    max_size: parent.growth_limit(known.max_size),
   }
 
   for made in 1..=count {
@@ -158,18 +175,30 @@ fn Scout.try_brood(edit self, known: Knowledge, traced: Trace, edit proposed: Pr
 }
 
 // A sample that wasn't kept, such as one that fails, may still be a step away from something new.
-fn Knowledge.choose_parent(self, edit draws: Draws) -> ([u8], read Trace?) {
+fn Knowledge.choose_parent(self, edit draws: Draws) -> Parent {
   from self
 
   cases = @collection.cases[..]
   if cases.is_empty() or draws.below(16) == 0 {
     number = draws.below(@samples.size)
-    return (@samples[number].first_items(@max_size), @sample_traces.get(number))
+    input = @samples[number].first_items(@max_size)
+
+    // Its steps weren't kept, so it's taken to need one for each byte.
+    shelved = @sample_traces.get(number)
+    return Parent { input, shelved, steps: input.size, allowance: parents.steps_per_run }
   }
 
   // Later cases have had fewer turns, and tend to reach deeper.
   number = max(draws.below(cases.size), draws.below(cases.size))
-  (cases[number].input, @case_traces.get(number))
+
+  // Each large case gets the same work in all, so one that's seldom chosen gets more each time.
+  (ways, all_ways) = (2 * number + 1, cases.size * cases.size)
+  Parent {
+    input: cases[number].input,
+    shelved: @case_traces.get(number),
+    steps: cases[number].steps,
+    allowance: parents.steps_per_run * all_ways / (ways * max(1, @large_cases)),
+  }
 }
 
 inline fn Knowledge.donor(self, choice: Size) -> [u8] {

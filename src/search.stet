@@ -10,6 +10,7 @@ import ./engine { no_cutoff }
 import ./failures { FailingCase, Failures }
 import ./machine { Failure, Machine, Outcome }
 import ./ops
+import ./parents
 import ./program { Program }
 import ./runner { Runner }
 import ./schedule { Harvest, Schedule, Turn, turns_per_round }
@@ -115,6 +116,7 @@ fn Search.consider_samples(edit self) {
 fn Search.consider_case(edit self, take case: Case) {
   if @known.collection.seen.covers(case.goals) { return }
   witness.confirm(edit @plain, case)
+  if parents.is_large(case.input) { @known.large_cases += 1 }
   @known.collection.offer(Frozen.of(case))
 }
 

@@ -342,6 +342,26 @@ test "so they do where a parent's children don't fit in one brood" {
   _ = compared_with_plain(source, [List.filled(5000, 1)], setup)
 }
 
+test "so they do where some parents are too large to have all their children" {
+  (reads, max_size) = each(("2", 100), ("2", 40_000), ("3000", 40_000))
+  source = """
+      if r1 < 20000 goto done
+    next:
+      r3 = u8[r0 + r2]
+      r2 = r2 + 1
+      if r2 < {reads} goto next
+      r3 = u8[r0]
+      if r3 == 'x' goto done
+      if r3 == 'y' goto done
+      check r3 != 0x7f
+    done:
+      accept
+    """
+  setup = Setup { seed: 1, runs: 9000, max_size, scouts: 3, shelf_bytes: 1 << 20 }
+  search = compared_with_plain(source, [concat(["a", List.filled(19_999, u8(1))])], setup)
+  expect search.inputs().count(input => input.size == 20_000) > 1
+}
+
 test "so they do where the map has many regions" {
   seed = u64(each(0..6))
   var rng = random.new(seed)

@@ -39,5 +39,5 @@ pub fn trimmed_case(edit runner: Runner, input: [u8], cutoff: u32 = no_cutoff) -
     Verdict { is_same, work: runner.work_of(tracing_steps + own_steps) }
   })
 
-  Case { input: trimmed, goals }
+  Case { input: trimmed, goals, steps }
 }

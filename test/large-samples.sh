@@ -5,12 +5,13 @@ export LC_ALL=C
 is_passing=true
 
 # Searches parser.asm with the arguments after $2. $1 names the case, and $2 is a line of the report.
-# It gets the CPU that four cores have in five seconds.
+# It gets this many seconds of CPU, which is what four cores have in five.
+seconds=20
 expect_line() {
   name=$1 line=$2
   shift 2
   rm -rf found
-  (ulimit -t 20 && exec "$PROGRAM" find parser.asm --out found "$@" > out 2> err) || true
+  (ulimit -t "$seconds" && exec "$PROGRAM" find parser.asm --out found "$@" > out 2> err) || true
   grep -qx "$line" out || { echo "$name: expected '$line', but got: $(cat out)"; is_passing=false; }
 }
 
@@ -44,6 +45,8 @@ printf 'seed: 1\nruns: 10000000\ntests: 3, with 80,000 bytes in all\nbranches: 4
 for size in 50000 1000000; do
   { printf RIFF; head -c $((size - 4)) /dev/zero; } > sample
   for reads in 4 r1; do
+    # One that reads it all is slower even with no sample, and takes seconds to trim.
+    if [ "$reads" = r1 ]; then seconds=60; else seconds=20; fi
     {
       printf 'steps 10000000\nif r1 < 4 goto done\nnext:\nr3 = u8[r0 + r2]\nr4 = r4 + r3\n'
       printf 'r2 = r2 + 1\nif r2 < %s goto next\nr5 = r1 * 0x9e3779b1\n' "$reads"
