@@ -68,6 +68,23 @@ test "it gets past a magic number and a checksum by borrowing" {
   expect search.failing_inputs().map(input => input.load_le32(0)) == [0xfeed_c0de]
 }
 
+type SizeLimit = Int where 0 <= it <= 500
+
+// The size is hashed, so that the parser gives no hint of the one that it wants.
+test "it tries every size up to the limit, and none beyond" (
+  max_size: SizeLimit,
+  below_max: u8,
+  seed: u64,
+) {
+  size = max(0, max_size - below_max)
+  source =
+    "check r1 <= {max_size}\nr2 = r1 * 0x9e3779b1\ncheck r2 != {u32(size) *% 0x9e37_79b1}\naccept"
+  var search = Search(Frozen.of(assembler.assemble(source)), [], seed, max_size, 1)
+  runs = 4096 * (1 + max_size / 64)
+  while search.runs < runs { search.advance(runs) }
+  expect search.failing_inputs().map(input => input.size) == [size]
+}
+
 test "it makes exactly as many runs as it's asked to" {
   runs = each(0, 1, 257, 4097)
   expect searched("accept", [], runs).runs == runs

@@ -47,4 +47,22 @@ failures: 1
   expect_failure_size 65536
 done
 
+# With --max-size $1, the lines $2 have to lead to a failure of $3 bytes.
+expect_found() {
+  printf 'steps 10000000\n%b\naccept\n' "$2" > parser.asm
+  rm -rf found
+  "$PROGRAM" find parser.asm --seed "$seed" --max-size "$1" --fence --out found > out 2> err || true
+  expect_failure_size "$3"
+  seed=$((seed + 1))
+}
+
+# These use the size in other ways: hashed, in a narrow range, counted, and behind a header.
+seed=1
+copy='next:\nif r2 == r1 goto end\nr3 = u8[r0 + r2]\nif r3 == 0 goto end\nu8[line + r2] = r3'
+copy="$copy\nr2 = r2 + 1\ngoto next\nend:"
+expect_found 100000 "r2 = r1 * 0x9e3779b1\ncheck r2 != $((99991 * 0x9e3779b1 & 0xffffffff))" 99991
+expect_found 20000000 'if r1 < 12345678 goto end\ncheck r1 != 12345679\nend:' 12345679
+expect_found 300000 'next:\nr2 = r2 + 1\nif r2 < r1 goto next\ncheck r2 != 254321' 254321
+expect_found 100000 "buffer line 50000\nif r1 < 4 goto end\nr3 = u32[r0]\nif r3 != 'HEAD' goto end\n$copy" 50001
+
 $is_passing
