@@ -52,6 +52,9 @@
 - Tests of more than 4,096 bytes divide 256 steps for each run of the search evenly, where copying 8
   bytes counts as a step. The runs that one can't afford go to another parent, which is cut to 1,024
   bytes if it's large too.
+- A test of 257 to 4,096 bytes is chosen as a parent less often than a shorter one.
+- Sizes over 128 KiB are tried less often, the larger they are. `--max-size` itself is tried within
+  the first 257 runs, and then at least once in 512 rounds.
 - `--out` has to be a new or an empty folder, in one that exists. That's checked before the search.
   It can't be `.` or a link.
 - Ctrl-C and SIGTERM take effect at once, and keep the rounds of 4,096 runs that are finished. A

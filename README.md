@@ -26,7 +26,7 @@ on later, pass `tests/` as samples, with another seed.
 |-|-|-|
 | `--seed N` | 1 | The same seed, parser, samples and options give the same results, on any number of cores |
 | `--runs N` | 10000000 | How many mutated inputs to try. With 0, it only makes the samples compact |
-| `--max-size N` | 1024 | Inputs aren't grown beyond this many bytes |
+| `--max-size N` | 1024 | Inputs of up to this many bytes are tried, and none is grown beyond it |
 | `--steps N` | the parser's | Cuts a mutated input off after N steps, from 1 to 4294967295. See Hangs, below |
 | `--fence` | off | Fails a run that goes off the end of a `buffer` or a `data`. See Fences, below |
 
@@ -103,7 +103,8 @@ To `find`, the overruns of one block at one line are one bug. It saves this one 
 Each mutated input that hangs takes all the steps that the parser allows. If your large documents
 need a high `steps` line, `find --steps N` cuts mutated inputs off after N steps, counted in the same
 way. It only lowers the limit, samples keep the parser's own, and the report says `steps: N`. With
-`steps 10000000` in the example, `--steps 20000` finds the same bugs in about a sixth of the time.
+`steps 10000000` in the example, `--steps 20000` finds the same bugs in under two seconds. Without it,
+that takes from several seconds to minutes, by the seed.
 
 What's saved as a hang still runs out of the parser's own steps, at the line that the report gives,
 so `run` repeats it with no option. An input that's cut off, but would have ended, is dropped, along
@@ -118,6 +119,10 @@ It flips, deletes, repeats and splices bytes, and inserts the parser's own strin
 what each comparison compared, looks for one side in the input, and writes the other side there. That
 gets past magic numbers, and a checksum that's tested last. It's slow to get behind a checksum that
 guards the rest of a parser, so take that test out while you search.
+
+One run in 32, at most, tries a length. It fills an input out by repeating a byte or a few, to
+`--max-size`, to a size that a comparison suggests, to one at random, or to each size in turn. Ten
+million runs try every size up to 150,000 bytes, unless the parser takes thousands of steps on them.
 
 An input of more than 4 KiB is mutated less often, the longer it takes to copy and run. Between them,
 such inputs add a few seconds to ten million runs, however large they are.

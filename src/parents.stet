@@ -11,6 +11,7 @@ pub const steps_per_run = 256
 const bytes_per_step = 8
 
 const head_size = 1024
+const short_size = 256
 
 pub data Parent {
   input: [u8],
@@ -20,6 +21,12 @@ pub data Parent {
 }
 
 pub fn is_large(input: [u8]) -> Bool { input.size > small_size }
+
+// Returns whether to look for a shorter parent. Stretched inputs are slow, and most are kept only
+// for a high hit count. A large one doesn't give way, since its work is limited already.
+pub fn gives_way(input: [u8], edit draws: Draws) -> Bool {
+  input.size > short_size and not is_large(input) and draws.below(4) != 0
+}
 
 // Returns how many of so many runs go to its children. Rounding at random gives each some chance.
 pub fn Parent.share(self, runs: Size, edit draws: Draws) -> Size {

@@ -160,6 +160,38 @@ fn piece_size(limit: Size, edit rng: Rng) -> Size {
   1 + rng.below(min(limit, 2 << rng.below(u64(limit).bit_width())))
 }
 
+// Returns the sizes that a round's second turn tries.
+pub fn picked_sizes(limit: Size, size: Size, compared: [List<Pair>], edit rng: Rng) -> List<Int> {
+  var sizes: List<Int> = [limit]
+  while sizes.size < 64 {
+    sizes.push(rng.between(0, limit))
+    if rng.below(2) == 1 or compared.is_empty() { continue }
+    pairs = compared[rng.below(compared.size)]
+    pair = pairs[rng.below(pairs.size)]
+    (found, other) = if rng.below(2) == 0 {
+      (pair.left, pair.right)
+    } else {
+      (pair.right, pair.left)
+    }
+
+    wanted = size - found + other + rng.between(-1, 1)
+    if 0 <= wanted <= limit { sizes[sizes.size - 1] = wanted }
+  }
+
+  sizes
+}
+
+pub fn stretch(parent: [u8], size: Size, edit rng: Rng) -> List<u8> {
+  kept = parent.first_items(size)
+  at = if rng.below(2) == 0 { kept.size } else { rng.below(kept.size + 1) }
+  var pattern: List<u8> = [u8.wrap(rng.next())]
+  if at > 0 and rng.below(2) == 0 {
+    pattern = kept[..at].last_items(1 + rng.below(min(at, 1 << rng.below(7))))
+  }
+
+  concat([kept[..at], List.filled_by(size - kept.size, k => pattern[k % pattern.size]), kept[at..]])
+}
+
 // A way that a format may store a number.
 data Encoding { width: Int, is_big_endian: Bool } where 1 <= width <= 4
 

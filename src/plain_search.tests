@@ -19,6 +19,15 @@ pub data Finds {
 // `reached` has each branch that was taken with its range, and `compared` its latest pairs.
 data Run { outcome: Outcome, reached: Set<(Size, Int)>, compared: List<List<Pair>> }
 
+// `hurried` is the parser with the steps that a mutated input is given.
+data Turn {
+  parser: Frozen<Program>,
+  hurried: Frozen<Program>,
+  number: Size,
+  proposals: List<List<u8>> = [],
+  shortest_hang: Size = Size.largest(),
+}
+
 // The samples have to be sorted by size and then by their bytes. A mutated input is given `steps`.
 pub fn search(
   parser: Frozen<Program>,
@@ -32,10 +41,9 @@ pub fn search(
   var finds = Finds {}, proposals = List<List<u8>>()
   for sample in samples { finds.consider(parser, parser, sample) }
   for turn in 0..runs.ceil_div(256) {
-    var rng = random.stream(seed, turn)
-    proposals.append(
-      finds.explore(parser, hurried, samples, min(256, runs - 256 * turn), max_size, edit rng)
-    )
+    var rng = random.stream(seed, turn), own = Turn { parser, hurried, number: turn }
+    finds.explore(edit own, samples, min(256, runs - 256 * turn), max_size, edit rng)
+    proposals.append(own.proposals)
     if turn % 16 == 15 or 256 * (turn + 1) >= runs {
       for input in take proposals.take() { finds.consider(parser, hurried, input) }
     }
@@ -46,16 +54,40 @@ pub fn search(
 
 fn Finds.explore(
   edit self,
-  parser: Frozen<Program>,
-  hurried: Frozen<Program>,
+  edit turn: Turn,
   samples: [List<u8>],
   runs: Size,
   max_size: Size,
   edit rng: Rng,
-) -> List<List<u8>> {
-  var proposals = List<List<u8>>(), child = List<u8>()
-  donors = samples + @cases
-  for done in 0..runs by 64 {
+) {
+  var child = List<u8>(), stretched = 0
+  (parser, donors) = (turn.parser, samples + @cases)
+  if turn.number % 16 is 1 | 2 {
+    var parent = @choose(parser, samples, max_size, edit rng).0, steps = 0
+    round = turn.number / 16
+    var limit = 131_072
+    while limit < max_size and (round % 512 == 0 or round % (2 * limit / 131_072) == 0) {
+      limit *= 2
+    }
+
+    limit = min(limit, max_size)
+    if parent.size > max(limit, 4096) { parent.truncate(1024) }
+    sizes = if turn.number % 16 == 1 {
+      plain_mutation.picked_sizes(limit, parent.size, run(parser, parent).compared, edit rng)
+    } else {
+      turned = rng.below(64)
+      List.filled_by(64, k => (64 * round + (turned + k) % 64) % (min(max_size, 1 << 20) + 1))
+    }
+
+    longest = plain_mutation.stretch(parent, sizes.max() else 0, edit rng)
+    while stretched < min(64, runs) and steps < 131_072 {
+      judge = @try_child(edit turn, longest[..sizes[stretched]])
+      if stretched > 0 { steps += steps_of(judge, longest[..sizes[stretched]]) }
+      stretched += 1
+    }
+  }
+
+  for done in stretched..runs by 64 {
     count = min(64, runs - done)
     (first, steps, allowance) = @choose(parser, samples, max_size, edit rng)
     cost = steps + first.size / 8
@@ -73,20 +105,28 @@ fn Finds.explore(
       limit = min(max_size, 1024 + 2 * parent.size)
       material = Material { parent, donor, compared, strings: parser.strings, max_size: limit }
       plain_mutation.mutate(edit child, material, edit rng)
-      made = run(hurried, child)
-      if made.outcome is :failed(failure) {
-        if is_hang(made.outcome) and not is_hang(machine.run_fresh(parser, child)) { continue }
-        @failed.add((failure, child.size))
-        if not @wants(failure, child.size) { continue }
-      } else if @seen.has_all(made.reached) {
-        continue
-      }
-
-      proposals.push(child)
+      _ = @try_child(edit turn, child)
     }
   }
+}
 
-  proposals
+// Returns the last parser that the child had to be run on.
+fn Finds.try_child(edit self, edit turn: Turn, child: [u8]) -> Frozen<Program> {
+  made = run(turn.hurried, child)
+  :failed(failure) = made.outcome else {
+    if not @seen.has_all(made.reached) { turn.proposals.push(child) }
+    return turn.hurried
+  }
+
+  may_be_best_hang =
+    is_hang(made.outcome) and @wants(failure, child.size) and child.size < turn.shortest_hang
+  if not is_hang(made.outcome) or is_hang(machine.run_fresh(turn.parser, child)) {
+    @failed.add((failure, child.size))
+    if @wants(failure, child.size) { turn.proposals.push(child) }
+    if may_be_best_hang { turn.shortest_hang = child.size }
+  }
+
+  if may_be_best_hang { turn.parser } else { turn.hurried }
 }
 
 // Returns a parent, the steps that it's taken to need, and those that it gets for each run if it's
@@ -104,7 +144,12 @@ fn Finds.choose(
   }
 
   number = max(rng.below(@cases.size), rng.below(@cases.size))
-  case = @cases[number]
+  var case = @cases[number]
+  if 256 < case.size <= 4096 and rng.below(4) != 0 {
+    other = @cases[max(rng.below(@cases.size), rng.below(@cases.size))]
+    if other.size < case.size { case = other }
+  }
+
   if case.size <= 4096 { return (case, 0, 0) }
   large = @cases.count(other => other.size > 4096)
   (case, steps_of(parser, case), 256 * @cases.size.pow(2) / (2 * number + 1) / large)

@@ -9,11 +9,13 @@ import ./coverage { Goal }
 import ./draws { Draws }
 import ./engine
 import ./failures { Failures }
+import ./lengths
 import ./machine { Failure }
 import ./mutation { Material }
 import ./parents { Parent }
 import ./program { Program }
 import ./runner { Runner }
+import ./schedule { turns_per_round }
 import ./shelf { Shelf }
 import ./trace { Trace }
 import ./trimming
@@ -76,12 +78,20 @@ fn Proposed.has_failure(self, failure: Failure, size: Size) -> Bool {
   })
 }
 
-// Makes this many runs, and returns the inputs that showed something new.
-pub fn Scout.explore(edit self, known: Knowledge, runs: Size, edit draws: Draws) -> List<Proposal> {
+// Makes this many runs, and returns the inputs that showed something new. `turn` counts from the
+// start of the search.
+pub fn Scout.explore(
+  edit self,
+  known: Knowledge,
+  turn: Size,
+  runs: Size,
+  edit draws: Draws,
+) -> List<Proposal> {
   claim terminates
 
   var proposed = Proposed {}
-  for done in 0..runs by runs_per_parent {
+  stretched = @try_lengths(known, turn, runs, edit draws, edit proposed)
+  for done in stretched..runs by runs_per_parent {
     (parent, count) = (known.choose_parent(edit draws), min(runs_per_parent, runs - done))
     share = parent.share(count, edit draws)
     if share > 0 { @try_parent(known, parent, share, edit draws, edit proposed) }
@@ -92,6 +102,40 @@ pub fn Scout.explore(edit self, known: Knowledge, runs: Size, edit draws: Draws)
   }
 
   proposed.all
+}
+
+// Returns how many runs it made, which in most turns is none.
+fn Scout.try_lengths(
+  edit self,
+  known: Knowledge,
+  turn: Size,
+  runs: Size,
+  edit draws: Draws,
+  edit proposed: Proposed,
+) -> Size {
+  (round, place) = (turn / turns_per_round, turn % turns_per_round)
+  if place != lengths.picking_turn and place != lengths.sweeping_turn { return 0 }
+
+  (chosen, limit) = (known.choose_parent(edit draws), lengths.limit(round, known.max_size))
+  parent = if chosen.input.size <= limit { chosen } else { chosen.made_small() }
+  sizes = if place == lengths.sweeping_turn {
+    lengths.sweep(round, known.max_size, edit draws)
+  } else if parent.shelved is some(traced) {
+    lengths.pick(limit, parent.input.size, traced.compared, edit draws)
+  } else {
+    lengths.pick(limit, parent.input.size, @runner.trace(parent.input).compared, edit draws)
+  }
+
+  // The others are the beginnings of the longest, so they needn't be copied.
+  longest = lengths.stretch(parent.input, sizes.max() else 0, edit draws)
+  var steps = 0
+  for made, size in sizes.first_items(runs) {
+    if steps >= lengths.max_steps { return made }
+    taken = try_child(edit @runner, known, longest[..size], edit proposed)
+    if made > 0 { steps += taken }
+  }
+
+  min(runs, sizes.size)
 }
 
 fn Scout.try_parent(
@@ -147,31 +191,39 @@ fn Scout.try_brood(edit self, known: Knowledge, traced: Trace, edit proposed: Pr
   })
 
   while left != 0 {
-    child = @brood.child(masks.first_set_bit(left))
+    _ = try_child(edit @runner, known, @brood.child(masks.first_set_bit(left)), edit proposed)
     left = masks.clear_first_set_bit(left)
-    outcome = @runner.run(child, known.cutoff)
-    if outcome is :failed(failure) {
-      if not known.failures.wants(failure, child.size) { continue }
-      if proposed.has_failure(failure, child.size) { continue }
-
-      // One that's only slow wouldn't fail again on a fresh machine.
-      if @runner.is_cut_off(outcome, known.cutoff) and @runner.run(child) != engine.out_of_steps {
-        continue
-      }
-
-      proposed.all.push(:failing(child, failure))
-    } else {
-      size_before = proposed.goals.size
-      for goal in @runner.hits.goals() {
-        if not known.collection.seen.covers([goal]) { proposed.goals.add(goal) }
-      }
-
-      if proposed.goals.size == size_before { continue }
-      proposed.all.push(:passing(trimming.trimmed_case(edit @runner, child, known.cutoff)))
-    }
   }
 
   @brood.clear()
+}
+
+// Runs it from the start, and proposes it if it shows something new. Returns how many steps it
+// took.
+fn try_child(edit runner: Runner, known: Knowledge, child: [u8], edit proposed: Proposed) -> Size {
+  outcome = runner.run(child, known.cutoff)
+  steps = runner.input_steps
+  if outcome is :failed(failure) {
+    if not known.failures.wants(failure, child.size) { return steps }
+    if proposed.has_failure(failure, child.size) { return steps }
+
+    // One that's only slow wouldn't fail again on a fresh machine.
+    is_slow = runner.is_cut_off(outcome, known.cutoff) and runner.run(child) != engine.out_of_steps
+    if not is_slow { proposed.all.push(:failing(child, failure)) }
+    return runner.input_steps
+  }
+
+  if not known.collection.seen.is_extended_by(runner.hits) { return steps }
+  size_before = proposed.goals.size
+  for goal in runner.hits.goals() {
+    if not known.collection.seen.covers([goal]) { proposed.goals.add(goal) }
+  }
+
+  if proposed.goals.size > size_before {
+    proposed.all.push(:passing(trimming.trimmed_case(edit runner, child, known.cutoff)))
+  }
+
+  steps
 }
 
 // A sample that wasn't kept, such as one that fails, may still be a step away from something new.
@@ -189,7 +241,11 @@ fn Knowledge.choose_parent(self, edit draws: Draws) -> Parent {
   }
 
   // Later cases have had fewer turns, and tend to reach deeper.
-  number = max(draws.below(cases.size), draws.below(cases.size))
+  var number = max(draws.below(cases.size), draws.below(cases.size))
+  if parents.gives_way(cases[number].input, edit draws) {
+    other = max(draws.below(cases.size), draws.below(cases.size))
+    if cases[other].input.size < cases[number].input.size { number = other }
+  }
 
   // Each large case gets the same work in all, so one that's seldom chosen gets more each time.
   (ways, all_ways) = (2 * number + 1, cases.size * cases.size)

@@ -169,10 +169,11 @@ fn Search.shelve_traces(edit self) {
 }
 
 pub fn Search.play(self, take turn: Turn, allowed: Size) -> Turn {
-  var draws = Draws(random.stream(@seed, @rounds * turns_per_round + turn.number))
+  number = @rounds * turns_per_round + turn.number
+  var draws = Draws(random.stream(@seed, number))
   runs = min(runs_per_turn, allowed - turn.number * runs_per_turn)
   steps_before = turn.scout.runner.steps
-  turn.proposals = turn.scout.explore(@known, runs, edit draws)
+  turn.proposals = turn.scout.explore(@known, number, runs, edit draws)
   turn.steps = runs + turn.scout.runner.steps - steps_before
   turn
 }

@@ -379,6 +379,13 @@ test "so they do where some parents are too large to have all their children" {
   expect search.inputs().count(input => input.size == 20_000) > 1
 }
 
+test "so they do where long inputs take too many steps for all of their sizes to be tried" {
+  source = "steps 400000\nnext:\nr2 = r2 + 8\nif r2 < r1 goto next\ncheck r1 != 123456\naccept"
+  cutoff: u32? = each(none, 1000)
+  setup = Setup { seed: 1, runs: 13_000, max_size: 300_000, scouts: 3, shelf_bytes: 1, cutoff }
+  _ = compared_with_plain(source, [[]], setup)
+}
+
 test "so they do where the map has many regions" {
   seed = u64(each(0..6))
   var rng = random.new(seed)

@@ -50,7 +50,7 @@ many_blocks() {
 }
 
 many_blocks 1 4096 > small.asm
-search small.asm small
+search small.asm small --runs 20000000
 grep -x 'failures: 4096' out
 [ "$(sed -n 's/^  failures.line-4103-bad-store-b*\([0-9]*\):.*/\1/p' out)" = "$(seq -w 0 4095)" ]
 

@@ -57,7 +57,7 @@ options='--seed 5 --runs 300000 --out all-cores'
 expect_exit 1 find_postcards
 
 # What a seed gives mustn't change by accident.
-[ "$(cd all-cores && cat tests/* failures/* report.txt | cksum)" = '1739454946 2884' ]
+[ "$(cd all-cores && cat tests/* failures/* report.txt | cksum)" = '2493330515 5732' ]
 if command -v taskset > /dev/null; then
   first_core=$(taskset -cp $$ | sed 's/.*: *\([0-9]*\).*/\1/')
   options='--seed 5 --runs 300000 --out one-core'

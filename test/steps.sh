@@ -21,7 +21,7 @@ search() {
 }
 
 # It finds the example's seven bugs in a third of the time. A busy machine gets three tries.
-sed 's/^steps .*/steps 10000000/' "$examples/postcard.asm" > postcard.asm
+sed 's/^steps .*/steps 2000000/' "$examples/postcard.asm" > postcard.asm
 for try in 1 2 3; do
   search postcard.asm whole "$examples/samples"
   whole_cpu=$cpu

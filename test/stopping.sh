@@ -65,7 +65,7 @@ sed 's/^steps.*/steps 0xffffffff/' hang.asm > longest-hang.asm
 mkfifo silent
 
 # Few inputs get to the line $1, and those that pass it hang.
-# With these samples and seed 5, the first is a long one in round 22, and nothing is found before.
+# With these samples and seed 18, the first is a long one in round 38, and nothing is found before.
 rare_loop() {
   printf 'steps 0xffffffff\nif r1 < 4 goto done\nif r1 >= 300 goto long\nlong:\nr2 = u32[r0]\n'
   printf 'r2 = r2 * 0x9e3779b1\nr2 = r2 >> 18\nif r2 != 100 goto done\n'
@@ -86,11 +86,11 @@ try_each_stage() {
   expect_saved hang.asm 0                    # The first round.
 
   # These are in a later round, and shrinking what it found. Every round before has to be kept.
-  expect_saved 'late-hang.asm samples --seed 5' $((21 * 4096))
-  expect_saved 'late-failure.asm samples --seed 5' $((21 * 4096))
+  expect_saved 'late-hang.asm samples --seed 18' $((37 * 4096))
+  expect_saved 'late-failure.asm samples --seed 18' $((37 * 4096))
 
   # This is finding out whether an input that was cut off is a hang.
-  expect_saved 'late-hang.asm samples --seed 5 --steps 100' $((21 * 4096))
+  expect_saved 'late-hang.asm samples --seed 18 --steps 100' $((37 * 4096))
 }
 
 signal=INT made_first=place
