@@ -409,6 +409,42 @@ test "an input may take all of --steps, and no more" with scenarios {
   })
 }
 
+const steps_warning =
+  "burrow: --steps cut off some inputs that would have ended, so a higher --steps may find more\n"
+
+test "it warns if --steps is too low for an input that would have ended" with scenarios {
+  source = """
+    buffer table 256
+    fill:
+    u8[table + r2] = r2
+    r2 = r2 + 1
+    if r2 < 256 goto fill
+    if r1 == 0 goto no
+    r3 = u8[r0]
+    check r3 != 'x'
+    accept
+    no:
+    reject
+    """
+  printed = """
+    seed: 1
+    runs: 20000
+    steps: 500
+    tests: 1, with 0 bytes in all
+    branches: 3 of 5
+      line 6 falls through in no test
+      line 8 is checked in no test
+    failures: 0
+
+    """
+  scenarios.run(main, autostart: false, files: [("p.asm", source)], () => {
+    expect run_command("find p.asm --steps 500 --runs 20000 --out out")
+      == CommandResult { stdout: printed, stderr: steps_warning }
+    expect read_file("out/report.txt") == printed
+    expect run_command("find p.asm --steps 772 --runs 20000 --out enough").stderr == ""
+  })
+}
+
 test "--steps doesn't raise the parser's limit" with scenarios {
   printed = """
     seed: 1
