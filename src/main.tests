@@ -1,6 +1,8 @@
 // These tests run the real main on a simulated machine.
 import system { FakeDisk }
 import server/scenarios { CommandResult, read_file, run_command }
+import ./plain_search
+import ./random_parsers
 
 const parser = """
   if r1 == 0 goto bad
@@ -442,6 +444,20 @@ test "it warns if --steps is too low for an input that would have ended" with sc
       == CommandResult { stdout: printed, stderr: steps_warning }
     expect read_file("out/report.txt") == printed
     expect run_command("find p.asm --steps 772 --runs 20000 --out enough").stderr == ""
+  })
+}
+
+test "it warns just when the plain search finds that it has dropped an input, for any parser" (
+  seed: u64,
+  cutoff: u8,
+) with scenarios {
+  (source, steps) = (random_parsers.source(seed), u32(cutoff) + 1)
+  program = Frozen.of(assembler.assemble(source))
+  plain = plain_search.search(program, [copy "sample".bytes], seed, 100, 32, steps)
+  scenarios.run(main, autostart: false, files: [("p.asm", source), ("a", "sample")], () => {
+    options = "--seed {seed} --steps {steps} --runs 100 --max-size 32"
+    expect run_command("find p.asm a {options} --out out").stderr
+      == if plain.has_dropped_slow { steps_warning } else { "" }
   })
 }
 

@@ -14,6 +14,7 @@ pub data Finds {
   failing: List<(List<u8>, Failure)> = [],
   seen: Set<(Size, Int)> = Set(),
   failed: Set<(Failure, Size)> = Set(),  // Each mutated input's failure and size, kept or not.
+  has_dropped_slow: Bool = false,        // Whether one that was cut off was found to end after all.
 }
 
 // `reached` has each branch that was taken with its range, and `compared` its latest pairs.
@@ -124,6 +125,8 @@ fn Finds.try_child(edit self, edit turn: Turn, child: [u8]) -> Frozen<Program> {
     @failed.add((failure, child.size))
     if @wants(failure, child.size) { turn.proposals.push(child) }
     if may_be_best_hang { turn.shortest_hang = child.size }
+  } else if may_be_best_hang {
+    @has_dropped_slow = true
   }
 
   if may_be_best_hang { turn.parser } else { turn.hurried }
