@@ -35,6 +35,9 @@
   same block too, whatever their offsets, and shrinking never turns one bug into another.
 - Shrinking a sample or a hang goes by the parser's own limit. Shrinking any other find goes by
   `--steps`, so what's saved of it still ends within N steps.
+- The warning about `--steps` is the same on any number of cores, and a stopped search gives it just
+  if `--runs` would. An input that's at least as long as a known hang isn't run to its end, so it
+  never causes the warning.
 - The report gives `--steps` as it was asked for, even if the parser's own limit is lower.
 - The report lists failures by line. At one line, overruns come last, in the order that their blocks
   were declared.

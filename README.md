@@ -109,7 +109,8 @@ that takes from several seconds to minutes, by the seed.
 What's saved as a hang still runs out of the parser's own steps, at the line that the report gives,
 so `run` repeats it with no option. An input that's cut off, but would have ended, is dropped, along
 with any branch or failure that it would have reached. So choose an N that's enough for inputs of
-`--max-size` bytes.
+`--max-size` bytes. If it has found that it dropped such an input, `find` warns of that once on
+standard error when it saves. The report and the exit code are the same either way.
 
 To tell the two apart, an input that's cut off is run again with the parser's own limit, unless it's
 at least as long as a known hang. So `--steps` saves little or no time if the parser never hangs.
@@ -197,7 +198,7 @@ burrow, which then stops and saves nothing.
   input that's skipped would have done nothing new. A mistake there could lose a find, but couldn't
   save a wrong test or failure. The tests compare each mutated input with its run on a fresh machine.
 - That `--steps` cuts off just the mutated inputs that haven't ended by then, and no sample, and that
-  slow inputs don't hide a hang.
+  slow inputs don't hide a hang. Also when it warns of them.
 - That the engine stops a run that it isn't sure of before it goes further than the machine would.
 - That the search finds just what a plain one does, which runs every input on a fresh machine. That's
   tried with inputs of 5,000 bytes, maps of over 8,192 branches, and no room for checkpoints.

@@ -42,18 +42,19 @@ pub inline fn Brood.add(edit self, make: fn(edit Drafts)) {
 
 // Runs every child from its parent's trace. Returns a bit for each one that `is_wanted` picks, and
 // for each that has to be run from the start before anyone can tell. For a run that doesn't fail,
-// `is_wanted` has to go by the hits and the outcome alone. A child that's cut off may get no bit if
-// it's only slow.
+// `is_wanted` has to go by the hits and the outcome alone. With `may_drop_slow`, a child that's cut
+// off may get no bit if it's only slow. Which ones do depends on what the runner ran before.
 pub simd fn Brood.screen(
   self,
   edit runner: Runner,
   traced: Trace,
   cutoff: u32,
+  may_drop_slow: Bool,
   is_wanted: fn(edit Runner, Outcome, [u8]) -> Bool,
 ) -> u64 {
   proved require runner.is_restarted()
 
-  var wanted: u64 = 0, has_hung = false
+  var wanted: u64 = 0, rules_out = may_drop_slow
   in_order = sorted(@keys(traced), @size)
   for key in in_order[..@size] {
     // `is_wanted` mustn't put the runner on another trace.
@@ -66,16 +67,18 @@ pub simd fn Brood.screen(
 
     // It's much cheaper to rule out a hang from here than from the start. But a real one takes all
     // of the parser's steps, so any after that are left to the caller, which may not need them.
-    if is_picked and not has_hung and resumed is some(cut) and runner.is_cut_off(cut, cutoff) {
+    if is_picked and rules_out and resumed is some(cut) and runner.is_cut_off(cut, cutoff) {
       whole = resume_whole(edit runner, traced, checkpoint, child)
-      has_hung = whole == engine.out_of_steps
-      is_picked = has_hung or whole is none
+      rules_out = whole != engine.out_of_steps
+      is_picked = not rules_out or whole is none
     }
 
     if is_picked {
       wanted |= u64(1) << number
-    } else if checkpoint == traced.checkpoints.size {
-      // This child did all that its parent did, and so would the rest.
+    } else if checkpoint == traced.checkpoints.size
+        and (may_drop_slow or resumed != engine.out_of_steps) {
+      // This child did all that its parent did, and so would the rest. But if it was cut off, a
+      // shorter one may be wanted.
       break
     }
   }

@@ -38,6 +38,7 @@ test "each child is judged by its own run, in whatever order they were added" (s
     edit runner,
     traced,
     engine.no_cutoff,
+    false,
     (edit _, outcome, _) => outcome == :rejected,
   ) == expected
 }
@@ -64,7 +65,8 @@ fn screen_endings(endings: [Text]) -> (u64, Int) {
   parent = "x".repeat(1000)
   traced = runner.trace(parent)
   for ending in endings { brood.add((edit drafts) => drafts.begin(parent + ending)) }
-  picked = brood.screen(edit runner, traced, 100, (edit _, outcome, _) => outcome is :failed(_))
+  picked =
+    brood.screen(edit runner, traced, 100, true, (edit _, outcome, _) => outcome is :failed(_))
   (picked, runner.steps)
 }
 
@@ -76,6 +78,15 @@ test "children that are only slow are ruled out from their checkpoints" {
 test "every hang is picked, but only one is run to the parser's own limit" {
   (picked, steps) = screen_endings(["a", "b", "?", "??", "c?"])
   expect picked == 0b11100 and steps < 100_000
+}
+
+test "until slow children may be dropped, each one that's wanted is left to the caller" {
+  // It reads nothing, so every child does all that its parent did.
+  parser = Frozen.of(assembler.assemble("again:\nr2 = r2 + 1\nif r2 < 100 goto again\naccept"))
+  var runner = Runner(parser, code.translate(parser.value)), brood = Brood()
+  traced = runner.trace("parent")
+  for child in ["long one", "a", "b"] { brood.add((edit drafts) => drafts.begin(child)) }
+  expect brood.screen(edit runner, traced, 10, false, (edit _, _, child) => child.size < 5) == 0b110
 }
 
 test "a brood is full sooner if its children are large" {
@@ -114,13 +125,19 @@ fn expect_fair_screening(
 ) {
   var shown = Map<List<u8>, Seen>(), latest: Seen? = none
   runner.restart()
-  again = brood.screen(edit runner, traced, engine.no_cutoff, (edit used, outcome, child) => {
-    size = if outcome is :failed(_) { 0 } else { parser.branches.size }
-    seen = Seen { outcome, counts: used.hits.counts[..size] }
-    shown[child] = seen
-    latest = seen
-    false
-  })
+  again = brood.screen(
+    edit runner,
+    traced,
+    engine.no_cutoff,
+    false,
+    (edit used, outcome, child) => {
+      size = if outcome is :failed(_) { 0 } else { parser.branches.size }
+      seen = Seen { outcome, counts: used.hits.counts[..size] }
+      shown[child] = seen
+      latest = seen
+      false
+    },
+  )
 
   for number in 0..brood.size {
     if (again >> number) & 1 == 1 { continue }

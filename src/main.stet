@@ -151,18 +151,20 @@ fn start_and_save(options: FindOptions) -> u8 {
     allow_empty_target: true,
   }
 
-  var summary = "", has_failures = false
+  var summary = "", has_failures = false, has_dropped_slow = false
 
   // The wait is inside the save, so that a folder that can't be made is refused at once.
   file_trees.save_tree_with(options.out.path(), tree_options, (edit tree) => {
     results = (team.final_results() else fail too_soon).compacted()
     summary = report.summary(results.parser.value, results)
     has_failures = not results.failures.is_empty()
+    has_dropped_slow = results.has_dropped_slow
     save(edit tree, results.parser.value, results, summary)
   }) catch error.Error(problem) {
     fail out_trouble(options.out, problem)
   }
 
+  if has_dropped_slow { io.print_error("burrow: {report.steps_warning}") }
   print(summary.lines())
   exit_code(has_failures)
 }

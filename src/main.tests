@@ -401,13 +401,20 @@ test "samples keep the parser's own limit" with scenarios {
 
 test "an input may take all of --steps, and no more" with scenarios {
   source = "if r1 == 0 goto empty\nr2 = u8[r0]\naccept\nempty:\nreject\n"
-  (steps, found) = each(
-    (3, "tests: 2, with 1 byte in all\nbranches: 2 of 2"),
-    (2, "tests: 1, with 0 bytes in all\nbranches: 1 of 2\n  line 1 falls through in no test"),
+  (steps, found, stderr) = each(
+    (3, "tests: 2, with 1 byte in all\nbranches: 2 of 2", ""),
+    (
+      2,
+      "tests: 1, with 0 bytes in all\nbranches: 1 of 2\n  line 1 falls through in no test",
+      steps_warning,
+    ),
   )
   scenarios.run(main, autostart: false, files: [("p.asm", source)], () => {
     expect run_command("find p.asm --steps {steps} --runs 20000 --max-size 1 --out out")
-      == CommandResult { stdout: "seed: 1\nruns: 20000\nsteps: {steps}\n{found}\nfailures: 0\n" }
+      == CommandResult {
+        stdout: "seed: 1\nruns: 20000\nsteps: {steps}\n{found}\nfailures: 0\n",
+        stderr,
+      }
   })
 }
 

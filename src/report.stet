@@ -4,6 +4,9 @@ import ./machine { Failure, Outcome }
 import ./program { Program, Way }
 import ./search { Results }
 
+pub const steps_warning =
+  "--steps cut off some inputs that would have ended, so a higher --steps may find more"
+
 pub fn describe(parser: Program, outcome: Outcome) -> Text {
   match outcome {
     :accepted => "accepted"

@@ -31,12 +31,14 @@ pub data Knowledge {
   failures: Failures,
   max_size: Size,
   cutoff: u32,  // For mutated inputs. Samples and traces have the parser's own limit.
+  has_dropped_slow: Bool = false,  // Whether one that was cut off was found to end after all.
   sample_traces: Shelf,
   case_traces: Shelf,
 } where samples.size > 0
 
-// A run that fails doesn't count as coverage, so that every test in the collection passes.
-pub type Proposal = passing(Case) | failing(List<u8>, Failure)
+// A run that fails doesn't count as coverage, so that every test in the collection passes. The
+// first input that's dropped as slow is a find too, so that it counts only if its round does.
+pub type Proposal = passing(Case) | failing(List<u8>, Failure) | dropped_slow
 
 pub type Scout { pub runner: Runner, brood: Brood }
 
@@ -76,6 +78,10 @@ fn Proposed.has_failure(self, failure: Failure, size: Size) -> Bool {
       and failures.is_same_bug(other, failure)
       and input.size <= size
   })
+}
+
+fn Proposed.knows_of_slow(self, known: Knowledge) -> Bool {
+  known.has_dropped_slow or @all.any(proposal => proposal is :dropped_slow)
 }
 
 // Makes this many runs, and returns the inputs that showed something new. `turn` counts from the
@@ -182,13 +188,22 @@ simd fn Scout.try_children(
 // The few children that may show something new are run again, in the order in which they were made.
 fn Scout.try_brood(edit self, known: Knowledge, traced: Trace, edit proposed: Proposed) {
   @runner.restart()
-  var left = @brood.screen(edit @runner, traced, known.cutoff, (edit runner, outcome, child) => {
-    if outcome is :failed(failure) {
-      known.failures.wants(failure, child.size) and not proposed.has_failure(failure, child.size)
-    } else {
-      runner.extends(known.collection.seen)
-    }
-  })
+
+  // The first slow one is left to `try_child`, which finds it whatever the core has run before.
+  may_drop_slow = proposed.knows_of_slow(known)
+  var left = @brood.screen(
+    edit @runner,
+    traced,
+    known.cutoff,
+    may_drop_slow,
+    (edit runner, outcome, child) => {
+      if outcome is :failed(failure) {
+        known.failures.wants(failure, child.size) and not proposed.has_failure(failure, child.size)
+      } else {
+        runner.extends(known.collection.seen)
+      }
+    },
+  )
 
   while left != 0 {
     _ = try_child(edit @runner, known, @brood.child(masks.first_set_bit(left)), edit proposed)
@@ -209,7 +224,12 @@ fn try_child(edit runner: Runner, known: Knowledge, child: [u8], edit proposed: 
 
     // One that's only slow wouldn't fail again on a fresh machine.
     is_slow = runner.is_cut_off(outcome, known.cutoff) and runner.run(child) != engine.out_of_steps
-    if not is_slow { proposed.all.push(:failing(child, failure)) }
+    if not is_slow {
+      proposed.all.push(:failing(child, failure))
+    } else if not proposed.knows_of_slow(known) {
+      proposed.all.push(:dropped_slow)
+    }
+
     return runner.input_steps
   }
 

@@ -33,6 +33,7 @@ pub type Results {
   pub readonly seed: u64,
   pub readonly runs: Size,
   pub readonly cutoff: u32?,
+  pub readonly has_dropped_slow: Bool = false,
   pub readonly collection: Collection,
   pub readonly failures: List<Frozen<FailingCase>>,
 }
@@ -133,6 +134,7 @@ pub fn Search.gather(edit self, take harvest: Harvest, allowed: Size) {
   for proposal in take harvest.proposals {
     match take proposal {
       :passing(case) => @consider_case(case)
+      :dropped_slow => @known.has_dropped_slow = true
       :failing(input, failure) => consider_failure(
         edit @known.failures,
         edit @scouts[0].runner,
@@ -186,6 +188,7 @@ pub fn Search.results(edit self) -> Frozen<Results> uses nothing {
     }
 
     (latest.runs, latest.failures) = (@runs, @known.failures.cases)
+    latest.has_dropped_slow = @known.has_dropped_slow
   })
 
   @latest

@@ -242,6 +242,7 @@ fn expect_as_plain(
   steps = cutoff else search.known.parser.max_steps
   plain = plain_search.search(search.known.parser, samples, seed, runs, max_size, steps)
   expect search.inputs() == plain.cases
+  expect search.known.has_dropped_slow == plain.has_dropped_slow
   expect Set.of(search.known.failures.cases.map(case => (case.input, case.failure)))
     == Set.of(plain.failing)
 
@@ -444,7 +445,16 @@ test "an input that's cut off, but would pass or fail in the end, isn't saved" {
   source = slow_when_short(each("accept", "return"), "accept")
   (cut, whole) = (searched(source, [], 1000, cutoff: 203), searched(source, [], 1000, cutoff: 204))
   expect cut.inputs().map(input => input.size) == [0, 4] and cut.failing_inputs().is_empty()
+  expect cut.known.has_dropped_slow and not whole.known.has_dropped_slow
   expect (whole.inputs() + whole.failing_inputs()).any(input => input.size == 1)
+}
+
+test "a slow input in a turn that's thrown away doesn't count" {
+  // Only a few inputs are slow, and those are rounds apart.
+  source = "r2 = u32[r0]\nr2 = r2 * 0x9e3779b1\nr2 = r2 >> 18\nif r2 > 100 goto done\nif r2 < 100 goto done\nr2 = 0\nr2 = 0\ndone:\naccept"
+  runs = 4096 * each(1..6)
+  setup = Setup { seed: u64(each(1..4)), runs, max_size: 4, scouts: 16, shelf_bytes: 0, cutoff: 6 }
+  _ = compared_with_plain(source, [[1, 2, 3, 4]], setup)
 }
 
 test "slow inputs don't hide a longer hang, and it isn't shrunk into one of them" {
