@@ -26,6 +26,7 @@
 14. Without `--steps`, the option changes no saved byte and costs no time.
 15. The same seed and options give the same results, on any number of cores and at any speed.
 16. However little a failure is shrunk, what's saved shows the same bug on a fresh machine.
+17. After SIGHUP, I get either nothing or just what `--runs` with the reported number gives.
 
 ## Other rules
 - A run that fails isn't coverage, so every test passes. A branch that only failing inputs take is
@@ -60,8 +61,8 @@
   the first 257 runs, and then at least once in 512 rounds.
 - `--out` has to be a new or an empty folder, in one that exists. That's checked before the search.
   It can't be `.` or a link.
-- Ctrl-C and SIGTERM take effect at once, and keep the rounds of 4,096 runs that are finished. A
-  round that finds something is finished once its finds are shrunk and confirmed, which waits for
-  any later runs that were begun early. After the search has ended, a signal does nothing.
-- If the output can't be written, the exit code is 2, though `find` has saved its folder. If the
-  reader closes the pipe, it's 141.
+- Ctrl-C, SIGTERM and SIGHUP take effect at once, and keep the rounds of 4,096 runs that are
+  finished. A round that finds something is finished once its finds are shrunk and confirmed, which
+  waits for any later runs that were begun early. After the search has ended, a signal does nothing.
+- If the output can't be written, as when the terminal has gone, the exit code is 2, though `find`
+  has saved its folder. If the reader closes the pipe, it's 141.

@@ -17,10 +17,11 @@ needn't be any. It makes FOLDER, with `tests/`, `failures/` and `report.txt`. Un
 prints a line on standard error every five seconds. That says `working on the samples` until they're
 ready, and then counts the runs, the inputs kept and the failures.
 
-Ctrl-C or SIGTERM ends it within two seconds, plus the time to write its results. It saves the rounds
-of 4,096 runs that it has finished, and the report's number of runs, as `--runs`, gives the same
-folder. If it hasn't yet run and shrunk all the samples, it saves nothing and exits with 2. To carry
-on later, pass `tests/` as samples, with another seed.
+Ctrl-C, SIGTERM or SIGHUP ends it within two seconds, plus the time to write its results. It saves
+the rounds of 4,096 runs that it has finished, even if its terminal has gone, and the report's number
+of runs, as `--runs`, gives the same folder. If it hasn't yet run and shrunk all the samples, it saves
+nothing and exits with 2. To carry on later, pass `tests/` as samples, with another seed. Under
+`nohup`, it ignores SIGHUP.
 
 | Option | Default | |
 |-|-|-|

@@ -99,7 +99,7 @@ fn or_quit<T>(work: fn() -> T fails Trouble | io.Error) -> T {
 // All that may be slow is left to other threads, so that this one is free to save at any time. It
 // then quits, since returning would wait for them.
 fn find(parser: cli.File, samples: [cli.File], options: FindOptions) -> never {
-  sockets.receive_signals([:int, :term], signals => {
+  sockets.receive_signals([:int, :term, :hup], signals => {
     with Threads = cores.Crew<Job>.new(), Board = team.Notices() {
       cores.with_threads(
         Threads,

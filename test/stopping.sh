@@ -10,7 +10,7 @@ complain() {
 # Signals a search after a second, and sets $code. Two seconds later, it has to have ended or be
 # writing its results, and otherwise this fails.
 stop() {
-  "$PROGRAM" find $arguments --out place/out > out 2> err &
+  env --default-signal=HUP "$PROGRAM" find $arguments --out place/out > out 2> err &
   sleep 1
   kill -s "$signal" $!
   deadline=$(($(date +%s%3N) + 2000))
@@ -94,6 +94,8 @@ try_each_stage() {
 }
 
 signal=INT made_first=place
+try_each_stage
+signal=HUP
 try_each_stage
 
 if command -v taskset > /dev/null; then
