@@ -1,11 +1,5 @@
 # Notes
 
-## Open question
-- Should an input that `--steps` cuts off be saved as a hang, if it would end within the parser's own
-  limit? The ticket says that it has run out of steps, but `run` wouldn't repeat that, which breaks
-  rules 2 and 10. So it isn't saved. Telling it from a hang takes a run with the parser's own limit,
-  so `--steps` saves time only on inputs at least as long as a hang that's been found.
-
 ## Rules that must always hold
 1. An input is kept only if it reaches a new branch or a new range of hit counts.
 2. Every saved failure happens again on a fresh machine.

@@ -41,6 +41,9 @@ Both exit with 1 if the parser failed on some input, 0 if it didn't, and 2 if th
 - A search ends by its number of runs, and never by a time, so that a seed always gives the same.
 - Shrinking an input stops after a fixed amount of work, which takes about two seconds, or a few runs
   if one takes that long. So a test or a failure that's slow to run may not be at its smallest.
+- `--steps` doesn't bound the work on an input. One that's cut off is saved as a hang only if it runs
+  out of the parser's own steps too, and finding that out takes all of them.
+- A shorter input that reaches nothing new never takes a test's place, so a test may stay large.
 - If FOLDER gains a file during the search, `find` exits with 2 and saves nothing, there or anywhere
   else.
 - A link that leads out of a folder of inputs isn't followed, and stops the command. That keeps a
