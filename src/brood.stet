@@ -94,6 +94,8 @@ simd fn resume_whole(
   child: [u8],
 ) -> Outcome? {
   proved require runner.is_along(traced)
+  claim runner.is_along(traced)
+  claim runner.screened is none or runner.screened == old runner.screened
 
   runner.resume(traced, checkpoint, child)
 }

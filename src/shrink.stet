@@ -29,6 +29,8 @@ pub fn trim(input: [u8], judge: fn(Cut) -> Verdict, work: Size = max_work) -> Li
 pub fn minimize(input: [u8], judge: fn(Cut) -> Verdict, work: Size = max_work) -> List<u8> {
   var shrinker = Shrinker { best: input, work_left: work }
   loop {
+    decreases shrinker.best.size
+
     size_before = shrinker.best.size
     shrinker.cut_by_halves(judge)
     for size in reverse 1..=longest_short_cut {
