@@ -40,7 +40,7 @@
 - An empty block has gaps around it like any other, and every load or store that names it overruns it.
 - Tests and failures are shrunk, so a sample may be saved with fewer bytes, or not at all.
 - Shrinking one input stops once its tries have taken 750 million steps. Copying 16 bytes counts as a
-  step, and a step counts once more for each 4 MiB of the parser's memory.
+  step, and a step counts once more for each 4 MiB of memory that the input's run writes to.
 - Tests are numbered from the shortest up.
 - The samples' names and order don't affect the results.
 - In a folder of inputs, subfolders are skipped.

@@ -99,6 +99,9 @@ spec fn is_overrun(parser: Program, failure: Failure, overrun: Overrun) -> Bool 
     }
 }
 
+// Returns the size of the pages that the latest run wrote to.
+pub fn Machine.dirty_size(self) -> Size { @memory.dirty_pages.size * memory.page_size }
+
 pub fn Machine.reset(edit self) {
   // Whatever it has run, it's then just like a new one.
   claim self == Machine(old @program)

@@ -10,7 +10,7 @@ pub type Memory {
   pub readonly image: Frozen<List<u8>>,  // What the memory holds at the start of a run.
   pub readonly bytes: List<u8>,
   is_dirty: List<Bool>,  // It has an item for each page.
-  dirty_pages: List<Size>,
+  pub readonly dirty_pages: List<Size>,
 }
   claim @bytes.size == @image.value.size and @is_dirty.size == @bytes.size.ceil_div(page_size)
   claim every page in @dirty_pages { page < @is_dirty.size }

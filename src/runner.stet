@@ -2,7 +2,7 @@
 import ./code { Translation }
 import ./coverage { Count, Coverage, Hits, count_after }
 import ./engine { Run, Stack, Start, no_cutoff }
-import ./machine { Machine, Outcome }
+import ./machine { Machine, Outcome, Path }
 import ./ops
 import ./program { Program }
 import ./regions { Regions, is_in }
@@ -11,7 +11,8 @@ import ./trace { Trace, Tracer }
 
 const max_tries = 16
 
-// Loads and stores may miss the caches, so a step counts once more for each this much memory.
+// Loads and stores may miss the caches, so a step counts once more for each this much memory
+// that its run writes to.
 const slow_memory_size = 4 << 20
 
 pub type Runner {
@@ -94,9 +95,12 @@ pub inline fn Runner.is_cut_off(self, outcome: Outcome, cutoff: u32) -> Bool {
   outcome == engine.out_of_steps and cutoff < @machine.program.max_steps
 }
 
-// Returns how much work this many of its steps may be, in steps that stay within the caches.
-pub fn Runner.work_of(self, steps: Size) -> Size {
-  steps * (1 + @machine.program.image.value.size / slow_memory_size)
+// Returns how much work a step is for inputs like this one, in steps that stay within the caches.
+pub fn Runner.work_per_step(edit self, input: [u8]) -> Size {
+  if @machine.program.image.value.size < slow_memory_size { return 1 }
+  var unwatched = Path { branches: none }
+  _ = @machine.run(input, edit unwatched)
+  1 + @machine.dirty_size() / slow_memory_size
 }
 
 // Forgets the trace that it has been resuming, so that it can take up another.

@@ -267,3 +267,10 @@ test "a run that's cut off takes no more steps, and none from a checkpoint beyon
   expect runner.run(long, cutoff: 100) == engine.out_of_steps
   expect runner.steps - steps_before == 100
 }
+
+test "a step is more work only if its run writes to much of the memory" {
+  var runner = runner_for(
+    "steps 1000000\nbuffer all 0x1000000\nif r1 == 0 goto done\nnext:\nu8[all + r2] = 1\nr2 = r2 + 256\nif r2 < 0x800000 goto next\ndone:\naccept"
+  )
+  expect runner.work_per_step("a") == 3 and runner.work_per_step("") == 1
+}

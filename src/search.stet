@@ -224,9 +224,10 @@ fn consider_failure(
   claim terminates
 
   if not known.wants(failure, input.size) { return }
+  step_work = runner.work_per_step(input)
   least = shrink.minimize(input, cut => {
     outcome = runner.run(cut.after, cutoff)
-    Verdict { is_same: shows_bug(outcome, failure), work: runner.work_of(runner.input_steps) }
+    Verdict { is_same: shows_bug(outcome, failure), work: step_work * runner.input_steps }
   })
 
   // Only the machine knows the line at which an input runs out of steps.

@@ -10,7 +10,7 @@ const trace_cost = 10
 
 // The input has to pass within the cutoff, and so does what's left of it.
 pub fn trimmed_case(edit runner: Runner, input: [u8], cutoff: u32 = no_cutoff) -> Case {
-  outcome = runner.run(input)
+  (step_work, outcome) = (runner.work_per_step(input), runner.run(input))
   (reached, goals) = (runner.hits.coverage(), runner.hits.goals())
   var steps = runner.input_steps, traced = runner.trace(input)
 
@@ -36,7 +36,7 @@ pub fn trimmed_case(edit runner: Runner, input: [u8], cutoff: u32 = no_cutoff) -
       (good_bytes, steps) = (min(good_bytes, cut.at), runner.input_steps)
     }
 
-    Verdict { is_same, work: runner.work_of(tracing_steps + own_steps) }
+    Verdict { is_same, work: step_work * (tracing_steps + own_steps) }
   })
 
   Case { input: trimmed, goals, steps }
