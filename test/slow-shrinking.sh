@@ -19,6 +19,14 @@ expect_saved() {
     || { echo "$name: got exit code $code"; is_passing=false; }
 }
 
+expect_same_on_one_core() {
+  command -v taskset > /dev/null || return 0
+  rm -rf one-core
+  taskset -c "$(taskset -cp $$ | sed 's/.*: *\([0-9]*\).*/\1/')" \
+    "$PROGRAM" find parser.asm --out one-core "$@" > /dev/null 2>&1 || true
+  diff -r found one-core || is_passing=false
+}
+
 # It can count only 65,535 lines.
 cat > parser.asm << 'END'
 steps 10000000
@@ -46,6 +54,27 @@ printf 'r4 = 0\nc:\nr4 = r4 + 1\nif r4 < r1 goto c\nr3 = r3 + 1\ngoto b\n' >> pa
 printf 'na:\nr2 = r2 + 1\ngoto a\nend:\naccept\n' >> parser.asm
 head -c 200 /dev/zero > sample
 expect_saved 'a short hang' sample --runs 0
+
+# Shrinking that stops early keeps to its bug, and stops at the same place on one core.
+sed -i 's/^end:$/&\ncheck r1 < 150/' parser.asm
+head -c 160 /dev/zero | tr '\0' a > sample
+expect_saved 'a slow check' sample --runs 0
+diff - out << 'END' || is_passing=false
+seed: 1
+runs: 0
+tests: 0, with 0 bytes in all
+branches: 0 of 7
+  line 3 falls through in no test
+  line 3 jumps in no test
+  line 6 falls through in no test
+  line 6 jumps in no test
+  line 10 falls through in no test
+  line 10 jumps in no test
+  line 17 is checked in no test
+failures: 1
+  failures/line-17-failed-check: a check failed at line 17: check r1 < 150
+END
+expect_same_on_one_core sample --runs 0
 
 # Writes a parser that fails for an empty input. For any other, it goes $2 times round the lines $1,
 # and then gets to the line $3 if the input has a thousand ones in a row, or else accepts it.
@@ -84,6 +113,7 @@ for last in reject return 'goto last'; do
   { printf a; head -c 299 /dev/zero; } > sample
   expect_saved "a find, $last" sample empty --runs 512 --max-size 300
   cat found/*/* | grep -q '!' || { echo "a find, $last: it saved no slow input"; is_passing=false; }
+  [ "$last" != reject ] || expect_same_on_one_core sample empty --runs 512 --max-size 300
 done
 
 $is_passing
