@@ -8,8 +8,8 @@ of tests, a small input for each way that the parser fails, and a list of the br
     tmp/main find examples/postcard.asm examples/samples --out tmp/found
     tmp/main run examples/postcard.asm tmp/found/failures
 
-The example parser has seven bugs. On four cores, `find` makes its ten million runs in about a second
-and a half, and finds them all.
+The example parser has seven bugs. On four cores, `find` makes its ten million runs in about a second,
+and finds them all.
 
 ## Commands
 `find PARSER [SAMPLES...] --out FOLDER` searches. A sample is a file or a folder of files, and there
@@ -44,6 +44,9 @@ Both exit with 1 if the parser failed on some input, 0 if it didn't, and 2 if th
 - `--steps` doesn't bound the work on an input. One that's cut off is saved as a hang only if it runs
   out of the parser's own steps too, and finding that out takes all of them.
 - A shorter input that reaches nothing new never takes a test's place, so a test may stay large.
+- The search may miss one exact length that no comparison points to, as when the size is hashed, if
+  that's over 150,000 bytes or takes thousands of steps to reach.
+- A search may need several times `--max-size`, or its largest sample's size, in memory.
 - If FOLDER gains a file during the search, `find` exits with 2 and saves nothing, there or anywhere
   else.
 - A link that leads out of a folder of inputs isn't followed, and stops the command. That keeps a
@@ -136,17 +139,18 @@ The ranges of hit counts are 1, 2, 3, 4-7, 8-15, 16-31, 32-127, and 128 or more.
 scanned in 32-byte words. Between runs, only the 256-byte pages that were written to are reset.
 
 ## Speed
-A mutated input doesn't run from the start. It takes up its parent's run at the last checkpoint
-before anything that would have gone differently. That works best if the parser reads its input from
-the front, and only adds, subtracts and compares its size. The checkpoints take up to about 100 MB.
+Unless it's trying a length, a mutated input doesn't run from the start. It takes up its parent's run
+at the last checkpoint before anything that would have gone differently. That works best if the parser
+reads its input from the front, and only adds, subtracts and compares its size. The checkpoints take up
+to about 100 MB.
 
 `bench/time.sh tmp/main` times three searches of ten million runs. On four cores:
 
 | Parser | Time | Memory |
 |-|-|-|
-| examples/postcard.asm | 1.5 s | 5 MB |
-| examples/json.asm, with 200 samples | 4.5 s | 18 MB |
-| 9,500 lines for 500 kinds of record, which ends with 3,580 tests | 3.5 s | 66 MB |
+| examples/postcard.asm | 1.0 s | 5 MB |
+| examples/json.asm, with 200 samples | 2.3 s | 18 MB |
+| 9,500 lines for 500 kinds of record, which ends with 3,699 tests | 1.7 s | 58 MB |
 
 With `--fence` after the program's name, they take up to about a fifth longer.
 
@@ -197,7 +201,7 @@ burrow, which then stops and saves nothing.
 - The assembler, the machine's instructions, and that no parser can crash the assembler or `find`.
 - Each block's size, which block an address names, and that with `--fence`, the machine and the engine
   put every load and store to the fences' test. Also how an overrun is worded, named and ordered in
-  the report, and that shrinking keeps it to its block.
+  the report, and that shrinking keeps it to its block, or any other failure to its bug.
 - That the engine does what the plain machine does, from the start or from a checkpoint, and that an
   input that's skipped would have done nothing new. A mistake there could lose a find, but couldn't
   save a wrong test or failure. The tests compare each mutated input with its run on a fresh machine.
@@ -218,5 +222,6 @@ burrow, which then stops and saves nothing.
   longer than any that was found for it.
 - That the saved files have the bytes that were checked, and that the folder appears whole or not at
   all, even after a kill or a power cut.
+- That every length gets its turn, and that no input is grown beyond `--max-size`.
 - What mutating, borrowing and shrinking make, that shrinking takes only seconds, and that large
   inputs don't slow a search.
