@@ -4,6 +4,9 @@ set -eu
 export LC_ALL=C
 is_passing=true
 
+# The scripts run side by side, and others have to meet a deadline by the clock.
+renice -n 19 -p $$ > /dev/null
+
 # Searches parser.asm with the arguments after $2. $1 names the case, and $2 is a line of the report.
 # It gets this many seconds of CPU, which is what four cores have in five.
 seconds=20

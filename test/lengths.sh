@@ -4,6 +4,9 @@ set -eu
 export LC_ALL=C
 is_passing=true
 
+# The scripts run side by side, and others have to meet a deadline by the clock.
+renice -n 19 -p $$ > /dev/null
+
 # Searches parser.asm with the seed $seed and the arguments after $2. It has to exit with $1, and
 # the lines after the report's seed and runs have to be $2.
 expect_report() {

@@ -4,6 +4,9 @@ set -eu
 export LC_ALL=C
 is_passing=true
 
+# The scripts run side by side, and others have to meet a deadline by the clock.
+renice -n 19 -p $$ > /dev/null
+
 # Searches parser.asm with the arguments after $1, which names the case. It has to save a failure,
 # `run` has to repeat that in the report's words, and every test has to pass. It needs two seconds
 # of CPU or so, and the rest is for a slow or busy machine.
