@@ -2,37 +2,28 @@
 
 ## Rules that must always hold
 1. An input is kept only if it reaches a new branch or a new range of hit counts.
-2. Every saved failure happens again on a fresh machine.
-3. The same seed gives the same collection.
+2. Every saved failure happens again on a fresh machine, however little it was shrunk. `run` repeats
+   it in the report's words and passes every test, with `--fence` if the search had that.
+3. The same seed and options give the same results, on any number of cores and at any speed.
 4. No run sees anything that an earlier run left behind.
 5. Making the collection compact loses nothing that the search reached.
 6. Whatever my parser does, the command survives it and tells me.
 7. My samples and my earlier results are never overwritten, and I never get half a collection.
-8. Whatever my parser does, one Ctrl-C stops the search within seconds, and I get either nothing or
-   just what `--runs` with the reported number gives.
+8. Whatever my parser does, one Ctrl-C or SIGHUP stops the search within seconds, and I get either
+   nothing or just what `--runs` with the reported number gives.
 9. With `--fence`, every overrun fails at its own instruction, and nothing else is called an overrun.
-10. Every failure that `find --fence` saves happens again under `run --fence`, in the same words, and
-    every test passes there.
-11. Without `--fence`, fences change no result and cost no time. With it, a benchmark takes at most
-    1.5 times as long.
-12. `--steps N` never cuts off a mutated input that ends within N steps.
-13. With `--steps`, the same seed and options give the same results on any number of cores.
-14. Without `--steps`, the option changes no saved byte and costs no time.
-15. The same seed and options give the same results, on any number of cores and at any speed.
-16. However little a failure is shrunk, what's saved shows the same bug on a fresh machine.
-17. After SIGHUP, I get either nothing or just what `--runs` with the reported number gives.
+10. With `--fence`, a benchmark takes at most 1.5 times as long.
+11. `--steps N` never cuts off a mutated input that ends within N steps.
 
 ## Other rules
 - A run that fails isn't coverage, so every test passes. A branch that only failing inputs take is
   reported as missed.
 - Failures of the same kind at the same line are one bug, and the shortest input found is saved.
-  Running out of steps is one bug wherever it happens. Overruns are one bug only if they're of the
-  same block too, whatever their offsets, and shrinking never turns one bug into another.
+  Running out of steps is one bug wherever it happens. Shrinking never turns one bug into another.
 - Shrinking a sample or a hang goes by the parser's own limit. Shrinking any other find goes by
   `--steps`, so what's saved of it still ends within N steps.
-- The warning about `--steps` is the same on any number of cores, and a stopped search gives it just
-  if `--runs` would. An input that's at least as long as a known hang isn't run to its end, so it
-  never causes the warning.
+- The warning about `--steps` is one of the results in rules 3 and 8. An input that's at least as
+  long as a known hang never causes it.
 - The report gives `--steps` as it was asked for, even if the parser's own limit is lower.
 - The report lists failures by line. At one line, overruns come last, in the order that their blocks
   were declared.
@@ -55,8 +46,8 @@
   the first 257 runs, and then at least once in 512 rounds.
 - `--out` has to be a new or an empty folder, in one that exists. That's checked before the search.
   It can't be `.` or a link.
-- Ctrl-C, SIGTERM and SIGHUP take effect at once, and keep the rounds of 4,096 runs that are
-  finished. A round that finds something is finished once its finds are shrunk and confirmed, which
-  waits for any later runs that were begun early. After the search has ended, a signal does nothing.
+- A round that finds something is finished, and so is kept by a search that's stopped, once its finds
+  are shrunk and confirmed. That waits for any later runs that were begun early.
+- After the search has ended, a signal does nothing.
 - If the output can't be written, as when the terminal has gone, the exit code is 2, though `find`
   has saved its folder. If the reader closes the pipe, it's 141.
