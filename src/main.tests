@@ -517,3 +517,149 @@ test "--steps is refused by name, unless it's from 1 to 4294967295 and given to 
     }
   })
 }
+
+test "run names each way that an input can fail" with scenarios {
+  source = """
+    r2 = u8[r0]
+    if r2 == 'd' goto divide
+    if r2 == 'c' goto deeper
+    if r2 == 'r' goto leave
+    if r2 == 's' goto store
+    r3 = 0 - 1
+    r3 = r3 + 2
+    r4 = r3 << 32
+    check r4 < r3
+    r5 = u16[r0]
+    check r5 == 'ok'
+    accept
+    divide:
+    r3 = r1 - 1
+    r3 = r2 % r3
+    reject
+    deeper:
+    call deeper
+    leave:
+    return
+    store:
+    u8[r0] = 1
+    accept
+    """
+  printed = """
+    in/c: calls were nested too deeply at line 18: call deeper
+    in/d: a number was divided by zero at line 15: r3 = r2 % r3
+    in/dd: rejected
+    in/o: a load was outside the input and the memory at line 10: r5 = u16[r0]
+    in/ok: accepted
+    in/r: a return had no call at line 20: return
+    in/s: a store was outside the memory at line 22: u8[r0] = 1
+
+    """
+  scenarios.run(main, autostart: false, files: [("p.asm", source), ("in/sub/skipped", "d")], () => {
+    for input in "c d dd o ok r s".words() { scenarios.write_file("in/{input}", input) }
+    expect run_command("run p.asm in") == CommandResult { exit_code: 1, stdout: printed }
+  })
+}
+
+test "find stops at a mistake in the source" with scenarios {
+  source = "if r1 == 0 goto done\ngoto nowhere\ndone:\naccept\n"
+  scenarios.run(main, autostart: false, files: [("p.asm", source)], () => {
+    expect run_command("find p.asm --out out") == trouble("p.asm:2: there's no label nowhere")
+  })
+}
+
+test "find saves one shrunk sample for each range of hit counts that it needs" with scenarios {
+  printed = "seed: 1\nruns: 0\ntests: 3, with 15 bytes in all\nbranches: 2 of 2\nfailures: 0\n"
+  scenarios.run(main, autostart: false, files: [("p.asm", byte_counter), ("samples/0", "")], () => {
+    for size in [3, 5, 7, 8, 15] { scenarios.write_file("samples/{size}", "a".repeat(size)) }
+    expect run_command("find p.asm samples --runs 0 --out out") == CommandResult { stdout: printed }
+    expect [1, 2, 3].map(number => read_file("out/tests/000{number}")?.size) == [3, 4, 8]
+  })
+}
+
+test "find saves one shrunk sample for each bug, and all hangs are one bug" with scenarios {
+  source = """
+    steps 50
+    if r1 == 0 goto done
+    r2 = u8[r0]
+    check r2 != '!'
+    check r2 != '?'
+    if r2 == 'a' goto first
+    if r2 != 'b' goto done
+    if r1 < 3 goto done
+    second:
+    goto second
+    first:
+    goto first
+    done:
+    accept
+    """
+  printed = """
+    seed: 1
+    runs: 0
+    tests: 1, with 0 bytes in all
+    branches: 1 of 10
+      line 2 falls through in no test
+      line 4 is checked in no test
+      line 5 is checked in no test
+      line 6 falls through in no test
+      line 6 jumps in no test
+      line 7 falls through in no test
+      line 7 jumps in no test
+      line 8 falls through in no test
+      line 8 jumps in no test
+    failures: 3
+      failures/line-4-failed-check: a check failed at line 4: check r2 != '!'
+      failures/line-5-failed-check: a check failed at line 5: check r2 != '?'
+      failures/line-10-out-of-steps: the parser ran out of steps at line 10: goto second
+
+    """
+  files: [(Str, [u8])] = [
+    ("p.asm", source),
+    ("samples/1", "!!!"),
+    ("samples/2", "!!"),
+    ("samples/3", "????"),
+    ("samples/4", "bbb"),
+    ("samples/5", "aaaaa"),
+    ("samples/6", ""),
+  ]
+  scenarios.run(main, autostart: false, files: files, () => {
+    expect run_command("find p.asm samples --runs 0 --out out")
+      == CommandResult { exit_code: 1, stdout: printed }
+    expect read_file("out/failures/line-4-failed-check") == "!"
+    expect read_file("out/failures/line-5-failed-check") == "?"
+    expect read_file("out/failures/line-10-out-of-steps") == "bbb"
+  })
+}
+
+test "find gets past two magic numbers with no samples" with scenarios {
+  source = """
+    if r1 < 8 goto bad
+    r2 = u32[r0]
+    if r2 != 'RIFF' goto bad
+    r2 = u32[r0 + 4]
+    if r2 != 0xfeedc0de goto bad
+    accept
+    bad:
+    reject
+    """
+  printed = "seed: 1\nruns: 200000\ntests: 4, with 24 bytes in all\nbranches: 6 of 6\nfailures: 0\n"
+  scenarios.run(main, autostart: false, files: [("p.asm", source)], () => {
+    expect run_command("find p.asm --runs 200000 --out out") == CommandResult { stdout: printed }
+  })
+}
+
+test "find tries --max-size itself within 257 runs" with scenarios {
+  printed = """
+    seed: 1
+    runs: 257
+    tests: 1, with 0 bytes in all
+    branches: 1 of 1
+    failures: 1
+      failures/line-1-failed-check: a check failed at line 1: check r1 < 5000
+
+    """
+  scenarios.run(main, autostart: false, files: [("p.asm", "check r1 < 5000\naccept\n")], () => {
+    expect run_command("find p.asm --max-size 5000 --runs 257 --out out")
+      == CommandResult { exit_code: 1, stdout: printed }
+  })
+}
