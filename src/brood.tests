@@ -1,8 +1,7 @@
 import random
-import ./assembler
-import ./code
 import ./draws { Draws }
 import ./engine
+import ./fixtures { parser_for, runner_for, runner_on }
 import ./machine { Failure, Machine, Path }
 import ./mutation { Material }
 import ./program { Program }
@@ -20,8 +19,7 @@ const letters = """
   """
 
 test "each child is judged by its own run, in whatever order they were added" (spoiled: List<u8>) {
-  parser = Frozen.of(assembler.assemble(letters))
-  var runner = Runner(parser, code.translate(parser.value)), brood = Brood()
+  var runner = runner_for(letters), brood = Brood()
   parent = "x".repeat(100)
   traced = runner.trace(parent)
   var expected: u64 = 0
@@ -60,8 +58,7 @@ const hanger = """
 // Each child is a long parent with one of these endings, so it's cut off. Returns the bits for
 // those that are picked, and the steps that it took.
 fn screen_endings(endings: [Text]) -> (u64, Int) {
-  parser = Frozen.of(assembler.assemble(hanger))
-  var runner = Runner(parser, code.translate(parser.value)), brood = Brood()
+  var runner = runner_for(hanger), brood = Brood()
   parent = "x".repeat(1000)
   traced = runner.trace(parent)
   for ending in endings { brood.add((edit drafts) => drafts.begin(parent + ending)) }
@@ -82,8 +79,7 @@ test "every hang is picked, but only one is run to the parser's own limit" {
 
 test "until slow children may be dropped, each one that's wanted is left to the caller" {
   // It reads nothing, so every child does all that its parent did.
-  parser = Frozen.of(assembler.assemble("again:\nr2 = r2 + 1\nif r2 < 100 goto again\naccept"))
-  var runner = Runner(parser, code.translate(parser.value)), brood = Brood()
+  var runner = runner_for("again:\nr2 = r2 + 1\nif r2 < 100 goto again\naccept"), brood = Brood()
   traced = runner.trace("parent")
   for child in ["long one", "a", "b"] { brood.add((edit drafts) => drafts.begin(child)) }
   expect brood.screen(edit runner, traced, 10, false, (edit _, _, child) => child.size < 5) == 0b110
@@ -149,8 +145,8 @@ fn expect_fair_screening(
 
 // The parents share a runner, whose memory has stopped ignoring their pages.
 fn screen_mutants(source: Str, parents: [List<u8>], seed: u64, is_fenced: Bool = false) {
-  parser = Frozen.of(assembler.assemble(source, is_fenced))
-  var runner = Runner(parser, code.translate(parser.value)), draws = Draws(random.new(seed))
+  parser = parser_for(source, is_fenced)
+  var runner = runner_on(parser), draws = Draws(random.new(seed))
   for parent in parents {
     _ = runner.run(parent)
     traced = runner.trace(parent)
@@ -220,8 +216,8 @@ const long_copier = """
 
 test "so are changes beyond the bytes that are followed, and beyond a trace that's full" {
   (stride, is_trace_full) = each((1, true), (257, false))
-  parser = Frozen.of(assembler.assemble("const stride {stride}\n{long_copier}"))
-  var runner = Runner(parser, code.translate(parser.value))
+  parser = parser_for("const stride {stride}\n{long_copier}")
+  var runner = runner_on(parser)
   parent = "x".repeat(257 * 260 + 1)
   _ = runner.run(parent)
   traced = runner.trace(parent)
@@ -257,8 +253,8 @@ fn screen_around_checkpoint(early: Str, late: Str) {
     yes:
       accept
     """
-  parser = Frozen.of(assembler.assemble(source))
-  var runner = Runner(parser, code.translate(parser.value)), brood = Brood()
+  parser = parser_for(source)
+  var runner = runner_on(parser), brood = Brood()
   for value in [u8(0), 7, 50, 100, 120, 255] {
     brood.add((edit drafts) => drafts.begin([value, 50, '?', 0, 0, 0]))
     brood.add((edit drafts) => drafts.begin([100, value, '?', 0, 0, 0]))

@@ -1,7 +1,5 @@
-import ./assembler
-import ./code
 import ./coverage { Fork, Hits }
-import ./runner { Runner }
+import ./fixtures { parser_for, runner_on }
 
 // It has a branch for an a, and one for any other byte.
 const counter = """
@@ -16,8 +14,8 @@ const counter = """
   """
 
 fn kept(inputs: [Text]) -> List<Text> {
-  parser = Frozen.of(assembler.assemble(counter))
-  var runner = Runner(parser, code.translate(parser.value))
+  parser = parser_for(counter)
+  var runner = runner_on(parser)
   var collection = Collection(parser.branches.size)
   for input in inputs {
     expect runner.run(input) == :accepted

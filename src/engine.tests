@@ -1,5 +1,6 @@
 import ./assembler
 import ./coverage { Goal }
+import ./fixtures { parser_for }
 import ./machine { Machine, Path }
 import ./program { Program }
 import ./random_parsers
@@ -8,7 +9,7 @@ import ./random_parsers
 // It tries with fences and without.
 fn expect_agreement(source: Str, input: [u8]) {
   for is_fenced in [false, true] {
-    parser = Frozen.of(assembler.assemble(source, is_fenced))
+    parser = parser_for(source, is_fenced)
     translation = code.translate(parser.value)
     expect not is_doubtful_or_agrees(parser, translation.exact.value, input)
     if is_doubtful_or_agrees(parser, translation.quick.value, input) {

@@ -1,6 +1,6 @@
 import sim
 import tasks
-import ./assembler
+import ./fixtures { parser_for }
 
 const fragile = """
   steps 20
@@ -15,7 +15,7 @@ const fragile = """
   """
 
 fn saved(inputs: [Text]) -> List<Text> {
-  parser = Frozen.of(assembler.assemble(fragile))
+  parser = parser_for(fragile)
   var failures = Failures()
   for input in inputs {
     :failed(failure) = machine.run_fresh(parser, input) else panic("every input fails")
@@ -33,7 +33,7 @@ test "running out of steps is one bug, wherever it happens" { expect saved(["a",
 
 test "a failure that a fresh machine doesn't repeat is never saved" {
   sim.allow_panics(1)
-  parser = Frozen.of(assembler.assemble(fragile))
+  parser = parser_for(fragile)
   expect tasks.isolated(() => {
     var failures = Failures()
     failures.offer(parser, "?", Failure { fault: :failed_check, instruction: 1 })

@@ -1,8 +1,6 @@
-import ./assembler
+import ./fixtures { parser_for }
 
-fn outcome(source: Str, input: Str = "") -> Outcome {
-  run_fresh(Frozen.of(assembler.assemble(source)), input)
-}
+fn outcome(source: Str, input: Str = "") -> Outcome { run_fresh(parser_for(source), input) }
 
 // The answers are worked out with wide numbers, and then cut down to 32 bits.
 test "arithmetic is unsigned, and wraps" (a: u32, b: u32) {
@@ -83,10 +81,8 @@ test "calls nest 256 deep" {
 }
 
 test "each branch is reported with what was compared" {
-  var machine = Machine(
-    Frozen.of(assembler.assemble("again:\nr1 = r1 - 1\nif r1 > 0 goto again\ncheck r1 < 9\naccept"))
-  )
-  var path = Path { branches: [] }
+  parser = parser_for("again:\nr1 = r1 - 1\nif r1 > 0 goto again\ncheck r1 < 9\naccept")
+  var machine = Machine(parser), path = Path { branches: [] }
   _ = machine.run("ab", edit path)
   expect path.branches == [(1, 1, 0), (0, 0, 0), (2, 0, 9)]
 }
@@ -119,7 +115,7 @@ const untidy = """
   """
 
 test "a used machine does what a fresh one does" (inputs: List<List<u8>>) {
-  parser = Frozen.of(assembler.assemble(untidy))
+  parser = parser_for(untidy)
   var machine = Machine(parser), unwatched = Path { branches: none }
   for input in inputs + inputs {
     expect machine.run(input, edit unwatched) == run_fresh(parser, input)
@@ -128,7 +124,7 @@ test "a used machine does what a fresh one does" (inputs: List<List<u8>>) {
 
 fn fenced_outcome(lines: Str) -> Outcome {
   source = "buffer a 4\ndata b 1, 2\n{lines}\naccept"
-  run_fresh(Frozen.of(assembler.assemble(source, is_fenced: true)), "input")
+  run_fresh(parser_for(source, is_fenced: true), "input")
 }
 
 test fenced_outcome {

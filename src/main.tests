@@ -1,6 +1,7 @@
 // These tests run the real main on a simulated machine.
 import system { FakeDisk }
 import server/scenarios { CommandResult, read_file, run_command }
+import ./fixtures { parser_for }
 import ./plain_search
 import ./random_parsers
 
@@ -459,7 +460,7 @@ test "it warns just when the plain search finds that it has dropped an input, fo
   cutoff: u8,
 ) with scenarios {
   (source, steps) = (random_parsers.source(seed), u32(cutoff) + 1)
-  program = Frozen.of(assembler.assemble(source))
+  program = parser_for(source)
   plain = plain_search.search(program, [copy "sample".bytes], seed, 100, 32, steps)
   scenarios.run(main, autostart: false, files: [("p.asm", source), ("a", "sample")], () => {
     options = "--seed {seed} --steps {steps} --runs 100 --max-size 32"

@@ -1,13 +1,8 @@
 import random
-import ./assembler
+import ./fixtures { parser_for, runner_for, runner_on }
 import ./machine
 import ./random_parsers
 import ./step_counter { StepCounter }
-
-fn runner_for(source: Str) -> Runner {
-  parser = Frozen.of(assembler.assemble(source))
-  Runner(parser, code.translate(parser.value))
-}
 
 // Expects each child to do the same from its parent's checkpoint as it does from the start. Returns
 // how many steps were skipped for each, or -1 if the runner had its doubts.
@@ -220,8 +215,8 @@ test "even a doubtful run goes no further than the machine does, for any parser"
 // Tries the cutoffs around each child's last step and one at random, from the start and from a
 // checkpoint. Each has to do what a `steps` line does on the machine.
 fn expect_exact_cutoffs(source: Str, seed: u64, is_fenced: Bool = false) {
-  parser = Frozen.of(assembler.assemble(source, is_fenced))
-  var runner = Runner(parser, code.translate(parser.value)), rng = random.new(seed)
+  parser = parser_for(source, is_fenced)
+  var runner = runner_on(parser), rng = random.new(seed)
   parent = rng.bytes(30)
   traced = runner.trace(parent)
   for _ in 0..4 {

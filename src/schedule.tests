@@ -1,11 +1,11 @@
-import ./assembler
 import ./code
 import ./collection { Case }
+import ./fixtures { parser_for }
 
 // Plays 100 turns with three scouts. `delays` picks which of the turns under way finishes next, and
 // each of the `lucky` turns proposes its own number.
 fn harvest_of(lucky: [u8], delays: [u8], steps: Int = 0) -> (Size, List<Int>) {
-  parser = Frozen.of(assembler.assemble("accept"))
+  parser = parser_for("accept")
   scouts = List.filled_by(3, _ => Scout(parser, code.translate(parser.value)))
   var schedule = Schedule(scouts, 100), under_way = List<Turn>(), finished = 0
   var unlucky = Set<Int>()

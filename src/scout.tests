@@ -1,6 +1,6 @@
 import random
-import ./assembler
 import ./coverage { Coverage }
+import ./fixtures { parser_for }
 
 // Its tests have these sizes, and each takes so many steps.
 fn knowledge_of(sizes: [Size], steps: Size) -> Knowledge {
@@ -11,7 +11,7 @@ fn knowledge_of(sizes: [Size], steps: Size) -> Knowledge {
   }
 
   Knowledge {
-    parser: Frozen.of(assembler.assemble("accept")),
+    parser: parser_for("accept"),
     samples: [[]],
     collection,
     large_cases: sizes.count(size => size > 4096),

@@ -1,5 +1,5 @@
-import ./assembler
 import ./fences { Overrun }
+import ./fixtures { parser_for }
 import ./machine { Machine, Path }
 import ./plain_search
 import ./random_parsers
@@ -20,7 +20,7 @@ fn searched(
   is_fenced: Bool = false,
   cutoff: u32? = none,
 ) -> Search {
-  parser = Frozen.of(assembler.assemble(source, is_fenced))
+  parser = parser_for(source, is_fenced)
   var search = Search(parser, samples.map(sample => copy sample.bytes), seed, 32, 2, cutoff)
   while search.runs < runs { search.advance(runs) }
   search
@@ -79,7 +79,7 @@ test "it tries every size up to the limit, and none beyond" (
   size = max(0, max_size - below_max)
   source =
     "check r1 <= {max_size}\nr2 = r1 * 0x9e3779b1\ncheck r2 != {u32(size) *% 0x9e37_79b1}\naccept"
-  var search = Search(Frozen.of(assembler.assemble(source)), [], seed, max_size, 1)
+  var search = Search(parser_for(source), [], seed, max_size, 1)
   runs = 4096 * (1 + max_size / 64)
   while search.runs < runs { search.advance(runs) }
   expect search.failing_inputs().map(input => input.size) == [size]
@@ -157,7 +157,7 @@ test "the shorter of two failing inputs is saved, even if it comes second" {
     bad:
       return
     """
-  var search = Search(Frozen.of(assembler.assemble(source)), [List.filled(100, 0)], 3, 1024, 1)
+  var search = Search(parser_for(source), [List.filled(100, 0)], 3, 1024, 1)
   search.advance(runs_per_turn)
   expect search.failing_inputs().map(input => input.size) == [30]
 }
@@ -312,8 +312,7 @@ data Setup {
 // The samples have to be sorted by size and then by their bytes.
 fn compared_with_plain(source: Str, samples: [List<u8>], setup: Setup) -> Search {
   Setup { seed, runs, max_size, scouts, shelf_bytes, cutoff } = setup
-  var search =
-    Search(Frozen.of(assembler.assemble(source)), samples, seed, max_size, scouts, cutoff)
+  var search = Search(parser_for(source), samples, seed, max_size, scouts, cutoff)
   (search.known.sample_traces, search.known.case_traces) = (Shelf(shelf_bytes), Shelf(shelf_bytes))
   var rng = random.new(seed)
   while search.runs < runs { search.advance_in_any_order(runs, edit rng) }

@@ -1,10 +1,7 @@
-import ./assembler
-import ./code
-import ./runner { Runner }
+import ./fixtures { runner_for }
 
 test "it keeps each input's trace until it runs out of room" {
-  parser = Frozen.of(assembler.assemble("check r1 < 100\naccept"))
-  var runner = Runner(parser, code.translate(parser.value))
+  var runner = runner_for("check r1 < 100\naccept")
   traces = List.filled_by(100, size => runner.trace("x".repeat(size)))
   var shelf = Shelf(20 * traces[0].byte_size())
   for count in [0, 3, 3, 100] {
@@ -15,8 +12,7 @@ test "it keeps each input's trace until it runs out of room" {
 }
 
 test "a long list's latest inputs wait until there are a few, or it stops growing" {
-  parser = Frozen.of(assembler.assemble("accept"))
-  var runner = Runner(parser, code.translate(parser.value)), shelf = Shelf(1 << 20)
+  var runner = runner_for("accept"), shelf = Shelf(1 << 20)
   traced = runner.trace("")
   for (count, shelved) in [(600, 600), (602, 600), (603, 603), (604, 603), (604, 604)] {
     shelf.fill(count, (first, end) => List.filled(end - first, traced))

@@ -1,11 +1,11 @@
 import sim
-import ./assembler
+import ./fixtures { parser_for }
 
 // Its first five rounds find nothing, and the next three find two tests.
 fn guessing_search(scouts: Size) -> Search {
   guesses = List.filled_by(8, number => "if r2 == {100 + number} goto done").join("\n")
   source = "r2 = u32[r0]\nr2 = r2 * 0x9e3779b1\nr2 = r2 >> 18\n{guesses}\ndone:\naccept"
-  Search(Frozen.of(assembler.assemble(source)), [[1, 2, 3, 4]], 1, 4, scouts)
+  Search(parser_for(source), [[1, 2, 3, 4]], 1, 4, scouts)
 }
 
 // Returns each of the results that the board showed. It's closed once they have `enough` runs.

@@ -1,11 +1,9 @@
-import ./assembler
-import ./code
+import ./fixtures { runner_for }
 import ./plain_search { free }
 import ./random_parsers
 
 fn expect_plain_answer(source: Str, input: [u8]) {
-  parser = Frozen.of(assembler.assemble(source))
-  var runner = Runner(parser, code.translate(parser.value))
+  var runner = runner_for(source)
   outcome = runner.run(input)
   if outcome is :failed(_) { return }
   reached = runner.hits.coverage()
@@ -34,8 +32,7 @@ test "it does so where a cut leads to a page that the runner has been ignoring" 
 test "it makes no cut that takes the input past the cutoff" {
   // Both sizes go round more than 128 times, but a single byte takes 1,402 steps, and two take 402.
   source = "r2 = r1 * 500\nagain:\nr2 = r2 + 1\nif r2 < 1200 goto again\naccept"
-  parser = Frozen.of(assembler.assemble(source))
-  var runner = Runner(parser, code.translate(parser.value))
+  var runner = runner_for(source)
   (cutoff, size) = each((402, 2), (1401, 2), (1402, 1), (2402, 0))
   expect trimmed_case(edit runner, "ab", u32(cutoff)).input.size == size
 }

@@ -1,6 +1,6 @@
 import sim
 import tasks
-import ./assembler
+import ./fixtures { parser_for }
 
 // It goes round once for each byte, and fails if it finds its memory used or the input is "!".
 const marker = """
@@ -22,7 +22,7 @@ fn is_confirmed(input: Str, goals: [(u32, u8)]) -> Bool {
     goals: goals.map(((branch, ranges)) => Goal { branch, ranges }),
   }
 
-  parser = Frozen.of(assembler.assemble(marker))
+  parser = parser_for(marker)
   tasks.isolated(() => {
     var used = Machine(parser)
     _ = goals_on(edit used, "earlier")
