@@ -1,30 +1,37 @@
 import ./fences { Overrun }
-import ./fixtures { parser_for }
+import ./fixtures { guessing_source, parser_for, search_until }
 import ./machine { Machine, Path }
 import ./plain_search
 import ./random_parsers
 
-// It plays one turn at a time.
-fn Search.advance(edit self, max_runs: Size) {
-  allowed = max_runs - @runs
-  var planned = @plan(allowed)
-  while planned.start_turn() is some(turn) { planned.finish_turn(@play(turn, allowed)) }
-  @gather(planned.finish(), allowed)
-}
-
-fn searched(
-  source: Str,
-  samples: [Text],
+data Setup {
   runs: Size,
   seed: u64 = 1,
-  is_fenced: Bool = false,
+  max_size: Size = 32,
   cutoff: u32? = none,
-) -> Search {
+  is_fenced: Bool = false,
+  scouts: Size = 2,
+  shelf_bytes: Size? = none,  // The room on each shelf, if that isn't to be the search's own.
+}
+
+fn started(source: Str, samples: [[u8]], setup: Setup) -> Search {
+  Setup { seed, max_size, cutoff, is_fenced, scouts, .. } = setup
   parser = parser_for(source, is_fenced)
-  var search = Search(parser, samples.map(sample => copy sample.bytes), seed, 32, 2, cutoff)
-  while search.runs < runs { search.advance(runs) }
+  var search = Search(parser, samples.map(sample => copy sample), seed, max_size, scouts, cutoff)
+  if setup.shelf_bytes is some(room) {
+    (search.known.sample_traces, search.known.case_traces) = (Shelf(room), Shelf(room))
+  }
+
   search
 }
+
+fn searched(source: Str, samples: [[u8]], setup: Setup) -> Search {
+  var search = started(source, samples, setup)
+  search_until(edit search, setup.runs)
+  search
+}
+
+const two_samples: [[u8]] = ["sample", "another sample"]
 
 fn Search.inputs(self) -> List<List<u8>> { @known.collection.cases.map(case => case.input) }
 
@@ -48,7 +55,7 @@ const staircase = """
   """
 
 test "it climbs to a failure a branch at a time, with no samples" {
-  search = searched(staircase, [], 40_000)
+  search = searched(staircase, [], Setup { runs: 40_000 })
   expect search.failing_inputs().map(input => input.load_le32(0) & 0xf0f0_f0f0) == [0x4030_2010]
   expect search.inputs().size == 5
 }
@@ -64,7 +71,7 @@ test "it gets past a magic number and a checksum by borrowing" {
     bad:
       reject
     """
-  search = searched(source, ["0123456789"], 10_000)
+  search = searched(source, ["0123456789"], Setup { runs: 10_000 })
   expect search.failing_inputs().map(input => input.load_le32(0)) == [0xfeed_c0de]
 }
 
@@ -79,36 +86,35 @@ test "it tries every size up to the limit, and none beyond" (
   size = max(0, max_size - below_max)
   source =
     "check r1 <= {max_size}\nr2 = r1 * 0x9e3779b1\ncheck r2 != {u32(size) *% 0x9e37_79b1}\naccept"
-  var search = Search(parser_for(source), [], seed, max_size, 1)
   runs = 4096 * (1 + max_size / 64)
-  while search.runs < runs { search.advance(runs) }
+  search = searched(source, [], Setup { runs, seed, max_size, scouts: 1 })
   expect search.failing_inputs().map(input => input.size) == [size]
 }
 
 test "it makes exactly as many runs as it's asked to" {
   runs = each(0, 1, 257, 4097)
-  expect searched("accept", [], runs).runs == runs
+  expect searched("accept", [], Setup { runs }).runs == runs
 }
 
 test "the same seed gives the same finds, in whatever order the samples come" (seed: u64) {
-  first = searched(staircase, ["abcd", "xy", "wxyz"], 600, seed)
-  second = searched(staircase, ["wxyz", "abcd", "xy", "abcd"], 600, seed)
+  first = searched(staircase, ["abcd", "xy", "wxyz"], Setup { runs: 600, seed })
+  second = searched(staircase, ["wxyz", "abcd", "xy", "abcd"], Setup { runs: 600, seed })
   expect first.inputs() == second.inputs() and first.failing_inputs() == second.failing_inputs()
 }
 
 test "another seed gives other inputs" {
-  expect searched(staircase, ["abcd"], 2000, 1).inputs()
-    != searched(staircase, ["abcd"], 2000, 2).inputs()
+  expect searched(staircase, ["abcd"], Setup { runs: 2000, seed: 1 }).inputs()
+    != searched(staircase, ["abcd"], Setup { runs: 2000, seed: 2 }).inputs()
 }
 
 test "a sample that fails is saved, and still leads to tests" {
-  search = searched("r2 = u8[r0]\ncheck r2 != '!'\naccept", ["!"], 500)
+  search = searched("r2 = u8[r0]\ncheck r2 != '!'\naccept", ["!"], Setup { runs: 500 })
   expect search.failing_inputs() == [['!'], []]
   expect search.inputs().size == 1
 }
 
 test "tests and failures lose the bytes that don't matter" {
-  search = searched(staircase, ["\u{10} 0@ and more", "\u{10} and more"], 0)
+  search = searched(staircase, ["\u{10} 0@ and more", "\u{10} and more"], Setup { runs: 0 })
   expect search.failing_inputs() == [[0x10, 0x20, 0x30, 0x40]]
   expect search.inputs().map(input => input.size) == [4]
 }
@@ -127,8 +133,8 @@ const one_store = """
     accept
   """
 
-fn fenced_bugs(source: Str, samples: [Text]) -> List<(Size, Overrun?)> {
-  var search = searched(source, samples, 0, is_fenced: true)
+fn fenced_bugs(source: Str, samples: [[u8]]) -> List<(Size, Overrun?)> {
+  var search = searched(source, samples, Setup { runs: 0, is_fenced: true })
   search.results().compacted().failures.map(case => (case.input.size, case.failure.overrun))
 }
 
@@ -157,16 +163,16 @@ test "the shorter of two failing inputs is saved, even if it comes second" {
     bad:
       return
     """
-  var search = Search(parser_for(source), [List.filled(100, 0)], 3, 1024, 1)
-  search.advance(runs_per_turn)
+  setup = Setup { runs: runs_per_turn, seed: 3, max_size: 1024, scouts: 1 }
+  search = searched(source, [List.filled(100, u8(0))], setup)
   expect search.failing_inputs().map(input => input.size) == [30]
 }
 
 test "the results keep up with the search, and earlier ones stay as they were" (seed: u64) {
-  var search = searched(random_parsers.source(seed), ["sample"], 0, seed)
+  var search = searched(random_parsers.source(seed), ["sample"], Setup { runs: 0, seed })
   (first, first_count) = (search.results(), search.inputs().size)
   for runs in [100, 200, 300] {
-    search.advance(runs)
+    search_until(edit search, runs)
     results = search.results()
     expect results.runs == runs
       and results.collection == search.known.collection
@@ -177,7 +183,7 @@ test "the results keep up with the search, and earlier ones stay as they were" (
 }
 
 test "a parser with no branches has no tests" {
-  expect searched("accept", ["a"], 500).inputs().is_empty()
+  expect searched("accept", ["a"], Setup { runs: 500 }).inputs().is_empty()
 }
 
 // The branches and ranges that an input reaches on a fresh machine, by plain counting.
@@ -193,7 +199,7 @@ fn plain_goals(parser: Frozen<Program>, input: [u8]) -> Set<(Int, Int)> {
 }
 
 test "the rules hold for any parser" (seed: u64) {
-  var search = searched(random_parsers.source(seed), ["sample", "another sample"], 500, seed)
+  var search = searched(random_parsers.source(seed), two_samples, Setup { runs: 500, seed })
   results = search.results().compacted()
 
   var reached = Set<(Int, Int)>()
@@ -210,74 +216,6 @@ test "the rules hold for any parser" (seed: u64) {
   for case in results.failures {
     expect machine.run_fresh(search.known.parser, case.input) == :failed(case.failure)
   }
-}
-
-// The samples have to be sorted by size and then by their bytes.
-fn expect_plain_finds(
-  source: Str,
-  samples: [Text],
-  runs: Size,
-  seed: u64,
-  is_fenced: Bool = false,
-  cutoff: u32? = none,
-) {
-  expect_as_plain(
-    searched(source, samples, runs, seed, is_fenced, cutoff),
-    samples.map(sample => copy sample.bytes),
-    runs,
-    seed,
-    32,
-    cutoff,
-  )
-}
-
-fn expect_as_plain(
-  search: Search,
-  samples: [List<u8>],
-  runs: Size,
-  seed: u64,
-  max_size: Size,
-  cutoff: u32?,
-) {
-  steps = cutoff else search.known.parser.max_steps
-  plain = plain_search.search(search.known.parser, samples, seed, runs, max_size, steps)
-  expect search.inputs() == plain.cases
-  expect search.known.has_dropped_slow == plain.has_dropped_slow
-  expect Set.of(search.known.failures.cases.map(case => (case.input, case.failure)))
-    == Set.of(plain.failing)
-
-  // This doesn't go by what the plain search chose to keep, in case both choose badly.
-  for (failure, size) in plain.failed {
-    expect search.known.failures.cases.any(
-      case => plain_search.is_one_bug(case.failure, failure) and case.input.size <= size
-    )
-  }
-}
-
-test "it finds what the plain search does, for any parser" (seed: u64) {
-  expect_plain_finds(random_parsers.source(seed), ["sample", "another sample"], 100, seed)
-  expect_plain_finds(random_parsers.forward_source(seed), ["sample", "another sample"], 100, seed)
-}
-
-test "it finds what the plain search does, with fences" (seed: u64) {
-  source = random_parsers.overrunning_source(seed)
-  expect_plain_finds(source, ["sample", "another sample"], 100, seed, is_fenced: true)
-}
-
-test "it survives a parser of any shape, and finds what the plain search does" (seed: u64) {
-  expect_plain_finds(random_parsers.wild_source(seed), ["", "sample"], 20, seed)
-}
-
-test "it finds what the plain search does, over several rounds" {
-  expect_plain_finds(staircase, ["abcd"], 20_000, 1)
-}
-
-const postcard = embed "../examples/postcard.asm"
-const json = embed "../examples/json.asm"
-
-test "it finds what the plain search does, for the examples" {
-  expect_plain_finds(postcard.utf8_lossy(), ["PC01NAME\u{3}AdaSTMP\u{1}a"], 5000, 1)
-  expect_plain_finds(json.utf8_lossy(), [`[1.5, "text"]`, `{"key": [true, null]}`], 1000, 1)
 }
 
 // Here all the scouts have a turn under way, and they finish in any order. Some turns seem slow,
@@ -300,24 +238,60 @@ fn Search.advance_in_any_order(edit self, max_runs: Size, edit rng: random.Rng) 
   @gather(planned.finish(), allowed)
 }
 
-data Setup {
-  seed: u64,
-  runs: Size,
-  max_size: Size,
-  scouts: Size,
-  shelf_bytes: Size,
-  cutoff: u32? = none,
+// Expects a search whose turns finish in any order to find what the plain one does. The samples
+// have to be sorted by size and then by their bytes.
+fn compared_with_plain(source: Str, samples: [[u8]], setup: Setup) -> Search {
+  Setup { runs, seed, max_size, cutoff, .. } = setup
+  var search = started(source, samples, setup), rng = random.new(seed)
+  while search.runs < runs { search.advance_in_any_order(runs, edit rng) }
+
+  (parser, own_samples) = (search.known.parser, samples.map(sample => copy sample))
+  plain =
+    plain_search.search(parser, own_samples, seed, runs, max_size, cutoff else parser.max_steps)
+  expect search.inputs() == plain.cases
+  expect search.known.has_dropped_slow == plain.has_dropped_slow
+  expect Set.of(search.known.failures.cases.map(case => (case.input, case.failure)))
+    == Set.of(plain.failing)
+
+  // This doesn't go by what the plain search chose to keep, in case both choose badly.
+  for (failure, size) in plain.failed {
+    expect search.known.failures.cases.any(
+      case => plain_search.is_one_bug(case.failure, failure) and case.input.size <= size
+    )
+  }
+
+  search
 }
 
-// The samples have to be sorted by size and then by their bytes.
-fn compared_with_plain(source: Str, samples: [List<u8>], setup: Setup) -> Search {
-  Setup { seed, runs, max_size, scouts, shelf_bytes, cutoff } = setup
-  var search = Search(parser_for(source), samples, seed, max_size, scouts, cutoff)
-  (search.known.sample_traces, search.known.case_traces) = (Shelf(shelf_bytes), Shelf(shelf_bytes))
-  var rng = random.new(seed)
-  while search.runs < runs { search.advance_in_any_order(runs, edit rng) }
-  expect_as_plain(search, samples, runs, seed, max_size, cutoff)
-  search
+test "it finds what the plain search does, for any parser" (seed: u64) {
+  setup = Setup { runs: 100, seed }
+  _ = compared_with_plain(random_parsers.source(seed), two_samples, setup)
+  _ = compared_with_plain(random_parsers.forward_source(seed), two_samples, setup)
+}
+
+test "it finds what the plain search does, with fences" (seed: u64) {
+  source = random_parsers.overrunning_source(seed)
+  _ = compared_with_plain(source, two_samples, Setup { runs: 100, seed, is_fenced: true })
+}
+
+test "it survives a parser of any shape, and finds what the plain search does" (seed: u64) {
+  source = random_parsers.wild_source(seed)
+  _ = compared_with_plain(source, ["", "sample"], Setup { runs: 20, seed })
+}
+
+test "it finds what the plain search does, over several rounds" {
+  _ = compared_with_plain(staircase, ["abcd"], Setup { runs: 20_000 })
+}
+
+const postcard = embed "../examples/postcard.asm"
+const json = embed "../examples/json.asm"
+
+test "it finds what the plain search does, for the examples" {
+  card = "PC01NAME\u{3}AdaSTMP\u{1}a"
+  _ = compared_with_plain(postcard.utf8_lossy(), [card], Setup { runs: 5000 })
+
+  documents: [[u8]] = [`[1.5, "text"]`, `{"key": [true, null]}`]
+  _ = compared_with_plain(json.utf8_lossy(), documents, Setup { runs: 1000 })
 }
 
 test "any number of scouts, finishing in any order, find what the plain search does" {
@@ -327,9 +301,6 @@ test "any number of scouts, finishing in any order, find what the plain search d
 }
 
 test "so they do where the finds are several rounds apart" {
-  // Borrowing doesn't help to guess a hash.
-  guesses = List.filled_by(8, number => "if r2 == {100 + number} goto done").join("\n")
-  source = "r2 = u32[r0]\nr2 = r2 * 0x9e3779b1\nr2 = r2 >> 18\n{guesses}\ndone:\naccept"
   setup = Setup {
     seed: u64(each(1..4)),
     runs: 80_000,
@@ -338,7 +309,7 @@ test "so they do where the finds are several rounds apart" {
     shelf_bytes: 1 << 20,
   }
 
-  expect compared_with_plain(source, [[1, 2, 3, 4]], setup).inputs().size > 2
+  expect compared_with_plain(guessing_source(), [[1, 2, 3, 4]], setup).inputs().size > 2
 }
 
 test "so they do with long inputs, and with shelves that run out of room" {
@@ -346,7 +317,7 @@ test "so they do with long inputs, and with shelves that run out of room" {
   shelf_bytes = each(0, 1, 1 << 26)
   documents = List.filled_by(20, count => "[{`{"key": [1.5, "text", null]}, `.repeat(count)}0]")
   setup = Setup { seed: 3, runs: 5000, max_size: 1024, scouts: 5, shelf_bytes }
-  search = compared_with_plain(json.utf8_lossy(), documents.map(text => copy text.bytes), setup)
+  search = compared_with_plain(json.utf8_lossy(), documents.map(text => text.bytes), setup)
   for shelf in [search.known.sample_traces, search.known.case_traces] {
     expect (shelf.get(0) is none) == (shelf_bytes == 0)
     expect (shelf.get(19) is none) == (shelf_bytes <= 1)
@@ -396,27 +367,26 @@ test "so they do where the map has many regions" {
 }
 
 test "it finds what the plain search does, with a cutoff" (seed: u64, cutoff: u8) {
-  samples: List<Text> = ["sample", "another sample"]
-  steps = u32(cutoff) + 1
-  expect_plain_finds(random_parsers.source(seed), samples, 70, seed, cutoff: steps)
-  expect_plain_finds(random_parsers.forward_source(seed), samples, 70, seed, cutoff: steps)
-  expect_plain_finds(random_parsers.overrunning_source(seed), samples, 70, seed, true, steps)
+  setup = Setup { runs: 70, seed, cutoff: u32(cutoff) + 1 }
+  _ = compared_with_plain(random_parsers.source(seed), two_samples, setup)
+  _ = compared_with_plain(random_parsers.forward_source(seed), two_samples, setup)
+  fenced = Setup { ..setup, is_fenced: true }
+  _ = compared_with_plain(random_parsers.overrunning_source(seed), two_samples, fenced)
 }
 
 test "with a cutoff, any number of scouts find what the plain search does" {
   (scouts, shelf_bytes) = each((1, 1 << 20), (3, 0), (16, 1 << 20))
   source = postcard.utf8_lossy().replace("steps 20000", "steps 1000")
   setup = Setup { seed: 2, runs: 13_000, max_size: 64, scouts, shelf_bytes, cutoff: 100 }
-  search =
-    compared_with_plain(source, [copy "PC01NAME\u{3}AdaBACK\u{1}\u{12}STMP\u{1}a".bytes], setup)
+  search = compared_with_plain(source, ["PC01NAME\u{3}AdaBACK\u{1}\u{12}STMP\u{1}a"], setup)
   expect search.known.failures.cases.any(case => case.failure.fault == :out_of_steps)
 }
 
 test "a cutoff that's at least the parser's own limit changes nothing" (seed: u64) {
   source = random_parsers.source(seed)
-  plain = searched(source, ["sample"], 100, seed)
+  plain = searched(source, ["sample"], Setup { runs: 100, seed })
   for cutoff in [400, 401, no_cutoff] {
-    search = searched(source, ["sample"], 100, seed, cutoff: cutoff)
+    search = searched(source, ["sample"], Setup { runs: 100, seed, cutoff })
     expect search.inputs() == plain.inputs() and search.known.failures == plain.known.failures
   }
 }
@@ -442,7 +412,8 @@ fn slow_when_short(slow: Str, long: Str) -> Text {
 
 test "an input that's cut off, but would pass or fail in the end, isn't saved" {
   source = slow_when_short(each("accept", "return"), "accept")
-  (cut, whole) = (searched(source, [], 1000, cutoff: 203), searched(source, [], 1000, cutoff: 204))
+  cut = searched(source, [], Setup { runs: 1000, cutoff: 203 })
+  whole = searched(source, [], Setup { runs: 1000, cutoff: 204 })
   expect cut.inputs().map(input => input.size) == [0, 4] and cut.failing_inputs().is_empty()
   expect cut.known.has_dropped_slow and not whole.known.has_dropped_slow
   expect (whole.inputs() + whole.failing_inputs()).any(input => input.size == 1)
@@ -457,20 +428,20 @@ test "a slow input in a turn that's thrown away doesn't count" {
 }
 
 test "slow inputs don't hide a longer hang, and it isn't shrunk into one of them" {
-  search = searched(slow_when_short("accept", "goto long"), [], 1000, cutoff: 50)
+  search = searched(slow_when_short("accept", "goto long"), [], Setup { runs: 1000, cutoff: 50 })
   expect search.failing_inputs().map(input => input.size) == [4]
 }
 
 test "a mutated input's failure is shrunk within the cutoff, and a sample's isn't" {
   source = slow_when_short("r2 = 0", "return")
-  (samples, size) = each((List<Text>(), 4), (["a long sample"], 1))
-  expect searched(source, samples, 1000, cutoff: 50).failing_inputs().map(input => input.size)
-    == [size]
+  (sample, size) = each(("", 4), ("a long sample", 1))
+  search = searched(source, [sample], Setup { runs: 1000, cutoff: 50 })
+  expect search.failing_inputs().map(input => input.size) == [size]
 }
 
 test "a cutoff does nothing to the samples, for any parser" (seed: u64) {
   source = random_parsers.forward_source(seed)
-  plain = searched(source, ["sample", "another sample"], 0, seed)
-  search = searched(source, ["sample", "another sample"], 0, seed, cutoff: 1)
+  plain = searched(source, two_samples, Setup { runs: 0, seed })
+  search = searched(source, two_samples, Setup { runs: 0, seed, cutoff: 1 })
   expect search.inputs() == plain.inputs() and search.known.failures == plain.known.failures
 }

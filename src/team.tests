@@ -1,11 +1,9 @@
 import sim
-import ./fixtures { parser_for }
+import ./fixtures { guessing_source, parser_for, search_until }
 
 // Its first five rounds find nothing, and the next three find two tests.
 fn guessing_search(scouts: Size) -> Search {
-  guesses = List.filled_by(8, number => "if r2 == {100 + number} goto done").join("\n")
-  source = "r2 = u32[r0]\nr2 = r2 * 0x9e3779b1\nr2 = r2 >> 18\n{guesses}\ndone:\naccept"
-  Search(parser_for(source), [[1, 2, 3, 4]], 1, 4, scouts)
+  Search(parser_for(guessing_source()), [[1, 2, 3, 4]], 1, 4, scouts)
 }
 
 // Returns each of the results that the board showed. It's closed once they have `enough` runs.
@@ -44,16 +42,9 @@ fn watch(enough: Size) -> List<Results> {
   }
 }
 
-// It has no threads, and plays one turn at a time.
 fn unstopped(runs: Size) -> Results {
   var search = guessing_search(1)
-  while search.runs < runs {
-    allowed = runs - search.runs
-    var planned = search.plan(allowed)
-    while planned.start_turn() is some(turn) { planned.finish_turn(search.play(turn, allowed)) }
-    search.gather(planned.finish(), allowed)
-  }
-
+  search_until(edit search, runs)
   search.results().value
 }
 
