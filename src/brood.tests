@@ -177,11 +177,11 @@ test "every mutant is screened as it would run on a fresh machine, for any parse
   screen_mutants(random_parsers.tangled_source(seed), random_parents(seed), seed)
 }
 
-test "so is every mutant for a parser with subroutines" (seed: u64) {
+test "mutants are screened as they would run, for a parser with subroutines" (seed: u64) {
   screen_mutants(random_parsers.forward_source(seed), random_parents(seed), seed)
 }
 
-test "so is every mutant for a parser with fences" (seed: u64) {
+test "mutants are screened as they would run, for a parser with fences" (seed: u64) {
   screen_mutants(
     random_parsers.overrunning_source(seed),
     random_parents(seed),
@@ -190,7 +190,7 @@ test "so is every mutant for a parser with fences" (seed: u64) {
   )
 }
 
-test "so is every mutant for a parser whose map has many regions" {
+test "mutants are screened as they would run, for a parser whose map has many regions" {
   seed = u64(each(0..12))
   wide = random_parsers.spread_out(random_parsers.tangled_source(seed), seed)
   screen_mutants(wide, random_parents(seed), seed)
@@ -214,7 +214,7 @@ const long_copier = """
     reject
   """
 
-test "so are changes beyond the bytes that are followed, and beyond a trace that's full" {
+test "mutants are screened as they would run, beyond the followed bytes and a full trace" {
   (stride, is_trace_full) = each((1, true), (257, false))
   parser = parser_for("const stride {stride}\n{long_copier}")
   var runner = runner_on(parser)
@@ -271,7 +271,7 @@ fn screen_around_checkpoint(early: Str, late: Str) {
   }
 }
 
-test "so is each way to mix bytes, the size and a number, and then compare the result" {
+test "mutants are screened as they would run, however bytes, the size and a number are mixed" {
   (operator, symbol) = (each("+", "-", "&"), each("==", "<"))
   values = ["r1", "r2", "r3", "8"]
   (left, right, other) = (values[each(0..4)], values[each(0..4)], values[each(0..4)])
@@ -285,7 +285,7 @@ test "so is each way to mix bytes, the size and a number, and then compare the r
 }
 
 // Adding this to a byte can change all four bytes of the sum. A patch ends at the eighth cell.
-test "so is each way for a store and a load to overlap" {
+test "mutants are screened as they would run, however a store and a load overlap" {
   (stored, loaded) = (each("u8", "u16", "u32"), each("u8", "u16", "u32"))
   store = "r2 = r2 + 0xffff90\n{stored}[cells + {each(5..9)}] = r2"
   load = "r4 = {loaded}[cells + {each(5..10)}]"

@@ -31,7 +31,7 @@ test "a count is new only where a range starts" {
   for other in 0..branch_count { expect seen.has_branch(other) == (other == branch) }
 }
 
-test "fewer hits are new too, but none aren't" {
+test "a lower range of hit counts is new, but no hits at all aren't" {
   seen = hits_of([(3, 300)]).coverage()
   var hits = hits_of([(3, 1)])
   expect seen.is_extended_by(hits)

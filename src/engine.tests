@@ -11,21 +11,24 @@ fn expect_agreement(source: Str, input: [u8]) {
   for is_fenced in [false, true] {
     parser = parser_for(source, is_fenced)
     translation = code.translate(parser.value)
-    expect not is_doubtful_or_agrees(parser, translation.exact.value, input)
-    if is_doubtful_or_agrees(parser, translation.quick.value, input) {
-      expect source.contains("call")
-    }
+    expect compare_with_machine(parser, translation.exact.value, input) == :agrees
+
+    // Only a call that has been replaced by a copy can put a run in doubt here.
+    expect compare_with_machine(parser, translation.quick.value, input) == :agrees
+      or source.contains("call")
   }
 }
 
-// Returns whether the run was doubtful.
-fn is_doubtful_or_agrees(parser: Frozen<Program>, translated: Code, input: [u8]) -> Bool {
+type Agreement = agrees | in_doubt
+
+// Fails the test if the engine gives an outcome or counts that the machine doesn't.
+fn compare_with_machine(parser: Frozen<Program>, translated: Code, input: [u8]) -> Agreement {
   var ram = Scratch(parser.image), hits = Hits(ops.map_size(parser.value))
   ram.want_all()
   ram.reset()
   var stack: Stack = [0; max_call_depth]
   made = run(translated, Start.first(translated), input, edit stack, edit ram, edit hits, no_cutoff)
-  outcome = made.outcome else return true
+  outcome = made.outcome else return :in_doubt
 
   var plain = Machine(parser), path = Path { branches: [] }
   expected = plain.run(input, edit path)
@@ -37,7 +40,7 @@ fn is_doubtful_or_agrees(parser: Frozen<Program>, translated: Code, input: [u8])
     other => expect outcome == other and hits.counts == counts
   }
 
-  false
+  :agrees
 }
 
 test "it agrees with the machine on any parser" (seed: u64, input: List<u8>) {

@@ -198,7 +198,7 @@ fn plain_goals(parser: Frozen<Program>, input: [u8]) -> Set<(Int, Int)> {
   )
 }
 
-test "the rules hold for any parser" (seed: u64) {
+test "each test reaches something new, compacting loses nothing, and failures repeat" (seed: u64) {
   var search = searched(random_parsers.source(seed), two_samples, Setup { runs: 500, seed })
   results = search.results().compacted()
 
@@ -300,7 +300,7 @@ test "any number of scouts, finishing in any order, find what the plain search d
   _ = compared_with_plain(staircase, [[]], setup)
 }
 
-test "so they do where the finds are several rounds apart" {
+test "it finds what the plain search does, where finds are several rounds apart" {
   setup = Setup {
     seed: u64(each(1..4)),
     runs: 80_000,
@@ -312,7 +312,7 @@ test "so they do where the finds are several rounds apart" {
   expect compared_with_plain(guessing_source(), [[1, 2, 3, 4]], setup).inputs().size > 2
 }
 
-test "so they do with long inputs, and with shelves that run out of room" {
+test "it finds what the plain search does, with long inputs and shelves that run out of room" {
   set_time_limit(120s)
   shelf_bytes = each(0, 1, 1 << 26)
   documents = List.filled_by(20, count => "[{`{"key": [1.5, "text", null]}, `.repeat(count)}0]")
@@ -324,13 +324,13 @@ test "so they do with long inputs, and with shelves that run out of room" {
   }
 }
 
-test "so they do where a parent's children don't fit in one brood" {
+test "it finds what the plain search does, where a parent's children don't fit in one brood" {
   source = "if r1 < 5000 goto done\nr2 = u16[r0 + 4000]\nif r2 > 0x7000 goto done\ncheck r2 != 0\ndone:\naccept"
   setup = Setup { seed: 1, runs: 5000, max_size: each(100, 6000), scouts: 3, shelf_bytes: 1 << 20 }
   _ = compared_with_plain(source, [List.filled(5000, 1)], setup)
 }
 
-test "so they do where some parents are too large to have all their children" {
+test "it finds what the plain search does, where a parent is too large for all its children" {
   (reads, max_size) = each(("2", 100), ("2", 40_000), ("3000", 40_000))
   source = """
       if r1 < 20000 goto done
@@ -350,14 +350,14 @@ test "so they do where some parents are too large to have all their children" {
   expect search.inputs().count(input => input.size == 20_000) > 1
 }
 
-test "so they do where long inputs take too many steps for all of their sizes to be tried" {
+test "it finds what the plain search does, where inputs are too slow to try at every size" {
   source = "steps 400000\nnext:\nr2 = r2 + 8\nif r2 < r1 goto next\ncheck r1 != 123456\naccept"
   cutoff: u32? = each(none, 1000)
   setup = Setup { seed: 1, runs: 13_000, max_size: 300_000, scouts: 3, shelf_bytes: 1, cutoff }
   _ = compared_with_plain(source, [[]], setup)
 }
 
-test "so they do where the map has many regions" {
+test "it finds what the plain search does, where the map has many regions" {
   seed = u64(each(0..6))
   var rng = random.new(seed)
   source = random_parsers.spread_out(random_parsers.tangled_source(seed), seed)

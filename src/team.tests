@@ -64,6 +64,6 @@ test "whenever it's read or closed, the board has what a search with that many r
 }
 
 // These are short enough to be tried in many orders.
-test "so it does where there are fewer turns than threads" {
+test "the board has what a search with that many runs gives, with fewer turns than threads" {
   expect_whole_rounds(each(0, 1, 257), enough: each(0, 4096))
 }

@@ -20,11 +20,11 @@ test "it trims as it would if each try ran from the start" (seed: u64, input: Li
 
 const json = embed "../examples/json.asm"
 
-test "it does so where many cuts work" {
+test "it trims as it would from the start, where many cuts work" {
   expect_plain_answer(json.utf8_lossy(), `["a text that is longer than it need be",       1234567]`)
 }
 
-test "it does so where a cut leads to a page that the runner has been ignoring" {
+test "it trims as it would from the start, where a cut leads to a page that was ignored" {
   source = "buffer blank 256\ndata mark 1\nr2 = u8[r0]\nr2 = r2 & 1\nr2 = u8[blank + r2 + 255]\ncheck r2 == 0\naccept"
   expect_plain_answer(source, [0, 1])
 }

@@ -47,8 +47,8 @@ test "a test is confirmed, in whatever order its goals come" {
 
 test "a test that fails isn't confirmed" { expect_refusal("!", [(0, 1)]) }
 
-test "nor is one that reaches less than its goals, or another range" {
+test "a test that reaches less than its goals, or another range, isn't confirmed" {
   expect_refusal(each("a", "abcd"), [(0, 1), (1, 8)])
 }
 
-test "nor is one that reaches more" { expect_refusal("ab", [(0, 1)]) }
+test "a test that reaches more than its goals isn't confirmed" { expect_refusal("ab", [(0, 1)]) }
