@@ -38,12 +38,6 @@
 - Before the refusal of a link that leads out, Stet's runtime prints a line of its own about
   package.stet. It doesn't apply to burrow's users, and can't be turned off.
 - An input may have up to 1 GiB. A sample that's larger than `--max-size` is still run whole.
-- Tests of more than 4,096 bytes divide 256 steps for each run of the search evenly, where copying 8
-  bytes counts as a step. The runs that one can't afford go to another parent, which is cut to 1,024
-  bytes if it's large too.
-- A test of 257 to 4,096 bytes is chosen as a parent less often than a shorter one.
-- Sizes over 128 KiB are tried less often, the larger they are. `--max-size` itself is tried within
-  the first 257 runs, and then at least once in 512 rounds.
 - `--out` has to be a new or an empty folder, in one that exists. That's checked before the search.
   It can't be `.` or a link.
 - A round that finds something is finished, and so is kept by a search that's stopped, once its finds
@@ -51,3 +45,11 @@
 - After the search has ended, a signal does nothing.
 - If the output can't be written, as when the terminal has gone, the exit code is 2, though `find`
   has saved its folder. If the reader closes the pipe, it's 141.
+
+### Choosing what to try
+- Tests of more than 4,096 bytes divide 256 steps for each run of the search evenly, where copying 8
+  bytes counts as a step. The runs that one can't afford go to another parent, which is cut to 1,024
+  bytes if it's large too.
+- A test of 257 to 4,096 bytes is chosen as a parent less often than a shorter one.
+- Sizes over 128 KiB are tried less often, the larger they are. `--max-size` itself is tried within
+  the first 257 runs, and then at least once in 512 rounds.
