@@ -48,7 +48,7 @@ pub simd fn Brood.screen(
   self,
   edit runner: Runner,
   traced: Trace,
-  cutoff: u32,
+  cutoff: u32?,
   may_drop_slow: Bool,
   is_wanted: fn(edit Runner, Outcome, [u8]) -> Bool,
 ) -> u64 {

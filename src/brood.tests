@@ -35,7 +35,7 @@ test "each child is judged by its own run, in whatever order they were added" (s
   expect brood.screen(
     edit runner,
     traced,
-    engine.no_cutoff,
+    none,
     false,
     (edit _, outcome, _) => outcome == :rejected,
   ) == expected
@@ -121,19 +121,13 @@ fn expect_fair_screening(
 ) {
   var shown = Map<List<u8>, Seen>(), latest: Seen? = none
   runner.restart()
-  again = brood.screen(
-    edit runner,
-    traced,
-    engine.no_cutoff,
-    false,
-    (edit used, outcome, child) => {
-      size = if outcome is :failed(_) { 0 } else { parser.branches.size }
-      seen = Seen { outcome, counts: used.hits.counts[..size] }
-      shown[child] = seen
-      latest = seen
-      false
-    },
-  )
+  again = brood.screen(edit runner, traced, none, false, (edit used, outcome, child) => {
+    size = if outcome is :failed(_) { 0 } else { parser.branches.size }
+    seen = Seen { outcome, counts: used.hits.counts[..size] }
+    shown[child] = seen
+    latest = seen
+    false
+  })
 
   for number in 0..brood.size {
     if (again >> number) & 1 == 1 { continue }

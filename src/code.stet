@@ -17,7 +17,6 @@ pub data Entry { op: u32, steps: Size }
 pub type Code {
   pub readonly listing: Listing,
   pub readonly origins: List<Origin>,  // It has an item for each op that can be run.
-  pub readonly max_steps: Size,
   pub readonly fences: Fences?,
   flow: Flow,
   node_ops: List<u32>,  // The op for each node, or `unplaced` if it's only part of some edges.
@@ -29,7 +28,6 @@ pub fn Code.new(parser: Program, take graph: Flow) -> Code {
   var code = Code {
     listing: Listing.empty(),
     origins: [],
-    max_steps: parser.max_steps,
     fences: parser.fences,
     node_ops: List.filled(graph.nodes.size, unplaced),
     flow: graph,

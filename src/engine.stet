@@ -102,9 +102,6 @@ inline fn Start.registers_for(self, input: [u8]) -> Registers {
 // It notices late that the steps have run out, so it can't say where they did.
 pub const out_of_steps: Outcome = :failed(Failure { fault: :out_of_steps, instruction: 0 })
 
-// A run's cutoff lowers the parser's limit on its steps, and never raises it.
-pub const no_cutoff = u32.max_value()
-
 type Fuel = Int where 0 <= it < 1 << 40
 
 // What the ops change, apart from the registers, the memory and the counts.
@@ -118,7 +115,8 @@ data Progress {
 // beyond its code's safe depth.
 pub data Run { outcome: Outcome?, steps: Int }
 
-// The stack, the memory and the hits have to be as they were at `start`.
+// The stack, the memory and the hits have to be as they were at `start`. `step_limit` includes the
+// steps before that.
 pub inline fn run(
   code: Code,
   start: Start,
@@ -126,7 +124,7 @@ pub inline fn run(
   edit stack: Stack,
   edit ram: Scratch,
   edit hits: Hits,
-  cutoff: u32,
+  step_limit: u32,
 ) -> Run {
   require input.size <= machine.max_input_size
   proved require hits.counts == hits.shared and ram.contents == ram.shared
@@ -136,9 +134,9 @@ pub inline fn run(
     and ram.image == old ram.image
 
   if code.fences is none {
-    run_unfenced(code, start, input, edit stack, edit ram, edit hits, cutoff)
+    run_unfenced(code, start, input, edit stack, edit ram, edit hits, step_limit)
   } else {
-    run_fenced(code, start, input, edit stack, edit ram, edit hits, cutoff)
+    run_fenced(code, start, input, edit stack, edit ram, edit hits, step_limit)
   }
 }
 
@@ -150,12 +148,12 @@ simd fn run_unfenced(
   edit stack: Stack,
   edit ram: Scratch,
   edit hits: Hits,
-  cutoff: u32,
+  step_limit: u32,
 ) -> Run {
   require input.size <= machine.max_input_size
   proved require hits.counts == hits.shared
 
-  run_with(code, start, input, edit stack, edit ram, edit hits, cutoff, fences: none)
+  run_with(code, start, input, edit stack, edit ram, edit hits, step_limit, fences: none)
 }
 
 simd fn run_fenced(
@@ -165,13 +163,13 @@ simd fn run_fenced(
   edit stack: Stack,
   edit ram: Scratch,
   edit hits: Hits,
-  cutoff: u32,
+  step_limit: u32,
 ) -> Run {
   require input.size <= machine.max_input_size
   proved require hits.counts == hits.shared
 
   fences = code.fences else panic("it has fences")
-  run_with(code, start, input, edit stack, edit ram, edit hits, cutoff, fences)
+  run_with(code, start, input, edit stack, edit ram, edit hits, step_limit, fences)
 }
 
 inline fn run_with(
@@ -181,12 +179,12 @@ inline fn run_with(
   edit stack: Stack,
   edit ram: Scratch,
   edit hits: Hits,
-  cutoff: u32,
+  step_limit: u32,
   fences: read Fences?,
 ) -> Run {
-  allowed = min(code.max_steps, Int(cutoff)) - start.steps
+  allowed = Int(step_limit) - start.steps
 
-  // A checkpoint may be far beyond the cutoff.
+  // A checkpoint may be far beyond a cutoff.
   if allowed <= 0 { return Run { outcome: out_of_steps, steps: 0 } }
 
   var progress = Progress {

@@ -27,7 +27,8 @@ fn compare_with_machine(parser: Frozen<Program>, translated: Code, input: [u8]) 
   ram.want_all()
   ram.reset()
   var stack: Stack = [0; max_call_depth]
-  made = run(translated, Start.first(translated), input, edit stack, edit ram, edit hits, no_cutoff)
+  start = Start.first(translated)
+  made = run(translated, start, input, edit stack, edit ram, edit hits, parser.max_steps)
   outcome = made.outcome else return :in_doubt
 
   var plain = Machine(parser), path = Path { branches: [] }

@@ -82,6 +82,12 @@ pub type Program {
   claim is_closed(@code, @branches.size) and @source.size == @code.size
   claim every instruction in @code { instruction.names_only_blocks_of(@fences) }
 
+// Returns how many steps a run may take. A cutoff lowers the parser's own limit, and never raises
+// it.
+pub inline fn Program.step_limit(self, cutoff: u32?) -> u32 {
+  min(@max_steps, cutoff else @max_steps)
+}
+
 // Whether no run can leave the code, or take a branch that isn't one of the first so many.
 pub spec fn is_closed(code: [Instruction], branch_count: Int) -> Bool {
   code.last() is some(last)

@@ -1,7 +1,7 @@
 // A machine that's used again and again, with the hit counts of its latest run.
 import ./code { Translation }
 import ./coverage { Count, Coverage, Hits, count_after }
-import ./engine { Run, Stack, Start, no_cutoff }
+import ./engine { Run, Stack, Start }
 import ./machine { Machine, Outcome, Path }
 import ./ops
 import ./program { Program }
@@ -68,7 +68,7 @@ pub fn Runner.trace(edit self, input: [u8]) -> Trace {
 }
 
 // Runs the input from the start, again and again until the memory has all the pages that it loads.
-pub fn Runner.run(edit self, input: [u8], cutoff: u32 = no_cutoff) -> Outcome {
+pub fn Runner.run(edit self, input: [u8], cutoff: u32? = none) -> Outcome {
   // The run sees nothing that an earlier one left behind.
   claim before engine.run(_, start, _, _, ram, hits, _) {
     start.is_fresh()
@@ -78,21 +78,22 @@ pub fn Runner.run(edit self, input: [u8], cutoff: u32 = no_cutoff) -> Outcome {
 
   claim @is_restarted()
 
+  step_limit = @machine.program.step_limit(cutoff)
   for tries in 1..=max_tries {
     if tries == max_tries { @memory.want_all() }
     @restart()
     exact = @code.exact.value
     start = Start.first(exact)
-    made = engine.run(exact, start, input, edit @stack, edit @memory, edit @hits, cutoff)
-    if @counted(made, start.steps, cutoff) is some(outcome) { return outcome }
+    made = engine.run(exact, start, input, edit @stack, edit @memory, edit @hits, step_limit)
+    if @counted(made, start.steps, step_limit) is some(outcome) { return outcome }
   }
 
   panic("a run from the start has no doubts once no page is ignored")
 }
 
 // Returns whether a run that ended this way might have ended in another without its cutoff.
-pub inline fn Runner.is_cut_off(self, outcome: Outcome, cutoff: u32) -> Bool {
-  outcome == engine.out_of_steps and cutoff < @machine.program.max_steps
+pub inline fn Runner.is_cut_off(self, outcome: Outcome, cutoff: u32?) -> Bool {
+  outcome == engine.out_of_steps and cutoff is some(steps) and steps < @machine.program.max_steps
 }
 
 // Returns how much work a step is for inputs like this one, in steps that stay within the caches.
@@ -129,7 +130,7 @@ pub inline fn Runner.resume(
   traced: Trace,
   number: Size,
   input: [u8],
-  cutoff: u32 = no_cutoff,
+  cutoff: u32? = none,
 ) -> Outcome? {
   proved require @is_along(traced)
   claim @is_along(traced)
@@ -163,24 +164,17 @@ pub inline fn Runner.resume(
 
   depth = checkpoint.start.depth
   @stack[..depth].copy_from(traced.returns[checkpoint.returns_at..][..depth])
-  @counted(
-    engine.run(
-      @code.quick.value,
-      checkpoint.start,
-      input,
-      edit @stack,
-      edit @memory,
-      edit @hits,
-      cutoff,
-    ),
-    checkpoint.start.steps,
-    cutoff,
-  )
+
+  quick = @code.quick.value
+  step_limit = @machine.program.step_limit(cutoff)
+  made =
+    engine.run(quick, checkpoint.start, input, edit @stack, edit @memory, edit @hits, step_limit)
+  @counted(made, checkpoint.start.steps, step_limit)
 }
 
-inline fn Runner.counted(edit self, made: Run, skipped: Size, cutoff: u32) -> Outcome? {
+inline fn Runner.counted(edit self, made: Run, skipped: Size, step_limit: u32) -> Outcome? {
   @steps += made.steps
-  @input_steps = min(skipped + made.steps, Int(min(cutoff, @machine.program.max_steps)))
+  @input_steps = min(skipped + made.steps, Int(step_limit))
   made.outcome
 }
 

@@ -30,7 +30,7 @@ pub data Knowledge {
   large_cases: Size = 0,  // How many of its cases are large as parents.
   failures: Failures,
   max_size: Size,
-  cutoff: u32,  // For mutated inputs. Samples and traces have the parser's own limit.
+  cutoff: u32?,  // For mutated inputs. Samples and traces have the parser's own limit.
   has_dropped_slow: Bool = false,  // Whether one that was cut off was found to end after all.
   sample_traces: Shelf,
   case_traces: Shelf,

@@ -17,7 +17,7 @@ fn knowledge_of(sizes: [Size], steps: Size) -> Knowledge {
     large_cases: sizes.count(size => size > 4096),
     failures: Failures(),
     max_size: 1024,
-    cutoff: engine.no_cutoff,
+    cutoff: none,
     sample_traces: Shelf(0),
     case_traces: Shelf(0),
   }

@@ -6,7 +6,6 @@ import random
 import ./code
 import ./collection { Case, Collection }
 import ./draws { Draws }
-import ./engine { no_cutoff }
 import ./failures { FailingCase, Failures }
 import ./machine { Failure, Machine, Outcome }
 import ./ops
@@ -79,7 +78,7 @@ pub fn Search.new(
       collection,
       failures: Failures(),
       max_size,
-      cutoff: cutoff else no_cutoff,
+      cutoff,
       sample_traces: Shelf(sample_shelf_bytes),
       case_traces: Shelf(case_shelf_bytes),
     },
@@ -100,7 +99,7 @@ fn Search.consider_samples(edit self) {
   edit runner = @scouts[0].runner
   for number, sample in @known.samples {
     if runner.run(sample) is :failed(failure) {
-      consider_failure(edit @known.failures, edit runner, @known.parser, sample, failure, no_cutoff)
+      consider_failure(edit @known.failures, edit runner, @known.parser, sample, failure, none)
     } else if seen.is_extended_by(runner.hits) {
       seen.add(runner.hits.goals())
       kept.push(number)
@@ -142,7 +141,7 @@ pub fn Search.gather(edit self, take harvest: Harvest, allowed: Size) {
         input,
         failure,
         // A hang has to stay one as it's shrunk, and not just be slow.
-        if failure.fault == :out_of_steps { no_cutoff } else { @known.cutoff },
+        if failure.fault == :out_of_steps { none } else { @known.cutoff },
       )
     }
   }
@@ -219,7 +218,7 @@ fn consider_failure(
   parser: Frozen<Program>,
   input: [u8],
   failure: Failure,
-  cutoff: u32,
+  cutoff: u32?,
 ) {
   claim terminates
 

@@ -385,7 +385,7 @@ test "with a cutoff, any number of scouts find what the plain search does" {
 test "a cutoff that's at least the parser's own limit changes nothing" (seed: u64) {
   source = random_parsers.source(seed)
   plain = searched(source, ["sample"], Setup { runs: 100, seed })
-  for cutoff in [400, 401, no_cutoff] {
+  for cutoff in [400, 401, u32.max_value()] {
     search = searched(source, ["sample"], Setup { runs: 100, seed, cutoff })
     expect search.inputs() == plain.inputs() and search.known.failures == plain.known.failures
   }

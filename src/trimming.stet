@@ -1,7 +1,6 @@
 // Trims an input that's to be kept as a test. What comes before a cut is unchanged, so each try
 // starts from a checkpoint in the run of the uncut input.
 import ./collection { Case }
-import ./engine { no_cutoff }
 import ./runner { Runner }
 import ./shrink { Verdict }
 
@@ -9,7 +8,7 @@ import ./shrink { Verdict }
 const trace_cost = 10
 
 // The input has to pass within the cutoff, and so does what's left of it.
-pub fn trimmed_case(edit runner: Runner, input: [u8], cutoff: u32 = no_cutoff) -> Case {
+pub fn trimmed_case(edit runner: Runner, input: [u8], cutoff: u32? = none) -> Case {
   (step_work, outcome) = (runner.work_per_step(input), runner.run(input))
   (reached, goals) = (runner.hits.coverage(), runner.hits.goals())
   var steps = runner.input_steps, traced = runner.trace(input)
