@@ -1,7 +1,7 @@
 // Some inputs that were made from one parent. They're run in the order of the checkpoints that they
 // start from, so the runner passes along the parent's trace only once.
 import ./drafts { Drafts }
-import ./engine
+import ./hangs { Resumed, Triage }
 import ./machine { Outcome }
 import ./runner { Runner }
 import ./trace { Trace }
@@ -40,21 +40,19 @@ pub inline fn Brood.add(edit self, make: fn(edit Drafts)) {
   @starts[@size] = @drafts.start + @drafts.size
 }
 
-// Runs every child from its parent's trace. Returns a bit for each one that `is_wanted` picks, and
-// for each that has to be run from the start before anyone can tell. For a run that doesn't fail,
-// `is_wanted` has to go by the hits and the outcome alone. With `may_drop_slow`, a child that's cut
-// off may get no bit if it's only slow. Which ones do depends on what the runner ran before.
+// Runs every child from its parent's trace. Returns a bit for each one that `is_wanted` picks and
+// the triage doesn't drop, and for each that has to be run from the start before anyone can tell.
+// For a run that doesn't fail, `is_wanted` has to go by the hits and the outcome alone.
 pub simd fn Brood.screen(
   self,
   edit runner: Runner,
   traced: Trace,
-  cutoff: u32?,
-  may_drop_slow: Bool,
+  edit triage: Triage,
   is_wanted: fn(edit Runner, Outcome, [u8]) -> Bool,
 ) -> u64 {
   proved require runner.is_restarted()
 
-  var wanted: u64 = 0, rules_out = may_drop_slow
+  var picked: u64 = 0
   in_order = sorted(@keys(traced), @size)
   for key in in_order[..@size] {
     // `is_wanted` mustn't put the runner on another trace.
@@ -62,42 +60,23 @@ pub simd fn Brood.screen(
 
     (checkpoint, number) = (u32(key) / max_children, u32(key) % max_children)
     child = @child(number)
-    resumed = runner.resume(traced, checkpoint, child, cutoff)
-    var is_picked = resumed is not some(outcome) or is_wanted(edit runner, outcome, child)
-
-    // It's much cheaper to rule out a hang from here than from the start. But a real one takes all
-    // of the parser's steps, so any after that are left to the caller, which may not need them.
-    if is_picked and rules_out and resumed is some(cut) and runner.is_cut_off(cut, cutoff) {
-      whole = resume_whole(edit runner, traced, checkpoint, child)
-      rules_out = whole != engine.out_of_steps
-      is_picked = not rules_out or whole is none
+    outcome = runner.resume(traced, checkpoint, child, triage.cutoff) else {
+      picked |= u64(1) << number
+      continue
     }
 
-    if is_picked {
-      wanted |= u64(1) << number
-    } else if checkpoint == traced.checkpoints.size
-        and (may_drop_slow or resumed != engine.out_of_steps) {
-      // This child did all that its parent did, and so would the rest. But if it was cut off, a
-      // shorter one may be wanted.
-      break
+    wanted = is_wanted(edit runner, outcome, child)
+    resumed = Resumed { child, checkpoint, outcome, is_wanted: wanted }
+    match triage.judge(edit runner, traced, resumed) {
+      :pick => picked |= u64(1) << number
+      :skip => {}
+
+      // The children that do all that their parent did are alike, and they come last.
+      :skip_all_alike => if checkpoint == traced.checkpoints.size { break }
     }
   }
 
-  wanted
-}
-
-// It's kept out of the loop above, so that a search with no cutoff pays nothing for it.
-simd fn resume_whole(
-  edit runner: Runner,
-  traced: Trace,
-  checkpoint: Size,
-  child: [u8],
-) -> Outcome? {
-  proved require runner.is_along(traced)
-  claim runner.is_along(traced)
-  claim runner.screened is none or runner.screened == old runner.screened
-
-  runner.resume(traced, checkpoint, child)
+  picked
 }
 
 // Each child's key is its checkpoint's number times `max_children`, plus its own number.

@@ -19,7 +19,7 @@ const letters = """
   """
 
 test "each child is judged by its own run, in whatever order they were added" (spoiled: List<u8>) {
-  var runner = runner_for(letters), brood = Brood()
+  var runner = runner_for(letters), brood = Brood(), triage = Triage {}
   parent = "x".repeat(100)
   traced = runner.trace(parent)
   var expected: u64 = 0
@@ -32,57 +32,9 @@ test "each child is judged by its own run, in whatever order they were added" (s
     if at < parent.size { expected |= u64(1) << number }
   }
 
-  expect brood.screen(
-    edit runner,
-    traced,
-    none,
-    false,
-    (edit _, outcome, _) => outcome == :rejected,
-  ) == expected
-}
-
-// It takes four steps for each byte, and hangs at a question mark.
-const hanger = """
-  steps 100000
-  next:
-    if r2 == r1 goto done
-    r3 = u8[r0 + r2]
-    r2 = r2 + 1
-    if r3 != '?' goto next
-  spin:
-    goto spin
-  done:
-    accept
-  """
-
-// Each child is a long parent with one of these endings, so it's cut off. Returns the bits for
-// those that are picked, and the steps that it took.
-fn screen_endings(endings: [Text]) -> (u64, Int) {
-  var runner = runner_for(hanger), brood = Brood()
-  parent = "x".repeat(1000)
-  traced = runner.trace(parent)
-  for ending in endings { brood.add((edit drafts) => drafts.begin(parent + ending)) }
   picked =
-    brood.screen(edit runner, traced, 100, true, (edit _, outcome, _) => outcome is :failed(_))
-  (picked, runner.steps)
-}
-
-test "children that are only slow are ruled out from their checkpoints" {
-  (picked, steps) = screen_endings(["a", "bb", "ccc"])
-  expect picked == 0 and steps < 1000
-}
-
-test "every hang is picked, but only one is run to the parser's own limit" {
-  (picked, steps) = screen_endings(["a", "b", "?", "??", "c?"])
-  expect picked == 0b11100 and steps < 100_000
-}
-
-test "until slow children may be dropped, each one that's wanted is left to the caller" {
-  // It reads nothing, so every child does all that its parent did.
-  var runner = runner_for("again:\nr2 = r2 + 1\nif r2 < 100 goto again\naccept"), brood = Brood()
-  traced = runner.trace("parent")
-  for child in ["long one", "a", "b"] { brood.add((edit drafts) => drafts.begin(child)) }
-  expect brood.screen(edit runner, traced, 10, false, (edit _, _, child) => child.size < 5) == 0b110
+    brood.screen(edit runner, traced, edit triage, (edit _, outcome, _) => outcome == :rejected)
+  expect picked == expected
 }
 
 test "a brood is full sooner if its children are large" {
@@ -119,9 +71,9 @@ fn expect_fair_screening(
   traced: Trace,
   brood: Brood,
 ) {
-  var shown = Map<List<u8>, Seen>(), latest: Seen? = none
+  var shown = Map<List<u8>, Seen>(), latest: Seen? = none, triage = Triage {}
   runner.restart()
-  again = brood.screen(edit runner, traced, none, false, (edit used, outcome, child) => {
+  again = brood.screen(edit runner, traced, edit triage, (edit used, outcome, child) => {
     size = if outcome is :failed(_) { 0 } else { parser.branches.size }
     seen = Seen { outcome, counts: used.hits.counts[..size] }
     shown[child] = seen

@@ -93,7 +93,7 @@ pub fn Runner.run(edit self, input: [u8], cutoff: u32? = none) -> Outcome {
 
 // Returns whether a run that ended this way might have ended in another without its cutoff.
 pub inline fn Runner.is_cut_off(self, outcome: Outcome, cutoff: u32?) -> Bool {
-  outcome == engine.out_of_steps and cutoff is some(steps) and steps < @machine.program.max_steps
+  cutoff is some(steps) and steps < @machine.program.max_steps and outcome == engine.out_of_steps
 }
 
 // Returns how much work a step is for inputs like this one, in steps that stay within the caches.

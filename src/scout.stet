@@ -7,8 +7,8 @@ import ./code { Translation }
 import ./collection { Case, Collection }
 import ./coverage { Goal }
 import ./draws { Draws }
-import ./engine
 import ./failures { Failures }
+import ./hangs { Trial, Triage }
 import ./lengths
 import ./machine { Failure }
 import ./mutation { Material }
@@ -68,20 +68,11 @@ pub fn share_out<T: Any, R: Owned>(
   )
 }
 
-// The goals stop a scout from proposing the same find again and again.
-data Proposed { all: List<Proposal> = [], goals: Set<Goal> = Set() }
-
-// Returns whether it has an input for this bug that's no longer.
-fn Proposed.has_failure(self, failure: Failure, size: Size) -> Bool {
-  @all.any(proposal => {
-    proposal is :failing(input, other)
-      and failures.is_same_bug(other, failure)
-      and input.size <= size
-  })
-}
-
-fn Proposed.knows_of_slow(self, known: Knowledge) -> Bool {
-  known.has_dropped_slow or @all.any(proposal => proposal is :dropped_slow)
+// What a turn has found so far.
+data Proposed {
+  all: List<Proposal> = [],
+  goals: Set<Goal> = Set(),  // They stop it from proposing the same find again and again.
+  has_dropped_slow: Bool,    // Whether it has, or the search had before it.
 }
 
 // Makes this many runs, and returns the inputs that showed something new. `turn` counts from the
@@ -95,7 +86,7 @@ pub fn Scout.explore(
 ) -> List<Proposal> {
   claim terminates
 
-  var proposed = Proposed {}
+  var proposed = Proposed { has_dropped_slow: known.has_dropped_slow }
   stretched = @try_lengths(known, turn, runs, edit draws, edit proposed)
   for done in stretched..runs by runs_per_parent {
     (parent, count) = (known.choose_parent(edit draws), min(runs_per_parent, runs - done))
@@ -137,8 +128,9 @@ fn Scout.try_lengths(
   var steps = 0
   for made, size in sizes.first_items(runs) {
     if steps >= lengths.max_steps { return made }
-    taken = try_child(edit @runner, known, longest[..size], edit proposed)
-    if made > 0 { steps += taken }
+    trial = run_child(known, edit @runner, longest[..size], proposed)
+    proposed.consider(known, edit @runner, longest[..size], trial)
+    if made > 0 { steps += trial.steps }
   }
 
   min(runs, sizes.size)
@@ -188,62 +180,55 @@ simd fn Scout.try_children(
 // The few children that may show something new are run again, in the order in which they were made.
 fn Scout.try_brood(edit self, known: Knowledge, traced: Trace, edit proposed: Proposed) {
   @runner.restart()
-
-  // The first slow one is left to `try_child`, which finds it whatever the core has run before.
-  may_drop_slow = proposed.knows_of_slow(known)
-  var left = @brood.screen(
-    edit @runner,
-    traced,
-    known.cutoff,
-    may_drop_slow,
-    (edit runner, outcome, child) => {
-      if outcome is :failed(failure) {
-        known.failures.wants(failure, child.size) and not proposed.has_failure(failure, child.size)
-      } else {
-        runner.extends(known.collection.seen)
-      }
-    },
-  )
+  var triage = Triage { cutoff: known.cutoff, has_dropped_slow: proposed.has_dropped_slow }
+  var left = @brood.screen(edit @runner, traced, edit triage, (edit runner, outcome, child) => {
+    if outcome is :failed(failure) {
+      proposed.wants(known, failure, child.size)
+    } else {
+      runner.extends(known.collection.seen)
+    }
+  })
 
   while left != 0 {
-    _ = try_child(edit @runner, known, @brood.child(masks.first_set_bit(left)), edit proposed)
+    child = @brood.child(masks.first_set_bit(left))
+    trial = run_child(known, edit @runner, child, proposed)
+    proposed.consider(known, edit @runner, child, trial)
     left = masks.clear_first_set_bit(left)
   }
 
   @brood.clear()
 }
 
-// Runs it from the start, and proposes it if it shows something new. Returns how many steps it
-// took.
-fn try_child(edit runner: Runner, known: Knowledge, child: [u8], edit proposed: Proposed) -> Size {
-  outcome = runner.run(child, known.cutoff)
-  steps = runner.input_steps
-  if outcome is :failed(failure) {
-    if not known.failures.wants(failure, child.size) { return steps }
-    if proposed.has_failure(failure, child.size) { return steps }
+fn run_child(known: Knowledge, edit runner: Runner, child: [u8], proposed: Proposed) -> Trial {
+  hangs.run(edit runner, child, known.cutoff, failure => proposed.wants(known, failure, child.size))
+}
 
-    // One that's only slow wouldn't fail again on a fresh machine.
-    is_slow = runner.is_cut_off(outcome, known.cutoff) and runner.run(child) != engine.out_of_steps
-    if not is_slow {
-      proposed.all.push(:failing(child, failure))
-    } else if not proposed.knows_of_slow(known) {
-      proposed.all.push(:dropped_slow)
+// Proposes the child that the runner has just run, if it showed something new.
+fn Proposed.consider(edit self, known: Knowledge, edit runner: Runner, child: [u8], trial: Trial) {
+  if trial.is_slow {
+    if not @has_dropped_slow { @all.push(:dropped_slow) }
+    @has_dropped_slow = true
+  } else if trial.outcome is :failed(failure) {
+    if @wants(known, failure, child.size) { @all.push(:failing(child, failure)) }
+  } else if known.collection.seen.is_extended_by(runner.hits) {
+    size_before = @goals.size
+    for goal in runner.hits.goals() {
+      if not known.collection.seen.covers([goal]) { @goals.add(goal) }
     }
 
-    return runner.input_steps
+    if @goals.size > size_before {
+      @all.push(:passing(trimming.trimmed_case(edit runner, child, known.cutoff)))
+    }
   }
+}
 
-  if not known.collection.seen.is_extended_by(runner.hits) { return steps }
-  size_before = proposed.goals.size
-  for goal in runner.hits.goals() {
-    if not known.collection.seen.covers([goal]) { proposed.goals.add(goal) }
-  }
-
-  if proposed.goals.size > size_before {
-    proposed.all.push(:passing(trimming.trimmed_case(edit runner, child, known.cutoff)))
-  }
-
-  steps
+// Returns whether neither the search nor this turn has an input for this bug that's no longer.
+fn Proposed.wants(self, known: Knowledge, failure: Failure, size: Size) -> Bool {
+  known.failures.wants(failure, size) and not @all.any(proposal => {
+    proposal is :failing(input, other)
+      and failures.is_same_bug(other, failure)
+      and input.size <= size
+  })
 }
 
 // A sample that wasn't kept, such as one that fails, may still be a step away from something new.

@@ -7,6 +7,7 @@ import ./code
 import ./collection { Case, Collection }
 import ./draws { Draws }
 import ./failures { FailingCase, Failures }
+import ./hangs
 import ./machine { Failure, Machine, Outcome }
 import ./ops
 import ./parents
@@ -140,8 +141,7 @@ pub fn Search.gather(edit self, take harvest: Harvest, allowed: Size) {
         @known.parser,
         input,
         failure,
-        // A hang has to stay one as it's shrunk, and not just be slow.
-        if failure.fault == :out_of_steps { none } else { @known.cutoff },
+        hangs.cutoff_for_shrinking(failure, @known.cutoff),
       )
     }
   }
