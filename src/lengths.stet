@@ -8,9 +8,6 @@ const sizes_per_turn = 64
 pub const picking_turn = 1
 pub const sweeping_turn = 2
 
-// They give up the rest once the runs after the first have taken this many steps.
-pub const max_steps = 1 << 17
-
 // The sweep starts again after this size.
 const max_swept = 1 << 20
 

@@ -1,14 +1,11 @@
 // How much of the search an input gets. A child costs about what its parent does to copy and run,
 // so the large parents have a fixed amount of work to divide between them.
+import ./budget
 import ./draws { Draws }
 import ./trace { Trace }
 
 // A parent that's no larger than this has all the children that it's offered.
 const small_size = 4096
-
-// The larger ones get this many steps for each run of the search.
-pub const steps_per_run = 256
-const bytes_per_step = 8
 
 const head_size = 1024
 const short_size = 256
@@ -31,7 +28,7 @@ pub fn gives_way(input: [u8], edit draws: Draws) -> Bool {
 // Returns how many of so many runs go to its children. Rounding at random gives each some chance.
 pub fn Parent.share(self, runs: Size, edit draws: Draws) -> Size {
   if not is_large(@input) { return runs }
-  cost = @steps + @input.size / bytes_per_step
+  cost = @steps + @input.size / budget.child_bytes_per_step
   min(runs, (runs * @allowance + draws.below(cost)) / cost)
 }
 

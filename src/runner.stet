@@ -1,4 +1,5 @@
 // A machine that's used again and again, with the hit counts of its latest run.
+import ./budget { slow_memory_size }
 import ./code { Translation }
 import ./coverage { Count, Coverage, Hits, count_after }
 import ./engine { Run, Stack, Start }
@@ -10,10 +11,6 @@ import ./scratch { Patch, Scratch, patched }
 import ./trace { Trace, Tracer }
 
 const max_tries = 16
-
-// Loads and stores may miss the caches, so a step counts once more for each this much memory
-// that its run writes to.
-const slow_memory_size = 4 << 20
 
 pub type Runner {
   code: Translation,

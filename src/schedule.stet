@@ -1,15 +1,8 @@
 // Hands out the turns of a search to the scouts. Most rounds find nothing, and then the next one
 // has the same to go on, so a scout that's free starts on it without waiting for the others. If a
 // round does find something, the turns that were taken after it are thrown away.
+import ./budget { rounds_per_schedule, steps_per_schedule, turns_per_round }
 import ./scout { Proposal, Scout }
-
-// Changing this changes what each seed gives.
-pub const turns_per_round = 16
-
-// It ends after this many rounds, or with the round in which the turns have taken this many steps,
-// since a round's finds have to wait for any turns that were begun after it.
-const max_rounds = 16
-const max_steps = 20_000_000
 
 pub type Schedule {
   idle: List<Scout>,
@@ -31,7 +24,7 @@ pub fn Schedule.new(take scouts: List<Scout>, turns: Size) -> Schedule {
   claim result.first_end == turns
     or (result.first_end < turns and result.first_end % turns_per_round == 0)
 
-  end = min(turns, max_rounds * turns_per_round)
+  end = min(turns, rounds_per_schedule * turns_per_round)
   Schedule { idle: scouts, end, first_end: proof_only(end) }
 }
 
@@ -52,7 +45,7 @@ pub fn Schedule.finish_turn(edit self, take turn: Turn) {
   @idle.push(scout)
   @under_way.retain(other => other != number)
   @steps += steps
-  if @steps >= max_steps { @end = min(@end, @next.round_up(turns_per_round)) }
+  if @steps >= steps_per_schedule { @end = min(@end, @next.round_up(turns_per_round)) }
   if not proposals.is_empty() {
     @end = min(@end, (number + 1).round_up(turns_per_round))
     @finds.push((number, proposals))

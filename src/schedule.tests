@@ -55,7 +55,9 @@ test "a later round's find is thrown away, even if it comes in first" {
   expect harvest_of([15, 30], List.filled(15, 0) + List.filled(30, 1)) == (16, [15])
 }
 
-test "slow turns end it with their round" { expect harvest_of([], [], max_steps / 20) == (32, []) }
+test "slow turns end it with their round" {
+  expect harvest_of([], [], steps_per_schedule / 20) == (32, [])
+}
 
 test "it ends after a few rounds, even if they're quick and find nothing" {
   expect Schedule([], 1_000_000).finish().turns == 256

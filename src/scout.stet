@@ -3,6 +3,7 @@
 import masks
 import parallel
 import ./brood { Brood }
+import ./budget { large_steps_per_run, runs_per_parent, steps_for_lengths, turns_per_round }
 import ./code { Translation }
 import ./collection { Case, Collection }
 import ./coverage { Goal }
@@ -15,12 +16,9 @@ import ./mutation { Material }
 import ./parents { Parent }
 import ./program { Program }
 import ./runner { Runner }
-import ./schedule { turns_per_round }
 import ./shelf { Shelf }
 import ./trace { Trace }
 import ./trimming
-
-const runs_per_parent = 64
 
 // All that the search has to go on.
 pub data Knowledge {
@@ -127,7 +125,7 @@ fn Scout.try_lengths(
   longest = lengths.stretch(parent.input, sizes.max() else 0, edit draws)
   var steps = 0
   for made, size in sizes.first_items(runs) {
-    if steps >= lengths.max_steps { return made }
+    if steps >= steps_for_lengths { return made }
     trial = run_child(known, edit @runner, longest[..size], proposed)
     proposed.consider(known, edit @runner, longest[..size], trial)
     if made > 0 { steps += trial.steps }
@@ -242,7 +240,7 @@ fn Knowledge.choose_parent(self, edit draws: Draws) -> Parent {
 
     // Its steps weren't kept, so it's taken to need one for each byte.
     shelved = @sample_traces.get(number)
-    return Parent { input, shelved, steps: input.size, allowance: parents.steps_per_run }
+    return Parent { input, shelved, steps: input.size, allowance: large_steps_per_run }
   }
 
   // Later cases have had fewer turns, and tend to reach deeper.
@@ -258,7 +256,7 @@ fn Knowledge.choose_parent(self, edit draws: Draws) -> Parent {
     input: cases[number].input,
     shelved: @case_traces.get(number),
     steps: cases[number].steps,
-    allowance: parents.steps_per_run * all_ways / (ways * max(1, @large_cases)),
+    allowance: large_steps_per_run * all_ways / (ways * max(1, @large_cases)),
   }
 }
 

@@ -3,6 +3,7 @@
 // seed, the round and its place in it, so neither the number of cores nor their timing can change
 // the result.
 import random
+import ./budget { runs_per_turn, turns_per_round }
 import ./code
 import ./collection { Case, Collection }
 import ./draws { Draws }
@@ -13,15 +14,12 @@ import ./ops
 import ./parents
 import ./program { Program }
 import ./runner { Runner }
-import ./schedule { Harvest, Schedule, Turn, turns_per_round }
+import ./schedule { Harvest, Schedule, Turn }
 import ./scout { Knowledge, Scout }
 import ./shelf { Shelf }
 import ./shrink { Verdict }
 import ./trimming
 import ./witness
-
-// Changing this changes what each seed gives.
-pub const runs_per_turn = 256
 
 // How much memory the traces may keep. A sample is seldom chosen as a parent, so those get less.
 const case_shelf_bytes = 64 << 20

@@ -1,14 +1,10 @@
 // Cuts the bytes that don't matter out of an input. The caller says what has to stay the same.
+import ./budget { cut_bytes_per_step, work_for_shrinking }
 
 // A long input is tried at only about this many places for each size of cut.
 const max_places = 256
 
 const longest_short_cut = 16
-
-// Once an input has had this much work, it stays as it is by then. A unit is a step of the parser,
-// which takes one to four nanoseconds. It's counted and not timed, so a seed always gives the same.
-const max_work = 750_000_000
-const bytes_copied_per_step = 16
 
 type Length = Int where it >= 1
 
@@ -19,14 +15,18 @@ pub data Cut { before: [u8], after: [u8], at: Size }
 pub data Verdict { is_same: Bool, work: Size }
 
 // Tries cuts of half the input, then a quarter, and so on. It's quick enough to use on every find.
-pub fn trim(input: [u8], judge: fn(Cut) -> Verdict, work: Size = max_work) -> List<u8> {
+pub fn trim(input: [u8], judge: fn(Cut) -> Verdict, work: Size = work_for_shrinking) -> List<u8> {
   var shrinker = Shrinker { best: input, work_left: work }
   shrinker.cut_by_halves(judge)
   shrinker.best
 }
 
 // Also tries short cuts of every size, and so can remove a whole field or record wherever it lies.
-pub fn minimize(input: [u8], judge: fn(Cut) -> Verdict, work: Size = max_work) -> List<u8> {
+pub fn minimize(
+  input: [u8],
+  judge: fn(Cut) -> Verdict,
+  work: Size = work_for_shrinking,
+) -> List<u8> {
   var shrinker = Shrinker { best: input, work_left: work }
   loop {
     decreases shrinker.best.size
@@ -65,7 +65,7 @@ fn Shrinker.cut_where_possible(edit self, size: Size, stride: Size, judge: fn(Cu
     @work_left -= verdict.work
     if verdict.is_same {
       @best.remove_range(at, min(at + cut, @best.size))
-      @work_left -= (@best.size - at) / bytes_copied_per_step
+      @work_left -= (@best.size - at) / cut_bytes_per_step
 
       // Without this, a long run of records would take a try for each one.
       cut *= 2
@@ -78,7 +78,7 @@ fn Shrinker.cut_where_possible(edit self, size: Size, stride: Size, judge: fn(Cu
       next = min(at + stride, @best.size)
       @candidate.grow_to(next, 0)
       @candidate[at..next].copy_from(@best[at..next])
-      @work_left -= (next - at) / bytes_copied_per_step
+      @work_left -= (next - at) / cut_bytes_per_step
       at = next
     }
   }
@@ -88,5 +88,5 @@ fn Shrinker.make_cut(edit self, at: Size, size: Size) {
   @candidate.clear()
   @candidate.extend(@best[..at])
   @candidate.extend(@best[min(at + size, @best.size)..])
-  @work_left -= @candidate.size / bytes_copied_per_step
+  @work_left -= @candidate.size / cut_bytes_per_step
 }

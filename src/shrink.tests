@@ -48,7 +48,7 @@ test "a long input takes a limited number of tries" {
 
 test "a long run of records doesn't take a try for each" {
   input = "{"<aaaa".repeat(3000)}<xxxx"
-  var shrinker = Shrinker { best: input.bytes, work_left: max_work }, tries = 0
+  var shrinker = Shrinker { best: input.bytes, work_left: work_for_shrinking }, tries = 0
   shrinker.cut_where_possible(5, 1, cut => {
     tries += 1
     free(cut.after.ends_with("<xxxx"))
@@ -82,5 +82,5 @@ test "copying counts as work, even if the tries take none" {
     free(is_same and cut.before.size - cut.after.size == 16)
   })
 
-  expect copied <= work * bytes_copied_per_step
+  expect copied <= work * cut_bytes_per_step
 }

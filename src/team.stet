@@ -3,8 +3,9 @@
 // thread can read the results so far.
 import cores
 import tasks
+import ./budget { runs_per_turn }
 import ./schedule { Schedule, Turn }
-import ./search { Results, Search, runs_per_turn }
+import ./search { Results, Search }
 
 // What a thread can be started for. The leader plans the turns and considers what they find, and
 // the helpers play them alongside it. The last two jobs are the command's.

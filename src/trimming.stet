@@ -1,11 +1,9 @@
 // Trims an input that's to be kept as a test. What comes before a cut is unchanged, so each try
 // starts from a checkpoint in the run of the uncut input.
+import ./budget { trace_cost }
 import ./collection { Case }
 import ./runner { Runner }
 import ./shrink { Verdict }
-
-// Tracing takes about this many times as long as running.
-const trace_cost = 10
 
 // The input has to pass within the cutoff, and so does what's left of it.
 pub fn trimmed_case(edit runner: Runner, input: [u8], cutoff: u32? = none) -> Case {
