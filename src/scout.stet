@@ -3,9 +3,9 @@
 import masks
 import parallel
 import ./brood { Brood }
-import ./budget { large_steps_per_run, runs_per_parent, steps_for_lengths, turns_per_round }
+import ./budget { runs_per_parent, steps_for_lengths, turns_per_round }
 import ./code { Translation }
-import ./collection { Case, Collection }
+import ./collection { Case }
 import ./coverage { Goal }
 import ./draws { Draws }
 import ./failures { Failures }
@@ -13,26 +13,20 @@ import ./hangs { Trial, Triage }
 import ./lengths
 import ./machine { Failure }
 import ./mutation { Material }
-import ./parents { Parent }
+import ./parents { Parent, Pool }
 import ./program { Program }
 import ./runner { Runner }
-import ./shelf { Shelf }
 import ./trace { Trace }
 import ./trimming
 
 // All that the search has to go on.
 pub data Knowledge {
   parser: Frozen<Program>,
-  samples: List<List<u8>>,
-  collection: Collection,
-  large_cases: Size = 0,  // How many of its cases are large as parents.
+  pool: Pool,
   failures: Failures,
-  max_size: Size,
   cutoff: u32?,  // For mutated inputs. Samples and traces have the parser's own limit.
   has_dropped_slow: Bool = false,  // Whether one that was cut off was found to end after all.
-  sample_traces: Shelf,
-  case_traces: Shelf,
-} where samples.size > 0
+}
 
 // A run that fails doesn't count as coverage, so that every test in the collection passes. The
 // first input that's dropped as slow is a find too, so that it counts only if its round does.
@@ -87,11 +81,11 @@ pub fn Scout.explore(
   var proposed = Proposed { has_dropped_slow: known.has_dropped_slow }
   stretched = @try_lengths(known, turn, runs, edit draws, edit proposed)
   for done in stretched..runs by runs_per_parent {
-    (parent, count) = (known.choose_parent(edit draws), min(runs_per_parent, runs - done))
+    (parent, count) = (known.pool.choose(edit draws), min(runs_per_parent, runs - done))
     share = parent.share(count, edit draws)
     if share > 0 { @try_parent(known, parent, share, edit draws, edit proposed) }
     if share < count {
-      other = known.choose_parent(edit draws).made_small()
+      other = known.pool.choose(edit draws).made_small()
       @try_parent(known, other, count - share, edit draws, edit proposed)
     }
   }
@@ -111,10 +105,10 @@ fn Scout.try_lengths(
   (round, place) = (turn / turns_per_round, turn % turns_per_round)
   if place != lengths.picking_turn and place != lengths.sweeping_turn { return 0 }
 
-  (chosen, limit) = (known.choose_parent(edit draws), lengths.limit(round, known.max_size))
+  (chosen, limit) = (known.pool.choose(edit draws), lengths.limit(round, known.pool.max_size))
   parent = if chosen.input.size <= limit { chosen } else { chosen.made_small() }
   sizes = if place == lengths.sweeping_turn {
-    lengths.sweep(round, known.max_size, edit draws)
+    lengths.sweep(round, known.pool.max_size, edit draws)
   } else if parent.shelved is some(traced) {
     lengths.pick(limit, parent.input.size, traced.compared, edit draws)
   } else {
@@ -163,13 +157,18 @@ simd fn Scout.try_children(
     parent: parent.input,
     compared: traced.compared,
     strings: known.parser.strings,
-    max_size: parent.growth_limit(known.max_size),
+    max_size: parent.growth_limit(known.pool.max_size),
   }
 
   for made in 1..=count {
-    donor = draws.below(known.samples.size + known.collection.cases.size)
+    donor = draws.below(known.pool.donor_count())
     @brood.add(
-      (edit drafts) => mutation.mutate(edit drafts, material, () => known.donor(donor), edit draws)
+      (edit drafts) => mutation.mutate(
+        edit drafts,
+        material,
+        () => known.pool.donor(donor),
+        edit draws,
+      )
     )
     if @brood.is_full() or made == count { @try_brood(known, traced, edit proposed) }
   }
@@ -183,7 +182,7 @@ fn Scout.try_brood(edit self, known: Knowledge, traced: Trace, edit proposed: Pr
     if outcome is :failed(failure) {
       proposed.wants(known, failure, child.size)
     } else {
-      runner.extends(known.collection.seen)
+      runner.extends(known.pool.collection.seen)
     }
   })
 
@@ -208,10 +207,10 @@ fn Proposed.consider(edit self, known: Knowledge, edit runner: Runner, child: [u
     @has_dropped_slow = true
   } else if trial.outcome is :failed(failure) {
     if @wants(known, failure, child.size) { @all.push(:failing(child, failure)) }
-  } else if known.collection.seen.is_extended_by(runner.hits) {
+  } else if known.pool.collection.seen.is_extended_by(runner.hits) {
     size_before = @goals.size
     for goal in runner.hits.goals() {
-      if not known.collection.seen.covers([goal]) { @goals.add(goal) }
+      if not known.pool.collection.seen.covers([goal]) { @goals.add(goal) }
     }
 
     if @goals.size > size_before {
@@ -227,45 +226,4 @@ fn Proposed.wants(self, known: Knowledge, failure: Failure, size: Size) -> Bool 
       and failures.is_same_bug(other, failure)
       and input.size <= size
   })
-}
-
-// A sample that wasn't kept, such as one that fails, may still be a step away from something new.
-fn Knowledge.choose_parent(self, edit draws: Draws) -> Parent {
-  from self
-
-  cases = @collection.cases[..]
-  if cases.is_empty() or draws.below(16) == 0 {
-    number = draws.below(@samples.size)
-    input = @samples[number].first_items(@max_size)
-
-    // Its steps weren't kept, so it's taken to need one for each byte.
-    shelved = @sample_traces.get(number)
-    return Parent { input, shelved, steps: input.size, allowance: large_steps_per_run }
-  }
-
-  // Later cases have had fewer turns, and tend to reach deeper.
-  var number = max(draws.below(cases.size), draws.below(cases.size))
-  if parents.gives_way(cases[number].input, edit draws) {
-    other = max(draws.below(cases.size), draws.below(cases.size))
-    if cases[other].input.size < cases[number].input.size { number = other }
-  }
-
-  // Each large case gets the same work in all, so one that's seldom chosen gets more each time.
-  (ways, all_ways) = (2 * number + 1, cases.size * cases.size)
-  Parent {
-    input: cases[number].input,
-    shelved: @case_traces.get(number),
-    steps: cases[number].steps,
-    allowance: large_steps_per_run * all_ways / (ways * max(1, @large_cases)),
-  }
-}
-
-inline fn Knowledge.donor(self, choice: Size) -> [u8] {
-  from self
-
-  if choice < @samples.size {
-    @samples[choice]
-  } else {
-    @collection.cases[choice - @samples.size].input
-  }
 }

@@ -11,19 +11,14 @@ import ./failures { FailingCase, Failures }
 import ./hangs
 import ./machine { Failure, Machine, Outcome }
 import ./ops
-import ./parents
+import ./parents { Pool }
 import ./program { Program }
 import ./runner { Runner }
 import ./schedule { Harvest, Schedule, Turn }
 import ./scout { Knowledge, Scout }
-import ./shelf { Shelf }
 import ./shrink { Verdict }
 import ./trimming
 import ./witness
-
-// How much memory the traces may keep. A sample is seldom chosen as a parent, so those get less.
-const case_shelf_bytes = 64 << 20
-const sample_shelf_bytes = 8 << 20
 
 // What a search has found after so many runs.
 pub type Results {
@@ -50,7 +45,7 @@ pub type Search {
   latest: Frozen<Results>,  // What `results` last returned.
 }
   claim @plain.program == @known.parser and @latest.parser == @known.parser
-  claim every case in @known.collection.cases { witness.is_genuine(@known.parser, case.value) }
+  claim every case in @known.pool.collection.cases { witness.is_genuine(@known.parser, case.value) }
   claim every case in @known.failures.cases { case.is_genuine(@known.parser) }
 
 // Starts from the samples, whose order doesn't matter, or from an empty input if there are none.
@@ -68,24 +63,17 @@ pub fn Search.new(
   samples.sort_by(sample => (sample.size, sample[..]))
   samples.dedup()
 
-  (translation, collection) = (code.translate(parser.value), Collection(ops.map_size(parser.value)))
+  translation = code.translate(parser.value)
+  pool = Pool(samples, ops.map_size(parser.value), max_size)
+  results = Results { parser, seed, runs: 0, cutoff, collection: pool.collection, failures: [] }
   var search = Search {
     seed,
-    known: Knowledge {
-      parser,
-      samples,
-      collection,
-      failures: Failures(),
-      max_size,
-      cutoff,
-      sample_traces: Shelf(sample_shelf_bytes),
-      case_traces: Shelf(case_shelf_bytes),
-    },
+    known: Knowledge { parser, pool, failures: Failures(), cutoff },
     runs: 0,
     rounds: 0,
     scouts: List.filled_by(min(scout_count, turns_per_round), _ => Scout(parser, translation)),
     plain: Machine(parser),
-    latest: Frozen.of(Results { parser, seed, runs: 0, cutoff, collection, failures: [] }),
+    latest: Frozen.of(results),
   }
 
   search.consider_samples()
@@ -94,9 +82,9 @@ pub fn Search.new(
 
 // Which samples to keep doesn't depend on how they're trimmed, so that's done last, on all cores.
 fn Search.consider_samples(edit self) {
-  var seen = copy @known.collection.seen, kept = List<Size>()
+  var seen = copy @known.pool.collection.seen, kept = List<Size>()
   edit runner = @scouts[0].runner
-  for number, sample in @known.samples {
+  for number, sample in @known.pool.samples {
     if runner.run(sample) is :failed(failure) {
       consider_failure(edit @known.failures, edit runner, @known.parser, sample, failure, none)
     } else if seen.is_extended_by(runner.hits) {
@@ -106,17 +94,16 @@ fn Search.consider_samples(edit self) {
   }
 
   cases = scout.share_out(edit @scouts, kept, (edit own_runner, number) => {
-    trimming.trimmed_case(edit own_runner, @known.samples[number])
+    trimming.trimmed_case(edit own_runner, @known.pool.samples[number])
   })
 
   for case in take cases { @consider_case(case) }
 }
 
 fn Search.consider_case(edit self, take case: Case) {
-  if @known.collection.seen.covers(case.goals) { return }
+  if @known.pool.collection.seen.covers(case.goals) { return }
   witness.confirm(edit @plain, case)
-  if parents.is_large(case.input) { @known.large_cases += 1 }
-  @known.collection.offer(Frozen.of(case))
+  @known.pool.offer(Frozen.of(case))
 }
 
 pub fn Search.scout_count(self) -> Size { @scouts.size }
@@ -149,16 +136,16 @@ pub fn Search.gather(edit self, take harvest: Harvest, allowed: Size) {
 }
 
 fn Search.shelve_traces(edit self) {
-  @known.sample_traces.fill(@known.samples.size, (first, end) => {
+  @known.pool.sample_traces.fill(@known.pool.samples.size, (first, end) => {
     scout.share_out(
       edit @scouts,
-      @known.samples[first..end],
-      (edit runner, sample) => runner.trace(sample.first_items(@known.max_size)),
+      @known.pool.samples[first..end],
+      (edit runner, sample) => runner.trace(sample.first_items(@known.pool.max_size)),
     )
   })
 
-  cases = @known.collection.cases[..]
-  @known.case_traces.fill(cases.size, (first, end) => {
+  cases = @known.pool.collection.cases[..]
+  @known.pool.case_traces.fill(cases.size, (first, end) => {
     scout.share_out(
       edit @scouts,
       cases[first..end],
@@ -180,7 +167,7 @@ pub fn Search.play(self, take turn: Turn, allowed: Size) -> Turn {
 // Returns the results so far. If nothing still has the last ones, it only has to add to those.
 pub fn Search.results(edit self) -> Frozen<Results> uses nothing {
   @latest.edit_value(latest => {
-    for case in @known.collection.cases[latest.collection.cases.size..] {
+    for case in @known.pool.collection.cases[latest.collection.cases.size..] {
       latest.collection.offer(case)
     }
 

@@ -3,6 +3,7 @@ import ./fixtures { guessing_source, parser_for, search_until }
 import ./machine { Machine, Path }
 import ./plain_search
 import ./random_parsers
+import ./shelf { Shelf }
 
 data Setup {
   runs: Size,
@@ -19,7 +20,8 @@ fn started(source: Str, samples: [[u8]], setup: Setup) -> Search {
   parser = parser_for(source, is_fenced)
   var search = Search(parser, samples.map(sample => copy sample), seed, max_size, scouts, cutoff)
   if setup.shelf_bytes is some(room) {
-    (search.known.sample_traces, search.known.case_traces) = (Shelf(room), Shelf(room))
+    search.known.pool.sample_traces = Shelf(room)
+    search.known.pool.case_traces = Shelf(room)
   }
 
   search
@@ -33,7 +35,7 @@ fn searched(source: Str, samples: [[u8]], setup: Setup) -> Search {
 
 const two_samples: [[u8]] = ["sample", "another sample"]
 
-fn Search.inputs(self) -> List<List<u8>> { @known.collection.cases.map(case => case.input) }
+fn Search.inputs(self) -> List<List<u8>> { @known.pool.collection.cases.map(case => case.input) }
 
 fn Search.failing_inputs(self) -> List<List<u8>> { @known.failures.cases.map(case => case.input) }
 
@@ -175,7 +177,7 @@ test "the results keep up with the search, and earlier ones stay as they were" (
     search_until(edit search, runs)
     results = search.results()
     expect results.runs == runs
-      and results.collection == search.known.collection
+      and results.collection == search.known.pool.collection
       and results.failures == search.known.failures.cases
   }
 
@@ -318,7 +320,7 @@ test "it finds what the plain search does, with long inputs and shelves that run
   documents = List.filled_by(20, count => "[{`{"key": [1.5, "text", null]}, `.repeat(count)}0]")
   setup = Setup { seed: 3, runs: 5000, max_size: 1024, scouts: 5, shelf_bytes }
   search = compared_with_plain(json.utf8_lossy(), documents.map(text => text.bytes), setup)
-  for shelf in [search.known.sample_traces, search.known.case_traces] {
+  for shelf in [search.known.pool.sample_traces, search.known.pool.case_traces] {
     expect (shelf.get(0) is none) == (shelf_bytes == 0)
     expect (shelf.get(19) is none) == (shelf_bytes <= 1)
   }

@@ -1,34 +1,23 @@
 import random
-import ./coverage { Coverage }
-import ./fixtures { parser_for }
+import ./coverage { Goal }
 
 // Its tests have these sizes, and each takes so many steps.
-fn knowledge_of(sizes: [Size], steps: Size) -> Knowledge {
-  var collection = Collection(sizes.size)
+fn pool_of(sizes: [Size], steps: Size) -> Pool {
+  var pool = Pool([[]], sizes.size, 1024)
   for branch, size in sizes {
     goals: List<Goal> = [Goal { branch: u32(branch), ranges: 1 }]
-    collection.offer(Frozen.of(Case { input: List.filled(size, 0), goals, steps }))
+    pool.offer(Frozen.of(Case { input: List.filled(size, 0), goals, steps }))
   }
 
-  Knowledge {
-    parser: parser_for("accept"),
-    samples: [[]],
-    collection,
-    large_cases: sizes.count(size => size > 4096),
-    failures: Failures(),
-    max_size: 1024,
-    cutoff: none,
-    sample_traces: Shelf(0),
-    case_traces: Shelf(0),
-  }
+  pool
 }
 
 test "large tests divide a fixed amount of work evenly, however early they were found" {
   (size, steps) = (each(100_000, 1_000_000), each(0, 1_000_000))
-  known = knowledge_of([size, 1, 2, 3, 4, 5, 4096, size + 1], steps)
+  pool = pool_of([size, 1, 2, 3, 4, 5, 4096, size + 1], steps)
   var draws = Draws(random.new(1)), children = Map<Size, Int>()
   for _ in 0..100_000 {
-    parent = known.choose_parent(edit draws)
+    parent = pool.choose(edit draws)
     share = parent.share(64, edit draws)
     expect share == 64 or parent.input.size > 4096
     children.get_or_insert(parent.input.size, 0) += share
