@@ -1,9 +1,8 @@
 // Tries mutated inputs on a machine of its own. A scout only proposes inputs, and the search
 // decides what's kept, so scouts can work side by side and share nothing that changes.
 import masks
-import parallel
 import ./brood { Brood }
-import ./budget { runs_per_parent, steps_for_lengths, turns_per_round }
+import ./budget { runs_per_parent }
 import ./code { Translation }
 import ./collection { Case }
 import ./coverage { Goal }
@@ -38,28 +37,6 @@ pub fn Scout.new(parser: Frozen<Program>, code: Translation) -> Scout {
   Scout { runner: Runner(parser, code), brood: Brood() }
 }
 
-// Does a job for each item, on all of the scouts' runners at once. The results are in order.
-pub fn share_out<T: Any, R: Owned>(
-  edit scouts: [Scout],
-  items: [T],
-  job: pure fn(edit Runner, T) -> R,
-) -> List<R> {
-  count = min(scouts.size, items.size)
-  var shares = List.filled_by(count, _ => List<R>())
-  parallel.each_index(count, place => {
-    for number in place..items.size by count {
-      shares[place].push(job(edit scouts[place].runner, items[number]))
-    }
-
-    shares[place].reverse()
-  })
-
-  List.filled_by(
-    items.size,
-    number => shares[number % count].pop() else panic("each item has a result"),
-  )
-}
-
 // What a turn has found so far.
 data Proposed {
   all: List<Proposal> = [],
@@ -79,7 +56,19 @@ pub fn Scout.explore(
   claim terminates
 
   var proposed = Proposed { has_dropped_slow: known.has_dropped_slow }
-  stretched = @try_lengths(known, turn, runs, edit draws, edit proposed)
+  stretched = lengths.explore(
+    known.pool,
+    edit @runner,
+    turn,
+    runs,
+    edit draws,
+    (edit runner, child) => {
+      trial = run_child(known, edit runner, child, proposed)
+      proposed.consider(known, edit runner, child, trial)
+      trial.steps
+    },
+  )
+
   for done in stretched..runs by runs_per_parent {
     (parent, count) = (known.pool.choose(edit draws), min(runs_per_parent, runs - done))
     share = parent.share(count, edit draws)
@@ -91,41 +80,6 @@ pub fn Scout.explore(
   }
 
   proposed.all
-}
-
-// Returns how many runs it made, which in most turns is none.
-fn Scout.try_lengths(
-  edit self,
-  known: Knowledge,
-  turn: Size,
-  runs: Size,
-  edit draws: Draws,
-  edit proposed: Proposed,
-) -> Size {
-  (round, place) = (turn / turns_per_round, turn % turns_per_round)
-  if place != lengths.picking_turn and place != lengths.sweeping_turn { return 0 }
-
-  (chosen, limit) = (known.pool.choose(edit draws), lengths.limit(round, known.pool.max_size))
-  parent = if chosen.input.size <= limit { chosen } else { chosen.made_small() }
-  sizes = if place == lengths.sweeping_turn {
-    lengths.sweep(round, known.pool.max_size, edit draws)
-  } else if parent.shelved is some(traced) {
-    lengths.pick(limit, parent.input.size, traced.compared, edit draws)
-  } else {
-    lengths.pick(limit, parent.input.size, @runner.trace(parent.input).compared, edit draws)
-  }
-
-  // The others are the beginnings of the longest, so they needn't be copied.
-  longest = lengths.stretch(parent.input, sizes.max() else 0, edit draws)
-  var steps = 0
-  for made, size in sizes.first_items(runs) {
-    if steps >= steps_for_lengths { return made }
-    trial = run_child(known, edit @runner, longest[..size], proposed)
-    proposed.consider(known, edit @runner, longest[..size], trial)
-    if made > 0 { steps += trial.steps }
-  }
-
-  min(runs, sizes.size)
 }
 
 fn Scout.try_parent(
@@ -162,14 +116,10 @@ simd fn Scout.try_children(
 
   for made in 1..=count {
     donor = draws.below(known.pool.donor_count())
-    @brood.add(
-      (edit drafts) => mutation.mutate(
-        edit drafts,
-        material,
-        () => known.pool.donor(donor),
-        edit draws,
-      )
-    )
+    @brood.add((edit drafts) => {
+      mutation.mutate(edit drafts, material, () => known.pool.donor(donor), edit draws)
+    })
+
     if @brood.is_full() or made == count { @try_brood(known, traced, edit proposed) }
   }
 }
@@ -219,7 +169,7 @@ fn Proposed.consider(edit self, known: Knowledge, edit runner: Runner, child: [u
   }
 }
 
-// Returns whether neither the search nor this turn has an input for this bug that's no longer.
+// Returns whether an input of this size would be the shortest for its bug, counting this turn's.
 fn Proposed.wants(self, known: Knowledge, failure: Failure, size: Size) -> Bool {
   known.failures.wants(failure, size) and not @all.any(proposal => {
     proposal is :failing(input, other)

@@ -2,6 +2,7 @@
 // and then their proposals are considered in order. A turn's random numbers depend only on the
 // seed, the round and its place in it, so neither the number of cores nor their timing can change
 // the result.
+import parallel
 import random
 import ./budget { runs_per_turn, turns_per_round }
 import ./code
@@ -93,7 +94,7 @@ fn Search.consider_samples(edit self) {
     }
   }
 
-  cases = scout.share_out(edit @scouts, kept, (edit own_runner, number) => {
+  cases = share_out(edit @scouts, kept, (edit own_runner, number) => {
     trimming.trimmed_case(edit own_runner, @known.pool.samples[number])
   })
 
@@ -137,7 +138,7 @@ pub fn Search.gather(edit self, take harvest: Harvest, allowed: Size) {
 
 fn Search.shelve_traces(edit self) {
   @known.pool.sample_traces.fill(@known.pool.samples.size, (first, end) => {
-    scout.share_out(
+    share_out(
       edit @scouts,
       @known.pool.samples[first..end],
       (edit runner, sample) => runner.trace(sample.first_items(@known.pool.max_size)),
@@ -146,12 +147,30 @@ fn Search.shelve_traces(edit self) {
 
   cases = @known.pool.collection.cases[..]
   @known.pool.case_traces.fill(cases.size, (first, end) => {
-    scout.share_out(
-      edit @scouts,
-      cases[first..end],
-      (edit runner, case) => runner.trace(case.input),
-    )
+    share_out(edit @scouts, cases[first..end], (edit runner, case) => runner.trace(case.input))
   })
+}
+
+// Does a job for each item, on all of the scouts' runners at once. The results are in order.
+fn share_out<T: Any, R: Owned>(
+  edit scouts: [Scout],
+  items: [T],
+  job: pure fn(edit Runner, T) -> R,
+) -> List<R> {
+  count = min(scouts.size, items.size)
+  var shares = List.filled_by(count, _ => List<R>())
+  parallel.each_index(count, place => {
+    for number in place..items.size by count {
+      shares[place].push(job(edit scouts[place].runner, items[number]))
+    }
+
+    shares[place].reverse()
+  })
+
+  List.filled_by(
+    items.size,
+    number => shares[number % count].pop() else panic("each item has a result"),
+  )
 }
 
 pub fn Search.play(self, take turn: Turn, allowed: Size) -> Turn {
