@@ -7,16 +7,6 @@ import ./tokens { SourceError, Tokens }
 
 const default_max_steps = 100_000
 
-// Where one symbol begins with another, the longer comes first.
-const comparisons: List<(Text, Comparison)> = [
-  ("==", 0b010),
-  ("!=", 0b101),
-  ("<=", 0b011),
-  (">=", 0b110),
-  ("<", 0b001),
-  (">", 0b100),
-]
-
 const operators: List<(Text, Operation)> = [
   ("+", :add),
   ("-", :subtract),
@@ -224,8 +214,8 @@ fn Assembler.condition(
   for way in ways { @branches.push(Branch { line: tokens.line, way }) }
 
   left = @operand(edit tokens)
-  for (symbol, comparison) in comparisons {
-    if tokens.eat_symbol(symbol) {
+  for comparison in Comparison.all {
+    if tokens.eat_symbol(comparison.symbol) {
       return Instruction { operation, comparison, left, right: @operand(edit tokens), branch }
     }
   }

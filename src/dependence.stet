@@ -73,7 +73,14 @@ pub inline fn Dependence.compare(edit self, instruction: Instruction, left: u32,
 }
 
 spec fn answer_to(comparison: Comparison, difference: Int) -> Bool {
-  has_bit(comparison, if difference < 0 { 0 } else if difference == 0 { 1 } else { 2 })
+  match comparison {
+    :equal => difference == 0
+    :not_equal => difference != 0
+    :less_or_equal => difference <= 0
+    :greater_or_equal => difference >= 0
+    :less => difference < 0
+    :greater => difference > 0
+  }
 }
 
 // Returns the run of differences around this one for which the comparison has the same answer.
@@ -83,8 +90,8 @@ pub inline fn same_answers(comparison: Comparison, difference: Int) -> (Int, Int
   }
 
   far = 1 << 32
-  changes_below = (comparison ^ (comparison >> 1)) & 0b01 != 0  // Between -1 and 0.
-  changes_above = (comparison ^ (comparison >> 1)) & 0b10 != 0  // Between 0 and 1.
+  changes_below = comparison is not :less_or_equal | :greater  // Between -1 and 0.
+  changes_above = comparison is not :greater_or_equal | :less  // Between 0 and 1.
   low = if changes_above and difference > 0 {
     1
   } else if changes_below and difference >= 0 {

@@ -1,4 +1,6 @@
 import ./assembler
+import ./fixtures { parser_for }
+import ./machine
 
 // Follows straight-line code on an input of ten bytes. Each comparison is of these two values.
 fn sizes_after(lines: Str, left: u32 = 0, right: u32 = 0) -> (u32, u32) {
@@ -34,7 +36,7 @@ test sizes_after {
 }
 
 test "a comparison's answer is the same all through its run, and changes just outside it" {
-  (comparison, difference) = (u8(each(1..7)), each(-2..3))
+  (comparison, difference) = (each(Comparison.all), each(-2..3))
   (low, high) = same_answers(comparison, difference)
   for other in -3..=3 {
     is_same = answer(comparison, other) == answer(comparison, difference)
@@ -43,6 +45,8 @@ test "a comparison's answer is the same all through its run, and changes just ou
   }
 }
 
-fn answer(comparison: Comparison, difference: Int) -> u8 {
-  (comparison >> (difference.sign() + 1)) & 1
+// It asks the machine.
+fn answer(comparison: Comparison, difference: Int) -> Bool {
+  source = "check {10 + difference} {comparison.symbol} 10\naccept"
+  machine.run_fresh(parser_for(source), []) == :accepted
 }

@@ -7,10 +7,6 @@ import ./machine
 import ./memory { Width }
 import ./program { Comparison, Instruction, Operand, Program, Register, zero_register }
 
-const less: Comparison = 0b001
-const equal: Comparison = 0b010
-const greater: Comparison = 0b100
-
 // Below, `a`, `b` and `c` stand for the registers that an op names, and `x` and `y` for its
 // numbers.
 pub type Kind =
@@ -257,7 +253,7 @@ pub fn op_for(instruction: Instruction) -> Op {
     :store16 => Op { ..store, kind: :store16 }
     :store32 => Op { ..store, kind: :store32 }
     :branch => Op { ..condition(left, comparison, right), fork: Fork(branch) }
-    :check => Op { ..condition(left, comparison ^ 0b111, right), fork: Fork(branch) }
+    :check => Op { ..condition(left, opposite(comparison), right), fork: Fork(branch) }
     :jump => Op { kind: :jump }
     :call => Op { kind: :call }
     :return_to_caller => Op { kind: :return_to_caller }
@@ -287,40 +283,55 @@ fn condition(left: Operand, comparison: Comparison, right: Operand) -> Op {
 
   (a, b) = (left.register, right.register)
   match comparison {
-    0b001 => difference_test(b, a, 1, u32.max_value())
-    0b100 => difference_test(a, b, 1, u32.max_value())
-    0b110 => difference_test(a, b, 0, u32.max_value())
-    0b011 => difference_test(b, a, 0, u32.max_value())
-    0b010 => difference_test(a, b, 0, 0)
-    else => difference_test(a, b, 1, u64.max_value() - 1)
+    :less => difference_test(b, a, 1, u32.max_value())
+    :greater => difference_test(a, b, 1, u32.max_value())
+    :greater_or_equal => difference_test(a, b, 0, u32.max_value())
+    :less_or_equal => difference_test(b, a, 0, u32.max_value())
+    :equal => difference_test(a, b, 0, 0)
+    :not_equal => difference_test(a, b, 1, u64.max_value() - 1)
   }
 }
 
+// Tests whether a - b is from `least` to `least + limit`. One that's negative wraps to a huge
+// number.
 fn difference_test(a: Register, b: Register, least: Register, limit: u64) -> Op {
   Op { kind: :compare, a, b, c: least, x: u32.wrap(limit), y: u32(limit >> 32) }
 }
 
-fn mirrored(comparison: Comparison) -> Comparison {
-  ((comparison & less) << 2) | (comparison & equal) | ((comparison & greater) >> 2)
+// Returns the comparison that holds just when this one doesn't.
+table opposite(comparison: Comparison) -> Comparison {
+  :equal            => :not_equal
+  :not_equal        => :equal
+  :less_or_equal    => :greater
+  :greater_or_equal => :less
+  :less             => :greater_or_equal
+  :greater          => :less_or_equal
+}
+
+// Returns the comparison that says the same with its sides swapped.
+table mirrored(comparison: Comparison) -> Comparison {
+  :equal            => :equal
+  :not_equal        => :not_equal
+  :less_or_equal    => :greater_or_equal
+  :greater_or_equal => :less_or_equal
+  :less             => :greater
+  :greater          => :less
 }
 
 // Every comparison with a number holds for one run of values, if that may wrap around.
 fn range_test(operand: Operand, comparison: Comparison, number: u32) -> Op {
-  var count = 0
-  if comparison & less != 0 { count += number }
-  if comparison & equal != 0 { count += 1 }
-  if comparison & greater != 0 { count += u32.max_value() - number }
+  (below, above) = (Int(number), Int(u32.max_value() - number))
+  (first, count): (u32, Int) = match comparison {
+    :equal => (number, 1)
+    :not_equal => (number +% 1, above + below)
+    :less_or_equal => (0, below + 1)
+    :greater_or_equal => (number, 1 + above)
+    :less => (0, below)
+    :greater => (number +% 1, above)
+  }
 
   // It never holds, and nor does this test of the register that's always 0.
   if count == 0 { return Op { kind: :test, x: 1 } }
-
-  first = if comparison == less | equal or comparison == less {
-    0
-  } else if comparison & equal != 0 {
-    number
-  } else {
-    number +% 1
-  }
 
   Op { kind: :test, a: operand.register, x: first -% operand.constant, y: u32(count - 1) }
 }

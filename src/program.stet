@@ -42,9 +42,15 @@ pub type Operation =
   | accept
   | reject
 
-// A comparison is the set of orders in which it holds. Bit 0 is for a left side that's less than
-// the right, bit 1 for one that's equal, and bit 2 for one that's greater.
-pub type Comparison = u8
+// Where one symbol begins with another, the longer comes first, as the assembler needs.
+pub table Comparison | symbol: Str {
+  equal              | "=="
+  not_equal          | "!="
+  less_or_equal      | "<="
+  greater_or_equal   | ">="
+  less               | "<"
+  greater            | ">"
+}
 
 // This stands for none, since an optional would make instructions larger, and so runs slower.
 pub const no_block: u16 = max_blocks
@@ -54,7 +60,7 @@ pub data Instruction {
   result: Register = 0,
   index: Register = zero_register,  // A load's or a store's address is `left` plus this.
   block: u16 = no_block,            // The one that the address names, if there are fences.
-  comparison: Comparison = 0,
+  comparison: Comparison = :equal,
   left: Operand = Operand {},
   right: Operand = Operand {},
   target: u32 = 0,  // The instruction to go to.
