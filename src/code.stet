@@ -114,7 +114,7 @@ fn Code.finish_op(edit self, parser: Program, edit all: List<Op>, at: Size) {
   origin = @origins[at]
   match all[at].kind {
     :call => {
-      // Its return goes to op `x`, and gets back `y` steps. Only an original call is ever made.
+      // Only an original call is ever made, so its return goes to the next original instruction.
       back = @entry_at(Int(origin.instruction) + 1)
       all[at].x = back.op
       all[at].y = u32(@origins[back.op].position - back.steps)

@@ -312,6 +312,8 @@ inline fn Progress.perform(
       @depth -= 1
       call = all_ops[stack[@depth]]
       if call.kind != :call { panic("the stack has only calls") }
+
+      // The call has the op to return to in `x`, and in `y`, the part of this cost to give back.
       @at = call.x
       @spend(Int(op.cost) - call.y)
       return false

@@ -45,7 +45,8 @@ pub fn makes_headway(all: [Op], marks: [Size], at: Size, kind: Kind) -> Bool {
     :jump => by_jumping
     :test | :compare => by_falling and by_jumping
 
-    // A return pays for going back to mark 0, and its call refunds the way from there.
+    // A return pays for going back to mark 0, and its call refunds `y` for the way from there to
+    // op `x`.
     :return_to_caller => marks_per_step * Int(op.cost) > here
     :call => by_jumping and marks_per_step * Int(op.y) <= mark_of(marks, op.x)
     else => by_falling

@@ -29,8 +29,8 @@ pub type Kind =
   | test     // Jumps if a is from x to x + y, wrapping around.
   | compare  // Jumps if a - b - c is at most `limit`, wrapping at 64 bits. Here c is just 0 or 1.
   | jump
-  | call
-  | return_to_caller
+  | call              // Jumps. Its return goes to op x, and gets back y of the fuel that it pays.
+  | return_to_caller  // It can't know where it's going, so it pays as if for a jump to position 0.
   | accept
   | reject
   | fail_check
@@ -199,6 +199,8 @@ pub fn combine(edit all: [Op]) {
   }
 }
 
+// The engine's loop reads one of these at each step, so it's kept to 32 bytes, and some fields mean
+// different things for different kinds. `Kind` says what `x` and `y` are for each.
 pub data Op {
   kind: Kind,
   a: Register = zero_register,
@@ -206,20 +208,23 @@ pub data Op {
   c: Register = zero_register,
   x: u32 = 0,
   y: u32 = 0,
-  target: u32 = 0,       // A load or a store has its instruction's `block` here.
+  target: u32 = 0,       // The op that a jump goes to, or a load's or a store's block.
   cost: i32 = 0,         // What a jump takes from the engine's fuel.
   fork: Fork = Fork(0),  // It counts the first branch if it falls through, or else the second.
 }
 
+// For a `compare`.
 pub inline fn Op.limit(self) -> u64 { u64(@x) | (u64(@y) << 32) }
 
+// A load or a store never jumps, so its `target` is free, and a field of its own for the block
+// would make every op larger.
 pub inline fn Op.named_block(self) -> BlockNumber? { BlockNumber.of(@target) }
 
 // A check that fails counts the branch after its own, like any op that jumps, so the map has a
 // spare one at its end. Nobody reads the counts of a run that failed.
 pub fn map_size(parser: Program) -> Size { parser.branches.size + 1 }
 
-// A jump's target and its cost are left for code.stet to fill in.
+// A jump's target and its cost, and a call's return, are left for code.stet to fill in.
 pub fn op_for(instruction: Instruction) -> Op {
   Instruction { left, right, index, block, result, branch, comparison, .. } = instruction
   arithmetic = Op {
