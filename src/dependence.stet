@@ -90,25 +90,12 @@ pub inline fn same_answers(comparison: Comparison, difference: Int) -> (Int, Int
   }
 
   far = 1 << 32
-  changes_below = comparison is not :less_or_equal | :greater  // Between -1 and 0.
-  changes_above = comparison is not :greater_or_equal | :less  // Between 0 and 1.
-  low = if changes_above and difference > 0 {
-    1
-  } else if changes_below and difference >= 0 {
-    0
-  } else {
-    -far
+  match comparison {
+    :less | :greater_or_equal => if difference < 0 { (-far, -1) } else { (0, far) }
+    :greater | :less_or_equal => if difference > 0 { (1, far) } else { (-far, 0) }
+    :equal | :not_equal if difference == 0 => (0, 0)
+    :equal | :not_equal => if difference < 0 { (-far, -1) } else { (1, far) }
   }
-
-  high = if changes_below and difference < 0 {
-    -1
-  } else if changes_above and difference <= 0 {
-    0
-  } else {
-    far
-  }
-
-  (low, high)
 }
 
 inline fn Dependence.address_slope(self, instruction: Instruction) -> Int {

@@ -261,19 +261,9 @@ pub table width_of(operation: Operation) -> Width {
   else                => 4
 }
 
-// Each comparison's answers for a left side that's less than the right, equal to it and greater.
-table answers(comparison: Comparison) -> [Bool; 3] {
-  :equal            => [false, true, false]
-  :not_equal        => [true, false, true]
-  :less_or_equal    => [true, true, false]
-  :greater_or_equal => [false, true, true]
-  :less             => [true, false, false]
-  :greater          => [false, false, true]
-}
-
 // Looking the answer up saves a branch on which comparison it is.
 inline fn holds(comparison: Comparison, left: u32, right: u32) -> Bool {
-  answers(comparison)[Int(left >= right) + Int(left > right)]
+  comparison.answers[Int(left >= right) + Int(left > right)]
 }
 
 inline fn load(ram: Memory, input: [u8], address: u32, width: Width) -> u32? {

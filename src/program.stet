@@ -42,14 +42,15 @@ pub type Operation =
   | accept
   | reject
 
-// Where one symbol begins with another, the longer comes first, as the assembler needs.
-pub table Comparison | symbol: Str {
-  equal              | "=="
-  not_equal          | "!="
-  less_or_equal      | "<="
-  greater_or_equal   | ">="
-  less               | "<"
-  greater            | ">"
+// Its answers are for a left side that's less than the right, equal to it and greater. Where one
+// symbol begins with another, the longer comes first, as the assembler needs.
+pub table Comparison | symbol: Str | answers: [Bool; 3] {
+  equal              | "=="        | [false, true, false]
+  not_equal          | "!="        | [true, false, true]
+  less_or_equal      | "<="        | [true, true, false]
+  greater_or_equal   | ">="        | [false, true, true]
+  less               | "<"         | [true, false, false]
+  greater            | ">"         | [false, false, true]
 }
 
 // This stands for none, since an optional would make instructions larger, and so runs slower.
