@@ -47,12 +47,12 @@ pub simd fn Brood.screen(
   self,
   edit runner: Runner,
   traced: Trace,
-  edit triage: Triage,
+  fresh_triage: Triage,
   is_wanted: fn(edit Runner, Outcome, [u8]) -> Bool,
 ) -> u64 {
   proved require runner.is_restarted()
 
-  var picked: u64 = 0
+  var picked: u64 = 0, triage = fresh_triage
   in_order = sorted(@keys(traced), @size)
   for key in in_order[..@size] {
     // `is_wanted` mustn't put the runner on another trace.

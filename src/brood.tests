@@ -19,7 +19,7 @@ const letters = """
   """
 
 test "each child is judged by its own run, in whatever order they were added" (spoiled: List<u8>) {
-  var runner = runner_for(letters), brood = Brood(), triage = Triage {}
+  var runner = runner_for(letters), brood = Brood()
   parent = "x".repeat(100)
   traced = runner.trace(parent)
   var expected: u64 = 0
@@ -33,7 +33,7 @@ test "each child is judged by its own run, in whatever order they were added" (s
   }
 
   picked =
-    brood.screen(edit runner, traced, edit triage, (edit _, outcome, _) => outcome == :rejected)
+    brood.screen(edit runner, traced, Triage {}, (edit _, outcome, _) => outcome == :rejected)
   expect picked == expected
 }
 
@@ -71,9 +71,9 @@ fn expect_fair_screening(
   traced: Trace,
   brood: Brood,
 ) {
-  var shown = Map<List<u8>, Seen>(), latest: Seen? = none, triage = Triage {}
+  var shown = Map<List<u8>, Seen>(), latest: Seen? = none
   runner.restart()
-  again = brood.screen(edit runner, traced, edit triage, (edit used, outcome, child) => {
+  again = brood.screen(edit runner, traced, Triage {}, (edit used, outcome, child) => {
     size = if outcome is :failed(_) { 0 } else { parser.branches.size }
     seen = Seen { outcome, counts: used.hits.counts[..size] }
     shown[child] = seen

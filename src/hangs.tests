@@ -22,9 +22,8 @@ fn screen_endings(endings: [Text]) -> (u64, Int) {
   parent = "x".repeat(1000)
   traced = runner.trace(parent)
   for ending in endings { brood.add((edit drafts) => drafts.begin(parent + ending)) }
-  var triage = Triage { cutoff: 100, has_dropped_slow: true }
-  picked =
-    brood.screen(edit runner, traced, edit triage, (edit _, outcome, _) => outcome is :failed(_))
+  triage = Triage { cutoff: 100, has_dropped_slow: true }
+  picked = brood.screen(edit runner, traced, triage, (edit _, outcome, _) => outcome is :failed(_))
   (picked, runner.steps)
 }
 
@@ -43,9 +42,8 @@ test "until a slow child has been dropped, each one that's wanted is left to the
   var runner = runner_for("again:\nr2 = r2 + 1\nif r2 < 100 goto again\naccept"), brood = Brood()
   traced = runner.trace("parent")
   for child in ["long one", "a", "b"] { brood.add((edit drafts) => drafts.begin(child)) }
-  var triage = Triage { cutoff: 10 }
-  expect brood.screen(edit runner, traced, edit triage, (edit _, _, child) => child.size < 5)
-    == 0b110
+  triage = Triage { cutoff: 10 }
+  expect brood.screen(edit runner, traced, triage, (edit _, _, child) => child.size < 5) == 0b110
 }
 
 test "an input that's cut off is run to its end only if it's wanted as a hang" {

@@ -127,8 +127,8 @@ simd fn Scout.try_children(
 // The few children that may show something new are run again, in the order in which they were made.
 fn Scout.try_brood(edit self, known: Knowledge, traced: Trace, edit proposed: Proposed) {
   @runner.restart()
-  var triage = Triage { cutoff: known.cutoff, has_dropped_slow: proposed.has_dropped_slow }
-  var left = @brood.screen(edit @runner, traced, edit triage, (edit runner, outcome, child) => {
+  triage = Triage { cutoff: known.cutoff, has_dropped_slow: proposed.has_dropped_slow }
+  var left = @brood.screen(edit @runner, traced, triage, (edit runner, outcome, child) => {
     if outcome is :failed(failure) {
       proposed.wants(known, failure, child.size)
     } else {
