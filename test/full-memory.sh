@@ -1,7 +1,7 @@
 #!/bin/sh
 # Runs the built program, $PROGRAM, on a parser with all of the machine's memory and thousands of
 # branches, and on a sample that's far larger than the inputs that it makes.
-set -eu
+. "$(dirname "$0")/helpers.sh"
 
 # The input's first number picks a page to dirty, and is then tested against 1,000 values.
 {
@@ -20,7 +20,7 @@ set -eu
 head -c 100000000 /dev/zero > sample
 
 # If each run reset all 16 MiB, this would copy 16 TiB.
-"$PROGRAM" find wide.asm sample --runs 1000000 --out found > out
-grep -x 'branches: 2003 of 2003' out
-grep -x 'tests: 1002, with 2,002 bytes in all' out
-grep -x 'failures: 0' out
+search 0 found wide.asm sample --runs 1000000
+expect_line out 'branches: 2003 of 2003'
+expect_line out 'tests: 1002, with 2,002 bytes in all'
+expect_line out 'failures: 0'

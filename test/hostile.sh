@@ -1,20 +1,12 @@
 #!/bin/sh
 # Whatever a parser does, the built program, $PROGRAM, has to survive it and say what happened.
-set -eu
+. "$(dirname "$0")/helpers.sh"
 
 # Searches the parser on standard input. It has to save just this failure, which `run` then repeats.
 expect_failure() {
   cat > parser.asm
-  rm -rf found
-  code=0
-  "$PROGRAM" find parser.asm --runs 300 --out found > out 2> err || code=$?
-  if [ "$code" != 1 ] || [ "$(ls found/failures)" != "$1" ]; then
-    echo "expected only $1, but got exit code $code: $(cat out err)"
-    exit 1
-  fi
-
-  sed -n 's|^  failures/|found/failures/|p' out > reported
-  "$PROGRAM" run parser.asm found/failures | diff reported -
+  find_failures found parser.asm --runs 300
+  [ "$(ls found/failures)" = "$1" ] || fail "expected only $1, but got: $(cat found/report.txt)"
 }
 
 printf 'steps 0\naccept\n' | expect_failure line-2-out-of-steps
@@ -53,7 +45,7 @@ return
 END
 
 # A slow sample that isn't stopped is shrunk and saved like any other.
-printf 'steps 100000000\nif r1 < 2 goto ok\nl:\nr2 = r2 + 1\ngoto l\nok:\naccept\n' > hang.asm
+hanging_parser 100000000 > hang.asm
 mkdir samples && printf a > samples/a && printf ab > samples/ab
 failure='failures/line-5-out-of-steps: the parser ran out of steps at line 5: goto l'
 { "$PROGRAM" find hang.asm samples --runs 0 --out slow 2> err || echo "exit code $?"; } > out

@@ -1,8 +1,7 @@
 #!/bin/sh
 # Runs the built program, $PROGRAM, on a parser whose map has two blocks in some regions, and whose
 # traces overflow their shelf. What it saves mustn't change by accident, or with the cores.
-set -eu
-export LC_ALL=C
+. "$(dirname "$0")/helpers.sh"
 
 # Goes to the code for one of the kinds from $1 up to $2, by halving.
 dispatch() {
@@ -30,12 +29,7 @@ dispatch() {
   printf 'done:\naccept\nbad:\nreject\n'
 } > records.asm
 
-"$PROGRAM" find records.asm --runs 100000 --out all-cores > out
+search 0 all-cores records.asm --runs 100000
 checksum=$(cd all-cores && cat tests/* report.txt | cksum)
-[ "$checksum" = '2590025357 111532' ] || { echo "got $checksum: $(head -4 out)"; exit 1; }
-
-if command -v taskset > /dev/null; then
-  first_core=$(taskset -cp $$ | sed 's/.*: *\([0-9]*\).*/\1/')
-  taskset -c "$first_core" "$PROGRAM" find records.asm --runs 100000 --out one-core > out
-  diff -r all-cores one-core
-fi
+[ "$checksum" = '2590025357 111532' ] || fail "got $checksum: $(head -4 out)"
+expect_same_on_one_core all-cores records.asm --runs 100000
