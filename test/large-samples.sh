@@ -1,23 +1,9 @@
 #!/bin/sh
 # A large sample mustn't slow the rest of a search by the built program, $PROGRAM.
-set -eu
-export LC_ALL=C
-is_passing=true
+. "$(dirname "$0")/helpers.sh"
+lower_priority
 
-# The scripts run side by side, and others have to meet a deadline by the clock.
-renice -n 19 -p $$ > /dev/null
-
-# Searches parser.asm with the arguments after $2. $1 names the case, and $2 is a line of the report.
-# It gets this many seconds of CPU, which is what four cores have in five.
-seconds=20
-expect_line() {
-  name=$1 line=$2
-  shift 2
-  rm -rf found
-  (ulimit -t "$seconds" && exec "$PROGRAM" find parser.asm --out found "$@" > out 2> err) || true
-  grep -qx "$line" out || { echo "$name: expected '$line', but got: $(cat out)"; is_passing=false; }
-}
-
+# Most searches here get 20 seconds of CPU, which is what four cores have in five.
 cat > parser.asm << 'END'
 if r1 < 12 goto bad
 r2 = u32[r0]
@@ -33,15 +19,16 @@ reject
 END
 { printf 'RIFF\004\300\120\000WAVE'; head -c 5292032 /dev/zero; } > song.wav
 "$PROGRAM" run parser.asm song.wav | grep -x 'song.wav: accepted'
-expect_line 'a song' 'branches: 8 of 8' song.wav
+with_cpu_limit 20 search 0 song parser.asm song.wav
+expect_line out 'branches: 8 of 8'
 
 # The sample is still run whole, and still mutated.
 printf "if r1 != 40000 goto bad\nr2 = u32[r0]\nif r2 == 'RIFX' goto other\naccept\n" > parser.asm
 printf 'other:\naccept\nbad:\nreject\n' >> parser.asm
 { printf RIFF; head -c 39996 /dev/zero | tr '\0' a; } > sample
-expect_line 'one size' 'tests: 3, with 80,000 bytes in all' sample
+with_cpu_limit 20 search 0 one-size parser.asm sample
 printf 'seed: 1\nruns: 10000000\ntests: 3, with 80,000 bytes in all\nbranches: 4 of 4\nfailures: 0\n' \
-  | diff - out || is_passing=false
+  | diff - out
 
 # Each of these reads its header, or else all of its input. Only an input of just the sample's size
 # gets to the last `if`, so all the branches are reached only if the whole sample is mutated too.
@@ -59,10 +46,9 @@ for size in 50000 1000000; do
 
     # With the larger limit, the sample is whole as a parent and as a source of pieces too.
     for max_size in 1024 2000000; do
-      expect_line "$size bytes, reading $reads, up to $max_size" 'branches: 8 of 8' \
-        sample --max-size "$max_size"
+      found=$size-bytes-reading-$reads-up-to-$max_size
+      with_cpu_limit "$seconds" search 0 "$found" parser.asm sample --max-size "$max_size"
+      expect_line "$found/report.txt" 'branches: 8 of 8'
     done
   done
 done
-
-$is_passing

@@ -1,6 +1,6 @@
 #!/bin/sh
 # The built program, $PROGRAM, has to print a line every five seconds, whatever it's doing.
-set -eu
+. "$(dirname "$0")/helpers.sh"
 
 # Runs a search with the arguments $2 for 12.5 seconds. It has to print the line $3 twice.
 expect_progress() {
@@ -9,8 +9,8 @@ expect_progress() {
     || echo "$1: expected '$3' twice, but got: $(cat "$1.err")" >> mistakes
 }
 
-printf 'steps 100000000\nif r1 < 2 goto ok\nl:\nr2 = r2 + 1\ngoto l\nok:\naccept\n' > hang.asm
-sed 's/^steps.*/steps 0xffffffff/' hang.asm > longest-hang.asm
+hanging_parser 100000000 > hang.asm
+hanging_parser 0xffffffff > longest-hang.asm
 printf 'a long sample' > sample
 mkfifo silent
 

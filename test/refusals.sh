@@ -1,15 +1,13 @@
 #!/bin/sh
 # When the built program, $PROGRAM, refuses a path, it has to say what's wrong with it.
-set -eu
+. "$(dirname "$0")/helpers.sh"
 echo accept > parser.asm
-is_passing=true
 
-# The command that's named $1 has to have exited with 2, and printed only the message $2.
+# The command that's named $1 exited with $2. That has to be 2, and it has to have printed only the
+# message $3.
 expect_refusal() {
-  if [ "$code $(cat printed)" != "2 burrow: $2" ]; then
-    echo "$1: expected '$2', but got exit code $code: $(cat printed)"
-    is_passing=false
-  fi
+  [ "$2 $(cat printed)" = "2 burrow: $3" ] \
+    || fail "$1: expected '$3', but got exit code $2: $(cat printed)"
 }
 
 # Runs the commands $1 to put something at --out, first before a search and then during one. The
@@ -30,8 +28,8 @@ expect_out_refused() {
 
     code=0
     wait $! || code=$?
-    expect_refusal "$1, $time the search" "can't make place/out: $2"
-    diff -r --no-dereference expected place || is_passing=false
+    expect_refusal "$1, $time the search" "$code" "can't make place/out: $2"
+    diff -r --no-dereference expected place
   done
 }
 
@@ -58,7 +56,7 @@ expect_link_refused() {
 
     # Stet's runtime prints a note of its own when it denies a link.
     sed -i '/^A link that points outside its folder was denied/d' printed
-    expect_refusal "$command, with a link to $1" "inputs/link: $2"
+    expect_refusal "$command, with a link to $1" "$code" "inputs/link: $2"
     [ ! -e found ]
   done
 }
@@ -72,4 +70,3 @@ expect_link_refused missing 'no such file or folder'
 ln -sfn inner/sample inputs/link
 printed=$("$PROGRAM" run parser.asm inputs outside)
 [ "$printed" = "$(printf 'inputs/link: accepted\noutside: accepted')" ]
-$is_passing

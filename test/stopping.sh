@@ -1,16 +1,14 @@
 #!/bin/sh
 # One signal has to stop the built program, $PROGRAM, within two seconds, whatever it's doing.
-set -eu
-is_passing=true
-complain() {
-  echo "$arguments, SIG$signal: $1"
-  is_passing=false
-}
+. "$(dirname "$0")/helpers.sh"
 
-# Signals a search after a second, and sets $code. Two seconds later, it has to have ended or be
-# writing its results, and otherwise this fails.
+# stop SIGNAL ARGUMENTS...
+# Signals a search after a second, and leaves its exit code in the file code. Two seconds later, it
+# has to have ended or be writing its results.
 stop() {
-  env --default-signal=HUP "$PROGRAM" find $arguments --out place/out > out 2> err &
+  local signal="$1" code=0 deadline
+  shift
+  env --default-signal=HUP "$PROGRAM" find "$@" --out place/out > out 2> err &
   sleep 1
   kill -s "$signal" $!
   deadline=$(($(date +%s%3N) + 2000))
@@ -18,41 +16,45 @@ stop() {
     if [ "$(date +%s%3N)" -gt "$deadline" ]; then
       kill -s KILL $!
       wait $! 2> /dev/null || true
-      complain 'it went on'
-      return 1
+      fail "$*, SIG$signal: it went on"
     fi
 
     sleep 0.05
   done
 
-  code=0
   wait $! || code=$?
+  echo "$code" > code
 }
 
-# Stopped with the arguments $1, it has to have made $2 runs, and do just what that --runs does.
+# expect_saved SIGNAL RUNS ARGUMENTS...
+# When it's stopped, it has to have made that many runs, and do just what that --runs does.
 expect_saved() {
-  arguments=$1
-  rm -rf place repeated && mkdir place
-  stop || return 0
-  grep -qx "runs: $2" out || { complain "expected $2 runs, but got: $(cat out err)"; return; }
-  repeated_code=0
-  "$PROGRAM" find $arguments --runs "$2" --out repeated > repeated-out || repeated_code=$?
-  [ "$code $(ls -A place)" = "$repeated_code out" ] && cmp out repeated-out \
-    && diff -r place/out repeated || complain "it isn't what --runs $2 gives"
+  local signal="$1" runs="$2"
+  shift 2
+  rm -rf place && mkdir place
+  stop "$signal" "$@"
+  grep -qx "runs: $runs" out || fail "$*, SIG$signal: expected $runs runs, but got: $(cat out err)"
+  [ "$(cat code) $(ls -A place)" = "$(exit_code_for place/out) out" ] \
+    || fail "$*, SIG$signal: got exit code $(cat code), and it left $(ls -A place)"
+  diff out place/out/report.txt
+  expect_same_as_runs place/out "$@"
 }
 
-# Stopped with the arguments $1, it has to leave --out as it was, whether that's new or empty.
+# expect_unready SIGNAL MADE ARGUMENTS...
+# The folder MADE is there first. When it's stopped, it has to leave --out as it was.
 expect_unready() {
-  arguments=$1
-  rm -rf place && mkdir -p "$made_first"
+  local signal="$1" made="$2" before
+  shift 2
+  rm -rf place && mkdir -p "$made"
   before=$(find place)
-  stop || return 0
-  [ "$code $(cat out err)" = '2 burrow: stopped before the samples were ready' ] \
-    || complain "got exit code $code: $(cat out err)"
-  [ "$(find place)" = "$before" ] || complain "it left $(find place)"
+  stop "$signal" "$@"
+  [ "$(cat code) $(cat out err)" = '2 burrow: stopped before the samples were ready' ] \
+    || fail "$*, SIG$signal: got exit code $(cat code): $(cat out err)"
+  [ "$(find place)" = "$before" ] || fail "$*, SIG$signal: it left $(find place)"
 }
 
-printf 'steps 100000000\nif r1 < 2 goto ok\nl:\nr2 = r2 + 1\ngoto l\nok:\naccept\n' > hang.asm
+hanging_parser 100000000 > hang.asm
+hanging_parser 0xffffffff > longest-hang.asm
 
 # The noise gets to the line $1 at once, but any part of it takes all the steps that there can be.
 slow_to_shrink() {
@@ -61,7 +63,6 @@ slow_to_shrink() {
 slow_to_shrink return > failing.asm
 slow_to_shrink accept > passing.asm
 head -c 500000 /dev/urandom > noise
-sed 's/^steps.*/steps 0xffffffff/' hang.asm > longest-hang.asm
 mkfifo silent
 
 # Few inputs get to the line $1, and those that pass it hang.
@@ -77,30 +78,26 @@ mkdir samples
 for size in 0 300; do head -c "$size" /dev/zero > "samples/$size"; done
 printf abcd > samples/4
 
+# try_each_stage SIGNAL MADE
 try_each_stage() {
-  expect_unready silent                      # Reading the parser.
-  expect_unready 'hang.asm silent'           # Reading a sample.
-  expect_unready 'longest-hang.asm samples'  # Running one.
-  expect_unready 'failing.asm noise'         # Shrinking one that fails.
-  expect_unready 'passing.asm noise'         # Shrinking one that passes.
-  expect_saved hang.asm 0                    # The first round.
+  expect_unready "$1" "$2" silent                    # Reading the parser.
+  expect_unready "$1" "$2" hang.asm silent           # Reading a sample.
+  expect_unready "$1" "$2" longest-hang.asm samples  # Running one.
+  expect_unready "$1" "$2" failing.asm noise         # Shrinking one that fails.
+  expect_unready "$1" "$2" passing.asm noise         # Shrinking one that passes.
+  expect_saved "$1" 0 hang.asm                       # The first round.
 
   # These are in a later round, and shrinking what it found. Every round before has to be kept.
-  expect_saved 'late-hang.asm samples --seed 18' $((37 * 4096))
-  expect_saved 'late-failure.asm samples --seed 18' $((37 * 4096))
+  expect_saved "$1" $((37 * 4096)) late-hang.asm samples --seed 18
+  expect_saved "$1" $((37 * 4096)) late-failure.asm samples --seed 18
 
   # This is finding out whether an input that was cut off is a hang.
-  expect_saved 'late-hang.asm samples --seed 18 --steps 100' $((37 * 4096))
+  expect_saved "$1" $((37 * 4096)) late-hang.asm samples --seed 18 --steps 100
 }
 
-signal=INT made_first=place
-try_each_stage
-signal=HUP
-try_each_stage
+try_each_stage INT place
+try_each_stage HUP place
 
-if command -v taskset > /dev/null; then
-  taskset -cp "$(taskset -cp $$ | sed 's/.*: *\([0-9]*\).*/\1/')" $$ > /dev/null
-fi
-signal=TERM made_first=place/out
-try_each_stage
-$is_passing
+# The last time, it has only one core, and --out is an empty folder and not a new one.
+if core=$(first_core); then taskset -cp "$core" $$ > /dev/null; fi
+try_each_stage TERM place/out
