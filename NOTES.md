@@ -16,8 +16,6 @@
 11. `--steps N` never cuts off a mutated input that ends within N steps.
 
 ## Other rules
-- A run that fails isn't coverage, so every test passes. A branch that only failing inputs take is
-  reported as missed.
 - Failures of the same kind at the same line are one bug, and the shortest input found is saved.
   Running out of steps is one bug wherever it happens. Shrinking never turns one bug into another.
 - Shrinking a sample or a hang goes by the parser's own limit. Shrinking any other find goes by
@@ -38,8 +36,8 @@
 - Before the refusal of a link that leads out, Stet's runtime prints a line of its own about
   package.stet. It doesn't apply to burrow's users, and can't be turned off.
 - An input may have up to 1 GiB. A sample that's larger than `--max-size` is still run whole.
-- `--out` has to be a new or an empty folder, in one that exists. That's checked before the search.
-  It can't be `.` or a link.
+- `--out` has to be in a folder that exists, and can't be `.` or a link. It's checked before the
+  search.
 - A round that finds something is finished, and so is kept by a search that's stopped, once its finds
   are shrunk and confirmed. That waits for any later runs that were begun early.
 - After the search has ended, a signal does nothing.

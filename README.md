@@ -1,67 +1,74 @@
 # burrow
 
-Finds test inputs for a parser. It runs the parser on an invented machine, mutates your samples, and
-keeps the inputs that reach a new branch or a new range of hit counts. You get a compact collection
-of tests, a small input for each way that the parser fails, and a list of the branches it missed.
+Burrow finds test inputs that the author of a parser didn't think to write. You write the parser in a
+small assembly language, and burrow runs it on an invented machine, with millions of mutated inputs.
+It gives you a compact collection of tests, a small input for each way that the parser fails, and a
+list of the branches that no test reaches.
+
+## A first search
+This is the whole of examples/greeting.asm. It has a bug, which is that it trusts the length.
+
+    # A greeting is "HI", a byte that gives a length, and a name of that length.
+    # r0 is the address of the input, and r1 is its size.
+      if r1 < 3 goto bad
+      r2 = u16[r0]
+      if r2 != 'HI' goto bad
+      r3 = u8[r0 + 2]
+    next:
+      if r4 == r3 goto done
+      r5 = u8[r0 + r4 + 3]
+      if r5 < 'A' goto bad
+      r4 = r4 + 1
+      goto next
+    done:
+      accept
+    bad:
+      reject
+
+From the top of this project, build burrow, which makes `tmp/main`, and then search the parser:
 
     stet build
-    tmp/main find examples/postcard.asm examples/samples --out tmp/found
-    tmp/main run examples/postcard.asm tmp/found/failures
+    tmp/main find examples/greeting.asm --out tmp/greeting
 
-The example parser has seven bugs. On four cores, `find` makes its ten million runs in about a second,
-and finds them all.
+After about a second it prints this report:
 
-## Commands
-`find PARSER [SAMPLES...] --out FOLDER` searches. A sample is a file or a folder of files, and there
-needn't be any. It makes FOLDER, with `tests/`, `failures/` and `report.txt`. Until it ends, it
-prints a line on standard error every five seconds. That says `working on the samples` until they're
-ready, and then counts the runs, the inputs kept and the failures.
+    seed: 1
+    runs: 10000000
+    tests: 11, with 309 bytes in all
+    branches: 8 of 8
+    failures: 1
+      failures/line-9-bad-load: a load was outside the input and the memory at line 9: r5 = u8[r0 + r4 + 3]
 
-Ctrl-C, SIGTERM or SIGHUP ends it within two seconds, plus the time to write its results. It saves
-the rounds of 4,096 runs that it has finished, even if its terminal has gone, and the report's number
-of runs, as `--runs`, gives the same folder. If it hasn't yet run and shrunk all the samples, it saves
-nothing and exits with 2. To carry on later, pass `tests/` as samples, with another seed. Under
-`nohup`, it ignores SIGHUP.
+The new folder `tmp/greeting` has that report in `report.txt`, and these two folders:
 
-| Option | Default | |
-|-|-|-|
-| `--seed N` | 1 | The same seed, parser, samples and options give the same results, on any number of cores |
-| `--runs N` | 10000000 | How many mutated inputs to try. With 0, it only makes the samples compact |
-| `--max-size N` | 1024 | Inputs of up to this many bytes are tried, and none is grown beyond it |
-| `--steps N` | the parser's | Cuts a mutated input off after N steps, from 1 to 4294967295. See Hangs, below |
-| `--fence` | off | Fails a run that goes off the end of a `buffer` or a `data`. See Fences, below |
+- `tests/` has inputs that the parser accepts or rejects without failing. Between them, they take each
+  of the four `if`s both ways, which makes 8 branches. An input is kept only if it reaches a new
+  branch, or takes one a number of times that's in a new range. The ranges are 1, 2, 3, 4-7, 8-15,
+  16-31, 32-127, and 128 or more.
+- `failures/` has one input for each bug. Here that's the three bytes `HI!`, which promise a name of
+  33 bytes and then end.
 
-`run PARSER INPUTS...` runs each input on a fresh machine, and says how it ended. It takes `--fence`
-too, and needs it to repeat what `find --fence` saved.
+To see the failure again, run the parser on it:
 
-Both exit with 1 if the parser failed on some input, 0 if it didn't, and 2 if they couldn't do the job.
+    tmp/main run examples/greeting.asm tmp/greeting/failures
 
-## Limits
-- Parsers are written in the assembly language below, and there's no compiler from any other.
-- A search ends by its number of runs, and never by a time, so that a seed always gives the same.
-- Shrinking an input stops after a fixed amount of work, which takes about two seconds, or a few runs
-  if one takes that long. So a test or a failure that's slow to run may not be at its smallest.
-- `--steps` doesn't bound the work on an input. One that's cut off is saved as a hang only if it runs
-  out of the parser's own steps too, and finding that out takes all of them.
-- A shorter input that reaches nothing new never takes a test's place, so a test may stay large.
-- The search may miss one exact length that no comparison points to, as when the size is hashed, if
-  that's over 150,000 bytes or takes thousands of steps to reach.
-- A search may need several times `--max-size`, or its largest sample's size, in memory.
-- If FOLDER gains a file during the search, `find` exits with 2 and saves nothing, there or anywhere
-  else.
-- A link that leads out of a folder of inputs isn't followed, and stops the command. That keeps a
-  planted link from copying a private file into the tests. Give its target as an argument instead.
-- The search doesn't borrow from a `check` that fails, so test a magic number with `if`.
-- `--fence` doesn't catch a pointer that leaps a whole gap and lands inside another block, unless the
-  address names its block.
-- Blocks' names may differ only in case, and a failure's file has the name as written. So on a disk
-  that ignores case, if one line overruns both `Stack` and `stack`, the two files would have one name,
-  and `find --fence` couldn't save its folder.
+That prints:
+
+    tmp/greeting/failures/line-9-bad-load: a load was outside the input and the memory at line 9: r5 = u8[r0 + r4 + 3]
+
+If you have sample inputs, give them after the parser, and the search starts from those. This parser
+is larger, and the search finds all seven of its bugs:
+
+    tmp/main find examples/postcard.asm examples/samples --out tmp/postcard
+
+Its report also lists the branches that were missed, in lines such as
+`line 101 is checked in no test`. A run that fails is never a test, so a branch that only failing
+inputs take is listed as missed.
 
 ## Writing a parser
 The machine has registers `r0` to `r15`, each an unsigned 32-bit number. At the start, `r0` is the
-address of the input, `r1` is its size, and the rest are 0. A line has one of these, and `#` begins a
-comment. A and B are registers or constants.
+address of the input, `r1` is its size, and the rest are 0. Each line of a parser has one of the forms
+below, and `#` begins a comment. A and B are registers or constants.
 
 | Line | Meaning |
 |-|-|
@@ -83,6 +90,32 @@ A constant is a name, `26`, `0x1a`, `'A'`, or up to four bytes as a load would g
 
 Besides a failed check, a run fails if it loads from outside the input and the memory, stores outside
 the memory, divides by zero, calls too deep, returns without a call, or runs out of steps.
+
+## Commands
+`find PARSER [SAMPLES...] --out FOLDER` searches, and saves what it finds in FOLDER, which has to be
+new or empty. A sample is a file or a folder of files, and there needn't be any. Until the search
+ends, it prints a line on standard error every five seconds. That says `working on the samples` until
+they're ready, and then counts the runs, the inputs kept and the failures.
+
+Ctrl-C, SIGTERM or SIGHUP ends it within two seconds, plus the time to write its results. It saves
+the rounds of 4,096 runs that it has finished, even if its terminal has gone, and the report's number
+of runs, as `--runs`, gives the same folder. If it hasn't yet run and shrunk all the samples, it saves
+nothing and exits with 2. To carry on later, pass `tests/` as samples, with another seed. Under
+`nohup`, it ignores SIGHUP.
+
+| Option | Default | |
+|-|-|-|
+| `--seed N` | 1 | The same seed, parser, samples and options give the same results, on any number of cores |
+| `--runs N` | 10000000 | How many mutated inputs to try. With 0, it only makes the samples compact |
+| `--max-size N` | 1024 | Inputs of up to this many bytes are tried, and none is grown beyond it |
+| `--steps N` | the parser's | Cuts a mutated input off after N steps, from 1 to 4294967295. See Hangs, below |
+| `--fence` | off | Fails a run that goes off the end of a `buffer` or a `data`. See Fences, below |
+
+`run PARSER INPUTS...` runs each input on a fresh machine, and says how it ended. It takes `--fence`
+too, and needs it to repeat what `find --fence` saved.
+
+Both commands exit with 1 if the parser failed on some input, 0 if it didn't, and 2 if they couldn't
+do the job.
 
 ## Fences
 Each `buffer` and each `data` declares a block. Without `--fence` the blocks are side by side, so
@@ -110,8 +143,8 @@ To `find`, the overruns of one block at one line are one bug. It saves this one 
 Each mutated input that hangs takes all the steps that the parser allows. If your large documents
 need a high `steps` line, `find --steps N` cuts mutated inputs off after N steps, counted in the same
 way. It only lowers the limit, samples keep the parser's own, and the report says `steps: N`. With
-`steps 10000000` in the example, `--steps 20000` finds the same bugs in under two seconds. Without it,
-that takes from several seconds to minutes, by the seed.
+`steps 10000000` in examples/postcard.asm, `--steps 20000` finds the same bugs in under two seconds.
+Without it, that takes from several seconds to minutes, depending on the seed.
 
 What's saved as a hang still runs out of the parser's own steps, at the line that the report gives,
 so `run` repeats it with no option. An input that's cut off, but would have ended, is dropped, along
@@ -122,11 +155,33 @@ standard error when it saves. The report and the exit code are the same either w
 To tell the two apart, an input that's cut off is run again with the parser's own limit, unless it's
 at least as long as a known hang. So `--steps` saves little or no time if the parser never hangs.
 
+## Limits
+- Parsers are written in the assembly language above, and there's no compiler from any other.
+- A search ends by its number of runs, and never by a time, so that a seed always gives the same.
+- Shrinking an input stops after a fixed amount of work, which takes about two seconds, or a few runs
+  if one takes that long. So a test or a failure that's slow to run may not be at its smallest.
+- `--steps` doesn't bound the work on an input. One that's cut off is saved as a hang only if it runs
+  out of the parser's own steps too, and finding that out takes all of them.
+- A shorter input that reaches nothing new never takes a test's place, so a test may stay large.
+- The search may miss one exact length that no comparison points to, as when the size is hashed, if
+  that's over 150,000 bytes or takes thousands of steps to reach.
+- A search may need several times `--max-size`, or its largest sample's size, in memory.
+- If FOLDER gains a file during the search, `find` exits with 2 and saves nothing, there or anywhere
+  else.
+- A link that leads out of a folder of inputs isn't followed, and stops the command. That keeps a
+  planted link from copying a private file into the tests. Give its target as an argument instead.
+- The search doesn't borrow from a `check` that fails, so test a magic number with `if`.
+- `--fence` doesn't catch a pointer that leaps a whole gap and lands inside another block, unless the
+  address names its block.
+- Blocks' names may differ only in case, and a failure's file has the name as written. So on a disk
+  that ignores case, if one line overruns both `Stack` and `stack`, the two files would have one name,
+  and `find --fence` couldn't save its folder.
+
 ## How it searches
-It flips, deletes, repeats and splices bytes, and inserts the parser's own strings. It also watches
-what each comparison compared, looks for one side in the input, and writes the other side there. That
-gets past magic numbers, and a checksum that's tested last. It's slow to get behind a checksum that
-guards the rest of a parser, so take that test out while you search.
+The search flips, deletes, repeats and splices bytes, and inserts the parser's own strings. It also
+watches what each comparison compared, looks for one side in the input, and writes the other side
+there. That gets past magic numbers, and a checksum that's tested last. It's slow to get behind a
+checksum that guards the rest of a parser, so take that test out while you search.
 
 One run in 32, at most, tries a length. It fills an input out by repeating a byte or a few, to
 `--max-size`, to a size that a comparison suggests, to one at random, or to each size in turn. Ten
@@ -135,14 +190,18 @@ million runs try every size up to 150,000 bytes, unless the parser takes thousan
 An input of more than 4 KiB is mutated less often, the longer it takes to copy and run. Between them,
 such inputs add a few seconds to ten million runs, however large they are.
 
-The ranges of hit counts are 1, 2, 3, 4-7, 8-15, 16-31, 32-127, and 128 or more. The map of counts is
-scanned in 32-byte words. Between runs, only the 256-byte pages that were written to are reset.
+A run's hit counts are kept in a small map, which is scanned in 32-byte words. Between runs, only the
+256-byte pages that were written to are reset.
 
 ## Speed
-Unless it's trying a length, a mutated input doesn't run from the start. It takes up its parent's run
-at the last checkpoint before anything that would have gone differently. That works best if the parser
-reads its input from the front, and only adds, subtracts and compares its size. The checkpoints take up
-to about 100 MB.
+Burrow has two ways to run a parser. The plain machine, in src/machine.stet, is what `run` uses, and
+it confirms every test and failure. The search runs its mutated inputs on a quicker one, the engine,
+which is in src/engine.stet.
+
+Unless it's trying a length, a mutated input doesn't run from the start. It takes up the run of its
+parent, the input that it was made from, at the last checkpoint before anything that would have gone
+differently. That works best if the parser reads its input from the front, and only adds, subtracts
+and compares its size. The checkpoints take up to about 100 MB.
 
 `bench/time.sh tmp/main` times three searches of ten million runs. On four cores:
 
@@ -154,74 +213,76 @@ to about 100 MB.
 
 With `--fence` after the program's name, they take up to about a fifth longer.
 
-So there are two ways to run a parser. The plain machine, in src/machine.stet, is what `run` uses, and
-it confirms every test and failure. The search runs its mutated inputs on the engine, in
-src/engine.stet.
+## What's proved, and what's only tested
+Stet's compiler proves some things for every parser and input. Others are checked on every call, as
+burrow runs. If such a check fails, that's a bug in burrow, which then stops and saves nothing. The
+rest are only tested. Here is how each rule stands.
 
-## How far it's checked
-**Proved**
-- Each test is kept for a branch or a range of hit counts that no earlier test has. The collection
-  takes every such input that the search hands it. That the search hands them all over is only tested.
-- Making a collection compact loses no branch or range.
-- Given a run's hit counts, scanning the map a word at a time gives the same answers as going a
-  branch at a time. That covers whether a sample or a mutated input reached something new, which
-  ranges it reached, and whether a trimmed input reached the same. Counting the hits is only tested.
-- After any run, a reset leaves the plain machine just like a new one.
-- No run on the engine sees what an earlier one left behind. A run from the start gets fresh
-  registers, memory and hit counts, and no calls. One from a checkpoint gets just what the checkpoint
-  has. That the checkpoint is right is only tested.
-- A load from the engine's memory gives what a plain memory would, or else says that it isn't sure.
-  That the input is then run again is only tested.
-- Fences leave 4,096 bytes between blocks. Given an address, a width and the block that it names, if
-  any, their test finds an overrun just when the rules above say so, with the right block and offset.
-  No two addresses in the blocks share a byte.
-- An overrun that `run` reports is at a load or a store that overruns that block at that offset. That
-  the offset is the one that the run got to is only tested.
-- No parser that assembles can crash a run on a fresh plain machine, which is what `run` uses.
-- Every run ends, on the plain machine, on the engine and while its checkpoints are made. So does each
-  turn, in which one core mutates, runs and trims 256 inputs, and so does the shrinking of a failure.
-  Except on a fresh plain machine, that doesn't rule out ending in a crash. Nor does it say how long
-  they take.
-- However the cores are timed, the search counts only whole rounds, unless `--runs` ends partway
-  through one. If a round finds something, any later rounds that were begun early don't count. That
-  all the counted runs were made, and all their finds considered, is only tested.
-- The command writes files only by saving one new folder, and never asks to replace a full one.
+**An input is kept only if it reaches a new branch or a new range of hit counts.**
+- Proved: each test is kept for a branch or a range that no earlier test has, and the collection takes
+  every such input that it's offered. Given a run's hit counts, the quick scan for something new gives
+  the same answer as looking at each branch.
+- Checked on every call: the test passes on the plain machine, and reaches just the branches and
+  ranges that it's kept for. It's proved that no test can skip this check.
+- Only tested: that hits are counted rightly, and that the search offers every such input that it
+  tries. A mistake in the engine could lose a find, but couldn't save a wrong test or failure.
 
-**Checked on every call.** It's proved that these can't be skipped. If one fails, that's a bug in
-burrow, which then stops and saves nothing.
-- A failure is kept only after it has happened again on a fresh machine, and for an overrun, with the
-  same block and offset. That machine has the parser's own limit on steps, whatever `--steps` is.
-- A test is kept only after its trimmed bytes have passed on the plain machine, and reached just the
-  branches and ranges that it's kept for. That machine is reused, and is proved to answer as a fresh
-  one would.
-- Every loop in the engine's translation of a parser uses up steps. The proof that its runs end rests
-  on this.
+**Every saved failure happens again on a fresh machine.**
+- Checked on every call: the failure is run again on a fresh machine, with the parser's own limit on
+  steps, and has to fail in the same way at the same line. An overrun has to have the same block and
+  offset. It's proved that no failure can skip this check.
+- Only tested: that shrinking keeps a failure to its bug, that the shortest input found is the one
+  that's saved, and how failures are worded, named and ordered in the report.
 
-**Only tested**
-- The assembler, the machine's instructions, and that no parser can crash the assembler or `find`.
-- Each block's size, which block an address names, and that with `--fence`, the machine and the engine
-  put every load and store to the fences' test. Also how an overrun is worded, named and ordered in
-  the report, and that shrinking keeps it to its block, or any other failure to its bug.
-- That the engine does what the plain machine does, from the start or from a checkpoint, and that an
-  input that's skipped would have done nothing new. A mistake there could lose a find, but couldn't
-  save a wrong test or failure. The tests compare each mutated input with its run on a fresh machine.
-- That `--steps` cuts off just the mutated inputs that haven't ended by then, and no sample, and that
-  slow inputs don't hide a hang. Also when it warns of them.
-- That the engine stops a run that it isn't sure of before it goes further than the machine would.
-- That the search finds just what a plain one does, which runs every input on a fresh machine. That's
-  tried with inputs of 5,000 bytes, maps of over 8,192 branches, and no room for checkpoints.
-- That the same seed gives the same results, with up to 16 turns under way that finish in any order.
-  The compiler checks that no clock, file or system random number is used in preparing the samples
-  or making the collection compact. It doesn't rule out a clock or random numbers in the rounds.
-- That a signal ends `find` in time at each stage, that it then keeps the finished rounds, and that it
-  saves just what `--runs` would. The tests send real signals, and read the results while simulated
-  threads run in many orders. Only the count of finished rounds that found nothing is proved, given
-  which turns are under way.
-- That progress is printed at each stage, and what a refusal says.
-- That no test in the compact collection could be dropped, and that each bug's saved input is no
-  longer than any that was found for it.
-- That the saved files have the bytes that were checked, and that the folder appears whole or not at
-  all, even after a kill or a power cut.
-- That every length gets its turn, and that no input is grown beyond `--max-size`.
-- What mutating, borrowing and shrinking make, that shrinking takes only seconds, and that large
-  inputs don't slow a search.
+**The same seed gives the same results, on any number of cores.**
+- Proved: however the cores are timed, only whole rounds count, unless `--runs` ends partway through
+  one. If a round finds something, later rounds that were begun early don't count.
+- Only tested: the rule itself. The tests compare the search with a plain one, which runs one input at
+  a time on a fresh machine, and compare one core with many.
+
+**No run sees anything that an earlier run left behind.**
+- Proved: a reset leaves the plain machine just like a new one. On the engine, a run from the start
+  gets fresh registers, memory and hit counts, and one from a checkpoint gets just what that has.
+- Only tested: that a checkpoint is right, and that the engine then does what the plain machine does.
+
+**Making the collection compact loses nothing.**
+- Proved: the compact collection has every branch and range that the whole one had.
+- Only tested: that none of its tests could be dropped.
+
+**Whatever the parser does, burrow survives it.**
+- Proved: no parser that assembles can crash a run on a fresh machine, which is what `run` uses, or
+  make it go on forever. Each run on the engine ends too, and so does the shrinking of a failure, or
+  of a test that the search finds. That doesn't say how long those take, or rule out a crash in them.
+- Checked on every call: each loop in the engine's translation of the parser uses up steps. The proof
+  that the engine's runs end rests on this.
+- Only tested: that no parser can crash the assembler or `find`, that shrinking takes only seconds,
+  and that large inputs don't slow a search.
+
+**Your samples and earlier results are never overwritten, and you never get half a collection.**
+- Proved: burrow writes files only by saving a whole folder, and never asks to replace a full one.
+- Only tested: that the folder appears whole or not at all, even after a kill or a power cut, and that
+  its files have the bytes that were checked.
+
+**A search that's stopped saves nothing, or just what `--runs` would.**
+- Proved: given which runs are under way, the count of finished rounds that found nothing is right.
+- Only tested: the rule itself, and that a signal ends `find` in time at each stage. The tests send
+  real signals.
+
+**With `--fence`, every overrun fails at its own instruction, and nothing else is called one.**
+- Proved: blocks are 4,096 bytes apart, and no two addresses in them share a byte. Given an address, a
+  width and the block that it names, if any, the test for an overrun follows the rules under Fences,
+  and gives the right block and offset. An overrun that `run` reports is at a load or a store that
+  would overrun that block at that offset.
+- Only tested: each block's size, which block an address names, that every load and store is put to
+  that test, and that the offset is the one that the run got to.
+
+**`--steps N` never cuts off a sample, or a mutated input that ends within N steps.**
+- Only tested: all of it, as well as that slow inputs don't hide a hang, and when `find` warns.
+
+All else is only tested. That includes the assembler, what each instruction does, what mutating makes,
+that every length gets its turn and none goes beyond `--max-size`, and what burrow prints.
+
+## Working on it
+`stet prove --thorough` checks the proofs, and `stet test --thorough --scripts` runs the tests in src/
+and the scripts in test/. NOTES.md has the rules that must always hold, and the finer ones that aren't
+given here.
