@@ -49,6 +49,10 @@ pub inline fn Triage.judge(
   traced: Trace,
   resumed: Resumed,
 ) -> Verdict {
+  proved require runner.is_along(traced)
+  claim runner.is_along(traced)
+  claim runner.screened is none or runner.screened == old runner.screened
+
   if not runner.is_cut_off(resumed.outcome, @cutoff) {
     return if resumed.is_wanted { :pick } else { :skip_all_alike }
   }
